@@ -18,7 +18,7 @@ pub const link_bytes = 4
 pub const max_groups = 100_000_000
 
 pub type Groups = Int where 1 <= it <= max_groups, "has to be from 1 to 100,000,000"
-pub type Threshold = Int where 0 <= it <= 0xffff_ffff, "has to be from 0 to 4,294,967,295"
+pub type Threshold = Int where 0 <= it <= 1 << 30, "has to be from 0 to 1,073,741,824"
 
 pub type PageSize = Int
   where 512 <= it <= 16384 and it.is_power_of_two(), "has to be a power of two from 512 to 16384"

@@ -4,8 +4,9 @@ import parallel
 import xxh
 import ./layout { entry_header_bytes }
 
-// These keep a page's number within 32 bits, and a day's page reads within 62.
+// These keep an entry's size and a page's number within 32 bits, and a day's page reads within 62.
 pub const max_records = 100_000_000
+pub const max_length = 1 << 30
 pub const max_bytes = 256 << 30
 pub const max_accesses = 4_000_000_000
 
@@ -32,7 +33,7 @@ fn key_in(keys: [u8], record: Record) -> [u8] {
 pub table Fault     | message: Str {
   missing_column    | "the header needs the columns key, length and accesses"
   bad_key           | "a key has to have from 1 to 65,535 bytes"
-  bad_length        | "length has to be a whole number from 0 to 4,294,967,295"
+  bad_length        | "length has to be a whole number from 0 to 1,073,741,824"
   bad_accesses      | "accesses has to be a whole number from 0 to 4,000,000,000"
   too_many_records  | "a file can't have more than 100,000,000 records"
   too_many_bytes    | "a file's records can't take more than 256 GiB"
@@ -62,7 +63,7 @@ pub fn parse(text: Str) -> Records fails Invalid | csv.ParseError {
     line = reader.line
     key = reader.row[key_column].bytes
     if not (1 <= key.size <= 0xffff) { fail Invalid.line(line, :bad_key) }
-    length = reader.row[length_column].bytes.parse_digits_max(10, 0xffff_ffff)
+    length = reader.row[length_column].bytes.parse_digits_max(10, max_length)
       else fail Invalid.line(line, :bad_length)
     accesses = reader.row[accesses_column].bytes.parse_digits_max(10, max_accesses)
       else fail Invalid.line(line, :bad_accesses)

@@ -31,7 +31,7 @@ test "keys with the same hash are both kept, in the same order however they came
 test "a mistake is refused, with its line" {
   expect parse(each("", "key,length\n")) fails Invalid.line(1, :missing_column)
   expect parse("{header}a,1,1\n,1,1\n") fails Invalid.line(3, :bad_key)
-  expect parse("{header}a,{each("", "-1", "1.5", "4294967296")},1\n") fails Invalid.line(
+  expect parse("{header}a,{each("", "-1", "1.5", "1073741825")},1\n") fails Invalid.line(
     2,
     :bad_length,
   )
@@ -41,12 +41,12 @@ test "a mistake is refused, with its line" {
 }
 
 test "each limit can be reached, and not passed" {
-  expect parse("{header}{"k".repeat(65_535)},4294967295,4000000000\n").items.size == 1
+  expect parse("{header}{"k".repeat(65_535)},1073741824,4000000000\n").items.size == 1
   expect parse("{header}{"k".repeat(65_536)},1,1\n") fails Invalid.line(2, :bad_key)
   expect parse("{header}a,1,4000000000\nb,1,1\n") fails Invalid.line(3, :too_many_accesses)
 
   var full = copy header
-  for i in 10..74 { full.add("{i},{(4 << 30) - 12},0\n") }
-  expect parse(full).items.size == 64
-  expect parse("{full}a,0,0\n") fails Invalid.line(66, :too_many_bytes)
+  for i in 100..356 { full.add("{i},{(1 << 30) - 13},0\n") }
+  expect parse(full).items.size == 256
+  expect parse("{full}a,0,0\n") fails Invalid.line(258, :too_many_bytes)
 }

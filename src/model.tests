@@ -1,0 +1,59 @@
+// Made-up files for the tests, and a slow, plain model of the format. The model is written from the
+// format's description, and shares nothing with the predictor or the simulated copies.
+import random
+import ./layout { Counts, Layout }
+import ./records { Record, Records }
+
+pub data Row { length: Length, accesses: u8, key_padding: Padding }
+pub data Shape { groups: FewGroups, page_doublings: Doublings, threshold: Length }
+
+type Length = Int where 0 <= it <= 2100
+type Padding = Int where 0 <= it <= 600  // A key may be longer than a page.
+type FewGroups = Int where 1 <= it <= 9
+type Doublings = Int where 0 <= it <= 5
+
+pub fn Shape.layout(self) -> Layout {
+  Layout { groups: @groups, page_size: 512 << @page_doublings, threshold: @threshold }
+}
+
+pub fn records_of(rows: [Row]) -> Records {
+  var text = "key,length,accesses\n"
+  for i, row in rows {
+    text.add("{i}{"x".repeat(row.key_padding)},{row.length},{row.accesses}\n")
+  }
+
+  records.parse(text) catch e { panic("the rows are valid: {e}") }
+}
+
+// Returns the CSV of a file of mostly short records, with a few long ones.
+pub fn made_up_csv(count: Int, seed: Int) -> Text {
+  var rng = random.new(seed), text = "key,length,accesses\n"
+  for i in 0..count {
+    length = rng.below(if rng.below(10) == 0 { 20_000 } else { 300 })
+    text.add("k{seed}-{i},{length},{rng.below(100)}\n")
+  }
+
+  text
+}
+
+pub fn made_up(count: Int, seed: Int) -> Records {
+  records.parse(made_up_csv(count, seed)) catch e { panic("the rows are valid: {e}") }
+}
+
+pub fn counts(items: [Record], tried: Layout) -> Counts {
+  room = tried.page_size - 8
+  var filled = Map<Int, Int>(), separate = 0, reads = 0
+  for record in items {
+    group = Int(record.hash) * tried.groups / 4_294_967_296
+    is_large = record.length > tried.threshold
+    own_pages = if is_large { Int(record.length).ceil_div(room) } else { 0 }
+
+    edit bytes = filled.get_or_insert(group, 0)
+    bytes += 4 + 4 + 2 + Int(record.key_size) + if is_large { 4 } else { Int(record.length) }
+    separate += own_pages
+    reads += Int(record.accesses) * (bytes.ceil_div(room) + own_pages)
+  }
+
+  overflow = filled.values().sum(bytes => bytes.ceil_div(room) - 1)
+  Counts { primary: u32(tried.groups), overflow: u32(overflow), separate: u32(separate), reads }
+}
