@@ -1,0 +1,35 @@
+type Piece = text(PieceSize) | hole(PieceSize)
+type PieceSize = Int where 0 <= it <= 1100
+
+fn pattern(size: PieceSize, seed: Int) -> List<u8> { List.filled_by(size, i => u8.wrap(i + seed)) }
+
+test "a chain reads back as it was written, and wastes no page" (pieces: List<Piece>) {
+  var disk = Pages.new(512, 2), last = u32(1), total = 0
+  for i, piece in pieces {
+    match piece {
+      :text(size) => disk.write(edit last, pattern(size, i))
+      :hole(size) => disk.write_hole(edit last, size)
+    }
+  }
+
+  var cursor = disk.open(1), found = List<u8>()
+  for i, piece in pieces {
+    match piece {
+      :text(size) => {
+        disk.read_into(edit cursor, size, edit found)
+        expect found == pattern(size, i)
+        total += size
+      }
+      :hole(size) => {
+        disk.skip_hole(edit cursor, size)
+        total += size
+      }
+    }
+
+    expect cursor.pages_read == max(total.ceil_div(504), 1)
+  }
+
+  expect cursor.is_at_end() and disk.open(0).is_at_end()
+  expect disk.count() == 1 + cursor.pages_read
+  expect disk.skip_hole(edit cursor, 1) fails ChainEnded {}
+}
