@@ -1,0 +1,43 @@
+// Reads the catalog, which lists a system's hashed files and their present layouts.
+import csv
+import ./layout { Groups, Layout, PageSize, Threshold }
+
+// A name picks the file that holds the records, and is shown in reports.
+pub type Name = Text
+  where is_name(it), "can't be empty, . or .., or have a slash or a control character"
+
+fn is_name(text: Str) -> Bool {
+  text is not "" | "." | ".." and text.char_list().all(c => c != '/' and not c.is_unsafe_to_print())
+}
+
+pub data Listing { name: Name, groups: Groups, page_size: PageSize, threshold: Threshold }
+
+Listing is csv.Csv
+
+pub fn Listing.layout(self) -> Layout {
+  Layout { groups: @groups, page_size: @page_size, threshold: @threshold }
+}
+
+pub data RepeatedName { name: Text }
+
+pub RepeatedName is Shown {
+  fn text(self) -> Text { "the name \"{@name}\" appears more than once" }
+}
+
+pub fn parse(text: Str) -> List<Listing> {
+  // A file that was listed twice could be rebuilt twice, and its savings counted twice.
+  claim if succeeds {
+    every i in 0..result.size {
+      every j in 0..i { result[j].name != result[i].name }
+    }
+  }
+
+  listings = csv.decode<Listing>(text, ',')
+  var names = Set<Text>()
+  for i, listing in listings {
+    if names.has(listing.name) { fail RepeatedName { name: listing.name } }
+    names.add(listing.name)
+  }
+
+  listings
+}

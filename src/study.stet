@@ -1,0 +1,50 @@
+// A hashed file that's being studied, and what's predicted for the layouts that are tried on it.
+import ./catalog { Listing }
+import ./layout { Counts, Layout }
+import ./predict
+import ./records { Records }
+import ./replica
+
+pub data Trial { layout: Layout, counts: Counts }
+
+pub fn Trial.bytes(self) -> Int { @counts.pages() * @layout.page_size }
+
+pub type Study {
+  pub readonly name: Text,
+  pub readonly records: Records,
+  pub readonly present: Trial,
+}
+
+pub fn Study.new(listing: Listing, take source: Records) -> Study {
+  present = trial_on(source, listing.layout())
+  Study { name: listing.name, records: source, present }
+}
+
+pub fn Study.trial(self, tried: Layout) -> Trial { trial_on(@records, tried) }
+
+fn trial_on(source: Records, tried: Layout) -> Trial {
+  Trial { layout: tried, counts: predict.predict(source.items, tried) }
+}
+
+// What was counted in the copies, before and after a rebuild.
+pub data Measured { before: Counts, after: Counts }
+
+// Builds a copy in the present layout, rebuilds it in the trial's, and measures both. It panics if
+// a record is harmed or a count isn't as predicted, since no input should be able to cause that.
+pub fn Study.confirm(self, trial: Trial) -> Measured {
+  claim result.before == @present.counts and result.after == trial.counts
+
+  original = replica.build(@records, @present.layout)
+  measured = Measured {
+    before: original.measure(@records),
+    after: original.rebuilt(trial.layout).measure(@records),
+  } catch damage {
+    panic("a copy of {@name} is damaged: {damage}")
+  }
+
+  if measured.before != @present.counts or measured.after != trial.counts {
+    panic("the copies of {@name} aren't as predicted: {measured}")
+  }
+
+  measured
+}
