@@ -1,5 +1,6 @@
 // Reads the catalog, which lists a system's hashed files and their present layouts.
 import csv
+import ./growth { Percent }
 import ./layout { Groups, Layout, PageSize, Threshold }
 
 // A name picks the file that holds the records, and is shown in reports.
@@ -10,7 +11,13 @@ fn is_name(text: Str) -> Bool {
   text is not "" | "." | ".." and text.char_list().all(c => c != '/' and not c.is_unsafe_to_print())
 }
 
-pub data Listing { name: Name, groups: Groups, page_size: PageSize, threshold: Threshold }
+pub data Listing {
+  name: Name,
+  groups: Groups,
+  page_size: PageSize,
+  threshold: Threshold,
+  growth: Percent,  // how many more records it has each month
+}
 
 Listing is csv.Csv
 
@@ -34,7 +41,7 @@ pub fn parse(text: Str) -> List<Listing> {
 
   listings = csv.decode<Listing>(text, ',')
   var names = Set<Text>()
-  for i, listing in listings {
+  for listing in listings {
     if names.has(listing.name) { fail RepeatedName { name: listing.name } }
     names.add(listing.name)
   }

@@ -3,12 +3,18 @@ import cli
 import io
 import system
 import ./catalog { Listing }
+import ./growth { Months }
 import ./layout { Groups, Layout, PageSize, Threshold }
 import ./records
 import ./report
 import ./study { Study }
 
 // Plans the rebuilds of overflowing hashed files. DIR holds catalog.csv and records/NAME.csv.
+data Options {
+  months: Months = 3,  // how many months of growth to plan for
+  command: Command,
+}
+
 type Command =
   | simulate(dir: cli.File, name: Text, Changes)  // rebuild a copy of one file in a layout of yours
 
@@ -18,7 +24,7 @@ data Changes {
   threshold: Threshold?,  // the length above which a record is stored separately, if it's to change
 }
 
-Command is cli.Cli
+Options is cli.Cli { command as "COMMAND" }
 Changes is cli.Cli
 
 type BadInput { message: Text }
@@ -28,7 +34,7 @@ fn read_catalog(dir: Path) -> List<Listing> {
   catalog.parse(text) catch e { fail BadInput { message: "catalog.csv: {e}" } }
 }
 
-fn read_study(dir: Path, listing: Listing) -> Study {
+fn read_study(dir: Path, listing: Listing, months: Months) -> Study {
   text = io.read_text("{dir}/records/{listing.name}.csv") catch e {
     fail BadInput { message: e.unquoted() }
   }
@@ -37,14 +43,14 @@ fn read_study(dir: Path, listing: Listing) -> Study {
     fail BadInput { message: "records/{listing.name}.csv: {e}" }
   }
 
-  Study.new(listing, source)
+  Study.new(listing, source, months) catch e { fail BadInput { message: "{listing.name}: {e}" } }
 }
 
-fn read_named_study(dir: Path, name: Str) -> Study {
+fn read_named_study(dir: Path, name: Str, months: Months) -> Study {
   listings = read_catalog(dir)
   listing = listings.first_where(listing => listing.name == name)
     else fail BadInput { message: "catalog.csv doesn't list \"{name}\"" }
-  read_study(dir, listing)
+  read_study(dir, listing, months)
 }
 
 fn simulate_rebuild(file: Study, changes: Changes) -> Text {
@@ -58,15 +64,17 @@ fn simulate_rebuild(file: Study, changes: Changes) -> Text {
   report.simulation(file, trial, file.confirm(trial))
 }
 
-fn run(command: Command) -> Text {
-  match command {
-    :simulate(dir, name, changes) => simulate_rebuild(read_named_study(dir.path(), name), changes)
+fn run(options: Options) -> Text {
+  months = options.months
+  match options.command {
+    :simulate(dir, name, changes) =>
+      simulate_rebuild(read_named_study(dir.path(), name, months), changes)
   }
 }
 
 fn main() -> u8 {
-  command = cli.read<Command>("hashplan") catch e { return cli.report(e) }
-  output = run(command) catch e {
+  options = cli.read<Options>("hashplan") catch e { return cli.report(e) }
+  output = run(options) catch e {
     return io.report(2, "hashplan: {system.unquoted_line(e.message)}")
   }
 

@@ -1,7 +1,7 @@
 // These tests run the real main on a simulated machine.
 import server/scenarios { CommandResult, run_command, write_file }
 
-const catalog_header = "name,groups,page_size,threshold\n"
+const catalog_header = "name,groups,page_size,threshold,growth\n"
 const records_header = "key,length,accesses\n"
 
 // In ORDERS, the long record comes first in the only group, and pushes the busy one to page 3.
@@ -10,7 +10,7 @@ fn with_tool(scene: fn()) {
     main,
     autostart: false,
     files: [
-      ("site/catalog.csv", "{catalog_header}ORDERS,1,512,2000\nEMPTY,3,1024,800\n"),
+      ("site/catalog.csv", "{catalog_header}ORDERS,1,512,2000,0\nEMPTY,3,1024,800,5\n"),
       ("site/records/ORDERS.csv", "{records_header}a,50,100\nabc,1008,1\n"),
       ("site/records/EMPTY.csv", records_header),
     ],
@@ -24,11 +24,11 @@ fn refusal(message: Str) -> CommandResult {
 
 test "simulate shows the predicted and the measured counts" with scenarios {
   expected = """
-    ORDERS: 2 records, 101 accesses a day
+    ORDERS: 2 records (about 2 in 3 months), 101 accesses a day
 
-    layout   groups  page  threshold     size
-    present       1   512      2,000  1.5 KiB
-    rebuilt       1   512        500  1.5 KiB
+    layout   groups  page  threshold     size  reads/day  in 3 months
+    present       1   512      2,000  1.5 KiB        303          303
+    rebuilt       1   512        500  1.5 KiB        103          103
 
     layout   counts     primary  overflow  separate  reads/day
     present  predicted        1         2         0        303
@@ -42,7 +42,7 @@ test "simulate shows the predicted and the measured counts" with scenarios {
   with_tool(() => {
     expect run_command("simulate site ORDERS --threshold 500") == CommandResult { stdout: expected }
     expect run_command("simulate site EMPTY --groups 7 --page-size 2048").stdout
-      .contains("rebuilt       7  2,048        800  14.0 KiB\n")
+      .contains("rebuilt       7  2,048        800  14.0 KiB          0            0\n")
   })
 }
 
@@ -57,11 +57,22 @@ test "bad input is refused, with its place" with scenarios {
     expect run_command("simulate site ORDERS")
       == refusal("records/ORDERS.csv: the key \"a\" appears more than once")
 
-    write_file("site/catalog.csv", "{catalog_header}A,1,512,0\n")
+    write_file("site/catalog.csv", "{catalog_header}A,1,512,0,0\n")
     expect run_command("simulate site A") == refusal("site/records/A.csv: no such file or folder")
 
-    write_file("site/catalog.csv", "{catalog_header}A,0,512,0\n")
+    write_file("site/catalog.csv", "{catalog_header}A,0,512,0,0\n")
     expect run_command("simulate site A")
       == refusal("catalog.csv: groups: has to be from 1 to 100,000,000, on line 2")
+  })
+}
+
+test "growth slows the forecast, and leaves today's counts alone" with scenarios {
+  with_tool(() => {
+    write_file("site/catalog.csv", "{catalog_header}ORDERS,1,512,2000,100\n")
+    output = run_command("simulate site ORDERS --months 4").stdout
+    expect output.starts_with("ORDERS: 2 records (about 32 in 4 months)")
+    expect output.contains("present       1   512      2,000  1.5 KiB        303        1,509\n")
+    expect run_command("simulate site ORDERS --months 40")
+      == refusal("ORDERS: it would grow past 100,000,000 records or 256 GiB, so try fewer --months")
   })
 }

@@ -1,7 +1,7 @@
 // Words the results for the operator.
 import printf
 import unicode { Align }
-import ./layout { Counts, Layout }
+import ./layout { Counts }
 import ./study { Measured, Study, Trial }
 
 // The first columns hold words, and the rest hold numbers.
@@ -15,39 +15,45 @@ fn size_text(bytes: Int) -> Text { printf.format_size(bytes, :binary) }
 
 fn numbers(values: [Int]) -> List<Text> { values.map(value => value.with_commas()) }
 
-fn layout_cells(shown: Layout) -> List<Text> {
-  numbers([shown.groups, shown.page_size, shown.threshold])
+fn months_text(months: Int) -> Text { months.with_noun("month", "months") }
+
+fn trial_headings(months: Int, take cells: List<Text>) -> List<Text> {
+  cells.extend(["groups", "page", "threshold", "size", "reads/day", "in {months_text(months)}"])
+  cells
 }
 
-fn count_cells(counts: Counts) -> List<Text> {
-  numbers([Int(counts.primary), Int(counts.overflow), Int(counts.separate), counts.reads])
+fn trial_cells(trial: Trial, take cells: List<Text>) -> List<Text> {
+  cells.append(numbers([trial.layout.groups, trial.layout.page_size, trial.layout.threshold]))
+  cells.push(size_text(trial.bytes()))
+  cells + numbers([trial.counts.reads, trial.grown_reads])
+}
+
+fn count_cells(counts: Counts, take cells: List<Text>) -> List<Text> {
+  cells + numbers([Int(counts.primary), Int(counts.overflow), Int(counts.separate), counts.reads])
 }
 
 fn heading(file: Study) -> Text {
   records = file.records.items.size.with_noun("record", "records")
   accesses = file.records.accesses.with_noun("access", "accesses")
-  "{file.name}: {records}, {accesses} a day\n"
+  grown = "about {file.grown.size.with_commas()} in {months_text(file.months)}"
+  "{file.name}: {records} ({grown}), {accesses} a day\n"
 }
 
 pub fn simulation(file: Study, trial: Trial, measured: Measured) -> Text {
-  layouts: List<List<Text>> = [
-    ["layout", "groups", "page", "threshold", "size"],
-    concat_cells(["present"], layout_cells(file.present.layout), [size_text(file.present.bytes())]),
-    concat_cells(["rebuilt"], layout_cells(trial.layout), [size_text(trial.bytes())]),
+  layouts = [
+    trial_headings(file.months, ["layout"]),
+    trial_cells(file.present, ["present"]),
+    trial_cells(trial, ["rebuilt"]),
   ]
   counts: List<List<Text>> = [
     ["layout", "counts", "primary", "overflow", "separate", "reads/day"],
-    concat_cells(["present", "predicted"], count_cells(file.present.counts)),
-    concat_cells(["", "measured"], count_cells(measured.before)),
-    concat_cells(["rebuilt", "predicted"], count_cells(trial.counts)),
-    concat_cells(["", "measured"], count_cells(measured.after)),
+    count_cells(file.present.counts, ["present", "predicted"]),
+    count_cells(measured.before, ["", "measured"]),
+    count_cells(trial.counts, ["rebuilt", "predicted"]),
+    count_cells(measured.after, ["", "measured"]),
   ]
 
   "{heading(file)}\n{table_text(layouts, 1)}\n{table_text(counts, 2)}\n{confirmed}"
 }
 
 const confirmed = "The copies match the predictions, and every record survived the rebuild.\n"
-
-fn concat_cells(first: [Text], second: [Text], third: [Text] = []) -> List<Text> {
-  first.list() + second.list() + third.list()
-}

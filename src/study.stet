@@ -1,29 +1,34 @@
 // A hashed file that's being studied, and what's predicted for the layouts that are tried on it.
 import ./catalog { Listing }
+import ./growth { Months }
 import ./layout { Counts, Layout }
-import ./predict
-import ./records { Records }
+import ./predict { predict }
+import ./records { Record, Records }
 import ./replica
 
-pub data Trial { layout: Layout, counts: Counts }
+// `counts` are exact for the supplied records, and `grown_reads` is a forecast of a day's reads.
+pub data Trial { layout: Layout, counts: Counts, grown_reads: Int }
 
 pub fn Trial.bytes(self) -> Int { @counts.pages() * @layout.page_size }
 
 pub type Study {
   pub readonly name: Text,
   pub readonly records: Records,
+  pub readonly months: Months,
+  pub readonly grown: List<Record>,  // what the file is forecast to hold after those months
   pub readonly present: Trial,
 }
 
-pub fn Study.new(listing: Listing, take source: Records) -> Study {
-  present = trial_on(source, listing.layout())
-  Study { name: listing.name, records: source, present }
+pub fn Study.new(listing: Listing, take source: Records, months: Months) -> Study {
+  grown = growth.grow(source.items, growth.added_count(source.items.size, listing.growth, months))
+  present = trial_on(source.items, grown, listing.layout())
+  Study { name: listing.name, records: source, months, grown, present }
 }
 
-pub fn Study.trial(self, tried: Layout) -> Trial { trial_on(@records, tried) }
+pub fn Study.trial(self, tried: Layout) -> Trial { trial_on(@records.items, @grown, tried) }
 
-fn trial_on(source: Records, tried: Layout) -> Trial {
-  Trial { layout: tried, counts: predict.predict(source.items, tried) }
+fn trial_on(items: [Record], grown: [Record], tried: Layout) -> Trial {
+  Trial { layout: tried, counts: predict(items, tried), grown_reads: predict(grown, tried).reads }
 }
 
 // What was counted in the copies, before and after a rebuild.

@@ -19,7 +19,7 @@ expect_text() {
 }
 
 mkdir -p site/records
-printf 'name,groups,page_size,threshold\nORDERS,1,512,2000\n' > site/catalog.csv
+printf 'name,groups,page_size,threshold,growth\nORDERS,1,512,2000,0\n' > site/catalog.csv
 printf 'key,length,accesses\na,50,100\nabc,1008,1\n' > site/records/ORDERS.csv
 expect_exit 0 "$PROGRAM" simulate site ORDERS --threshold 500
 expect_text out 'The copies match the predictions'
