@@ -23,6 +23,8 @@ pub type Threshold = Int where 0 <= it <= 1 << 30, "has to be from 0 to 1,073,74
 pub type PageSize = Int
   where 512 <= it <= 16384 and it.is_power_of_two(), "has to be a power of two from 512 to 16384"
 
+pub type Reads = Int where 0 <= it < 1 << 62
+
 pub data Layout { groups: Groups, page_size: PageSize, threshold: Threshold }
 
 // Returns how many bytes of entries a page can hold.
@@ -40,7 +42,7 @@ pub fn group_of(hash: u32, groups: Groups) -> Int {
 }
 
 // A file's pages of each kind, and the page reads that a day's accesses take.
-pub data Counts { primary: u32, overflow: u32, separate: u32, reads: Int }
+pub data Counts { primary: u32, overflow: u32, separate: u32, reads: Reads }
 
 pub fn Counts.pages(self) -> Int { Int(@primary) + Int(@overflow) + Int(@separate) }
 

@@ -1,13 +1,13 @@
 // A hashed file that's being studied, and what's predicted for the layouts that are tried on it.
 import ./catalog { Listing }
 import ./growth { Months }
-import ./layout { Counts, Layout }
+import ./layout { Counts, Layout, Reads }
 import ./predict { predict }
 import ./records { Record, Records }
 import ./replica
 
 // `counts` are exact for the supplied records, and `grown_reads` is a forecast of a day's reads.
-pub data Trial { layout: Layout, counts: Counts, grown_reads: Int }
+pub data Trial { layout: Layout, counts: Counts, grown_reads: Reads }
 
 pub fn Trial.bytes(self) -> Int { @counts.pages() * @layout.page_size }
 

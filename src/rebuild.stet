@@ -1,0 +1,68 @@
+// Decides whether one layout may be recommended in place of another.
+must not panic
+
+import ./drive { Drive }
+import ./layout { PageSize, Reads }
+import ./study { Trial }
+
+// A change of layout that's worth recommending. Only `Rebuild.of` can make one.
+pub type Rebuild {
+  pub readonly drive: Drive,
+  pub readonly before: Trial,
+  pub readonly after: Trial,
+}
+  claim is_improvement(@drive, @before, @after)
+
+// The new layout takes no more reads and no more time, either now or later, and it saves a read.
+spec fn is_improvement(drive: Drive, before: Trial, after: Trial) -> Bool {
+  old_read = read_time(drive, before.layout.page_size)
+  new_read = read_time(drive, after.layout.page_size)
+
+  after.counts.reads <= before.counts.reads
+    and after.grown_reads <= before.grown_reads
+    and after.counts.reads * new_read <= before.counts.reads * old_read
+    and after.grown_reads * new_read <= before.grown_reads * old_read
+    and after.counts.reads + after.grown_reads < before.counts.reads + before.grown_reads
+}
+
+// A read takes a seek plus page_size / rate seconds. This is that in microseconds, times the rate.
+spec fn read_time(drive: Drive, page_size: Int) -> Int {
+  drive.seek.micros() * drive.bytes_per_second + page_size * 1_000_000
+}
+
+pub fn Rebuild.of(drive: Drive, before: Trial, after: Trial) -> Rebuild? {
+  claim (result is not none) == is_improvement(drive, before, after)
+  claim if result is some(made) {
+    made.drive == drive and made.before == before and made.after == after
+  }
+
+  pages = (before.layout.page_size, after.layout.page_size)
+  if is_worse(drive, (before.counts.reads, after.counts.reads), pages) { return none }
+  if is_worse(drive, (before.grown_reads, after.grown_reads), pages) { return none }
+  if before.counts.reads == after.counts.reads and before.grown_reads == after.grown_reads {
+    return none
+  }
+
+  Rebuild { drive, before, after }
+}
+
+// Each pair is the value before the rebuild and the one after it.
+fn is_worse(drive: Drive, reads: (Reads, Reads), page_size: (PageSize, PageSize)) -> Bool {
+  reads.1 > reads.0 or drive.read_cost(reads.1, page_size.1) > drive.read_cost(reads.0, page_size.0)
+}
+
+// Returns the reads that are saved over two days: tomorrow, and the last day of the forecast.
+pub fn Rebuild.saving(self) -> Int {
+  claim result > 0
+
+  (@before.counts.reads - @after.counts.reads) + (@before.grown_reads - @after.grown_reads)
+}
+
+// A rebuild reads the old file once, and writes the new one.
+pub fn Rebuild.time(self) -> Duration {
+  @drive.pass_time(@before.counts, @before.layout.page_size)
+    + @drive.pass_time(@after.counts, @after.layout.page_size)
+}
+
+// The old file is kept until morning, so the whole of the new one needs free space.
+pub fn Rebuild.bytes(self) -> Int { @after.bytes() }
