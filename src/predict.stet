@@ -34,13 +34,14 @@ pub simd fn predict_each(
   var separate = 0, common_reads = 0  // These are the same for any number of groups.
 
   for record in items {
-    (entry_bytes, own_pages) = placement(record, page_room, threshold)
+    own_pages = separate_pages(record, threshold, page_room)
     separate += own_pages
     common_reads += Int(record.accesses) * (1 + Int(own_pages))
 
     // The entry takes some whole pages' worth of room, and then from 1 byte to a page more.
-    whole_pages = (entry_bytes - 1) / page_room
-    rest = entry_bytes - whole_pages * page_room
+    size = entry_bytes(record, threshold)
+    whole_pages = (size - 1) / page_room
+    rest = size - whole_pages * page_room
     hash = u64(record.hash)
     accesses = u64(record.accesses)
 
@@ -75,12 +76,13 @@ pub simd fn predict_each(
   counts
 }
 
-// Returns the bytes that a record takes in its group, and the pages that it takes outside it.
-inline fn placement(record: Record, page_room: u32, threshold: Threshold) -> (u32, u32) {
-  head = layout.entry_header_bytes + u32(record.key_size)
-  if layout.is_separate(record.length, threshold) {
-    (head + layout.link_bytes, (record.length - 1) / page_room + 1)
-  } else {
-    (head + record.length, 0)
-  }
+// Returns the bytes that a record takes in its group.
+pub inline fn entry_bytes(record: Record, threshold: Threshold) -> u32 {
+  is_separate = layout.is_separate(record.length, threshold)
+  body = if is_separate { u32(layout.link_bytes) } else { record.length }
+  layout.entry_header_bytes + u32(record.key_size) + body
+}
+
+inline fn separate_pages(record: Record, threshold: Threshold, page_room: u32) -> u32 {
+  if layout.is_separate(record.length, threshold) { (record.length - 1) / page_room + 1 } else { 0 }
 }
