@@ -2,7 +2,7 @@
 import ./layout { Counts, PageSize, Reads }
 
 pub type Seek = Duration where 0s <= it <= 1s, "has to be from 0s to 1s"
-pub type Rate = Int where 1000 <= it <= 1 << 40, "has to be from 1000 to 1T bytes a second"
+pub type Rate = Int where 1000 <= it <= 1 << 40
 
 pub data Drive { seek: Seek, bytes_per_second: Rate }
 

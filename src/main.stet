@@ -2,20 +2,28 @@
 import cli
 import io
 import system
+import ./byte_count { ByteCount }
 import ./catalog { Listing }
+import ./drive { Drive, Rate, Seek }
 import ./growth { Months }
 import ./layout { Groups, Layout, PageSize, Threshold }
 import ./records
 import ./report
+import ./search
 import ./study { Study }
 
 // Plans the rebuilds of overflowing hashed files. DIR holds catalog.csv and records/NAME.csv.
 data Options {
   months: Months = 3,  // how many months of growth to plan for
+  seek: Seek = 8ms,  // how long the system's disk takes to reach a page
+  transfer: Transfer = ByteCount { bytes: 4 << 20 },  // how much that disk moves in a second
   command: Command,
 }
 
+type Transfer = ByteCount where Rate.of(it.bytes) is not none, "has to be from 1000 to 1T"
+
 type Command =
+  | layouts(dir: cli.File, name: Text)            // list the best layouts for one file
   | simulate(dir: cli.File, name: Text, Changes)  // rebuild a copy of one file in a layout of yours
 
 data Changes {
@@ -24,7 +32,7 @@ data Changes {
   threshold: Threshold?,  // the length above which a record is stored separately, if it's to change
 }
 
-Options is cli.Cli { command as "COMMAND" }
+Options is cli.Cli { transfer as "--transfer SIZE", command as "COMMAND" }
 Changes is cli.Cli
 
 type BadInput { message: Text }
@@ -66,7 +74,12 @@ fn simulate_rebuild(file: Study, changes: Changes) -> Text {
 
 fn run(options: Options) -> Text {
   months = options.months
+  drive = Drive { seek: options.seek, bytes_per_second: options.transfer.bytes }
   match options.command {
+    :layouts(dir, name) => {
+      file = read_named_study(dir.path(), name, months)
+      report.layouts(file, search.search(file, drive))
+    }
     :simulate(dir, name, changes) =>
       simulate_rebuild(read_named_study(dir.path(), name, months), changes)
   }

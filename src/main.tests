@@ -76,3 +76,35 @@ test "growth slows the forecast, and leaves today's counts alone" with scenarios
       == refusal("ORDERS: it would grow past 100,000,000 records or 256 GiB, so try fewer --months")
   })
 }
+
+test "layouts lists the rebuilds that are worth considering" with scenarios {
+  expected = """
+    ORDERS: 2 records (about 2 in 3 months), 101 accesses a day
+
+    layout   groups   page  threshold     size  reads/day  in 3 months  time
+    present       1    512      2,000  1.5 KiB        303          303
+    1             1  2,048      2,000  2.0 KiB        101          101  17ms
+    2             1    512        512  1.5 KiB        103          103  33ms
+
+    Tested 37 layouts. Each one listed saves the most reads for its time and size.
+
+    """
+  with_tool(() => {
+    expect run_command("layouts site ORDERS") == CommandResult { stdout: expected }
+    expect run_command("layouts site EMPTY").stdout
+      .ends_with("None saves reads without being slower.\n")
+  })
+}
+
+test "a disk that never seeks gains nothing from a larger page" with scenarios {
+  with_tool(() => {
+    expect not run_command("layouts site ORDERS --seek 0s --transfer 1M").stdout.contains("2,048")
+  })
+}
+
+test "an impossible disk is refused" with scenarios {
+  with_tool(() => {
+    option = each("--seek 2s", "--transfer 999", "--transfer 2T", "--transfer fast", "--months=-1")
+    expect run_command("layouts site ORDERS {option}").exit_code == 2
+  })
+}

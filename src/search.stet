@@ -16,7 +16,7 @@ const threshold_sixteenths = [16, 8, 32, 4, 64, 2, 1]
 // The group counts run from enough to overfill the primary pages today, to enough to leave them
 // mostly empty once the file has grown. More than that would buy very few reads with much disk.
 const ladder_size = 2 * lanes
-const highest_load = 1.2
+const highest_load = 4.0
 const lowest_load = 0.15
 
 // `rebuilds` go from the greatest saving down, and leave out any that another beats on all counts.
@@ -82,7 +82,7 @@ fn test_group_counts(file: Study, page_size: PageSize, split: Split) -> List<Tri
 
     today = predict_each(file.records.items, group_counts, page_size, threshold)
     later = if file.grown.size == file.records.items.size {
-      today
+      copy today
     } else {
       predict_each(file.grown, group_counts, page_size, threshold)
     }

@@ -1,0 +1,16 @@
+// A number of bytes on the command line, such as 4096, 500M or 1.5G. A K is 1,024, as in df.
+import settings
+
+pub data ByteCount { bytes: Int } where bytes >= 0
+
+pub ByteCount is Shown {
+  fn text(self) -> Text { "{@bytes}" }
+}
+
+pub ByteCount is FromText {
+  misfit = "has to be a size, such as 4096, 500M or 1.5G"
+
+  fn read(text: Str) -> ByteCount? {
+    ByteCount { bytes: try settings.SizeBase.binary.parse_size(text) }
+  }
+}
