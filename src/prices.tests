@@ -1,0 +1,21 @@
+import ./exhaustive { Few, Menus }
+
+test "a ceiling is never below what can be saved" (menus: Menus, time: Few, bytes: Few) {
+  files = exhaustive.offers_of(menus)
+  ceilings = Ceilings.new(files, Budget { time: 20, bytes: 12 })
+  for first in 0..=files.size {
+    expect ceilings.of_rest(first, Budget { time, bytes })
+      >= F64(exhaustive.best_saving(files[first..], time, bytes))
+  }
+}
+
+test "a ceiling is tight when the best offers use up the budget" {
+  files: List<List<Offer>> = [
+    [Offer { time: 10, bytes: 1, saving: 500 }],
+    [Offer { time: 1, bytes: 10, saving: 400 }],
+    [Offer { time: 10, bytes: 10, saving: 300 }],
+    [Offer { time: 11, bytes: 1, saving: 200 }],
+  ]
+  budget = Budget { time: 11, bytes: 11 }
+  expect 900.0 <= Ceilings.new(files, budget).of_rest(0, budget) < 900.01
+}
