@@ -1,0 +1,71 @@
+import random
+import ./exhaustive { Menus }
+
+type Allowance = Int where 0 <= it <= 30
+
+// Checks that the picks fit, and that they save what the choice says.
+fn expect_consistent(choice: Choice, files: [List<Offer>], budget: Budget) {
+  expect choice.picks.size == files.size
+  var picked = List<Offer>()
+  for i, pick in choice.picks {
+    if pick is some(at) { picked.push(files[i][at]) }
+  }
+
+  expect picked.sum(offer => offer.time) <= budget.time
+  expect picked.sum(offer => offer.bytes) <= budget.bytes
+  expect picked.sum(offer => offer.saving) == choice.saving
+}
+
+fn random_files(seed: Int, count: Size, scale: Int) -> List<List<Offer>> {
+  var rng = random.new(seed)
+  List.filled_by(count, _ => List.filled_by(3, _ => {
+    (time, bytes) = (rng.below(100 * scale), rng.below(100 * scale))
+
+    // A saving that follows its cost makes the choice hard.
+    Offer { time, bytes, saving: time + bytes + 1 + rng.below(20 * scale) }
+  }))
+}
+
+test "it saves as much as trying every choice" (menus: Menus, time: Allowance, bytes: Allowance) {
+  files = exhaustive.offers_of(menus)
+  choice = choose(files, Budget { time, bytes })
+  expect_consistent(choice, files, Budget { time, bytes })
+  expect choice.saving == exhaustive.best_saving(files, time, bytes)
+  expect choice.most_missed == 0.0
+}
+
+test "it finds the best of close choices, whatever the size of the numbers" {
+  scale = each(1, 1 << 50)
+  files = random_files(each(0..10), 8, scale)
+  budget = Budget { time: 200 * scale, bytes: 150 * scale }
+  choice = choose(files, budget)
+  expect_consistent(choice, files, budget)
+  expect choice.saving == exhaustive.best_saving(files, budget.time, budget.bytes)
+}
+
+test "a search that's cut short owns up to all that it missed" {
+  var misses = 0
+  for seed in 0..30 {
+    files = random_files(seed, 7, 1)
+    budget = Budget { time: 200, bytes: 150 }
+    choice = choose_with_widths(files, budget, [1, 2])
+    expect_consistent(choice, files, budget)
+
+    missed = exhaustive.best_saving(files, budget.time, budget.bytes) - choice.saving
+    expect F64(missed) <= choice.most_missed
+    if missed > 0 { misses += 1 }
+  }
+
+  expect misses > 0
+}
+
+test "two small rebuilds can beat the one that's the best value" {
+  files: List<List<Offer>> = [
+    [Offer { time: 6, bytes: 1, saving: 70 }],
+    [Offer { time: 5, bytes: 1, saving: 50 }],
+    [Offer { time: 5, bytes: 1, saving: 50 }],
+  ]
+  expect choose(files, Budget { time: 10, bytes: Int.max_value() }).picks == [none, 0, 0]
+  expect choose(files, Budget { time: 9, bytes: Int.max_value() }).picks == [0, none, none]
+  expect choose(files, Budget { time: 10, bytes: 0 }).picks == [none, none, none]
+}
