@@ -1,6 +1,4 @@
 // Decides whether one layout may be recommended in place of another.
-must not panic
-
 import ./drive { Drive }
 import ./layout { PageSize, Reads }
 import ./study { Trial }
@@ -31,6 +29,7 @@ spec fn read_time(drive: Drive, page_size: Int) -> Int {
 }
 
 pub fn Rebuild.of(drive: Drive, before: Trial, after: Trial) -> Rebuild? {
+  claim never panics
   claim (result is not none) == is_improvement(drive, before, after)
   claim if result is some(made) {
     made.drive == drive and made.before == before and made.after == after
@@ -53,6 +52,7 @@ fn is_worse(drive: Drive, reads: (Reads, Reads), page_size: (PageSize, PageSize)
 
 // Returns the reads that are saved over two days: tomorrow, and the last day of the forecast.
 pub fn Rebuild.saving(self) -> Int {
+  claim never panics
   claim result > 0
 
   (@before.counts.reads - @after.counts.reads) + (@before.grown_reads - @after.grown_reads)
@@ -60,6 +60,8 @@ pub fn Rebuild.saving(self) -> Int {
 
 // A rebuild reads the old file once, and writes the new one.
 pub fn Rebuild.time(self) -> Duration {
+  claim never panics
+
   @drive.pass_time(@before.counts, @before.layout.page_size)
     + @drive.pass_time(@after.counts, @after.layout.page_size)
 }

@@ -23,6 +23,9 @@ const lowest_load = 0.15
 pub data Findings { tested: Int, rebuilds: List<Rebuild> }
 
 pub fn search(file: Study, drive: Drive) -> Findings {
+  // Each rebuild was judged against this file's present layout, on this drive.
+  claim every found in result.rebuilds { found.before == file.present and found.drive == drive }
+
   trials = test_layouts(file)
   better = trials.filter_map(trial => Rebuild.of(drive, file.present, trial))
   Findings { tested: trials.size, rebuilds: offer.unbeaten(better, offer_of) }

@@ -1,0 +1,55 @@
+// Tonight's plan. The knapsack proposes it, and nothing that's over an allowance can be a Plan.
+import ./knapsack
+import ./prices { Budget }
+import ./rebuild { Rebuild }
+import ./search { Findings }
+
+pub type Window = Duration where it >= 0s, "can't be negative"
+
+pub data Allowance { window: Window, disk_bytes: Int } where disk_bytes >= 0
+
+pub type Plan {
+  pub readonly allowance: Allowance,
+  pub readonly rebuilds: List<Rebuild?>,  // one place for each file, so none is rebuilt twice
+  pub readonly most_missed: F64,          // how much more another choice might save
+}
+  // The rebuilds run one after another, and all the new files are on the disk together.
+  claim @rebuilds.sum(micros_of) <= @allowance.window.micros()
+  claim @rebuilds.sum(bytes_of) <= @allowance.disk_bytes
+
+fn micros_of(slot: Rebuild?) -> Int {
+  if slot is some(chosen) { chosen.time().micros() } else { 0 }
+}
+
+fn bytes_of(slot: Rebuild?) -> Int {
+  if slot is some(chosen) { chosen.bytes() } else { 0 }
+}
+
+pub fn Plan.time(self) -> Duration { @rebuilds.sum(micros_of) * 1us }
+
+pub fn Plan.bytes(self) -> Int { @rebuilds.sum(bytes_of) }
+
+pub fn Allowance.covers(self, rebuild: Rebuild) -> Bool {
+  rebuild.time() <= @window and rebuild.bytes() <= @disk_bytes
+}
+
+// Chooses tonight's rebuilds from what was found for each file.
+pub fn Plan.new(files: [Findings], allowance: Allowance) -> Plan {
+  claim result.allowance == allowance and result.rebuilds.size == files.size
+  claim every i, slot in result.rebuilds {
+    if slot is some(chosen) { files[i].rebuilds.has(chosen) }
+  }
+
+  offers = files.map(file => file.rebuilds.map(search.offer_of))
+  budget = Budget { time: allowance.window.micros(), bytes: allowance.disk_bytes }
+  choice = knapsack.choose(offers, budget)
+
+  var rebuilds = List<Rebuild?>()
+  for i, file in files {
+    rebuilds.push(choice.picks[i].map(pick => file.rebuilds[pick]))
+  }
+
+  if rebuilds.sum(micros_of) > allowance.window.micros() { panic("the plan overruns the window") }
+  if rebuilds.sum(bytes_of) > allowance.disk_bytes { panic("the plan overfills the disk") }
+  Plan { allowance, rebuilds, most_missed: choice.most_missed }
+}
