@@ -1,12 +1,15 @@
 // The command line. This is the only module that reads files or prints.
 import cli
+import cores
 import io
+import parallel
 import system
 import ./byte_count { ByteCount }
 import ./catalog { Listing }
 import ./drive { Drive, Rate, Seek }
 import ./growth { Months }
 import ./layout { Groups, Layout, PageSize, Threshold }
+import ./plan { Allowance, Plan, Window }
 import ./records
 import ./report
 import ./search
@@ -23,8 +26,14 @@ data Options {
 type Transfer = ByteCount where Rate.of(it.bytes) is not none, "has to be from 1000 to 1T"
 
 type Command =
-  | layouts(dir: cli.File, name: Text)            // list the best layouts for one file
+  | plan(dir: cli.File, Night)  // choose tonight's rebuilds, and confirm them on copies
+  | layouts(dir: cli.File, name: Text)  // list the best layouts for one file
   | simulate(dir: cli.File, name: Text, Changes)  // rebuild a copy of one file in a layout of yours
+
+data Night {
+  window: Window,   // the time for tonight's rebuilds, such as 1h30m
+  disk: ByteCount,  // the free space for the new files, such as 500M
+}
 
 data Changes {
   groups: Groups?,        // the number of groups, if it's to change
@@ -33,6 +42,7 @@ data Changes {
 }
 
 Options is cli.Cli { transfer as "--transfer SIZE", command as "COMMAND" }
+Night is cli.Cli { window as "--window TIME", disk as "--disk SIZE" }
 Changes is cli.Cli
 
 type BadInput { message: Text }
@@ -54,11 +64,25 @@ fn read_study(dir: Path, listing: Listing, months: Months) -> Study {
   Study.new(listing, source, months) catch e { fail BadInput { message: "{listing.name}: {e}" } }
 }
 
+fn read_studies(dir: Path, months: Months) -> List<Study> {
+  cores.map(read_catalog(dir), listing => read_study(dir, listing, months))
+}
+
 fn read_named_study(dir: Path, name: Str, months: Months) -> Study {
   listings = read_catalog(dir)
   listing = listings.first_where(listing => listing.name == name)
     else fail BadInput { message: "catalog.csv doesn't list \"{name}\"" }
   read_study(dir, listing, months)
+}
+
+fn plan_night(files: [Study], drive: Drive, night: Night) -> Text {
+  findings = parallel.map(files, file => search.search(file, drive))
+  chosen = Plan.new(findings, Allowance { window: night.window, disk_bytes: night.disk.bytes })
+  measured = parallel.filled_by(files.size, i => {
+    chosen.rebuilds[i].map(rebuild => files[i].confirm(rebuild.after))
+  })
+
+  report.night(files, findings, chosen, measured)
 }
 
 fn simulate_rebuild(file: Study, changes: Changes) -> Text {
@@ -76,6 +100,7 @@ fn run(options: Options) -> Text {
   months = options.months
   drive = Drive { seek: options.seek, bytes_per_second: options.transfer.bytes }
   match options.command {
+    :plan(dir, night) => plan_night(read_studies(dir.path(), months), drive, night)
     :layouts(dir, name) => {
       file = read_named_study(dir.path(), name, months)
       report.layouts(file, search.search(file, drive))

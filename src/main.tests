@@ -1,5 +1,6 @@
 // These tests run the real main on a simulated machine.
 import server/scenarios { CommandResult, run_command, write_file }
+import ./model
 
 const catalog_header = "name,groups,page_size,threshold,growth\n"
 const records_header = "key,length,accesses\n"
@@ -36,7 +37,7 @@ test "simulate shows the predicted and the measured counts" with scenarios {
     rebuilt  predicted        1         0         2        103
              measured         1         0         2        103
 
-    The copies match the predictions, and every record survived the rebuild.
+    The copies match the predictions, and every record survived.
 
     """
   with_tool(() => {
@@ -106,5 +107,89 @@ test "an impossible disk is refused" with scenarios {
   with_tool(() => {
     option = each("--seek 2s", "--transfer 999", "--transfer 2T", "--transfer fast", "--months=-1")
     expect run_command("layouts site ORDERS {option}").exit_code == 2
+  })
+}
+
+test "plan says what to rebuild, and confirms it on a copy" with scenarios {
+  expected = """
+    Rebuild 1 of 2 files tonight.
+
+    file    layout   groups   page  threshold     size  reads/day  in 3 months  time
+    ORDERS  present       1    512      2,000  1.5 KiB        303          303
+            rebuilt       1  2,048      2,000  2.0 KiB        101          101  17ms
+
+    left alone  because
+    EMPTY       no tested layout saves reads without being slower
+
+    time         17ms of 1s
+    disk         2.0 KiB of 2.0 KiB
+    reads/day    from 303 to 101 (66.7% fewer)
+    in 3 months  from 303 to 101 (66.7% fewer)
+    search       the best choice among 49 layouts
+
+    rebuilt copy  counts     primary  overflow  separate  reads/day
+    ORDERS        predicted        1         0         0        101
+                  measured         1         0         0        101
+
+    The copies match the predictions, and every record survived.
+
+    """
+  with_tool(() => {
+    expect run_command("plan site --window 1s --disk 2K") == CommandResult { stdout: expected }
+  })
+}
+
+test "a tighter allowance gives a cheaper plan, or none" with scenarios {
+  with_tool(() => {
+    expect run_command("plan site --window 1s --disk 2047").stdout.contains("from 303 to 103")
+    for tight in ["--window 16ms --disk 1G", "--window 1h --disk 1535", "--window 0s --disk 0"] {
+      output = run_command("plan site {tight}").stdout
+      expect output.starts_with("Rebuild 0 of 2 files tonight.")
+      expect output.contains("ORDERS      no better layout fits the time and disk, even by itself")
+    }
+  })
+}
+
+test "the busier of two files gets the only place" with scenarios {
+  with_tool(() => {
+    write_file("site/catalog.csv", "{catalog_header}ORDERS,1,512,2000,0\nBUSY,1,512,2000,0\n")
+    write_file("site/records/BUSY.csv", "{records_header}a,50,900\nabc,1008,1\n")
+    output = run_command("plan site --window 20ms --disk 1G").stdout
+    expect output.contains("ORDERS      the time and disk are better spent on other files\n")
+    expect output.contains("from 3,006 to 1,204")
+  })
+}
+
+test "the order of an export doesn't change the plan" with scenarios {
+  with_tool(() => {
+    lines = model.made_up_csv(30, 1).lines().map(line => "{line}\n")
+    write_file("site/catalog.csv", "{catalog_header}ORDERS,2,512,2000,10\n")
+    write_file("site/records/ORDERS.csv", lines.join(""))
+    first = run_command("plan site --window 1h --disk 100K")
+    expect first.stdout.starts_with("Rebuild 1 of 1 file tonight.")
+
+    write_file("site/records/ORDERS.csv", records_header + lines[1..].reversed().join(""))
+    expect run_command("plan site --window 1h --disk 100K") == first
+  })
+}
+
+test "a catalog may be empty" with scenarios {
+  with_tool(() => {
+    write_file("site/catalog.csv", catalog_header)
+    expect run_command("plan site --window 1h --disk 1G")
+      == CommandResult { stdout: "Rebuild 0 of 0 files tonight.\n" }
+  })
+}
+
+test "plan needs both allowances, and every file's records" with scenarios {
+  with_tool(() => {
+    for options in ["--window 1h", "--disk 1G", "--window=-1s --disk 1G", "--window 1h --disk=-1"] {
+      expect run_command("plan site {options}").exit_code == 2
+    }
+
+    write_file("site/records/EMPTY.csv", "{records_header}a,long,1\n")
+    expect run_command("plan site --window 1h --disk 1G") == refusal(
+      "records/EMPTY.csv: line 2: length has to be a whole number from 0 to 1,073,741,824"
+    )
   })
 }

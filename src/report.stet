@@ -2,6 +2,7 @@
 import printf
 import unicode { Align }
 import ./layout { Counts }
+import ./plan { Plan }
 import ./search { Findings }
 import ./study { Measured, Study, Trial }
 
@@ -41,6 +42,10 @@ fn trial_cells(trial: Trial, take cells: List<Text>) -> List<Text> {
   cells + numbers([trial.counts.reads, trial.grown_reads])
 }
 
+fn count_headings(first: Str) -> List<Text> {
+  [first, "counts", "primary", "overflow", "separate", "reads/day"]
+}
+
 fn count_cells(counts: Counts, take cells: List<Text>) -> List<Text> {
   cells + numbers([Int(counts.primary), Int(counts.overflow), Int(counts.separate), counts.reads])
 }
@@ -59,7 +64,7 @@ pub fn simulation(file: Study, trial: Trial, measured: Measured) -> Text {
     trial_cells(trial, ["rebuilt"]),
   ]
   counts: List<List<Text>> = [
-    ["layout", "counts", "primary", "overflow", "separate", "reads/day"],
+    count_headings("layout"),
     count_cells(file.present.counts, ["present", "predicted"]),
     count_cells(measured.before, ["", "measured"]),
     count_cells(trial.counts, ["rebuilt", "predicted"]),
@@ -69,7 +74,7 @@ pub fn simulation(file: Study, trial: Trial, measured: Measured) -> Text {
   "{heading(file)}\n{table_text(layouts, 1)}\n{table_text(counts, 2)}\n{confirmed}"
 }
 
-const confirmed = "The copies match the predictions, and every record survived the rebuild.\n"
+const confirmed = "The copies match the predictions, and every record survived.\n"
 
 pub fn layouts(file: Study, findings: Findings) -> Text {
   var rows: List<List<Text>> = [
@@ -90,5 +95,99 @@ pub fn layouts(file: Study, findings: Findings) -> Text {
   "{heading(file)}\n{table_text(rows, 1)}\n{tested} {verdict}\n"
 }
 
+// Each list has an item for each file.
+pub fn night(files: [Study], findings: [Findings], plan: Plan, measured: [Measured?]) -> Text {
+  count = plan.rebuilds.count(slot => slot is not none)
+  var sections: List<Text> = [
+    "Rebuild {count.with_commas()} of {files.size.with_noun("file", "files")} tonight.\n",
+  ]
+  if count > 0 { sections.push(rebuild_table(files, plan)) }
+  if count < files.size { sections.push(files_left(files, findings, plan)) }
+  if count > 0 {
+    sections.push(totals(files, findings, plan))
+    sections.push(copy_table(files, plan, measured))
+    sections.push(confirmed)
+  }
+
+  sections.join("\n")
+}
+
+fn rebuild_table(files: [Study], plan: Plan) -> Text {
+  var rows: List<List<Text>> = [trial_headings(files[0].months, ["file", "layout"]) + ["time"]]
+  for i, slot in plan.rebuilds {
+    rebuild = slot else continue
+    rows.push(trial_cells(rebuild.before, [files[i].name, "present"]))
+    rows.push(trial_cells(rebuild.after, ["", "rebuilt"]) + [time_text(rebuild.time())])
+  }
+
+  table_text(rows, 2)
+}
+
+fn files_left(files: [Study], findings: [Findings], plan: Plan) -> Text {
+  var rows: List<List<Text>> = [["left alone", "because"]]
+  for i, slot in plan.rebuilds {
+    if slot is not none { continue }
+    better = findings[i].rebuilds
+    reason = if better.is_empty() {
+      "no tested layout saves reads without being slower"
+    } else if better.any(rebuild => plan.allowance.covers(rebuild)) {
+      "the time and disk are better spent on other files"
+    } else {
+      "no better layout fits the time and disk, even by itself"
+    }
+
+    rows.push([files[i].name, reason])
+  }
+
+  table_text(rows, 2)
+}
+
+fn totals(files: [Study], findings: [Findings], plan: Plan) -> Text {
+  before = files.map(file => file.present)
+  after = List.filled_by(files.size, i => plan.rebuilds[i]?.after else before[i])
+  today = reads_change(before, after, trial => trial.counts.reads)
+  later = reads_change(before, after, trial => trial.grown_reads)
+  table_text(
+    [
+      ["time", "{time_text(plan.time())} of {time_text(plan.allowance.window)}"],
+      ["disk", "{size_text(plan.bytes())} of {size_text(plan.allowance.disk_bytes)}"],
+      ["reads/day", today],
+      ["in {months_text(files[0].months)}", later],
+      ["search", search_verdict(findings.sum(file => file.tested), plan.most_missed)],
+    ],
+    2,
+  )
+}
+
+fn reads_change(before: [Trial], after: [Trial], reads: fn(Trial) -> Int) -> Text {
+  old_total = before.sum(trial => i128(reads(trial)))
+  new_total = after.sum(trial => i128(reads(trial)))
+  percent = 100.0 * F64(old_total - new_total) / F64(old_total)
+  "from {"{old_total}".with_commas()} to {"{new_total}".with_commas()} ({percent.to_fixed(1)}% fewer)"
+}
+
+fn search_verdict(tested: Int, most_missed: F64) -> Text {
+  among = "among {tested.with_noun("layout", "layouts")}"
+  if most_missed == 0.0 { return "the best choice {among}" }
+
+  // A saving is over two days.
+  daily = (most_missed / 2.0).ceil().to_fixed(0).with_commas()
+  "within {daily} reads/day of the best choice {among}"
+}
+
+fn copy_table(files: [Study], plan: Plan, measured: [Measured?]) -> Text {
+  var rows = [count_headings("rebuilt copy")].list()
+  for i, slot in plan.rebuilds {
+    rebuild = slot else continue
+    counted = measured[i] else panic("every rebuild is confirmed")
+    rows.push(count_cells(rebuild.after.counts, [files[i].name, "predicted"]))
+    rows.push(count_cells(counted.after, ["", "measured"]))
+  }
+
+  table_text(rows, 2)
+}
+
 expect [0s, 1us, 1s, 61.5s, 25h + 5s].map(time => time_text(time))
   == ["0ms", "1ms", "1s", "1m02s", "25h00m05s"]
+
+expect search_verdict(900, 2001.0) == "within 1,001 reads/day of the best choice among 900 layouts"
