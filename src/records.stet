@@ -88,7 +88,23 @@ pub fn parse(text: Str) -> Records fails Invalid | csv.ParseError {
 
   parallel.sort_by_int(edit items, record => Int(record.hash))
   order_equal_hashes(edit items, keys)
-  Records { items, accesses: total_accesses, keys }
+  ordered_keys = gather_keys(edit items, keys)
+  Records { items, accesses: total_accesses, keys: ordered_keys }
+}
+
+// Lays the keys out in the records' order. The copies go through them three times, and would
+// otherwise miss the cache at each one.
+fn gather_keys(edit items: [Record], keys: [u8]) -> List<u8> {
+  var gathered = List<u8>()
+  gathered.reserve(keys.size)
+  for i in 0..items.size {
+    if items.get(i + 16) is some(ahead) { keys.prefetch(ahead.key_at) }
+    key = key_in(keys, items[i])
+    items[i].key_at = gathered.size
+    gathered.extend(key)
+  }
+
+  gathered
 }
 
 fn column(names: [Text], wanted: Str) -> Int {
