@@ -16,7 +16,7 @@
 
 ## Other rules
 - For each page size, the tested thresholds are the present one, the powers of two from a sixteenth of a page to four pages, and 1,073,741,824, which stores nothing separately. Of those that divide the records alike, only one is tested, and the present one is preferred.
-- The tested group counts are the present one and 31 others, from a quarter of what today's entries would fill to enough to be 15% full after growth.
+- The tested group counts are the present one and up to 31 others, from a quarter of what today's entries would fill to enough to be 15% full after growth.
 - Of a file's layouts that save the same reads, the quickest to rebuild is preferred, and then the smallest.
 - Growth compounds monthly and can't be negative, so give 0 for a file that shrinks. New records have the sizes of the supplied ones, and no accesses: the forecast is what today's accesses will cost in the fuller file.
 - The same records give the same report, in whatever order they were exported.

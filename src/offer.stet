@@ -5,8 +5,10 @@ pub data Offer { time: Int = 0, bytes: Int = 0, saving: i128 = 0 }
 
 // Drops each item if another saves as much for no more time and no more bytes. Of equal items, the
 // first stays. The rest are returned from the greatest saving down, with the quickest first.
-pub fn unbeaten<T: Copy + Equal>(take items: List<T>, offer_of: fn(T) -> Offer) -> List<T> {
-  claim every item in result { (old items).has(item) }
+pub fn unbeaten<T: Copy>(take items: List<T>, offer_of: fn(T) -> Offer) -> List<T> {
+  claim every item in result {
+    any given in old items { identical(given, item) }
+  }
 
   items.sort_with((a, b) => comes_before(offer_of(a), offer_of(b)))
 
