@@ -3,6 +3,7 @@
 // It takes the files in turn, and keeps each partial choice that nothing beats and whose ceiling is
 // above the best known answer. That's exact. But the problem is NP-hard, so when there are too many
 // partial choices it keeps the most promising, and reports the highest ceiling that it gave up on.
+import ./beam { Beam, Goal, Step }
 import ./offer { Offer }
 import ./prices { Budget, Ceilings }
 
@@ -55,10 +56,6 @@ fn largest_share(offers: [Offer], budget: Budget) -> F64 {
   largest
 }
 
-// A choice for the files so far. It extends the one at `step.parent` in the list before.
-type Partial { total: Offer, ceiling: F64, step: Step }
-type Step { parent: Int, pick: Int? }
-
 // Returns a choice that saves more than `known` if it finds one, and otherwise `known`.
 fn improve(
   take known: Choice,
@@ -67,63 +64,28 @@ fn improve(
   ceilings: Ceilings,
   width: Int,
 ) -> Choice {
-  to_beat = F64(known.saving + 1)
-  var partials: List<Partial> = [
-    Partial { total: Offer {}, ceiling: 0.0, step: Step { parent: 0, pick: none } },
-  ]
-  var history = List<List<Step>>(), highest_dropped = 0.0
-
-  for turn, offers in files {
-    var next = List<Partial>()
-    extend_each(partials, offers, (total, step) => {
-      if not budget.covers(total) { return }
-      left = Budget { time: budget.time - total.time, bytes: budget.bytes - total.bytes }
-      ceiling = F64(total.saving) + ceilings.of_rest(turn + 1, left)
-      if ceiling >= to_beat { next.push(Partial { total, ceiling, step }) }
-    })
-
-    partials = offer.unbeaten(next, partial => partial.total)
-    if partials.size > width {
-      partials.sort_by(partial => -partial.ceiling)
-      highest_dropped = max(highest_dropped, partials[width].ceiling)
-      partials.truncate(width)
-    }
-
-    history.push(partials.map(partial => partial.step))
+  goal = Goal { budget, ceilings, to_beat: F64(known.saving + 1), width }
+  var partials = Beam.new(goal), history = List<List<Step>>()
+  for offers in files {
+    partials.extend(offers, goal)
+    history.push(partials.steps())
   }
 
-  if partials.find_max_by(partial => partial.total.saving) is some(last)
-      and partials[last].total.saving > known.saving {
+  if partials.best() is some((last, saving)) and saving > known.saving {
     known.picks = picks_to(history, last)
-    known.saving = partials[last].total.saving
+    known.saving = saving
   }
 
-  missed = (highest_dropped - F64(known.saving)).floor()
+  missed = (partials.highest_dropped - F64(known.saving)).floor()
   Choice { ..known, most_missed: max(missed, 0.0) }
-}
-
-// Visits each way to add one of the offers, or none of them, to one of the partial choices.
-inline fn extend_each(partials: [Partial], offers: [Offer], visit: fn(Offer, Step)) {
-  for parent, partial in partials {
-    visit(partial.total, Step { parent, pick: none })
-    for pick, offer in offers {
-      total = Offer {
-        time: partial.total.time + offer.time,
-        bytes: partial.total.bytes + offer.bytes,
-        saving: partial.total.saving + offer.saving,
-      }
-
-      visit(total, Step { parent, pick })
-    }
-  }
 }
 
 // Follows the steps back from the last file's choice to the first's.
 fn picks_to(history: [List<Step>], last: Int) -> List<Int?> {
   var picks = List<Int?>(), at = last
   for steps in reverse history {
-    picks.push(steps[at].pick)
-    at = steps[at].parent
+    picks.push(steps[at].pick())
+    at = Int(steps[at].parent)
   }
 
   picks.reversed()

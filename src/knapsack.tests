@@ -1,5 +1,6 @@
 import random
 import ./exhaustive { Menus }
+import ./plain_knapsack
 
 type Allowance = Int where 0 <= it <= 30
 
@@ -68,4 +69,29 @@ test "two small rebuilds can beat the one that's the best value" {
   expect choose(files, Budget { time: 10, bytes: Int.max_value() }).picks == [none, 0, 0]
   expect choose(files, Budget { time: 9, bytes: Int.max_value() }).picks == [0, none, none]
   expect choose(files, Budget { time: 10, bytes: 0 }).picks == [none, none, none]
+}
+
+test "it makes the plain search's choice, even between equals" (
+  menus: Menus,
+  time: Allowance,
+  bytes: Allowance,
+) {
+  files = exhaustive.offers_of(menus)
+  budget = Budget { time, bytes }
+  for widths in [[1, 2], [2, 3], [3, 100]] {
+    expect choose_with_widths(files, budget, widths)
+      == plain_knapsack.choose_with_widths(files, budget, widths)
+  }
+}
+
+test "it makes the plain search's choice among many close ones" (seed: u16) {
+  var rng = random.new(seed)
+  scale = [1, 1, 1000, 1 << 50][rng.below(4)]
+  variety = 1 + rng.below(6)  // Files that are alike give many ties.
+  kinds = List.filled_by(variety, kind => random_files(seed + kind, 3, scale).flatten())
+  files = List.filled_by(12, _ => kinds[rng.below(variety)])
+  budget = Budget { time: rng.below(900 * scale), bytes: rng.below(900 * scale) }
+  widths = [1 + rng.below(3), 1 + rng.below(80)]
+  expect choose_with_widths(files, budget, widths)
+    == plain_knapsack.choose_with_widths(files, budget, widths)
 }

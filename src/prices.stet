@@ -13,65 +13,125 @@ type Prices { time: F64, bytes: F64 }
 
 fn Prices.of(self, time: Int, bytes: Int) -> F64 { @time * F64(time) + @bytes * F64(bytes) }
 
-fn Prices.surplus(self, offers: [Offer]) -> F64 {
-  var best = 0.0
-  for offer in offers {
-    best = max(best, F64(offer.saving) - @of(offer.time, offer.bytes))
+const lanes = 8
+
+// Some of a file's offers, side by side. An empty lane is the choice of no offer.
+type Row { time: [F64; lanes], bytes: [F64; lanes], saving: [F64; lanes] }
+
+fn rows_of(offers: [Offer]) -> List<Row> {
+  offers.chunks(lanes).map(some_offers => {
+    var row = Row { time: [0.0; lanes], bytes: [0.0; lanes], saving: [0.0; lanes] }
+    for k, offer in some_offers {
+      row.time[k] = F64(offer.time)
+      row.bytes[k] = F64(offer.bytes)
+      row.saving[k] = F64(offer.saving)
+    }
+
+    row
+  })
+}
+
+inline fn Prices.surplus(self, rows: [Row]) -> F64 {
+  var best = [0.0; lanes]
+  for row in rows {
+    for k in 0..lanes {
+      surplus = row.saving[k] - (@time * row.time[k] + @bytes * row.bytes[k])
+      best[k] = if surplus > best[k] { surplus } else { best[k] }
+    }
   }
 
-  best
+  var most = best[0]
+  for k in 1..lanes {
+    most = if best[k] > most { best[k] } else { most }
+  }
+
+  most
 }
 
 // A choice that has used more than its share of the budget is better judged at higher prices, and
 // one that has used less at lower ones. So a ceiling is the least of those at all these multiples.
 const multiples = [0.0, 0.5, 0.9, 1.0, 1.1, 2.0, 8.0]
 
+// There's a pair of prices for each two multiples. The last pair is repeated to fill the vectors.
+pub const pair_count = 56
+pub type Pair = Int where 0 <= it < pair_count
+
 pub type Ceilings {
-  prices: List<Prices>,
-  surpluses: List<List<F64>>,  // of each file and those after it, at each of the prices
-  margin: F64,                 // more than rounding can have taken off a ceiling
+  time_prices: [F64; pair_count],
+  byte_prices: [F64; pair_count],
+  surpluses: List<[F64; pair_count]>,  // of each file and those after it, at each of the prices
+  margin: F64,                         // more than rounding can have taken off a ceiling
 }
 
 // Each offer must be within the budget.
-pub fn Ceilings.new(files: [List<Offer>], budget: Budget) -> Ceilings {
+pub fn Ceilings.new(offers: [List<Offer>], budget: Budget) -> Ceilings {
+  files = offers.map(file => rows_of(file))
   most = total_surplus(files, Prices { time: 0.0, bytes: 0.0 })
   best = best_prices(files, budget, most)
-  var prices = List<Prices>()
-  for a in multiples {
-    for b in multiples {
-      prices.push_unique(Prices { time: a * best.time, bytes: b * best.bytes })
+  var time_prices = [0.0; pair_count], byte_prices = [0.0; pair_count]
+  for pair in 0..pair_count {
+    distinct = min(pair, multiples.size * multiples.size - 1)
+    time_prices[pair] = multiples[distinct / multiples.size] * best.time
+    byte_prices[pair] = multiples[distinct % multiples.size] * best.bytes
+  }
+
+  var surpluses = List.filled(files.size + 1, [0.0; pair_count])
+  for i in reverse 0..files.size {
+    for pair in 0..pair_count {
+      prices = Prices { time: time_prices[pair], bytes: byte_prices[pair] }
+      surpluses[i][pair] = surpluses[i + 1][pair] + total_surplus(files[i..i + 1], prices)
     }
   }
 
-  var surpluses = List.filled(files.size + 1, List.filled(prices.size, 0.0))
-  for i, offers in reverse files {
-    for k, price in prices {
-      surpluses[i][k] = surpluses[i + 1][k] + price.surplus(offers)
+  margin = 32.0 * F64.epsilon() * most * F64(files.size + 1)
+  Ceilings { time_prices, byte_prices, surpluses, margin }
+}
+
+// Returns at least as much as the files from `first` on can save within the budget, and the pair of
+// prices that shows it. More budget never gives a lower ceiling, even with rounding.
+pub simd fn Ceilings.of_rest(self, first: Int, budget: Budget) -> (F64, Pair) {
+  surpluses = @surpluses[first]
+  (time, bytes) = (F64(budget.time), F64(budget.bytes))
+  var each_ceiling = [0.0; pair_count], least = [F64.infinity(); lanes]
+  for row in 0..pair_count / lanes {
+    for k in 0..lanes {
+      pair = row * lanes + k
+      at_pair = surpluses[pair] + (@time_prices[pair] * time + @byte_prices[pair] * bytes)
+      each_ceiling[pair] = at_pair
+      least[k] = if at_pair < least[k] { at_pair } else { least[k] }
     }
   }
 
-  Ceilings { prices, surpluses, margin: 32.0 * F64.epsilon() * most * F64(files.size + 1) }
-}
-
-// Returns at least as much as the files from `first` on can save within the budget.
-pub fn Ceilings.of_rest(self, first: Int, budget: Budget) -> F64 {
-  var least = F64.infinity()
-  for k, surplus in @surpluses[first] {
-    least = min(least, surplus + @prices[k].of(budget.time, budget.bytes))
+  var lowest = least[0]
+  for k in 1..lanes {
+    lowest = if least[k] < lowest { least[k] } else { lowest }
   }
 
-  least + @margin
+  var lowest_pairs: u64 = 0
+  for pair in 0..pair_count {
+    lowest_pairs |= if each_ceiling[pair] == lowest { u64(1) << pair } else { 0 }
+  }
+
+  (lowest + @margin, lowest_pairs.trailing_zeros())
 }
 
-fn total_surplus(files: [List<Offer>], prices: Prices) -> F64 {
+// If a choice's ceiling was found at `pair`, it falls by at least this much when the choice takes
+// this offer for the next file. The result allows for rounding.
+pub fn Ceilings.least_loss(self, file: Int, pair: Pair, offer: Offer) -> F64 {
+  prices = Prices { time: @time_prices[pair], bytes: @byte_prices[pair] }
+  best_surplus = @surpluses[file][pair] - @surpluses[file + 1][pair]
+  best_surplus - (F64(offer.saving) - prices.of(offer.time, offer.bytes)) - 16.0 * @margin
+}
+
+simd fn total_surplus(files: [List<Row>], prices: Prices) -> F64 {
   var total = 0.0
-  for offers in files { total += prices.surplus(offers) }
+  for rows in files { total += prices.surplus(rows) }
   total
 }
 
 // Finds the prices with about the lowest ceiling. Neither the whole of the time nor the whole of
 // the disk can then cost more than `most`, which is the ceiling when both are free.
-fn best_prices(files: [List<Offer>], budget: Budget, most: F64) -> Prices {
+fn best_prices(files: [List<Row>], budget: Budget, most: F64) -> Prices {
   highest_time = most / F64(max(budget.time, 1))
   highest_bytes = most / F64(max(budget.bytes, 1))
   time = lowest_point(highest_time, time => {
@@ -83,7 +143,7 @@ fn best_prices(files: [List<Offer>], budget: Budget, most: F64) -> Prices {
   Prices { time, bytes }
 }
 
-fn ceiling(files: [List<Offer>], budget: Budget, prices: Prices) -> F64 {
+fn ceiling(files: [List<Row>], budget: Budget, prices: Prices) -> F64 {
   total_surplus(files, prices) + prices.of(budget.time, budget.bytes)
 }
 
