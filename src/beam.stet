@@ -4,8 +4,9 @@
 // another never has a lower ceiling. So it's enough to make the extensions a band of ceilings at a
 // time, from the highest down, until more are unbeaten than there's room for.
 import sorted/numbers
-import ./offer { Offer, Stairs }
-import ./prices { Budget, Ceilings, Pair, pair_count }
+import ./offer { Offer }
+import ./prices { Budget, Ceilings, lanes, pair_count }
+import ./stairs
 
 // Keep at most `width` choices that are within the budget and might save `to_beat`.
 pub data Goal { budget: Budget, ceilings: read Ceilings, to_beat: F64, width: Int }
@@ -17,8 +18,8 @@ pub fn Step.pick(self) -> Int? {
   if @option == 0 { none } else { Int(@option) - 1 }
 }
 
-// A choice for the files so far. `pair` is none until its ceiling has been worked out.
-type Partial { total: Offer, ceiling: F64, step: Step, pair: Pair? }
+// A choice for the files so far, and the pair of prices that gave its ceiling.
+type Partial { total: Offer, ceiling: F64, pair: Int }
 
 pub type Beam {
   partials: List<Partial>,  // from the greatest saving down
@@ -28,13 +29,10 @@ pub type Beam {
 }
 
 pub fn Beam.new(goal: Goal) -> Beam {
-  (ceiling, pair) = goal.ceilings.of_rest(0, goal.budget)
-  Beam {
-    partials: [Partial { total: Offer {}, ceiling, step: Step { parent: 0, option: 0 }, pair }],
-  }
+  (time, bytes) = (F64(goal.budget.time), F64(goal.budget.bytes))
+  (ceilings, pairs) = goal.ceilings.of_rest(0, [time; lanes], [bytes; lanes])
+  Beam { partials: [Partial { total: Offer {}, ceiling: ceilings[0], pair: pairs[0] }] }
 }
-
-pub fn Beam.steps(self) -> List<Step> { @partials.map(partial => partial.step) }
 
 // Returns the position and the saving of the choice that saves the most.
 pub fn Beam.best(self) -> (Int, i128)? {
@@ -53,81 +51,139 @@ fn Beam.is_preferred(self, a: Int, b: Int) -> Bool {
   if @was_cut and first != second { first > second } else { a < b }
 }
 
-// One of a file's offers or none of them, and the least that it takes off a ceiling.
-type Option { offer: Offer, loss: F64, number: u32 }
-
-// Extends each choice by each of the next file's offers, and by none, and keeps the best.
-pub fn Beam.extend(edit self, offers: [Offer], goal: Goal) {
-  menus = @menus(offers, goal)
-  estimates = @sample_ceilings(menus, goal)
-  var taken = List.filled(@partials.size, 0)  // how far each choice has gone down its menu
-  var next = List<Partial>(), ceilings = List<F64>(), wanted = goal.width + goal.width / 4 + 1
+// Extends each choice by each of the next file's offers, and by none, and keeps the best. Returns
+// how each of those came about.
+pub fn Beam.extend(edit self, offers: [Offer], goal: Goal) -> List<Step> {
+  if @partials.is_empty() { return [] }
+  var turn = Turn.new(self, offers, goal)
+  estimates = turn.sample_ceilings()
+  var next = List<Partial>(), ceilings = List<F64>(), wanted = goal.width * 3 / 2
   loop {
-    floor = estimates.get(estimates.size - 1 - wanted / @sample_step()) else goal.to_beat
-    @add_band(menus, floor, goal.budget, edit taken, edit next)
-    next = @unbeaten(next, goal)
-
-    ceilings.clear()
-    for partial in next {
-      if partial.ceiling >= floor { ceilings.push(partial.ceiling) }
-    }
-
-    if ceilings.size > goal.width or floor == goal.to_beat { break }
+    floor = estimates.get(estimates.size - 1 - wanted / turn.sample_step()) else goal.to_beat
     wanted *= 2
+    turn.add_band(floor)
+    turn.drop_beaten()
+    if turn.codes.size <= goal.width and floor != goal.to_beat { continue }
+
+    next = turn.partials()
+    ceilings = ceilings_from(next, floor)
+    if ceilings.size > goal.width or floor == goal.to_beat { break }
   }
 
-  @was_cut = ceilings.size > goal.width
-  if @was_cut {
+  is_cut = ceilings.size > goal.width
+  var lowest = goal.to_beat, ties_to_keep = goal.width
+  if is_cut {
     numbers.sort_floats(edit ceilings)
-    dropped = ceilings[ceilings.size - 1 - goal.width]
-    var ties_to_keep = goal.width - ceilings.count(ceiling => ceiling > dropped)
-    next.retain(partial => {
-      if partial.ceiling == dropped { ties_to_keep -= 1 }
-      partial.ceiling > dropped or (partial.ceiling == dropped and ties_to_keep >= 0)
-    })
-
-    @highest_dropped = max(@highest_dropped, dropped)
+    lowest = ceilings[ceilings.size - 1 - goal.width]
+    ties_to_keep -= ceilings.size - ceilings.partition_point(ceiling => ceiling <= lowest)
   }
 
+  var steps = List.filled(next.size, Step { parent: 0, option: 0 }), count = 0
+  for i in 0..next.size {
+    partial = next[i]
+    is_tie = (partial.ceiling == lowest) & (ties_to_keep > 0)
+    ties_to_keep -= Int(is_tie)
+    steps[count] = turn.coding.step_of(turn.codes[i])
+    is_kept = (partial.ceiling > lowest) | is_tie
+    next[count] = partial
+    count += Int(is_kept)
+  }
+
+  next.truncate(count)
+  steps.truncate(count)
+  if is_cut { @highest_dropped = max(@highest_dropped, lowest) }
   @partials = next
+  @was_cut = is_cut
   @turn += 1
+  steps
 }
 
-fn Partial.menu(self) -> Pair { @pair else panic("a choice that's kept has a ceiling") }
-
-// For each pair of prices that a choice's ceiling is at, lists the options that could be worth
-// taking, from the least loss up.
-fn Beam.menus(self, offers: [Offer], goal: Goal) -> List<List<Option>> {
-  var highest = [-F64.infinity(); pair_count]
-  for partial in @partials {
-    if partial.ceiling > highest[partial.menu()] { highest[partial.menu()] = partial.ceiling }
+fn ceilings_from(partials: [Partial], floor: F64) -> List<F64> {
+  var ceilings = List.filled(partials.size, 0.0), count = 0
+  for partial in partials {
+    ceilings[count] = partial.ceiling
+    count += Int(partial.ceiling >= floor)
   }
 
-  List.filled_by(pair_count, pair => {
-    var menu = List<Option>()
+  ceilings.truncate(count)
+  ceilings
+}
+
+// An extension is coded as one number, which is the sum of its parent's code and its option's. From
+// the top, that holds how far it falls short of the greatest saving, its parent, and its option. So
+// sorting the codes sorts the extensions by their savings. If the shortfalls are too large for
+// their bits, they're left out, and every comparison is a tie that's settled the slow way.
+type Coding { option_bits: Bits, step_bits: Bits, has_savings: Bool }
+type Bits = Int where 0 <= it < 64
+
+fn Coding.code(self, shortfall: i128, parent: Int, option: Int) -> u64 {
+  top = if @has_savings { u64(shortfall) } else { 0 }
+  (top << @step_bits) | (u64(parent) << @option_bits) | u64(option)
+}
+
+inline fn Coding.step_of(self, code: u64) -> Step {
+  step = code & ((u64(1) << @step_bits) - 1)
+  Step { parent: u32(step >> @option_bits), option: u32(step & ((u64(1) << @option_bits) - 1)) }
+}
+
+// The options for choices whose ceilings are at one pair of prices, from the least loss of ceiling
+// up. It ends with a row of infinite losses.
+type Menu { losses: List<F64>, codes: List<u64> }
+
+// The extensions of a beam by one file, as far as they've been made.
+type Turn {
+  beam: read Beam,
+  goal: Goal,
+  options: List<Offer>,
+  coding: Coding,
+  menus: List<Menu>,  // for each pair of prices
+  taken: List<u32>,   // how far each choice has gone down its menu
+  codes: List<u64> = [],
+}
+
+fn Turn.new(beam: Beam, offers: [Offer], goal: Goal) -> Turn {
+  var options: List<Offer> = [Offer {}]
+  options.extend(offers)
+  most = options.map(option => option.saving).max() else 0
+  parents = beam.partials
+  spread = parents[0].total.saving - parents[parents.size - 1].total.saving + most
+  option_bits = offers.size.bit_width()
+  step_bits = option_bits + parents.size.bit_width()
+  coding = Coding { option_bits, step_bits, has_savings: spread < i128(1) << (64 - step_bits) }
+
+  var highest = [-F64.infinity(); pair_count]
+  for parent in parents {
+    if parent.ceiling > highest[parent.pair] { highest[parent.pair] = parent.ceiling }
+  }
+
+  menus = List.filled_by(pair_count, pair => {
+    var menu = Menu { losses: [], codes: [] }, worthwhile = List<(F64, u64)>()
     if highest[pair] == -F64.infinity() { return menu }
-    for number in 0..=offers.size {
-      offer = offers.get(number - 1) else Offer {}
-      loss = goal.ceilings.least_loss(@turn, pair, offer)
+    for number, option in options {
+      loss = goal.ceilings.least_loss(beam.turn, pair, option)
       if highest[pair] - loss >= goal.to_beat {
-        menu.push(Option { offer, loss, number: u32(number) })
+        worthwhile.push((loss, coding.code(most - option.saving, 0, number)))
       }
     }
 
-    menu.sorted_by(option => option.loss)
+    worthwhile.sort_by(option => option.0)
+    worthwhile.grow_by(lanes, (F64.infinity(), 0))
+    Menu { losses: worthwhile.map(option => option.0), codes: worthwhile.map(option => option.1) }
   })
+
+  Turn { beam, goal, options, coding, menus, taken: List.filled(parents.size, 0) }
 }
 
-fn Beam.sample_step(self) -> Int { @partials.size / 48 + 1 }
+fn Turn.sample_step(self) -> Int { @beam.partials.size / 32 + 1 }
 
 // Returns about what ceilings a sample of the extensions would have, in rising order.
-fn Beam.sample_ceilings(self, menus: [List<Option>], goal: Goal) -> List<F64> {
+fn Turn.sample_ceilings(self) -> List<F64> {
   var estimates = List<F64>()
-  for i in 0..@partials.size by @sample_step() {
-    parent = @partials[i]
-    for option in menus[parent.menu()] {
-      if parent.ceiling - option.loss < goal.to_beat { break }
-      estimates.push(parent.ceiling - option.loss)
+  for i in 0..@beam.partials.size by @sample_step() {
+    parent = @beam.partials[i]
+    for loss in @menus[parent.pair].losses {
+      if parent.ceiling - loss < @goal.to_beat { break }
+      estimates.push(parent.ceiling - loss)
     }
   }
 
@@ -136,89 +192,111 @@ fn Beam.sample_ceilings(self, menus: [List<Option>], goal: Goal) -> List<F64> {
 }
 
 // Adds the extensions that haven't been made yet, and whose ceilings could reach `floor`.
-fn Beam.add_band(
-  self,
-  menus: [List<Option>],
-  floor: F64,
-  budget: Budget,
-  edit taken: [Int],
-  edit next: List<Partial>,
-) {
-  for i, parent in @partials {
-    menu = menus[parent.menu()]
-    while menu.get(taken[i]) is some(option) and parent.ceiling - option.loss >= floor {
-      taken[i] += 1
-      total = Offer {
-        time: parent.total.time + option.offer.time,
-        bytes: parent.total.bytes + option.offer.bytes,
-        saving: parent.total.saving + option.offer.saving,
+simd fn Turn.add_band(edit self, floor: F64) {
+  most = @beam.partials[0].total.saving
+  var size = @codes.size
+  for i, parent in @beam.partials {
+    menu = @menus[parent.pair]
+    code = @coding.code(most - parent.total.saving, i, 0)
+    var at = Int(@taken[i])
+    loop {
+      if @codes.size < size + lanes { @codes.grow_to(size + 128 * lanes, 0) }
+      losses = menu.losses[at..at + lanes]
+      codes = menu.codes[at..at + lanes]
+      var row = [u64(0); lanes], reached: u32 = 0
+      for k in 0..lanes {
+        reached |= if parent.ceiling - losses[k] >= floor { u32(1) << k } else { 0 }
       }
 
-      step = Step { parent: u32(i), option: option.number }
-      if budget.covers(total) { next.push(Partial { total, ceiling: 0.0, step, pair: none }) }
+      for k in 0..lanes { row[k] = code +% codes[k] }
+      @codes[size..size + lanes].copy_from(row)
+      count = reached.count_ones()
+      size += count
+      at += count
+      if count < lanes { break }
     }
+
+    @taken[i] = u32(at)
+  }
+
+  @codes.truncate(size)
+}
+
+inline fn Turn.total_of(self, step: Step) -> Offer {
+  (parent, option) = (@beam.partials[step.parent].total, @options[step.option])
+  Offer {
+    time: parent.time + option.time,
+    bytes: parent.bytes + option.bytes,
+    saving: parent.saving + option.saving,
   }
 }
 
-// Returns the extensions that no other beats and that might reach the goal, with their ceilings.
-fn Beam.unbeaten(self, extensions: [Partial], goal: Goal) -> List<Partial> {
-  var kept = List<Partial>(), stairs = Stairs.new()
-  for at in @order_of(extensions) {
-    if not stairs.admit(extensions[Int(at)].total) { continue }
-    var partial = extensions[Int(at)]
-    if partial.pair is none {
-      total = partial.total
-      left = Budget { time: goal.budget.time - total.time, bytes: goal.budget.bytes - total.bytes }
-      (rest, pair) = goal.ceilings.of_rest(@turn + 1, left)
-      partial.ceiling = F64(total.saving) + rest
-      partial.pair = pair
-    }
-
-    if partial.ceiling >= goal.to_beat { kept.push(partial) }
+// Sorts the extensions from the greatest saving down, and drops any that's over the budget or that
+// another beats.
+fn Turn.drop_beaten(edit self) {
+  var codes = @codes.take()
+  @sort(edit codes)
+  var times = List.filled(codes.size, 0), bytes = List.filled(codes.size, 0), count = 0
+  for i in 0..codes.size {
+    step = @coding.step_of(codes[i])
+    (parent, option) = (@beam.partials[step.parent].total, @options[step.option])
+    (time, size) = (parent.time + option.time, parent.bytes + option.bytes)
+    codes[count] = codes[i]
+    times[count] = time
+    bytes[count] = size
+    count += Int((time <= @goal.budget.time) & (size <= @goal.budget.bytes))
   }
 
-  kept
+  @codes = stairs.admitted(times[..count], bytes[..count]).map(at => codes[at])
 }
 
-// Returns the extensions' positions, from the greatest saving down. It sorts numbers that hold the
-// top of a saving above a position, which is quick, and then sorts each run of ties properly.
-fn Beam.order_of(self, extensions: [Partial]) -> List<u64> {
-  first = extensions.first() else return []
-  var least = first.total.saving, most = first.total.saving
-  for partial in extensions {
-    least = min(least, partial.total.saving)
-    most = max(most, partial.total.saving)
+fn Turn.sort(self, edit codes: [u64]) {
+  numbers.sort_u64s(edit codes)
+  bits = @coding.step_bits
+  var end = 1
+  while end < codes.size {
+    start = end - 1
+    while end < codes.size and codes[end] >> bits == codes[start] >> bits { end += 1 }
+    if end - start == 2 {
+      if @comes_before(codes[start + 1], codes[start]) { codes.swap(start, start + 1) }
+    } else if end - start > 2 {
+      codes[start..end].sort_with((a, b) => @comes_before(a, b))
+    }
+
+    end += 1
+  }
+}
+
+fn Turn.comes_before(self, a: u64, b: u64) -> Bool {
+  (first, second) = (@coding.step_of(a), @coding.step_of(b))
+  if @total_of(first) != @total_of(second) {
+    return offer.comes_before(@total_of(first), @total_of(second))
   }
 
-  position_bits = extensions.size.bit_width()
-  var lost_bits = 0
-  while (most - least) >> lost_bits >= i128(1) << (64 - position_bits) { lost_bits += 1 }
-  var order = List.filled_by(extensions.size, i => {
-    (u64((most - extensions[i].total.saving) >> lost_bits) << position_bits) | u64(i)
+  if first.parent == second.parent { return first.option < second.option }
+  @beam.is_preferred(first.parent, second.parent)
+}
+
+// Returns the extensions as choices, with their ceilings.
+fn Turn.partials(self) -> List<Partial> {
+  var partials = @codes.map(code => {
+    Partial { total: @total_of(@coding.step_of(code)), ceiling: 0.0, pair: 0 }
   })
 
-  numbers.sort_u64s(edit order)
-  var start = 0
-  while start < order.size {
-    top = order[start] >> position_bits
-    var end = start
-    while end < order.size and order[end] >> position_bits == top {
-      order[end] -= top << position_bits
-      end += 1
+  for start in 0..partials.size by lanes {
+    edit row = partials[start..min(start + lanes, partials.size)]
+    var time = [0.0; lanes], bytes = [0.0; lanes]
+    for k, partial in row {
+      time[k] = F64(@goal.budget.time - partial.total.time)
+      bytes[k] = F64(@goal.budget.bytes - partial.total.bytes)
     }
 
-    if end - start > 1 {
-      order[start..end].sort_with((a, b) => @comes_before(extensions[Int(a)], extensions[Int(b)]))
+    (rests, pairs) = @goal.ceilings.of_rest(@beam.turn + 1, time, bytes)
+    for k in 0..row.size {
+      row[k].ceiling = F64(row[k].total.saving) + rests[k]
+      row[k].pair = pairs[k]
     }
-
-    start = end
   }
 
-  order
-}
-
-fn Beam.comes_before(self, a: Partial, b: Partial) -> Bool {
-  if a.total != b.total { return offer.comes_before(a.total, b.total) }
-  if a.step.parent == b.step.parent { return a.step.option < b.step.option }
-  @is_preferred(Int(a.step.parent), Int(b.step.parent))
+  partials
 }

@@ -66,10 +66,7 @@ fn improve(
 ) -> Choice {
   goal = Goal { budget, ceilings, to_beat: F64(known.saving + 1), width }
   var partials = Beam.new(goal), history = List<List<Step>>()
-  for offers in files {
-    partials.extend(offers, goal)
-    history.push(partials.steps())
-  }
+  for offers in files { history.push(partials.extend(offers, goal)) }
 
   if partials.best() is some((last, saving)) and saving > known.saving {
     known.picks = picks_to(history, last)

@@ -3,6 +3,7 @@
 // Suppose that time and disk had prices, in reads. Each file would take the offer that leaves it
 // the greatest surplus, or none. No choice within a budget can save more than those surpluses plus
 // the budget's own price. That's true of any prices, and good ones make it nearly exact.
+import arrays
 import ./offer { Offer }
 
 pub data Budget { time: Int, bytes: Int }
@@ -13,7 +14,7 @@ type Prices { time: F64, bytes: F64 }
 
 fn Prices.of(self, time: Int, bytes: Int) -> F64 { @time * F64(time) + @bytes * F64(bytes) }
 
-const lanes = 8
+pub const lanes = 8
 
 // Some of a file's offers, side by side. An empty lane is the choice of no offer.
 type Row { time: [F64; lanes], bytes: [F64; lanes], saving: [F64; lanes] }
@@ -52,14 +53,14 @@ inline fn Prices.surplus(self, rows: [Row]) -> F64 {
 // one that has used less at lower ones. So a ceiling is the least of those at all these multiples.
 const multiples = [0.0, 0.5, 0.9, 1.0, 1.1, 2.0, 8.0]
 
-// There's a pair of prices for each two multiples. The last pair is repeated to fill the vectors.
-pub const pair_count = 56
-pub type Pair = Int where 0 <= it < pair_count
+// A pair of prices is a multiple of the best price for time, and a multiple of the best for bytes.
+const multiple_count = 7
+pub const pair_count = multiple_count * multiple_count
 
 pub type Ceilings {
-  time_prices: [F64; pair_count],
-  byte_prices: [F64; pair_count],
-  surpluses: List<[F64; pair_count]>,  // of each file and those after it, at each of the prices
+  time_prices: [F64; multiple_count],
+  byte_prices: [F64; multiple_count],
+  surpluses: List<[F64; pair_count]>,  // of each file and those after it, at each pair of prices
   margin: F64,                         // more than rounding can have taken off a ceiling
 }
 
@@ -68,59 +69,64 @@ pub fn Ceilings.new(offers: [List<Offer>], budget: Budget) -> Ceilings {
   files = offers.map(file => rows_of(file))
   most = total_surplus(files, Prices { time: 0.0, bytes: 0.0 })
   best = best_prices(files, budget, most)
-  var time_prices = [0.0; pair_count], byte_prices = [0.0; pair_count]
-  for pair in 0..pair_count {
-    distinct = min(pair, multiples.size * multiples.size - 1)
-    time_prices[pair] = multiples[distinct / multiples.size] * best.time
-    byte_prices[pair] = multiples[distinct % multiples.size] * best.bytes
+  var made = Ceilings {
+    time_prices: arrays.map(multiples, multiple => multiple * best.time),
+    byte_prices: arrays.map(multiples, multiple => multiple * best.bytes),
+    surpluses: List.filled(files.size + 1, [0.0; pair_count]),
+    margin: 32.0 * F64.epsilon() * most * F64(files.size + 1),
   }
 
-  var surpluses = List.filled(files.size + 1, [0.0; pair_count])
   for i in reverse 0..files.size {
     for pair in 0..pair_count {
-      prices = Prices { time: time_prices[pair], bytes: byte_prices[pair] }
-      surpluses[i][pair] = surpluses[i + 1][pair] + total_surplus(files[i..i + 1], prices)
+      own = total_surplus(files[i..i + 1], made.prices(pair))
+      made.surpluses[i][pair] = made.surpluses[i + 1][pair] + own
     }
   }
 
-  margin = 32.0 * F64.epsilon() * most * F64(files.size + 1)
-  Ceilings { time_prices, byte_prices, surpluses, margin }
+  made
 }
 
-// Returns at least as much as the files from `first` on can save within the budget, and the pair of
-// prices that shows it. More budget never gives a lower ceiling, even with rounding.
-pub simd fn Ceilings.of_rest(self, first: Int, budget: Budget) -> (F64, Pair) {
+fn Ceilings.prices(self, pair: Int) -> Prices {
+  Prices { time: @time_prices[pair / multiple_count], bytes: @byte_prices[pair % multiple_count] }
+}
+
+// For each lane's budget, returns at least as much as the files from `first` on can save, and the
+// pair of prices that shows it. More budget never gives a lower ceiling, even with rounding.
+pub simd fn Ceilings.of_rest(
+  self,
+  first: Int,
+  time: [F64; lanes],
+  bytes: [F64; lanes],
+) -> ([F64; lanes], [Int; lanes]) {
   surpluses = @surpluses[first]
-  (time, bytes) = (F64(budget.time), F64(budget.bytes))
-  var each_ceiling = [0.0; pair_count], least = [F64.infinity(); lanes]
-  for row in 0..pair_count / lanes {
+  var least = [F64.infinity(); lanes], least_pair = [0; lanes]
+  for a in 0..multiple_count {
+    var row_least = [F64.infinity(); lanes], row_pair = [0; lanes]
+    for b in 0..multiple_count {
+      pair = a * multiple_count + b
+      for k in 0..lanes {
+        at_pair = surpluses[pair] + (@time_prices[a] * time[k] + @byte_prices[b] * bytes[k])
+        row_pair[k] = if at_pair < row_least[k] { pair } else { row_pair[k] }
+        row_least[k] = if at_pair < row_least[k] { at_pair } else { row_least[k] }
+      }
+    }
+
     for k in 0..lanes {
-      pair = row * lanes + k
-      at_pair = surpluses[pair] + (@time_prices[pair] * time + @byte_prices[pair] * bytes)
-      each_ceiling[pair] = at_pair
-      least[k] = if at_pair < least[k] { at_pair } else { least[k] }
+      least_pair[k] = if row_least[k] < least[k] { row_pair[k] } else { least_pair[k] }
+      least[k] = if row_least[k] < least[k] { row_least[k] } else { least[k] }
     }
   }
 
-  var lowest = least[0]
-  for k in 1..lanes {
-    lowest = if least[k] < lowest { least[k] } else { lowest }
-  }
-
-  var lowest_pairs: u64 = 0
-  for pair in 0..pair_count {
-    lowest_pairs |= if each_ceiling[pair] == lowest { u64(1) << pair } else { 0 }
-  }
-
-  (lowest + @margin, lowest_pairs.trailing_zeros())
+  for k in 0..lanes { least[k] += @margin }
+  (least, least_pair)
 }
 
 // If a choice's ceiling was found at `pair`, it falls by at least this much when the choice takes
 // this offer for the next file. The result allows for rounding.
-pub fn Ceilings.least_loss(self, file: Int, pair: Pair, offer: Offer) -> F64 {
-  prices = Prices { time: @time_prices[pair], bytes: @byte_prices[pair] }
+pub fn Ceilings.least_loss(self, file: Int, pair: Int, offer: Offer) -> F64 {
   best_surplus = @surpluses[file][pair] - @surpluses[file + 1][pair]
-  best_surplus - (F64(offer.saving) - prices.of(offer.time, offer.bytes)) - 16.0 * @margin
+  surplus = F64(offer.saving) - @prices(pair).of(offer.time, offer.bytes)
+  best_surplus - surplus - 16.0 * @margin
 }
 
 simd fn total_surplus(files: [List<Row>], prices: Prices) -> F64 {

@@ -1,11 +1,15 @@
 import ./exhaustive { Few, Menus }
 import ./plain_prices
 
+fn Ceilings.of_one(self, first: Int, budget: Budget) -> F64 {
+  @of_rest(first, [F64(budget.time); lanes], [F64(budget.bytes); lanes]).0[lanes - 1]
+}
+
 test "a ceiling is never below what can be saved" (menus: Menus, time: Few, bytes: Few) {
   files = exhaustive.offers_of(menus)
   ceilings = Ceilings.new(files, Budget { time: 20, bytes: 12 })
   for first in 0..=files.size {
-    expect ceilings.of_rest(first, Budget { time, bytes }).0
+    expect ceilings.of_one(first, Budget { time, bytes })
       >= F64(exhaustive.best_saving(files[first..], time, bytes))
   }
 }
@@ -18,7 +22,7 @@ test "a ceiling is tight when the best offers use up the budget" {
     [Offer { time: 11, bytes: 1, saving: 200 }],
   ]
   budget = Budget { time: 11, bytes: 11 }
-  expect 900.0 <= Ceilings.new(files, budget).of_rest(0, budget).0 < 900.01
+  expect 900.0 <= Ceilings.new(files, budget).of_one(0, budget) < 900.01
 }
 
 test "a ceiling is the plain one, to the last bit" (menus: Menus, time: Few, bytes: Few) {
@@ -27,6 +31,6 @@ test "a ceiling is the plain one, to the last bit" (menus: Menus, time: Few, byt
   plain = plain_prices.Ceilings.new(files, Budget { time: 20, bytes: 12 })
   for first in 0..=files.size {
     left = Budget { time, bytes }
-    expect ceilings.of_rest(first, left).0 == plain.of_rest(first, left)
+    expect ceilings.of_one(first, left) == plain.of_rest(first, left)
   }
 }
