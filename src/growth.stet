@@ -1,7 +1,8 @@
 // Forecasts what a file will hold once it has grown.
 import parallel
 import random
-import ./records { Record, max_bytes, max_records }
+import ./record { Record }
+import ./records { max_bytes, max_records }
 
 pub type Hundredths = Decimal(2)
 pub type Percent = Hundredths where it >= 0, "can't be negative"
@@ -36,10 +37,10 @@ pub fn grow(items: [Record], added: Size) -> List<Record> fails Outgrown {
   grown.extend(items)
   for i in 0..added {
     sample = items[(2 * i + 1) * items.size / (2 * added)]
-    grown.push(Record { ..sample, hash: u32.wrap(rng.next()), accesses: 0 })
+    grown.push(Record.new(u32.wrap(rng.next()), sample.length(), 0, sample.key_size()))
   }
 
   if grown.sum(record => record.inline_bytes()) > max_bytes { fail Outgrown {} }
-  parallel.sort_by_int(edit grown, record => Int(record.hash))
+  parallel.sort_by_int(edit grown, record => Int(record.hash()))
   grown
 }

@@ -7,10 +7,10 @@ import system
 import ./byte_count { ByteCount }
 import ./catalog { Listing }
 import ./drive { Drive, Rate, Seek }
+import ./export
 import ./growth { Months }
 import ./layout { Groups, Layout, PageSize, Threshold }
 import ./plan { Allowance, Plan, Window }
-import ./records
 import ./report
 import ./search
 import ./study { Study }
@@ -57,7 +57,7 @@ fn read_study(dir: Path, listing: Listing, months: Months) -> Study {
     fail BadInput { message: e.unquoted() }
   }
 
-  source = records.parse(text) catch e {
+  source = export.parse(text) catch e {
     fail BadInput { message: "records/{listing.name}.csv: {e}" }
   }
 

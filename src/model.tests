@@ -2,7 +2,9 @@
 // format's description, and shares nothing with the predictor or the simulated copies.
 import random
 import ./layout { Counts, Layout }
-import ./records { Record, Records }
+import ./record { Record }
+import ./records { Records }
+import ./export
 
 pub data Row { length: Length, accesses: u8, key_padding: Padding }
 pub data Shape { groups: FewGroups, page_doublings: Doublings, threshold: Length }
@@ -22,7 +24,7 @@ pub fn records_of(rows: [Row]) -> Records {
     text.add("{i}{"x".repeat(row.key_padding)},{row.length},{row.accesses}\n")
   }
 
-  records.parse(text) catch e { panic("the rows are valid: {e}") }
+  export.parse(text) catch e { panic("the rows are valid: {e}") }
 }
 
 // Returns the CSV of a file of mostly short records, with a few long ones.
@@ -37,21 +39,21 @@ pub fn made_up_csv(count: Int, seed: Int) -> Text {
 }
 
 pub fn made_up(count: Int, seed: Int) -> Records {
-  records.parse(made_up_csv(count, seed)) catch e { panic("the rows are valid: {e}") }
+  export.parse(made_up_csv(count, seed)) catch e { panic("the rows are valid: {e}") }
 }
 
 pub fn counts(items: [Record], tried: Layout) -> Counts {
   room = tried.page_size - 8
   var filled = Map<Int, Int>(), separate = 0, reads = 0
   for record in items {
-    group = Int(record.hash) * tried.groups / 4_294_967_296
-    is_large = record.length > tried.threshold
-    own_pages = if is_large { Int(record.length).ceil_div(room) } else { 0 }
+    group = Int(record.hash()) * tried.groups / 4_294_967_296
+    is_large = record.length() > tried.threshold
+    own_pages = if is_large { Int(record.length()).ceil_div(room) } else { 0 }
 
     edit bytes = filled.get_or_insert(group, 0)
-    bytes += 4 + 4 + 2 + Int(record.key_size) + if is_large { 4 } else { Int(record.length) }
+    bytes += 4 + 4 + 2 + Int(record.key_size()) + if is_large { 4 } else { Int(record.length()) }
     separate += own_pages
-    reads += Int(record.accesses) * (bytes.ceil_div(room) + own_pages)
+    reads += Int(record.accesses()) * (bytes.ceil_div(room) + own_pages)
   }
 
   overflow = filled.values().sum(bytes => bytes.ceil_div(room) - 1)

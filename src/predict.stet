@@ -4,7 +4,7 @@
 // only has to remember how full the current group is. It does that for many group counts at once,
 // one in each lane of a vector.
 import ./layout { Counts, Groups, Layout, PageSize, Threshold }
-import ./records { Record }
+import ./record { Record }
 
 pub const lanes = 16
 
@@ -36,14 +36,14 @@ pub simd fn predict_each(
   for record in items {
     own_pages = separate_pages(record, threshold, page_room)
     separate += own_pages
-    common_reads += Int(record.accesses) * (1 + Int(own_pages))
+    common_reads += Int(record.accesses()) * (1 + Int(own_pages))
 
     // The entry takes some whole pages' worth of room, and then from 1 byte to a page more.
     size = entry_bytes(record, threshold)
     whole_pages = (size - 1) / page_room
     rest = size - whole_pages * page_room
-    hash = u64(record.hash)
-    accesses = u64(record.accesses)
+    hash = u64(record.hash())
+    accesses = u64(record.accesses())
 
     for k in 0..lanes {
       next_group = u32((hash * u64(groups[k])) >> 32)
@@ -78,11 +78,15 @@ pub simd fn predict_each(
 
 // Returns the bytes that a record takes in its group.
 pub inline fn entry_bytes(record: Record, threshold: Threshold) -> u32 {
-  is_separate = layout.is_separate(record.length, threshold)
-  body = if is_separate { u32(layout.link_bytes) } else { record.length }
-  layout.entry_header_bytes + u32(record.key_size) + body
+  is_separate = layout.is_separate(record.length(), threshold)
+  body = if is_separate { u32(layout.link_bytes) } else { record.length() }
+  layout.entry_header_bytes + u32(record.key_size()) + body
 }
 
 inline fn separate_pages(record: Record, threshold: Threshold, page_room: u32) -> u32 {
-  if layout.is_separate(record.length, threshold) { (record.length - 1) / page_room + 1 } else { 0 }
+  if layout.is_separate(record.length(), threshold) {
+    (record.length() - 1) / page_room + 1
+  } else {
+    0
+  }
 }

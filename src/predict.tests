@@ -1,11 +1,10 @@
 import ./model { Row, Shape }
+import ./records
 
 const one_group = Layout { groups: 1, page_size: 512, threshold: 2000 }
 
 // With its header and its key of one byte, the entry takes 11 bytes more than the length.
-fn record(hash: u32, length: u32, accesses: u32) -> Record {
-  Record { key_at: 0, key_size: 1, hash, length, accesses }
-}
+fn record(hash: u32, length: u32, accesses: u32) -> Record { Record.new(hash, length, accesses, 1) }
 
 test "an entry that just fills its page doesn't overflow, but one more byte does" {
   expect predict([record(0, 493, 5)], one_group)
@@ -22,12 +21,12 @@ test "a large record slows those behind it, unless it's stored separately" {
 }
 
 test "it agrees with the model" (rows: List<Row>, shape: Shape) {
-  items = model.records_of(rows).items
+  items = model.records_of(rows).items()
   expect predict(items, shape.layout()) == model.counts(items, shape.layout())
 }
 
 test "each lane agrees with the model" {
-  items = model.made_up(1000, 1).items
+  items = model.made_up(1000, 1).items()
   page_size = each(512, 4096)
   threshold = each(0, 200, 1 << 30)
   var group_counts: [Groups; lanes] = [1; lanes]
@@ -40,7 +39,7 @@ test "each lane agrees with the model" {
 
 test "nothing wraps at the limits" {
   var items = List.filled_by(256, i => record(u32(i) << 24, (1 << 30) - 11, 0))
-  items[255].accesses = records.max_accesses
+  items[255] = record(255 << 24, (1 << 30) - 11, records.max_accesses)
   tried = Layout { groups: each(1, layout.max_groups), page_size: 512, threshold: each(0, 1 << 30) }
   expect predict(items, tried) == model.counts(items, tried)
 }

@@ -1,8 +1,6 @@
-// Reads the records of one hashed file. This is the only place where a key is hashed.
-import csv
-import parallel
-import xxh
-import ./layout { entry_header_bytes }
+// The records of one hashed file, and how they're put in the order of their hashes.
+import ./block { Block }
+import ./record { Record, max_short_key }
 
 // These keep an entry's size and a page's number within 32 bits, and a day's page reads within 62.
 pub const max_records = 100_000_000
@@ -10,122 +8,157 @@ pub const max_length = 1 << 30
 pub const max_bytes = 256 << 30
 pub const max_accesses = 4_000_000_000
 
-pub data Record {
-  key_at: Size,  // where the key starts in its file's keys
-  key_size: u16,
-  hash: u32,
-  length: u32,
-  accesses: u32,  // in a day
-}
-
-// Returns the size of the record's entry when it holds the body.
-pub fn Record.inline_bytes(self) -> Int { entry_header_bytes + Int(@key_size) + Int(@length) }
+pub const max_block_size = 2048
 
 // The records are in the order of their hashes and then of their keys, and no key comes twice.
-pub type Records { pub readonly items: List<Record>, pub readonly accesses: Int, keys: List<u8> }
-
-pub fn Records.key(self, record: Record) -> [u8] { key_in(@keys, record) }
-
-fn key_in(keys: [u8], record: Record) -> [u8] {
-  keys[record.key_at..record.key_at + record.key_size]
+pub type Records {
+  pub readonly blocks: List<Block>,
+  pub readonly long_keys: List<u8>,
+  pub readonly count: Size,
+  pub readonly accesses: Int,  // in a day
 }
 
-pub table Fault     | message: Str {
-  missing_column    | "the header needs the columns key, length and accesses"
-  bad_key           | "a key has to have from 1 to 65,535 bytes"
-  bad_length        | "length has to be a whole number from 0 to 1,073,741,824"
-  bad_accesses      | "accesses has to be a whole number from 0 to 4,000,000,000"
-  too_many_records  | "a file can't have more than 100,000,000 records"
-  too_many_bytes    | "a file's records can't take more than 256 GiB"
-  too_many_accesses | "a file can't have more than 4,000,000,000 accesses in a day"
+// Records that are still to be sorted. They're dealt into buckets by the top bits of their hashes,
+// so that each bucket can be sorted within the processor's cache.
+pub type Sorter { buckets: List<List<Record>>, shift: Shift, long_keys: List<u8> = [] }
+
+type Shift = Int where 32 - max_bucket_bits <= it <= 32
+
+const bucket_size = 12_000
+const max_bucket_bits = 10
+
+// Takes about how many records there will be. A bad guess only costs time.
+pub fn Sorter.new(expected: Size) -> Sorter {
+  bits = min((expected / bucket_size).bit_width(), max_bucket_bits)
+  share = min(expected, max_records) >> bits
+  buckets = List.filled_by(1 << bits, _ => {
+    var bucket = List<Record>()
+    bucket.reserve_exact(share + share / 8)
+    bucket
+  })
+
+  Sorter { buckets, shift: 32 - bits }
 }
 
-pub type Invalid = line(number: Int, Fault) | repeated_key(Text)
+// Keeps a key if it's long, and returns what its record should hold.
+pub fn Sorter.keep_key(edit self, key: [u8]) -> (u64, u64) {
+  if key.size <= max_short_key {
+    return (key.load_le64_padded(), key[min(key.size, 8)..].load_le64_padded())
+  }
 
-pub Invalid is Shown {
-  fn text(self) -> Text {
-    match self {
-      :line(number, fault) => "line {number}: {fault.message}"
-      :repeated_key(key) => "the key \"{key}\" appears more than once"
+  @long_keys.extend(key)
+  (u64(@long_keys.size - key.size), 0)
+}
+
+pub inline fn Sorter.add(edit self, hash: u32, record: Record) {
+  edit bucket = @buckets[Int(hash) >> @shift]
+  bucket.prefetch(bucket.size + 4)
+  bucket.push(record)
+}
+
+pub data RepeatedKey { key: Text }
+
+pub fn Sorter.finish(take self, accesses: Int) -> Records fails RepeatedKey {
+  Sorter { buckets, shift, long_keys } = take self
+  count = buckets.sum(bucket => bucket.size)
+  var parts = List<(List<Record>, List<Block>)>()
+  for bucket in take buckets { parts.push((bucket, [])) }
+
+  // Each bucket is dropped as soon as it's packed, so that the blocks can use its memory.
+  parts.parallel_each((_, edit part) => {
+    bucket = part.0.take()
+    order = order_of(bucket, shift, long_keys)
+    pieces = order.size.ceil_div(max_block_size)
+    part.1 = List.filled_by(pieces, i => {
+      Block.pack(bucket, order[i * order.size / pieces..(i + 1) * order.size / pieces])
+    })
+  })
+
+  var blocks = List<Block>()
+  for part in take parts { blocks.append(take part.1) }
+  Records { blocks, long_keys, count, accesses }
+}
+
+const max_digit_bits = 11
+const digit_mask = (1 << max_digit_bits) - 1
+
+// Returns each record's hash above its position, in order. The hashes differ only below `shift`.
+//
+// Two passes of a radix sort take enough bits to part nearly all of the hashes. The few runs that
+// are left are then sorted by comparing them.
+fn order_of(records: [Record], shift: Shift, long_keys: [u8]) -> List<u64> fails RepeatedKey {
+  bits = min(records.size.bit_width() / 2 + 4, max_digit_bits)
+  (high_at, low_at) = (32 + shift - bits, 32 + shift - 2 * bits)
+  mask = ((u64(1) << bits) - 1) & digit_mask
+
+  var order = List.filled(records.size, u64(0))
+  var lows = [u32(0); digit_mask + 1], highs = [u32(0); digit_mask + 1]
+  for i, record in records {
+    entry = (u64(record.hash()) << 32) | u64(i)
+    order[i] = entry
+    lows[Int((entry >> low_at) & mask)] += 1
+    highs[Int((entry >> high_at) & mask)] += 1
+  }
+
+  var spare = List.filled(records.size, u64(0))
+  distribute(order, edit spare, edit lows, low_at, mask)
+  distribute(spare, edit order, edit highs, high_at, mask)
+
+  var end = 1
+  while end < order.size {
+    if order[end] >> 32 <= order[end - 1] >> 32 {
+      top = order[end] >> low_at
+      var start = end - 1
+      while start > 0 and order[start - 1] >> low_at == top { start -= 1 }
+      while end < order.size and order[end] >> low_at == top { end += 1 }
+      sort_run(edit order[start..end], records, long_keys)
+    }
+
+    end += 1
+  }
+
+  order
+}
+
+// One pass of the radix sort. `places` starts as the count of each digit.
+inline fn distribute(
+  from: [u64],
+  edit to: [u64],
+  edit places: [u32; digit_mask + 1],
+  digit_at: Int,
+  mask: u64,
+) {
+  var total = u32(0)
+  for digit in 0..=Int(mask) { (places[digit], total) = (total, total + places[digit]) }
+  for entry in from {
+    edit place = places[Int((entry >> digit_at) & mask)]
+    to[place] = entry
+    place += 1
+  }
+}
+
+// Equal hashes go in the order of their keys, so that nothing depends on the order of the export.
+fn sort_run(edit run: [u64], records: [Record], long_keys: [u8]) fails RepeatedKey {
+  run.sort_with((a, b) => {
+    if a >> 32 != b >> 32 { return a < b }
+    records[u32.wrap(a)].key(long_keys).less(records[u32.wrap(b)].key(long_keys))
+  })
+
+  for i in 1..run.size {
+    if run[i] >> 32 != run[i - 1] >> 32 { continue }
+    key = records[u32.wrap(run[i])].key(long_keys)
+    if key == records[u32.wrap(run[i - 1])].key(long_keys) {
+      fail RepeatedKey { key: key.utf8_lossy() }
     }
   }
 }
 
-// Reads CSV with the columns key, length and accesses, in any order. Other columns are ignored.
-pub fn parse(text: Str) -> Records fails Invalid | csv.ParseError {
-  var reader = csv.named_reader(text, ',')
-  key_column = column(reader.names, "key")
-  length_column = column(reader.names, "length")
-  accesses_column = column(reader.names, "accesses")
-
-  var items = List<Record>(), keys = List<u8>(), total_bytes = 0, total_accesses = 0
-  while reader.next() {
-    line = reader.line
-    key = reader.row[key_column].bytes
-    if not (1 <= key.size <= 0xffff) { fail Invalid.line(line, :bad_key) }
-    length = reader.row[length_column].bytes.parse_digits_max(10, max_length)
-      else fail Invalid.line(line, :bad_length)
-    accesses = reader.row[accesses_column].bytes.parse_digits_max(10, max_accesses)
-      else fail Invalid.line(line, :bad_accesses)
-
-    record = Record {
-      key_at: keys.size,
-      key_size: u16(key.size),
-      hash: xxh.xxh32(key),
-      length: u32(length),
-      accesses: u32(accesses),
-    }
-
-    items.push(record)
-    keys.extend(key)
-
-    total_bytes += record.inline_bytes()
-    total_accesses += accesses
-    if items.size > max_records { fail Invalid.line(line, :too_many_records) }
-    if total_bytes > max_bytes { fail Invalid.line(line, :too_many_bytes) }
-    if total_accesses > max_accesses { fail Invalid.line(line, :too_many_accesses) }
+pub fn Records.items(self) -> List<Record> {
+  var items = List.filled(@count, Record.new(0, 0, 0, 0)), at = 0
+  for block in @blocks {
+    block.unpack(0, edit items[at..at + block.count])
+    at += block.count
   }
 
-  parallel.sort_by_int(edit items, record => Int(record.hash))
-  order_equal_hashes(edit items, keys)
-  ordered_keys = gather_keys(edit items, keys)
-  Records { items, accesses: total_accesses, keys: ordered_keys }
-}
-
-// Lays the keys out in the records' order. The copies go through them three times, and would
-// otherwise miss the cache at each one.
-fn gather_keys(edit items: [Record], keys: [u8]) -> List<u8> {
-  var gathered = List<u8>()
-  gathered.reserve(keys.size)
-  for i in 0..items.size {
-    if items.get(i + 16) is some(ahead) { keys.prefetch(ahead.key_at) }
-    key = key_in(keys, items[i])
-    items[i].key_at = gathered.size
-    gathered.extend(key)
-  }
-
-  gathered
-}
-
-fn column(names: [Text], wanted: Str) -> Int {
-  names.find_where(name => name == wanted) else fail Invalid.line(1, :missing_column)
-}
-
-// Sorts each run of equal hashes by key, so that nothing depends on the order of the export.
-fn order_equal_hashes(edit items: [Record], keys: [u8]) {
-  var start = 0
-  while start < items.size {
-    var end = start + 1
-    while end < items.size and items[end].hash == items[start].hash { end += 1 }
-    if end - start > 1 {
-      items[start..end].sort_with((a, b) => key_in(keys, a).less(key_in(keys, b)))
-    }
-
-    for i in start + 1..end {
-      key = key_in(keys, items[i])
-      if key == key_in(keys, items[i - 1]) { fail Invalid.repeated_key(key.utf8_lossy()) }
-    }
-
-    start = end
-  }
+  items
 }

@@ -1,52 +1,43 @@
-const header = "key,length,accesses\n"
+import random
 
-fn rows_of(text: Str) -> List<(Text, u32, u32)> {
-  records = parse(text)
-  records.items.map(record => (records.key(record).utf8_lossy(), record.length, record.accesses))
+// Sorts records whose hashes are chosen by the test, and returns each one's hash and key.
+fn sorted(given: [(u32, Text)], expected_count: Size) -> List<(u32, Text)> {
+  var sorter = Sorter.new(expected_count)
+  for (hash, key) in given {
+    sorter.add(hash, Record.new(hash, 0, 0, u16(key.size), sorter.keep_key(key)))
+  }
+
+  records = sorter.finish(0)
+  expect records.blocks.all(block => 0 < block.count <= max_block_size)
+  records.items().map(record => (record.hash(), record.key(records.long_keys).utf8_lossy()))
 }
 
-test "records are hashed by xxHash32, and put in the order of their hashes" {
-  text = "{header}a,10,1\nabc,0,7\n"
-  expect parse(text).items.map(record => record.hash) == [0x32d1_53ff, 0x550d_7456]
-  expect rows_of(text) == [("abc", 0, 7), ("a", 10, 1)]
-  expect parse(text).accesses == 8
+test "records are sorted by hash and then by key, however their hashes bunch" (seed: u16) {
+  var rng = random.new(seed)
+  mask = [u32(0xffff_ffff), 0xff, 0xf000_000f, 0x00ff_f000, 0][rng.below(5)]
+  given = List.filled_by(rng.below(200), i => {
+    (u32.wrap(rng.next()) & mask, "{rng.below(10)}{"k".repeat(rng.below(20))}-{i}")
+  })
+
+  expect sorted(given, [0, 200, 30_000][rng.below(3)]) == given.sorted()
 }
 
-test "an export may have quotes, CR LF and other columns" {
-  expect rows_of("accesses,note,key,length\r\n3,x,\"a,\"\"b\",20\r\n") == [("a,\"b", 20, 3)]
+test "a bucket may fill several blocks" {
+  var rng = random.new(1)
+  given = List.filled_by(5000, i => (u32.wrap(rng.next()), "{i}"))
+  expect sorted(given, each(0, 20_000)) == given.sorted()
 }
 
-test "a file may have no records" { expect rows_of(header).is_empty() }
-
-// Returns two different keys that have the same hash.
-fn colliding_keys() -> (Text, Text) { ("order-59478", "order-109356") }
-
-test "keys with the same hash are both kept, in the same order however they came" {
-  (a, b) = colliding_keys()
-  expect xxh.xxh32(a) == xxh.xxh32(b)
-  expect rows_of("{header}{a},1,1\n{b},2,2\n") == rows_of("{header}{b},2,2\n{a},1,1\n")
-  expect parse("{header}{a},1,1\n{b},2,2\n{a},3,3\n") fails Invalid.repeated_key(_)
-}
-
-test "a mistake is refused, with its line" {
-  expect parse(each("", "key,length\n")) fails Invalid.line(1, :missing_column)
-  expect parse("{header}a,1,1\n,1,1\n") fails Invalid.line(3, :bad_key)
-  expect parse("{header}a,{each("", "-1", "1.5", "1073741825")},1\n") fails Invalid.line(
-    2,
-    :bad_length,
-  )
-  expect parse("{header}a,1,{each("x", "4000000001")}\n") fails Invalid.line(2, :bad_accesses)
-  expect parse("{header}a,1\n") fails csv.ParseError { line: 2, kind: :wrong_cell_count }
-  expect parse("{header}a,1,1\nb,1,1\na,2,2\n") fails Invalid.repeated_key("a")
-}
-
-test "each limit can be reached, and not passed" {
-  expect parse("{header}{"k".repeat(65_535)},1073741824,4000000000\n").items.size == 1
-  expect parse("{header}{"k".repeat(65_536)},1,1\n") fails Invalid.line(2, :bad_key)
-  expect parse("{header}a,1,4000000000\nb,1,1\n") fails Invalid.line(3, :too_many_accesses)
-
-  var full = copy header
-  for i in 100..356 { full.add("{i},{(1 << 30) - 13},0\n") }
-  expect parse(full).items.size == 256
-  expect parse("{full}a,0,0\n") fails Invalid.line(258, :too_many_bytes)
+test "of several repeated keys, the first in order is named" {
+  long = "a key that's too long for a record"
+  given: List<(u32, Text)> = [
+    (0xffff_0000, "a"),
+    (9, long),
+    (0xffff_0000, "a"),
+    (9, "b"),
+    (9, long),
+  ]
+  expect sorted(given, each(5, 30_000)) fails RepeatedKey {
+    key: "a key that's too long for a record",
+  }
 }

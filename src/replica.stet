@@ -31,7 +31,10 @@ fn empty(shape: Layout) -> Replica {
 
 pub fn build(source: Records, shape: Layout) -> Replica {
   var built = empty(shape)
-  for record in source.items { built.append(record.hash, source.key(record), record.length) }
+  for record in source.items() {
+    built.append(record.hash(), record.key(source.long_keys), record.length())
+  }
+
   built
 }
 
@@ -44,21 +47,22 @@ pub fn Replica.rebuilt(self, shape: Layout) -> Replica fails Damage {
 
 // Checks that the copy has exactly these records, and counts its pages and their accesses' reads.
 pub fn Replica.measure(self, source: Records) -> Counts fails Damage {
+  items = source.items()
   var found = 0, reads = 0
   counts = @scan(entry => {
-    record = source.items.get(found) else fail Damage.extra_record
-    if entry.hash != record.hash
-        or entry.length != record.length
-        or entry.key != source.key(record) {
+    record = items.get(found) else fail Damage.extra_record
+    if entry.hash != record.hash()
+        or entry.length != record.length()
+        or entry.key != record.key(source.long_keys) {
       fail Damage.altered_record
     }
 
-    if entry.group != layout.group_of(record.hash, @layout.groups) { fail Damage.wrong_group }
-    reads += Int(record.accesses) * entry.pages_read
+    if entry.group != layout.group_of(record.hash(), @layout.groups) { fail Damage.wrong_group }
+    reads += Int(record.accesses()) * entry.pages_read
     found += 1
   })
 
-  if found < source.items.size { fail Damage.lost_record }
+  if found < items.size { fail Damage.lost_record }
   if counts.pages() != @disk.count() { fail Damage.stray_page }
   Counts { ..counts, reads }
 }

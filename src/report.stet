@@ -51,7 +51,7 @@ fn count_cells(counts: Counts, take cells: List<Text>) -> List<Text> {
 }
 
 fn heading(file: Study) -> Text {
-  records = file.records.items.size.with_noun("record", "records")
+  records = file.records.count.with_noun("record", "records")
   accesses = file.records.accesses.with_noun("access", "accesses")
   grown = "about {file.grown.size.with_commas()} in {months_text(file.months)}"
   "{file.name}: {records} ({grown}), {accesses} a day\n"

@@ -5,7 +5,7 @@ import ./layout { Groups, Layout, PageSize, Threshold, max_groups }
 import ./offer { Offer }
 import ./predict { lanes, predict_each }
 import ./rebuild { Rebuild }
-import ./records { Record, max_length }
+import ./records { max_length }
 import ./study { Study, Trial }
 
 const page_sizes: List<PageSize> = [512, 1024, 2048, 4096, 8192, 16384]
@@ -70,8 +70,8 @@ fn thresholds_for(page_size: PageSize, present: Layout) -> List<Threshold> {
 fn split_at(file: Study, threshold: Threshold) -> Split {
   Split {
     threshold,
-    separate: file.records.items.count(record => layout.is_separate(record.length, threshold)),
-    bytes: file.records.items.sum(record => Int(predict.entry_bytes(record, threshold))),
+    separate: file.items.count(record => layout.is_separate(record.length(), threshold)),
+    bytes: file.items.sum(record => Int(predict.entry_bytes(record, threshold))),
     grown_bytes: file.grown.sum(record => Int(predict.entry_bytes(record, threshold))),
   }
 }
@@ -83,8 +83,8 @@ fn test_group_counts(file: Study, page_size: PageSize, split: Split) -> List<Tri
     var group_counts: [Groups; lanes] = [1; lanes]
     group_counts[..batch.size].copy_from(batch)
 
-    today = predict_each(file.records.items, group_counts, page_size, threshold)
-    later = if file.grown.size == file.records.items.size {
+    today = predict_each(file.items, group_counts, page_size, threshold)
+    later = if file.grown.size == file.items.size {
       copy today
     } else {
       predict_each(file.grown, group_counts, page_size, threshold)

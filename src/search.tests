@@ -2,6 +2,7 @@ import ./catalog { Listing }
 import ./growth { Percent }
 import ./model { Row, Shape }
 import ./records { Records }
+import ./export
 
 const disk = Drive { seek: 8ms, bytes_per_second: 4 << 20 }
 
@@ -16,7 +17,7 @@ test "every layout that's tested has the model's counts, today and later" {
   trials = test_layouts(file)
   expect Set.of(trials.map(trial => trial.layout)).size == trials.size > 500
   for trial in trials {
-    expect trial.counts == model.counts(file.records.items, trial.layout)
+    expect trial.counts == model.counts(file.records.items(), trial.layout)
     expect trial.grown_reads == model.counts(file.grown, trial.layout).reads
   }
 }
@@ -31,13 +32,13 @@ test "a crowded file is brought close to one read for each access" {
 test "a file that can't be bettered gets no rebuild" {
   present = Layout { groups: 1, page_size: 512, threshold: 400 }
   rows = each("", "a,10,5\nb,10,5\n", "idle,100000,0\n")
-  file = study_of(records.parse("key,length,accesses\n{rows}"), present)
+  file = study_of(export.parse("key,length,accesses\n{rows}"), present)
   expect search(file, disk).rebuilds.is_empty()
 }
 
 test "a file that's fine today is enlarged for its growth" {
   present = Layout { groups: 1, page_size: 512, threshold: 400 }
-  file = study_of(records.parse("key,length,accesses\na,200,5\nb,200,5\n"), present, 100)
+  file = study_of(export.parse("key,length,accesses\na,200,5\nb,200,5\n"), present, 100)
   best = search(file, disk).rebuilds[0].after
   expect best.grown_reads == 10 < file.present.grown_reads
 }

@@ -3,7 +3,8 @@ import ./catalog { Listing }
 import ./growth { Months }
 import ./layout { Counts, Layout, Reads }
 import ./predict { predict }
-import ./records { Record, Records }
+import ./record { Record }
+import ./records { Records }
 import ./replica
 
 // `counts` are exact for the supplied records, and `grown_reads` is a forecast of a day's reads.
@@ -14,18 +15,20 @@ pub fn Trial.bytes(self) -> Int { @counts.pages() * @layout.page_size }
 pub type Study {
   pub readonly name: Text,
   pub readonly records: Records,
+  pub readonly items: List<Record>,
   pub readonly months: Months,
   pub readonly grown: List<Record>,  // what the file is forecast to hold after those months
   pub readonly present: Trial,
 }
 
 pub fn Study.new(listing: Listing, take source: Records, months: Months) -> Study {
-  grown = growth.grow(source.items, growth.added_count(source.items.size, listing.growth, months))
-  present = trial_on(source.items, grown, listing.layout())
-  Study { name: listing.name, records: source, months, grown, present }
+  items = source.items()
+  grown = growth.grow(items, growth.added_count(items.size, listing.growth, months))
+  present = trial_on(items, grown, listing.layout())
+  Study { name: listing.name, records: source, items, months, grown, present }
 }
 
-pub fn Study.trial(self, tried: Layout) -> Trial { trial_on(@records.items, @grown, tried) }
+pub fn Study.trial(self, tried: Layout) -> Trial { trial_on(@items, @grown, tried) }
 
 fn trial_on(items: [Record], grown: [Record], tried: Layout) -> Trial {
   Trial { layout: tried, counts: predict(items, tried), grown_reads: predict(grown, tried).reads }
