@@ -45,7 +45,7 @@ pub fn parse(text: Str) -> Records fails Invalid | csv.ParseError {
 
     hash = xxh.xxh32(key)
     record = Record.new(hash, u32(length), u32(accesses), u16(key.size), sorter.keep_key(key))
-    sorter.add(hash, record)
+    sorter.add(record)
 
     count += 1
     total_bytes += record.inline_bytes()
@@ -55,7 +55,7 @@ pub fn parse(text: Str) -> Records fails Invalid | csv.ParseError {
     if total_accesses > max_accesses { fail Invalid.line(line, :too_many_accesses) }
   }
 
-  sorter.finish(total_accesses) catch e { fail Invalid.repeated_key(e.key) }
+  sorter.finish(total_accesses, total_bytes) catch e { fail Invalid.repeated_key(e.key) }
 }
 
 fn column(names: [Text], wanted: Str) -> Int {

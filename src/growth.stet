@@ -1,8 +1,7 @@
 // Forecasts what a file will hold once it has grown.
-import parallel
 import random
 import ./record { Record }
-import ./records { max_bytes, max_records }
+import ./records { Records, Sorter, max_bytes, max_records }
 
 pub type Hundredths = Decimal(2)
 pub type Percent = Hundredths where it >= 0, "can't be negative"
@@ -24,23 +23,28 @@ pub fn added_count(count: Size, monthly: Percent, months: Months) -> Size fails 
   total - count
 }
 
-// Returns the records and `added` made-up ones, in the order of their hashes.
+// Returns `added` made-up records, in the order of their hashes. Their keys have only a size.
 //
 // The new records take their sizes from an even sample of the old. They have no accesses of their
 // own, so a forecast is of what today's accesses will cost in the more crowded file. Copying the
 // accesses too would let the chance copy of one busy record decide the plan.
-pub fn grow(items: [Record], added: Size) -> List<Record> fails Outgrown {
-  require added == 0 or not items.is_empty()
+pub fn newcomers(source: Records, added: Size) -> List<Record> fails Outgrown {
+  require added == 0 or source.count > 0
 
-  var grown = List<Record>(), rng = random.new(0)
-  grown.reserve(items.size + added)
-  grown.extend(items)
+  var sorter = Sorter.new(added), rng = random.new(0), bytes = source.inline_bytes
+  var block = 0, block_start = 0
   for i in 0..added {
-    sample = items[(2 * i + 1) * items.size / (2 * added)]
-    grown.push(Record.new(u32.wrap(rng.next()), sample.length(), 0, sample.key_size()))
+    at = (2 * i + 1) * source.count / (2 * added)
+    while at - block_start >= source.blocks[block].count {
+      block_start += source.blocks[block].count
+      block += 1
+    }
+
+    sample = source.blocks[block].get(at - block_start)
+    sorter.add(Record.new(u32.wrap(rng.next()), sample.length(), 0, sample.key_size()))
+    bytes += sample.inline_bytes()
   }
 
-  if grown.sum(record => record.inline_bytes()) > max_bytes { fail Outgrown {} }
-  parallel.sort_by_int(edit grown, record => Int(record.hash()))
-  grown
+  if bytes > max_bytes { fail Outgrown {} }
+  sorter.by_hash()
 }

@@ -1,5 +1,10 @@
 import ./layout { Layout }
 import ./model
+import ./plain_search
+
+fn grow(items: [Record], added: Size) -> List<Record> {
+  (items.list() + newcomers(model.file_of(items, 7), added)).sorted_by(record => record.hash())
+}
 
 test "growth compounds each month" {
   expect added_count(1000, 10, 2) == 210
@@ -25,7 +30,8 @@ test "a grown file keeps its records, their order and their accesses" {
   grown = grow(items, added)
   expect grown.size == items.size + added
   expect grown.filter(record => record.accesses() > 0) == items
-  expect grown.is_sorted_by(record => record.hash())
+  expect grown == plain_search.grow(items, added)
+  expect newcomers(model.file_of(items), added).is_sorted_by(record => record.hash())
 }
 
 test "a file that doubles has twice the bytes, and overflows as a real one of that size does" {

@@ -79,21 +79,21 @@ fn plan_night(files: [Study], drive: Drive, night: Night) -> Text {
   findings = parallel.map(files, file => search.search(file, drive))
   chosen = Plan.new(findings, Allowance { window: night.window, disk_bytes: night.disk.bytes })
   measured = parallel.filled_by(files.size, i => {
-    chosen.rebuilds[i].map(rebuild => files[i].confirm(rebuild.after))
+    chosen.rebuilds[i].map(rebuild => files[i].confirm(rebuild.before, rebuild.after))
   })
 
   report.night(files, findings, chosen, measured)
 }
 
 fn simulate_rebuild(file: Study, changes: Changes) -> Text {
-  present = file.present.layout
-  trial = file.trial(Layout {
+  present = file.present
+  (before, after) = file.compare(Layout {
     groups: changes.groups else present.groups,
     page_size: changes.page_size else present.page_size,
     threshold: changes.threshold else present.threshold,
   })
 
-  report.simulation(file, trial, file.confirm(trial))
+  report.simulation(file, before, after, file.confirm(before, after))
 }
 
 fn run(options: Options) -> Text {

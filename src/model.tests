@@ -1,9 +1,12 @@
 // Made-up files for the tests, and a slow, plain model of the format. The model is written from the
 // format's description, and shares nothing with the predictor or the simulated copies.
 import random
+import ./catalog { Listing }
+import ./growth { Percent }
+import ./study { Study }
 import ./layout { Counts, Layout }
 import ./record { Record }
-import ./records { Records }
+import ./records { Records, Sorter }
 import ./export
 
 pub data Row { length: Length, accesses: u8, key_padding: Padding }
@@ -40,6 +43,40 @@ pub fn made_up_csv(count: Int, seed: Int) -> Text {
 
 pub fn made_up(count: Int, seed: Int) -> Records {
   export.parse(made_up_csv(count, seed)) catch e { panic("the rows are valid: {e}") }
+}
+
+// Returns a file of these records, whose hashes the test has chosen, in blocks of this size.
+pub fn file_of(items: [Record], block_size: Int = records.max_block_size) -> Records {
+  var sorter = Sorter.new(items.size)
+  for i, record in items {
+    key = "{i}".pad_start(record.key_size(), '0').bytes.last_items(record.key_size())
+    sorter.add(
+      Record.new(
+        record.hash(),
+        record.length(),
+        record.accesses(),
+        record.key_size(),
+        sorter.keep_key(key),
+      )
+    )
+  }
+
+  accesses = items.sum(record => Int(record.accesses()))
+  sorter.finish(accesses, items.sum(record => record.inline_bytes()), block_size) catch _ {
+    panic("the keys differ")
+  }
+}
+
+pub fn study_of(take source: Records, present: Layout, growth: Percent = 0) -> Study {
+  Layout { groups, page_size, threshold } = present
+  Study.new(Listing { name: "F", groups, page_size, threshold, growth }, source, 3) catch e {
+    panic("it's small enough: {e}")
+  }
+}
+
+// What the program predicts.
+pub fn predicted(source: Records, tried: Layout) -> Counts {
+  study_of(source, tried).compare(tried).1.counts
 }
 
 pub fn counts(items: [Record], tried: Layout) -> Counts {

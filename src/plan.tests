@@ -19,7 +19,7 @@ fn findings(choices: [(Int, Int)]) -> Findings {
     Rebuild.of(slow, trial(10, 1000), trial(pages, reads))
   })
 
-  Findings { tested: choices.size, rebuilds }
+  Findings { present: trial(10, 1000), tested: choices.size, rebuilds }
 }
 
 // Returns each file's new number of pages.

@@ -1,10 +1,42 @@
+import random
+import ./census { Census }
+import ./layout { Counts }
 import ./model { Row, Shape }
+import ./plain_search
+import ./study { Study }
 import ./records
 
 const one_group = Layout { groups: 1, page_size: 512, threshold: 2000 }
 
 // With its header and its key of one byte, the entry takes 11 bytes more than the length.
 fn record(hash: u32, length: u32, accesses: u32) -> Record { Record.new(hash, length, accesses, 1) }
+
+fn predict(items: [Record], tried: Layout) -> Counts {
+  model.predicted(model.file_of(items), tried)
+}
+
+// Checks each layout's counts, today and later, and that no bound on the way was above them.
+fn expect_model(file: Study, layouts: [Layout]) {
+  items = file.records.items()
+  grown = plain_search.grow(items, file.newcomers.size)
+  expected = layouts.map(tried => plain_search.trial_on(items, grown, tried))
+  counted =
+    Census.new(file.records, file.newcomers, Set.of(layouts.map(tried => tried.threshold)).keys())
+  splits = layouts.map(tried => counted.split(tried.page_size, tried.threshold))
+
+  passes = List.filled_by(layouts.size, number => Pass { layout: layouts[number], number })
+  finished = file.sweep(passes, (pass, progress) => {
+    bound = study.least(counted, splits[pass.number], pass, progress)
+    exact = expected[pass.number]
+    bound.counts.overflow <= exact.counts.overflow
+      and bound.counts.separate == exact.counts.separate
+      and bound.counts.reads <= exact.counts.reads
+      and bound.grown_reads <= exact.grown_reads
+  })
+
+  expect finished.map(pass => study.least(counted, splits[pass.number], pass, file.end()))
+    == expected
+}
 
 test "an entry that just fills its page doesn't overflow, but one more byte does" {
   expect predict([record(0, 493, 5)], one_group)
@@ -26,14 +58,35 @@ test "it agrees with the model" (rows: List<Row>, shape: Shape) {
 }
 
 test "each lane agrees with the model" {
-  items = model.made_up(1000, 1).items()
+  file = model.study_of(model.made_up(1000, 1), one_group)
   page_size = each(512, 4096)
   threshold = each(0, 200, 1 << 30)
-  var group_counts: [Groups; lanes] = [1; lanes]
-  for k in 0..lanes { group_counts[k] = 3.pow(k) }
+  expect_model(file, List.filled_by(lanes, k => Layout { groups: 3.pow(k), page_size, threshold }))
+}
 
-  for k, counts in predict_each(items, group_counts, page_size, threshold) {
-    expect counts == model.counts(items, Layout { groups: group_counts[k], page_size, threshold })
+test "it agrees with the model on either side of the floats' limits" (seed: u16) {
+  var rng = random.new(seed)
+  mask = [u32(0xffff_ffff), 0xc000_0003][rng.below(2)]
+  items = List.filled_by(1 + rng.below(60), _ => {
+    length = rng.below([600, 100_000, 1_500_000, 5_000_000][rng.below(1 + seed % 4)])
+    accesses = rng.below([3, 20_000, 40_000_000][rng.below(1 + seed / 4 % 3)])
+    Record.new(u32.wrap(rng.next()) & mask, u32(length), u32(accesses), 2)
+  })
+
+  file = model.study_of(model.file_of(items, 1 + rng.below(40)), one_group, 30)
+  expect_model(file, List.filled_by(lanes + 3, _ => Layout {
+    groups: 1 + rng.below([1, 4, 100, layout.max_groups][rng.below(4)]),
+    page_size: 512 << rng.below(6),
+    threshold: [0, 300, 1_000_000, 1 << 30][rng.below(4)],
+  }))
+}
+
+test "a lane's depth is exact on both sides of the end of every page that it can reach" {
+  room = layout.page_room(512 << each(0..6))
+  per_byte = just_under_one / F32(room)
+  for pages in 1..=max_exact_fill / room {
+    expect (F32(pages * room) * per_byte).floor() == F32(pages - 1)
+    expect (F32(pages * room + 1) * per_byte).floor() == F32(pages)
   }
 }
 

@@ -15,7 +15,8 @@ pub type Records {
   pub readonly blocks: List<Block>,
   pub readonly long_keys: List<u8>,
   pub readonly count: Size,
-  pub readonly accesses: Int,  // in a day
+  pub readonly accesses: Int,      // in a day
+  pub readonly inline_bytes: Int,  // of the entries, when they hold the bodies
 }
 
 // Records that are still to be sorted. They're dealt into buckets by the top bits of their hashes,
@@ -50,15 +51,22 @@ pub fn Sorter.keep_key(edit self, key: [u8]) -> (u64, u64) {
   (u64(@long_keys.size - key.size), 0)
 }
 
-pub inline fn Sorter.add(edit self, hash: u32, record: Record) {
-  edit bucket = @buckets[Int(hash) >> @shift]
+pub inline fn Sorter.add(edit self, record: Record) {
+  edit bucket = @buckets[Int(record.hash()) >> @shift]
   bucket.prefetch(bucket.size + 4)
   bucket.push(record)
 }
 
 pub data RepeatedKey { key: Text }
 
-pub fn Sorter.finish(take self, accesses: Int) -> Records fails RepeatedKey {
+pub fn Sorter.finish(
+  take self,
+  accesses: Int,
+  inline_bytes: Int,
+  block_size: Int = max_block_size,
+) -> Records fails RepeatedKey {
+  require 1 <= block_size <= max_block_size
+
   Sorter { buckets, shift, long_keys } = take self
   count = buckets.sum(bucket => bucket.size)
   var parts = List<(List<Record>, List<Block>)>()
@@ -67,8 +75,8 @@ pub fn Sorter.finish(take self, accesses: Int) -> Records fails RepeatedKey {
   // Each bucket is dropped as soon as it's packed, so that the blocks can use its memory.
   parts.parallel_each((_, edit part) => {
     bucket = part.0.take()
-    order = order_of(bucket, shift, long_keys)
-    pieces = order.size.ceil_div(max_block_size)
+    order = order_of(bucket, shift, (edit run) => sort_run(edit run, bucket, long_keys))
+    pieces = order.size.ceil_div(block_size)
     part.1 = List.filled_by(pieces, i => {
       Block.pack(bucket, order[i * order.size / pieces..(i + 1) * order.size / pieces])
     })
@@ -76,7 +84,21 @@ pub fn Sorter.finish(take self, accesses: Int) -> Records fails RepeatedKey {
 
   var blocks = List<Block>()
   for part in take parts { blocks.append(take part.1) }
-  Records { blocks, long_keys, count, accesses }
+  Records { blocks, long_keys, count, accesses, inline_bytes }
+}
+
+// Returns the records in the order of their hashes alone, without looking at their keys.
+pub fn Sorter.by_hash(take self) -> List<Record> {
+  var sorted = List<Record>()
+  sorted.reserve_exact(@buckets.sum(bucket => bucket.size))
+  for edit place in @buckets {
+    bucket = place.take()
+    for entry in order_of(bucket, @shift, (edit run) => run.sort()) {
+      sorted.push(bucket[u32.wrap(entry)])
+    }
+  }
+
+  sorted
 }
 
 const max_digit_bits = 11
@@ -85,8 +107,8 @@ const digit_mask = (1 << max_digit_bits) - 1
 // Returns each record's hash above its position, in order. The hashes differ only below `shift`.
 //
 // Two passes of a radix sort take enough bits to part nearly all of the hashes. The few runs that
-// are left are then sorted by comparing them.
-fn order_of(records: [Record], shift: Shift, long_keys: [u8]) -> List<u64> fails RepeatedKey {
+// are left are then passed to `sort`.
+fn order_of<E>(records: [Record], shift: Shift, sort: fn(edit [u64]) fails E) -> List<u64> {
   bits = min(records.size.bit_width() / 2 + 4, max_digit_bits)
   (high_at, low_at) = (32 + shift - bits, 32 + shift - 2 * bits)
   mask = ((u64(1) << bits) - 1) & digit_mask
@@ -111,7 +133,7 @@ fn order_of(records: [Record], shift: Shift, long_keys: [u8]) -> List<u64> fails
       var start = end - 1
       while start > 0 and order[start - 1] >> low_at == top { start -= 1 }
       while end < order.size and order[end] >> low_at == top { end += 1 }
-      sort_run(edit order[start..end], records, long_keys)
+      sort(edit order[start..end])
     }
 
     end += 1

@@ -4,10 +4,10 @@ import random
 fn sorted(given: [(u32, Text)], expected_count: Size) -> List<(u32, Text)> {
   var sorter = Sorter.new(expected_count)
   for (hash, key) in given {
-    sorter.add(hash, Record.new(hash, 0, 0, u16(key.size), sorter.keep_key(key)))
+    sorter.add(Record.new(hash, 0, 0, u16(key.size), sorter.keep_key(key)))
   }
 
-  records = sorter.finish(0)
+  records = sorter.finish(0, 0)
   expect records.blocks.all(block => 0 < block.count <= max_block_size)
   records.items().map(record => (record.hash(), record.key(records.long_keys).utf8_lossy()))
 }

@@ -1,5 +1,4 @@
 import ./model { Row, Shape }
-import ./predict
 import ./export
 
 const small = Layout { groups: 3, page_size: 512, threshold: 300 }
@@ -27,7 +26,7 @@ test "every record survives any series of rebuilds" (
 test "a rebuilt copy has the predicted pages and reads" (rows: List<Row>, a: Shape, b: Shape) {
   source = model.records_of(rows)
   measured = build(source, a.layout()).rebuilt(b.layout()).measure(source)
-  expect measured == predict.predict(source.items(), b.layout())
+  expect measured == model.predicted(source, b.layout())
   expect measured == model.counts(source.items(), b.layout())
 }
 
@@ -36,7 +35,7 @@ test "a page may end at any byte of an entry" {
   for length in 470..510 {
     source = parse("abc,{length},1\na,{second_length},100\n")
     shape = Layout { groups: 1, page_size: 512, threshold: 550 }
-    expect build(source, shape).measure(source) == predict.predict(source.items(), shape)
+    expect build(source, shape).measure(source) == model.predicted(source, shape)
   }
 }
 

@@ -53,19 +53,20 @@ fn count_cells(counts: Counts, take cells: List<Text>) -> List<Text> {
 fn heading(file: Study) -> Text {
   records = file.records.count.with_noun("record", "records")
   accesses = file.records.accesses.with_noun("access", "accesses")
-  grown = "about {file.grown.size.with_commas()} in {months_text(file.months)}"
+  grown =
+    "about {(file.records.count + file.newcomers.size).with_commas()} in {months_text(file.months)}"
   "{file.name}: {records} ({grown}), {accesses} a day\n"
 }
 
-pub fn simulation(file: Study, trial: Trial, measured: Measured) -> Text {
+pub fn simulation(file: Study, present: Trial, trial: Trial, measured: Measured) -> Text {
   layouts = [
     trial_headings(file.months, ["layout"]),
-    trial_cells(file.present, ["present"]),
+    trial_cells(present, ["present"]),
     trial_cells(trial, ["rebuilt"]),
   ]
   counts: List<List<Text>> = [
     count_headings("layout"),
-    count_cells(file.present.counts, ["present", "predicted"]),
+    count_cells(present.counts, ["present", "predicted"]),
     count_cells(measured.before, ["", "measured"]),
     count_cells(trial.counts, ["rebuilt", "predicted"]),
     count_cells(measured.after, ["", "measured"]),
@@ -79,7 +80,7 @@ const confirmed = "The copies match the predictions, and every record survived.\
 pub fn layouts(file: Study, findings: Findings) -> Text {
   var rows: List<List<Text>> = [
     trial_headings(file.months, ["layout"]) + ["time"],
-    trial_cells(file.present, ["present"]),
+    trial_cells(findings.present, ["present"]),
   ]
   for i, rebuild in findings.rebuilds {
     rows.push(trial_cells(rebuild.after, ["{i + 1}"]) + [time_text(rebuild.time())])
@@ -143,7 +144,7 @@ fn files_left(files: [Study], findings: [Findings], plan: Plan) -> Text {
 }
 
 fn totals(files: [Study], findings: [Findings], plan: Plan) -> Text {
-  before = files.map(file => file.present)
+  before = findings.map(found => found.present)
   after = List.filled_by(files.size, i => plan.rebuilds[i]?.after else before[i])
   today = reads_change(before, after, trial => trial.counts.reads)
   later = reads_change(before, after, trial => trial.grown_reads)

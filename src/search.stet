@@ -1,12 +1,13 @@
 // Chooses the layouts to test for a file, and finds those that are worth a rebuild.
-import parallel
+import ./census { Census, Split }
 import ./drive { Drive }
+import ./estimate
 import ./layout { Groups, Layout, PageSize, Threshold, max_groups }
 import ./offer { Offer }
-import ./predict { lanes, predict_each }
+import ./predict { Pass }
 import ./rebuild { Rebuild }
 import ./records { max_length }
-import ./study { Study, Trial }
+import ./study { Progress, Study, Trial }
 
 const page_sizes: List<PageSize> = [512, 1024, 2048, 4096, 8192, 16384]
 
@@ -15,49 +16,133 @@ const threshold_sixteenths = [16, 8, 32, 4, 64, 2, 1]
 
 // The group counts run from enough to overfill the primary pages today, to enough to leave them
 // mostly empty once the file has grown. More than that would buy very few reads with much disk.
-const ladder_size = 2 * lanes
+const ladder_size = 32
 const highest_load = 4.0
 const lowest_load = 0.15
 
 // `rebuilds` go from the greatest saving down, and leave out any that another beats on all counts.
-pub data Findings { tested: Int, rebuilds: List<Rebuild> }
+pub data Findings { present: Trial, tested: Int, rebuilds: List<Rebuild> }
 
+// Few of the layouts are worth a rebuild. So those that look likeliest are predicted first, and
+// each of the others only until it's certain that one of those beats it, or that it's no better
+// than the present layout.
 pub fn search(file: Study, drive: Drive) -> Findings {
   // Each rebuild was judged against this file's present layout, on this drive.
-  claim every found in result.rebuilds { found.before == file.present and found.drive == drive }
+  tested claim result.present.layout == file.present
+  tested claim every found in result.rebuilds {
+    found.before == result.present and found.drive == drive
+  }
 
-  trials = test_layouts(file)
-  better = trials.filter_map(trial => Rebuild.of(drive, file.present, trial))
-  Findings { tested: trials.size, rebuilds: offer.unbeaten(better, offer_of) }
+  field = Field.new(file)
+  present_number = field.guesses.find_where(guess => guess.layout == file.present)
+    else panic("the present layout is always tested")
+  (likely, unlikely) = field.passes(drive, present_number)
+
+  var finished = file.sweep(likely, (_, _) => true)
+  present = Trial { ..field.least(finished[0], file.end()), layout: file.present }
+  rivals = field.best_of(finished, file.end(), drive, present).map(offer_of)
+
+  finished.append(file.sweep(unlikely, (pass, progress) => {
+    Rebuild.of(drive, present, field.least(pass, progress)) is some(at_best)
+      and not is_beaten(offer_of(at_best), rivals)
+  }))
+
+  finished.sort_by_int(pass => pass.number)
+  rebuilds = field.best_of(finished, file.end(), drive, present)
+  Findings { present, tested: field.guesses.size, rebuilds }
 }
 
 pub fn offer_of(rebuild: Rebuild) -> Offer {
   Offer { time: rebuild.time().micros(), bytes: rebuild.bytes(), saving: rebuild.saving() }
 }
 
-// How a threshold divides a file: the records that it stores separately, and the bytes that are
-// left in the groups, today and once the file has grown.
-type Split { threshold: Threshold, separate: Int, bytes: Int, grown_bytes: Int }
-
-fn test_layouts(file: Study) -> List<Trial> {
-  present = file.present.layout
-  var thresholds = Set<Threshold>()
-  for page_size in page_sizes { thresholds.extend(thresholds_for(page_size, present)) }
-  splits = parallel.map(thresholds.keys(), threshold => split_at(file, threshold))
-
-  var jobs = List<(PageSize, Split)>()
-  for page_size in page_sizes {
-    // Thresholds that store the same records separately would give the same counts.
-    var seen = List<Int>()
-    for threshold in thresholds_for(page_size, present) {
-      split = splits.first_where(split => split.threshold == threshold) else panic("all were split")
-      if seen.has(split.separate) { continue }
-      seen.push(split.separate)
-      jobs.push((page_size, split))
+// The rivals go from the greatest saving down. An equal one doesn't count, as it may lose the tie.
+fn is_beaten(offered: Offer, rivals: [Offer]) -> Bool {
+  for rival in rivals {
+    if rival.saving < offered.saving { break }
+    if (rival.time <= offered.time) & (rival.bytes <= offered.bytes) and rival != offered {
+      return true
     }
   }
 
-  parallel.map(jobs, ((page_size, split)) => test_group_counts(file, page_size, split)).flatten()
+  false
+}
+
+// The layouts to test. A layout's number is its place in `guesses` and `split_numbers`, and the
+// lower number wins a tie.
+type Field {
+  counted: Census,
+  splits: List<Split> = [],
+  split_numbers: List<Int> = [],
+  guesses: List<Trial> = [],
+}
+
+fn Field.new(file: Study) -> Field {
+  var thresholds = List<Threshold>()
+  for page_size in page_sizes {
+    for threshold in thresholds_for(page_size, file.present) { thresholds.push_unique(threshold) }
+  }
+
+  var field = Field { counted: Census.new(file.records, file.newcomers, thresholds) }
+  for page_size in page_sizes {
+    // Thresholds that store the same records separately would give the same counts.
+    var seen = List<Int>()
+    for threshold in thresholds_for(page_size, file.present) {
+      split = field.counted.split(page_size, threshold)
+      if seen.has(split.separate_records) { continue }
+      seen.push(split.separate_records)
+
+      ladder = group_ladder(page_size, split, file.present.groups)
+      field.guesses.append(estimate.guesses(file, split, ladder))
+      field.split_numbers.grow_by(ladder.size, field.splits.size)
+      field.splits.push(split)
+    }
+  }
+
+  field
+}
+
+// Returns a pass for each layout: the present one and those that are likely to be worth a rebuild,
+// and then the others.
+fn Field.passes(self, drive: Drive, present_number: Int) -> (List<Pass>, List<Pass>) {
+  var hopes = List<(Int, Offer)>()
+  for number, guess in @guesses {
+    if Rebuild.of(drive, @guesses[present_number], guess) is some(hope) {
+      hopes.push((number, offer_of(hope)))
+    }
+  }
+
+  var is_likely = List.filled(@guesses.size, false)
+  for (number, _) in offer.unbeaten(hopes, hope => hope.1) { is_likely[number] = true }
+
+  var likely: List<Pass> = [
+    Pass { layout: @guesses[present_number].layout, number: present_number },
+  ]
+  var unlikely = List<Pass>()
+  for number, guess in @guesses {
+    if number == present_number { continue }
+    edit passes = if is_likely[number] { likely } else { unlikely }
+    passes.push(Pass { layout: guess.layout, number })
+  }
+
+  (likely, unlikely)
+}
+
+fn Field.least(self, pass: Pass, progress: Progress) -> Trial {
+  study.least(@counted, @splits[@split_numbers[pass.number]], pass, progress)
+}
+
+fn Field.best_of(
+  self,
+  finished: [Pass],
+  end: Progress,
+  drive: Drive,
+  present: Trial,
+) -> List<Rebuild> {
+  tested claim every found in result { found.before == present and found.drive == drive }
+
+  better = finished.filter_map(pass => Rebuild.of(drive, present, @least(pass, end)))
+  offer.unbeaten(better, offer_of)
 }
 
 fn thresholds_for(page_size: PageSize, present: Layout) -> List<Threshold> {
@@ -65,41 +150,6 @@ fn thresholds_for(page_size: PageSize, present: Layout) -> List<Threshold> {
   for sixteenths in threshold_sixteenths { thresholds.push(page_size * sixteenths / 16) }
   thresholds.push(max_length)  // This stores nothing separately.
   thresholds
-}
-
-fn split_at(file: Study, threshold: Threshold) -> Split {
-  Split {
-    threshold,
-    separate: file.items.count(record => layout.is_separate(record.length(), threshold)),
-    bytes: file.items.sum(record => Int(predict.entry_bytes(record, threshold))),
-    grown_bytes: file.grown.sum(record => Int(predict.entry_bytes(record, threshold))),
-  }
-}
-
-fn test_group_counts(file: Study, page_size: PageSize, split: Split) -> List<Trial> {
-  threshold = split.threshold
-  var trials = List<Trial>()
-  for batch in group_ladder(page_size, split, file.present.layout.groups).chunks(lanes) {
-    var group_counts: [Groups; lanes] = [1; lanes]
-    group_counts[..batch.size].copy_from(batch)
-
-    today = predict_each(file.items, group_counts, page_size, threshold)
-    later = if file.grown.size == file.items.size {
-      copy today
-    } else {
-      predict_each(file.grown, group_counts, page_size, threshold)
-    }
-
-    for k, groups in batch {
-      trials.push(Trial {
-        layout: Layout { groups, page_size, threshold },
-        counts: today[k],
-        grown_reads: later[k].reads,
-      })
-    }
-  }
-
-  trials
 }
 
 // Returns the present number of groups, and others that are each a fixed ratio above the last.

@@ -1,31 +1,52 @@
-import ./catalog { Listing }
-import ./growth { Percent }
-import ./model { Row, Shape }
-import ./records { Records }
+import random
 import ./export
+import ./model { study_of }
+import ./plain_search
+import ./record { Record }
 
 const disk = Drive { seek: 8ms, bytes_per_second: 4 << 20 }
-
-fn study_of(source: Records, present: Layout, growth: Percent = 0) -> Study {
-  Layout { groups, page_size, threshold } = present
-  Study.new(Listing { name: "F", groups, page_size, threshold, growth }, source, 3)
-}
 
 test "every layout that's tested has the model's counts, today and later" {
   present = Layout { groups: 7, page_size: 1024, threshold: 800 }
   file = study_of(model.made_up(40, 1), present, each(0, 20))
-  trials = test_layouts(file)
+  items = file.records.items()
+  grown = plain_search.grow(items, file.newcomers.size)
+
+  field = Field.new(file)
+  (likely, unlikely) = field.passes(disk, 0)
+  passes = file.sweep(likely + unlikely, (_, _) => true).sorted_by(pass => pass.number)
+  trials = passes.map(pass => field.least(pass, file.end()))
   expect Set.of(trials.map(trial => trial.layout)).size == trials.size > 500
+  expect trials.map(trial => trial.layout) == plain_search.layouts(items, grown, present)
   for trial in trials {
-    expect trial.counts == model.counts(file.records.items(), trial.layout)
-    expect trial.grown_reads == model.counts(file.grown, trial.layout).reads
+    expect trial == plain_search.trial_on(items, grown, trial.layout)
   }
+}
+
+test "giving up on layouts loses nothing that the plain search finds" (seed: u16) {
+  var rng = random.new(seed)
+  usual = [20, 300, 3000][rng.below(3)]
+  items = List.filled_by(rng.below(50), _ => {
+    length = rng.below(usual) * if rng.below(10) == 0 { 40 } else { 1 }
+    Record.new(u32.wrap(rng.next()), u32(length), u32(500 / (1 + rng.below(600))), 9)
+  })
+
+  present = Layout {
+    groups: 1 + rng.below(9),
+    page_size: 512 << rng.below(6),
+    threshold: rng.below(4000),
+  }
+
+  file =
+    study_of(model.file_of(items, 1 + rng.below(9)), present, if seed % 3 == 0 { 0 } else { 10 })
+  drive = Drive { seek: rng.below(3) * 4ms, bytes_per_second: 1 << [10, 22, 40][rng.below(3)] }
+  expect search(file, drive) == plain_search.findings(file, drive)
 }
 
 test "a crowded file is brought close to one read for each access" {
   file = study_of(model.made_up(400, 1), Layout { groups: 3, page_size: 2048, threshold: 1600 })
   best = search(file, disk).rebuilds[0].after
-  expect file.present.counts.reads > 5 * file.records.accesses
+  expect search(file, disk).present.counts.reads > 5 * file.records.accesses
   expect best.counts.reads < file.records.accesses * 11 / 10
 }
 
@@ -40,5 +61,5 @@ test "a file that's fine today is enlarged for its growth" {
   present = Layout { groups: 1, page_size: 512, threshold: 400 }
   file = study_of(export.parse("key,length,accesses\na,200,5\nb,200,5\n"), present, 100)
   best = search(file, disk).rebuilds[0].after
-  expect best.grown_reads == 10 < file.present.grown_reads
+  expect best.grown_reads == 10 < search(file, disk).present.grown_reads
 }

@@ -1,8 +1,9 @@
 // A hashed file that's being studied, and what's predicted for the layouts that are tried on it.
 import ./catalog { Listing }
+import ./census { Census, Split }
 import ./growth { Months }
 import ./layout { Counts, Layout, Reads }
-import ./predict { predict }
+import ./predict { Pass, Stretch, depth_of }
 import ./record { Record }
 import ./records { Records }
 import ./replica
@@ -14,24 +15,85 @@ pub fn Trial.bytes(self) -> Int { @counts.pages() * @layout.page_size }
 
 pub type Study {
   pub readonly name: Text,
+  pub readonly present: Layout,
   pub readonly records: Records,
-  pub readonly items: List<Record>,
   pub readonly months: Months,
-  pub readonly grown: List<Record>,  // what the file is forecast to hold after those months
-  pub readonly present: Trial,
+  pub readonly newcomers: List<Record>,  // what the file is forecast to gain in those months
 }
 
 pub fn Study.new(listing: Listing, take source: Records, months: Months) -> Study {
-  items = source.items()
-  grown = growth.grow(items, growth.added_count(items.size, listing.growth, months))
-  present = trial_on(items, grown, listing.layout())
-  Study { name: listing.name, records: source, items, months, grown, present }
+  newcomers = growth.newcomers(source, growth.added_count(source.count, listing.growth, months))
+  Study { name: listing.name, present: listing.layout(), records: source, months, newcomers }
 }
 
-pub fn Study.trial(self, tried: Layout) -> Trial { trial_on(@items, @grown, tried) }
+// Predicts the present layout, and another.
+pub fn Study.compare(self, tried: Layout) -> (Trial, Trial) {
+  counted = Census.new(@records, @newcomers, [@present.threshold, tried.threshold])
+  passes = @sweep([Pass { layout: @present }, Pass { layout: tried }], (_, _) => true)
+  trials = passes.map(pass => {
+    split = counted.split(pass.layout.page_size, pass.layout.threshold)
+    least(counted, split, pass, @end())
+  })
 
-fn trial_on(items: [Record], grown: [Record], tried: Layout) -> Trial {
-  Trial { layout: tried, counts: predict(items, tried), grown_reads: predict(grown, tried).reads }
+  (trials[0], trials[1])
+}
+
+// How far some passes have come: through this many blocks, whose last record has this hash.
+pub data Progress { blocks: Int = 0, hash: u32 = 0 }
+
+pub fn Study.end(self) -> Progress {
+  Progress { blocks: @records.blocks.size, hash: u32.max_value() }
+}
+
+// The passes are looked at this often, or more often if a stretch would outgrow the cache.
+const stretch_count = 32
+const max_stretch_blocks = 8
+
+// Takes the passes through the file, and returns those that came to its end. One is given up as
+// soon as `is_wanted` returns false for it.
+pub fn Study.sweep(
+  self,
+  take passes: List<Pass>,
+  is_wanted: fn(Pass, Progress) -> Bool,
+) -> List<Pass> {
+  var stretch = Stretch.new(), unpacked = List<Record>(), progress = Progress {}, joined = 0
+  stretch_blocks = (@records.blocks.size / stretch_count).clamp(1, max_stretch_blocks)
+  for blocks in @records.blocks.chunks(stretch_blocks) {
+    passes.retain(pass => is_wanted(pass, progress))
+    if passes.is_empty() { break }
+
+    stretch.clear()
+    for block in blocks {
+      unpacked.grow_to(block.count, Record.new(0, 0, 0, 0))
+      block.unpack(0, edit unpacked[..block.count])
+      joined += stretch.add(unpacked[..block.count], @newcomers[joined..])
+    }
+
+    stretch.advance(edit passes)
+    progress = Progress { blocks: progress.blocks + blocks.size, hash: stretch.last_hash }
+  }
+
+  passes
+}
+
+// Returns the least that each of a layout's counts can come to. At the file's end, they're exact.
+pub fn least(counted: Census, split: Split, pass: Pass, progress: Progress) -> Trial {
+  // What's left has to go in the current group and those after it, however it falls among them.
+  tried = pass.layout
+  bytes_left = pass.fill + counted.least_bytes_from(progress.blocks, split)
+  later_groups = tried.groups - 1 - layout.group_of(progress.hash, tried.groups)
+  overflow_left = max(depth_of(pass.fill, tried), depth_of(bytes_left, tried) - later_groups)
+
+  Trial {
+    layout: tried,
+    counts: Counts {
+      primary: u32(tried.groups),
+      overflow: u32(max(pass.overflow + overflow_left, split.forced_overflow)),
+      separate: u32(split.separate_pages),
+      reads: split.common_reads + max(pass.reads, split.forced_reads),
+    },
+    grown_reads: split.common_reads + max(pass.grown_reads, split.forced_reads),
+  }
 }
 
 // What was counted in the copies, before and after a rebuild.
@@ -39,10 +101,10 @@ pub data Measured { before: Counts, after: Counts }
 
 // Builds a copy in the present layout, rebuilds it in the trial's, and measures both. It panics if
 // a record is harmed or a count isn't as predicted, since no input should be able to cause that.
-pub fn Study.confirm(self, trial: Trial) -> Measured {
-  claim result.before == @present.counts and result.after == trial.counts
+pub fn Study.confirm(self, present: Trial, trial: Trial) -> Measured {
+  claim result.before == present.counts and result.after == trial.counts
 
-  original = replica.build(@records, @present.layout)
+  original = replica.build(@records, present.layout)
   measured = Measured {
     before: original.measure(@records),
     after: original.rebuilt(trial.layout).measure(@records),
@@ -50,7 +112,7 @@ pub fn Study.confirm(self, trial: Trial) -> Measured {
     panic("a copy of {@name} is damaged: {damage}")
   }
 
-  if measured.before != @present.counts or measured.after != trial.counts {
+  if measured.before != present.counts or measured.after != trial.counts {
     panic("the copies of {@name} aren't as predicted: {measured}")
   }
 
