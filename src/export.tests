@@ -1,14 +1,16 @@
+import ./model
+
 const header = "key,length,accesses\n"
 
 fn rows_of(text: Str) -> List<(Text, u32, u32)> {
   records = parse(text)
-  records.items()
+  model.items_of(records)
     .map(record => (record.key(records.long_keys).utf8_lossy(), record.length(), record.accesses()))
 }
 
 test "records are hashed by xxHash32, and put in the order of their hashes" {
   text = "{header}a,10,1\nabc,0,7\n"
-  expect parse(text).items().map(record => record.hash()) == [0x32d1_53ff, 0x550d_7456]
+  expect model.items_of(parse(text)).map(record => record.hash()) == [0x32d1_53ff, 0x550d_7456]
   expect rows_of(text) == [("abc", 0, 7), ("a", 10, 1)]
   expect parse(text).accesses == 8
 }
@@ -42,12 +44,12 @@ test "a mistake is refused, with its line" {
 }
 
 test "each limit can be reached, and not passed" {
-  expect parse("{header}{"k".repeat(65_535)},1073741824,4000000000\n").items().size == 1
+  expect model.items_of(parse("{header}{"k".repeat(65_535)},1073741824,4000000000\n")).size == 1
   expect parse("{header}{"k".repeat(65_536)},1,1\n") fails Invalid.line(2, :bad_key)
   expect parse("{header}a,1,4000000000\nb,1,1\n") fails Invalid.line(3, :too_many_accesses)
 
   var full = copy header
   for i in 100..356 { full.add("{i},{(1 << 30) - 13},0\n") }
-  expect parse(full).items().size == 256
+  expect model.items_of(parse(full)).size == 256
   expect parse("{full}a,0,0\n") fails Invalid.line(258, :too_many_bytes)
 }

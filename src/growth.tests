@@ -25,7 +25,7 @@ test "a forecast past the limits is refused" {
 }
 
 test "a grown file keeps its records, their order and their accesses" {
-  items = model.made_up(200, 1).items().filter(record => record.accesses() > 0)
+  items = model.items_of(model.made_up(200, 1)).filter(record => record.accesses() > 0)
   added = each(0, 1, 70, 1000)
   grown = grow(items, added)
   expect grown.size == items.size + added
@@ -35,13 +35,13 @@ test "a grown file keeps its records, their order and their accesses" {
 }
 
 test "a file that doubles has twice the bytes, and overflows as a real one of that size does" {
-  items = model.made_up(4000, 1).items()
+  items = model.items_of(model.made_up(4000, 1))
   grown = grow(items, 4000)
   expect grown.sum(record => record.inline_bytes())
     == 2 * items.sum(record => record.inline_bytes())
 
   crowded = Layout { groups: 1000, page_size: 512, threshold: 300 }
   forecast = Int(model.counts(grown, crowded).overflow)
-  real = Int(model.counts(model.made_up(8000, 2).items(), crowded).overflow)
+  real = Int(model.counts(model.items_of(model.made_up(8000, 2)), crowded).overflow)
   expect (forecast - real).abs() < real / 20
 }

@@ -45,6 +45,8 @@ pub fn made_up(count: Int, seed: Int) -> Records {
   export.parse(made_up_csv(count, seed)) catch e { panic("the rows are valid: {e}") }
 }
 
+pub fn items_of(source: Records) -> List<Record> { source.between(0, 1 << 32) }
+
 // Returns a file of these records, whose hashes the test has chosen, in blocks of this size.
 pub fn file_of(items: [Record], block_size: Int = records.max_block_size) -> Records {
   var sorter = Sorter.new(items.size)

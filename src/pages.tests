@@ -8,20 +8,21 @@ test "a chain reads back as it was written, and wastes no page" (pieces: List<Pi
   for i, piece in pieces {
     match piece {
       :text(size) => disk.write(edit last, pattern(size, i))
-      :hole(size) => disk.write_hole(edit last, size)
+      :hole(size) => disk.write_hole(edit last, u32(size))
     }
   }
 
-  var cursor = disk.open(1), found = List<u8>()
+  var cursor = disk.open(1)
   for i, piece in pieces {
     match piece {
       :text(size) => {
-        disk.read_into(edit cursor, size, edit found)
+        var found = List.filled(size, u8(0))
+        disk.read_into(edit cursor, edit found)
         expect found == pattern(size, i)
         total += size
       }
       :hole(size) => {
-        disk.skip_hole(edit cursor, size)
+        disk.skip_hole(edit cursor, u32(size))
         total += size
       }
     }

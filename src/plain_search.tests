@@ -30,7 +30,7 @@ pub fn trial_on(items: [Record], grown: [Record], tried: Layout) -> Trial {
 }
 
 pub fn findings(file: Study, drive: Drive) -> Findings {
-  items = file.records.items()
+  items = model.items_of(file.records)
   grown = grow(items, file.newcomers.size)
   present = trial_on(items, grown, file.present)
   trials = layouts(items, grown, file.present).map(tried => trial_on(items, grown, tried))

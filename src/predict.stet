@@ -3,8 +3,8 @@
 // The records are in the order of their groups, so one pass over them is enough, and it only has to
 // remember how full the current group is, today and once the file has grown. It does that for many
 // layouts at once, one in each lane of a vector.
-import cpu/simd512
 import hint
+import cpu/simd512
 import ./layout { Layout, entry_header_bytes, link_bytes }
 import ./record { Record }
 

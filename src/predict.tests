@@ -17,7 +17,7 @@ fn predict(items: [Record], tried: Layout) -> Counts {
 
 // Checks each layout's counts, today and later, and that no bound on the way was above them.
 fn expect_model(file: Study, layouts: [Layout]) {
-  items = file.records.items()
+  items = model.items_of(file.records)
   grown = plain_search.grow(items, file.newcomers.size)
   expected = layouts.map(tried => plain_search.trial_on(items, grown, tried))
   counted =
@@ -53,7 +53,7 @@ test "a large record slows those behind it, unless it's stored separately" {
 }
 
 test "it agrees with the model" (rows: List<Row>, shape: Shape) {
-  items = model.records_of(rows).items()
+  items = model.items_of(model.records_of(rows))
   expect predict(items, shape.layout()) == model.counts(items, shape.layout())
 }
 

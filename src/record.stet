@@ -36,12 +36,27 @@ pub inline fn Record.accesses(self) -> u32 { @bytes.load_le32(8) }
 
 pub inline fn Record.key_size(self) -> u16 { @bytes.load_le16(12) }
 
-pub inline fn Record.key(self, long_keys: [u8]) -> [u8] {
-  size = Int(@key_size())
-  if size <= max_short_key { return @bytes[16..16 + size] }
+pub inline fn Record.short_key(self) -> (u64, u64) { (@bytes.load_le64(16), @bytes.load_le64(24)) }
+
+pub inline fn Record.long_key(self, long_keys: [u8]) -> [u8] {
   at = Int(@bytes.load_le64(16))
-  long_keys[at..at + size]
+  long_keys[at..at + Int(@key_size())]
 }
+
+pub fn Record.key(self, long_keys: [u8]) -> [u8] {
+  size = Int(@key_size())
+  if size <= max_short_key { @bytes[16..16 + size] } else { @long_key(long_keys) }
+}
+
+// Returns the short key of this size that some bytes start with, as a record holds it.
+pub inline fn short_key_in(bytes: [u8], size: Int) -> (u64, u64) {
+  require bytes.size >= 16, 0 <= size <= max_short_key
+
+  mask = ones_then_zeros[16 - size..]
+  (bytes.load_le64(0) & mask.load_le64(0), bytes.load_le64(8) & mask.load_le64(8))
+}
+
+const ones_then_zeros: List<u8> = List.filled_by(32, i => if i < 16 { 0xff } else { 0 })
 
 // Returns the size of the record's entry when it holds the body.
 pub inline fn Record.inline_bytes(self) -> Int {

@@ -175,12 +175,29 @@ fn sort_run(edit run: [u64], records: [Record], long_keys: [u8]) fails RepeatedK
   }
 }
 
-pub fn Records.items(self) -> List<Record> {
-  var items = List.filled(@count, Record.new(0, 0, 0, 0)), at = 0
-  for block in @blocks {
-    block.unpack(0, edit items[at..at + block.count])
-    at += block.count
+// Returns the records whose hashes are at least `low`, and below `high`.
+pub fn Records.between(self, low: Int, high: Int) -> List<Record> {
+  first = @blocks.partition_point(block => block.get(block.count - 1).hash() < low)
+  end = @blocks.partition_point(block => block.get(0).hash() < high)
+  var items = List<Record>()
+  items.reserve_exact(@blocks[first..max(end, first)].sum(block => block.count))
+  for i in first..end {
+    block = @blocks[i]
+    start = if i == first { count_below(block, low) } else { 0 }
+    size = (if i == end - 1 { count_below(block, high) } else { block.count }) - start
+    items.grow_by(size, Record.new(0, 0, 0, 0))
+    block.unpack(start, edit items.last_items(size))
   }
 
   items
+}
+
+fn count_below(block: Block, hash: Int) -> Int {
+  var low = 0, high = block.count
+  while low < high {
+    middle = (low + high) / 2
+    if block.get(middle).hash() < hash { low = middle + 1 } else { high = middle }
+  }
+
+  low
 }

@@ -1,4 +1,5 @@
 import random
+import ./model
 
 // Sorts records whose hashes are chosen by the test, and returns each one's hash and key.
 fn sorted(given: [(u32, Text)], expected_count: Size) -> List<(u32, Text)> {
@@ -9,7 +10,7 @@ fn sorted(given: [(u32, Text)], expected_count: Size) -> List<(u32, Text)> {
 
   records = sorter.finish(0, 0)
   expect records.blocks.all(block => 0 < block.count <= max_block_size)
-  records.items().map(record => (record.hash(), record.key(records.long_keys).utf8_lossy()))
+  model.items_of(records).map(record => (record.hash(), record.key(records.long_keys).utf8_lossy()))
 }
 
 test "records are sorted by hash and then by key, however their hashes bunch" (seed: u16) {

@@ -3,8 +3,9 @@ import printf
 import unicode { Align }
 import ./layout { Counts }
 import ./plan { Plan }
+import ./replica { Measured }
 import ./search { Findings }
-import ./study { Measured, Study, Trial }
+import ./study { Study, Trial }
 
 // The first columns hold words, and the rest hold numbers.
 fn table_text(rows: [List<Text>], word_columns: Int) -> Text {

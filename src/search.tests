@@ -9,7 +9,7 @@ const disk = Drive { seek: 8ms, bytes_per_second: 4 << 20 }
 test "every layout that's tested has the model's counts, today and later" {
   present = Layout { groups: 7, page_size: 1024, threshold: 800 }
   file = study_of(model.made_up(40, 1), present, each(0, 20))
-  items = file.records.items()
+  items = model.items_of(file.records)
   grown = plain_search.grow(items, file.newcomers.size)
 
   field = Field.new(file)

@@ -6,7 +6,7 @@ import ./layout { Counts, Layout, Reads }
 import ./predict { Pass, Stretch, depth_of }
 import ./record { Record }
 import ./records { Records }
-import ./replica
+import ./replica { Measured }
 
 // `counts` are exact for the supplied records, and `grown_reads` is a forecast of a day's reads.
 pub data Trial { layout: Layout, counts: Counts, grown_reads: Reads }
@@ -96,19 +96,12 @@ pub fn least(counted: Census, split: Split, pass: Pass, progress: Progress) -> T
   }
 }
 
-// What was counted in the copies, before and after a rebuild.
-pub data Measured { before: Counts, after: Counts }
-
 // Builds a copy in the present layout, rebuilds it in the trial's, and measures both. It panics if
 // a record is harmed or a count isn't as predicted, since no input should be able to cause that.
 pub fn Study.confirm(self, present: Trial, trial: Trial) -> Measured {
   claim result.before == present.counts and result.after == trial.counts
 
-  original = replica.build(@records, present.layout)
-  measured = Measured {
-    before: original.measure(@records),
-    after: original.rebuilt(trial.layout).measure(@records),
-  } catch damage {
+  measured = replica.rebuild(@records, present.layout, trial.layout) catch damage {
     panic("a copy of {@name} is damaged: {damage}")
   }
 
