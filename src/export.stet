@@ -1,6 +1,7 @@
-// Reads a file's exported records. This is the only place where a key is hashed.
+// Reads a file's exported records. Each key is hashed once, here or in lines.stet.
 import csv
 import xxh
+import ./lines { Columns, Lines, Totals, margin }
 import ./record { Record }
 import ./records { Records, Sorter, max_accesses, max_bytes, max_length, max_records }
 
@@ -25,39 +26,179 @@ pub Invalid is Shown {
   }
 }
 
-// Reads CSV with the columns key, length and accesses, in any order. Other columns are ignored.
-pub fn parse(text: Str) -> Records fails Invalid | csv.ParseError {
-  var reader = csv.named_reader(text, ',')
-  key_column = column(reader.names, "key")
-  length_column = column(reader.names, "length")
-  accesses_column = column(reader.names, "accesses")
+pub type NotUtf8 {}
 
-  var sorter = Sorter.new(text.bytes.count(byte => byte == '\n'))
-  var count = 0, total_bytes = 0, total_accesses = 0
-  while reader.next() {
-    line = reader.line
-    key = reader.row[key_column].bytes
-    if not (1 <= key.size <= 0xffff) { fail Invalid.line(line, :bad_key) }
-    length = reader.row[length_column].bytes.parse_digits_max(10, max_length)
-      else fail Invalid.line(line, :bad_length)
-    accesses = reader.row[accesses_column].bytes.parse_digits_max(10, max_accesses)
-      else fail Invalid.line(line, :bad_accesses)
-
-    hash = xxh.xxh32(key)
-    record = Record.new(hash, u32(length), u32(accesses), u16(key.size), sorter.keep_key(key))
-    sorter.add(record)
-
-    count += 1
-    total_bytes += record.inline_bytes()
-    total_accesses += accesses
-    if count > max_records { fail Invalid.line(line, :too_many_records) }
-    if total_bytes > max_bytes { fail Invalid.line(line, :too_many_bytes) }
-    if total_accesses > max_accesses { fail Invalid.line(line, :too_many_accesses) }
-  }
-
-  sorter.finish(total_accesses, total_bytes) catch e { fail Invalid.repeated_key(e.key) }
+pub NotUtf8 is Shown {
+  fn text(self) -> LogLine { "it isn't UTF-8" }
 }
 
-fn column(names: [Text], wanted: Str) -> Int {
-  names.find_where(name => name == wanted) else fail Invalid.line(1, :missing_column)
+// Reads CSV with the columns key, length and accesses, in any order. Other columns are ignored.
+pub fn parse(text: Str) -> Records fails Invalid | csv.ParseError {
+  read_from(text.size, (at, edit into) => {
+    size = min(into.size, text.size - at)
+    into[..size].copy_from(text.bytes[at..at + size])
+    size
+  }) catch NotUtf8(_) {
+    panic("a text is UTF-8")
+  }
+}
+
+const default_piece_bytes = 128 << 10
+
+// Like `parse`, for an export of about `size` bytes. `read_at` fills a buffer from some position,
+// and returns how many bytes it gave, which is fewer only at the end.
+pub inline fn read_from<E>(
+  size: Size,
+  read_at: fn(Int, edit [u8]) -> Int fails E,
+  piece_bytes: Size = default_piece_bytes,
+) -> Records {
+  room = min(piece_bytes, size + 1)
+  var buffer = List.filled(room + lines.frame_bytes, u8(0))
+  var filled = read_at(0, edit buffer[margin..margin + room])
+  first_piece = buffer[margin..margin + filled]
+  var reading = Reading.new(first_piece, size), at = 0
+
+  // Each piece starts with the line that the one before cut short.
+  if header_of(first_piece) is some((header, columns)) {
+    var scratch = Lines.new(), start = header.size
+    reading.header = header
+    loop {
+      end = reading.add_lines(buffer, start, filled, columns, edit scratch)
+      at += end
+      if end == 0 or filled < room or filled - end > lines.max_text_bytes { break }
+      filled = read_at(at, edit buffer[margin..margin + room])
+      start = 0
+    }
+  }
+
+  var rest = copy reading.header
+  loop {
+    filled = read_at(at, edit buffer[..room])
+    rest.extend(buffer[..filled])
+    at += filled
+    if filled < room { break }
+  }
+
+  reading.add_rows(rest.utf8() else fail NotUtf8 {})
+  reading.finish()
+}
+
+// Returns an export's first line and its columns, if that line is a whole and valid header.
+fn header_of(bytes: [u8]) -> (List<u8>, Columns)? {
+  line = bytes[..(try bytes.find('\n')) + 1]
+  reader = csv.named_reader(try line.utf8(), ',') catch _ { return none }
+  (copy line, try columns_of(reader.names, line.ends_with("\r\n")))
+}
+
+fn columns_of(names: [Text], has_returns: Bool) -> Columns? {
+  Columns {
+    key: try names.find_where(name => name == "key"),
+    length: try names.find_where(name => name == "length"),
+    accesses: try names.find_where(name => name == "accesses"),
+    cells: names.size,
+    has_returns,
+  }
+}
+
+type Reading { sorter: Sorter, totals: Totals = Totals {}, header: List<u8> = [] }
+
+fn Reading.new(first_piece: [u8], size: Size) -> Reading {
+  sample = first_piece.last_items(16 << 10)
+  line_bytes = F64(max(sample.size, 1)) / F64(sample.count(byte => byte == '\n') + 1)
+  Reading { sorter: Sorter.new((F64(size) / line_bytes).to_int_clamped(0, max_records)) }
+}
+
+// Adds the buffer's lines from `start` on, as long as they're whole and usual, and returns where it
+// stopped. Positions are counted from the end of the buffer's margin.
+fn Reading.add_lines(
+  edit self,
+  buffer: [u8],
+  start: Int,
+  end: Int,
+  columns: Columns,
+  edit scratch: Lines,
+) -> Int {
+  var at = start
+  while buffer[margin + at..margin + min(at + lines.max_text_bytes, end)].find_last('\n')
+      is some(last) {
+    added = scratch.read(
+      buffer[at..at + lines.frame_bytes],
+      last + 1,
+      columns,
+      (key, length, accesses) => {
+        record_of(key, length, accesses, edit @sorter) catch _ { return none }
+      },
+    ) else break
+
+    totals = plus(@totals, added)
+    if passed_limit(totals) is not none { break }
+    @totals = totals
+    scratch.add_to(edit @sorter)
+    at += last + 1
+  }
+
+  at
+}
+
+// Adds the rest of the export, which is given with its header, whatever form it has.
+fn Reading.add_rows(edit self, text: Str) fails Invalid | csv.ParseError {
+  lines_done = @totals.records
+  {
+    var reader = csv.named_reader(text, ',')
+    columns = columns_of(reader.names, false) else fail Invalid.line(1, :missing_column)
+    while reader.next() {
+      row = reader.row
+      record = record_of(
+        row[columns.key],
+        row[columns.length],
+        row[columns.accesses],
+        edit @sorter,
+      ) catch fault {
+        fail Invalid.line(lines_done + reader.line, fault)
+      }
+
+      @sorter.add(record)
+      @totals = plus(@totals, Totals {
+        records: 1,
+        inline_bytes: record.inline_bytes(),
+        accesses: Int(record.accesses()),
+      })
+
+      if passed_limit(@totals) is some(fault) { fail Invalid.line(lines_done + reader.line, fault) }
+    }
+  } catch csv.ParseError(e) {
+    fail csv.ParseError { line: lines_done + e.line, kind: e.kind }
+  }
+}
+
+fn Reading.finish(take self) -> Records fails Invalid {
+  Reading { sorter, totals, .. } = take self
+  sorter.finish(totals.accesses, totals.inline_bytes) catch e { fail Invalid.repeated_key(e.key) }
+}
+
+inline fn record_of(key: [u8], length: [u8], accesses: [u8], edit sorter: Sorter) -> Record
+    fails Fault {
+  if not (1 <= key.size <= 0xffff) { fail Fault.bad_key }
+  Record.new(
+    xxh.xxh32(key),
+    u32(length.parse_digits_max(10, max_length) else fail Fault.bad_length),
+    u32(accesses.parse_digits_max(10, max_accesses) else fail Fault.bad_accesses),
+    u16(key.size),
+    sorter.keep_key(key),
+  )
+}
+
+fn plus(a: Totals, b: Totals) -> Totals {
+  Totals {
+    records: a.records + b.records,
+    inline_bytes: a.inline_bytes + b.inline_bytes,
+    accesses: a.accesses + b.accesses,
+  }
+}
+
+fn passed_limit(totals: Totals) -> Fault? {
+  if totals.records > max_records { return :too_many_records }
+  if totals.inline_bytes > max_bytes { return :too_many_bytes }
+  if totals.accesses > max_accesses { return :too_many_accesses }
+  none
 }

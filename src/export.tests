@@ -1,4 +1,6 @@
+import random
 import ./model
+import ./plain_export
 
 const header = "key,length,accesses\n"
 
@@ -52,4 +54,91 @@ test "each limit can be reached, and not passed" {
   for i in 100..356 { full.add("{i},{(1 << 30) - 13},0\n") }
   expect model.items_of(parse(full)).size == 256
   expect parse("{full}a,0,0\n") fails Invalid.line(258, :too_many_bytes)
+}
+
+fn read_in_pieces(bytes: [u8], piece_bytes: Size) -> Records {
+  read_from(bytes.size, (at, edit into) => {
+    size = min(into.size, bytes.size - at)
+    into[..size].copy_from(bytes[at..at + size])
+    size
+  }, piece_bytes)
+}
+
+// Returns what was read, or else the mistake.
+fn outcome(text: Str, piece_bytes: Size) -> Text {
+  source = read_in_pieces(text, piece_bytes) catch e { return "{e}" }
+  items = model.items_of(source)
+  if source.accesses != items.sum(record => Int(record.accesses()))
+      or source.inline_bytes != items.sum(record => record.inline_bytes()) {
+    return "the totals are wrong"
+  }
+
+  rows = items.map(record => plain_export.Row {
+    hash: record.hash(),
+    key: record.key(source.long_keys).utf8_lossy(),
+    length: Int(record.length()),
+    accesses: Int(record.accesses()),
+  })
+
+  "{rows}"
+}
+
+fn plain_outcome(text: Str) -> Text {
+  rows = plain_export.rows_of(text) catch e { return "{e}" }
+  "{rows}"
+}
+
+// Returns an export that's valid, unless a few slips that are made in it spoil it.
+fn any_export(edit rng: random.Rng) -> Text {
+  var names: List<Text> = ["key", "length", "accesses"]
+  for i in 0..rng.below(3) { names.push("note{i}") }
+  rng.shuffle(edit names)
+  ending = ["\n", "\r\n"][rng.below(2)]
+
+  var text = "{["", "\u{feff}"][rng.below(2)]}{names.join(",")}{ending}"
+  for i in 0..rng.below([4, 40, 400][rng.below(3)]) {
+    cells = names.map(name => {
+      if name == "key" {
+        return "{i}{["-", "é", "\u{0}"][rng.below(3)].repeat(rng.below(18))}"
+      }
+
+      if name.starts_with("note") { return "n".repeat(rng.below(3)) }
+      digits = if rng.below(30) == 0 { 1 + rng.below(9) } else { 1 + rng.below(4) }
+      rng.below(10.pow(digits)).zero_pad(if rng.below(20) == 0 { rng.below(12) } else { 1 })
+    })
+
+    text.add(cells.join(",") + ending)
+  }
+
+  var chars = text.char_list()
+  for _ in 0..rng.below(3) {
+    at = chars.size - 1 - if rng.below(4) == 0 { 0 } else { rng.below(chars.size) }
+    slip = [',', '\n', '\r', '"', ' ', '/', ':', '7', 'é'][rng.below(9)]
+    match rng.below(3) {
+      0 => _ = chars.remove(at)
+      1 => chars.insert(at, slip)
+      else => chars[at] = slip
+    }
+  }
+
+  var slipped = ""
+  for char in chars { slipped.push_char(char) }
+  slipped
+}
+
+test "any export is read as the plain reader reads it, in pieces of any size" (seed: u32) {
+  var rng = random.new(seed)
+  text = any_export(edit rng)
+  expect outcome(text, [1 + rng.below(200), 5000, 100_000][rng.below(3)]) == plain_outcome(text)
+}
+
+test "the general reader takes over wherever a line is unusual" {
+  unusual = each("\"a,\nb\",1,1\n", "\n", "a,1,1\r\n", "{"k".repeat(5000)},1,1\n", "a,1\n", "a,1,1")
+  text = model.made_up_csv(300, 1) + unusual + each("", "z,1,1\nlast,x,1\n")
+  expect outcome(text, each(300, 100_000)) == plain_outcome(text)
+}
+
+test "bytes that aren't UTF-8 are refused, even after another mistake" {
+  start = each("", "b,x,1\n")
+  expect read_in_pieces(concat([header, start, [u8(0xff)], ",1,1\n"]), 100) fails NotUtf8 {}
 }

@@ -11,6 +11,7 @@ import ./export
 import ./growth { Months }
 import ./layout { Groups, Layout, PageSize, Threshold }
 import ./plan { Allowance, Plan, Window }
+import ./records { Records }
 import ./report
 import ./search
 import ./study { Study }
@@ -52,15 +53,31 @@ fn read_catalog(dir: Path) -> List<Listing> {
   catalog.parse(text) catch e { fail BadInput { message: "catalog.csv: {e}" } }
 }
 
+// Reads an export a piece at a time. Returns none if it isn't an ordinary file, if it changes
+// meanwhile or if anything is wrong with it. Reading it whole then deals with that, or words it.
+fn stream_records(path: Path) -> Records? {
+  {
+    stat = try io.stat(path)
+    if stat.kind is not :file { return none }
+    file = io.open(path)
+    file.fail_if_changed(() => {
+      export.read_from(stat.size, (at, edit into) => file.read_at(at, edit into))
+    })
+  } catch _ {
+    none
+  }
+}
+
+fn read_records(dir: Path, name: Str) -> Records {
+  path: Path = "{dir}/records/{name}.csv"
+  stream_records(path) else {
+    text = io.read_text(path) catch e { fail BadInput { message: e.unquoted() } }
+    export.parse(text) catch e { fail BadInput { message: "records/{name}.csv: {e}" } }
+  }
+}
+
 fn read_study(dir: Path, listing: Listing, months: Months) -> Study {
-  text = io.read_text("{dir}/records/{listing.name}.csv") catch e {
-    fail BadInput { message: e.unquoted() }
-  }
-
-  source = export.parse(text) catch e {
-    fail BadInput { message: "records/{listing.name}.csv: {e}" }
-  }
-
+  source = read_records(dir, listing.name)
   Study.new(listing, source, months) catch e { fail BadInput { message: "{listing.name}: {e}" } }
 }
 
