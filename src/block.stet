@@ -1,124 +1,228 @@
 // A run of records, packed to take less memory.
 //
-// Records that are close in hash order have much in common: the top of the hash, the top of each
-// number, and often a key's prefix and size. So a block keeps only the bytes that vary within it.
-// Bytes that vary only in their low four bits, as digits do, are kept two to a byte.
-import ./record { Record, record_bytes }
+// Records that are close in hash order have much in common: the top of each number, and often a
+// key's size and some of its bytes. So a block keeps only the low bits that vary within it, of each
+// number and each byte of a key. In place of a hash, it keeps the rise from the row before.
+import cpu/simd512
+import ./record { Key, Record }
 
-type Row = [u8; record_bytes]
+pub const max_block_size = 2048
 
-pub type Block {
-  pub readonly count: Size,
-  packed: List<u8>,  // `stride` bytes for each record, and then enough to read a whole row
-  stride: Stride,
-  common: Row,   // each byte's bits that don't vary
-  kept: Row,     // a mask of the bits that do
-  source: Row,   // which packed byte has them
-  is_high: Row,  // whether they're in its upper half
+// A row is this many records. Each lane of a row is packed into a stream of its own.
+pub const lanes = 16
+
+// A row can be read at any record, and the spare row keeps the columns out of each other's way in
+// the cache.
+const column_size = max_block_size + lanes
+
+pub type Column = [u32; column_size]
+pub type Count = Int where 0 <= it <= max_block_size
+
+// A block's records when they're unpacked. The last one is repeated to the end of its row.
+pub data Sheet {
+  hashes: Column = [0; column_size],
+  lengths: Column = [0; column_size],
+  accesses: Column = [0; column_size],
+  key_sizes: Column = [0; column_size],
+  key_lows: [u64; column_size] = [0; column_size],
+  key_highs: [u64; column_size] = [0; column_size],
+  count: Count = 0,
 }
 
-type Stride = Int where 0 <= it <= record_bytes
+pub fn Sheet.new() -> Box<Sheet> { Box.of(Sheet {}) }
 
-// Packs the records at the positions in the low 32 bits of `order`.
-pub simd fn Block.pack(records: [Record], order: [u64]) -> Block {
-  require order.size > 0
-
-  first = records[u32.wrap(order[0])].bytes
-  var varying = [u8(0); record_bytes]
-  for at in order {
-    row = records[u32.wrap(at)].bytes
-    for k in 0..record_bytes { varying[k] |= row[k] ^ first[k] }
+pub inline fn Sheet.get(self, at: Int) -> Record {
+  Record {
+    hash: @hashes[at],
+    length: @lengths[at],
+    accesses: @accesses[at],
+    key_size: u16(@key_sizes[at]),
+    key: Key { low: @key_lows[at], high: @key_highs[at] },
   }
+}
 
-  var block = Block.shaped(first, varying, order.size)
+pub inline fn Sheet.set(edit self, at: Int, record: Record) {
+  @hashes[at] = record.hash
+  @lengths[at] = record.length
+  @accesses[at] = record.accesses
+  @key_sizes[at] = record.key_size
+  @key_lows[at] = record.key.low
+  @key_highs[at] = record.key.high
+}
 
-  // A packed byte is some bits of one of the record's bytes, below any four of another's.
-  var low = [u8(0); record_bytes], low_mask = [u8(0); record_bytes], high = [u8(0); record_bytes]
-  for k in 0..record_bytes {
-    if block.is_high[k] != 0 {
-      high[block.source[k]] = u8(k)
-    } else if block.kept[k] != 0 {
-      low[block.source[k]] = u8(k)
-      low_mask[block.source[k]] = block.kept[k]
+// The fields are the hash's rise, the length, the accesses, the key's size, and the key's bytes.
+const first_key_field = 4
+const field_count = first_key_field + 16
+
+type Width = u8 where it <= 32
+
+pub type Block {
+  pub readonly count: Count,
+  pub readonly first: Record,  // It has the bits that don't vary.
+  pub readonly last_hash: u32,
+  widths: [Width; field_count],
+  words: List<u32>,  // a field after another, each a row of words at a time, and two spare rows
+}
+
+// Packs a sheet whose hashes are in order. That spoils the sheet.
+pub simd fn Block.pack(edit sheet: Sheet) -> Block {
+  require sheet.count > 0
+
+  simd512.enable()
+  (first, last) = (sheet.get(0), sheet.get(sheet.count - 1))
+  rows = sheet.count.ceil_div(lanes)
+  for i in sheet.count..rows * lanes { sheet.set(i, last) }
+
+  var before = [first.hash; lanes]
+  for row in 0..rows {
+    for k in 0..lanes {
+      hash = sheet.hashes[row * lanes + k]
+      sheet.hashes[row * lanes + k] = hash -% before[k]
+      before[k] = hash
     }
   }
 
-  shuffle_into(edit block.packed, block.stride, records, order, low, low_mask, high)
+  var rises: u32 = 0, lengths: u32 = 0, accesses: u32 = 0, key_sizes: u32 = 0
+  var key_lows: u64 = 0, key_highs: u64 = 0
+  for i in 0..rows * lanes {
+    rises |= sheet.hashes[i]
+    lengths |= sheet.lengths[i] ^ first.length
+    accesses |= sheet.accesses[i] ^ first.accesses
+    key_sizes |= sheet.key_sizes[i] ^ u32(first.key_size)
+  }
+
+  for i in 0..rows * lanes {
+    key_lows |= sheet.key_lows[i] ^ first.key.low
+    key_highs |= sheet.key_highs[i] ^ first.key.high
+  }
+
+  var block = Block.sized(
+    sheet.count,
+    first,
+    last.hash,
+    [rises, lengths, accesses, key_sizes],
+    Key { low: key_lows, high: key_highs },
+  )
+  block.put(0, at => sheet.hashes[at])
+  block.put(1, at => sheet.lengths[at])
+  block.put(2, at => sheet.accesses[at])
+  block.put(3, at => sheet.key_sizes[at])
+  for byte in 0..8 {
+    block.put(first_key_field + byte, at => u32.wrap(sheet.key_lows[at] >> (8 * byte)))
+  }
+
+  for byte in 0..8 {
+    block.put(first_key_field + 8 + byte, at => u32.wrap(sheet.key_highs[at] >> (8 * byte)))
+  }
+
   block
 }
 
-// Returns a block of zeros that has a place for each bit that varies.
-fn Block.shaped(first: Row, varying: Row, count: Size) -> Block {
-  var common = first, kept = [u8(0); record_bytes]
-  var source = [u8(0); record_bytes], is_high = [u8(0); record_bytes]
-  var stride = 0, half_full: Int? = none
-  for k in 0..record_bytes {
-    if varying[k] == 0 { continue }
-    kept[k] = if varying[k] < 16 { 0x0f } else { 0xff }
-    common[k] &= ~kept[k]
-    if varying[k] < 16 and half_full.take() is some(at) {
-      source[k] = u8(at)
-      is_high[k] = 1
-      continue
-    }
-
-    if varying[k] < 16 { half_full = stride }
-    source[k] = u8(stride)
-    stride += 1
+// Returns a block of zeros that has room for the bits that vary.
+fn Block.sized(
+  count: Count,
+  first: Record,
+  last_hash: u32,
+  varying: [u32; first_key_field],
+  varying_key: Key,
+) -> Block {
+  var block = Block { count, first, last_hash, widths: [0; field_count], words: [] }
+  for field, bits in varying { block.widths[field] = u8(bits.bit_width()) }
+  for byte in 0..8 {
+    block.widths[first_key_field + byte] = u8(varying_key.low.le_bytes()[byte].bit_width())
+    block.widths[first_key_field + 8 + byte] = u8(varying_key.high.le_bytes()[byte].bit_width())
   }
 
-  packed = List.filled(count * stride + record_bytes, u8(0))
-  Block { count, packed, stride, common, kept, source, is_high }
+  block.words = List.filled((block.first_bit(field_count) / 32 + 2) * lanes, 0)
+  block
 }
 
-simd fn shuffle_into(
-  edit packed: [u8],
-  stride: Stride,
-  records: [Record],
-  order: [u64],
-  low: Row,
-  low_mask: Row,
-  high: Row,
-) {
-  var to = 0
-  for at in order {
-    var row = [u8(0); record_bytes], out = [u8(0); record_bytes]
-    given = records[u32.wrap(at)].bytes
-    for k in 0..record_bytes { row[k] = given[k] }
-    for k in 0..record_bytes {
-      out[k] = (row[low[k] & 31] & low_mask[k]) | ((row[high[k] & 31] <<% 4) & ~low_mask[k])
+inline fn Block.rows(self) -> Int { @count.ceil_div(lanes) }
+
+// Returns where a field starts in each lane's stream.
+fn Block.first_bit(self, field: Int) -> Size { @widths[..field].sum(width => Int(width)) * @rows() }
+
+inline fn Block.mask(self, field: Int) -> u32 { u32((u64(1) << Int(@widths[field])) - 1) }
+
+// Packs a field's values. The fields have to be put in order.
+inline fn Block.put(edit self, field: Int, value_at: fn(Int) -> u32) {
+  (width, mask, rows) = (Int(@widths[field]), @mask(field), @rows())
+  if width == 0 { return }
+
+  var bit = @first_bit(field), word = [u32(0); lanes]
+  edit words = @words[..]
+  for k in 0..lanes { word[k] = words[bit / 32 * lanes + k] }
+  for row in 0..rows {
+    var values = [u32(0); lanes]
+    shift = bit & 31
+    for k in 0..lanes { values[k] = value_at(row * lanes + k) & mask }
+    for k in 0..lanes { word[k] |= values[k] <<% shift }
+    words[(bit >> 5) * lanes..][..lanes].copy_from(word)
+
+    unfinished = u32.wrap((shift + width - 32) >> 63)  // all ones, or else zero
+    for k in 0..lanes {
+      word[k] = (word[k] & unfinished) | ((values[k] >> 1) >> (31 - shift))
     }
 
-    packed[to..to + record_bytes].copy_from(out)  // The next record overwrites what's spare.
-    to += stride
+    bit += width
+  }
+
+  words[(bit >> 5) * lanes..][..lanes].copy_from(word)
+}
+
+// Passes each row of a field's varying bits to `visit`, with the position of its first record.
+inline fn Block.each_row(self, field: Int, visit: fn(Int, [u32; lanes])) {
+  (width, mask, words) = (Int(@widths[field]), @mask(field), @words[..])
+  var bit = @first_bit(field)
+  for row in 0..@rows() {
+    var values = [u32(0); lanes]
+    both = words[(bit >> 5) * lanes..][..2 * lanes]
+    shift = bit & 31
+    for k in 0..lanes {
+      values[k] = ((both[k] >> shift) | ((both[lanes + k] <<% 1) <<% (31 - shift))) & mask
+    }
+
+    visit(row * lanes, values)
+    bit += width
   }
 }
 
-// Fills `out` with the records from position `first` on.
-pub simd fn Block.unpack(self, first: Size, edit out: [Record]) {
-  require first + out.size <= @count
+// Unpacks all but the keys.
+pub simd fn Block.unpack_numbers(self, edit sheet: Sheet) {
+  simd512.enable()
+  sheet.count = @count
+  var hashes = [@first.hash; lanes]
+  @each_row(0, (at, rises) => {
+    for k in 0..lanes { hashes[k] +%= rises[k] }
+    sheet.hashes[at..at + lanes].copy_from(hashes)
+  })
 
-  (packed, stride) = (@packed[..], @stride)
-  var source = @source, is_high = @is_high, kept = @kept, common = @common
-  var from = first * stride
-  for edit record in out {
-    var row = [u8(0); record_bytes], bytes = [u8(0); record_bytes]
-    given = packed[from..from + record_bytes]
-    for k in 0..record_bytes { row[k] = given[k] }
-    for k in 0..record_bytes {
-      byte = row[source[k] & 31]
-      bytes[k] = ((if is_high[k] != 0 { byte >> 4 } else { byte }) & kept[k]) | common[k]
-    }
-
-    record = Record { bytes }
-    from += stride
-  }
+  @unpack_column(1, @first.length, edit sheet.lengths)
+  @unpack_column(2, @first.accesses, edit sheet.accesses)
+  @unpack_column(3, @first.key_size, edit sheet.key_sizes)
 }
 
-pub fn Block.get(self, at: Size) -> Record {
-  require at < @count
+inline fn Block.unpack_column(self, field: Int, first: u32, edit column: Column) {
+  common = first & ~@mask(field)
+  @each_row(field, (at, values) => {
+    for k in 0..lanes { column[at + k] = common | values[k] }
+  })
+}
 
-  var one = [Record { bytes: @common }]
-  @unpack(at, edit one)
-  one[0]
+pub simd fn Block.unpack_keys(self, edit sheet: Sheet) {
+  simd512.enable()
+  @unpack_bytes(first_key_field, @first.key.low, edit sheet.key_lows)
+  @unpack_bytes(first_key_field + 8, @first.key.high, edit sheet.key_highs)
+}
+
+inline fn Block.unpack_bytes(self, first_field: Int, first: u64, edit column: [u64; column_size]) {
+  var common = first
+  for byte in 0..8 { common &= ~(u64(@mask(first_field + byte)) <<% (8 * byte)) }
+  for i in 0..@rows() * lanes { column[i] = common }
+  for byte in 0..8 {
+    if @widths[first_field + byte] == 0 { continue }
+    @each_row(first_field + byte, (at, values) => {
+      for k in 0..lanes { column[at + k] |= u64(values[k]) <<% (8 * byte) }
+    })
+  }
 }

@@ -1,7 +1,9 @@
 // What follows from a file's lengths alone, whatever its number of groups.
+import cpu/simd512
+import ./block { Sheet }
 import ./layout { PageSize, Threshold, entry_header_bytes, link_bytes }
 import ./record { Record }
-import ./records { Records, max_block_size }
+import ./records { Records }
 
 pub const max_thresholds = 16
 
@@ -17,8 +19,9 @@ type Band {
   page_reads: [Int; page_size_count] = [0; page_size_count],
 }
 
-// At least this much of the groups' room is taken by the records from some block on. `bodies` has
-// an item for each threshold, and leaves out links and any body that's longer than `max_counted`.
+// At least this much of the groups' room is taken by the records from some block on. `heads` are
+// their headers and keys. `bodies` has an item for each threshold, and leaves out links and any
+// body that's longer than `max_counted`.
 type Rest { heads: Int, bodies: [Int; max_thresholds] }
 
 const max_counted: u32 = 1 << 20  // This keeps a block's sum within 32 bits.
@@ -27,7 +30,6 @@ pub type Census {
   thresholds: List<Threshold>,
   bands: List<Band>,
   new_bands: List<Band>,  // of the records that are forecast to be added
-  heads: Int = 0,         // the bytes of the entries' headers and keys
   new_heads: Int = 0,
   rests: List<Rest> = [],
 }
@@ -44,20 +46,22 @@ pub fn Census.new(source: Records, newcomers: [Record], thresholds: [Threshold])
     new_bands: List.filled(thresholds.size + 1, Band {}),
   }
 
-  var limits = [u32(0); max_thresholds]
-  for k, threshold in census.thresholds { limits[k] = min(u32(threshold), max_counted) }
-
-  var tally = Tally {}, unpacked = List<Record>()
+  var tally = Tally {}, sheet = Sheet.new()
   for block in source.blocks {
-    unpacked.grow_to(block.count, Record.new(0, 0, 0, 0))
-    block.unpack(0, edit unpacked[..block.count])
-    heads = tally.add(unpacked[..block.count], census.thresholds, edit census.bands)
-    census.heads += heads
-    census.rests.push(Rest { heads, bodies: inline_sums(unpacked[..block.count], limits) })
+    block.unpack_numbers(edit sheet)
+    for i in 0..sheet.count {
+      tally.add(sheet.lengths[i], sheet.accesses[i], census.thresholds, edit census.bands)
+    }
+
+    census.rests.push(own_bytes(sheet, census.thresholds))
   }
 
   tally.empty_into(census.thresholds, edit census.bands)
-  census.new_heads = tally.add(newcomers, census.thresholds, edit census.new_bands)
+  for newcomer in newcomers {
+    tally.add(newcomer.length, 0, census.thresholds, edit census.new_bands)
+    census.new_heads += entry_header_bytes + Int(newcomer.key_size)
+  }
+
   tally.empty_into(census.thresholds, edit census.new_bands)
 
   census.rests.push(Rest { heads: 0, bodies: [0; max_thresholds] })
@@ -73,24 +77,18 @@ pub fn Census.new(source: Records, newcomers: [Record], thresholds: [Threshold])
 // For each length, its records' accesses above their number. The limits keep each within 32 bits.
 type Tally { by_length: [u64; tabled_lengths] = [0; tabled_lengths] }
 
-// Returns the bytes of the records' headers and keys.
-fn Tally.add(edit self, records: [Record], thresholds: [Threshold], edit bands: [Band]) -> Int {
-  var heads = entry_header_bytes * records.size
-  for record in records {
-    heads += Int(record.key_size())
-    length = record.length()
-    if length < tabled_lengths {
-      @by_length[length] += (u64(record.accesses()) << 32) | 1
-    } else {
-      bands[thresholds.partition_point(threshold => threshold < length)].add(
-        length,
-        1,
-        record.accesses(),
-      )
-    }
+inline fn Tally.add(
+  edit self,
+  length: u32,
+  accesses: u32,
+  thresholds: [Threshold],
+  edit bands: [Band],
+) {
+  if length < tabled_lengths {
+    @by_length[length] += (u64(accesses) << 32) | 1
+  } else {
+    bands[thresholds.partition_point(threshold => threshold < length)].add(length, 1, accesses)
   }
-
-  heads
 }
 
 fn Tally.empty_into(edit self, thresholds: [Threshold], edit bands: [Band]) {
@@ -105,7 +103,7 @@ fn Tally.empty_into(edit self, thresholds: [Threshold], edit bands: [Band]) {
 }
 
 // An empty body is counted as a page, which does no harm, since it's never stored separately.
-inline fn Band.add(edit self, length: u32, count: u32, accesses: u32) {
+fn Band.add(edit self, length: u32, count: u32, accesses: u32) {
   @count += count
   @lengths += Int(count) * Int(length)
   @squares += F64(count) * F64(length) * F64(length)
@@ -118,20 +116,28 @@ inline fn Band.add(edit self, length: u32, count: u32, accesses: u32) {
   }
 }
 
-simd fn inline_sums(records: [Record], limits: [u32; max_thresholds]) -> [Int; max_thresholds] {
-  require records.size <= max_block_size
+// Returns the room that one block's records take.
+simd fn own_bytes(sheet: Sheet, thresholds: [Threshold]) -> Rest {
+  simd512.enable()
+  var key_bytes: u32 = 0
+  for i in 0..sheet.count { key_bytes +%= sheet.key_sizes[i] }
 
-  var sums = [u32(0); max_thresholds]
-  for record in records {
-    length = record.length()
-    for k in 0..max_thresholds {
-      sums[k] = sums[k] +% if length <= limits[k] { length } else { 0 }
-    }
+  var rest = Rest {
+    heads: entry_header_bytes * sheet.count + Int(key_bytes),
+    bodies: [0; max_thresholds],
   }
 
-  var wide = [0; max_thresholds]
-  for k in 0..max_thresholds { wide[k] = Int(sums[k]) }
-  wide
+  for k, threshold in thresholds {
+    limit = min(u32(threshold), max_counted)
+    var bytes: u32 = 0
+    for i in 0..sheet.count {
+      bytes +%= if sheet.lengths[i] <= limit { sheet.lengths[i] } else { 0 }
+    }
+
+    rest.bodies[k] = bytes
+  }
+
+  rest
 }
 
 // What a page size and a threshold settle between them.
@@ -152,7 +158,8 @@ pub data Split {
 pub fn Census.split(self, page_size: PageSize, threshold: Threshold) -> Split {
   rank = @thresholds.find(threshold) else panic("the census was taken for this threshold")
   size = (page_size / 512).trailing_zeros()
-  var split = Split { page_size, threshold, rank, bytes: @heads, grown_bytes: @heads + @new_heads }
+  heads = @rests[0].heads
+  var split = Split { page_size, threshold, rank, bytes: heads, grown_bytes: heads + @new_heads }
   for i, band in @bands {
     split.common_reads += band.accesses
     if i > rank {

@@ -161,7 +161,7 @@ fn Reading.add_rows(edit self, text: Str) fails Invalid | csv.ParseError {
       @totals = plus(@totals, Totals {
         records: 1,
         inline_bytes: record.inline_bytes(),
-        accesses: Int(record.accesses()),
+        accesses: Int(record.accesses),
       })
 
       if passed_limit(@totals) is some(fault) { fail Invalid.line(lines_done + reader.line, fault) }
@@ -179,13 +179,13 @@ fn Reading.finish(take self) -> Records fails Invalid {
 inline fn record_of(key: [u8], length: [u8], accesses: [u8], edit sorter: Sorter) -> Record
     fails Fault {
   if not (1 <= key.size <= 0xffff) { fail Fault.bad_key }
-  Record.new(
-    xxh.xxh32(key),
-    u32(length.parse_digits_max(10, max_length) else fail Fault.bad_length),
-    u32(accesses.parse_digits_max(10, max_accesses) else fail Fault.bad_accesses),
-    u16(key.size),
-    sorter.keep_key(key),
-  )
+  Record {
+    hash: xxh.xxh32(key),
+    length: u32(length.parse_digits_max(10, max_length) else fail Fault.bad_length),
+    accesses: u32(accesses.parse_digits_max(10, max_accesses) else fail Fault.bad_accesses),
+    key_size: u16(key.size),
+    key: sorter.keep_key(key),
+  }
 }
 
 fn plus(a: Totals, b: Totals) -> Totals {

@@ -6,13 +6,14 @@ const header = "key,length,accesses\n"
 
 fn rows_of(text: Str) -> List<(Text, u32, u32)> {
   records = parse(text)
-  model.items_of(records)
-    .map(record => (record.key(records.long_keys).utf8_lossy(), record.length(), record.accesses()))
+  model.items_of(records).map(
+    record => (record.key_bytes(records.long_keys).utf8_lossy(), record.length, record.accesses)
+  )
 }
 
 test "records are hashed by xxHash32, and put in the order of their hashes" {
   text = "{header}a,10,1\nabc,0,7\n"
-  expect model.items_of(parse(text)).map(record => record.hash()) == [0x32d1_53ff, 0x550d_7456]
+  expect model.items_of(parse(text)).map(record => record.hash) == [0x32d1_53ff, 0x550d_7456]
   expect rows_of(text) == [("abc", 0, 7), ("a", 10, 1)]
   expect parse(text).accesses == 8
 }
@@ -68,16 +69,16 @@ fn read_in_pieces(bytes: [u8], piece_bytes: Size) -> Records {
 fn outcome(text: Str, piece_bytes: Size) -> Text {
   source = read_in_pieces(text, piece_bytes) catch e { return "{e}" }
   items = model.items_of(source)
-  if source.accesses != items.sum(record => Int(record.accesses()))
+  if source.accesses != items.sum(record => Int(record.accesses))
       or source.inline_bytes != items.sum(record => record.inline_bytes()) {
     return "the totals are wrong"
   }
 
   rows = items.map(record => plain_export.Row {
-    hash: record.hash(),
-    key: record.key(source.long_keys).utf8_lossy(),
-    length: Int(record.length()),
-    accesses: Int(record.accesses()),
+    hash: record.hash,
+    key: record.key_bytes(source.long_keys).utf8_lossy(),
+    length: Int(record.length),
+    accesses: Int(record.accesses),
   })
 
   "{rows}"

@@ -1,5 +1,6 @@
 // Forecasts what a file will hold once it has grown.
 import random
+import ./block { Sheet }
 import ./record { Record }
 import ./records { Records, Sorter, max_bytes, max_records }
 
@@ -32,16 +33,23 @@ pub fn newcomers(source: Records, added: Size) -> List<Record> fails Outgrown {
   require added == 0 or source.count > 0
 
   var sorter = Sorter.new(added), rng = random.new(0), bytes = source.inline_bytes
-  var block = 0, block_start = 0
+  var sheet = Sheet.new(), blocks_read = 0, sheet_start = 0
   for i in 0..added {
     at = (2 * i + 1) * source.count / (2 * added)
-    while at - block_start >= source.blocks[block].count {
-      block_start += source.blocks[block].count
-      block += 1
+    while at - sheet_start >= sheet.count {
+      sheet_start += sheet.count
+      source.blocks[blocks_read].unpack_numbers(edit sheet)
+      blocks_read += 1
     }
 
-    sample = source.blocks[block].get(at - block_start)
-    sorter.add(Record.new(u32.wrap(rng.next()), sample.length(), 0, sample.key_size()))
+    sample = sheet.get(at - sheet_start)
+    sorter.add(Record {
+      hash: u32.wrap(rng.next()),
+      length: sample.length,
+      accesses: 0,
+      key_size: sample.key_size,
+    })
+
     bytes += sample.inline_bytes()
   }
 

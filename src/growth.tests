@@ -3,7 +3,7 @@ import ./model
 import ./plain_search
 
 fn grow(items: [Record], added: Size) -> List<Record> {
-  (items.list() + newcomers(model.file_of(items, 7), added)).sorted_by(record => record.hash())
+  (items.list() + newcomers(model.file_of(items, 7), added)).sorted_by(record => record.hash)
 }
 
 test "growth compounds each month" {
@@ -19,19 +19,19 @@ test "a forecast past the limits is refused" {
   expect added_count(50_000_001, 100, 1) fails Outgrown {}
   expect added_count(1, 100, each(100, 5000, Int.max_value())) fails Outgrown {}
 
-  huge = [Record.new(0, (1 << 30) - 11, 1, 1)]
+  huge = [Record { hash: 0, length: (1 << 30) - 11, accesses: 1, key_size: 1 }]
   expect grow(huge, 255).size == 256
   expect grow(huge, 256) fails Outgrown {}
 }
 
 test "a grown file keeps its records, their order and their accesses" {
-  items = model.items_of(model.made_up(200, 1)).filter(record => record.accesses() > 0)
+  items = model.items_of(model.made_up(200, 1)).filter(record => record.accesses > 0)
   added = each(0, 1, 70, 1000)
   grown = grow(items, added)
   expect grown.size == items.size + added
-  expect grown.filter(record => record.accesses() > 0) == items
+  expect grown.filter(record => record.accesses > 0) == items
   expect grown == plain_search.grow(items, added)
-  expect newcomers(model.file_of(items), added).is_sorted_by(record => record.hash())
+  expect newcomers(model.file_of(items), added).is_sorted_by(record => record.hash)
 }
 
 test "a file that doubles has twice the bytes, and overflows as a real one of that size does" {

@@ -6,7 +6,7 @@
 import masks
 import cpu/simd512
 import ./layout { entry_header_bytes }
-import ./record { Record, max_short_key }
+import ./record { Key, Record, max_short_key }
 import ./records { Sorter }
 
 pub const max_text_bytes = 4096
@@ -71,10 +71,11 @@ pub inline fn Lines.read(
         cell_of(frame, ends, columns.accesses),
       )
 
-      @hashes[i] = record.hash()
-      @lengths[i] = record.length()
-      @accesses[i] = record.accesses()
-      (@key_lows[i], @key_highs[i]) = record.short_key()
+      @hashes[i] = record.hash
+      @lengths[i] = record.length
+      @accesses[i] = record.accesses
+      @key_lows[i] = record.key.low
+      @key_highs[i] = record.key.high
     }
   }
 
@@ -230,10 +231,16 @@ simd fn Lines.totals(self) -> Totals {
 }
 
 // Passes on the records that were read.
-pub simd fn Lines.add_to(self, edit sorter: Sorter) {
+pub fn Lines.add_to(self, edit sorter: Sorter) {
   for i in 0..@count {
-    key = (@key_lows[i], @key_highs[i])
+    key = Key { low: @key_lows[i], high: @key_highs[i] }
     key_size = u16.wrap(size_at(@sizes[i], 0))
-    sorter.add(Record.new(@hashes[i], @lengths[i], @accesses[i], key_size, key))
+    sorter.add(Record {
+      hash: @hashes[i],
+      length: @lengths[i],
+      accesses: @accesses[i],
+      key_size,
+      key,
+    })
   }
 }

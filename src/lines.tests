@@ -25,7 +25,7 @@ test "the most lines and the most cells that can be in a text" {
 
 test "a short key's hash is its xxHash32" (bytes: [u8; 16]) {
   for size in 0..=max_short_key {
-    (low, high) = record.short_key_in(bytes, size)
+    Key { low, high } = record.short_key_in(bytes, size)
     expect short_hash(low, high, u32(size)) == xxh.xxh32(bytes[..size])
   }
 }

@@ -8,6 +8,7 @@ import ./layout { Counts, Layout }
 import ./record { Record }
 import ./records { Records, Sorter }
 import ./export
+import ./block
 
 pub data Row { length: Length, accesses: u8, key_padding: Padding }
 pub data Shape { groups: FewGroups, page_doublings: Doublings, threshold: Length }
@@ -48,22 +49,20 @@ pub fn made_up(count: Int, seed: Int) -> Records {
 pub fn items_of(source: Records) -> List<Record> { source.between(0, 1 << 32) }
 
 // Returns a file of these records, whose hashes the test has chosen, in blocks of this size.
-pub fn file_of(items: [Record], block_size: Int = records.max_block_size) -> Records {
+pub fn file_of(items: [Record], block_size: Int = block.max_block_size) -> Records {
   var sorter = Sorter.new(items.size)
   for i, record in items {
-    key = "{i}".pad_start(record.key_size(), '0').bytes.last_items(record.key_size())
-    sorter.add(
-      Record.new(
-        record.hash(),
-        record.length(),
-        record.accesses(),
-        record.key_size(),
-        sorter.keep_key(key),
-      )
-    )
+    key = "{i}".pad_start(record.key_size, '0').bytes.last_items(record.key_size)
+    sorter.add(Record {
+      hash: record.hash,
+      length: record.length,
+      accesses: record.accesses,
+      key_size: record.key_size,
+      key: sorter.keep_key(key),
+    })
   }
 
-  accesses = items.sum(record => Int(record.accesses()))
+  accesses = items.sum(record => Int(record.accesses))
   sorter.finish(accesses, items.sum(record => record.inline_bytes()), block_size) catch _ {
     panic("the keys differ")
   }
@@ -85,14 +84,14 @@ pub fn counts(items: [Record], tried: Layout) -> Counts {
   room = tried.page_size - 8
   var filled = Map<Int, Int>(), separate = 0, reads = 0
   for record in items {
-    group = Int(record.hash()) * tried.groups / 4_294_967_296
-    is_large = record.length() > tried.threshold
-    own_pages = if is_large { Int(record.length()).ceil_div(room) } else { 0 }
+    group = Int(record.hash) * tried.groups / 4_294_967_296
+    is_large = record.length > tried.threshold
+    own_pages = if is_large { Int(record.length).ceil_div(room) } else { 0 }
 
     edit bytes = filled.get_or_insert(group, 0)
-    bytes += 4 + 4 + 2 + Int(record.key_size()) + if is_large { 4 } else { Int(record.length()) }
+    bytes += 4 + 4 + 2 + Int(record.key_size) + if is_large { 4 } else { Int(record.length) }
     separate += own_pages
-    reads += Int(record.accesses()) * (bytes.ceil_div(room) + own_pages)
+    reads += Int(record.accesses) * (bytes.ceil_div(room) + own_pages)
   }
 
   overflow = filled.values().sum(bytes => bytes.ceil_div(room) - 1)

@@ -15,10 +15,15 @@ pub fn grow(items: [Record], added: Size) -> List<Record> {
   var grown = items.list(), rng = random.new(0)
   for i in 0..added {
     sample = items[(2 * i + 1) * items.size / (2 * added)]
-    grown.push(Record.new(u32.wrap(rng.next()), sample.length(), 0, sample.key_size()))
+    grown.push(Record {
+      hash: u32.wrap(rng.next()),
+      length: sample.length,
+      accesses: 0,
+      key_size: sample.key_size,
+    })
   }
 
-  grown.sorted_by(record => record.hash())
+  grown.sorted_by(record => record.hash)
 }
 
 pub fn trial_on(items: [Record], grown: [Record], tried: Layout) -> Trial {
@@ -46,7 +51,7 @@ pub fn layouts(items: [Record], grown: [Record], present: Layout) -> List<Layout
     thresholds.push(1 << 30)
 
     for threshold in thresholds {
-      separate = items.count(record => record.length() > threshold)
+      separate = items.count(record => record.length > threshold)
       if seen.has(separate) { continue }
       seen.push(separate)
 
@@ -65,7 +70,7 @@ pub fn layouts(items: [Record], grown: [Record], present: Layout) -> List<Layout
 
 fn bytes_of(items: [Record], threshold: Threshold) -> Int {
   items.sum(record => {
-    10 + Int(record.key_size()) + if record.length() > threshold { 4 } else { Int(record.length()) }
+    10 + Int(record.key_size) + if record.length > threshold { 4 } else { Int(record.length) }
   })
 }
 

@@ -1,4 +1,5 @@
 import random
+import ./record { Record }
 import ./census { Census }
 import ./layout { Counts }
 import ./model { Row, Shape }
@@ -9,7 +10,9 @@ import ./records
 const one_group = Layout { groups: 1, page_size: 512, threshold: 2000 }
 
 // With its header and its key of one byte, the entry takes 11 bytes more than the length.
-fn record(hash: u32, length: u32, accesses: u32) -> Record { Record.new(hash, length, accesses, 1) }
+fn record(hash: u32, length: u32, accesses: u32) -> Record {
+  Record { hash, length, accesses, key_size: 1 }
+}
 
 fn predict(items: [Record], tried: Layout) -> Counts {
   model.predicted(model.file_of(items), tried)
@@ -70,7 +73,12 @@ test "it agrees with the model on either side of the floats' limits" (seed: u16)
   items = List.filled_by(1 + rng.below(60), _ => {
     length = rng.below([600, 100_000, 1_500_000, 5_000_000][rng.below(1 + seed % 4)])
     accesses = rng.below([3, 20_000, 40_000_000][rng.below(1 + seed / 4 % 3)])
-    Record.new(u32.wrap(rng.next()) & mask, u32(length), u32(accesses), 2)
+    Record {
+      hash: u32.wrap(rng.next()) & mask,
+      length: u32(length),
+      accesses: u32(accesses),
+      key_size: 2,
+    }
   })
 
   file = model.study_of(model.file_of(items, 1 + rng.below(40)), one_group, 30)

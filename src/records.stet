@@ -1,14 +1,12 @@
 // The records of one hashed file, and how they're put in the order of their hashes.
-import ./block { Block }
-import ./record { Record, max_short_key }
+import ./block { Block, Sheet, max_block_size }
+import ./record { Key, Record, max_short_key }
 
 // These keep an entry's size and a page's number within 32 bits, and a day's page reads within 62.
 pub const max_records = 100_000_000
 pub const max_length = 1 << 30
 pub const max_bytes = 256 << 30
 pub const max_accesses = 4_000_000_000
-
-pub const max_block_size = 2048
 
 // The records are in the order of their hashes and then of their keys, and no key comes twice.
 pub type Records {
@@ -42,17 +40,17 @@ pub fn Sorter.new(expected: Size) -> Sorter {
 }
 
 // Keeps a key if it's long, and returns what its record should hold.
-pub fn Sorter.keep_key(edit self, key: [u8]) -> (u64, u64) {
+pub fn Sorter.keep_key(edit self, key: [u8]) -> Key {
   if key.size <= max_short_key {
-    return (key.load_le64_padded(), key[min(key.size, 8)..].load_le64_padded())
+    return Key { low: key.load_le64_padded(), high: key[min(key.size, 8)..].load_le64_padded() }
   }
 
   @long_keys.extend(key)
-  (u64(@long_keys.size - key.size), 0)
+  Key { low: u64(@long_keys.size - key.size) }
 }
 
 pub inline fn Sorter.add(edit self, record: Record) {
-  edit bucket = @buckets[Int(record.hash()) >> @shift]
+  edit bucket = @buckets[Int(record.hash) >> @shift]
   bucket.prefetch(bucket.size + 4)
   bucket.push(record)
 }
@@ -77,14 +75,21 @@ pub fn Sorter.finish(
     bucket = part.0.take()
     order = order_of(bucket, shift, (edit run) => sort_run(edit run, bucket, long_keys))
     pieces = order.size.ceil_div(block_size)
+    var sheet = Sheet.new()
     part.1 = List.filled_by(pieces, i => {
-      Block.pack(bucket, order[i * order.size / pieces..(i + 1) * order.size / pieces])
+      gather(bucket, order[i * order.size / pieces..(i + 1) * order.size / pieces], edit sheet)
+      Block.pack(edit sheet)
     })
   })
 
   var blocks = List<Block>()
   for part in take parts { blocks.append(take part.1) }
   Records { blocks, long_keys, count, accesses, inline_bytes }
+}
+
+fn gather(records: [Record], order: [u64], edit sheet: Sheet) {
+  sheet.count = order.size
+  for i, entry in order { sheet.set(i, records[u32.wrap(entry)]) }
 }
 
 // Returns the records in the order of their hashes alone, without looking at their keys.
@@ -116,7 +121,7 @@ fn order_of<E>(records: [Record], shift: Shift, sort: fn(edit [u64]) fails E) ->
   var order = List.filled(records.size, u64(0))
   var lows = [u32(0); digit_mask + 1], highs = [u32(0); digit_mask + 1]
   for i, record in records {
-    entry = (u64(record.hash()) << 32) | u64(i)
+    entry = (u64(record.hash) << 32) | u64(i)
     order[i] = entry
     lows[Int((entry >> low_at) & mask)] += 1
     highs[Int((entry >> high_at) & mask)] += 1
@@ -163,13 +168,13 @@ inline fn distribute(
 fn sort_run(edit run: [u64], records: [Record], long_keys: [u8]) fails RepeatedKey {
   run.sort_with((a, b) => {
     if a >> 32 != b >> 32 { return a < b }
-    records[u32.wrap(a)].key(long_keys).less(records[u32.wrap(b)].key(long_keys))
+    records[u32.wrap(a)].key_bytes(long_keys).less(records[u32.wrap(b)].key_bytes(long_keys))
   })
 
   for i in 1..run.size {
     if run[i] >> 32 != run[i - 1] >> 32 { continue }
-    key = records[u32.wrap(run[i])].key(long_keys)
-    if key == records[u32.wrap(run[i - 1])].key(long_keys) {
+    key = records[u32.wrap(run[i])].key_bytes(long_keys)
+    if key == records[u32.wrap(run[i - 1])].key_bytes(long_keys) {
       fail RepeatedKey { key: key.utf8_lossy() }
     }
   }
@@ -177,27 +182,20 @@ fn sort_run(edit run: [u64], records: [Record], long_keys: [u8]) fails RepeatedK
 
 // Returns the records whose hashes are at least `low`, and below `high`.
 pub fn Records.between(self, low: Int, high: Int) -> List<Record> {
-  first = @blocks.partition_point(block => block.get(block.count - 1).hash() < low)
-  end = @blocks.partition_point(block => block.get(0).hash() < high)
-  var items = List<Record>()
+  first = @blocks.partition_point(block => block.last_hash < low)
+  end = @blocks.partition_point(block => block.first.hash < high)
+  var items = List<Record>(), sheet = Sheet.new()
   items.reserve_exact(@blocks[first..max(end, first)].sum(block => block.count))
   for i in first..end {
-    block = @blocks[i]
-    start = if i == first { count_below(block, low) } else { 0 }
-    size = (if i == end - 1 { count_below(block, high) } else { block.count }) - start
-    items.grow_by(size, Record.new(0, 0, 0, 0))
-    block.unpack(start, edit items.last_items(size))
+    @blocks[i].unpack_numbers(edit sheet)
+    @blocks[i].unpack_keys(edit sheet)
+    hashes = sheet.hashes[..sheet.count]
+    for at in hashes.partition_point(hash => hash < low)..hashes.partition_point(
+      hash => hash < high
+    ) {
+      items.push(sheet.get(at))
+    }
   }
 
   items
-}
-
-fn count_below(block: Block, hash: Int) -> Int {
-  var low = 0, high = block.count
-  while low < high {
-    middle = (low + high) / 2
-    if block.get(middle).hash() < hash { low = middle + 1 } else { high = middle }
-  }
-
-  low
 }

@@ -5,12 +5,19 @@ import ./model
 fn sorted(given: [(u32, Text)], expected_count: Size) -> List<(u32, Text)> {
   var sorter = Sorter.new(expected_count)
   for (hash, key) in given {
-    sorter.add(Record.new(hash, 0, 0, u16(key.size), sorter.keep_key(key)))
+    sorter.add(Record {
+      hash,
+      length: 0,
+      accesses: 0,
+      key_size: u16(key.size),
+      key: sorter.keep_key(key),
+    })
   }
 
   records = sorter.finish(0, 0)
   expect records.blocks.all(block => 0 < block.count <= max_block_size)
-  model.items_of(records).map(record => (record.hash(), record.key(records.long_keys).utf8_lossy()))
+  model.items_of(records)
+    .map(record => (record.hash, record.key_bytes(records.long_keys).utf8_lossy()))
 }
 
 test "records are sorted by hash and then by key, however their hashes bunch" (seed: u16) {

@@ -6,7 +6,7 @@ import hint
 import parallel
 import ./layout { Counts, Groups, Layout, entry_header_bytes, link_bytes }
 import ./pages { ChainEnded, Cursor, Pages }
-import ./record { Record, max_short_key }
+import ./record { Key, Record, max_short_key }
 import ./records { Records }
 
 // What was counted in the copies, before and after a rebuild.
@@ -71,8 +71,8 @@ fn first_hash(group: Int, groups: Groups) -> Int { (group << 32).ceil_div(groups
 
 // Returns the records whose hashes are in these groups.
 fn Span.records_in(self, items: [Record], groups: Groups) -> [Record] {
-  start = items.partition_point(record => record.hash() < first_hash(@start, groups))
-  items[start..items.partition_point(record => record.hash() < first_hash(@end, groups))]
+  start = items.partition_point(record => record.hash < first_hash(@start, groups))
+  items[start..items.partition_point(record => record.hash < first_hash(@end, groups))]
 }
 
 // Makes some of the new copy's groups, from the old groups that have their records. The first of
@@ -115,16 +115,16 @@ type Replica {
   last_page: u32 = 0,  // the end of that group's chain
 }
 
-// A record's part of a copy. A short key is in two numbers, padded with zeros, as in a Record.
-type Entry { hash: u32, length: u32, key_size: u16, short_key: (u64, u64), long_key: [u8] }
+// A record's part of a copy. It has a short key or a long one, and the other is empty.
+type Entry { hash: u32, length: u32, key_size: u16, short_key: Key, long_key: [u8] }
 
 inline fn entry_of(record: Record, long_keys: [u8]) -> Entry {
-  is_short = record.key_size() <= max_short_key
+  is_short = record.key_size <= max_short_key
   Entry {
-    hash: record.hash(),
-    length: record.length(),
-    key_size: record.key_size(),
-    short_key: if is_short { record.short_key() } else { (0, 0) },
+    hash: record.hash,
+    length: record.length,
+    key_size: record.key_size,
+    short_key: if is_short { record.key } else { Key {} },
     long_key: if is_short { long_keys[..0] } else { record.long_key(long_keys) },
   }
 }
@@ -133,8 +133,8 @@ inline fn Entry.is_same(self, other: Entry) -> Bool {
   (@hash == other.hash)
       & (@length == other.length)
       & (@key_size == other.key_size)
-      & (@short_key.0 == other.short_key.0)
-      & (@short_key.1 == other.short_key.1)
+      & (@short_key.low == other.short_key.low)
+      & (@short_key.high == other.short_key.high)
     and (@key_size <= max_short_key or @long_key == other.long_key)
 }
 
@@ -170,8 +170,8 @@ inline fn Replica.append(edit self, entry: Entry) {
       row.store_le32(0, entry.hash)
       row.store_le32(4, entry.length)
       row.store_le16(8, entry.key_size)
-      row.store_le64(entry_header_bytes, entry.short_key.0)
-      row.store_le64(entry_header_bytes + 8, entry.short_key.1)
+      row.store_le64(entry_header_bytes, entry.short_key.low)
+      row.store_le64(entry_header_bytes + 8, entry.short_key.high)
     },
   )
 
@@ -204,7 +204,7 @@ inline fn Replica.measure(self, items: [Record], long_keys: [u8], visit: fn(Entr
     record = items.get(found) else fail Damage.extra_record
     if not entry.is_same(entry_of(record, long_keys)) { fail Damage.altered_record }
     if group != layout.group_of(entry.hash, @layout.groups) { fail Damage.wrong_group }
-    reads += Int(record.accesses()) * pages_read
+    reads += Int(record.accesses) * pages_read
     found += 1
     visit(entry)
   })

@@ -23,7 +23,7 @@ fn Replica.counts_for(self, source: Records) -> Counts {
 
 fn Entry.key_text(self) -> Text {
   if @key_size > max_short_key { return @long_key.utf8_lossy() }
-  concat([@short_key.0.le_bytes(), @short_key.1.le_bytes()])[..@key_size].utf8_lossy()
+  concat([@short_key.low.le_bytes(), @short_key.high.le_bytes()])[..@key_size].utf8_lossy()
 }
 
 test "every record survives any series of rebuilds" (
@@ -79,7 +79,7 @@ test "a record at either end of a group is in just one part" {
     0x8000_0000,
     0xffff_ffff,
   ]
-  items = hashes.map(hash => Record.new(hash, 280, 1, 1))
+  items = hashes.map(hash => Record { hash, length: 280, accesses: 1, key_size: 1 })
   (before, after) =
     (Layout { ..small, groups: each(2, 3, 4) }, Layout { ..small, groups: each(3, 4) })
   expect rebuild_in_parts(model.file_of(items, 2), before, after, after.groups)
@@ -114,7 +114,7 @@ test "measuring notices a record that's lost, added or changed" {
     .counts_for(parse("order-109356,1,1\n")) fails :altered_record
 
   // So do these, since the test chooses their hashes. They're too long for a Record.
-  long = [Record.new(7, 1, 1, 20)]
+  long = [Record { hash: 7, length: 1, accesses: 1, key_size: 20 }]
   expect build(long, "a key of twenty byte", small, all_of(small))
     .measure(long, "a key of twenty bits", _ => {}) fails :altered_record
 }

@@ -28,7 +28,12 @@ test "giving up on layouts loses nothing that the plain search finds" (seed: u16
   usual = [20, 300, 3000][rng.below(3)]
   items = List.filled_by(rng.below(50), _ => {
     length = rng.below(usual) * if rng.below(10) == 0 { 40 } else { 1 }
-    Record.new(u32.wrap(rng.next()), u32(length), u32(500 / (1 + rng.below(600))), 9)
+    Record {
+      hash: u32.wrap(rng.next()),
+      length: u32(length),
+      accesses: u32(500 / (1 + rng.below(600))),
+      key_size: 9,
+    }
   })
 
   present = Layout {

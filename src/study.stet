@@ -1,12 +1,14 @@
 // A hashed file that's being studied, and what's predicted for the layouts that are tried on it.
+import ./block { Sheet }
 import ./catalog { Listing }
 import ./census { Census, Split }
 import ./growth { Months }
 import ./layout { Counts, Layout, Reads }
-import ./predict { Pass, Stretch, depth_of }
+import ./predict { Pass, depth_of }
 import ./record { Record }
 import ./records { Records }
 import ./replica { Measured }
+import ./stretch { Stretch }
 
 // `counts` are exact for the supplied records, and `grown_reads` is a forecast of a day's reads.
 pub data Trial { layout: Layout, counts: Counts, grown_reads: Reads }
@@ -56,7 +58,7 @@ pub fn Study.sweep(
   take passes: List<Pass>,
   is_wanted: fn(Pass, Progress) -> Bool,
 ) -> List<Pass> {
-  var stretch = Stretch.new(), unpacked = List<Record>(), progress = Progress {}, joined = 0
+  var stretch = Stretch.new(), sheet = Sheet.new(), progress = Progress {}, joined = 0
   stretch_blocks = (@records.blocks.size / stretch_count).clamp(1, max_stretch_blocks)
   for blocks in @records.blocks.chunks(stretch_blocks) {
     passes.retain(pass => is_wanted(pass, progress))
@@ -64,13 +66,12 @@ pub fn Study.sweep(
 
     stretch.clear()
     for block in blocks {
-      unpacked.grow_to(block.count, Record.new(0, 0, 0, 0))
-      block.unpack(0, edit unpacked[..block.count])
-      joined += stretch.add(unpacked[..block.count], @newcomers[joined..])
+      block.unpack_numbers(edit sheet)
+      joined += stretch.add(sheet, @newcomers[joined..])
     }
 
-    stretch.advance(edit passes)
-    progress = Progress { blocks: progress.blocks + blocks.size, hash: stretch.last_hash }
+    predict.advance(stretch, edit passes)
+    progress = Progress { blocks: progress.blocks + blocks.size, hash: stretch.last_hash() }
   }
 
   passes
