@@ -13,7 +13,7 @@ import ./layout { Groups, Layout, PageSize, Threshold }
 import ./plan { Allowance, Plan, Window }
 import ./records { Records }
 import ./report
-import ./search
+import ./search { Findings }
 import ./study { Study }
 
 // Plans the rebuilds of overflowing hashed files. DIR holds catalog.csv and records/NAME.csv.
@@ -68,8 +68,10 @@ fn stream_records(path: Path) -> Records? {
   }
 }
 
+fn export_path(dir: Path, name: Str) -> Path { "{dir}/records/{name}.csv" }
+
 fn read_records(dir: Path, name: Str) -> Records {
-  path: Path = "{dir}/records/{name}.csv"
+  path = export_path(dir, name)
   stream_records(path) else {
     text = io.read_text(path) catch e { fail BadInput { message: e.unquoted() } }
     export.parse(text) catch e { fail BadInput { message: "records/{name}.csv: {e}" } }
@@ -81,10 +83,6 @@ fn read_study(dir: Path, listing: Listing, months: Months) -> Study {
   Study.new(listing, source, months) catch e { fail BadInput { message: "{listing.name}: {e}" } }
 }
 
-fn read_studies(dir: Path, months: Months) -> List<Study> {
-  cores.map(read_catalog(dir), listing => read_study(dir, listing, months))
-}
-
 fn read_named_study(dir: Path, name: Str, months: Months) -> Study {
   listings = read_catalog(dir)
   listing = listings.first_where(listing => listing.name == name)
@@ -92,14 +90,78 @@ fn read_named_study(dir: Path, name: Str, months: Months) -> Study {
   read_study(dir, listing, months)
 }
 
-fn plan_night(files: [Study], drive: Drive, night: Night) -> Text {
-  findings = parallel.map(files, file => search.search(file, drive))
-  chosen = Plan.new(findings, Allowance { window: night.window, disk_bytes: night.disk.bytes })
-  measured = parallel.filled_by(files.size, i => {
-    chosen.rebuilds[i].map(rebuild => files[i].confirm(rebuild.before, rebuild.after))
+// A file's records are kept only if it could be rebuilt tonight.
+type Examined { findings: Findings, source: Records? }
+
+fn examine(
+  dir: Path,
+  listing: Listing,
+  months: Months,
+  drive: Drive,
+  allowance: Allowance,
+) -> Examined {
+  file = read_study(dir, listing, months)
+  findings = search.search(file, drive)
+  could_fit = findings.rebuilds.any(rebuild => allowance.covers(rebuild))
+  Examined { findings, source: if could_fit { file.into_records() } else { none } }
+}
+
+// An export that can't be looked at is refused when it's read.
+fn export_size(dir: Path, name: Str) -> Int {
+  stat = io.stat(export_path(dir, name)) catch _ { return 0 }
+  stat?.size else 0
+}
+
+// Huge pages speed up a large site, and only cost a small one memory.
+const large_export_bytes = 4 << 20
+
+type Outcome = examined(Examined) | refused(BadInput)
+
+// The largest files go first, so that the cores finish together. But the mistake that's reported
+// is the first in the catalog's order.
+fn examine_all(
+  dir: Path,
+  listings: [Listing],
+  months: Months,
+  drive: Drive,
+  allowance: Allowance,
+) -> List<Examined> {
+  sizes = listings.map(listing => export_size(dir, listing.name))
+  if sizes.any(size => size > large_export_bytes) { cores.use_huge_pages() }
+  var outcomes = cores.map(sizes.sorted_indexes((a, b) => a > b), i => {
+    file = examine(dir, listings[i], months, drive, allowance) catch e {
+      return (i, Outcome.refused(e))
+    }
+
+    (i, Outcome.examined(file))
   })
 
-  report.night(files, findings, chosen, measured)
+  outcomes.sort_by_int(outcome => outcome.0)
+  var examined = List<Examined>()
+  for outcome in take outcomes {
+    match take outcome.1 {
+      :examined(file) => examined.push(file)
+      :refused(mistake) => fail mistake
+    }
+  }
+
+  examined
+}
+
+fn plan_night(dir: Path, months: Months, drive: Drive, night: Night) -> Text {
+  allowance = Allowance { window: night.window, disk_bytes: night.disk.bytes }
+  listings = read_catalog(dir)
+  files = examine_all(dir, listings, months, drive, allowance)
+  findings = files.map(file => file.findings)
+  chosen = Plan.new(findings, allowance)
+  measured = parallel.filled_by(files.size, i => {
+    chosen.rebuilds[i].map(rebuild => {
+      source = files[i].source else panic("a rebuild that's chosen could fit")
+      study.confirm(listings[i].name, source, rebuild.before, rebuild.after)
+    })
+  })
+
+  report.night(listings, months, findings, chosen, measured)
 }
 
 fn simulate_rebuild(file: Study, changes: Changes) -> Text {
@@ -110,14 +172,14 @@ fn simulate_rebuild(file: Study, changes: Changes) -> Text {
     threshold: changes.threshold else present.threshold,
   })
 
-  report.simulation(file, before, after, file.confirm(before, after))
+  report.simulation(file, before, after, study.confirm(file.name, file.records, before, after))
 }
 
 fn run(options: Options) -> Text {
   months = options.months
   drive = Drive { seek: options.seek, bytes_per_second: options.transfer.bytes }
   match options.command {
-    :plan(dir, night) => plan_night(read_studies(dir.path(), months), drive, night)
+    :plan(dir, night) => plan_night(dir.path(), months, drive, night)
     :layouts(dir, name) => {
       file = read_named_study(dir.path(), name, months)
       report.layouts(file, search.search(file, drive))

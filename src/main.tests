@@ -193,3 +193,16 @@ test "plan needs both allowances, and every file's records" with scenarios {
     )
   })
 }
+
+test "of several mistakes, the first in the catalog's order is reported" with scenarios {
+  with_tool(() => {
+    write_file("site/records/ORDERS.csv", "{records_header},1,1\n")
+    write_file("site/records/EMPTY.csv", "{records_header}a-larger-export,long,1\n")
+    expect run_command("plan site --window 1h --disk 1G")
+      == refusal("records/ORDERS.csv: line 2: a key has to have from 1 to 65,535 bytes")
+
+    write_file("site/records/ORDERS.csv", concat([records_header, ",1,1\n", [u8(0xff)]]))
+    expect run_command("plan site --window 1h --disk 1G")
+      == refusal("site/records/ORDERS.csv: it isn't UTF-8 text")
+  })
+}

@@ -1,6 +1,8 @@
 // Words the results for the operator.
 import printf
 import unicode { Align }
+import ./catalog { Listing }
+import ./growth { Months }
 import ./layout { Counts }
 import ./plan { Plan }
 import ./replica { Measured }
@@ -98,15 +100,21 @@ pub fn layouts(file: Study, findings: Findings) -> Text {
 }
 
 // Each list has an item for each file.
-pub fn night(files: [Study], findings: [Findings], plan: Plan, measured: [Measured?]) -> Text {
+pub fn night(
+  files: [Listing],
+  months: Months,
+  findings: [Findings],
+  plan: Plan,
+  measured: [Measured?],
+) -> Text {
   count = plan.rebuilds.count(slot => slot is not none)
   var sections: List<Text> = [
     "Rebuild {count.with_commas()} of {files.size.with_noun("file", "files")} tonight.\n",
   ]
-  if count > 0 { sections.push(rebuild_table(files, plan)) }
+  if count > 0 { sections.push(rebuild_table(files, months, plan)) }
   if count < files.size { sections.push(files_left(files, findings, plan)) }
   if count > 0 {
-    sections.push(totals(files, findings, plan))
+    sections.push(totals(months, findings, plan))
     sections.push(copy_table(files, plan, measured))
     sections.push(confirmed)
   }
@@ -114,8 +122,8 @@ pub fn night(files: [Study], findings: [Findings], plan: Plan, measured: [Measur
   sections.join("\n")
 }
 
-fn rebuild_table(files: [Study], plan: Plan) -> Text {
-  var rows: List<List<Text>> = [trial_headings(files[0].months, ["file", "layout"]) + ["time"]]
+fn rebuild_table(files: [Listing], months: Months, plan: Plan) -> Text {
+  var rows: List<List<Text>> = [trial_headings(months, ["file", "layout"]) + ["time"]]
   for i, slot in plan.rebuilds {
     rebuild = slot else continue
     rows.push(trial_cells(rebuild.before, [files[i].name, "present"]))
@@ -125,7 +133,7 @@ fn rebuild_table(files: [Study], plan: Plan) -> Text {
   table_text(rows, 2)
 }
 
-fn files_left(files: [Study], findings: [Findings], plan: Plan) -> Text {
+fn files_left(files: [Listing], findings: [Findings], plan: Plan) -> Text {
   var rows: List<List<Text>> = [["left alone", "because"]]
   for i, slot in plan.rebuilds {
     if slot is not none { continue }
@@ -144,9 +152,9 @@ fn files_left(files: [Study], findings: [Findings], plan: Plan) -> Text {
   table_text(rows, 2)
 }
 
-fn totals(files: [Study], findings: [Findings], plan: Plan) -> Text {
+fn totals(months: Months, findings: [Findings], plan: Plan) -> Text {
   before = findings.map(found => found.present)
-  after = List.filled_by(files.size, i => plan.rebuilds[i]?.after else before[i])
+  after = List.filled_by(findings.size, i => plan.rebuilds[i]?.after else before[i])
   today = reads_change(before, after, trial => trial.counts.reads)
   later = reads_change(before, after, trial => trial.grown_reads)
   table_text(
@@ -154,7 +162,7 @@ fn totals(files: [Study], findings: [Findings], plan: Plan) -> Text {
       ["time", "{time_text(plan.time())} of {time_text(plan.allowance.window)}"],
       ["disk", "{size_text(plan.bytes())} of {size_text(plan.allowance.disk_bytes)}"],
       ["reads/day", today],
-      ["in {months_text(files[0].months)}", later],
+      ["in {months_text(months)}", later],
       ["search", search_verdict(findings.sum(file => file.tested), plan.most_missed)],
     ],
     2,
@@ -177,7 +185,7 @@ fn search_verdict(tested: Int, most_missed: F64) -> Text {
   "within {daily} reads/day of the best choice {among}"
 }
 
-fn copy_table(files: [Study], plan: Plan, measured: [Measured?]) -> Text {
+fn copy_table(files: [Listing], plan: Plan, measured: [Measured?]) -> Text {
   var rows = [count_headings("rebuilt copy")].list()
   for i, slot in plan.rebuilds {
     rebuild = slot else continue

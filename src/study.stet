@@ -28,6 +28,8 @@ pub fn Study.new(listing: Listing, take source: Records, months: Months) -> Stud
   Study { name: listing.name, present: listing.layout(), records: source, months, newcomers }
 }
 
+pub fn Study.into_records(take self) -> Records { take @records }
+
 // Predicts the present layout, and another.
 pub fn Study.compare(self, tried: Layout) -> (Trial, Trial) {
   counted = Census.new(@records, @newcomers, [@present.threshold, tried.threshold])
@@ -99,15 +101,15 @@ pub fn least(counted: Census, split: Split, pass: Pass, progress: Progress) -> T
 
 // Builds a copy in the present layout, rebuilds it in the trial's, and measures both. It panics if
 // a record is harmed or a count isn't as predicted, since no input should be able to cause that.
-pub fn Study.confirm(self, present: Trial, trial: Trial) -> Measured {
+pub fn confirm(name: Str, source: Records, present: Trial, trial: Trial) -> Measured {
   claim result.before == present.counts and result.after == trial.counts
 
-  measured = replica.rebuild(@records, present.layout, trial.layout) catch damage {
-    panic("a copy of {@name} is damaged: {damage}")
+  measured = replica.rebuild(source, present.layout, trial.layout) catch damage {
+    panic("a copy of {name} is damaged: {damage}")
   }
 
   if measured.before != present.counts or measured.after != trial.counts {
-    panic("the copies of {@name} aren't as predicted: {measured}")
+    panic("the copies of {name} aren't as predicted: {measured}")
   }
 
   measured
