@@ -1,5 +1,4 @@
 import xxh
-import ./record
 
 fn read_usual(text: Str, has_returns: Bool = false) -> Totals? {
   var frame = List.filled(frame_bytes, u8('"')), scratch = Lines.new()
@@ -25,7 +24,7 @@ test "the most lines and the most cells that can be in a text" {
 
 test "a short key's hash is its xxHash32" (bytes: [u8; 16]) {
   for size in 0..=max_short_key {
-    Key { low, high } = record.short_key_in(bytes, size)
+    (low, high) = (bytes[..size].load_le64_padded(), bytes[min(size, 8)..size].load_le64_padded())
     expect short_hash(low, high, u32(size)) == xxh.xxh32(bytes[..size])
   }
 }

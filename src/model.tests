@@ -8,7 +8,7 @@ import ./layout { Counts, Layout }
 import ./record { Record }
 import ./records { Records, Sorter }
 import ./export
-import ./block
+import ./block { Sheet }
 
 pub data Row { length: Length, accesses: u8, key_padding: Padding }
 pub data Shape { groups: FewGroups, page_doublings: Doublings, threshold: Length }
@@ -46,7 +46,16 @@ pub fn made_up(count: Int, seed: Int) -> Records {
   export.parse(made_up_csv(count, seed)) catch e { panic("the rows are valid: {e}") }
 }
 
-pub fn items_of(source: Records) -> List<Record> { source.between(0, 1 << 32) }
+pub fn items_of(source: Records) -> List<Record> {
+  var items = List<Record>(), sheet = Sheet.new()
+  for packed in source.blocks {
+    packed.unpack_numbers(edit sheet)
+    packed.unpack_keys(edit sheet)
+    for i in 0..sheet.count { items.push(sheet.get(i)) }
+  }
+
+  items
+}
 
 // Returns a file of these records, whose hashes the test has chosen, in blocks of this size.
 pub fn file_of(items: [Record], block_size: Int = block.max_block_size) -> Records {

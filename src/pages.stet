@@ -2,7 +2,6 @@
 //
 // Only a record's length is known, and not its contents. So a body is a hole: it takes room in its
 // pages, but no memory. That lets a copy be far larger than the machine's memory.
-import hint
 import ./layout { PageSize }
 
 // No page links to page 0, which is the first group's own.
@@ -17,17 +16,17 @@ type Page {
   used: u16 = 0,
 }
 
-// `bytes` always has a row to spare after the `size` that's in use.
-pub type Pages { room: Room, pages: List<Page>, bytes: List<u8>, size: Size = 0 }
+// `bytes` has a row to spare after all that can be written.
+pub type Pages { room: Room, pages: List<Page>, bytes: List<u8> }
 
 type Room = Int where 0 < it <= 16384
 
-// Returns a disk with this many empty pages. It grows if more than the expected bytes are written.
-pub fn Pages.new(page_size: PageSize, count: Size, expected_bytes: Size = 0) -> Pages {
+// Returns a disk with this many empty pages, which can take `most_bytes` apart from its holes.
+pub fn Pages.new(page_size: PageSize, count: Size, most_bytes: Size) -> Pages {
   Pages {
     room: layout.page_room(page_size),
     pages: List.filled(count, Page {}),
-    bytes: List.filled(expected_bytes + 2 * row_bytes, 0),
+    bytes: List.filled(most_bytes + row_bytes, 0),
   }
 }
 
@@ -38,59 +37,47 @@ pub inline fn Pages.allocate(edit self) -> u32 {
   u32(@pages.size - 1)
 }
 
-// Adds bytes to the chain whose last page is `last`, and moves `last` to the chain's new end. Once
-// bytes have been written to another chain, this one can't be added to.
-pub fn Pages.write(edit self, edit last: u32, data: [u8]) {
-  @make_room(data.size)
-  @bytes[@size..@size + data.size].copy_from(data)
-  @occupy(edit last, data.size, 0)
+// The end of a chain that's being written: its last page, how much of that is used, and where its
+// next byte is kept. Only one chain at a time can be given bytes, but any can be given holes.
+pub type Tail { page: u32, used: Int, at: Int }
+
+// Starts a chain in an empty page. Its bytes follow those of the chain that was written before it.
+pub inline fn Pages.begin(edit self, page: u32, before: Tail? = none) -> Tail {
+  at = before?.at else 0
+  @pages[page].start = at
+  Tail { page, used: 0, at }
 }
 
-// Like `write`, for the first `size` bytes of a row that `fill` fills in, and then a hole.
-pub inline fn Pages.write_row(
-  edit self,
-  edit last: u32,
-  size: Size,
-  hole: u32,
-  fill: fn(edit [u8]),
-) {
-  require size <= row_bytes
+// A chain can't be read until it has been ended.
+pub inline fn Pages.end(edit self, tail: Tail) { @pages[tail.page].used = u16(tail.used) }
 
-  @make_room(size)
-  fill(edit @bytes[@size..@size + row_bytes])
-  @occupy(edit last, size, hole)
+pub inline fn Pages.write(edit self, edit tail: Tail, data: [u8]) {
+  @bytes[tail.at..][..data.size].copy_from(data)
+  @occupy(edit tail, data.size, 0)
 }
 
-pub inline fn Pages.write_hole(edit self, edit last: u32, size: u32) { @occupy(edit last, 0, size) }
+// Writes the first `size` bytes of a row, and then a hole.
+pub inline fn Pages.write_row(edit self, edit tail: Tail, row: [u8], size: Size, hole: u32) {
+  require row.size == row_bytes, size <= row_bytes
 
-inline fn Pages.make_room(edit self, size: Size) {
-  if @bytes.size - @size < size + row_bytes {
-    hint.cold_path()
-    @bytes.grow_to(2 * (@size + size) + row_bytes, 0)
-  }
+  @bytes[tail.at..][..row_bytes].copy_from(row)
+  @occupy(edit tail, size, hole)
 }
 
-// Takes room at the end of a chain for the next bytes and then a hole, adding pages as it has to.
-inline fn Pages.occupy(edit self, edit last: u32, size: Size, hole: u32) {
-  start = @size
-  @size += size
+pub inline fn Pages.write_hole(edit self, edit tail: Tail, size: u32) {
+  @occupy(edit tail, 0, size)
+}
 
-  edit page = @pages[last]
-  page.start = if page.used == 0 { start } else { page.start }
-  var used = Int(page.used) + size + Int(hole)
-  if used <= @room {
-    page.used = u16(used)
-    return
-  }
-
-  var placed = -Int(page.used)
-  while used > @room {
-    used -= @room
-    placed += @room
-    @pages[last].used = u16(@room)
-    @pages[last].next = u32(@pages.size)
-    last = u32(@pages.size)
-    @pages.push(Page { start: start + min(placed, size), used: u16(min(used, @room)) })
+// Takes room for the next bytes and then a hole, adding pages as it has to.
+inline fn Pages.occupy(edit self, edit tail: Tail, size: Size, hole: u32) {
+  tail.at += size
+  tail.used += size + Int(hole)
+  while tail.used > @room {
+    tail.used -= @room
+    @pages[tail.page].used = u16(@room)
+    @pages[tail.page].next = u32(@pages.size)
+    tail.page = u32(@pages.size)
+    @pages.push(Page { start: tail.at - max(tail.used - Int(hole), 0) })
   }
 }
 
@@ -99,7 +86,7 @@ pub type Cursor {
   at: Size,
   pub readonly left: u16,  // in this page
   next: u32,
-  pub readonly pages_read: Size,
+  pub readonly pages_read: u32,
 }
 
 pub type ChainEnded {}

@@ -4,7 +4,8 @@ type PieceSize = Int where 0 <= it <= 1100
 fn pattern(size: PieceSize, seed: Int) -> List<u8> { List.filled_by(size, i => u8.wrap(i + seed)) }
 
 test "a chain reads back as it was written, and wastes no page" (pieces: List<Piece>) {
-  var disk = Pages.new(512, 2), last = u32(1), total = 0
+  var disk = Pages.new(512, 2, 1100 * pieces.size), total = 0
+  var last = disk.begin(1)
   for i, piece in pieces {
     match piece {
       :text(size) => disk.write(edit last, pattern(size, i))
@@ -12,6 +13,7 @@ test "a chain reads back as it was written, and wastes no page" (pieces: List<Pi
     }
   }
 
+  disk.end(last)
   var cursor = disk.open(1)
   for i, piece in pieces {
     match piece {

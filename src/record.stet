@@ -27,16 +27,6 @@ pub fn Record.key_bytes(self, long_keys: [u8]) -> List<u8> {
   bytes
 }
 
-// Returns the short key of this size that some bytes start with.
-pub inline fn short_key_in(bytes: [u8], size: Int) -> Key {
-  require bytes.size >= 16, 0 <= size <= max_short_key
-
-  mask = ones_then_zeros[16 - size..]
-  Key { low: bytes.load_le64(0) & mask.load_le64(0), high: bytes.load_le64(8) & mask.load_le64(8) }
-}
-
-const ones_then_zeros: List<u8> = List.filled_by(32, i => if i < 16 { 0xff } else { 0 })
-
 // Returns the size of the record's entry when it holds the body.
 pub inline fn Record.inline_bytes(self) -> Int {
   entry_header_bytes + Int(@key_size) + Int(@length)

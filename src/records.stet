@@ -179,23 +179,3 @@ fn sort_run(edit run: [u64], records: [Record], long_keys: [u8]) fails RepeatedK
     }
   }
 }
-
-// Returns the records whose hashes are at least `low`, and below `high`.
-pub fn Records.between(self, low: Int, high: Int) -> List<Record> {
-  first = @blocks.partition_point(block => block.last_hash < low)
-  end = @blocks.partition_point(block => block.first.hash < high)
-  var items = List<Record>(), sheet = Sheet.new()
-  items.reserve_exact(@blocks[first..max(end, first)].sum(block => block.count))
-  for i in first..end {
-    @blocks[i].unpack_numbers(edit sheet)
-    @blocks[i].unpack_keys(edit sheet)
-    hashes = sheet.hashes[..sheet.count]
-    for at in hashes.partition_point(hash => hash < low)..hashes.partition_point(
-      hash => hash < high
-    ) {
-      items.push(sheet.get(at))
-    }
-  }
-
-  items
-}

@@ -4,9 +4,10 @@
 // shares none of the predictor's arithmetic, so that each is a check on the other.
 import hint
 import parallel
-import ./layout { Counts, Groups, Layout, entry_header_bytes, link_bytes }
-import ./pages { ChainEnded, Cursor, Pages }
-import ./record { Key, Record, max_short_key }
+import ./entries { Entries, Supplied, hash_in, head_bytes, key_size_in, length_in }
+import ./layout { Counts, Groups, Layout, Threshold, entry_header_bytes, link_bytes }
+import ./pages { ChainEnded, Cursor, Pages, Tail }
+import ./record { max_short_key }
 import ./records { Records }
 
 // What was counted in the copies, before and after a rebuild.
@@ -69,192 +70,176 @@ type Span { start: Size, end: Size }
 // Returns the least hash that's in this group or a later one.
 fn first_hash(group: Int, groups: Groups) -> Int { (group << 32).ceil_div(groups) }
 
-// Returns the records whose hashes are in these groups.
-fn Span.records_in(self, items: [Record], groups: Groups) -> [Record] {
-  start = items.partition_point(record => record.hash < first_hash(@start, groups))
-  items[start..items.partition_point(record => record.hash < first_hash(@end, groups))]
-}
-
 // Makes some of the new copy's groups, from the old groups that have their records. The first of
 // those may begin in the part before, and is then counted there.
 fn rebuild_part(source: Records, before: Layout, after: Layout, groups: Span) -> (Found, Found)
     fails Damage {
   (low, high) = (first_hash(groups.start, after.groups), first_hash(groups.end, after.groups))
-  first = layout.group_of(u32(low), before.groups)
-  shared = Span { start: first, end: first + Int(first_hash(first, before.groups) < low) }
-  own = Span { start: shared.end, end: layout.group_of(u32(high - 1), before.groups) + 1 }
-  items = source.between(first_hash(first, before.groups), first_hash(own.end, before.groups))
+  old_groups = Span {
+    start: layout.group_of(u32(low), before.groups),
+    end: layout.group_of(u32(high - 1), before.groups) + 1,
+  }
 
-  var rebuilt = Replica.new(after, groups, items.size)
-  _ = rebuilt.take_from(items, source.long_keys, before, shared)
-  old_part = rebuilt.take_from(items, source.long_keys, before, own)
-  (old_part, rebuilt.measure(groups.records_in(items, after.groups), source.long_keys, _ => {}))
-}
+  old_low = first_hash(old_groups.start, before.groups)
+  supplied = Supplied.between(source, old_low, first_hash(old_groups.end, before.groups))
+  entries = supplied.entries()
 
-// Builds some groups of an old copy and measures them, moving in the entries that belong here.
-fn Replica.take_from(
-  edit self,
-  items: [Record],
-  long_keys: [u8],
-  shape: Layout,
-  groups: Span,
-) -> Found fails Damage {
-  (low, high) = (first_hash(@groups.start, @layout.groups), first_hash(@groups.end, @layout.groups))
-  supplied = groups.records_in(items, shape.groups)
-  build(supplied, long_keys, shape, groups).measure(supplied, long_keys, entry => {
-    if low <= entry.hash < high { @append(entry) }
-  })
+  var scan = Scan.new(entries.count())
+  original = build(entries, before, old_groups)
+  old_part = original.measure(entries, supplied.accesses, Int(old_low < low), edit scan)
+
+  (start, end) = (entries.count_below(low), entries.count_below(high))
+  rebuilt = build(scan.entries().part(start, end), after, groups)
+  (old_part, rebuilt.measure(entries.part(start, end), supplied.accesses[start..end], 0, edit scan))
 }
 
 // Some of a copy's groups. Its pages are numbered from the first of them.
-type Replica {
-  layout: Layout,
-  groups: Span,
-  disk: Pages,
-  group: Int,          // the group that's being written
-  last_page: u32 = 0,  // the end of that group's chain
-}
+type Replica { layout: Layout, groups: Span, disk: Pages }
 
-// A record's part of a copy. It has a short key or a long one, and the other is empty.
-type Entry { hash: u32, length: u32, key_size: u16, short_key: Key, long_key: [u8] }
+// The entries have to be in the order of their hashes, and in these groups.
+simd fn build(entries: Entries, shape: Layout, groups: Span) -> Replica {
+  most_bytes =
+    entries.count() * (entry_header_bytes + max_short_key + link_bytes) + entries.long_keys.size
+  var disk = Pages.new(shape.page_size, groups.end - groups.start, most_bytes)
+  var tail = disk.begin(0), group = groups.start, long_keys = entries.long_keys
+  for i in 0..entries.count() {
+    head = entries.head(i)
+    own_group = layout.group_of(hash_in(head), shape.groups)
+    if own_group != group {
+      if not (group < own_group < groups.end) {
+        panic("the entries are in order, and in these groups")
+      }
 
-inline fn entry_of(record: Record, long_keys: [u8]) -> Entry {
-  is_short = record.key_size <= max_short_key
-  Entry {
-    hash: record.hash,
-    length: record.length,
-    key_size: record.key_size,
-    short_key: if is_short { record.key } else { Key {} },
-    long_key: if is_short { long_keys[..0] } else { record.long_key(long_keys) },
-  }
-}
+      group = own_group
+      disk.end(tail)
+      tail = disk.begin(u32(group - groups.start), tail)
+    }
 
-inline fn Entry.is_same(self, other: Entry) -> Bool {
-  (@hash == other.hash)
-      & (@length == other.length)
-      & (@key_size == other.key_size)
-      & (@short_key.low == other.short_key.low)
-      & (@short_key.high == other.short_key.high)
-    and (@key_size <= max_short_key or @long_key == other.long_key)
-}
+    (length, key_size) = (length_in(head), key_size_in(head))
+    if key_size <= max_short_key and not layout.is_separate(length, shape.threshold) {
+      disk.write_row(edit tail, head, entry_header_bytes + Int(key_size), length)
+      continue
+    }
 
-fn Replica.new(shape: Layout, groups: Span, expected_records: Size) -> Replica {
-  usual_entry_bytes = 24
-  disk = Pages.new(shape.page_size, groups.end - groups.start, expected_records * usual_entry_bytes)
-  Replica { layout: shape, groups, disk, group: groups.start }
-}
-
-fn build(items: [Record], long_keys: [u8], shape: Layout, groups: Span) -> Replica {
-  var built = Replica.new(shape, groups, items.size)
-  for record in items { built.append(entry_of(record, long_keys)) }
-  built
-}
-
-// Entries have to be appended in the order of their hashes.
-inline fn Replica.append(edit self, entry: Entry) {
-  group = layout.group_of(entry.hash, @layout.groups)
-  if group != @group {
-    if not (@group < group < @groups.end) { panic("the records are in order, and in these groups") }
-    @group = group
-    @last_page = u32(group - @groups.start)
+    hint.cold_path()
+    long_size = if key_size > max_short_key { Int(key_size) } else { 0 }
+    tail = write_entry(edit disk, tail, head, long_keys[..long_size], shape.threshold)
+    long_keys = long_keys[long_size..]
   }
 
-  is_separate = layout.is_separate(entry.length, @layout.threshold)
-  is_short = entry.key_size <= max_short_key
-  size = entry_header_bytes + if is_short { Int(entry.key_size) } else { 0 }
-  @disk.write_row(
-    edit @last_page,
-    size,
-    if is_short and not is_separate { entry.length } else { 0 },
-    (edit row) => {
-      row.store_le32(0, entry.hash)
-      row.store_le32(4, entry.length)
-      row.store_le16(8, entry.key_size)
-      row.store_le64(entry_header_bytes, entry.short_key.low)
-      row.store_le64(entry_header_bytes + 8, entry.short_key.high)
-    },
-  )
-
-  if not is_short {
-    @append_long_key(entry.long_key, if is_separate { 0 } else { entry.length })
-  }
-
-  if is_separate { @append_link(entry.length) }
+  disk.end(tail)
+  Replica { layout: shape, groups, disk }
 }
 
-fn Replica.append_long_key(edit self, key: [u8], hole: u32) {
+// Writes an entry of any kind, and returns its chain's new end.
+fn write_entry(
+  edit disk: Pages,
+  take tail: Tail,
+  head: [u8],
+  long_key: [u8],
+  threshold: Threshold,
+) -> Tail {
   hint.no_inline()
-  @disk.write(edit @last_page, key)
-  @disk.write_hole(edit @last_page, hole)
+  disk.write_row(edit tail, head, entry_header_bytes + Int(key_size_in(head)) - long_key.size, 0)
+  disk.write(edit tail, long_key)
+  if not layout.is_separate(length_in(head), threshold) {
+    disk.write_hole(edit tail, length_in(head))
+    return tail
+  }
+
+  first_page = disk.allocate()
+  disk.write(edit tail, first_page.le_bytes())
+  var body = disk.begin(first_page)
+  disk.write_hole(edit body, length_in(head))
+  disk.end(body)
+  tail
 }
 
-fn Replica.append_link(edit self, length: u32) {
-  hint.no_inline()
-  var body_page = @disk.allocate()
-  @disk.write_row(edit @last_page, link_bytes, 0, (edit row) => row.store_le32(0, body_page))
-  @disk.write_hole(edit body_page, length)
+// The entries that have been read from a copy, and the pages that an access reads to get all of
+// each. It has room for a fixed number.
+type Scan { heads: List<u8>, long_keys: List<u8> = [], pages_read: List<u32>, count: Size = 0 }
+
+fn Scan.new(expected: Size) -> Scan {
+  most = expected + 1  // What follows the last entry may be another, or only a part of one.
+  Scan { heads: List.filled(most * head_bytes, 0), pages_read: List.filled(most, 0) }
 }
 
-// Checks that the groups have exactly these records, and counts their pages and their accesses'
-// reads. It passes each entry on to `visit`.
-inline fn Replica.measure(self, items: [Record], long_keys: [u8], visit: fn(Entry)) -> Found
-    fails Damage {
-  var found = 0, reads = 0
-  counts = @scan((entry, group, pages_read) => {
-    record = items.get(found) else fail Damage.extra_record
-    if not entry.is_same(entry_of(record, long_keys)) { fail Damage.altered_record }
-    if group != layout.group_of(entry.hash, @layout.groups) { fail Damage.wrong_group }
-    reads += Int(record.accesses) * pages_read
-    found += 1
-    visit(entry)
-  })
-
-  if found < items.size { fail Damage.lost_record }
-  if counts.pages() != @disk.count() { fail Damage.stray_page }
-  Found { counts: Counts { ..counts, reads }, records: found }
+fn Scan.entries(self) -> Entries {
+  Entries { heads: @heads[..@count * head_bytes], long_keys: @long_keys }
 }
 
-// Follows every chain, and visits each entry in order, with its group and the pages that an access
-// reads to get all of it. Returns the pages that it came to.
-inline fn Replica.scan(self, visit: fn(Entry, Int, Int) fails Damage) -> Counts fails Damage {
-  var overflow = 0, separate = 0, gathered = List<u8>()
+// Checks that the groups have exactly these entries, and leaves those that it read in `scan`. It
+// counts the pages and the accesses' reads, apart from those of the first `uncounted` groups.
+fn Replica.measure(
+  self,
+  expected: Entries,
+  accesses: [u32],
+  uncounted: Int,
+  edit scan: Scan,
+) -> Found fails Damage {
+  scan.count = 0
+  scan.long_keys.clear()
+  skipped = @read_groups(Span { start: @groups.start, end: @groups.start + uncounted }, edit scan)
+  first = scan.count
+  counts = @read_groups(Span { start: @groups.start + uncounted, end: @groups.end }, edit scan)
+
+  if scan.count < expected.count() { fail Damage.lost_record }
+  if scan.count > expected.count() { fail Damage.extra_record }
+  if scan.entries() != expected { fail Damage.altered_record }
+  if skipped.pages() + counts.pages() != @disk.count() { fail Damage.stray_page }
+  reads = reads_of(accesses[first..], scan.pages_read[first..scan.count])
+  Found { counts: Counts { ..counts, reads }, records: scan.count - first }
+}
+
+fn reads_of(accesses: [u32], pages_read: [u32]) -> Int {
+  require accesses.size == pages_read.size
+
+  var reads = 0
+  for i in 0..accesses.size { reads += Int(accesses[i]) * Int(pages_read[i]) }
+  reads
+}
+
+// Follows each group's chain, and adds its entries to `scan`. Returns the pages that it came to.
+simd fn Replica.read_groups(self, groups: Span, edit scan: Scan) -> Counts fails Damage {
+  var overflow = 0, separate = 0, count = scan.count
+  edit heads = scan.heads[..]
+  edit pages_read = scan.pages_read[..]
   {
-    for group in @groups.start..@groups.end {
+    for group in groups.start..groups.end {
       var cursor = @disk.open(u32(group - @groups.start))
       while not cursor.is_at_end() {
-        // An entry's header and key are read where they lie, unless they're long or cross pages.
-        var row = @disk.row_at(cursor)
-        var key_size = row.load_le16(8)
-        if key_size <= max_short_key and entry_header_bytes + key_size <= cursor.left {
-          cursor.pass(entry_header_bytes + key_size)
+        if count >= pages_read.size { fail Damage.extra_record }
+        edit head = heads[count * head_bytes..][..head_bytes]
+
+        // A head is read where it lies, unless its key is long or it runs into the next page.
+        row = @disk.row_at(cursor)
+        size = entry_header_bytes + Int(key_size_in(row))
+        var hash = hash_in(row), length = length_in(row)
+        if size <= entry_header_bytes + max_short_key and size <= cursor.left {
+          mask = ones_then_zeros[head_bytes - size..][..head_bytes]
+          var kept = [u8(0); head_bytes]
+          for k in 0..head_bytes { kept[k] = row[k] & mask[k] }
+          head.copy_from(kept)
+          cursor.pass(u16(size))
         } else {
           hint.cold_path()
-          cursor = @gather_head(cursor, edit gathered)
-          row = gathered[..pages.row_bytes]
-          key_size = row.load_le16(8)
+          cursor = @gather_head(cursor, edit head, edit scan.long_keys)
+          (hash, length) = (hash_in(head), length_in(head))
         }
 
-        is_short = key_size <= max_short_key
-        entry = Entry {
-          hash: row.load_le32(0),
-          length: row.load_le32(4),
-          key_size,
-          short_key: record.short_key_in(
-            row[entry_header_bytes..],
-            if is_short { key_size } else { 0 },
-          ),
-          long_key: if is_short { row[..0] } else { gathered[entry_header_bytes..][..key_size] },
-        }
-
-        var own_pages = 0
-        if layout.is_separate(entry.length, @layout.threshold) {
-          (cursor, own_pages) = @follow_link(cursor, entry.length)
+        if layout.group_of(hash, @layout.groups) != group { fail Damage.wrong_group }
+        if layout.is_separate(length, @layout.threshold) {
+          hint.cold_path()
+          (after_link, own_pages) = @follow_link(cursor, length)
+          cursor = after_link
           separate += own_pages
+          pages_read[count] = cursor.pages_read + own_pages
         } else {
-          @disk.skip_hole(edit cursor, entry.length)
+          @disk.skip_hole(edit cursor, length)
+          pages_read[count] = cursor.pages_read
         }
 
-        visit(entry, group, cursor.pages_read + own_pages)
+        count += 1
       }
 
       overflow += cursor.pages_read - 1
@@ -263,27 +248,41 @@ inline fn Replica.scan(self, visit: fn(Entry, Int, Int) fails Damage) -> Counts 
     fail Damage.broken_chain
   }
 
+  scan.count = count
   Counts {
-    primary: u32(@groups.end - @groups.start),
+    primary: u32(groups.end - groups.start),
     overflow: u32(overflow),
     separate: u32(separate),
     reads: 0,
   }
 }
 
-// Copies the next entry's header and key to the start of `out`, and returns the place after them.
-fn Replica.gather_head(self, take cursor: Cursor, edit out: List<u8>) -> Cursor {
+const ones_then_zeros: List<u8> =
+  List.filled_by(2 * head_bytes, i => if i < head_bytes { 0xff } else { 0 })
+
+// Reads the next entry's header and key, a piece at a time. Returns the place after them.
+fn Replica.gather_head(
+  self,
+  take cursor: Cursor,
+  edit head: [u8],
+  edit long_keys: List<u8>,
+) -> Cursor {
   hint.no_inline()
-  out.grow_to(pages.row_bytes, 0)
-  @disk.read_into(edit cursor, edit out[..entry_header_bytes])
-  end = entry_header_bytes + Int(out.load_le16(8))
-  out.grow_to(end, 0)
-  @disk.read_into(edit cursor, edit out[entry_header_bytes..end])
+  head.fill(0)
+  @disk.read_into(edit cursor, edit head[..entry_header_bytes])
+  key_size = Int(key_size_in(head))
+  if key_size <= max_short_key {
+    @disk.read_into(edit cursor, edit head[entry_header_bytes..][..key_size])
+  } else {
+    long_keys.grow_by(key_size, 0)
+    @disk.read_into(edit cursor, edit long_keys.last_items(key_size))
+  }
+
   cursor
 }
 
 // Reads a link, and the body that it leads to. Returns the place after it, and the body's pages.
-fn Replica.follow_link(self, take cursor: Cursor, length: u32) -> (Cursor, Int) {
+fn Replica.follow_link(self, take cursor: Cursor, length: u32) -> (Cursor, u32) {
   hint.no_inline()
   var link = [u8(0); link_bytes]
   @disk.read_into(edit cursor, edit link)

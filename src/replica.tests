@@ -1,3 +1,4 @@
+import ./record { Record }
 import ./model { Row, Shape }
 import ./export
 
@@ -7,24 +8,26 @@ fn parse(rows: Str) -> Records { export.parse("key,length,accesses\n{rows}") }
 
 fn all_of(shape: Layout) -> Span { Span { start: 0, end: shape.groups } }
 
+fn supplied_of(source: Records) -> Supplied { Supplied.between(source, 0, 1 << 32) }
+
 fn copy_of(source: Records, shape: Layout) -> Replica {
-  build(model.items_of(source), source.long_keys, shape, all_of(shape))
+  supplied = supplied_of(source)
+  build(supplied.entries(), shape, all_of(shape))
 }
 
-fn Replica.rebuilt(self, shape: Layout) -> Replica {
-  var built = Replica.new(shape, all_of(shape), 0)
-  _ = @scan((entry, _, _) => built.append(entry))
-  built
+fn Replica.scanned(self, most: Size) -> Scan {
+  var scan = Scan.new(most)
+  _ = @read_groups(@groups, edit scan)
+  scan
 }
 
-fn Replica.counts_for(self, source: Records) -> Counts {
-  @measure(model.items_of(source), source.long_keys, _ => {}).counts
+fn Replica.found_for(self, source: Records) -> Found {
+  supplied = supplied_of(source)
+  var scan = Scan.new(source.count)
+  @measure(supplied.entries(), supplied.accesses, 0, edit scan)
 }
 
-fn Entry.key_text(self) -> Text {
-  if @key_size > max_short_key { return @long_key.utf8_lossy() }
-  concat([@short_key.low.le_bytes(), @short_key.high.le_bytes()])[..@key_size].utf8_lossy()
-}
+fn Replica.counts_for(self, source: Records) -> Counts { @found_for(source).counts }
 
 test "every record survives any series of rebuilds" (
   rows: List<Row>,
@@ -32,9 +35,18 @@ test "every record survives any series of rebuilds" (
   b: Shape,
   c: Shape,
 ) {
-  file = copy_of(model.records_of(rows), a.layout()).rebuilt(b.layout()).rebuilt(c.layout())
+  var scan = copy_of(model.records_of(rows), a.layout()).scanned(rows.size)
+  for shape in [b.layout(), c.layout()] {
+    scan = build(scan.entries(), shape, all_of(shape)).scanned(rows.size)
+  }
+
   var found = List<(Text, Int)>()
-  _ = file.scan((entry, _, _) => found.push((entry.key_text(), Int(entry.length))))
+  for i in 0..scan.count {
+    entry = scan.entries().part(i, i + 1)
+    size = key_size_in(entry.heads)
+    key = if size > max_short_key { entry.long_keys } else { entry.heads[10..10 + size] }
+    found.push((key.utf8_lossy(), Int(length_in(entry.heads))))
+  }
 
   var supplied = List<(Text, Int)>()
   for i, row in rows {
@@ -88,7 +100,7 @@ test "a record at either end of a group is in just one part" {
 
 test "parts that don't add up to the file are noticed" {
   source = parse("abc,10,1\na,700,1\n")
-  part = copy_of(source, small).measure(model.items_of(source), source.long_keys, _ => {})
+  part = copy_of(source, small).found_for(source)
   expect total_of([], source) fails :lost_record
   expect total_of([part, part], source) fails :extra_record
 }
@@ -114,9 +126,11 @@ test "measuring notices a record that's lost, added or changed" {
     .counts_for(parse("order-109356,1,1\n")) fails :altered_record
 
   // So do these, since the test chooses their hashes. They're too long for a Record.
-  long = [Record { hash: 7, length: 1, accesses: 1, key_size: 20 }]
-  expect build(long, "a key of twenty byte", small, all_of(small))
-    .measure(long, "a key of twenty bits", _ => {}) fails :altered_record
+  long = supplied_of(model.file_of([Record { hash: 7, length: 1, accesses: 1, key_size: 20 }]))
+  altered = Entries { heads: long.entries().heads, long_keys: "a key of twenty byte" }
+  var scan = Scan.new(1)
+  expect build(altered, small, all_of(small))
+    .measure(long.entries(), long.accesses, 0, edit scan) fails :altered_record
 }
 
 test "measuring notices damage to the pages" {
@@ -125,8 +139,13 @@ test "measuring notices damage to the pages" {
   _ = file.disk.allocate()
   expect file.counts_for(source) fails :stray_page
 
+  // The record's group is written again, with one more byte.
   file = copy_of(source, small)
-  file.disk.write(edit file.last_page, "x")
+  supplied = supplied_of(source)
+  var tail = file.disk.begin(0)
+  tail = write_entry(edit file.disk, tail, supplied.entries().heads, [], small.threshold)
+  file.disk.write(edit tail, "x")
+  file.disk.end(tail)
   expect file.counts_for(source) fails :broken_chain
 }
 
