@@ -6,6 +6,7 @@
 import sorted/numbers
 import ./offer { Offer }
 import ./prices { Budget, Ceilings, lanes, pair_count }
+import ./screen { Screen }
 import ./stairs
 
 // Keep at most `width` choices that are within the budget and might save `to_beat`.
@@ -61,7 +62,9 @@ pub fn Beam.extend(edit self, offers: [Offer], goal: Goal) -> List<Step> {
   loop {
     floor = estimates.get(estimates.size - 1 - wanted / turn.sample_step()) else goal.to_beat
     wanted *= 2
+    screen = turn.screen()
     turn.add_band(floor)
+    if screen is some(unbeaten) { turn.drop_screened(unbeaten) }
     turn.drop_beaten()
     if turn.codes.size <= goal.width and floor != goal.to_beat { continue }
 
@@ -231,6 +234,34 @@ inline fn Turn.total_of(self, step: Step) -> Offer {
   }
 }
 
+inline fn Turn.cost_of(self, code: u64) -> (Int, Int) {
+  step = @coding.step_of(code)
+  (parent, option) = (@beam.partials[step.parent].total, @options[step.option])
+  (parent.time + option.time, parent.bytes + option.bytes)
+}
+
+// Returns a screen of the extensions so far, which have to be sorted.
+fn Turn.screen(self) -> Screen? {
+  costs = @codes.map(code => @cost_of(code))
+  shortfalls = @codes.map(code => code >> @coding.step_bits)
+  Screen.of(shortfalls, costs.map(cost => cost.0), costs.map(cost => cost.1))
+}
+
+// Most of a later band is beaten by the ones before, and this saves sorting it.
+fn Turn.drop_screened(edit self, screen: Screen) {
+  var codes = @codes.take(), count = 0
+  for i in 0..codes.size {
+    code = codes[i]
+    (time, bytes) = @cost_of(code)
+    codes[count] = code
+    is_over = (time > @goal.budget.time) | (bytes > @goal.budget.bytes)
+    count += Int(not (is_over | screen.beats(code >> @coding.step_bits, time, bytes)))
+  }
+
+  codes.truncate(count)
+  @codes = codes
+}
+
 // Sorts the extensions from the greatest saving down, and drops any that's over the budget or that
 // another beats.
 fn Turn.drop_beaten(edit self) {
@@ -238,9 +269,7 @@ fn Turn.drop_beaten(edit self) {
   @sort(edit codes)
   var times = List.filled(codes.size, 0), bytes = List.filled(codes.size, 0), count = 0
   for i in 0..codes.size {
-    step = @coding.step_of(codes[i])
-    (parent, option) = (@beam.partials[step.parent].total, @options[step.option])
-    (time, size) = (parent.time + option.time, parent.bytes + option.bytes)
+    (time, size) = @cost_of(codes[i])
     codes[count] = codes[i]
     times[count] = time
     bytes[count] = size
