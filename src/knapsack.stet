@@ -18,13 +18,21 @@ const narrow_width = 32
 const max_width = 20_000
 const max_extensions = 30_000_000  // This keeps the wide pass to a few seconds.
 
-pub fn choose(files: [List<Offer>], budget: Budget) -> Choice {
-  offer_count = files.sum(offers => offers.size + 1)
-  width = (max_extensions / max(offer_count, 1)).clamp(narrow_width, max_width)
-  choose_with_widths(files, budget, [narrow_width, width])
+// A search that has had its narrow pass.
+pub type Draft {
+  files: List<List<Offer>>,
+  order: List<Int>,            // the positions of the files, in the order that they're taken
+  ordered: List<List<Offer>>,  // in that order, with only the offers that fit the budget
+  budget: Budget,
+  ceilings: Ceilings,
+  best: Choice,  // for `ordered`
 }
 
-fn choose_with_widths(files: [List<Offer>], budget: Budget, widths: [Int]) -> Choice {
+pub fn Draft.new(
+  take files: List<List<Offer>>,
+  budget: Budget,
+  width: Int = narrow_width,
+) -> Draft {
   // The large files go first, so that the small ones are left to fill the gaps.
   fitting = files.map(offers => offers.filter(offer => budget.covers(offer)))
   shares = fitting.map(offers => largest_share(offers, budget))
@@ -32,18 +40,31 @@ fn choose_with_widths(files: [List<Offer>], budget: Budget, widths: [Int]) -> Ch
   ordered = order.map(i => fitting[i])
   ceilings = Ceilings.new(ordered, budget)
 
-  var best = Choice { picks: List.filled(files.size, none), saving: 0, most_missed: 0.0 }
-  for width in widths {
-    best = improve(best, ordered, budget, ceilings, width)
-    if best.most_missed == 0.0 { break }
+  nothing = Choice { picks: List.filled(files.size, none), saving: 0, most_missed: 0.0 }
+  best = improve(nothing, ordered, budget, ceilings, width)
+  Draft { files, order, ordered, budget, ceilings, best }
+}
+
+// Returns the narrow pass's choice, most of which is likely to stand.
+pub fn Draft.first_choice(self) -> Choice { @in_given_order(@best) }
+
+pub fn Draft.final_choice(self) -> Choice {
+  offer_count = @files.sum(offers => offers.size + 1)
+  @choice_at((max_extensions / max(offer_count, 1)).clamp(narrow_width, max_width))
+}
+
+fn Draft.choice_at(self, width: Int) -> Choice {
+  if @best.most_missed == 0.0 { return @first_choice() }
+  @in_given_order(improve(@best, @ordered, @budget, @ceilings, width))
+}
+
+fn Draft.in_given_order(self, choice: Choice) -> Choice {
+  var picks = List<Int?>.filled(@files.size, none)
+  for turn, i in @order {
+    if choice.picks[turn] is some(pick) { picks[i] = @files[i].find(@ordered[turn][pick]) }
   }
 
-  var picks = List<Int?>.filled(files.size, none)
-  for turn, i in order {
-    if best.picks[turn] is some(pick) { picks[i] = files[i].find(ordered[turn][pick]) }
-  }
-
-  Choice { ..best, picks }
+  Choice { ..choice, picks }
 }
 
 fn largest_share(offers: [Offer], budget: Budget) -> F64 {

@@ -4,6 +4,16 @@ import ./plain_knapsack
 
 type Allowance = Int where 0 <= it <= 30
 
+fn choose(files: [List<Offer>], budget: Budget) -> Choice {
+  Draft.new(files.list(), budget).final_choice()
+}
+
+fn choose_with_widths(files: [List<Offer>], budget: Budget, widths: [Int; 2]) -> Choice {
+  draft = Draft.new(files.list(), budget, widths[0])
+  expect_consistent(draft.first_choice(), files, budget)
+  draft.choice_at(widths[1])
+}
+
 // Checks that the picks fit, and that they save what the choice says.
 fn expect_consistent(choice: Choice, files: [List<Offer>], budget: Budget) {
   expect choice.picks.size == files.size

@@ -11,6 +11,8 @@ import ./export
 import ./growth { Months }
 import ./layout { Groups, Layout, PageSize, Threshold }
 import ./plan { Allowance, Plan, Window }
+import ./rebuild { Rebuild }
+import ./replica { Measured }
 import ./records { Records }
 import ./report
 import ./search { Findings }
@@ -148,17 +150,34 @@ fn examine_all(
   examined
 }
 
+fn Examined.confirm(self, name: Str, slot: Rebuild?) -> Measured? {
+  rebuild = try slot
+  source = @source else panic("a rebuild that's chosen could fit")
+  study.confirm(name, source, rebuild.before, rebuild.after)
+}
+
 fn plan_night(dir: Path, months: Months, drive: Drive, night: Night) -> Text {
   allowance = Allowance { window: night.window, disk_bytes: night.disk.bytes }
   listings = read_catalog(dir)
   files = examine_all(dir, listings, months, drive, allowance)
   findings = files.map(file => file.findings)
-  chosen = Plan.new(findings, allowance)
+  draft = plan.draft(findings, allowance)
+
+  // The final choice takes one core a while, and seldom changes much. So meanwhile the others make
+  // the copies for the first choice.
+  first = Plan.new(findings, allowance, draft.first_choice())
+  (choice, early) = parallel.both_complete(
+    () => draft.final_choice(),
+    () => parallel.filled_by(
+      files.size,
+      i => files[i].confirm(listings[i].name, first.rebuilds[i]),
+    ),
+  )
+
+  chosen = Plan.new(findings, allowance, choice)
   measured = parallel.filled_by(files.size, i => {
-    chosen.rebuilds[i].map(rebuild => {
-      source = files[i].source else panic("a rebuild that's chosen could fit")
-      study.confirm(listings[i].name, source, rebuild.before, rebuild.after)
-    })
+    if chosen.rebuilds[i] == first.rebuilds[i] { return early[i] }
+    files[i].confirm(listings[i].name, chosen.rebuilds[i])
   })
 
   report.night(listings, months, findings, chosen, measured)

@@ -1,5 +1,5 @@
 // Tonight's plan. The knapsack proposes it, and nothing that's over an allowance can be a Plan.
-import ./knapsack
+import ./knapsack { Choice, Draft }
 import ./prices { Budget }
 import ./rebuild { Rebuild }
 import ./search { Findings }
@@ -33,16 +33,18 @@ pub fn Allowance.covers(self, rebuild: Rebuild) -> Bool {
   rebuild.time() <= @window and rebuild.bytes() <= @disk_bytes
 }
 
-// Chooses tonight's rebuilds from what was found for each file.
-pub fn Plan.new(files: [Findings], allowance: Allowance) -> Plan {
+// Starts to choose tonight's rebuilds from what was found for each file.
+pub fn draft(files: [Findings], allowance: Allowance) -> Draft {
+  offers = files.map(file => file.rebuilds.map(search.offer_of))
+  Draft.new(offers, Budget { time: allowance.window.micros(), bytes: allowance.disk_bytes })
+}
+
+// Makes a plan of one of a draft's choices.
+pub fn Plan.new(files: [Findings], allowance: Allowance, choice: Choice) -> Plan {
   claim result.allowance == allowance and result.rebuilds.size == files.size
   claim every i, slot in result.rebuilds {
     if slot is some(chosen) { files[i].rebuilds.has(chosen) }
   }
-
-  offers = files.map(file => file.rebuilds.map(search.offer_of))
-  budget = Budget { time: allowance.window.micros(), bytes: allowance.disk_bytes }
-  choice = knapsack.choose(offers, budget)
 
   var rebuilds = List<Rebuild?>()
   for i, file in files {

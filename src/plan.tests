@@ -25,7 +25,9 @@ fn findings(choices: [(Int, Int)]) -> Findings {
 // Returns each file's new number of pages.
 fn planned(window: Window, disk_bytes: Int) -> List<Int?> {
   files = [findings([(40, 100), (20, 300)]), findings([]), findings([(20, 500)])]
-  Plan.new(files, Allowance { window, disk_bytes }).rebuilds.map(slot => slot?.after.layout.groups)
+  allowance = Allowance { window, disk_bytes }
+  Plan.new(files, allowance, draft(files, allowance).final_choice()).rebuilds
+    .map(slot => slot?.after.layout.groups)
 }
 
 test "a plan may use all of its window, and not a microsecond more" {

@@ -37,16 +37,18 @@ inline fn Prices.surplus(self, rows: [Row]) -> F64 {
   for row in rows {
     for k in 0..lanes {
       surplus = row.saving[k] - (@time * row.time[k] + @bytes * row.bytes[k])
-      best[k] = if surplus > best[k] { surplus } else { best[k] }
+      best[k] = larger(surplus, best[k])
     }
   }
 
-  var most = best[0]
-  for k in 1..lanes {
-    most = if best[k] > most { best[k] } else { most }
-  }
+  var half = [0.0; lanes / 2]
+  for k in 0..lanes / 2 { half[k] = larger(best[k], best[lanes / 2 + k]) }
+  larger(larger(half[0], half[2]), larger(half[1], half[3]))
+}
 
-  most
+// This is quicker than `max`, which has to look out for NaNs.
+inline fn larger(a: F64, b: F64) -> F64 {
+  if a > b { a } else { b }
 }
 
 // A choice that has used more than its share of the budget is better judged at higher prices, and
