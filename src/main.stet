@@ -15,6 +15,7 @@ import ./rebuild { Rebuild }
 import ./replica { Measured }
 import ./records { Records }
 import ./report
+import ./schedule
 import ./search { Findings }
 import ./study { Study }
 
@@ -130,7 +131,7 @@ fn examine_all(
 ) -> List<Examined> {
   sizes = listings.map(listing => export_size(dir, listing.name))
   if sizes.any(size => size > large_export_bytes) { cores.use_huge_pages() }
-  var outcomes = cores.map(sizes.sorted_indexes((a, b) => a > b), i => {
+  var outcomes = cores.map(schedule.order_of(sizes), i => {
     file = examine(dir, listings[i], months, drive, allowance) catch e {
       return (i, Outcome.refused(e))
     }
