@@ -187,6 +187,11 @@ inline fn Block.each_row(self, field: Int, visit: fn(Int, [u32; lanes])) {
   }
 }
 
+// Starts to fetch what `unpack_numbers` will read.
+pub fn Block.prefetch_numbers(self) {
+  for at in 0..@first_bit(first_key_field) / 32 * lanes by lanes { @words.prefetch(at) }
+}
+
 // Unpacks all but the keys.
 pub simd fn Block.unpack_numbers(self, edit sheet: Sheet) {
   simd512.enable()

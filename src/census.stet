@@ -47,8 +47,8 @@ pub fn Census.new(source: Records, newcomers: [Record], thresholds: [Threshold])
   }
 
   var tally = Tally {}, sheet = Sheet.new()
-  for block in source.blocks {
-    block.unpack_numbers(edit sheet)
+  for block in 0..source.blocks.size {
+    source.unpack_numbers(block, edit sheet)
     for i in 0..sheet.count {
       tally.add(sheet.lengths[i], sheet.accesses[i], census.thresholds, edit census.bands)
     }

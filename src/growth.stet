@@ -38,7 +38,7 @@ pub fn newcomers(source: Records, added: Size) -> List<Record> fails Outgrown {
     at = (2 * i + 1) * source.count / (2 * added)
     while at - sheet_start >= sheet.count {
       sheet_start += sheet.count
-      source.blocks[blocks_read].unpack_numbers(edit sheet)
+      source.unpack_numbers(blocks_read, edit sheet)
       blocks_read += 1
     }
 

@@ -17,6 +17,12 @@ pub type Records {
   pub readonly inline_bytes: Int,  // of the entries, when they hold the bodies
 }
 
+// Unpacks all but the keys of one block. It's quickest to take the blocks in order.
+pub fn Records.unpack_numbers(self, number: Int, edit sheet: Sheet) {
+  @blocks[number].unpack_numbers(edit sheet)
+  if @blocks.get(number + 1) is some(next) { next.prefetch_numbers() }
+}
+
 // Records that are still to be sorted. They're dealt into buckets by the top bits of their hashes,
 // so that each bucket can be sorted within the processor's cache.
 pub type Sorter { buckets: List<List<Record>>, shift: Shift, long_keys: List<u8> = [] }

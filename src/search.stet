@@ -1,4 +1,5 @@
 // Chooses the layouts to test for a file, and finds those that are worth a rebuild.
+import cpu/simd512
 import ./census { Census, Split }
 import ./drive { Drive }
 import ./estimate
@@ -40,11 +41,11 @@ pub fn search(file: Study, drive: Drive) -> Findings {
 
   var finished = file.sweep(likely, (_, _) => true)
   present = Trial { ..field.least(finished[0], file.end()), layout: file.present }
-  rivals = field.best_of(finished, file.end(), drive, present).map(offer_of)
+  rivals = Rivals.of(field.best_of(finished, file.end(), drive, present))
 
   finished.append(file.sweep(unlikely, (pass, progress) => {
     Rebuild.of(drive, present, field.least(pass, progress)) is some(at_best)
-      and not is_beaten(offer_of(at_best), rivals)
+      and not rivals.beat(offer_of(at_best))
   }))
 
   finished.sort_by_int(pass => pass.number)
@@ -56,16 +57,30 @@ pub fn offer_of(rebuild: Rebuild) -> Offer {
   Offer { time: rebuild.time().micros(), bytes: rebuild.bytes(), saving: rebuild.saving() }
 }
 
-// The rivals go from the greatest saving down. An equal one doesn't count, as it may lose the tie.
-fn is_beaten(offered: Offer, rivals: [Offer]) -> Bool {
-  for rival in rivals {
-    if rival.saving < offered.saving { break }
-    if (rival.time <= offered.time) & (rival.bytes <= offered.bytes) and rival != offered {
-      return true
-    }
+// Some offers, with a list for each part so that they can be compared in vectors.
+type Rivals { times: List<Int>, bytes: List<Int>, savings: List<Int> }
+
+fn Rivals.of(rebuilds: [Rebuild]) -> Rivals {
+  Rivals {
+    times: rebuilds.map(rival => rival.time().micros()),
+    bytes: rebuilds.map(rival => rival.bytes()),
+    savings: rebuilds.map(rival => rival.saving()),
+  }
+}
+
+// An equal rival doesn't count, since it may lose the tie.
+simd fn Rivals.beat(self, offered: Offer) -> Bool {
+  simd512.enable()
+  (times, bytes, savings) = (@times[..], @bytes[..@times.size], @savings[..@times.size])
+  saving = Int(offered.saving)
+  var beaten_by = 0
+  for i in 0..times.size {
+    is_no_worse = (times[i] <= offered.time) & (bytes[i] <= offered.bytes) & (savings[i] >= saving)
+    differs = (times[i] != offered.time) | (bytes[i] != offered.bytes) | (savings[i] != saving)
+    beaten_by |= Int(is_no_worse & differs)
   }
 
-  false
+  beaten_by != 0
 }
 
 // The layouts to test. A layout's number is its place in `guesses` and `split_numbers`, and the

@@ -51,7 +51,8 @@ pub fn Stretch.add(edit self, sheet: Sheet, newcomers: [Record]) -> Int {
   require sheet.count > 0
 
   last_hash = sheet.hashes[sheet.count - 1]
-  joining = newcomers[..newcomers.partition_point(newcomer => newcomer.hash < last_hash)]
+  joining =
+    newcomers[..newcomers.find_where(newcomer => newcomer.hash >= last_hash) else newcomers.size]
   (start, end) = (@size, @size + sheet.count + joining.size)
   @make_room(end + lanes + 1)
   merge(

@@ -62,18 +62,19 @@ pub fn Study.sweep(
 ) -> List<Pass> {
   var stretch = Stretch.new(), sheet = Sheet.new(), progress = Progress {}, joined = 0
   stretch_blocks = (@records.blocks.size / stretch_count).clamp(1, max_stretch_blocks)
-  for blocks in @records.blocks.chunks(stretch_blocks) {
+  for first in 0..@records.blocks.size by stretch_blocks {
     passes.retain(pass => is_wanted(pass, progress))
     if passes.is_empty() { break }
 
     stretch.clear()
-    for block in blocks {
-      block.unpack_numbers(edit sheet)
+    end = min(first + stretch_blocks, @records.blocks.size)
+    for block in first..end {
+      @records.unpack_numbers(block, edit sheet)
       joined += stretch.add(sheet, @newcomers[joined..])
     }
 
     predict.advance(stretch, edit passes)
-    progress = Progress { blocks: progress.blocks + blocks.size, hash: stretch.last_hash() }
+    progress = Progress { blocks: end, hash: stretch.last_hash() }
   }
 
   passes
