@@ -31,7 +31,13 @@ const max_exact_reads = 1 << 24
 // Takes each pass through the stretch.
 pub fn advance(steps: Stretch, edit passes: [Pass]) {
   passes.parallel_chunks(lanes, (_, edit batch) => {
-    for run in steps.runs { advance_lanes(steps, run, edit batch) }
+    for run in steps.runs {
+      if run.load <= max_load {
+        advance_lanes(steps, run, edit batch)
+      } else {
+        for edit pass in batch { advance_exactly(steps, run, edit pass) }
+      }
+    }
   })
 }
 
@@ -39,7 +45,6 @@ simd fn advance_lanes(steps: Stretch, run: Run, edit passes: [Pass]) {
   require passes.size <= lanes
 
   simd512.enable()
-
   var given_groups = [u32(1); lanes], given_threshold = [u32(0); lanes]
   var given_room = [F32(1); lanes], given_fill = [F32(0); lanes], given_grown = [F32(0); lanes]
   var given_widest = [u32(0); lanes]
@@ -143,26 +148,27 @@ inline fn whole(row: [F32; lanes]) -> [u32; lanes] {
 // Does what a lane does, in integers.
 fn advance_exactly(steps: Stretch, run: Run, edit pass: Pass) {
   tried = pass.layout
-  var group = layout.group_of(steps.hash_before(run), tried.groups)
+
+  // Multiplying by this divides by the room, exactly, for any fill below 2^50.
+  inverse = u64.max_value() / u64(layout.page_room(tried.page_size)) + 1
+  var counts = pass, group = layout.group_of(steps.hash_before(run), tried.groups)
+  var depth = depth_of(pass.fill, tried)
   for i in run.start..run.end {
     step = steps.exact_step(i)
-    if layout.group_of(step.hash, tried.groups) != group {
-      group = layout.group_of(step.hash, tried.groups)
-      pass.overflow += depth_of(pass.fill, tried)
-      pass.fill = 0
-      pass.grown_fill = 0
-    }
-
-    body = if layout.is_separate(step.length, tried.threshold) {
-      link_bytes
-    } else {
-      Int(step.length)
-    }
-
+    next_group = layout.group_of(step.hash, tried.groups)
+    is_same_group = Int(next_group == group)
+    is_inline = Int(not layout.is_separate(step.length, tried.threshold))
+    body = link_bytes + is_inline * (Int(step.length) - link_bytes)
     bytes = entry_header_bytes + Int(step.key_size) + body
-    if not step.is_new { pass.fill += bytes }
-    pass.grown_fill += bytes
-    pass.reads += Int(step.accesses) * depth_of(pass.fill, tried)
-    pass.grown_reads += Int(step.accesses) * depth_of(pass.grown_fill, tried)
+
+    group = next_group
+    counts.overflow += (1 - is_same_group) * depth
+    counts.fill = is_same_group * counts.fill + Int(not step.is_new) * bytes
+    counts.grown_fill = is_same_group * counts.grown_fill + bytes
+    depth = Int(u64(max(counts.fill - 1, 0)).mul_high(inverse))
+    counts.reads += Int(step.accesses) * depth
+    counts.grown_reads += Int(step.accesses) * Int(u64(counts.grown_fill - 1).mul_high(inverse))
   }
+
+  pass = counts
 }

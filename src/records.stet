@@ -100,15 +100,14 @@ fn gather(records: [Record], order: [u64], edit sheet: Sheet) {
 
 // Returns the records in the order of their hashes alone, without looking at their keys.
 pub fn Sorter.by_hash(take self) -> List<Record> {
+  @buckets.parallel_each((_, edit bucket) => {
+    bucket =
+      order_of(bucket, @shift, (edit run) => run.sort()).map(entry => bucket[u32.wrap(entry)])
+  })
+
   var sorted = List<Record>()
   sorted.reserve_exact(@buckets.sum(bucket => bucket.size))
-  for edit place in @buckets {
-    bucket = place.take()
-    for entry in order_of(bucket, @shift, (edit run) => run.sort()) {
-      sorted.push(bucket[u32.wrap(entry)])
-    }
-  }
-
+  for edit bucket in @buckets { sorted.append(bucket.take()) }
   sorted
 }
 

@@ -24,12 +24,14 @@ pub type Damage =
 
 // The copies are made a part at a time, so that each part fits in the processor's cache.
 const records_in_part = 8192
+const long_key_bytes_in_part = 256 << 10
 const groups_in_part = 32_768
 const fewest_groups_in_part = 16
 
 // Builds a copy in one layout, rebuilds it in another from its own pages, and measures both.
 pub fn rebuild(source: Records, before: Layout, after: Layout) -> Measured fails Damage {
-  wanted = max(source.count / records_in_part, max(before.groups, after.groups) / groups_in_part)
+  by_bytes = max(source.count / records_in_part, source.long_keys.size / long_key_bytes_in_part)
+  wanted = max(by_bytes, max(before.groups, after.groups) / groups_in_part)
   most = min(before.groups, after.groups) / fewest_groups_in_part
   rebuild_in_parts(source, before, after, max(min(wanted, most), 1))
 }
@@ -85,8 +87,8 @@ fn rebuild_part(source: Records, before: Layout, after: Layout, groups: Span) ->
   entries = supplied.entries()
 
   var scan = Scan.new(entries.count())
-  original = build(entries, before, old_groups)
-  old_part = original.measure(entries, supplied.accesses, Int(old_low < low), edit scan)
+  old_part = build(entries, before, old_groups)
+    .measure(entries, supplied.accesses, Int(old_low < low), edit scan)
 
   (start, end) = (entries.count_below(low), entries.count_below(high))
   rebuilt = build(scan.entries().part(start, end), after, groups)

@@ -8,7 +8,7 @@ import ./record { Record }
 const lanes = 16
 
 // A run's `load` is at least the bytes that it can add to a group. It's over `max_load` only if the
-// run is a single record.
+// run's records are so long that few of them would fit.
 pub data Run { start: Size, end: Size, load: Int }
 
 pub const max_load = 1 << 21
@@ -55,15 +55,7 @@ pub fn Stretch.add(edit self, sheet: Sheet, newcomers: [Record]) -> Int {
     newcomers[..newcomers.find_where(newcomer => newcomer.hash >= last_hash) else newcomers.size]
   (start, end) = (@size, @size + sheet.count + joining.size)
   @make_room(end + lanes + 1)
-  merge(
-    sheet,
-    joining,
-    edit @hashes[start..],
-    edit @lengths[start..],
-    edit @accesses[start..],
-    edit @key_sizes[start..],
-    edit @weights[start..],
-  )
+  @merge(sheet, joining)
   @size = end
   @convert(start, end)
   @add_runs(start, end)
@@ -84,43 +76,40 @@ fn Stretch.make_room(edit self, size: Size) {
 
 // Each turn copies a row of today's records, and writes the next newcomer after those that come
 // before it. The next turn overwrites whatever wasn't wanted, so there's no branch to mispredict.
-simd fn merge(
-  sheet: Sheet,
-  joining: [Record],
-  edit hashes: [u32],
-  edit lengths: [u32],
-  edit accesses: [u32],
-  edit key_sizes: [u32],
-  edit weights: [F32],
-) {
-  require lengths.size == hashes.size, accesses.size == hashes.size
-  require key_sizes.size == hashes.size, weights.size == hashes.size
-
+simd fn Stretch.merge(edit self, sheet: Sheet, joining: [Record]) {
   simd512.enable()
   var from: Size = 0, joined: Size = 0
   while from < sheet.count {
-    to = from + joined
-    hashes[to..to + lanes].copy_from(sheet.hashes[from..from + lanes])
-    lengths[to..to + lanes].copy_from(sheet.lengths[from..from + lanes])
-    accesses[to..to + lanes].copy_from(sheet.accesses[from..from + lanes])
-    key_sizes[to..to + lanes].copy_from(sheet.key_sizes[from..from + lanes])
-    weights[to..to + lanes].copy_from([F32(1); lanes])
-    if joined >= joining.size {
+    // In a file that grows many times over, the newcomers come in crowds.
+    while joining.get(joined + 3) is some(fourth) and fourth.hash < sheet.hashes[from] {
+      @put_newcomer(@size + from + joined, joining[joined])
+      joined += 1
+    }
+
+    to = @size + from + joined
+    @hashes[to..to + lanes].copy_from(sheet.hashes[from..from + lanes])
+    @lengths[to..to + lanes].copy_from(sheet.lengths[from..from + lanes])
+    @accesses[to..to + lanes].copy_from(sheet.accesses[from..from + lanes])
+    @key_sizes[to..to + lanes].copy_from(sheet.key_sizes[from..from + lanes])
+    @weights[to..to + lanes].copy_from([F32(1); lanes])
+    newcomer = joining.get(joined) else {
       from += lanes
       continue
     }
 
-    newcomer = joining[joined]
     later = masks.bitmask_x16(k => sheet.hashes[from + k] > newcomer.hash)
-    earlier = later.trailing_zeros()
-    hashes[to + earlier] = newcomer.hash
-    lengths[to + earlier] = newcomer.length
-    accesses[to + earlier] = 0
-    key_sizes[to + earlier] = newcomer.key_size
-    weights[to + earlier] = 0.0
-    from += earlier
+    @put_newcomer(to + later.trailing_zeros(), newcomer)
+    from += later.trailing_zeros()
     joined += Int(later != 0)
   }
+}
+
+inline fn Stretch.put_newcomer(edit self, at: Int, newcomer: Record) {
+  @hashes[at] = newcomer.hash
+  @lengths[at] = newcomer.length
+  @accesses[at] = 0
+  @key_sizes[at] = newcomer.key_size
+  @weights[at] = 0.0
 }
 
 simd fn Stretch.convert(edit self, start: Size, end: Size) {
@@ -142,10 +131,10 @@ simd fn Stretch.convert(edit self, start: Size, end: Size) {
   }
 }
 
-// Halves the steps until each part is light enough.
+// Halves the steps until each part is light enough, or too heavy to be worth it.
 fn Stretch.add_runs(edit self, start: Size, end: Size) {
   load = load_of(@lengths[start..end], @key_sizes[start..end], @accesses[start..end])
-  if load <= max_load or end - start == 1 {
+  if load <= max_load or load / (end - start) > max_load / 8 {
     @runs.push(Run { start, end, load })
     return
   }
