@@ -104,7 +104,8 @@ type Reading { sorter: Sorter, totals: Totals = Totals {}, header: List<u8> = []
 
 fn Reading.new(first_piece: [u8], size: Size) -> Reading {
   sample = first_piece.last_items(16 << 10)
-  line_bytes = F64(max(sample.size, 1)) / F64(sample.count(byte => byte == '\n') + 1)
+  shortest_line = F64("a,0,0\n".size)
+  line_bytes = max(F64(sample.size) / F64(sample.count(byte => byte == '\n') + 1), shortest_line)
   Reading { sorter: Sorter.new((F64(size) / line_bytes).to_int_clamped(0, max_records)) }
 }
 

@@ -3,7 +3,6 @@
 // Suppose that time and disk had prices, in reads. Each file would take the offer that leaves it
 // the greatest surplus, or none. No choice within a budget can save more than those surpluses plus
 // the budget's own price. That's true of any prices, and good ones make it nearly exact.
-import arrays
 import ./offer { Offer }
 
 pub data Budget { time: Int, bytes: Int }
@@ -72,8 +71,8 @@ pub fn Ceilings.new(offers: [List<Offer>], budget: Budget) -> Ceilings {
   most = total_surplus(files, Prices { time: 0.0, bytes: 0.0 })
   best = best_prices(files, budget, most)
   var made = Ceilings {
-    time_prices: arrays.map(multiples, multiple => multiple * best.time),
-    byte_prices: arrays.map(multiples, multiple => multiple * best.bytes),
+    time_prices: multiples_of(best.time),
+    byte_prices: multiples_of(best.bytes),
     surpluses: List.filled(files.size + 1, [0.0; pair_count]),
     margin: 32.0 * F64.epsilon() * most * F64(files.size + 1),
   }
@@ -86,6 +85,12 @@ pub fn Ceilings.new(offers: [List<Offer>], budget: Budget) -> Ceilings {
   }
 
   made
+}
+
+fn multiples_of(price: F64) -> [F64; multiple_count] {
+  var prices = multiples
+  for edit multiple in prices { multiple *= price }
+  prices
 }
 
 fn Ceilings.prices(self, pair: Int) -> Prices {

@@ -2,7 +2,6 @@
 //
 // A copy is written and read a page at a time, and its pages and reads are counted as it's read. It
 // shares none of the predictor's arithmetic, so that each is a check on the other.
-import hint
 import parallel
 import ./entries { Entries, Supplied, hash_in, head_bytes, key_size_in, length_in }
 import ./layout { Counts, Groups, Layout, Threshold, entry_header_bytes, link_bytes }
@@ -123,7 +122,6 @@ simd fn build(entries: Entries, shape: Layout, groups: Span) -> Replica {
       continue
     }
 
-    hint.cold_path()
     long_size = if key_size > max_short_key { Int(key_size) } else { 0 }
     tail = write_entry(edit disk, tail, head, long_keys[..long_size], shape.threshold)
     long_keys = long_keys[long_size..]
@@ -141,7 +139,6 @@ fn write_entry(
   long_key: [u8],
   threshold: Threshold,
 ) -> Tail {
-  hint.no_inline()
   disk.write_row(edit tail, head, entry_header_bytes + Int(key_size_in(head)) - long_key.size, 0)
   disk.write(edit tail, long_key)
   if not layout.is_separate(length_in(head), threshold) {
@@ -224,14 +221,12 @@ simd fn Replica.read_groups(self, groups: Span, edit scan: Scan) -> Counts fails
           head.copy_from(kept)
           cursor.pass(u16(size))
         } else {
-          hint.cold_path()
           cursor = @gather_head(cursor, edit head, edit scan.long_keys)
           (hash, length) = (hash_in(head), length_in(head))
         }
 
         if layout.group_of(hash, @layout.groups) != group { fail Damage.wrong_group }
         if layout.is_separate(length, @layout.threshold) {
-          hint.cold_path()
           (after_link, own_pages) = @follow_link(cursor, length)
           cursor = after_link
           separate += own_pages
@@ -269,7 +264,6 @@ fn Replica.gather_head(
   edit head: [u8],
   edit long_keys: List<u8>,
 ) -> Cursor {
-  hint.no_inline()
   head.fill(0)
   @disk.read_into(edit cursor, edit head[..entry_header_bytes])
   key_size = Int(key_size_in(head))
@@ -285,7 +279,6 @@ fn Replica.gather_head(
 
 // Reads a link, and the body that it leads to. Returns the place after it, and the body's pages.
 fn Replica.follow_link(self, take cursor: Cursor, length: u32) -> (Cursor, u32) {
-  hint.no_inline()
   var link = [u8(0); link_bytes]
   @disk.read_into(edit cursor, edit link)
   var body = @disk.open(link.load_le32(0))

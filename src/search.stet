@@ -29,18 +29,16 @@ pub data Findings { present: Trial, tested: Int, rebuilds: List<Rebuild> }
 // than the present layout.
 pub fn search(file: Study, drive: Drive) -> Findings {
   // Each rebuild was judged against this file's present layout, on this drive.
-  tested claim result.present.layout == file.present
-  tested claim every found in result.rebuilds {
-    found.before == result.present and found.drive == drive
-  }
+  claim result.present.layout == file.present
+  claim every found in result.rebuilds { found.before == result.present and found.drive == drive }
 
   field = Field.new(file)
-  present_number = field.guesses.find_where(guess => guess.layout == file.present)
-    else panic("the present layout is always tested")
-  (likely, unlikely) = field.passes(drive, present_number)
+  (likely, unlikely) = field.passes(drive, file.present)
 
   var finished = file.sweep(likely, (_, _) => true)
-  present = Trial { ..field.least(finished[0], file.end()), layout: file.present }
+  present_pass =
+    finished.first_where(pass => pass.layout == file.present) else panic("it's always likely")
+  present = field.least(present_pass, file.end())
   rivals = Rivals.of(field.best_of(finished, file.end(), drive, present))
 
   finished.append(file.sweep(unlikely, (pass, progress) => {
@@ -119,24 +117,20 @@ fn Field.new(file: Study) -> Field {
 
 // Returns a pass for each layout: the present one and those that are likely to be worth a rebuild,
 // and then the others.
-fn Field.passes(self, drive: Drive, present_number: Int) -> (List<Pass>, List<Pass>) {
+fn Field.passes(self, drive: Drive, present: Layout) -> (List<Pass>, List<Pass>) {
+  guess_now =
+    @guesses.first_where(guess => guess.layout == present) else panic("it's always tested")
   var hopes = List<(Int, Offer)>()
   for number, guess in @guesses {
-    if Rebuild.of(drive, @guesses[present_number], guess) is some(hope) {
-      hopes.push((number, offer_of(hope)))
-    }
+    if Rebuild.of(drive, guess_now, guess) is some(hope) { hopes.push((number, offer_of(hope))) }
   }
 
   var is_likely = List.filled(@guesses.size, false)
   for (number, _) in offer.unbeaten(hopes, hope => hope.1) { is_likely[number] = true }
 
-  var likely: List<Pass> = [
-    Pass { layout: @guesses[present_number].layout, number: present_number },
-  ]
-  var unlikely = List<Pass>()
+  var likely = List<Pass>(), unlikely = List<Pass>()
   for number, guess in @guesses {
-    if number == present_number { continue }
-    edit passes = if is_likely[number] { likely } else { unlikely }
+    edit passes = if is_likely[number] or guess.layout == present { likely } else { unlikely }
     passes.push(Pass { layout: guess.layout, number })
   }
 
@@ -144,6 +138,8 @@ fn Field.passes(self, drive: Drive, present_number: Int) -> (List<Pass>, List<Pa
 }
 
 fn Field.least(self, pass: Pass, progress: Progress) -> Trial {
+  claim result.layout == pass.layout
+
   study.least(@counted, @splits[@split_numbers[pass.number]], pass, progress)
 }
 
@@ -154,7 +150,7 @@ fn Field.best_of(
   drive: Drive,
   present: Trial,
 ) -> List<Rebuild> {
-  tested claim every found in result { found.before == present and found.drive == drive }
+  claim every found in result { found.before == present and found.drive == drive }
 
   better = finished.filter_map(pass => Rebuild.of(drive, present, @least(pass, end)))
   offer.unbeaten(better, offer_of)

@@ -13,7 +13,7 @@ test "every layout that's tested has the model's counts, today and later" {
   grown = plain_search.grow(items, file.newcomers.size)
 
   field = Field.new(file)
-  (likely, unlikely) = field.passes(disk, 0)
+  (likely, unlikely) = field.passes(disk, present)
   passes = file.sweep(likely + unlikely, (_, _) => true).sorted_by(pass => pass.number)
   trials = passes.map(pass => field.least(pass, file.end()))
   expect Set.of(trials.map(trial => trial.layout)).size == trials.size > 500

@@ -82,6 +82,8 @@ pub fn Study.sweep(
 
 // Returns the least that each of a layout's counts can come to. At the file's end, they're exact.
 pub fn least(counted: Census, split: Split, pass: Pass, progress: Progress) -> Trial {
+  claim result.layout == pass.layout
+
   // What's left has to go in the current group and those after it, however it falls among them.
   tried = pass.layout
   bytes_left = pass.fill + counted.least_bytes_from(progress.blocks, split)

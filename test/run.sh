@@ -24,6 +24,12 @@ printf 'key,length,accesses\na,50,100\nabc,1008,1\n' > site/records/ORDERS.csv
 expect_exit 0 "$PROGRAM" simulate site ORDERS --threshold 500
 expect_text out 'The copies match the predictions'
 
+# A named pipe is refused, and isn't waited for.
+rm site/records/ORDERS.csv
+mkfifo site/records/ORDERS.csv
+expect_exit 2 timeout 20 "$PROGRAM" plan site --window 1h --disk 1G
+expect_text err "it's a pipe"
+
 expect_exit 2 "$PROGRAM" simulate missing ORDERS
 expect_text err 'no such file or folder'
 

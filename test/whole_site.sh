@@ -1,0 +1,17 @@
+#!/bin/sh
+# Plans a tenth of the site that the program is timed on. The checksums are of the reports that it
+# printed before it was tuned, when it took every layout through every record. So this tries the
+# vector code and the threads, which the other tests don't run.
+set -eu
+sh "$(dirname "$0")/../example/whole_site.sh" site 2000000
+
+expect_plan() {
+  "$PROGRAM" plan site --window "$1" --disk "$2" > plan
+  [ "$(cksum < plan)" = "$3" ] || { echo "the plan for $1 and $2 has changed:"; cat plan; exit 1; }
+}
+
+expect_plan 24m 400M '2948173071 24970'
+expect_plan 48m 2G '121548080 32180'
+
+export STET_CORES=1
+expect_plan 24m 400M '2948173071 24970'
