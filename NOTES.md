@@ -17,10 +17,11 @@
 ## Other rules
 - For each page size, the tested thresholds are the present one, the powers of two from a sixteenth of a page to four pages, and 1,073,741,824, which stores nothing separately. Of those that divide the records alike, only one is tested, and the present one is preferred.
 - The tested group counts are the present one and up to 31 others, from a quarter of what today's entries would fill to enough to be 15% full after growth.
+- A layout counts as tested even if it was ruled out before all of its records were counted.
 - Of a file's layouts that save the same reads, the quickest to rebuild is preferred, and then the smallest.
 - Growth compounds monthly and can't be negative, so give 0 for a file that shrinks. New records have the sizes of the supplied ones, and no accesses: the forecast is what today's accesses will cost in the fuller file.
 - The same records give the same report, in whatever order they were exported.
 - Keys are compared byte for byte, so case and spaces count.
-- A mistake in any file stops the whole plan, and nothing is printed but the mistake.
+- A mistake in any file stops the whole plan, and nothing is printed but the mistake. Of several, it's the first in the catalog's order.
 - A file's name can't be empty, `.` or `..`, or have a slash or a control character. A link can't lead out of the input folder.
 - Reports round times up, and sizes to the nearest tenth. The allowances are compared with the exact values.
