@@ -1,7 +1,7 @@
 #!/bin/sh
 # Usage: limits.sh PROGRAM
 # Runs each command on a file with the most records that one may have. It takes about a minute, 2 GB
-# of disk and 4 GB of memory.
+# of disk and 6 GB of memory.
 set -eu
 program=$1
 site=$(mktemp -d)
