@@ -4,3 +4,9 @@ stet 55 sha384:26ddffcae810c9e652173bd82c143449b901fbec22662ef3d37be99e9c436ea6b
 limits src/main.stet
   may read args
   only src/main may use files
+
+// This test script makes up a site in an empty folder, and runs the built program on it.
+limits test/worked_out.stet
+  may edit site
+  may run env -- *
+  only test/worked_out may use files

@@ -1,7 +1,7 @@
 #!/bin/sh
 # Plans a tenth of the site that the program is timed on. The checksums are of the reports that it
-# printed before it was tuned, when it took every layout through every record. So this tries the
-# vector code and the threads, which the other tests don't run.
+# printed before it was tuned, when it took every layout through every record. So this notices any
+# change to a large report. It's worked_out.stet that says whether a changed one is right.
 set -eu
 sh "$(dirname "$0")/../example/whole_site.sh" site 2000000
 
