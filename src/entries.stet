@@ -1,8 +1,9 @@
 // A series of entries without their bodies, as they're put into a copy and taken out of it.
 import ./block { Sheet }
 import ./layout { entry_header_bytes }
-import ./record { max_short_key }
+import ./record { Key, max_short_key }
 import ./records { Records }
+import ./totals { head_checksum, long_key_checksum }
 
 // An entry's head is its header and, if that's short, its key. It's padded with zeros to this size,
 // so that it can be moved as one vector.
@@ -37,6 +38,27 @@ pub fn Entries.part(self, start: Size, end: Size) -> Entries {
     heads: @heads[start * head_bytes..end * head_bytes],
     long_keys: @long_keys[@long_bytes_before(start)..@long_bytes_before(end)],
   }
+}
+
+// Returns what `Totals.entry_sum` would be for an export of these entries.
+pub fn Entries.checksum(self) -> u64 {
+  var sum: u64 = 0, long_keys = @long_keys
+  for i in 0..@count() {
+    head = @head(i)
+    (hash, key_size) = (hash_in(head), key_size_in(head))
+    key = Key {
+      low: head.load_le64(entry_header_bytes),
+      high: head.load_le64(entry_header_bytes + 8),
+    }
+
+    sum +%= head_checksum(hash, length_in(head), key_size, key)
+    if key_size > max_short_key {
+      sum +%= long_key_checksum(hash, long_keys[..key_size])
+      long_keys = long_keys[key_size..]
+    }
+  }
+
+  sum
 }
 
 fn Entries.long_bytes_before(self, end: Size) -> Int {

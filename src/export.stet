@@ -1,9 +1,10 @@
 // Reads a file's exported records. Each key is hashed once, here or in lines.stet.
 import csv
 import xxh
-import ./lines { Columns, Lines, Totals, margin }
+import ./lines { Columns, Lines, margin }
 import ./record { Record }
 import ./records { Records, Sorter, max_accesses, max_bytes, max_length, max_records }
+import ./totals { Totals }
 
 pub table Fault     | message: Str {
   missing_column    | "the header needs the columns key, length and accesses"
@@ -131,7 +132,7 @@ fn Reading.add_lines(
       },
     ) else break
 
-    totals = plus(@totals, added)
+    totals = @totals.plus(added)
     if passed_limit(totals) is not none { break }
     @totals = totals
     scratch.add_to(edit @sorter)
@@ -159,12 +160,7 @@ fn Reading.add_rows(edit self, text: Str) fails Invalid | csv.ParseError {
       }
 
       @sorter.add(record)
-      @totals = plus(@totals, Totals {
-        records: 1,
-        inline_bytes: record.inline_bytes(),
-        accesses: Int(record.accesses),
-      })
-
+      @totals = @totals.plus(Totals.of(record, row[columns.key]))
       if passed_limit(@totals) is some(fault) { fail Invalid.line(lines_done + reader.line, fault) }
     }
   } catch csv.ParseError(e) {
@@ -174,7 +170,7 @@ fn Reading.add_rows(edit self, text: Str) fails Invalid | csv.ParseError {
 
 fn Reading.finish(take self) -> Records fails Invalid {
   Reading { sorter, totals, .. } = take self
-  sorter.finish(totals.accesses, totals.inline_bytes) catch e { fail Invalid.repeated_key(e.key) }
+  sorter.finish(totals) catch e { fail Invalid.repeated_key(e.key) }
 }
 
 inline fn record_of(key: [u8], length: [u8], accesses: [u8], edit sorter: Sorter) -> Record
@@ -186,14 +182,6 @@ inline fn record_of(key: [u8], length: [u8], accesses: [u8], edit sorter: Sorter
     accesses: u32(accesses.parse_digits_max(10, max_accesses) else fail Fault.bad_accesses),
     key_size: u16(key.size),
     key: sorter.keep_key(key),
-  }
-}
-
-fn plus(a: Totals, b: Totals) -> Totals {
-  Totals {
-    records: a.records + b.records,
-    inline_bytes: a.inline_bytes + b.inline_bytes,
-    accesses: a.accesses + b.accesses,
   }
 }
 

@@ -8,6 +8,7 @@ import cpu/simd512
 import ./layout { entry_header_bytes }
 import ./record { Key, Record, max_short_key }
 import ./records { Sorter }
+import ./totals { Totals, head_checksum, long_key_checksum, number_checksum }
 
 pub const max_text_bytes = 4096
 
@@ -46,8 +47,6 @@ type Count = Int where 0 <= it <= max_text_bytes / 3
 
 pub fn Lines.new() -> Box<Lines> { Box.of(Lines {}) }
 
-pub data Totals { records: Int = 0, inline_bytes: Int = 0, accesses: Int = 0 }
-
 // Reads `size` bytes of whole lines, which follow the frame's first margin, and returns their
 // totals. `read_line` makes a record from a key and two numbers that are too long for the lanes.
 pub inline fn Lines.read(
@@ -61,12 +60,14 @@ pub inline fn Lines.read(
 
   @count = try @find_ends(frame, size, columns)
   if not @pick_cells(frame, columns) { return none }
+  var long_key_sum: u64 = 0
   if @parse_cells() {
     for i in 0..@count {
       if @is_odd[i] == 0 { continue }
       ends = @ends[i * columns.stride()..]
+      key = cell_of(frame, ends, columns.key)
       record = try read_line(
-        cell_of(frame, ends, columns.key),
+        key,
         cell_of(frame, ends, columns.length),
         cell_of(frame, ends, columns.accesses),
       )
@@ -76,10 +77,11 @@ pub inline fn Lines.read(
       @accesses[i] = record.accesses
       @key_lows[i] = record.key.low
       @key_highs[i] = record.key.high
+      long_key_sum +%= long_key_checksum(record.hash, key)
     }
   }
 
-  @totals()
+  @totals().plus(Totals { entry_sum: long_key_sum })
 }
 
 fn Columns.stride(self) -> Int { @cells + Int(@has_returns) }
@@ -217,16 +219,23 @@ inline fn short_hash(low: u64, high: u64, size: u32) -> u32 {
 }
 
 simd fn Lines.totals(self) -> Totals {
-  var bytes: u64 = 0, accesses: u64 = 0
+  simd512.enable()
+  var bytes: u64 = 0, accesses: u64 = 0, number_sum: u64 = 0, entry_sum: u64 = 0
   for i in 0..@count {
-    bytes +%= u64(@lengths[i]) +% size_at(@sizes[i], 0)
+    (hash, length, key_size) = (@hashes[i], @lengths[i], u32.wrap(size_at(@sizes[i], 0)))
+    key = Key { low: @key_lows[i], high: @key_highs[i] }
+    bytes +%= u64(length) +% u64(key_size)
     accesses +%= u64(@accesses[i])
+    number_sum +%= number_checksum(hash, length, @accesses[i], key_size)
+    entry_sum +%= head_checksum(hash, length, key_size, key)
   }
 
   Totals {
     records: @count,
     inline_bytes: Int(bytes) + entry_header_bytes * @count,
     accesses: Int(accesses),
+    number_sum,
+    entry_sum,
   }
 }
 

@@ -7,8 +7,15 @@ fn read_usual(text: Str, has_returns: Bool = false) -> Totals? {
   scratch.read(frame, text.size, columns, (_, _, _) => none)
 }
 
+fn totals_of(text: Str, length: u32, accesses: u32) -> Totals {
+  var sorter = Sorter.new(0)
+  (hash, key) = (xxh.xxh32(text), sorter.keep_key(text))
+  Totals.of(Record { hash, length, accesses, key_size: u16(text.size), key }, text)
+}
+
 test "usual lines are read in the lanes, and others aren't" {
-  totals = Totals { records: 2, inline_bytes: 11 + 25 + 99_999_999, accesses: 12 }
+  totals = totals_of("a", 0, 7).plus(totals_of("fifteen-bytesé", 99_999_999, 5))
+  expect (totals.records, totals.inline_bytes, totals.accesses) == (2, 11 + 25 + 99_999_999, 12)
   expect read_usual("a,0,7\nfifteen-bytes-é,99999999,05\n") is none
   expect read_usual("a,0,7\nfifteen-bytesé,99999999,05\n") == totals
   expect read_usual("a,0,7\r\nfifteen-bytesé,99999999,05\r\n", true) == totals

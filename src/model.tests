@@ -9,6 +9,7 @@ import ./record { Record }
 import ./records { Records, Sorter }
 import ./export
 import ./block { Sheet }
+import ./totals { Totals }
 
 pub data Row { length: Length, accesses: u8, key_padding: Padding }
 pub data Shape { groups: FewGroups, page_doublings: Doublings, threshold: Length }
@@ -59,22 +60,15 @@ pub fn items_of(source: Records) -> List<Record> {
 
 // Returns a file of these records, whose hashes the test has chosen, in blocks of this size.
 pub fn file_of(items: [Record], block_size: Int = block.max_block_size) -> Records {
-  var sorter = Sorter.new(items.size)
-  for i, record in items {
-    key = "{i}".pad_start(record.key_size, '0').bytes.last_items(record.key_size)
-    sorter.add(Record {
-      hash: record.hash,
-      length: record.length,
-      accesses: record.accesses,
-      key_size: record.key_size,
-      key: sorter.keep_key(key),
-    })
+  var sorter = Sorter.new(items.size), totals = Totals {}
+  for i, item in items {
+    key = "{i}".pad_start(item.key_size, '0').bytes.last_items(item.key_size)
+    record = Record { ..item, key: sorter.keep_key(key) }
+    sorter.add(record)
+    totals = totals.plus(Totals.of(record, key))
   }
 
-  accesses = items.sum(record => Int(record.accesses))
-  sorter.finish(accesses, items.sum(record => record.inline_bytes()), block_size) catch _ {
-    panic("the keys differ")
-  }
+  sorter.finish(totals, block_size) catch _ { panic("the keys differ") }
 }
 
 pub fn study_of(take source: Records, present: Layout, growth: Percent = 0) -> Study {

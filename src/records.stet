@@ -1,6 +1,7 @@
 // The records of one hashed file, and how they're put in the order of their hashes.
 import ./block { Block, Sheet, max_block_size }
 import ./record { Key, Record, max_short_key }
+import ./totals { Totals }
 
 // These keep an entry's size and a page's number within 32 bits, and a day's page reads within 62.
 pub const max_records = 100_000_000
@@ -15,6 +16,7 @@ pub type Records {
   pub readonly count: Size,
   pub readonly accesses: Int,      // in a day
   pub readonly inline_bytes: Int,  // of the entries, when they hold the bodies
+  pub readonly entry_sum: u64,     // the export's checksum, which a rebuilt copy has to have
 }
 
 // Unpacks all but the keys of one block. It's quickest to take the blocks in order.
@@ -63,16 +65,12 @@ pub inline fn Sorter.add(edit self, record: Record) {
 
 pub data RepeatedKey { key: Text }
 
-pub fn Sorter.finish(
-  take self,
-  accesses: Int,
-  inline_bytes: Int,
-  block_size: Int = max_block_size,
-) -> Records fails RepeatedKey {
+// Takes the totals of the records that were added.
+pub fn Sorter.finish(take self, totals: Totals, block_size: Int = max_block_size) -> Records
+    fails RepeatedKey {
   require 1 <= block_size <= max_block_size
 
   Sorter { buckets, shift, long_keys } = take self
-  count = buckets.sum(bucket => bucket.size)
   var parts = List<(List<Record>, List<Block>)>()
   for bucket in take buckets { parts.push((bucket, [])) }
 
@@ -90,7 +88,8 @@ pub fn Sorter.finish(
 
   var blocks = List<Block>()
   for part in take parts { blocks.append(take part.1) }
-  Records { blocks, long_keys, count, accesses, inline_bytes }
+  Totals { records: count, accesses, inline_bytes, entry_sum, .. } = totals
+  Records { blocks, long_keys, count, accesses, inline_bytes, entry_sum }
 }
 
 fn gather(records: [Record], order: [u64], edit sheet: Sheet) {

@@ -3,18 +3,15 @@ import ./model
 
 // Sorts records whose hashes are chosen by the test, and returns each one's hash and key.
 fn sorted(given: [(u32, Text)], expected_count: Size) -> List<(u32, Text)> {
-  var sorter = Sorter.new(expected_count)
-  for (hash, key) in given {
-    sorter.add(Record {
-      hash,
-      length: 0,
-      accesses: 0,
-      key_size: u16(key.size),
-      key: sorter.keep_key(key),
-    })
+  var sorter = Sorter.new(expected_count), totals = Totals {}
+  for (hash, text) in given {
+    key = sorter.keep_key(text)
+    record = Record { hash, length: 0, accesses: 0, key_size: u16(text.size), key }
+    sorter.add(record)
+    totals = totals.plus(Totals.of(record, text))
   }
 
-  records = sorter.finish(0, 0)
+  records = sorter.finish(totals)
   expect records.blocks.all(block => 0 < block.count <= max_block_size)
   model.items_of(records)
     .map(record => (record.hash, record.key_bytes(records.long_keys).utf8_lossy()))

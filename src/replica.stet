@@ -20,6 +20,7 @@ pub type Damage =
   | extra_record
   | wrong_group
   | stray_page
+  | not_as_exported
 
 // The copies are made a part at a time, so that each part fits in the processor's cache.
 const records_in_part = 8192
@@ -44,11 +45,20 @@ fn rebuild_in_parts(source: Records, before: Layout, after: Layout, count: Int) 
     rebuild_part(source, before, after, groups)
   })
 
-  Measured {
-    before: total_of(parts.map(part => part.0), source),
-    after: total_of(parts.map(part => part.1), source),
+  measured = Measured {
+    before: total_of(parts.map(part => part.before), source),
+    after: total_of(parts.map(part => part.after), source),
   }
+
+  // The parts were compared with the packed records, and this compares them with the export.
+  var entry_sum: u64 = 0
+  for part in parts { entry_sum +%= part.entry_sum }
+  if entry_sum != source.entry_sum { fail Damage.not_as_exported }
+  measured
 }
+
+// `entry_sum` is the checksum of the entries that were read from the new copy.
+type Part { before: Found, after: Found, entry_sum: u64 }
 
 // What was found in some of a copy's groups.
 type Found { counts: Counts, records: Int }
@@ -73,8 +83,7 @@ fn first_hash(group: Int, groups: Groups) -> Int { (group << 32).ceil_div(groups
 
 // Makes some of the new copy's groups, from the old groups that have their records. The first of
 // those may begin in the part before, and is then counted there.
-fn rebuild_part(source: Records, before: Layout, after: Layout, groups: Span) -> (Found, Found)
-    fails Damage {
+fn rebuild_part(source: Records, before: Layout, after: Layout, groups: Span) -> Part fails Damage {
   (low, high) = (first_hash(groups.start, after.groups), first_hash(groups.end, after.groups))
   old_groups = Span {
     start: layout.group_of(u32(low), before.groups),
@@ -91,7 +100,8 @@ fn rebuild_part(source: Records, before: Layout, after: Layout, groups: Span) ->
 
   (start, end) = (entries.count_below(low), entries.count_below(high))
   rebuilt = build(scan.entries().part(start, end), after, groups)
-  (old_part, rebuilt.measure(entries.part(start, end), supplied.accesses[start..end], 0, edit scan))
+  new_part = rebuilt.measure(entries.part(start, end), supplied.accesses[start..end], 0, edit scan)
+  Part { before: old_part, after: new_part, entry_sum: scan.entries().checksum() }
 }
 
 // Some of a copy's groups. Its pages are numbered from the first of them.

@@ -1,6 +1,8 @@
 import ./record { Record }
 import ./model { Row, Shape }
 import ./export
+import ./records { Sorter }
+import ./totals { Totals }
 
 const small = Layout { groups: 3, page_size: 512, threshold: 300 }
 
@@ -154,4 +156,22 @@ test "measuring notices a record in a group where no access would look" {
   var file = copy_of(source, Layout { ..small, groups: 30 })
   file.layout.groups = 20
   expect file.counts_for(source) fails :wrong_group
+}
+
+// Returns a file of one record, whose key changed after it had been read.
+fn with_changed_key(exported: Str, kept: Str) -> Records {
+  var sorter = Sorter.new(1)
+  key = sorter.keep_key(exported)
+  record = Record { hash: 7, length: 1, accesses: 1, key_size: u16(exported.size), key }
+  sorter.add(Record { ..record, key: sorter.keep_key(kept) })
+  sorter.finish(Totals.of(record, exported))
+}
+
+test "a copy that matches the packed records still has to match the export" {
+  key = "k".repeat(each(1, 8, 9, 15, 16, 40))
+  expect rebuild(with_changed_key(key, key), small, small) succeeds
+  for at in 0..key.size {
+    changed = "{key[..at]}j{key[at + 1..]}"
+    expect rebuild(with_changed_key(key, changed), small, small) fails :not_as_exported
+  }
 }
