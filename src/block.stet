@@ -4,7 +4,7 @@
 // key's size and some of its bytes. So a block keeps only the low bits that vary within it, of each
 // number and each byte of a key. In place of a hash, it keeps the rise from the row before.
 import cpu/simd512
-import ./record { Key, Record }
+import ./record { Item, Key, Record }
 
 pub const max_block_size = 2048
 
@@ -31,6 +31,24 @@ pub data Sheet {
 
 pub fn Sheet.new() -> Box<Sheet> { Box.of(Sheet {}) }
 
+pub spec fn Sheet.items(self) -> [Item] {
+  claim result.size == @count
+  claim every i in 0..@count { result[i] == @item(i) }
+
+  range_list(0, @count).map(i => @item(i))
+}
+
+pub spec fn Sheet.item(self, at: Int) -> Item {
+  require 0 <= at < column_size
+
+  Item {
+    hash: @hashes[at],
+    length: @lengths[at],
+    accesses: @accesses[at],
+    key_size: @key_sizes[at],
+  }
+}
+
 pub inline fn Sheet.get(self, at: Int) -> Record {
   Record {
     hash: @hashes[at],
@@ -54,6 +72,7 @@ pub inline fn Sheet.set(edit self, at: Int, record: Record) {
 const first_key_field = 4
 const field_count = first_key_field + 16
 
+type Field = Int where 0 <= it < field_count
 type Width = u8 where it <= 32
 
 pub type Block {
@@ -62,6 +81,47 @@ pub type Block {
   pub readonly last_hash: u32,
   widths: [Width; field_count],
   words: List<u32>,  // a field after another, each a row of words at a time, and two spare rows
+}
+
+// What a block holds, apart from its keys.
+pub spec fn Block.items(self) -> [Item] {
+  opaque
+
+  claim result.size == @count
+  claim every i in 0..@count { result[i] == @item(i) }
+  claim every item in result { not item.is_new }
+
+  range_list(0, @count).map(i => @item(i))
+}
+
+spec fn Block.item(self, at: Int) -> Item {
+  Item {
+    hash: @hash_at(at / lanes, at % lanes),
+    length: @number_at(1, @first.length, at / lanes, at % lanes),
+    accesses: @number_at(2, @first.accesses, at / lanes, at % lanes),
+    key_size: @number_at(3, @first.key_size, at / lanes, at % lanes),
+  }
+}
+
+spec fn Block.hash_at(self, row: Int, lane: Int) -> u32 {
+  decreases row + 1
+
+  if row < 0 { @first.hash } else { @hash_at(row - 1, lane) +% @bits_at(0, row, lane) }
+}
+
+spec fn Block.number_at(self, field: Field, first: u32, row: Int, lane: Int) -> u32 {
+  (first & ~@mask(field)) | @bits_at(field, row, lane)
+}
+
+spec fn Block.bits_at(self, field: Field, row: Int, lane: Int) -> u32 {
+  bits_in(@words, @first_bit(field) + row * @widths[field], lane) & @mask(field)
+}
+
+spec fn bits_in(words: [u32], bit: Int, lane: Int) -> u32 {
+  opaque
+
+  at = (bit >> 5) * lanes + lane
+  joined(words.get(at) else 0, words.get(at + lanes) else 0, bit & 31)
 }
 
 // Packs a sheet whose hashes are in order. That spoils the sheet.
@@ -140,9 +200,14 @@ fn Block.sized(
 inline fn Block.rows(self) -> Int { @count.ceil_div(lanes) }
 
 // Returns where a field starts in each lane's stream.
-fn Block.first_bit(self, field: Int) -> Size { @widths[..field].sum(width => Int(width)) * @rows() }
+fn Block.first_bit(self, field: Size) -> Size {
+  require field <= field_count
+  claim never panics
 
-inline fn Block.mask(self, field: Int) -> u32 { u32((u64(1) << Int(@widths[field])) - 1) }
+  @widths[..field].sum(width => Int(width)) * @rows()
+}
+
+inline fn Block.mask(self, field: Field) -> u32 { u32((u64(1) << Int(@widths[field])) - 1) }
 
 // Packs a field's values. The fields have to be put in order.
 inline fn Block.put(edit self, field: Int, value_at: fn(Int) -> u32) {
@@ -170,21 +235,38 @@ inline fn Block.put(edit self, field: Int, value_at: fn(Int) -> u32) {
   words[(bit >> 5) * lanes..][..lanes].copy_from(word)
 }
 
-// Passes each row of a field's varying bits to `visit`, with the position of its first record.
-inline fn Block.each_row(self, field: Int, visit: fn(Int, [u32; lanes])) {
-  (width, mask, words) = (Int(@widths[field]), @mask(field), @words[..])
-  var bit = @first_bit(field)
-  for row in 0..@rows() {
-    var values = [u32(0); lanes]
-    both = words[(bit >> 5) * lanes..][..2 * lanes]
-    shift = bit & 31
-    for k in 0..lanes {
-      values[k] = ((both[k] >> shift) | ((both[lanes + k] <<% 1) <<% (31 - shift))) & mask
-    }
+// Returns the 32 bits that start at `shift` in the first word, and run on into the second.
+inline fn joined(low: u32, high: u32, shift: Int) -> u32 {
+  require 0 <= shift < 32
 
-    visit(row * lanes, values)
-    bit += width
-  }
+  (low >> shift) | ((high <<% 1) <<% (31 - shift))
+}
+
+// One field's varying bits, which are read a row at a time.
+type Stream { words: [u32], width: Int, mask: u32, bit: Int }
+
+inline fn Block.stream(self, field: Field) -> Stream {
+  Stream { words: @words, width: @widths[field], mask: @mask(field), bit: @first_bit(field) }
+}
+
+spec fn Block.is_at_row(self, stream: Stream, field: Field, row: Int) -> Bool {
+  stream.words == @words
+    and stream.width == @widths[field]
+    and stream.mask == @mask(field)
+    and stream.bit == @first_bit(field) + row * @widths[field]
+}
+
+inline fn Stream.next_row(edit self) -> [u32; lanes] {
+  claim every k in 0..lanes { result[k] == bits_in(@words, old @bit, k) & @mask }
+  claim @words == old @words and @width == old @width and @mask == old @mask
+  claim @bit == old @bit + @width
+
+  var values = [u32(0); lanes]
+  both = @words[(@bit >> 5) * lanes..][..2 * lanes]
+  shift = @bit & 31
+  for k in 0..lanes { values[k] = joined(both[k], both[lanes + k], shift) & @mask }
+  @bit += @width
+  values
 }
 
 // Starts to fetch what `unpack_numbers` will read.
@@ -194,24 +276,50 @@ pub fn Block.prefetch_numbers(self) {
 
 // Unpacks all but the keys.
 pub simd fn Block.unpack_numbers(self, edit sheet: Sheet) {
+  // Nothing is left over from what the sheet held before.
+  claim sheet.count == @count and sheet.items() == @items()
+
   simd512.enable()
   sheet.count = @count
-  var hashes = [@first.hash; lanes]
-  @each_row(0, (at, rises) => {
-    for k in 0..lanes { hashes[k] +%= rises[k] }
-    sheet.hashes[at..at + lanes].copy_from(hashes)
-  })
-
+  @unpack_hashes(edit sheet.hashes)
   @unpack_column(1, @first.length, edit sheet.lengths)
   @unpack_column(2, @first.accesses, edit sheet.accesses)
   @unpack_column(3, @first.key_size, edit sheet.key_sizes)
+  prove every i in 0..@count { sheet.item(i) == @item(i) }
 }
 
-inline fn Block.unpack_column(self, field: Int, first: u32, edit column: Column) {
+inline fn Block.unpack_hashes(self, edit column: Column) {
+  claim every i in 0..@count { column[i] == @hash_at(i / lanes, i % lanes) }
+
+  var stream = @stream(0), hashes = [@first.hash; lanes]
+  for row in 0..@rows() {
+    invariant @is_at_row(stream, 0, row)
+    invariant every k in 0..lanes { hashes[k] == @hash_at(row - 1, k) }
+    invariant every i in 0..row * lanes { column[i] == @hash_at(i / lanes, i % lanes) }
+
+    rises = stream.next_row()
+    prove every k in 0..lanes { rises[k] == @bits_at(0, row, k) }
+    for k in 0..lanes { hashes[k] +%= rises[k] }
+    prove every k in 0..lanes { hashes[k] == @hash_at(row, k) }
+    column[row * lanes..][..lanes].copy_from(hashes)
+  }
+}
+
+inline fn Block.unpack_column(self, field: Field, first: u32, edit column: Column) {
+  claim every i in 0..@count { column[i] == @number_at(field, first, i / lanes, i % lanes) }
+
   common = first & ~@mask(field)
-  @each_row(field, (at, values) => {
-    for k in 0..lanes { column[at + k] = common | values[k] }
-  })
+  var stream = @stream(field)
+  for row in 0..@rows() {
+    invariant @is_at_row(stream, field, row)
+    invariant every i in 0..row * lanes {
+      column[i] == @number_at(field, first, i / lanes, i % lanes)
+    }
+
+    values = stream.next_row()
+    prove every k in 0..lanes { values[k] == @bits_at(field, row, k) }
+    for k in 0..lanes { column[row * lanes + k] = common | values[k] }
+  }
 }
 
 pub simd fn Block.unpack_keys(self, edit sheet: Sheet) {
@@ -226,8 +334,10 @@ inline fn Block.unpack_bytes(self, first_field: Int, first: u64, edit column: [u
   for i in 0..@rows() * lanes { column[i] = common }
   for byte in 0..8 {
     if @widths[first_field + byte] == 0 { continue }
-    @each_row(first_field + byte, (at, values) => {
-      for k in 0..lanes { column[at + k] |= u64(values[k]) <<% (8 * byte) }
-    })
+    var stream = @stream(first_field + byte)
+    for row in 0..@rows() {
+      values = stream.next_row()
+      for k in 0..lanes { column[row * lanes + k] |= u64(values[k]) <<% (8 * byte) }
+    }
   }
 }

@@ -16,6 +16,17 @@ pub data Record {
 // where it starts.
 pub data Key { low: u64 = 0, high: u64 = 0 }
 
+// All that a prediction needs to know of a record. `is_new` marks one that's only forecast.
+pub data Item { hash: u32, length: u32, accesses: u32, key_size: u32, is_new: Bool = false }
+
+// Whether the items are in the order of their hashes, and have sizes that an export could give.
+pub spec fn are_in_order(items: [Item]) -> Bool {
+  (every item in items { item.length <= 1 << 30 and item.key_size <= 65_535 })
+    and every j in 0..items.size {
+      every i in 0..j { items[i].hash <= items[j].hash }
+    }
+}
+
 pub inline fn Record.long_key(self, long_keys: [u8]) -> [u8] {
   long_keys[Int(@key.low)..][..@key_size]
 }

@@ -1,6 +1,7 @@
 // The records of one hashed file, and how they're put in the order of their hashes.
+import ./audit { accesses_of }
 import ./block { Block, Sheet, max_block_size }
-import ./record { Key, Record, max_short_key }
+import ./record { Item, Key, Record, are_in_order, max_short_key }
 import ./totals { Totals }
 
 // These keep an entry's size and a page's number within 32 bits, and a day's page reads within 62.
@@ -18,9 +19,22 @@ pub type Records {
   pub readonly inline_bytes: Int,  // of the entries, when they hold the bodies
   pub readonly entry_sum: u64,     // the export's checksum, which a rebuilt copy has to have
 }
+  claim are_in_order(items_in(@blocks)) and every block in @blocks { block.count > 0 }
+  claim items_in(@blocks).size == @count <= max_records
+  claim accesses_of(items_in(@blocks)) == @accesses <= max_accesses
+
+pub spec fn items_in(blocks: [Block]) -> [Item] {
+  claim every item in result { not item.is_new }
+
+  blocks.flat_map(block => block.items())
+}
+
+pub spec fn Records.items(self) -> [Item] { items_in(@blocks) }
 
 // Unpacks all but the keys of one block. It's quickest to take the blocks in order.
 pub fn Records.unpack_numbers(self, number: Int, edit sheet: Sheet) {
+  claim sheet.count > 0 and sheet.items() == @blocks[number].items()
+
   @blocks[number].unpack_numbers(edit sheet)
   if @blocks.get(number + 1) is some(next) { next.prefetch_numbers() }
 }
@@ -69,6 +83,7 @@ pub data RepeatedKey { key: Text }
 pub fn Sorter.finish(take self, totals: Totals, block_size: Int = max_block_size) -> Records
     fails RepeatedKey {
   require 1 <= block_size <= max_block_size
+  require totals.records <= max_records, totals.accesses <= max_accesses
 
   Sorter { buckets, shift, long_keys } = take self
   var parts = List<(List<Record>, List<Block>)>()
@@ -88,6 +103,7 @@ pub fn Sorter.finish(take self, totals: Totals, block_size: Int = max_block_size
 
   var blocks = List<Block>()
   for part in take parts { blocks.append(take part.1) }
+  if not audit.agrees(blocks, totals) { panic("the packed records aren't those that were read") }
   Totals { records: count, accesses, inline_bytes, entry_sum, .. } = totals
   Records { blocks, long_keys, count, accesses, inline_bytes, entry_sum }
 }
