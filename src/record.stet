@@ -19,6 +19,18 @@ pub data Key { low: u64 = 0, high: u64 = 0 }
 // All that a prediction needs to know of a record. `is_new` marks one that's only forecast.
 pub data Item { hash: u32, length: u32, accesses: u32, key_size: u32, is_new: Bool = false }
 
+// A record that's only forecast has no accesses.
+pub spec fn forecast_items(newcomers: [Record]) -> [Item] {
+  claim result.size == newcomers.size
+  claim every i, newcomer in newcomers { result[i] == newcomer.forecast_item() }
+
+  newcomers.map(newcomer => newcomer.forecast_item())
+}
+
+pub spec fn Record.forecast_item(self) -> Item {
+  Item { hash: @hash, length: @length, accesses: 0, key_size: @key_size, is_new: true }
+}
+
 // Whether the items are in the order of their hashes, and have sizes that an export could give.
 pub spec fn are_in_order(items: [Item]) -> Bool {
   (every item in items { item.length <= 1 << 30 and item.key_size <= 65_535 })

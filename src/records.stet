@@ -29,6 +29,13 @@ pub spec fn items_in(blocks: [Block]) -> [Item] {
   blocks.flat_map(block => block.items())
 }
 
+pub proof fn one_more_block(blocks: [Block], at: Int) {
+  require 0 <= at < blocks.size
+  claim items_in(blocks[..at + 1]) == items_in(blocks[..at]) + blocks[at].items()
+  claim items_in(blocks[at..]) == blocks[at].items() + items_in(blocks[at + 1..])
+  claim items_in(blocks) == items_in(blocks[..at]) + blocks[at].items() + items_in(blocks[at + 1..])
+}
+
 pub spec fn Records.items(self) -> [Item] { items_in(@blocks) }
 
 // Unpacks all but the keys of one block. It's quickest to take the blocks in order.
