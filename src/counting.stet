@@ -83,3 +83,11 @@ pub spec fn merged(today: [Item], newcomers: [Item]) -> [Item] {
     [newcomers[0]] + merged(today, newcomers[1..])
   }
 }
+
+pub proof fn merged_keeps_items(today: [Item], newcomers: [Item]) {
+  decreases today.size + newcomers.size
+  claim every item in merged(today, newcomers) { today.has(item) or newcomers.has(item) }
+
+  if not today.is_empty() { merged_keeps_items(today[1..], newcomers) }
+  if not newcomers.is_empty() { merged_keeps_items(today, newcomers[1..]) }
+}

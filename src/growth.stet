@@ -1,8 +1,8 @@
 // Forecasts what a file will hold once it has grown.
 import random
 import ./block { Sheet }
-import ./record { Record }
-import ./records { Records, Sorter, max_bytes, max_records }
+import ./record { Record, are_in_order, forecast_items }
+import ./records { Records, Sorter, max_bytes, max_length, max_records }
 
 pub type Hundredths = Decimal(2)
 pub type Percent = Hundredths where it >= 0, "can't be negative"
@@ -31,6 +31,9 @@ pub fn added_count(count: Size, monthly: Percent, months: Months) -> Size fails 
 // accesses too would let the chance copy of one busy record decide the plan.
 pub fn newcomers(source: Records, added: Size) -> List<Record> fails Outgrown {
   require added == 0 or source.count > 0
+  claim if succeeds {
+    result.size == added and are_in_order(forecast_items(result))
+  }
 
   var sorter = Sorter.new(added), rng = random.new(0), bytes = source.inline_bytes
   var sheet = Sheet.new(), blocks_read = 0, sheet_start = 0
@@ -54,5 +57,22 @@ pub fn newcomers(source: Records, added: Size) -> List<Record> fails Outgrown {
   }
 
   if bytes > max_bytes { fail Outgrown {} }
-  sorter.by_hash()
+  sorted = sorter.by_hash()
+  if sorted.size != added or not is_in_order(sorted) { panic("the newcomers weren't sorted") }
+  sorted
+}
+
+fn is_in_order(made: [Record]) -> Bool {
+  claim if result { are_in_order(forecast_items(made)) }
+
+  var last_hash: u32 = 0
+  for at, record in made {
+    invariant are_in_order(forecast_items(made)[..at])
+    invariant every i in 0..at { made[i].hash <= last_hash }
+
+    if record.hash < last_hash or record.length > max_length { return false }
+    last_hash = record.hash
+  }
+
+  true
 }

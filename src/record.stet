@@ -19,6 +19,9 @@ pub data Key { low: u64 = 0, high: u64 = 0 }
 // All that a prediction needs to know of a record. `is_new` marks one that's only forecast.
 pub data Item { hash: u32, length: u32, accesses: u32, key_size: u32, is_new: Bool = false }
 
+// Whether an export could give its sizes.
+pub spec fn Item.is_valid(self) -> Bool { @length <= 1 << 30 and @key_size <= 65_535 }
+
 // A record that's only forecast has no accesses.
 pub spec fn forecast_items(newcomers: [Record]) -> [Item] {
   claim result.size == newcomers.size
@@ -31,12 +34,18 @@ pub spec fn Record.forecast_item(self) -> Item {
   Item { hash: @hash, length: @length, accesses: 0, key_size: @key_size, is_new: true }
 }
 
-// Whether the items are in the order of their hashes, and have sizes that an export could give.
+// Whether the items are valid, and in the order of their hashes.
 pub spec fn are_in_order(items: [Item]) -> Bool {
-  (every item in items { item.length <= 1 << 30 and item.key_size <= 65_535 })
-    and every j in 0..items.size {
-      every i in 0..j { items[i].hash <= items[j].hash }
-    }
+  (every item in items { item.is_valid() }) and every j in 0..items.size {
+    every i in 0..j { items[i].hash <= items[j].hash }
+  }
+}
+
+pub proof fn parts_are_in_order(first: [Item], middle: [Item], last: [Item]) {
+  require are_in_order(first + middle + last)
+  claim are_in_order(middle)
+
+  prove every i, item in middle { (first + middle + last)[first.size + i] == item }
 }
 
 pub inline fn Record.long_key(self, long_keys: [u8]) -> [u8] {

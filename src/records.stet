@@ -41,9 +41,16 @@ pub spec fn Records.items(self) -> [Item] { items_in(@blocks) }
 // Unpacks all but the keys of one block. It's quickest to take the blocks in order.
 pub fn Records.unpack_numbers(self, number: Int, edit sheet: Sheet) {
   claim sheet.count > 0 and sheet.items() == @blocks[number].items()
+  claim are_in_order(sheet.items())
 
   @blocks[number].unpack_numbers(edit sheet)
   if @blocks.get(number + 1) is some(next) { next.prefetch_numbers() }
+  proof one_more_block(@blocks, number)
+  proof record.parts_are_in_order(
+    items_in(@blocks[..number]),
+    sheet.items(),
+    items_in(@blocks[number + 1..]),
+  )
 }
 
 // Records that are still to be sorted. They're dealt into buckets by the top bits of their hashes,

@@ -1,9 +1,12 @@
 // Some of a file's records with the forecast ones among them, in the form that the predictor needs.
+part proofs/stretch
+
 import masks
 import cpu/simd512
 import ./block { Sheet }
+import ./counting { merged }
 import ./layout { entry_header_bytes, link_bytes }
-import ./record { Record }
+import ./record { Item, Record, are_in_order, forecast_items }
 
 const lanes = 16
 
@@ -20,6 +23,8 @@ const max_load_of_accesses: u32 = 1 << 15
 // record before the stretch.
 pub type Stretch {
   pub readonly runs: List<Run> = [],
+  // what the steps in the runs stand for
+  pub readonly items: ProofOnly<List<Item>> = proof_only([]),
   size: Size = 1,
   hashes: List<u32> = [0],
   lengths: List<u32> = [],
@@ -32,32 +37,102 @@ pub type Stretch {
   float_accesses: List<F32> = [],
 }
 
-pub fn Stretch.new() -> Stretch { Stretch {} }
+pub spec fn Stretch.is_ready(self) -> Bool {
+  @size == @items.size + 1
+    and @hashes.size >= @size
+    and are_runs_to(@runs, @items, @size)
+    and every i, item in @items { @has_item(i + 1, item) and @is_converted(i + 1) }
+}
 
-pub fn Stretch.last_hash(self) -> u32 { @hashes[@size - 1] }
+// Whether the runs follow each other from the first step to `end`, and none understates its load.
+pub spec fn are_runs_to(runs: [Run], items: [Item], end: Int) -> Bool {
+  end == start_of(runs, runs.size)
+    and every i, run in runs { run.start == start_of(runs, i) and run.is_of(items) }
+}
 
-pub fn Stretch.hash_before(self, run: Run) -> u32 { @hashes[run.start - 1] }
+pub spec fn start_of(runs: [Run], number: Int) -> Int { runs.get(number - 1)?.end else 1 }
+
+pub spec fn Run.is_of(self, items: [Item]) -> Bool {
+  1 <= @start <= @end <= items.size + 1 and @load >= most_bytes(items[@start - 1..@end - 1])
+}
+
+// Returns at least the bytes of these entries, whatever the threshold is.
+pub spec fn most_bytes(items: [Item]) -> Int {
+  claim result >= 0
+
+  items.sum(item => entry_header_bytes + item.key_size + link_bytes + item.length)
+}
+
+pub spec fn Stretch.hash_at(self, at: Int) -> u32 { @hashes.get(at) else 0 }
+
+pub fn Stretch.new() -> Stretch {
+  claim result.is_ready() and result.items.is_empty() and result.hash_at(0) == 0
+
+  Stretch {}
+}
+
+pub fn Stretch.last_hash(self) -> u32 {
+  claim if @is_ready() { result == @hash_at(@items.size) }
+
+  @hashes[@size - 1]
+}
+
+pub fn Stretch.hash_before(self, run: Run) -> u32 {
+  claim result == @hash_at(run.start - 1)
+
+  @hashes[run.start - 1]
+}
+
+pub proof fn Stretch.has_hashes(self) {
+  require @is_ready()
+  claim every i, item in @items { @hash_at(i + 1) == item.hash }
+}
 
 // Starts on the next stretch of the same file.
 pub fn Stretch.clear(edit self) {
+  proved require @is_ready()
+  claim @is_ready() and @items.is_empty()
+  claim @hash_at(0) == (old self).hash_at((old self).items.size)
+
   @hashes[0] = @last_hash()
   @size = 1
   @runs.clear()
+  @items = proof_only([])
 }
 
 // Adds the next of a file's records, and the newcomers whose hashes are lower than the last one's.
-// Both must be in the order of their hashes. Returns how many newcomers that is.
+// Returns how many newcomers that is.
 pub fn Stretch.add(edit self, sheet: Sheet, newcomers: [Record]) -> Int {
   require sheet.count > 0
+  proved require @is_ready()
+  proved require are_in_order(sheet.items()) and are_in_order(forecast_items(newcomers))
+  claim @is_ready() and @hash_at(0) == (old self).hash_at(0)
+  claim 0 <= result <= newcomers.size
+  claim @items == old @items + merged(sheet.items(), forecast_items(newcomers)[..result])
+  claim every i, newcomer in newcomers {
+    (i < result) == (newcomer.hash < sheet.hashes[sheet.count - 1])
+  }
 
   last_hash = sheet.hashes[sheet.count - 1]
   joining =
     newcomers[..newcomers.find_where(newcomer => newcomer.hash >= last_hash) else newcomers.size]
+  prove forecast_items(joining) == forecast_items(newcomers)[..joining.size]
+  spec added = merged(sheet.items(), forecast_items(joining))
+  spec all = @items + added
+  proof counting.merged_keeps_items(sheet.items(), forecast_items(joining))
+
   (start, end) = (@size, @size + sheet.count + joining.size)
   @make_room(end + lanes + 1)
+  prove every i, item in @items { @has_item(i + 1, item) and @is_converted(i + 1) }
   @merge(sheet, joining)
-  @size = end
+  prove every i, item in all { @has_item(i + 1, item) }
+  prove every at in 1..start { @is_converted(at) }
   @convert(start, end)
+  prove every i, item in all { @has_item(i + 1, item) }
+  prove every at in 1..end { @is_converted(at) }
+  proof runs_stay(@runs, @items, added, start)
+  @size = end
+  @items = proof_only(all)
   @add_runs(start, end)
   joining.size
 }
@@ -77,34 +152,78 @@ fn Stretch.make_room(edit self, size: Size) {
 // Each turn copies a row of today's records, and writes the next newcomer after those that come
 // before it. The next turn overwrites whatever wasn't wanted, so there's no branch to mispredict.
 simd fn Stretch.merge(edit self, sheet: Sheet, joining: [Record]) {
+  spec today = sheet.items()
+  spec new = forecast_items(joining)
+  proved require sheet.count > 0 and are_in_order(new)
+  proved require every newcomer in joining { newcomer.hash < sheet.hashes[sheet.count - 1] }
+  claim @is_same_before(old self, @size)
+  claim every i, item in merged(today, new) { @has_item(@size + i, item) }
+
   simd512.enable()
+  spec all = merged(today, new)
   var from: Size = 0, joined: Size = 0
+  proof merging_starts(today, new)
   while from < sheet.count {
+    invariant @is_same_before(old self, @size)
+    invariant joined == joining.size or (joined < joining.size and from < sheet.count)
+    invariant has_merged(today, new, min(from, sheet.count), joined)
+    invariant every i in 0..min(from, sheet.count) + joined { @has_item(@size + i, all[i]) }
+
     // In a file that grows many times over, the newcomers come in crowds.
     while joining.get(joined + 3) is some(fourth) and fourth.hash < sheet.hashes[from] {
+      invariant @is_same_before(old self, @size)
+      invariant joined <= joining.size and has_merged(today, new, from, joined)
+      invariant every i in 0..from + joined { @has_item(@size + i, all[i]) }
+
+      proof newcomer_is_next(today, new, from, joined)
       @put_newcomer(@size + from + joined, joining[joined])
       joined += 1
     }
 
     to = @size + from + joined
-    @hashes[to..to + lanes].copy_from(sheet.hashes[from..from + lanes])
-    @lengths[to..to + lanes].copy_from(sheet.lengths[from..from + lanes])
-    @accesses[to..to + lanes].copy_from(sheet.accesses[from..from + lanes])
-    @key_sizes[to..to + lanes].copy_from(sheet.key_sizes[from..from + lanes])
-    @weights[to..to + lanes].copy_from([F32(1); lanes])
+    @put_row(to, sheet, from)
+    prove every i in 0..from + joined { @has_item(@size + i, all[i]) }
     newcomer = joining.get(joined) else {
+      proof records_are_next(today, new, from, joined, min(lanes, sheet.count - from))
       from += lanes
       continue
     }
 
     later = masks.bitmask_x16(k => sheet.hashes[from + k] > newcomer.hash)
+    spec earlier = later.trailing_zeros()
+    prove every k in 0..earlier { sheet.hashes[from + k] <= newcomer.hash }
+    prove if later != 0 { sheet.hashes[from + earlier] > newcomer.hash }
+    prove from + earlier < sheet.count
+    proof records_are_next(today, new, from, joined, earlier)
+    prove every i in 0..from + joined + earlier { @has_item(@size + i, all[i]) }
+    prove if later != 0 {
+      has_merged(today, new, from + earlier, joined + 1)
+        and all[from + joined + earlier] == new[joined]
+    } by {
+      newcomer_is_next(today, new, from + earlier, joined)
+    }
+
     @put_newcomer(to + later.trailing_zeros(), newcomer)
     from += later.trailing_zeros()
     joined += Int(later != 0)
   }
 }
 
+inline fn Stretch.put_row(edit self, to: Int, sheet: Sheet, from: Int) {
+  claim @is_same_before(old self, to)
+  claim 0 <= from and from + lanes <= sheet.hashes.size
+  claim every at in to..to + lanes { @has_item(at, sheet.item(from + at - to)) }
+
+  @hashes[to..to + lanes].copy_from(sheet.hashes[from..from + lanes])
+  @lengths[to..to + lanes].copy_from(sheet.lengths[from..from + lanes])
+  @accesses[to..to + lanes].copy_from(sheet.accesses[from..from + lanes])
+  @key_sizes[to..to + lanes].copy_from(sheet.key_sizes[from..from + lanes])
+  @weights[to..to + lanes].copy_from([F32(1); lanes])
+}
+
 inline fn Stretch.put_newcomer(edit self, at: Int, newcomer: Record) {
+  claim @is_same_before(old self, at) and @has_item(at, newcomer.forecast_item())
+
   @hashes[at] = newcomer.hash
   @lengths[at] = newcomer.length
   @accesses[at] = 0
@@ -113,6 +232,11 @@ inline fn Stretch.put_newcomer(edit self, at: Int, newcomer: Record) {
 }
 
 simd fn Stretch.convert(edit self, start: Size, end: Size) {
+  claim every at in start..end { @is_converted(at) }
+  claim every at in 0..start {
+    if (old self).is_converted(at) { @is_converted(at) }
+  }
+
   simd512.enable()
   size = end - start
   (hashes, before) = (@hashes[start..][..size], @hashes[start - 1..][..size])
@@ -133,7 +257,20 @@ simd fn Stretch.convert(edit self, start: Size, end: Size) {
 
 // Halves the steps until each part is light enough, or too heavy to be worth it.
 fn Stretch.add_runs(edit self, start: Size, end: Size) {
-  load = load_of(@lengths[start..end], @key_sizes[start..end], @accesses[start..end])
+  proved require 1 <= start <= end <= @items.size + 1 and are_runs_to(@runs, @items, start)
+  proved require every i in start - 1..end - 1 {
+    @has_item(i + 1, @items[i]) and @items[i].is_valid()
+  }
+
+  claim are_runs_to(@runs, @items, end)
+  claim identical(self, Stretch { ..old self, runs: @runs })
+
+  load = load_of(
+    @lengths[start..end],
+    @key_sizes[start..end],
+    @accesses[start..end],
+    proof_only(@items[start - 1..end - 1]),
+  )
   if load <= max_load or load / (end - start) > max_load / 8 {
     @runs.push(Run { start, end, load })
     return
@@ -143,12 +280,25 @@ fn Stretch.add_runs(edit self, start: Size, end: Size) {
   @add_runs((start + end) / 2, end)
 }
 
-simd fn load_of(lengths: [u32], key_sizes: [u32], accesses: [u32]) -> Int {
-  require key_sizes.size == lengths.size, accesses.size == lengths.size
+simd fn load_of(
+  lengths: [u32],
+  key_sizes: [u32],
+  accesses: [u32],
+  items: ProofOnly<List<Item>>,
+) -> Int {
+  require key_sizes.size == lengths.size, accesses.size == lengths.size, lengths.size < 1 << 32
+  proved require items.size == lengths.size and every i, item in items {
+    item.is_valid() and item.length == lengths[i] and item.key_size == key_sizes[i]
+  }
+
+  claim result >= most_bytes(items)
 
   simd512.enable()
   var load: u64 = 0
   for i in 0..lengths.size {
+    invariant most_bytes(items[..i]) <= load + (entry_header_bytes + link_bytes) * i
+      and load <= i << 32
+
     load +%= u64(lengths[i] +% key_sizes[i] +% min(accesses[i], max_load_of_accesses))
   }
 

@@ -5,7 +5,7 @@ import ./census { Census, Split }
 import ./growth { Months }
 import ./layout { Counts, Layout, Reads }
 import ./predict { Pass, depth_of }
-import ./record { Record }
+import ./record { Record, are_in_order, forecast_items }
 import ./records { Records }
 import ./replica { Measured }
 import ./stretch { Stretch }
@@ -22,6 +22,7 @@ pub type Study {
   pub readonly months: Months,
   pub readonly newcomers: List<Record>,  // what the file is forecast to gain in those months
 }
+  claim are_in_order(forecast_items(@newcomers))
 
 pub fn Study.new(listing: Listing, take source: Records, months: Months) -> Study {
   newcomers = growth.newcomers(source, growth.added_count(source.count, listing.growth, months))
@@ -63,13 +64,18 @@ pub fn Study.sweep(
   var stretch = Stretch.new(), sheet = Sheet.new(), progress = Progress {}, joined = 0
   stretch_blocks = (@records.blocks.size / stretch_count).clamp(1, max_stretch_blocks)
   for first in 0..@records.blocks.size by stretch_blocks {
+    invariant stretch.is_ready()
+
     passes.retain(pass => is_wanted(pass, progress))
     if passes.is_empty() { break }
 
     stretch.clear()
     end = min(first + stretch_blocks, @records.blocks.size)
     for block in first..end {
+      invariant stretch.is_ready()
+
       @records.unpack_numbers(block, edit sheet)
+      prove forecast_items(@newcomers[joined..]) == forecast_items(@newcomers)[joined..]
       joined += stretch.add(sheet, @newcomers[joined..])
     }
 
