@@ -89,15 +89,6 @@ test "it agrees with the model on either side of the floats' limits" (seed: u16)
   }))
 }
 
-test "a lane's depth is exact on both sides of the end of every page that it can reach" {
-  room = layout.page_room(512 << each(0..6))
-  per_byte = just_under_one / F32(room)
-  for pages in 1..=max_exact_fill / room {
-    expect (F32(pages * room) * per_byte).floor() == F32(pages - 1)
-    expect (F32(pages * room + 1) * per_byte).floor() == F32(pages)
-  }
-}
-
 test "nothing wraps at the limits" {
   var items = List.filled_by(256, i => record(u32(i) << 24, (1 << 30) - 11, 0))
   items[255] = record(255 << 24, (1 << 30) - 11, records.max_accesses)

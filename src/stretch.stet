@@ -83,6 +83,10 @@ pub fn Stretch.hash_before(self, run: Run) -> u32 {
   @hashes[run.start - 1]
 }
 
+pub spec fn Stretch.is_rising(self) -> Bool {
+  every at in 0..@items.size { @hash_at(at) <= @hash_at(at + 1) }
+}
+
 pub proof fn Stretch.has_hashes(self) {
   require @is_ready()
   claim every i, item in @items { @hash_at(i + 1) == item.hash }
@@ -317,29 +321,64 @@ pub data Step {
   accesses: F32,
 }
 
-pub inline fn Stretch.each_step(self, run: Run, visit: fn(Step)) {
-  (start, size) = (run.start, run.end - run.start)
-  (hashes, gaps) = (@hashes[start..][..size], @gaps[start..][..size])
-  (lengths, weights) = (@lengths[start..][..size], @weights[start..][..size])
-  (inline_bytes, linked_bytes) = (@inline_bytes[start..][..size], @linked_bytes[start..][..size])
-  accesses = @float_accesses[start..][..size]
-  for i in 0..size {
-    visit(Step {
-      hash: hashes[i],
-      gap: gaps[i],
-      length: lengths[i],
-      inline_bytes: inline_bytes[i],
-      linked_bytes: linked_bytes[i],
-      weight: weights[i],
-      accesses: accesses[i],
-    })
+pub spec fn Stretch.step_at(self, at: Int) -> Step {
+  item = @items.get(at - 1) else Item { hash: 0, length: 0, accesses: 0, key_size: 0 }
+  step_for(item, @hash_at(at - 1))
+}
+
+pub spec fn step_for(item: Item, hash_before: u32) -> Step {
+  head = F32(item.key_size) + F32(entry_header_bytes)
+  Step {
+    hash: item.hash,
+    gap: item.hash -% hash_before,
+    length: item.length,
+    inline_bytes: head + F32(item.length),
+    linked_bytes: head + F32(link_bytes),
+    weight: if item.is_new { 0.0 } else { 1.0 },
+    accesses: F32(item.accesses),
   }
 }
 
-pub data ExactStep { hash: u32, length: u32, accesses: u32, key_size: u32, is_new: Bool }
+// One run's part of each column.
+pub type Steps {
+  hashes: [u32],
+  gaps: [u32],
+  lengths: [u32],
+  inline_bytes: [F32],
+  linked_bytes: [F32],
+  weights: [F32],
+  accesses: [F32],
+}
 
-pub inline fn Stretch.exact_step(self, at: Int) -> ExactStep {
-  ExactStep {
+pub inline fn Stretch.steps_of(self, run: Run) -> Steps {
+  (start, size) = (run.start, run.end - run.start)
+  Steps {
+    hashes: @hashes[start..][..size],
+    gaps: @gaps[start..][..size],
+    lengths: @lengths[start..][..size],
+    inline_bytes: @inline_bytes[start..][..size],
+    linked_bytes: @linked_bytes[start..][..size],
+    weights: @weights[start..][..size],
+    accesses: @float_accesses[start..][..size],
+  }
+}
+
+pub inline fn Steps.get(self, at: Int) -> Step {
+  Step {
+    hash: @hashes[at],
+    gap: @gaps[at],
+    length: @lengths[at],
+    inline_bytes: @inline_bytes[at],
+    linked_bytes: @linked_bytes[at],
+    weight: @weights[at],
+    accesses: @accesses[at],
+  }
+}
+
+pub inline fn Stretch.item_at(self, at: Int) -> Item {
+  claim if @is_ready() and 1 <= at <= @items.size { result == @items[at - 1] }
+
+  Item {
     hash: @hashes[at],
     length: @lengths[at],
     accesses: @accesses[at],
