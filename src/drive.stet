@@ -21,6 +21,18 @@ pub fn Drive.pass_time(self, counts: Counts, page_size: PageSize) -> Duration {
   (seeks * @seek.micros() + Int(transfer)) * 1us
 }
 
+pub proof fn more_pages_take_longer(
+  drive: Drive,
+  fewer: Counts,
+  more: Counts,
+  page_size: PageSize,
+) {
+  require fewer.primary <= more.primary,
+    fewer.overflow <= more.overflow,
+    fewer.separate <= more.separate
+  claim drive.pass_time(fewer, page_size) <= drive.pass_time(more, page_size)
+}
+
 test "a pass transfers every page, and seeks for those that aren't primary" {
   counts = Counts { primary: 997, overflow: 2, separate: 1, reads: 0 }
   expect Drive { seek: 8ms, bytes_per_second: 1_024_000 }.pass_time(counts, 1024) == 1s + 24ms

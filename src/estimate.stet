@@ -11,6 +11,10 @@ pub const lanes = 32
 // Returns a guess for each number of groups.
 pub simd fn guesses(file: Study, split: Split, group_counts: [Groups]) -> List<Trial> {
   require group_counts.size <= lanes
+  claim result.size == group_counts.size
+  claim every guess in result {
+    guess.layout.page_size == split.page_size and guess.layout.threshold == split.threshold
+  }
 
   // These are in pages. `usual` is the entry that a byte is likely to be in.
   room = F64(layout.page_room(split.page_size))

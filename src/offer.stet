@@ -4,6 +4,10 @@ import ./stairs { Stairs }
 // The time is in microseconds. A saving is an i128 so that any number of files can be added up.
 pub data Offer { time: Int = 0, bytes: Int = 0, saving: i128 = 0 }
 
+pub spec fn Offer.is_no_worse_than(self, other: Offer) -> Bool {
+  @time <= other.time and @bytes <= other.bytes and @saving >= other.saving
+}
+
 // Drops each item if another saves as much for no more time and no more bytes. Of equal items, the
 // first stays. The rest are returned from the greatest saving down, with the quickest first.
 pub fn unbeaten<T: Copy>(take items: List<T>, offer_of: fn(T) -> Offer) -> List<T> {
@@ -11,10 +15,31 @@ pub fn unbeaten<T: Copy>(take items: List<T>, offer_of: fn(T) -> Offer) -> List<
     any given in old items { identical(given, item) }
   }
 
+  claim every given in old items {
+    any item in result { offer_of(item).is_no_worse_than(offer_of(given)) }
+  }
+
   items.sort_with((a, b) => comes_before(offer_of(a), offer_of(b)))
+  prove every j in 0..items.size {
+    every i in 0..j { offer_of(items[i]).saving >= offer_of(items[j]).saving }
+  }
 
   var cheapest = Stairs.new(), kept = List<T>()
-  for item in items {
+  for at, item in items {
+    invariant every one in kept {
+      any i in 0..at { identical(items[i], one) }
+    }
+
+    invariant every step in cheapest.steps {
+      any one in kept {
+        offer_of(one).time == step.time and offer_of(one).bytes == step.bytes
+      }
+    }
+
+    invariant every i in 0..at {
+      any one in kept { offer_of(one).is_no_worse_than(offer_of(items[i])) }
+    }
+
     offer = offer_of(item)
     if cheapest.admit(offer.time, offer.bytes) { kept.push(item) }
   }

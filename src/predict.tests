@@ -31,10 +31,11 @@ fn expect_model(file: Study, layouts: [Layout]) {
   finished = file.sweep(passes, (pass, progress) => {
     bound = study.least(counted, splits[pass.number], pass, progress)
     exact = expected[pass.number]
-    bound.counts.overflow <= exact.counts.overflow
+    expect bound.counts.overflow <= exact.counts.overflow
       and bound.counts.separate == exact.counts.separate
       and bound.counts.reads <= exact.counts.reads
       and bound.grown_reads <= exact.grown_reads
+    none
   })
 
   expect finished.map(pass => study.least(counted, splits[pass.number], pass, file.end()))

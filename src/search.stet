@@ -1,14 +1,17 @@
 // Chooses the layouts to test for a file, and finds those that are worth a rebuild.
+part proofs/search
+
 import cpu/simd512
 import ./census { Census, Split }
 import ./drive { Drive }
 import ./estimate
+import ./floats
 import ./layout { Groups, Layout, PageSize, Threshold, max_groups }
 import ./offer { Offer }
 import ./predict { Pass }
 import ./rebuild { Rebuild }
 import ./records { max_length }
-import ./study { Progress, Study, Trial }
+import ./study { Loss, Progress, Study, Trial, is_same_pass, is_split_for }
 
 const page_sizes: List<PageSize> = [512, 1024, 2048, 4096, 8192, 16384]
 
@@ -24,6 +27,16 @@ const lowest_load = 0.15
 // `rebuilds` go from the greatest saving down, and leave out any that another beats on all counts.
 pub data Findings { present: Trial, tested: Int, rebuilds: List<Rebuild> }
 
+// Whether every count in them, today's and the forecast, is just what the file has in that layout.
+pub spec fn Findings.are_true_of(self, file: Study) -> Bool {
+  file.gives(@present) and every found in @rebuilds { file.gives(found.after) }
+}
+
+// Whether one of the rebuilds saves as much as this one, for no more time and no more disk.
+pub spec fn is_matched(other: Rebuild, rebuilds: [Rebuild]) -> Bool {
+  any found in rebuilds { offer_of(found).is_no_worse_than(offer_of(other)) }
+}
+
 // Few of the layouts are worth a rebuild. So those that look likeliest are predicted first, and
 // each of the others only until it's certain that one of those beats it, or that it's no better
 // than the present layout.
@@ -32,23 +45,71 @@ pub fn search(file: Study, drive: Drive) -> Findings {
   claim result.present.layout == file.present
   claim every found in result.rebuilds { found.before == result.present and found.drive == drive }
 
+  claim if floats.are_exact() { result.are_true_of(file) }
+
+  // Giving up on layouts loses no rebuild that's worth having.
+  claim if floats.are_exact() and Field.new(file) returns field {
+    result.tested == field.guesses.size and every other: Rebuild {
+      if is_candidate(other, file, drive, result.present) and field.has(other.after.layout) {
+        is_matched(other, result.rebuilds)
+      }
+    }
+  }
+
   field = Field.new(file)
   (likely, unlikely) = field.passes(drive, file.present)
+  spec (all_likely, all_unlikely) = (likely, unlikely)
 
-  var finished = file.sweep(likely, (_, _) => true)
+  var finished = file.sweep(likely, (_, _) => none)
   present_pass =
     finished.first_where(pass => pass.layout == file.present) else panic("it's always likely")
   present = field.least(present_pass, file.end())
-  rivals = Rivals.of(field.best_of(finished, file.end(), drive, present))
-
-  finished.append(file.sweep(unlikely, (pass, progress) => {
-    Rebuild.of(drive, present, field.least(pass, progress)) is some(at_best)
-      and not rivals.beat(offer_of(at_best))
-  }))
-
+  best_so_far = field.best_of(finished, file.end(), drive, present)
+  later = field.race(file, unlikely, drive, present, best_so_far)
+  spec (first, others) = (finished, later)
+  finished.append(later)
   finished.sort_by_int(pass => pass.number)
   rebuilds = field.best_of(finished, file.end(), drive, present)
+
+  prove every pass in first { finished.has(pass) }
+  prove every pass in others { finished.has(pass) }
+  prove if floats.are_exact() {
+    field.are_finished(first, file) and field.are_finished(finished, file)
+  }
+
+  prove if floats.are_exact() {
+    every rival in best_so_far { is_matched(rival, rebuilds) }
+  }
+
+  // Each layout came to the end, or else was given up for a rival that the result matches.
+  prove every other: Rebuild {
+    if floats.are_exact()
+        and is_candidate(other, file, drive, present)
+        and field.has(other.after.layout) {
+      is_matched(other, rebuilds)
+    }
+  } by {
+    if field.guesses.find_where(guess => guess.layout == other.after.layout) is some(number) {
+      spec given = Pass { layout: other.after.layout, number }
+      prove all_likely.has(given) or all_unlikely.has(given)
+      prove if all_likely.has(given) {
+        any pass in first { is_same_pass(given, pass) }
+      }
+
+      prove if all_unlikely.has(given) {
+        (any pass in others { is_same_pass(given, pass) }) or is_matched(other, best_so_far)
+      }
+
+      prove (any pass in finished { is_same_pass(given, pass) }) or is_matched(other, best_so_far)
+    }
+  }
+
   Findings { present, tested: field.guesses.size, rebuilds }
+}
+
+// Whether this is a rebuild of the file from its present layout, with true counts.
+spec fn is_candidate(other: Rebuild, file: Study, drive: Drive, present: Trial) -> Bool {
+  other.drive == drive and other.before == present and file.gives(other.after)
 }
 
 pub fn offer_of(rebuild: Rebuild) -> Offer {
@@ -58,7 +119,18 @@ pub fn offer_of(rebuild: Rebuild) -> Offer {
 // Some offers, with a list for each part so that they can be compared in vectors.
 type Rivals { times: List<Int>, bytes: List<Int>, savings: List<Int> }
 
+spec fn Rivals.are(self, rebuilds: [Rebuild]) -> Bool {
+  @times.size == rebuilds.size
+    and @bytes.size == rebuilds.size
+    and @savings.size == rebuilds.size
+    and every i, rival in rebuilds {
+      offer_of(rival) == Offer { time: @times[i], bytes: @bytes[i], saving: @savings[i] }
+    }
+}
+
 fn Rivals.of(rebuilds: [Rebuild]) -> Rivals {
+  claim result.are(rebuilds)
+
   Rivals {
     times: rebuilds.map(rival => rival.time().micros()),
     bytes: rebuilds.map(rival => rival.bytes()),
@@ -68,11 +140,21 @@ fn Rivals.of(rebuilds: [Rebuild]) -> Rivals {
 
 // An equal rival doesn't count, since it may lose the tie.
 simd fn Rivals.beat(self, offered: Offer) -> Bool {
+  claim if result {
+    any i in 0..@times.size {
+      @times[i] <= offered.time and @bytes[i] <= offered.bytes and @savings[i] >= offered.saving
+    }
+  }
+
   simd512.enable()
   (times, bytes, savings) = (@times[..], @bytes[..@times.size], @savings[..@times.size])
   saving = Int(offered.saving)
   var beaten_by = 0
   for i in 0..times.size {
+    invariant beaten_by == 0 or any j in 0..i {
+      times[j] <= offered.time and bytes[j] <= offered.bytes and savings[j] >= saving
+    }
+
     is_no_worse = (times[i] <= offered.time) & (bytes[i] <= offered.bytes) & (savings[i] >= saving)
     differs = (times[i] != offered.time) | (bytes[i] != offered.bytes) | (savings[i] != saving)
     beaten_by |= Int(is_no_worse & differs)
@@ -90,7 +172,13 @@ type Field {
   guesses: List<Trial> = [],
 }
 
+spec fn Field.has(self, tried: Layout) -> Bool {
+  any guess in @guesses { guess.layout == tried }
+}
+
 fn Field.new(file: Study) -> Field {
+  claim result.is_of(file)
+
   var thresholds = List<Threshold>()
   for page_size in page_sizes {
     for threshold in thresholds_for(page_size, file.present) { thresholds.push_unique(threshold) }
@@ -98,9 +186,13 @@ fn Field.new(file: Study) -> Field {
 
   var field = Field { counted: Census.new(file.records, file.newcomers, thresholds) }
   for page_size in page_sizes {
+    invariant field.is_of(file)
+
     // Thresholds that store the same records separately would give the same counts.
     var seen = List<Int>()
     for threshold in thresholds_for(page_size, file.present) {
+      invariant field.is_of(file)
+
       split = field.counted.split(page_size, threshold)
       if seen.has(split.separate_records) { continue }
       seen.push(split.separate_records)
@@ -118,6 +210,12 @@ fn Field.new(file: Study) -> Field {
 // Returns a pass for each layout: the present one and those that are likely to be worth a rebuild,
 // and then the others.
 fn Field.passes(self, drive: Drive, present: Layout) -> (List<Pass>, List<Pass>) {
+  claim @are_new(result.0) and @are_new(result.1)
+  claim every number, guess in @guesses {
+    result.0.has(Pass { layout: guess.layout, number })
+      or result.1.has(Pass { layout: guess.layout, number })
+  }
+
   guess_now =
     @guesses.first_where(guess => guess.layout == present) else panic("it's always tested")
   var hopes = List<(Int, Offer)>()
@@ -130,6 +228,12 @@ fn Field.passes(self, drive: Drive, present: Layout) -> (List<Pass>, List<Pass>)
 
   var likely = List<Pass>(), unlikely = List<Pass>()
   for number, guess in @guesses {
+    invariant @are_new(likely) and @are_new(unlikely)
+    invariant every done in 0..number {
+      likely.has(Pass { layout: @guesses[done].layout, number: done })
+        or unlikely.has(Pass { layout: @guesses[done].layout, number: done })
+    }
+
     edit passes = if is_likely[number] or guess.layout == present { likely } else { unlikely }
     passes.push(Pass { layout: guess.layout, number })
   }
@@ -139,8 +243,77 @@ fn Field.passes(self, drive: Drive, present: Layout) -> (List<Pass>, List<Pass>)
 
 fn Field.least(self, pass: Pass, progress: Progress) -> Trial {
   claim result.layout == pass.layout
+  claim every file: Study {
+    if @is_of(file) and @has_pass(pass) {
+      (not file.is_partway(pass, progress) or file.gives_at_least(result))
+        and if file.is_finished(pass) and progress == file.end() { file.gives(result) }
+    }
+  }
 
   study.least(@counted, @splits[@split_numbers[pass.number]], pass, progress)
+}
+
+// Takes each pass through the file, unless it turns out to have no chance against these rebuilds.
+fn Field.race(
+  self,
+  file: Study,
+  take passes: List<Pass>,
+  drive: Drive,
+  present: Trial,
+  best_so_far: [Rebuild],
+) -> List<Pass> {
+  proved require @is_of(file) and @are_new(passes)
+  claim if floats.are_exact() { @are_finished(result, file) }
+  claim every given in old passes {
+    every other: Rebuild {
+      if floats.are_exact()
+          and is_candidate(other, file, drive, present)
+          and other.after.layout == given.layout {
+        (any pass in result { is_same_pass(given, pass) }) or is_matched(other, best_so_far)
+      }
+    }
+  }
+
+  rivals = Rivals.of(best_so_far)
+  file.sweep(passes, (pass, progress) => @loss_of(pass, progress, drive, present, rivals))
+}
+
+// Returns none if the layout could still be better than the present one, and unbeaten by the
+// rivals.
+fn Field.loss_of(
+  self,
+  pass: Pass,
+  progress: Progress,
+  drive: Drive,
+  present: Trial,
+  rivals: Rivals,
+) -> Loss? {
+  claim every file: Study, other: Rebuild, rebuilds: List<Rebuild> {
+    if result is not none
+        and @is_of(file)
+        and @has_pass(pass)
+        and file.is_partway(pass, progress)
+        and rivals.are(rebuilds)
+        and is_candidate(other, file, drive, present)
+        and other.after.layout == pass.layout {
+      is_matched(other, rebuilds)
+    }
+  }
+
+  bound = @least(pass, progress)
+  prove every file: Study, other: Rebuild {
+    if file.gives_at_least(bound)
+        and is_candidate(other, file, drive, present)
+        and other.after.layout == pass.layout {
+      Rebuild.of(drive, present, bound) is some(best)
+        and offer_of(best).is_no_worse_than(offer_of(other))
+    }
+  } by {
+    lower_counts_are_no_worse(other, bound)
+  }
+
+  at_best = Rebuild.of(drive, present, bound) else return :no_better_than_present
+  if rivals.beat(offer_of(at_best)) { :beaten_by_rival } else { none }
 }
 
 fn Field.best_of(
@@ -152,7 +325,46 @@ fn Field.best_of(
 ) -> List<Rebuild> {
   claim every found in result { found.before == present and found.drive == drive }
 
-  better = finished.filter_map(pass => Rebuild.of(drive, present, @least(pass, end)))
+  claim every file: Study {
+    if @are_finished(finished, file) and end == file.end() {
+      every found in result {
+        file.gives(found.after) and any pass in finished { pass.layout == found.after.layout }
+      }
+    }
+  }
+
+  claim every file: Study, other: Rebuild {
+    if @are_finished(finished, file)
+        and end == file.end()
+        and is_candidate(other, file, drive, present)
+        and (any pass in finished { pass.layout == other.after.layout }) {
+      is_matched(other, result)
+    }
+  }
+
+  var better = List<Rebuild>()
+  for at, pass in finished {
+    invariant every found in better { found.before == present and found.drive == drive }
+    invariant every file: Study {
+      if @are_finished(finished, file) and end == file.end() {
+        every found in better {
+          file.gives(found.after) and any one in finished { one.layout == found.after.layout }
+        }
+      }
+    }
+
+    invariant every file: Study, other: Rebuild {
+      if @are_finished(finished, file)
+          and end == file.end()
+          and is_candidate(other, file, drive, present)
+          and (any i in 0..at { finished[i].layout == other.after.layout }) {
+        better.has(other)
+      }
+    }
+
+    if Rebuild.of(drive, present, @least(pass, end)) is some(found) { better.push(found) }
+  }
+
   offer.unbeaten(better, offer_of)
 }
 

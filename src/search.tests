@@ -14,7 +14,7 @@ test "every layout that's tested has the model's counts, today and later" {
 
   field = Field.new(file)
   (likely, unlikely) = field.passes(disk, present)
-  passes = file.sweep(likely + unlikely, (_, _) => true).sorted_by(pass => pass.number)
+  passes = file.sweep(likely + unlikely, (_, _) => none).sorted_by(pass => pass.number)
   trials = passes.map(pass => field.least(pass, file.end()))
   expect Set.of(trials.map(trial => trial.layout)).size == trials.size > 500
   expect trials.map(trial => trial.layout) == plain_search.layouts(items, grown, present)

@@ -1,14 +1,23 @@
 // Finds the costs in a series that no earlier one matches or undercuts in both time and bytes.
 
 // The cheapest of the costs so far, so their times rise as their bytes fall.
-pub type Stairs { steps: List<Cost> }
+pub type Stairs { pub readonly steps: List<Cost> }
 
-type Cost { time: Int, bytes: Int }
+pub data Cost { time: Int, bytes: Int }
 
-pub fn Stairs.new() -> Stairs { Stairs { steps: [] } }
+pub fn Stairs.new() -> Stairs {
+  claim result.steps.is_empty()
+
+  Stairs { steps: [] }
+}
 
 // Adds a cost and returns true, unless an earlier one took no more time and no more bytes.
 pub fn Stairs.admit(edit self, time: Int, bytes: Int) -> Bool {
+  claim result or any step in old @steps { step.time <= time and step.bytes <= bytes }
+  claim every step in @steps {
+    (old @steps).has(step) or (result and step == Cost { time, bytes })
+  }
+
   no_slower = @steps.partition_point(step => step.time <= time)
   if no_slower > 0 and @steps[no_slower - 1].bytes <= bytes { return false }
 

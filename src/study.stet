@@ -60,7 +60,7 @@ pub fn Study.compare(self, tried: Layout) -> (Trial, Trial) {
   claim if floats.are_exact() { @gives(result.0) and @gives(result.1) }
 
   counted = Census.new(@records, @newcomers, [@present.threshold, tried.threshold])
-  passes = @sweep([Pass { layout: @present }, Pass { layout: tried }], (_, _) => true)
+  passes = @sweep([Pass { layout: @present }, Pass { layout: tried }], (_, _) => none)
   (@trial_among(passes, counted, @present), @trial_among(passes, counted, tried))
 }
 
@@ -113,12 +113,15 @@ pub spec fn Study.is_finished(self, pass: Pass) -> Bool {
 
 pub spec fn is_same_pass(a: Pass, b: Pass) -> Bool { a.layout == b.layout and a.number == b.number }
 
+// Why a layout is given up.
+pub type Loss = no_better_than_present | beaten_by_rival
+
 // Takes the passes through the file, and returns those that came to its end. One is given up as
-// soon as `is_wanted` returns false for it.
+// soon as `loss_of` has a reason to.
 pub fn Study.sweep(
   self,
   take passes: List<Pass>,
-  is_wanted: fn(Pass, Progress) -> Bool,
+  loss_of: fn(Pass, Progress) -> Loss?,
 ) -> List<Pass> {
   proved require every pass in passes { pass == Pass { layout: pass.layout, number: pass.number } }
   claim every pass in result {
@@ -132,7 +135,9 @@ pub fn Study.sweep(
   claim if floats.are_exact() {
     every given in old passes {
       (any pass in result { is_same_pass(given, pass) }) or any pass: Pass, progress: Progress {
-        is_same_pass(given, pass) and @is_partway(pass, progress) and not is_wanted(pass, progress)
+        is_same_pass(given, pass)
+          and @is_partway(pass, progress)
+          and loss_of(pass, progress) is not none
       }
     }
   }
@@ -155,7 +160,7 @@ pub fn Study.sweep(
     invariant if floats.are_exact() {
       every given in old passes {
         (any pass in passes { is_same_pass(given, pass) }) or any pass: Pass, when: Progress {
-          is_same_pass(given, pass) and @is_partway(pass, when) and not is_wanted(pass, when)
+          is_same_pass(given, pass) and @is_partway(pass, when) and loss_of(pass, when) is not none
         }
       }
     }
@@ -166,7 +171,7 @@ pub fn Study.sweep(
       is_partway_after(self, done, progress, joined, pass)
     }
 
-    passes.retain(pass => is_wanted(pass, progress))
+    passes.retain(pass => loss_of(pass, progress) is none)
     if passes.is_empty() { return passes }
 
     spec (were, was_at, had_joined) = (passes, progress, joined)
