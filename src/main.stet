@@ -2,21 +2,19 @@
 import cli
 import cores
 import io
-import parallel
 import system
 import ./byte_count { ByteCount }
 import ./catalog { Listing }
 import ./drive { Drive, Rate, Seek }
+import ./examined { Confirmed, Examined }
 import ./export
 import ./growth { Months }
 import ./layout { Groups, Layout, PageSize, Threshold }
-import ./plan { Allowance, Plan, Window }
-import ./rebuild { Rebuild }
-import ./replica { Measured }
+import ./plan { Allowance, Window }
 import ./records { Records }
 import ./report
 import ./schedule
-import ./search { Findings }
+import ./search
 import ./study { Study }
 
 // Plans the rebuilds of overflowing hashed files. DIR holds catalog.csv and records/NAME.csv.
@@ -82,6 +80,10 @@ fn read_records(dir: Path, name: Str) -> Records {
 }
 
 fn read_study(dir: Path, listing: Listing, months: Months) -> Study {
+  claim if succeeds {
+    result.name == listing.name and result.present == listing.layout()
+  }
+
   source = read_records(dir, listing.name)
   Study.new(listing, source, months) catch e { fail BadInput { message: "{listing.name}: {e}" } }
 }
@@ -91,22 +93,6 @@ fn read_named_study(dir: Path, name: Str, months: Months) -> Study {
   listing = listings.first_where(listing => listing.name == name)
     else fail BadInput { message: "catalog.csv doesn't list \"{name}\"" }
   read_study(dir, listing, months)
-}
-
-// A file's records are kept only if it could be rebuilt tonight.
-type Examined { findings: Findings, source: Records? }
-
-fn examine(
-  dir: Path,
-  listing: Listing,
-  months: Months,
-  drive: Drive,
-  allowance: Allowance,
-) -> Examined {
-  file = read_study(dir, listing, months)
-  findings = search.search(file, drive)
-  could_fit = findings.rebuilds.any(rebuild => allowance.covers(rebuild))
-  Examined { findings, source: if could_fit { file.into_records() } else { none } }
 }
 
 // An export that can't be looked at is refused when it's read.
@@ -120,6 +106,19 @@ const large_export_bytes = 4 << 20
 
 type Outcome = examined(Examined) | refused(BadInput)
 
+fn examine(
+  dir: Path,
+  listing: Listing,
+  months: Months,
+  drive: Drive,
+  allowance: Allowance,
+) -> Outcome {
+  claim if result is :examined(file) { is_listed(file, listing) }
+
+  file = read_study(dir, listing, months) catch e { return :refused(e) }
+  :examined(Examined.new(file, drive, allowance))
+}
+
 // The largest files go first, so that the cores finish together. But the mistake that's reported
 // is the first in the catalog's order.
 fn examine_all(
@@ -129,59 +128,50 @@ fn examine_all(
   drive: Drive,
   allowance: Allowance,
 ) -> List<Examined> {
+  // Each file that's listed is there once, in its place, with its own present layout.
+  claim if succeeds {
+    result.size == listings.size and every i, listing in listings { is_listed(result[i], listing) }
+  }
+
   sizes = listings.map(listing => export_size(dir, listing.name))
   if sizes.any(size => size > large_export_bytes) { cores.use_huge_pages() }
-  var outcomes = cores.map(schedule.order_of(sizes), i => {
-    file = examine(dir, listings[i], months, drive, allowance) catch e {
-      return (i, Outcome.refused(e))
-    }
-
-    (i, Outcome.examined(file))
+  outcomes = cores.map(schedule.order_of(sizes), i => {
+    (i, examine(dir, listings[i], months, drive, allowance))
   })
 
-  outcomes.sort_by_int(outcome => outcome.0)
-  var examined = List<Examined>()
+  prove every (i, outcome) in outcomes {
+    0 <= i < listings.size and if outcome is :examined(file) { is_listed(file, listings[i]) }
+  }
+
+  var slots = List<Outcome?>.filled(listings.size, none)
   for outcome in take outcomes {
-    match take outcome.1 {
-      :examined(file) => examined.push(file)
+    invariant slots.size == listings.size and every i, slot in slots {
+      if slot is some(:examined(file)) { is_listed(file, listings[i]) }
+    }
+
+    slots[outcome.0] = take outcome.1
+  }
+
+  var files = List<Examined>()
+  for slot in take slots {
+    outcome = take slot else panic("every file is scheduled")
+    match take outcome {
+      :examined(file) => files.push(file)
       :refused(mistake) => fail mistake
     }
   }
 
-  examined
+  files
 }
 
-fn Examined.confirm(self, name: Str, slot: Rebuild?) -> Measured? {
-  rebuild = try slot
-  source = @source else panic("a rebuild that's chosen could fit")
-  study.confirm(name, source, rebuild.before, rebuild.after)
+spec fn is_listed(file: Examined, listing: Listing) -> Bool {
+  file.name == listing.name and file.findings.present.layout == listing.layout()
 }
 
 fn plan_night(dir: Path, months: Months, drive: Drive, night: Night) -> Text {
   allowance = Allowance { window: night.window, disk_bytes: night.disk.bytes }
-  listings = read_catalog(dir)
-  files = examine_all(dir, listings, months, drive, allowance)
-  findings = files.map(file => file.findings)
-  draft = plan.draft(findings, allowance)
-
-  // The final choice takes one core a while, and seldom changes much. So meanwhile the others make
-  // the copies for the first choice.
-  first = Plan.new(findings, allowance, draft.first_choice())
-  (choice, early) = parallel.both_complete(
-    () => draft.final_choice(),
-    () => parallel.filled_by(
-      files.size,
-      i => files[i].confirm(listings[i].name, first.rebuilds[i]),
-    ),
-  )
-
-  chosen = Plan.new(findings, allowance, choice)
-  measured = parallel.filled_by(files.size, i => {
-    if chosen.rebuilds[i] == first.rebuilds[i] { return early[i] }
-    files[i].confirm(listings[i].name, chosen.rebuilds[i])
-  })
-
-  report.night(listings, months, findings, chosen, measured)
+  files = examine_all(dir, read_catalog(dir), months, drive, allowance)
+  report.night(files, months, Confirmed.new(files, allowance))
 }
 
 fn simulate_rebuild(file: Study, changes: Changes) -> Text {

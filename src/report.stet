@@ -1,7 +1,8 @@
 // Words the results for the operator.
 import printf
 import unicode { Align }
-import ./catalog { Listing }
+import ./examined { Examined, Confirmed }
+import ./floats
 import ./growth { Months }
 import ./layout { Counts }
 import ./plan { Plan }
@@ -62,6 +63,10 @@ fn heading(file: Study) -> Text {
 }
 
 pub fn simulation(file: Study, present: Trial, trial: Trial, measured: Measured) -> Text {
+  proved require present.layout == file.present
+    and study.are_copies(measured, file.records, present, trial)
+  proved require if floats.are_exact() { file.gives(present) and file.gives(trial) }
+
   layouts = [
     trial_headings(file.months, ["layout"]),
     trial_cells(present, ["present"]),
@@ -81,6 +86,9 @@ pub fn simulation(file: Study, present: Trial, trial: Trial, measured: Measured)
 const confirmed = "The copies match the predictions, and every record survived.\n"
 
 pub fn layouts(file: Study, findings: Findings) -> Text {
+  proved require findings.present.layout == file.present
+  proved require if floats.are_exact() { findings.are_true_of(file) }
+
   var rows: List<List<Text>> = [
     trial_headings(file.months, ["layout"]) + ["time"],
     trial_cells(findings.present, ["present"]),
@@ -99,30 +107,26 @@ pub fn layouts(file: Study, findings: Findings) -> Text {
   "{heading(file)}\n{table_text(rows, 1)}\n{tested} {verdict}\n"
 }
 
-// Each list has an item for each file.
-pub fn night(
-  files: [Listing],
-  months: Months,
-  findings: [Findings],
-  plan: Plan,
-  measured: [Measured?],
-) -> Text {
+pub fn night(files: [Examined], months: Months, tonight: Confirmed) -> Text {
+  proved require tonight.is_for(files)
+
+  plan = tonight.plan
   count = plan.rebuilds.count(slot => slot is not none)
   var sections: List<Text> = [
     "Rebuild {count.with_commas()} of {files.size.with_noun("file", "files")} tonight.\n",
   ]
   if count > 0 { sections.push(rebuild_table(files, months, plan)) }
-  if count < files.size { sections.push(files_left(files, findings, plan)) }
+  if count < files.size { sections.push(files_left(files, plan)) }
   if count > 0 {
-    sections.push(totals(months, findings, plan))
-    sections.push(copy_table(files, plan, measured))
+    sections.push(totals(files, months, plan))
+    sections.push(copy_table(files, plan, tonight.measured))
     sections.push(confirmed)
   }
 
   sections.join("\n")
 }
 
-fn rebuild_table(files: [Listing], months: Months, plan: Plan) -> Text {
+fn rebuild_table(files: [Examined], months: Months, plan: Plan) -> Text {
   var rows: List<List<Text>> = [trial_headings(months, ["file", "layout"]) + ["time"]]
   for i, slot in plan.rebuilds {
     rebuild = slot else continue
@@ -133,11 +137,11 @@ fn rebuild_table(files: [Listing], months: Months, plan: Plan) -> Text {
   table_text(rows, 2)
 }
 
-fn files_left(files: [Listing], findings: [Findings], plan: Plan) -> Text {
+fn files_left(files: [Examined], plan: Plan) -> Text {
   var rows: List<List<Text>> = [["left alone", "because"]]
   for i, slot in plan.rebuilds {
     if slot is not none { continue }
-    better = findings[i].rebuilds
+    better = files[i].findings.rebuilds
     reason = if better.is_empty() {
       "no tested layout saves reads without being slower"
     } else if better.any(rebuild => plan.allowance.covers(rebuild)) {
@@ -152,9 +156,9 @@ fn files_left(files: [Listing], findings: [Findings], plan: Plan) -> Text {
   table_text(rows, 2)
 }
 
-fn totals(months: Months, findings: [Findings], plan: Plan) -> Text {
-  before = findings.map(found => found.present)
-  after = List.filled_by(findings.size, i => plan.rebuilds[i]?.after else before[i])
+fn totals(files: [Examined], months: Months, plan: Plan) -> Text {
+  before = files.map(file => file.findings.present)
+  after = List.filled_by(files.size, i => plan.rebuilds[i]?.after else before[i])
   today = reads_change(before, after, trial => trial.counts.reads)
   later = reads_change(before, after, trial => trial.grown_reads)
   table_text(
@@ -163,7 +167,7 @@ fn totals(months: Months, findings: [Findings], plan: Plan) -> Text {
       ["disk", "{size_text(plan.bytes())} of {size_text(plan.allowance.disk_bytes)}"],
       ["reads/day", today],
       ["in {months_text(months)}", later],
-      ["search", search_verdict(findings.sum(file => file.tested), plan.most_missed)],
+      ["search", search_verdict(files.sum(file => file.findings.tested), plan.most_missed)],
     ],
     2,
   )
@@ -185,7 +189,7 @@ fn search_verdict(tested: Int, most_missed: F64) -> Text {
   "within {daily} reads/day of the best choice {among}"
 }
 
-fn copy_table(files: [Listing], plan: Plan, measured: [Measured?]) -> Text {
+fn copy_table(files: [Examined], plan: Plan, measured: [Measured?]) -> Text {
   var rows = [count_headings("rebuilt copy")].list()
   for i, slot in plan.rebuilds {
     rebuild = slot else continue

@@ -48,6 +48,12 @@ pub spec fn Study.gives_at_least(self, bound: Trial) -> Bool {
 }
 
 pub fn Study.new(listing: Listing, take source: Records, months: Months) -> Study {
+  claim if succeeds {
+    result.name == listing.name and result.present == listing.layout()
+  }
+
+  claim if succeeds { identical(result.records, old source) }
+
   newcomers = growth.newcomers(source, growth.added_count(source.count, listing.growth, months))
   Study { name: listing.name, present: listing.layout(), records: source, months, newcomers }
 }
@@ -278,10 +284,18 @@ pub fn least(counted: Census, split: Split, pass: Pass, progress: Progress) -> T
   }
 }
 
+// Whether copies of these records were built in both layouts, and had the predicted counts.
+pub spec fn are_copies(measured: Measured, source: Records, present: Trial, trial: Trial) -> Bool {
+  measured.before == present.counts
+    and measured.after == trial.counts
+    and replica.rebuild(source, present.layout, trial.layout) returns counted
+    and counted == measured
+}
+
 // Builds a copy in the present layout, rebuilds it in the trial's, and measures both. It panics if
 // a record is harmed or a count isn't as predicted, since no input should be able to cause that.
 pub fn confirm(name: Str, source: Records, present: Trial, trial: Trial) -> Measured {
-  claim result.before == present.counts and result.after == trial.counts
+  claim are_copies(result, source, present, trial)
 
   measured = replica.rebuild(source, present.layout, trial.layout) catch damage {
     panic("a copy of {name} is damaged: {damage}")

@@ -1,0 +1,102 @@
+// A file whose layouts have been searched, and the copies that confirm a night's rebuilds.
+import parallel
+import ./counting
+import ./drive { Drive }
+import ./floats
+import ./layout { Layout }
+import ./plan { Allowance, Plan }
+import ./rebuild { Rebuild }
+import ./records { Records }
+import ./replica { Measured }
+import ./search { Findings }
+import ./study { Study }
+
+// A file's records are kept only if it could be rebuilt tonight.
+pub type Examined {
+  pub readonly name: Text,
+  pub readonly findings: Findings,
+  pub readonly file: ProofOnly<Study>,
+  source: Records?,
+}
+  // The name, the findings and the records are all one file's.
+  claim @name == @file.name and @findings.present.layout == @file.present
+  claim if @source is some(kept) { identical(kept, @file.records) }
+  claim every found in @findings.rebuilds { found.before == @findings.present }
+  claim if floats.are_exact() { @findings.are_true_of(@file) }
+
+pub fn Examined.new(take file: Study, drive: Drive, allowance: Allowance) -> Examined {
+  claim identical(result.file, old file)
+
+  findings = search.search(file, drive)
+  could_fit = findings.rebuilds.any(rebuild => allowance.covers(rebuild))
+  name = copy file.name
+  spec whole = file
+  Examined {
+    name,
+    findings,
+    file: proof_only(whole),
+    source: if could_fit { file.into_records() } else { none },
+  }
+}
+
+// Whether there are copies just if there's a rebuild, and they were made from this file's records.
+pub spec fn Examined.has_confirmed(self, slot: Rebuild?, copies: Measured?) -> Bool {
+  rebuild = slot else return copies is none
+  copies is some(measured)
+    and study.are_copies(measured, @file.records, rebuild.before, rebuild.after)
+}
+
+fn Examined.confirm(self, slot: Rebuild?) -> Measured? {
+  claim @has_confirmed(slot, result)
+
+  rebuild = try slot
+  source = @source else panic("a rebuild that's chosen could fit")
+  study.confirm(@name, source, rebuild.before, rebuild.after)
+}
+
+// Each list has an item for each file.
+pub type Confirmed { pub readonly plan: Plan, pub readonly measured: List<Measured?> }
+
+// Whether each rebuild is one that was found for its own file, and was confirmed on that file.
+pub spec fn Confirmed.is_for(self, files: [Examined]) -> Bool {
+  @plan.rebuilds.size == files.size and @measured.size == files.size and every i, file in files {
+    file.has_confirmed(@plan.rebuilds[i], @measured[i])
+      and if @plan.rebuilds[i] is some(chosen) { file.findings.rebuilds.has(chosen) }
+  }
+}
+
+// Chooses tonight's rebuilds, and confirms each on copies.
+pub fn Confirmed.new(files: [Examined], allowance: Allowance) -> Confirmed {
+  claim result.is_for(files) and result.plan.allowance == allowance
+
+  // No file is given a layout in which its accesses really take more reads, today or later.
+  claim every i, slot in result.plan.rebuilds {
+    if floats.are_exact() and slot is some(chosen) {
+      is_no_slower(files[i].file, chosen.after.layout)
+    }
+  }
+
+  findings = files.map(file => file.findings)
+  draft = plan.draft(findings, allowance)
+
+  // The final choice takes one core a while, and seldom changes much. So meanwhile the others make
+  // the copies for the first choice.
+  first = Plan.new(findings, allowance, draft.first_choice())
+  (choice, early) = parallel.both_complete(
+    () => draft.final_choice(),
+    () => parallel.filled_by(files.size, i => files[i].confirm(first.rebuilds[i])),
+  )
+
+  chosen = Plan.new(findings, allowance, choice)
+  measured = parallel.filled_by(files.size, i => {
+    if chosen.rebuilds[i] == first.rebuilds[i] { return early[i] }
+    files[i].confirm(chosen.rebuilds[i])
+  })
+
+  Confirmed { plan: chosen, measured }
+}
+
+spec fn is_no_slower(file: Study, tried: Layout) -> Bool {
+  counting.reads(file.records.items(), tried) <= counting.reads(file.records.items(), file.present)
+    and counting.reads(file.grown(), tried) <= counting.reads(file.grown(), file.present)
+}
