@@ -4,7 +4,7 @@
 // another never has a lower ceiling. So it's enough to make the extensions a band of ceilings at a
 // time, from the highest down, until more are unbeaten than there's room for.
 import sorted/numbers
-import ./offer { Offer }
+import ./offer { Offer, picked }
 import ./prices { Budget, Ceilings, lanes, pair_count }
 import ./screen { Screen }
 import ./stairs
@@ -29,7 +29,21 @@ pub type Beam {
   pub readonly highest_dropped: F64 = 0.0,
 }
 
+pub spec fn Beam.totals(self) -> [Offer] {
+  claim result.size == @partials.size
+    and every i, partial in @partials { result[i] == partial.total }
+
+  @partials.map(partial => partial.total)
+}
+
+// Whether this step leads from one of the totals before to this one.
+pub spec fn Step.leads_to(self, total: Offer, before: [Offer], offers: [Offer]) -> Bool {
+  before.get(@parent) is some(parent) and total.is_sum_of(parent, picked(offers, @pick()))
+}
+
 pub fn Beam.new(goal: Goal) -> Beam {
+  claim result.totals() == [Offer {}]
+
   (time, bytes) = (F64(goal.budget.time), F64(goal.budget.bytes))
   (ceilings, pairs) = goal.ceilings.of_rest(0, [time; lanes], [bytes; lanes])
   Beam { partials: [Partial { total: Offer {}, ceiling: ceilings[0], pair: pairs[0] }] }
@@ -37,6 +51,8 @@ pub fn Beam.new(goal: Goal) -> Beam {
 
 // Returns the position and the saving of the choice that saves the most.
 pub fn Beam.best(self) -> (Int, i128)? {
+  claim if result is some((at, saving)) { @totals().get(at)?.saving == saving }
+
   saving = (try @partials.first()).total.saving
   var best = 0
   for i, partial in @partials {
@@ -55,11 +71,17 @@ fn Beam.is_preferred(self, a: Int, b: Int) -> Bool {
 // Extends each choice by each of the next file's offers, and by none, and keeps the best. Returns
 // how each of those came about.
 pub fn Beam.extend(edit self, offers: [Offer], goal: Goal) -> List<Step> {
+  claim result.size == @totals().size and every i, total in @totals() {
+    goal.budget.covers(total) and result[i].leads_to(total, (old self).totals(), offers)
+  }
+
   if @partials.is_empty() { return [] }
   var turn = Turn.new(self, offers, goal)
   estimates = turn.sample_ceilings()
   var next = List<Partial>(), ceilings = List<F64>(), wanted = goal.width * 3 / 2
   loop {
+    invariant turn.is_of(self, offers, goal)
+
     floor = estimates.get(estimates.size - 1 - wanted / turn.sample_step()) else goal.to_beat
     wanted *= 2
     screen = turn.screen()
@@ -81,8 +103,15 @@ pub fn Beam.extend(edit self, offers: [Offer], goal: Goal) -> List<Step> {
     ties_to_keep -= ceilings.size - ceilings.partition_point(ceiling => ceiling <= lowest)
   }
 
+  spec made = next
   var steps = List.filled(next.size, Step { parent: 0, option: 0 }), count = 0
   for i in 0..next.size {
+    invariant 0 <= count <= i and steps.size == made.size and next.size == made.size
+    invariant every j in i..next.size { next[j].total == made[j].total }
+    invariant every j in 0..count {
+      goal.budget.covers(next[j].total) and steps[j].leads_to(next[j].total, @totals(), offers)
+    }
+
     partial = next[i]
     is_tie = (partial.ceiling == lowest) & (ties_to_keep > 0)
     ties_to_keep -= Int(is_tie)
@@ -144,7 +173,28 @@ type Turn {
   codes: List<u64> = [],
 }
 
+spec fn Turn.is_of(self, beam: Beam, offers: [Offer], goal: Goal) -> Bool {
+  identical(@beam, beam) and identical(@goal, goal) and @options == [Offer {}] + offers
+}
+
+spec fn Turn.adds_up(self, code: u64, total: Offer) -> Bool {
+  step = @coding.step_of(code)
+  @beam.partials.get(step.parent) is some(parent)
+    and @options.get(step.option) is some(option)
+    and total.is_sum_of(parent.total, option)
+}
+
+spec fn Turn.fits(self, code: u64) -> Bool {
+  step = @coding.step_of(code)
+  @beam.partials.get(step.parent) is some(parent)
+    and @options.get(step.option) is some(option)
+    and parent.total.time + option.time <= @goal.budget.time
+    and parent.total.bytes + option.bytes <= @goal.budget.bytes
+}
+
 fn Turn.new(beam: Beam, offers: [Offer], goal: Goal) -> Turn {
+  claim result.is_of(beam, offers, goal)
+
   var options: List<Offer> = [Offer {}]
   options.extend(offers)
   most = options.map(option => option.saving).max() else 0
@@ -265,10 +315,14 @@ fn Turn.drop_screened(edit self, screen: Screen) {
 // Sorts the extensions from the greatest saving down, and drops any that's over the budget or that
 // another beats.
 fn Turn.drop_beaten(edit self) {
+  claim every code in @codes { @fits(code) }
+
   var codes = @codes.take()
   @sort(edit codes)
   var times = List.filled(codes.size, 0), bytes = List.filled(codes.size, 0), count = 0
   for i in 0..codes.size {
+    invariant 0 <= count <= i and every j in 0..count { @fits(codes[j]) }
+
     (time, size) = @cost_of(codes[i])
     codes[count] = codes[i]
     times[count] = time
@@ -308,6 +362,8 @@ fn Turn.comes_before(self, a: u64, b: u64) -> Bool {
 
 // Returns the extensions as choices, with their ceilings.
 fn Turn.partials(self) -> List<Partial> {
+  claim result.size == @codes.size and every i, code in @codes { @adds_up(code, result[i].total) }
+
   var partials = @codes.map(code => {
     Partial { total: @total_of(@coding.step_of(code)), ceiling: 0.0, pair: 0 }
   })

@@ -3,14 +3,33 @@
 // It takes the files in turn, and keeps each partial choice that nothing beats and whose ceiling is
 // above the best known answer. That's exact. But the problem is NP-hard, so when there are too many
 // partial choices it keeps the most promising, and reports the highest ceiling that it gave up on.
+part proofs/knapsack
+
 import ./beam { Beam, Goal, Step }
-import ./offer { Offer }
+import ./offer { Offer, picked }
 import ./prices { Budget, Ceilings }
 
 pub data Choice {
   picks: List<Int?>,  // for each file, the position of its offer
   saving: i128,
   most_missed: F64,  // No choice saves more than this much more, so 0 means that it's the best.
+}
+
+// Returns the offer that's picked for each file.
+pub spec fn taken(files: [List<Offer>], picks: [Int?]) -> [Offer] {
+  claim result.size == files.size
+  claim every i, offers in files { result[i] == picked(offers, picks.get(i) else none) }
+
+  range_list(0, files.size).map(i => picked(files[i], picks.get(i) else none))
+}
+
+// Whether its picks are within the budget, and save what it says.
+pub spec fn Choice.fits(self, files: [List<Offer>], budget: Budget) -> Bool {
+  offers = taken(files, @picks)
+  @picks.size == files.size
+    and offers.sum(offer => offer.time) <= budget.time
+    and offers.sum(offer => offer.bytes) <= budget.bytes
+    and offers.sum(offer => offer.saving) == @saving
 }
 
 // A quick, narrow pass finds a good answer, which lets the wide pass rule out most of its choices.
@@ -20,19 +39,24 @@ const max_extensions = 30_000_000  // This keeps the wide pass to a few seconds.
 
 // A search that has had its narrow pass.
 pub type Draft {
-  files: List<List<Offer>>,
+  pub readonly files: List<List<Offer>>,
   order: List<Int>,            // the positions of the files, in the order that they're taken
   ordered: List<List<Offer>>,  // in that order, with only the offers that fit the budget
-  budget: Budget,
+  pub readonly budget: Budget,
   ceilings: Ceilings,
   best: Choice,  // for `ordered`
 }
+  claim is_reordering(@ordered, @order, @files, @budget) and @best.fits(@ordered, @budget)
+  claim @budget.time >= 0 and @budget.bytes >= 0
 
 pub fn Draft.new(
   take files: List<List<Offer>>,
   budget: Budget,
   width: Int = narrow_width,
 ) -> Draft {
+  require budget.time >= 0, budget.bytes >= 0
+  claim result.files == old files and result.budget == budget
+
   // The large files go first, so that the small ones are left to fill the gaps.
   fitting = files.map(offers => offers.filter(offer => budget.covers(offer)))
   shares = fitting.map(offers => largest_share(offers, budget))
@@ -46,9 +70,15 @@ pub fn Draft.new(
 }
 
 // Returns the narrow pass's choice, most of which is likely to stand.
-pub fn Draft.first_choice(self) -> Choice { @in_given_order(@best) }
+pub fn Draft.first_choice(self) -> Choice {
+  claim result.fits(@files, @budget)
+
+  @in_given_order(@best)
+}
 
 pub fn Draft.final_choice(self) -> Choice {
+  claim result.fits(@files, @budget)
+
   offer_count = @files.sum(offers => offers.size + 1)
   @choice_at((max_extensions / max(offer_count, 1)).clamp(narrow_width, max_width))
 }
@@ -59,9 +89,18 @@ fn Draft.choice_at(self, width: Int) -> Choice {
 }
 
 fn Draft.in_given_order(self, choice: Choice) -> Choice {
+  proved require choice.fits(@ordered, @budget)
+  claim result.fits(@files, @budget) and result.saving == choice.saving
+
   var picks = List<Int?>.filled(@files.size, none)
   for turn, i in @order {
+    invariant picks.size == @files.size
+      and every later in turn..@order.size { picks[@order[later]] is none }
+    invariant have_same_sums(taken(@files, picks), taken(@ordered, choice.picks)[..turn])
+
+    spec before = taken(@files, picks)
     if choice.picks[turn] is some(pick) { picks[i] = @files[i].find(@ordered[turn][pick]) }
+    prove taken(@files, picks) == before.with_item_at(i, taken(@ordered, choice.picks)[turn])
   }
 
   Choice { ..choice, picks }
@@ -85,12 +124,23 @@ fn improve(
   ceilings: Ceilings,
   width: Int,
 ) -> Choice {
+  proved require known.fits(files, budget) and budget.time >= 0 and budget.bytes >= 0
+  claim result.fits(files, budget) and result.saving >= old known.saving
+
   goal = Goal { budget, ceilings, to_beat: F64(known.saving + 1), width }
   var partials = Beam.new(goal), history = List<List<Step>>()
-  for offers in files { history.push(partials.extend(offers, goal)) }
+  spec var totals = [partials.totals()].list()
+  for turn, offers in files {
+    invariant history.size == turn and is_history(history, totals, files)
+    invariant totals[turn] == partials.totals()
+      and every total in partials.totals() { budget.covers(total) }
+
+    history.push(partials.extend(offers, goal))
+    spec totals = totals + [partials.totals()]
+  }
 
   if partials.best() is some((last, saving)) and saving > known.saving {
-    known.picks = picks_to(history, last)
+    known.picks = picks_to(history, last, proof_only(totals), proof_only(files))
     known.saving = saving
   }
 
@@ -99,12 +149,29 @@ fn improve(
 }
 
 // Follows the steps back from the last file's choice to the first's.
-fn picks_to(history: [List<Step>], last: Int) -> List<Int?> {
-  var picks = List<Int?>(), at = last
-  for steps in reverse history {
-    picks.push(steps[at].pick())
+fn picks_to(
+  history: [List<Step>],
+  last: Int,
+  totals: ProofOnly<List<List<Offer>>>,
+  files: ProofOnly<List<List<Offer>>>,
+) -> List<Int?> {
+  proved require is_history(history, totals, files) and history.size == files.size
+  proved require 0 <= last < totals[history.size].size
+  claim result.size == files.size
+    and have_same_sums(taken(files, result), [totals[history.size][last]])
+
+  var picks = List<Int?>.filled(history.size, none), at = last
+  for turn, steps in reverse history {
+    invariant picks.size == files.size and 0 <= at < totals[turn].size
+    invariant have_same_sums([totals[turn][at]] + taken(files, picks)[turn..], [
+      totals[history.size][last],
+    ])
+
+    spec later = taken(files, picks)[turn + 1..]
+    picks[turn] = steps[at].pick()
+    prove taken(files, picks)[turn..] == [picked(files[turn], steps[at].pick())] + later
     at = Int(steps[at].parent)
   }
 
-  picks.reversed()
+  picks
 }

@@ -4,6 +4,15 @@ import ./stairs { Stairs }
 // The time is in microseconds. A saving is an i128 so that any number of files can be added up.
 pub data Offer { time: Int = 0, bytes: Int = 0, saving: i128 = 0 }
 
+pub spec fn Offer.is_sum_of(self, a: Offer, b: Offer) -> Bool {
+  @time == a.time + b.time and @bytes == a.bytes + b.bytes and @saving == a.saving + b.saving
+}
+
+// Returns the offer that's picked from a file's, or one that costs and saves nothing.
+pub spec fn picked(offers: [Offer], pick: Int?) -> Offer {
+  if pick is some(at) { offers.get(at) else Offer {} } else { Offer {} }
+}
+
 pub spec fn Offer.is_no_worse_than(self, other: Offer) -> Bool {
   @time <= other.time and @bytes <= other.bytes and @saving >= other.saving
 }

@@ -36,11 +36,14 @@ const lanes = 8
 // with a row of costs at once, which takes no branches. Past `max_steps`, Stairs takes over.
 pub simd fn admitted(times: [Int], bytes: [Int], max_steps: Size = 256) -> List<u32> {
   require times.size == bytes.size
+  claim every at in result { at < times.size }
 
   var kept = List.filled(times.size + 1, u32(0)), kept_count = 0
   var steps = List.filled(max_steps + lanes, Cost { time: 0, bytes: 0 }), step_count = 0
   var at = 0
   while at + lanes <= times.size and step_count <= max_steps {
+    invariant 0 <= kept_count <= at and every j in 0..kept_count { kept[j] < times.size }
+
     var row_times = [0; lanes], row_bytes = [0; lanes]
     for k in 0..lanes { row_times[k] = times[at + k] }
     for k in 0..lanes { row_bytes[k] = bytes[at + k] }
@@ -58,6 +61,8 @@ pub simd fn admitted(times: [Int], bytes: [Int], max_steps: Size = 256) -> List<
 
     step_count = still_steps
     for i in 0..lanes {
+      invariant 0 <= kept_count <= at + i and every j in 0..kept_count { kept[j] < times.size }
+
       cost = Cost { time: times[at + i], bytes: bytes[at + i] }
       slower = lanes_where(k => row_times[k] >= cost.time)
       larger = lanes_where(k => row_bytes[k] >= cost.bytes)
