@@ -3,7 +3,10 @@
 // It takes a few kilobytes at a time. It finds all of their commas and line ends, picks out each
 // line's cells, and then parses the numbers and hashes the keys in vectors. If anything in them is
 // unusual or wrong, it takes none of them, and leaves them to the general reader in export.stet.
+part proofs/lines
+
 import masks
+import xxh
 import cpu/simd512
 import ./layout { entry_header_bytes }
 import ./record { Key, Record, max_short_key }
@@ -47,6 +50,40 @@ type Count = Int where 0 <= it <= max_text_bytes / 3
 
 pub fn Lines.new() -> Box<Lines> { Box.of(Lines {}) }
 
+spec fn is_delimiter(byte: u8) -> Bool { byte is ',' | '\n' | '\r' }
+
+spec fn delimiters(frame: [u8], from: Int, to: Int) -> [Int] {
+  decreases to - from
+  claim every at in result { from <= at < to }
+
+  if not (0 <= from < to <= frame.size) { return [] }
+  (if is_delimiter(frame[from]) { [from] } else { [] }) + delimiters(frame, from + 1, to)
+}
+
+// Whether `ends` has the place before the text, and then every delimiter in it.
+spec fn Lines.has_ends(self, frame: [u8], size: Int, cells: Int) -> Bool {
+  found = delimiters(frame, margin, margin + size)
+  found.size == cells < @ends.size
+    and @ends[0] == margin - 1
+    and every j, at in found { @ends[j + 1] == at }
+}
+
+spec fn Lines.cell(self, frame: [u8], columns: Columns, line: Int, column: Int) -> [u8] {
+  first = line * columns.stride() + column
+  (start, end) = ((@ends.get(first) else 0) + 1, @ends.get(first + 1) else 0)
+  if start <= end <= frame.size { frame[start..end] } else { [] }
+}
+
+// Whether a line's record has just what its cells say.
+spec fn Lines.has_record(self, frame: [u8], columns: Columns, line: Count) -> Bool {
+  key = @cell(frame, columns, line, columns.key)
+  size_at(@sizes[line], 0) == key.size
+    and (key.size > max_short_key
+      or Key { low: @key_lows[line], high: @key_highs[line] }.is_padded(key))
+    and @cell(frame, columns, line, columns.length).parse_digits(10) == Int(@lengths[line])
+    and @cell(frame, columns, line, columns.accesses).parse_digits(10) == Int(@accesses[line])
+}
+
 // Reads `size` bytes of whole lines, which follow the frame's first margin, and returns their
 // totals. `read_line` makes a record from a key and two numbers that are too long for the lanes.
 pub inline fn Lines.read(
@@ -57,12 +94,33 @@ pub inline fn Lines.read(
   read_line: fn([u8], [u8], [u8]) -> Record?,
 ) -> Totals? {
   require frame.size == frame_bytes, 0 < size <= max_text_bytes
+  require max(columns.key, max(columns.length, columns.accesses)) < columns.cells
+
+  // There's a record for each line, which ends at its line feed and has its own cells' values.
+  claim if result is some(totals) {
+    totals.records == @count == frame[margin..margin + size].count(byte => byte == '\n')
+      and @has_ends(frame, size, @count * columns.stride())
+      and every line in 0..@count {
+        frame[@ends[(line + 1) * columns.stride()]] == '\n' and @has_record(frame, columns, line)
+      }
+  }
 
   @count = try @find_ends(frame, size, columns)
+  proof ends_rise(self, frame, size, @count * columns.stride())
   if not @pick_cells(frame, columns) { return none }
   var long_key_sum: u64 = 0
-  if @parse_cells() {
+  spec picked = self
+  has_odd_lines = @parse_cells()
+  prove every line in 0..@count { @is_odd[line] != 0 or @has_record(frame, columns, line) } by {
+    line_is_read(picked, self, frame, columns, line)
+  }
+
+  if has_odd_lines {
     for i in 0..@count {
+      invariant every line in 0..@count {
+        (line >= i and @is_odd[line] != 0) or @has_record(frame, columns, line)
+      }
+
       if @is_odd[i] == 0 { continue }
       ends = @ends[i * columns.stride()..]
       key = cell_of(frame, ends, columns.key)
@@ -93,11 +151,22 @@ inline fn cell_of(frame: [u8], ends: [Position], column: Int) -> [u8] {
 // Finds where each cell ends, and returns how many lines there are.
 simd fn Lines.find_ends(edit self, frame: [u8], size: Int, columns: Columns) -> Count? {
   require frame.size == frame_bytes, 0 < size <= max_text_bytes
+  claim if result is some(count) {
+    count == frame[margin..margin + size].count(byte => byte == '\n')
+      and @has_ends(frame, size, count * columns.stride())
+  }
 
   simd512.enable()
+  @ends[0] = margin - 1
   var found = 1, line_count = 0, unusual: u64 = 0, wide: u64 = 0, last_return: u64 = 0
   returns_wanted = if columns.has_returns { u64.max_value() } else { 0 }
-  for start in 0..size by 64 {
+  for row in 0..size.ceil_div(64) {
+    spec done = min(64 * row, size)
+
+    invariant @has_ends(frame, done, found - 1)
+    invariant line_count == frame[margin..margin + done].count(byte => byte == '\n')
+
+    start = 64 * row
     at = margin + start
     in_text = u64.max_value() >> max(64 - (size - start), 0)
     feeds = masks.bitmask_x64(k => frame[at + k] == '\n') & in_text
@@ -109,20 +178,23 @@ simd fn Lines.find_ends(edit self, frame: [u8], size: Int, columns: Columns) -> 
     last_return = returns >> 63
     line_count += feeds.count_ones()
 
-    // Writing a fixed number at a time, and some that are spare, saves a branch that can't be
-    // predicted.
-    var left = feeds | returns | commas, to = found
-    found += left.count_ones()
-    loop {
-      edit ends = @ends[to..to + 14]
-      for k in 0..14 {
-        ends[k] = u16(at + masks.first_set_bit(left))
-        left = masks.clear_first_set_bit(left)
-      }
-
-      if left == 0 { break }
-      to += 14
+    cell_ends = feeds | returns | commas
+    spec end = min(at + 64, margin + size)
+    prove every k in 0..64 { has_bit(in_text, k) == (at + k < end) }
+    prove every k in 0..64 {
+      has_bit(feeds, k) == (at + k < end and frame[at + k] == '\n')
     }
+
+    prove every k in 0..64 {
+      has_bit(cell_ends, k) == (at + k < end and is_delimiter(frame[at + k]))
+    }
+
+    proof counts_feeds(feeds, frame, at, at, end)
+    proof finds_delimiters(cell_ends, frame, at, at, end)
+    proof delimiters_join(frame, margin, at, end)
+    prove frame[margin..end] == frame[margin..at] + frame[at..end]
+    put_positions(edit @ends, found, cell_ends, at)
+    found += cell_ends.count_ones()
   }
 
   if unusual != 0 or found - 1 != line_count * columns.stride() { return none }
@@ -130,13 +202,54 @@ simd fn Lines.find_ends(edit self, frame: [u8], size: Int, columns: Columns) -> 
   Count.of(line_count)
 }
 
+// Writes the position of each of a mask's bits, from `first` on. Writing a fixed number at a time,
+// and some that are spare, saves a branch that can't be predicted.
+inline fn put_positions(edit ends: [Position], first: Size, mask: u64, at: Size) {
+  require first <= ends.size
+  claim ends[..first] == (old ends)[..first] and first + mask.count_ones() <= ends.size
+  claim every j, position in positions(mask, at) { ends[first + j] == position }
+
+  spec all = positions(mask, at)
+  var left = mask, to = first
+  loop {
+    invariant first <= to <= ends.size and ends[..first] == (old ends)[..first]
+    invariant positions(left, at) == all[min(to - first, all.size)..]
+    invariant every j in 0..min(to - first, all.size) { ends[first + j] == all[j] }
+
+    edit row = ends[to..to + 14]
+    for k in 0..14 {
+      invariant positions(left, at) == all[min(to - first + k, all.size)..]
+      invariant every j in 0..min(k, all.size - (to - first)) { row[j] == all[to - first + j] }
+
+      row[k] = u16(at + masks.first_set_bit(left))
+      left = masks.clear_first_set_bit(left)
+    }
+
+    if left == 0 { break }
+    to += 14
+  }
+}
+
 // Copies out each line's cells. Returns false if a line has too few or too many.
 simd fn Lines.pick_cells(edit self, frame: [u8], columns: Columns) -> Bool {
   require frame.size == frame_bytes
+  claim every line in 0..@count { @has_picked(frame, columns, line) }
+  claim if result {
+    every line in 0..@count {
+      @ends.get((line + 1) * columns.stride()) is some(end) and frame[end] == '\n'
+    }
+  }
 
   stride = columns.stride()
   var misplaced: u8 = 0
   for i in 0..@count {
+    invariant every line in 0..i { @has_picked(frame, columns, line) }
+    invariant if misplaced == 0 {
+      every line in 0..i {
+        @ends.get((line + 1) * columns.stride()) is some(end) and frame[end] == '\n'
+      }
+    }
+
     ends = @ends[i * stride..][..stride + 1]
     key_at = Int(ends[columns.key]) + 1
     (length_end, accesses_end) = (Int(ends[columns.length + 1]), Int(ends[columns.accesses + 1]))
@@ -160,9 +273,21 @@ inline fn size_at(sizes: u64, place: Int) -> u64 { ((sizes >> (16 * place)) & 0x
 
 // Works out the lengths, the accesses and the hashes. Returns true if any line is odd.
 simd fn Lines.parse_cells(edit self) -> Bool {
+  claim every line in 0..@count {
+    @has_parsed(old self, line) and (result or @is_odd[line] == 0)
+  }
+
   simd512.enable()
   var any_odd: u32 = 0
   for i in 0..@count {
+    invariant every line in 0..i {
+      @has_parsed(old self, line) and (any_odd != 0 or @is_odd[line] == 0)
+    }
+
+    invariant every line in i..@count {
+      @key_lows[line] == (old @key_lows)[line] and @key_highs[line] == (old @key_highs)[line]
+    }
+
     key_size = size_at(@sizes[i], 0)
     (length, is_length) = number_of(@length_digits[i], size_at(@sizes[i], 1))
     (accesses, is_accesses) = number_of(@access_digits[i], size_at(@sizes[i], 2))
@@ -172,9 +297,9 @@ simd fn Lines.parse_cells(edit self) -> Bool {
     @is_odd[i] = is_odd
     any_odd |= is_odd
 
-    partial = (u64(1) << Int(8 * (key_size & 7))) - 1
-    @key_lows[i] &= if key_size >= 8 { u64.max_value() } else { partial }
-    @key_highs[i] &= if key_size >= 8 { partial } else { 0 }
+    key = trimmed(Key { low: @key_lows[i], high: @key_highs[i] }, key_size)
+    @key_lows[i] = key.low
+    @key_highs[i] = key.high
   }
 
   for i in 0..@count {
@@ -184,16 +309,34 @@ simd fn Lines.parse_cells(edit self) -> Bool {
   any_odd != 0
 }
 
+// Clears the bytes after a short key.
+inline fn trimmed(key: Key, size: u64) -> Key {
+  partial = (u64(1) << Int(8 * (size & 7))) - 1
+  Key {
+    low: key.low & if size >= 8 { u64.max_value() } else { partial },
+    high: key.high & if size >= 8 { partial } else { 0 },
+  }
+}
+
 // Reads the digits in the last `size` of eight bytes, and says whether that's what they are.
 inline fn number_of(bytes: u64, size: u64) -> (u32, Bool) {
-  spare_bits = Int((0 -% size) & 7) * 8
-  digits = ((bytes ^ 0x3030_3030_3030_3030) >> spare_bits) <<% spare_bits
+  digits = digits_of(bytes, size)
   are_digits = ((digits +% 0x7676_7676_7676_7676) | digits) & 0x8080_8080_8080_8080 == 0
-
-  pairs = (digits *% 10 +% (digits >> 8)) & 0x00ff_00ff_00ff_00ff
-  fours = (pairs *% 100 +% (pairs >> 16)) & 0x0000_ffff_0000_ffff
-  (u32.wrap(fours *% 10_000 +% (fours >> 32)), are_digits & (size -% 1 < 8))
+  (join_fours(join_pairs(join_digits(digits))), are_digits & (size -% 1 < 8))
 }
+
+inline fn digits_of(bytes: u64, size: u64) -> u64 {
+  spare_bits = Int((0 -% size) & 7) * 8
+  ((bytes ^ 0x3030_3030_3030_3030) >> spare_bits) <<% spare_bits
+}
+
+inline fn join_digits(digits: u64) -> u64 {
+  (digits *% 10 +% (digits >> 8)) & 0x00ff_00ff_00ff_00ff
+}
+
+inline fn join_pairs(pairs: u64) -> u64 { (pairs *% 100 +% (pairs >> 16)) & 0x0000_ffff_0000_ffff }
+
+inline fn join_fours(fours: u64) -> u32 { u32.wrap(fours *% 10_000 +% (fours >> 32)) }
 
 const primes: [u32; 5] = [0x9e37_79b1, 0x85eb_ca77, 0xc2b2_ae3d, 0x27d4_eb2f, 0x1656_67b1]
 
@@ -219,6 +362,8 @@ inline fn short_hash(low: u64, high: u64, size: u32) -> u32 {
 }
 
 simd fn Lines.totals(self) -> Totals {
+  claim result.records == @count
+
   simd512.enable()
   var bytes: u64 = 0, accesses: u64 = 0, number_sum: u64 = 0, entry_sum: u64 = 0
   for i in 0..@count {

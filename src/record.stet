@@ -16,6 +16,13 @@ pub data Record {
 // where it starts.
 pub data Key { low: u64 = 0, high: u64 = 0 }
 
+pub spec fn Key.is_padded(self, bytes: [u8]) -> Bool {
+  every k in 0..8 {
+    u8.wrap(@low >> (8 * k)) == (bytes.get(k) else 0)
+      and u8.wrap(@high >> (8 * k)) == (bytes.get(8 + k) else 0)
+  }
+}
+
 // All that a prediction needs to know of a record. `is_new` marks one that's only forecast.
 pub data Item { hash: u32, length: u32, accesses: u32, key_size: u32, is_new: Bool = false }
 

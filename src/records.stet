@@ -77,6 +77,8 @@ pub fn Sorter.new(expected: Size) -> Sorter {
 
 // Keeps a key if it's long, and returns what its record should hold.
 pub fn Sorter.keep_key(edit self, key: [u8]) -> Key {
+  claim if key.size <= max_short_key { result.is_padded(key) }
+
   if key.size <= max_short_key {
     return Key { low: key.load_le64_padded(), high: key[min(key.size, 8)..].load_le64_padded() }
   }
