@@ -27,7 +27,7 @@ pub type Ceilings {
 
 // Each offer must be within the budget.
 pub fn Ceilings.new(files: [List<Offer>], budget: Budget) -> Ceilings {
-  most = total_surplus(files, Prices { time: 0.0, bytes: 0.0 })
+  most = F64(files.sum(offers => offers.map(offer => offer.saving).max() else 0))
   best = best_prices(files, budget, most)
   var prices = List<Prices>()
   for a in multiples {
