@@ -127,7 +127,7 @@ fn improve(
   proved require known.fits(files, budget) and budget.time >= 0 and budget.bytes >= 0
   claim result.fits(files, budget) and result.saving >= old known.saving
 
-  goal = Goal { budget, ceilings, to_beat: F64(known.saving + 1), width }
+  goal = Goal { budget, ceilings, to_beat: F64(known.saving + 1), width, files: proof_only(files) }
   var partials = Beam.new(goal), history = List<List<Step>>()
   spec var totals = [partials.totals()].list()
   for turn, offers in files {

@@ -442,3 +442,15 @@ pub proof fn rounds_what_was_missed(best: Int, known: i128, highest: F64) {
   require 0 <= known < best <= choices.max_saving, above(best) <= highest <= 1e21
   claim best - known <= max((highest - F64(known)).floor(), 0.0).to_int_clamped()
 }
+
+pub proof fn above_rises(less: Int, more: Int) {
+  claim if less <= more { above(less) <= above(more) }
+  claim 0.0 <= as_float(less) <= above(less)
+
+  prove if less <= more { 0.0 <= as_float(less) <= as_float(more) <= 1e19 }
+}
+
+pub proof fn Ceilings.are_for_modest_files(self, files: [List<Offer>], budget: Budget) {
+  require @are_for(files, budget)
+  claim choices.are_modest(files) and are_within(files, budget)
+}
