@@ -8,9 +8,18 @@ pub const max_saving = 1 << 61
 // Returns a file's offers, after the choice of none.
 pub spec fn options_of(offers: [Offer]) -> [Offer] { [Offer {}] + offers }
 
-// Whether these are one option of each file.
-pub spec fn are_options(chosen: [Offer], files: [List<Offer>]) -> Bool {
-  chosen.size == files.size and every i, offers in files { options_of(offers).has(chosen[i]) }
+// Whether each file has an option that's no worse than this one, and together they fit the budget.
+pub spec fn is_a_choice(chosen: [Offer], files: [List<Offer>], budget: Budget) -> Bool {
+  chosen.size == files.size
+    and (every i, offer in chosen { is_on_offer(offer, files[i]) })
+    and chosen.sum(offer => offer.time) <= budget.time
+    and chosen.sum(offer => offer.bytes) <= budget.bytes
+}
+
+pub spec fn is_on_offer(offer: Offer, offers: [Offer]) -> Bool {
+  offer.time >= 0
+    and offer.bytes >= 0
+    and any option in options_of(offers) { option.is_no_worse_than(offer) }
 }
 
 // Whether no offer has a negative part, and the files' best savings add up to no more than the
@@ -186,17 +195,26 @@ pub proof fn no_choice_saves_more(
   time: Int,
   bytes: Int,
 ) {
-  require are_options(chosen, files), 0 <= first <= files.size
-  require every offer in chosen { offer.time >= 0 and offer.bytes >= 0 }
+  require chosen.size == files.size, 0 <= first <= files.size
+  require every i, offer in chosen { is_on_offer(offer, files[i]) }
   require chosen[first..].sum(offer => offer.time) <= time,
     chosen[first..].sum(offer => offer.bytes) <= bytes
   decreases files.size - first
   claim chosen[first..].sum(offer => offer.saving) <= most_saved(files, first, time, bytes)
 
-  if first < files.size {
-    spec option = chosen[first]
-    prove chosen[first..] == [option] + chosen[first + 1..]
+  if first < files.size
+      and options_of(files[first]).first_where(option => option.is_no_worse_than(chosen[first]))
+        is some(option) {
+    prove chosen[first..] == [chosen[first]] + chosen[first + 1..]
     no_choice_saves_more(chosen, files, first + 1, time - option.time, bytes - option.bytes)
     no_option_saves_more(files, first, time, bytes, option)
   }
+}
+
+pub proof fn all_saved_is_a_sum(files: [List<Offer>], first: Int) {
+  require 0 <= first <= files.size
+  decreases files.size - first
+  claim all_saved(files, first) == files[first..].sum(offers => greatest_saving(offers))
+
+  if first < files.size { all_saved_is_a_sum(files, first + 1) }
 }

@@ -16,16 +16,21 @@ pub type Examined {
   pub readonly name: Text,
   pub readonly findings: Findings,
   pub readonly file: ProofOnly<Study>,
+  pub readonly drive: ProofOnly<Drive>,
   source: Records?,
 }
   // The name, the findings and the records are all one file's.
   claim @name == @file.name and @findings.present.layout == @file.present
   claim if @source is some(kept) { identical(kept, @file.records) }
-  claim every found in @findings.rebuilds { found.before == @findings.present }
-  claim if floats.are_exact() { @findings.are_true_of(@file) }
+  claim every found in @findings.rebuilds {
+    found.before == @findings.present and found.drive == @drive
+  }
+  claim if floats.are_exact() {
+    @findings.are_true_of(@file) and @findings.are_complete(@file, @drive)
+  }
 
 pub fn Examined.new(take file: Study, drive: Drive, allowance: Allowance) -> Examined {
-  claim identical(result.file, old file)
+  claim identical(result.file, old file) and result.drive == drive
 
   findings = search.search(file, drive)
   could_fit = findings.rebuilds.any(rebuild => allowance.covers(rebuild))
@@ -35,6 +40,7 @@ pub fn Examined.new(take file: Study, drive: Drive, allowance: Allowance) -> Exa
     name,
     findings,
     file: proof_only(whole),
+    drive: proof_only(drive),
     source: if could_fit { file.into_records() } else { none },
   }
 }
@@ -68,6 +74,7 @@ pub spec fn Confirmed.is_for(self, files: [Examined]) -> Bool {
 // Chooses tonight's rebuilds, and confirms each on copies.
 pub fn Confirmed.new(files: [Examined], allowance: Allowance) -> Confirmed {
   claim result.is_for(files) and result.plan.allowance == allowance
+  claim result.plan.owns_up(files.map(file => file.findings))
 
   // No file is given a layout in which its accesses really take more reads, today or later.
   claim every i, slot in result.plan.rebuilds {

@@ -6,6 +6,7 @@
 part proofs/knapsack
 
 import ./beam { Beam, Goal, Step }
+import ./choices { all_saved, are_modest, is_a_choice, most_saved }
 import ./offer { Offer, picked }
 import ./prices { Budget, Ceilings }
 
@@ -32,6 +33,18 @@ pub spec fn Choice.fits(self, files: [List<Offer>], budget: Budget) -> Bool {
     and offers.sum(offer => offer.saving) == @saving
 }
 
+// Whether no choice at all saves more than this one does, plus what it says that it may have
+// missed.
+pub spec fn Choice.owns_up(self, files: [List<Offer>], budget: Budget) -> Bool {
+  if are_modest(files) {
+    every other: List<Offer> {
+      if is_a_choice(other, files, budget) { other.sum(offer => offer.saving) <= @upper_bound() }
+    }
+  }
+}
+
+pub spec fn Choice.upper_bound(self) -> Int { @saving + @most_missed.to_int_clamped(0) }
+
 // A quick, narrow pass finds a good answer, which lets the wide pass rule out most of its choices.
 const narrow_width = 32
 const max_width = 20_000
@@ -47,7 +60,8 @@ pub type Draft {
   best: Choice,  // for `ordered`
 }
   claim is_reordering(@ordered, @order, @files, @budget) and @best.fits(@ordered, @budget)
-  claim @budget.time >= 0 and @budget.bytes >= 0
+  claim prices.are_within(@ordered, @budget) and are_ceilings(@ceilings, @ordered, @budget)
+  claim @best.saving >= 0 and @best.is_near_best(@ordered, @budget)
 
 pub fn Draft.new(
   take files: List<List<Offer>>,
@@ -62,6 +76,7 @@ pub fn Draft.new(
   shares = fitting.map(offers => largest_share(offers, budget))
   order = shares.sorted_indexes((a, b) => a > b)
   ordered = order.map(i => fitting[i])
+  prove is_permutation(order, range_list(0, files.size)) by { is_each_once(order) }
   ceilings = Ceilings.new(ordered, budget)
 
   nothing = Choice { picks: List.filled(files.size, none), saving: 0, most_missed: 0.0 }
@@ -77,20 +92,36 @@ pub fn Draft.first_choice(self) -> Choice {
 }
 
 pub fn Draft.final_choice(self) -> Choice {
-  claim result.fits(@files, @budget)
+  claim result.fits(@files, @budget) and result.owns_up(@files, @budget)
 
   offer_count = @files.sum(offers => offers.size + 1)
   @choice_at((max_extensions / max(offer_count, 1)).clamp(narrow_width, max_width))
 }
 
 fn Draft.choice_at(self, width: Int) -> Choice {
-  if @best.most_missed == 0.0 { return @first_choice() }
-  @in_given_order(improve(@best, @ordered, @budget, @ceilings, width))
+  claim result.fits(@files, @budget) and result.owns_up(@files, @budget)
+
+  choice = if @best.most_missed == 0.0 {
+    @best
+  } else {
+    improve(@best, @ordered, @budget, @ceilings, width)
+  }
+
+  prove every other: List<Offer> {
+    if are_modest(@files) and is_a_choice(other, @files, @budget) {
+      other.sum(offer => offer.saving) <= choice.upper_bound()
+    }
+  } by {
+    stays_modest(@ordered, @order, @files, @budget)
+    order_loses_no_choice(other, @ordered, @order, @files, @budget)
+  }
+
+  @in_given_order(choice)
 }
 
 fn Draft.in_given_order(self, choice: Choice) -> Choice {
   proved require choice.fits(@ordered, @budget)
-  claim result.fits(@files, @budget) and result.saving == choice.saving
+  claim result.fits(@files, @budget) and result.upper_bound() == choice.upper_bound()
 
   var picks = List<Int?>.filled(@files.size, none)
   for turn, i in @order {
@@ -124,13 +155,26 @@ fn improve(
   ceilings: Ceilings,
   width: Int,
 ) -> Choice {
-  proved require known.fits(files, budget) and budget.time >= 0 and budget.bytes >= 0
+  proved require known.fits(files, budget) and known.saving >= 0
+  proved require prices.are_within(files, budget) and are_ceilings(ceilings, files, budget)
   claim result.fits(files, budget) and result.saving >= old known.saving
+  claim result.is_near_best(files, budget)
 
   goal = Goal { budget, ceilings, to_beat: F64(known.saving + 1), width, files: proof_only(files) }
+  spec can_improve = are_modest(files) and known.saving < goal.best()
+  proof choices.more_budget_saves_more(
+    files,
+    0,
+    budget.time,
+    budget.bytes,
+    budget.time,
+    budget.bytes,
+  )
+  prove if can_improve { goal.is_sound() } by { prices.above_rises(known.saving + 1, goal.best()) }
   var partials = Beam.new(goal), history = List<List<Step>>()
   spec var totals = [partials.totals()].list()
   for turn, offers in files {
+    invariant partials.turn == turn and if can_improve { partials.accounts_for(goal) }
     invariant history.size == turn and is_history(history, totals, files)
     invariant totals[turn] == partials.totals()
       and every total in partials.totals() { budget.covers(total) }
@@ -142,6 +186,14 @@ fn improve(
   if partials.best() is some((last, saving)) and saving > known.saving {
     known.picks = picks_to(history, last, proof_only(totals), proof_only(files))
     known.saving = saving
+  }
+
+  prove if can_improve and known.saving < goal.best() { goal.target() <= partials.highest_dropped }
+  prove if can_improve and known.saving < goal.best() {
+    goal.best() - known.saving
+      <= max((partials.highest_dropped - F64(known.saving)).floor(), 0.0).to_int_clamped(0)
+  } by {
+    prices.rounds_what_was_missed(goal.best(), known.saving, partials.highest_dropped)
   }
 
   missed = (partials.highest_dropped - F64(known.saving)).floor()

@@ -70,6 +70,17 @@ test "a search that's cut short owns up to all that it missed" {
   expect misses > 0
 }
 
+test "it owns up to what it missed where floats can't hold the savings" (seed: u16) {
+  // Twenty times the savings are past what the proof covers.
+  (scale, times) = (1 << 50, each(1, 20))
+  files = random_files(seed, 7, scale)
+    .map(offers => offers.map(offer => Offer { ..offer, saving: offer.saving * times }))
+  budget = Budget { time: 200 * scale, bytes: 150 * scale }
+  choice = choose_with_widths(files, budget, [1, 2])
+  missed = exhaustive.best_saving(files, budget.time, budget.bytes) - choice.saving
+  expect missed <= choice.most_missed.to_int_clamped()
+}
+
 test "two small rebuilds can beat the one that's the best value" {
   files: List<List<Offer>> = [
     [Offer { time: 6, bytes: 1, saving: 70 }],

@@ -1,4 +1,5 @@
 // Tonight's plan. The knapsack chooses it, and nothing that's over an allowance can be a Plan.
+import ./choices
 import ./knapsack { Choice, Draft }
 import ./offer { Offer }
 import ./prices { Budget }
@@ -38,6 +39,51 @@ pub fn Allowance.covers(self, rebuild: Rebuild) -> Bool {
   rebuild.time() <= @window and rebuild.bytes() <= @disk_bytes
 }
 
+// Whether no other rebuilds save more than these, plus what the plan says that it may have missed.
+// The others have to fit the allowance, and each has to be matched by one that was found for its
+// file.
+pub spec fn Plan.owns_up(self, files: [Findings]) -> Bool {
+  if files.size <= 1 << 24 and choices.all_saved(offers_in(files), 0) <= choices.max_saving {
+    every others: List<Rebuild?> {
+      if is_alternative(others, files, @allowance) {
+        others.sum(saving_of) <= @rebuilds.sum(saving_of) + @most_missed.to_int_clamped(0)
+      }
+    }
+  }
+}
+
+pub spec fn is_alternative(others: [Rebuild?], files: [Findings], allowance: Allowance) -> Bool {
+  others.size == files.size
+    and others.sum(micros_of) <= allowance.window.micros()
+    and others.sum(bytes_of) <= allowance.disk_bytes
+    and every i, slot in others {
+      if slot is some(other) { search.is_matched(other, files[i].rebuilds) }
+    }
+}
+
+spec fn offer_in(slot: Rebuild?) -> Offer {
+  if slot is some(one) { search.offer_of(one) } else { Offer {} }
+}
+
+proof fn is_never_negative(rebuild: Rebuild) {
+  claim rebuild.time().micros() >= 0 and rebuild.bytes() >= 0 and rebuild.saving() >= 0
+}
+
+proof fn alternative_is_a_choice(others: [Rebuild?], files: [Findings], allowance: Allowance) {
+  require is_alternative(others, files, allowance)
+
+  spec offers = others.map(slot => offer_in(slot))
+  claim choices.is_a_choice(offers, offers_in(files), allowance.budget())
+  claim offers.sum(offer => offer.saving) == others.sum(saving_of)
+
+  prove every i, slot in others { choices.is_on_offer(offers[i], offers_in(files)[i]) } by {
+    spec options = choices.options_of(offers_in(files)[i])
+    prove options[0] == Offer {}
+      and every k, found in files[i].rebuilds { options[k + 1] == search.offer_of(found) }
+    if slot is some(other) { is_never_negative(other) }
+  }
+}
+
 spec fn offers_in(files: [Findings]) -> [List<Offer>] {
   files.map(file => file.rebuilds.map(search.offer_of))
 }
@@ -56,6 +102,7 @@ pub fn Plan.new(files: [Findings], allowance: Allowance, choice: Choice) -> Plan
   proved require choice.fits(offers_in(files), allowance.budget())
   claim result.rebuilds.sum(saving_of) == choice.saving
     and identical(result.most_missed, choice.most_missed)
+  claim if choice.owns_up(offers_in(files), allowance.budget()) { result.owns_up(files) }
   claim result.allowance == allowance and result.rebuilds.size == files.size
   claim every i, slot in result.rebuilds {
     if slot is some(chosen) { files[i].rebuilds.has(chosen) }
@@ -69,6 +116,22 @@ pub fn Plan.new(files: [Findings], allowance: Allowance, choice: Choice) -> Plan
     invariant rebuilds.sum(saving_of) == offers[..i].sum(offer => offer.saving)
 
     rebuilds.push(choice.picks[i].map(pick => file.rebuilds[pick]))
+  }
+
+  prove every file in files {
+    every found in file.rebuilds { found.time().micros() >= 0 and found.bytes() >= 0 }
+  } by {
+    is_never_negative(found)
+  }
+
+  prove every others: List<Rebuild?> {
+    if choice.owns_up(offers_in(files), allowance.budget())
+        and choices.are_modest(offers_in(files))
+        and is_alternative(others, files, allowance) {
+      others.sum(saving_of) <= choice.upper_bound()
+    }
+  } by {
+    alternative_is_a_choice(others, files, allowance)
   }
 
   Plan { allowance, rebuilds, most_missed: choice.most_missed }

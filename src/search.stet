@@ -32,6 +32,17 @@ pub spec fn Findings.are_true_of(self, file: Study) -> Bool {
   file.gives(@present) and every found in @rebuilds { file.gives(found.after) }
 }
 
+// Whether each tested layout that would be an improvement is matched by one of the rebuilds.
+pub spec fn Findings.are_complete(self, file: Study, drive: Drive) -> Bool {
+  if Field.new(file) returns field {
+    @tested == field.guesses.size and every other: Rebuild {
+      if is_candidate(other, file, drive, @present) and field.has(other.after.layout) {
+        is_matched(other, @rebuilds)
+      }
+    }
+  }
+}
+
 // Whether one of the rebuilds saves as much as this one, for no more time and no more disk.
 pub spec fn is_matched(other: Rebuild, rebuilds: [Rebuild]) -> Bool {
   any found in rebuilds { offer_of(found).is_no_worse_than(offer_of(other)) }
@@ -48,13 +59,7 @@ pub fn search(file: Study, drive: Drive) -> Findings {
   claim if floats.are_exact() { result.are_true_of(file) }
 
   // Giving up on layouts loses no rebuild that's worth having.
-  claim if floats.are_exact() and Field.new(file) returns field {
-    result.tested == field.guesses.size and every other: Rebuild {
-      if is_candidate(other, file, drive, result.present) and field.has(other.after.layout) {
-        is_matched(other, result.rebuilds)
-      }
-    }
-  }
+  claim if floats.are_exact() { result.are_complete(file, drive) }
 
   field = Field.new(file)
   (likely, unlikely) = field.passes(drive, file.present)

@@ -14,11 +14,14 @@ spec fn is_reordering(
   files: [List<Offer>],
   budget: Budget,
 ) -> Bool {
-  order.size == files.size and ordered.size == files.size and every turn, i in order {
-    0 <= i < files.size
-      and ordered[turn] == files[i].filter(offer => budget.covers(offer))
-      and every earlier in 0..turn { order[earlier] != i }
-  }
+  is_permutation(order, range_list(0, files.size))
+    and order.size == files.size
+    and ordered.size == files.size
+    and every turn, i in order {
+      0 <= i < files.size
+        and ordered[turn] == files[i].filter(offer => budget.covers(offer))
+        and every earlier in 0..turn { order[earlier] != i }
+    }
 }
 
 // `totals` has the beam's totals before the first turn, and after each.
@@ -31,4 +34,121 @@ spec fn is_history(history: [List<Step>], totals: [List<Offer>], files: [List<Of
         step.leads_to(totals[turn + 1][i], totals[turn], files[turn])
       }
     }
+}
+
+spec fn are_ceilings(ceilings: Ceilings, files: [List<Offer>], budget: Budget) -> Bool {
+  if are_modest(files) and all_saved(files, 0) >= 1 { ceilings.are_for(files, budget) }
+}
+
+spec fn Choice.is_near_best(self, files: [List<Offer>], budget: Budget) -> Bool {
+  if are_modest(files) {
+    most_saved(files, 0, budget.time, budget.bytes) <= @upper_bound()
+  }
+}
+
+proof fn is_each_once(order: [Int]) {
+  require every i in order { 0 <= i < order.size }, every i in 0..order.size { order.has(i) }
+  require every j in 0..order.size {
+    every i in 0..j { order[i] != order[j] }
+  }
+
+  claim is_permutation(order, range_list(0, order.size))
+
+  prove every i in 0..order.size {
+    order.count_of(i) == 1 and range_list(0, order.size).count_of(i) == 1
+  } by {
+    comes_once(order, i)
+    comes_once(range_list(0, order.size), i)
+  }
+}
+
+proof fn comes_once(numbers: [Int], number: Int) {
+  require every j in 0..numbers.size {
+    every i in 0..j { numbers[i] != numbers[j] }
+  }
+
+  decreases numbers.size
+  claim numbers.count_of(number) == Int(numbers.has(number))
+
+  if numbers.size > 0 { comes_once(numbers[..numbers.size - 1], number) }
+}
+
+proof fn reorders_sum<T: Exact>(items: [T], reordered: [T], order: [Int], f: fn(T) -> Int) {
+  require is_permutation(order, range_list(0, items.size)),
+    reordered.size == order.size == items.size
+  require every turn, i in order { 0 <= i < items.size and reordered[turn] == items[i] }
+  claim reordered.sum(f) == items.sum(f)
+
+  permutation_sum(order, range_list(0, items.size), i => if items.get(i) is some(item) {
+    f(item)
+  } else {
+    0
+  })
+
+  prove every n in 0..=items.size {
+    order[..n].sum(i => if items.get(i) is some(item) { f(item) } else { 0 })
+      == reordered[..n].sum(f)
+  }
+
+  prove every n in 0..=items.size {
+    range_list(0, n).sum(i => if items.get(i) is some(item) { f(item) } else { 0 })
+      == items[..n].sum(f)
+  }
+}
+
+proof fn stays_modest(ordered: [List<Offer>], order: [Int], files: [List<Offer>], budget: Budget) {
+  require is_reordering(ordered, order, files, budget), are_modest(files)
+  claim are_modest(ordered)
+
+  spec whole = order.map(i => files.get(i) else [])
+  choices.all_saved_is_a_sum(files, 0)
+  choices.all_saved_is_a_sum(ordered, 0)
+  reorders_sum(files, whole, order, offers => choices.greatest_saving(offers))
+  prove every turn, offers in ordered {
+    choices.greatest_saving(offers) <= choices.greatest_saving(whole[turn])
+  }
+
+  prove every n in 0..=files.size {
+    ordered[..n].sum(offers => choices.greatest_saving(offers))
+      <= whole[..n].sum(offers => choices.greatest_saving(offers))
+  }
+}
+
+proof fn order_loses_no_choice(
+  chosen: [Offer],
+  ordered: [List<Offer>],
+  order: [Int],
+  files: [List<Offer>],
+  budget: Budget,
+) {
+  require is_reordering(ordered, order, files, budget), is_a_choice(chosen, files, budget)
+  claim chosen.sum(offer => offer.saving) <= most_saved(ordered, 0, budget.time, budget.bytes)
+
+  spec reordered = order.map(i => chosen.get(i) else Offer {})
+  reorders_sum(chosen, reordered, order, offer => offer.time)
+  reorders_sum(chosen, reordered, order, offer => offer.bytes)
+  reorders_sum(chosen, reordered, order, offer => offer.saving)
+  prove every i, offer in chosen { budget.covers(offer) } by {
+    sum_without(chosen, i, one => one.time)
+    sum_without(chosen, i, one => one.bytes)
+  }
+
+  prove every turn, offer in reordered { choices.is_on_offer(offer, ordered[turn]) } by {
+    is_still_on_offer(offer, files[order[turn]], budget)
+  }
+
+  choices.no_choice_saves_more(reordered, ordered, 0, budget.time, budget.bytes)
+}
+
+proof fn is_still_on_offer(offer: Offer, offers: [Offer], budget: Budget) {
+  require choices.is_on_offer(offer, offers), budget.covers(offer)
+
+  spec fitting = offers.filter(one => budget.covers(one))
+  claim choices.is_on_offer(offer, fitting)
+
+  prove every one in offers {
+    if one.is_no_worse_than(offer) { choices.options_of(fitting).has(one) }
+  }
+
+  prove choices.options_of(fitting)[0] == Offer {}
 }

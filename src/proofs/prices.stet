@@ -440,7 +440,7 @@ pub proof fn Ceilings.has_finite_loss(
 // So the whole reads between a ceiling and a known saving are at least those that were missed.
 pub proof fn rounds_what_was_missed(best: Int, known: i128, highest: F64) {
   require 0 <= known < best <= choices.max_saving, above(best) <= highest <= 1e21
-  claim best - known <= max((highest - F64(known)).floor(), 0.0).to_int_clamped()
+  claim best - known <= max((highest - F64(known)).floor(), 0.0).to_int_clamped(0)
 }
 
 pub proof fn above_rises(less: Int, more: Int) {
