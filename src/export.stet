@@ -120,9 +120,20 @@ fn Reading.add_lines(
   columns: Columns,
   edit scratch: Lines,
 ) -> Int {
+  require 0 <= start <= end, margin + end <= buffer.size
+
+  // It counts a record for each line that it passes, and never stops inside one.
+  claim start <= result <= end and (result == start or buffer[margin + result - 1] == '\n')
+  claim @totals.records
+    == old @totals.records + buffer[margin + start..margin + result].count(byte => byte == '\n')
+
   var at = start
   while buffer[margin + at..margin + min(at + lines.max_text_bytes, end)].find_last('\n')
       is some(last) {
+    invariant start <= at <= end and (at == start or buffer[margin + at - 1] == '\n')
+    invariant @totals.records
+      == old @totals.records + buffer[margin + start..margin + at].count(byte => byte == '\n')
+
     added = scratch.read(
       buffer[at..at + lines.frame_bytes],
       last + 1,
@@ -136,6 +147,8 @@ fn Reading.add_lines(
     if passed_limit(totals) is not none { break }
     @totals = totals
     scratch.add_to(edit @sorter)
+    prove buffer[at..at + lines.frame_bytes][margin..margin + last + 1]
+      == buffer[margin + at..margin + at + last + 1]
     at += last + 1
   }
 
