@@ -28,7 +28,6 @@ pub fn agrees(blocks: [Block], totals: Totals) -> Bool {
     if sheet.count == 0 or sheet.hashes[0] < last_hash or not is_in_order(sheet) { return false }
     last_hash = sheet.hashes[sheet.count - 1]
     found = found.plus(totals_of(sheet))
-    prove items_in(blocks[..number + 1]) == done + sheet.items()
   }
 
   found == Totals { ..totals, entry_sum: 0 }
@@ -55,12 +54,6 @@ simd fn is_in_order(sheet: Sheet) -> Bool {
     longest_key = max(longest_key, sheet.key_sizes[i])
   }
 
-  prove if faults == 0 {
-    every j in 0..sheet.count {
-      every i in 0..j { sheet.hashes[i] <= sheet.hashes[j] }
-    }
-  }
-
   faults == 0 and longest <= max_length and longest_key <= u16.max_value()
 }
 
@@ -71,8 +64,6 @@ simd fn totals_of(sheet: Sheet) -> Totals {
   simd512.enable()
   var bytes: u64 = 0, accesses: u64 = 0, number_sum: u64 = 0
   for i in 0..sheet.count {
-    invariant accesses == accesses_of(sheet.items()[..i]) and accesses <= i << 32
-
     (length, key_size) = (sheet.lengths[i], sheet.key_sizes[i])
     bytes +%= u64(length) + u64(key_size)
     accesses +%= u64(sheet.accesses[i])

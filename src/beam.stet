@@ -87,9 +87,6 @@ pub fn Beam.best(self) -> (Int, i128)? {
 
   var best = 0, saving = (try @partials.first()).total.saving
   for i, partial in @partials {
-    invariant @totals().get(best)?.saving == saving
-    invariant every j in 0..i { @totals()[j].saving <= saving }
-
     own = partial.total.saving
     if own > saving or (own == saving and @is_preferred(i, best)) { (best, saving) = (i, own) }
   }
@@ -154,11 +151,7 @@ fn ceilings_from(partials: [Partial], floor: F64) -> List<F64> {
   }
 
   var ceilings = List.filled(partials.size, 0.0), count = 0
-  for at, partial in partials {
-    invariant 0 <= count <= at and ceilings.size == partials.size and every j in 0..count {
-      ceilings[j] >= floor and any one in partials { identical(one.ceiling, ceilings[j]) }
-    }
-
+  for partial in partials {
     ceilings[count] = partial.ceiling
     count += Int(partial.ceiling >= floor)
   }
@@ -174,8 +167,6 @@ fn cut_of(take ceilings: List<F64>, width: Int) -> (F64, Int) {
 
   numbers.sort_floats(edit ceilings)
   lowest = ceilings[ceilings.size - 1 - width]
-  proof count_of_identical(ceilings, lowest)
-  proof count_of_identical(old ceilings, lowest)
   (lowest, width - (ceilings.size - ceilings.partition_point(ceiling => ceiling <= lowest)))
 }
 
@@ -186,29 +177,15 @@ fn set_ceilings(edit partials: [Partial], goal: Goal, turn: Int) {
   }
 
   for row in 0..partials.size.ceil_div(lanes) {
-    invariant every i, partial in partials {
-      partial.total == (old partials)[i].total
-        and (i >= row * lanes or partial.has_ceiling(goal, turn))
-    }
-
     (start, end) = (row * lanes, min((row + 1) * lanes, partials.size))
     var time = [0.0; lanes], bytes = [0.0; lanes]
     for i in start..end {
-      invariant every j in start..i {
-        identical(time[j - start], F64(goal.budget.time - partials[j].total.time))
-          and identical(bytes[j - start], F64(goal.budget.bytes - partials[j].total.bytes))
-      }
-
       time[i - start] = F64(goal.budget.time - partials[i].total.time)
       bytes[i - start] = F64(goal.budget.bytes - partials[i].total.bytes)
     }
 
     (rests, pairs) = goal.ceilings.of_rest(turn, time, bytes)
     for i in start..end {
-      invariant every j, partial in partials {
-        partial.total == (old partials)[j].total and (j >= i or partial.has_ceiling(goal, turn))
-      }
-
       partials[i].ceiling = F64(partials[i].total.saving) + rests[i - start]
       partials[i].pair = pairs[i - start]
     }
@@ -381,16 +358,7 @@ fn highest_ceilings(partials: [Partial]) -> [F64; pair_count] {
   }
 
   var highest = [-1.0; pair_count]
-  for at, partial in partials {
-    invariant every i in 0..at {
-      0 <= partials[i].pair < pair_count and not (partials[i].ceiling > highest[partials[i].pair])
-    }
-
-    invariant every ceiling in highest { ceiling >= -1.0 }
-    invariant if every one in partials { one.ceiling <= 1e21 } {
-      every ceiling in highest { ceiling <= 1e21 }
-    }
-
+  for partial in partials {
     if partial.ceiling > highest[partial.pair] { highest[partial.pair] = partial.ceiling }
   }
 
@@ -412,7 +380,6 @@ fn Turn.add_bands(edit self) -> (List<Partial>, List<F64>, F64) {
   estimates = @sample_ceilings()
   var wanted = @goal.width * 3 / 2
   loop {
-    invariant @is_like(old self)
     invariant if @is_sound() { @has_a_winner() or @has_taken_no_winner() }
 
     floor = estimates.get(estimates.size - 1 - wanted / @sample_step()) else @goal.to_beat
@@ -421,10 +388,8 @@ fn Turn.add_bands(edit self) -> (List<Partial>, List<F64>, F64) {
     unbeaten = @codes.size
     @add_band(floor)
     proof band_has_winners(before, self, floor)
-    spec is_found = @has_a_winner()
     @drop_screened(unbeaten)
     @drop_beaten()
-    prove if @is_sound() and is_found { @has_a_winner() }
     if @codes.size <= @goal.width and floor != @goal.to_beat { continue }
 
     next = @partials()
@@ -458,19 +423,6 @@ fn Turn.keep_highest(
     invariant 0 <= count <= i
       and steps.size == next.size == (old next).size
       and ties_left >= ties_to_keep - i
-    invariant every j in i..next.size { identical(next[j], (old next)[j]) }
-    invariant every j in 0..count {
-      any from in 0..i {
-        identical(next[j], (old next)[from]) and @is_step(steps[j], from)
-      }
-    }
-
-    invariant every from in 0..i {
-      made = (old next)[from]
-      if made.ceiling > lowest or (made.ceiling == lowest and ties_to_keep >= next.size) {
-        any j in 0..count { identical(next[j], made) }
-      }
-    }
 
     partial = next[i]
     is_tie = (partial.ceiling == lowest) & (ties_left > 0)
@@ -511,9 +463,6 @@ simd fn Turn.add_band(edit self, floor: F64) {
   most = @beam.partials[0].total.saving
   var size = @codes.size
   for i, parent in @beam.partials {
-    invariant @is_like(old self)
-      and size <= @codes.size
-      and (old @codes).is_prefix_of(@codes[..size])
     invariant every later in i..@beam.partials.size {
       @taken_by(later) == (old self).taken_by(later)
     }
@@ -565,9 +514,6 @@ inline fn Menu.add_options(
     invariant from <= at
       and end == size + at - from <= codes.size
       and codes[..size] == (old codes)[..size]
-    invariant every j in from..at {
-      j < @codes.size and codes[size + j - from] == code +% @codes[j]
-    }
 
     if codes.size < end + lanes { codes.grow_to(end + 128 * lanes, 0) }
     losses = @losses[at..at + lanes]
@@ -580,9 +526,7 @@ inline fn Menu.add_options(
     for k in 0..lanes { row[k] = code +% own_codes[k] }
     codes[end..end + lanes].copy_from(row)
     count = (~reached).trailing_zeros()
-    prove count <= lanes and if count < lanes { not (ceiling - losses[count] >= floor) } by {
-      cases count
-    }
+    prove count <= lanes and if count < lanes { not (ceiling - losses[count] >= floor) }
 
     end += count
     at += count
@@ -656,10 +600,6 @@ fn Turn.drop_beaten(edit self) {
   var times = List.filled(codes.size, 0), bytes = List.filled(codes.size, 0), count = 0
   var saving = i128.max_value()
   for i in 0..codes.size {
-    invariant 0 <= count <= i
-      and codes.size == sorted.size
-      and times.size == codes.size
-      and bytes.size == codes.size
     invariant every j in i..codes.size { codes[j] == sorted[j] }
     invariant every j in 0..count {
       @fits(codes[j])
@@ -700,7 +640,6 @@ fn Turn.drop_beaten(edit self) {
   }
 
   @codes = kept.map(at => codes[at])
-  prove every k, at in kept { @codes[k] == codes[at] }
 }
 
 fn Turn.sort(self, edit codes: [u64]) {
@@ -710,8 +649,6 @@ fn Turn.sort(self, edit codes: [u64]) {
   bits = @coding.step_bits
   var end = 1
   while end < codes.size {
-    invariant is_permutation(codes, old codes)
-
     start = end - 1
     while end < codes.size and codes[end] >> bits == codes[start] >> bits { end += 1 }
     if end - start == 2 {

@@ -300,7 +300,6 @@ inline fn Block.unpack_hashes(self, edit column: Column) {
     rises = stream.next_row()
     prove every k in 0..lanes { rises[k] == @bits_at(0, row, k) }
     for k in 0..lanes { hashes[k] +%= rises[k] }
-    prove every k in 0..lanes { hashes[k] == @hash_at(row, k) }
     column[row * lanes..][..lanes].copy_from(hashes)
   }
 }
@@ -312,9 +311,6 @@ inline fn Block.unpack_column(self, field: Field, first: u32, edit column: Colum
   var stream = @stream(field)
   for row in 0..@rows() {
     invariant @is_at_row(stream, field, row)
-    invariant every i in 0..row * lanes {
-      column[i] == @number_at(field, first, i / lanes, i % lanes)
-    }
 
     values = stream.next_row()
     prove every k in 0..lanes { values[k] == @bits_at(field, row, k) }

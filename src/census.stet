@@ -135,8 +135,6 @@ inline fn Tally.add_sheet(
     spec (was, were) = (self, bands)
     @add(sheet.lengths[i], sheet.accesses[i], thresholds, edit bands)
     prove done + sheet.items()[..i + 1] == so_far + [sheet.item(i)]
-    prove accesses_of(so_far + [sheet.item(i)]) <= accesses_of(done + sheet.items())
-    proof tallies_one_more(was, self, so_far, sheet.item(i))
     proof bands_one_more(were, bands, thresholds, so_far, sheet.item(i))
   }
 }
@@ -231,7 +229,6 @@ simd fn own_bytes(sheet: Sheet, thresholds: [Threshold]) -> Rest {
   }
 
   for k, threshold in thresholds {
-    invariant rest.heads <= head_bytes(sheet.items())
     invariant every j in 0..k { rest.bodies[j] <= body_bytes(sheet.items(), thresholds[j]) }
 
     limit = min(u32(threshold), max_counted)

@@ -107,12 +107,7 @@ proof fn has_a_best_among(files: [List<Offer>], first: Int, time: Int, bytes: In
     saves_with(option, files, first, time, bytes, most_among(files, first, time, bytes, count))
   }
 
-  prove options_of(files[first])[0] == Offer {}
-
-  if count > 0 {
-    prove options_of(files[first])[count] == files[first][count - 1]
-    has_a_best_among(files, first, time, bytes, count - 1)
-  }
+  if count > 0 { has_a_best_among(files, first, time, bytes, count - 1) }
 }
 
 pub proof fn no_option_saves_more(
@@ -205,7 +200,6 @@ pub proof fn no_choice_saves_more(
   if first < files.size
       and options_of(files[first]).first_where(option => option.is_no_worse_than(chosen[first]))
         is some(option) {
-    prove chosen[first..] == [chosen[first]] + chosen[first + 1..]
     no_choice_saves_more(chosen, files, first + 1, time - option.time, bytes - option.bytes)
     no_option_saves_more(files, first, time, bytes, option)
   }

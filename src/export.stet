@@ -130,10 +130,6 @@ fn Reading.add_lines(
   var at = start
   while buffer[margin + at..margin + min(at + lines.max_text_bytes, end)].find_last('\n')
       is some(last) {
-    invariant start <= at <= end and (at == start or buffer[margin + at - 1] == '\n')
-    invariant @totals.records
-      == old @totals.records + buffer[margin + start..margin + at].count(byte => byte == '\n')
-
     added = scratch.read(
       buffer[at..at + lines.frame_bytes],
       last + 1,
@@ -147,8 +143,6 @@ fn Reading.add_lines(
     if passed_limit(totals) is not none { break }
     @totals = totals
     scratch.add_to(edit @sorter)
-    prove buffer[at..at + lines.frame_bytes][margin..margin + last + 1]
-      == buffer[margin + at..margin + at + last + 1]
     at += last + 1
   }
 

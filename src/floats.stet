@@ -67,15 +67,11 @@ pub spec fn counts(float: F32, count: Int) -> Bool {
 pub proof fn add(x: F32, y: F32, a: Int, b: Int) {
   require are_exact(), holds(x, a), holds(y, b), a + b <= max_whole
   claim holds(x + y, a + b)
-
-  prove adds_exactly(a, b)
 }
 
 pub proof fn weigh(x: F32, a: Int) {
   require are_exact(), holds(x, a)
   claim holds(x * 1.0, a) and holds(x * 0.0, 0)
-
-  prove converts_exactly(a)
 }
 
 pub proof fn multiply_and_add(x: F32, b: u32, z: F32, a: Int, count: Int) {
@@ -88,13 +84,9 @@ pub proof fn multiply_and_add(x: F32, b: u32, z: F32, a: Int, count: Int) {
 pub proof fn convert(x: F32, count: Int) {
   require are_exact(), counts(x, count)
   claim whole(x) == min(count, max_whole)
-
-  if count < max_whole { prove converts_exactly(count) }
 }
 
 pub proof fn divide(x: F32, fill: Int, page_size: PageSize) {
   require are_exact(), holds(x, fill), fill <= max_fill
   claim holds(depth(x, per_byte(page_size)), counting.extra_pages(fill, page_size))
-
-  prove divides_exactly(fill, page_size)
 }

@@ -86,7 +86,6 @@ fn advance_batch(steps: Stretch, edit passes: [Pass]) {
     pass.has_come((old passes)[k], steps, 1, steps.items.size + 1)
   }
 
-  prove every pass in passes { pass.has_come(pass, steps, 1, 1) } by { starts(pass, steps) }
   for number, run in steps.runs {
     invariant every k, pass in passes {
       pass.has_come((old passes)[k], steps, 1, stretch.start_of(steps.runs, number))
@@ -96,13 +95,7 @@ fn advance_batch(steps: Stretch, edit passes: [Pass]) {
     if run.load <= max_load {
       advance_lanes(steps, run, edit passes)
     } else {
-      for k in 0..passes.size {
-        invariant every j, pass in passes {
-          if j < k { pass.has_come(were[j], steps, run.start, run.end) } else { pass == were[j] }
-        }
-
-        advance_exactly(steps, run, edit passes[k])
-      }
+      for k in 0..passes.size { advance_exactly(steps, run, edit passes[k]) }
     }
 
     prove every k, pass in passes { pass.has_come((old passes)[k], steps, 1, run.end) } by {
@@ -121,8 +114,6 @@ simd fn advance_lanes(steps: Stretch, run: Run, edit passes: [Pass]) {
   simd512.enable()
   var rows = Rows {}
   for k, pass in passes {
-    invariant every j in 0..k { rows.get(j).starts(passes[j]) }
-
     rows.groups[k] = u32(pass.layout.groups)
     rows.widest_gap[k] = u32.max_value() / u32(pass.layout.groups)
     rows.threshold[k] = u32(pass.layout.threshold)
@@ -313,7 +304,6 @@ fn advance_exactly(steps: Stretch, run: Run, edit pass: Pass) {
   for i in run.start..run.end {
     spec done = steps.items[run.start - 1..i - 1]
 
-    invariant next.layout == tried and next.number == pass.number
     invariant group == group_at(steps.hash_at(i - 1), tried)
     invariant if first.is_sound() {
       next.at(steps.hash_at(i - 1)) == first.through(done, tried)
@@ -352,8 +342,6 @@ inline fn quotient(bytes: Int, inverse: u64) -> Int {
     if 0 <= bytes < 1 << 50 {
       u64(bytes).mul_high(inverse_of(page_size)) == bytes / (page_size - 8)
     }
-  } by {
-    inverse_divides(bytes, page_size)
   }
 
   Int(u64(bytes).mul_high(inverse))

@@ -29,8 +29,6 @@ fn rows_of(offers: [Offer]) -> List<Row> {
   empty = Row { time: [0.0; lanes], bytes: [0.0; lanes], saving: [0.0; lanes] }
   var rows = List.filled(offers.size.ceil_div(lanes), empty)
   for i, offer in offers {
-    invariant rows.size == offers.size.ceil_div(lanes) and are_rows_of(rows, offers[..i])
-
     rows[i / lanes].time[i % lanes] = F64(offer.time)
     rows[i / lanes].bytes[i % lanes] = F64(offer.bytes)
     rows[i / lanes].saving[i % lanes] = F64(offer.saving)
@@ -50,15 +48,13 @@ inline fn Prices.surplus(self, rows: [Row]) -> F64 {
       best[k] >= 0.0 and every i in 0..done { not (@surplus_at(rows[i], k) > best[k]) }
     }
 
-    spec before = best
     for k in 0..lanes { best[k] = larger(@surplus_at(row, k), best[k]) }
-    prove every k in 0..lanes { identical(best[k], larger(@surplus_at(row, k), before[k])) }
   }
 
   var half = [0.0; lanes / 2]
   for k in 0..lanes / 2 { half[k] = larger(best[k], best[lanes / 2 + k]) }
   most = larger(larger(half[0], half[2]), larger(half[1], half[3]))
-  prove every k in 0..lanes { 0.0 <= best[k] <= most } by { cases k }
+  prove every k in 0..lanes { 0.0 <= best[k] <= most }
   most
 }
 
@@ -129,7 +125,6 @@ pub fn Ceilings.new(offers: [List<Offer>], budget: Budget) -> Ceilings {
   }
 
   for i in reverse 0..files.size {
-    invariant made.surpluses.size == files.size + 1
     invariant every pair in 0..pair_count { made.has_surpluses(pair, offers, most, i) }
 
     made.surpluses[i] =
@@ -143,9 +138,7 @@ fn saving_of_all(files: [List<Offer>]) -> i128 {
   claim result == all_saved(files, 0)
 
   var total: i128 = 0
-  for i, offers in reverse files {
-    invariant total == all_saved(files, i)
-
+  for offers in reverse files {
     var greatest: i128 = 0
     for at, offer in offers {
       invariant greatest == greatest_saving(offers[..at])
@@ -178,10 +171,6 @@ simd fn Ceilings.surpluses_with(
 
   var sums = later
   for pair in 0..pair_count {
-    invariant every done in 0..pair {
-      @prices(done).adds_surplus(later[done], offers, most, sums[done])
-    }
-
     own = @prices(pair).surplus(rows)
     sums[pair] = later[pair] + own
     if not (own <= 2.0 * most and 0.0 <= sums[pair] <= 2.0 * most) {
@@ -194,8 +183,6 @@ simd fn Ceilings.surpluses_with(
         @prices(pair).surplus_at(rows[i / lanes], i % lanes),
       )
     }
-
-    prove @prices(pair).is_surplus(own, offers, most)
   }
 
   sums

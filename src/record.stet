@@ -51,8 +51,6 @@ pub spec fn are_in_order(items: [Item]) -> Bool {
 pub proof fn parts_are_in_order(first: [Item], middle: [Item], last: [Item]) {
   require are_in_order(first + middle + last)
   claim are_in_order(middle)
-
-  prove every i, item in middle { (first + middle + last)[first.size + i] == item }
 }
 
 pub inline fn Record.long_key(self, long_keys: [u8]) -> [u8] {

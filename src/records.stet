@@ -46,11 +46,6 @@ pub fn Records.unpack_numbers(self, number: Int, edit sheet: Sheet) {
   @blocks[number].unpack_numbers(edit sheet)
   if @blocks.get(number + 1) is some(next) { next.prefetch_numbers() }
   proof one_more_block(@blocks, number)
-  proof record.parts_are_in_order(
-    items_in(@blocks[..number]),
-    sheet.items(),
-    items_in(@blocks[number + 1..]),
-  )
 }
 
 // Records that are still to be sorted. They're dealt into buckets by the top bits of their hashes,

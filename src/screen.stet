@@ -50,27 +50,19 @@ pub simd fn Screen.of(shortfalls: [u64], times: [Int], bytes: [Int]) -> Screen? 
   var table = List<[Int; columns]>(), quickest = [Int.max_value(); columns]
   table.reserve(rows)
   for i in 0..shortfalls.size {
-    invariant every row, cells in table { are_cells(cells, row, shortfalls, times, bytes, scale) }
     invariant are_cells(quickest, table.size, shortfalls, times, bytes, scale)
 
     own_row = (shortfalls[i] - least_shortfall) >> row_bits
     while table.size <= own_row {
       invariant every row, cells in table { are_cells(cells, row, shortfalls, times, bytes, scale) }
-      invariant are_cells(quickest, table.size, shortfalls, times, bytes, scale)
 
       table.push(quickest)
     }
 
     first_column = (bytes[i] - least_bytes).ceil_div(1 << column_bits)
     time = times[i]
-    spec before = quickest
     for k in 0..columns {
       quickest[k] = if k >= first_column { min(quickest[k], time) } else { quickest[k] }
-    }
-
-    prove every k in 0..columns {
-      quickest[k] == before[k]
-        or (quickest[k] == time and bytes[i] - least_bytes <= k * (1 << column_bits))
     }
   }
 
@@ -91,12 +83,6 @@ pub inline fn Screen.beats(self, shortfall: u64, time: Int, bytes: Int) -> Bool 
   Scale { least_shortfall, row_bits, least_bytes, column_bits } = @scale
   row = min(shortfall.saturating_sub(least_shortfall) >> row_bits, rows - 1)
   column = ((bytes - least_bytes) >> column_bits).clamp(0, columns - 1)
-  prove if bytes >= least_bytes { column * (1 << column_bits) <= bytes - least_bytes }
-  prove every other: u64 {
-    if other >= least_shortfall and (other - least_shortfall) >> row_bits < row {
-      other < shortfall
-    }
-  }
 
   (@times[Int(row)][column] < time) & (bytes >= least_bytes)
 }

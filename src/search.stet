@@ -77,7 +77,6 @@ pub fn search(file: Study, drive: Drive) -> Findings {
   rebuilds = field.best_of(finished, file.end(), drive, present)
 
   prove every pass in first { finished.has(pass) }
-  prove every pass in others { finished.has(pass) }
   prove if floats.are_exact() {
     field.are_finished(first, file) and field.are_finished(finished, file)
   }
@@ -96,10 +95,6 @@ pub fn search(file: Study, drive: Drive) -> Findings {
   } by {
     if field.guesses.find_where(guess => guess.layout == other.after.layout) is some(number) {
       spec given = Pass { layout: other.after.layout, number }
-      prove all_likely.has(given) or all_unlikely.has(given)
-      prove if all_likely.has(given) {
-        any pass in first { is_same_pass(given, pass) }
-      }
 
       prove if all_unlikely.has(given) {
         (any pass in others { is_same_pass(given, pass) }) or is_matched(other, best_so_far)
@@ -156,10 +151,6 @@ simd fn Rivals.beat(self, offered: Offer) -> Bool {
   saving = Int(offered.saving)
   var beaten_by = 0
   for i in 0..times.size {
-    invariant beaten_by == 0 or any j in 0..i {
-      times[j] <= offered.time and bytes[j] <= offered.bytes and savings[j] >= saving
-    }
-
     is_no_worse = (times[i] <= offered.time) & (bytes[i] <= offered.bytes) & (savings[i] >= saving)
     differs = (times[i] != offered.time) | (bytes[i] != offered.bytes) | (savings[i] != saving)
     beaten_by |= Int(is_no_worse & differs)
@@ -196,8 +187,6 @@ fn Field.new(file: Study) -> Field {
     // Thresholds that store the same records separately would give the same counts.
     var seen = List<Int>()
     for threshold in thresholds_for(page_size, file.present) {
-      invariant field.is_of(file)
-
       split = field.counted.split(page_size, threshold)
       if seen.has(split.separate_records) { continue }
       seen.push(split.separate_records)
@@ -234,10 +223,6 @@ fn Field.passes(self, drive: Drive, present: Layout) -> (List<Pass>, List<Pass>)
   var likely = List<Pass>(), unlikely = List<Pass>()
   for number, guess in @guesses {
     invariant @are_new(likely) and @are_new(unlikely)
-    invariant every done in 0..number {
-      likely.has(Pass { layout: @guesses[done].layout, number: done })
-        or unlikely.has(Pass { layout: @guesses[done].layout, number: done })
-    }
 
     edit passes = if is_likely[number] or guess.layout == present { likely } else { unlikely }
     passes.push(Pass { layout: guess.layout, number })
@@ -349,15 +334,6 @@ fn Field.best_of(
 
   var better = List<Rebuild>()
   for at, pass in finished {
-    invariant every found in better { found.before == present and found.drive == drive }
-    invariant every file: Study {
-      if @are_finished(finished, file) and end == file.end() {
-        every found in better {
-          file.gives(found.after) and any one in finished { one.layout == found.after.layout }
-        }
-      }
-    }
-
     invariant every file: Study, other: Rebuild {
       if @are_finished(finished, file)
           and end == file.end()

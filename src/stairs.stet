@@ -76,19 +76,9 @@ pub simd fn admitted(times: [Int], bytes: [Int], max_steps: Size = 256) -> List<
     // A step is dropped once a cost is both quicker and smaller. One that ties does no harm.
     var beaten: u32 = 0, still_steps = 0
     for i in 0..step_count {
-      invariant 0 <= still_steps <= i and step_count <= steps.size
-      invariant every j in 0..step_count {
-        has_cheaper(kept[..kept_count], times, bytes, at, steps[j])
-      }
-
-      invariant every k in 0..lanes {
-        if is_set(beaten, k) { is_matched(kept[..kept_count], times, bytes, at + k) }
-      }
-
       step = steps[i]
       slower = lanes_where(k => row_times[k] >= step.time)
       larger = lanes_where(k => row_bytes[k] >= step.bytes)
-      proof joins_masks(beaten, slower, larger)
       beaten |= slower & larger
       steps[still_steps] = step
       still_steps += Int(slower | larger == all_lanes)
@@ -96,13 +86,6 @@ pub simd fn admitted(times: [Int], bytes: [Int], max_steps: Size = 256) -> List<
 
     step_count = still_steps
     for i in 0..lanes {
-      invariant 0 <= kept_count <= at + i and every j in 0..kept_count { kept[j] < times.size }
-      invariant kept.size == times.size + 1 and 0 <= step_count <= steps.size
-      invariant every j in 0..at + i { is_matched(kept[..kept_count], times, bytes, j) }
-      invariant every j in 0..step_count {
-        has_cheaper(kept[..kept_count], times, bytes, at + i, steps[j])
-      }
-
       invariant every k in i..lanes {
         if is_set(beaten, k) { is_matched(kept[..kept_count], times, bytes, at + k) }
       }
@@ -112,12 +95,10 @@ pub simd fn admitted(times: [Int], bytes: [Int], max_steps: Size = 256) -> List<
       slower = lanes_where(k => row_times[k] >= cost.time)
       larger = lanes_where(k => row_bytes[k] >= cost.bytes)
       is_kept = (beaten >> i) & 1 == 0
-      proof joins_masks(beaten, slower, larger)
       beaten |= slower & larger
       kept[kept_count] = u32(at + i)
       kept_count += Int(is_kept)
       prove kept[..kept_count] == if is_kept { before + [u32(at + i)] } else { before }
-      prove is_matched(kept[..kept_count], times, bytes, at + i)
       steps[step_count] = cost
       step_count += Int(is_kept & (slower | larger == all_lanes))
     }
@@ -127,31 +108,18 @@ pub simd fn admitted(times: [Int], bytes: [Int], max_steps: Size = 256) -> List<
 
   kept.truncate(kept_count)
   var sorted = Stairs.new()
-  for step in steps[..step_count] {
-    invariant every cost in sorted.steps { has_cheaper(kept, times, bytes, at, cost) }
-
-    _ = sorted.admit(step.time, step.bytes)
-  }
+  for step in steps[..step_count] { _ = sorted.admit(step.time, step.bytes) }
 
   for i in at..times.size {
     invariant every cost in sorted.steps { has_cheaper(kept, times, bytes, i, cost) }
-    invariant every j in 0..i { is_matched(kept, times, bytes, j) }
 
     if sorted.admit(times[i], bytes[i]) { kept.push(u32(i)) }
-    prove is_matched(kept, times, bytes, i)
   }
 
   kept
 }
 
 spec fn is_set(mask: u32, lane: Int) -> Bool { 0 <= lane < lanes and (mask >> lane) & 1 == 1 }
-
-proof fn joins_masks(beaten: u32, slower: u32, larger: u32) {
-  claim every k in 0..lanes {
-    is_set(beaten | (slower & larger), k)
-      == (is_set(beaten, k) or (is_set(slower, k) and is_set(larger, k)))
-  } by bits
-}
 
 const all_lanes: u32 = 0xff
 

@@ -127,14 +127,8 @@ pub fn Stretch.add(edit self, sheet: Sheet, newcomers: [Record]) -> Int {
 
   (start, end) = (@size, @size + sheet.count + joining.size)
   @make_room(end + lanes + 1)
-  prove every i, item in @items { @has_item(i + 1, item) and @is_converted(i + 1) }
   @merge(sheet, joining)
-  prove every i, item in all { @has_item(i + 1, item) }
-  prove every at in 1..start { @is_converted(at) }
   @convert(start, end)
-  prove every i, item in all { @has_item(i + 1, item) }
-  prove every at in 1..end { @is_converted(at) }
-  proof runs_stay(@runs, @items, added, start)
   @size = end
   @items = proof_only(all)
   @add_runs(start, end)
@@ -166,11 +160,8 @@ simd fn Stretch.merge(edit self, sheet: Sheet, joining: [Record]) {
   simd512.enable()
   spec all = merged(today, new)
   var from: Size = 0, joined: Size = 0
-  proof merging_starts(today, new)
   while from < sheet.count {
-    invariant @is_same_before(old self, @size)
     invariant joined == joining.size or (joined < joining.size and from < sheet.count)
-    invariant has_merged(today, new, min(from, sheet.count), joined)
     invariant every i in 0..min(from, sheet.count) + joined { @has_item(@size + i, all[i]) }
 
     // In a file that grows many times over, the newcomers come in crowds.
@@ -179,14 +170,12 @@ simd fn Stretch.merge(edit self, sheet: Sheet, joining: [Record]) {
       invariant joined <= joining.size and has_merged(today, new, from, joined)
       invariant every i in 0..from + joined { @has_item(@size + i, all[i]) }
 
-      proof newcomer_is_next(today, new, from, joined)
       @put_newcomer(@size + from + joined, joining[joined])
       joined += 1
     }
 
     to = @size + from + joined
     @put_row(to, sheet, from)
-    prove every i in 0..from + joined { @has_item(@size + i, all[i]) }
     newcomer = joining.get(joined) else {
       proof records_are_next(today, new, from, joined, min(lanes, sheet.count - from))
       from += lanes
@@ -196,10 +185,7 @@ simd fn Stretch.merge(edit self, sheet: Sheet, joining: [Record]) {
     later = masks.bitmask_x16(k => sheet.hashes[from + k] > newcomer.hash)
     spec earlier = later.trailing_zeros()
     prove every k in 0..earlier { sheet.hashes[from + k] <= newcomer.hash }
-    prove if later != 0 { sheet.hashes[from + earlier] > newcomer.hash }
-    prove from + earlier < sheet.count
     proof records_are_next(today, new, from, joined, earlier)
-    prove every i in 0..from + joined + earlier { @has_item(@size + i, all[i]) }
     prove if later != 0 {
       has_merged(today, new, from + earlier, joined + 1)
         and all[from + joined + earlier] == new[joined]

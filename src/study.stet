@@ -151,14 +151,7 @@ pub fn Study.sweep(
   var stretch = Stretch.new(), sheet = Sheet.new(), progress = Progress {}, joined = 0
   stretch_blocks = (@records.blocks.size / stretch_count).clamp(1, max_stretch_blocks)
   spec var done = @grown()[..0]
-  proof sweep_starts(self)
   while progress.blocks < @records.blocks.size {
-    invariant stretch.is_ready() and progress.hash == stretch.hash_at(stretch.items.size)
-    invariant @has_passed(done, progress, joined)
-    invariant every pass in passes {
-      any given in old passes { is_same_pass(given, pass) }
-    }
-
     invariant if floats.are_exact() {
       every pass in passes { pass.at(progress.hash) == walked(done, pass.layout) }
     }
@@ -228,9 +221,6 @@ fn Study.take_blocks(
   stretch.clear()
   var joined = joined_before
   for block in first..end {
-    invariant stretch.is_ready()
-      and stretch.hash_at(0) == (old stretch).hash_at((old stretch).items.size)
-    invariant 0 <= joined <= @newcomers.size
     invariant @rest(first, joined_before) == stretch.items + @rest(block, joined)
 
     @records.unpack_numbers(block, edit sheet)
@@ -239,7 +229,6 @@ fn Study.take_blocks(
     joining = stretch.add(sheet, @newcomers[joined..])
     proof records.one_more_block(@records.blocks, block)
     proof merges_in_parts(sheet.items(), items_in(@records.blocks[block + 1..]), new, joining)
-    prove new[joining..] == forecast_items(@newcomers)[joined + joining..]
     joined += joining
   }
 

@@ -66,10 +66,7 @@ pub proof fn goes_on(start: Walk, first: [Item], then: [Item], tried: Layout) {
   decreases then.size
   claim start.through(first + then, tried) == start.through(first, tried).through(then, tried)
 
-  if then.size > 0 {
-    goes_on(start, first, then[..then.size - 1], tried)
-    prove (first + then)[..first.size + then.size - 1] == first + then[..then.size - 1]
-  }
+  if then.size > 0 { goes_on(start, first, then[..then.size - 1], tried) }
 }
 
 pub proof fn groups_rise(low: u32, high: u32, tried: Layout) {
@@ -80,10 +77,6 @@ pub proof fn groups_rise(low: u32, high: u32, tried: Layout) {
 proof fn later_groups_are_empty(items: [Item], tried: Layout, hash: u32, group: Int) {
   require group_at(hash, tried) < group, every item in items { item.hash <= hash }
   claim bytes_in(items, tried, group) == 0
-
-  prove every item in items { group_at(item.hash, tried) < group } by {
-    groups_rise(item.hash, hash, tried)
-  }
 }
 
 proof fn overflow_of_one_more(items: [Item], item: Item, tried: Layout) {
@@ -131,8 +124,6 @@ proof fn pages_add_up(a: Int, b: Int, page_size: PageSize) {
   require 0 <= a, 0 <= b
   claim extra_pages(a, page_size) + extra_pages(b, page_size) <= extra_pages(a + b, page_size)
   claim extra_pages(a + b, page_size) <= extra_pages(a, page_size) + extra_pages(b, page_size) + 1
-
-  prove page_size is 512 | 1024 | 2048 | 4096 | 8192 | 16384
 }
 
 // A long entry takes its own overflow pages, whatever else is in its group.
@@ -173,8 +164,6 @@ proof fn one_step_is_forced(walk: Walk, item: Item, tried: Layout) {
   if not item.is_new and item.length <= tried.threshold {
     pages_add_up(item.length, next.fill - earlier - item.length, tried.page_size)
   }
-
-  prove extra_pages(next.fill, tried.page_size) >= forced
 }
 
 // What's left has to go in the current group and the later ones, each of which has one page free.
@@ -214,9 +203,12 @@ pub proof fn rest_overflows(start: Walk, items: [Item], tried: Layout, least_byt
       - (tried.groups - 1 - start.group)
 
   spec end = start.through(items, tried)
-  spec pages = overflow - start.overflow + end.group - start.group + 1
   rest_has_to_fit(start, items, tried)
+
+  // The bytes fit in the groups that were passed, and the overflow pages that those have.
+  spec pages = overflow - start.overflow + end.group - start.group + 1
   prove end.fill <= (extra_pages(end.fill, tried.page_size) + 1) * (tried.page_size - 8)
-  prove pages >= 1 and start.fill + least_bytes <= pages * (tried.page_size - 8)
-  prove extra_pages(start.fill + least_bytes, tried.page_size) < pages
+
+  // They can't be more than those pages hold.
+  prove start.fill + least_bytes <= pages * (tried.page_size - 8)
 }

@@ -57,12 +57,10 @@ proof fn decodes(coding: Coding, top: u64, parent: u64, option: u64) {
   spec step = (parent <<% coding.option_bits) | option
   ors_regroup(top <<% coding.step_bits, parent <<% coding.option_bits, option)
   prove step >> coding.option_bits == parent
-      and step & ((u64(1) << coding.option_bits) - 1) == option by {
-    cases coding.option_bits
-  }
+    and step & ((u64(1) << coding.option_bits) - 1) == option
 
-  prove step < 1 << coding.step_bits by { cases coding.option_bits }
-  prove coding.step_in((top <<% coding.step_bits) | step) == step by { cases coding.step_bits }
+  prove step < 1 << coding.step_bits
+  prove coding.step_in((top <<% coding.step_bits) | step) == step
 }
 
 proof fn ors_regroup(a: u64, b: u64, c: u64) { claim a | b | c == a | (b | c) by bits }
@@ -72,16 +70,11 @@ proof fn adds_codes(coding: Coding, parent: u64, option: u64) {
   claim coding.is_step(parent +% option, coding.parent_of(parent), coding.option_of(option))
 
   spec (high, low) = (coding.step_in(parent), coding.step_in(option))
-  prove high & low == 0 by { cases coding.option_bits }
-  prove coding.step_in(parent +% option) == high | low by { cases coding.step_bits }
-  prove (high | low) >> coding.option_bits == high >> coding.option_bits by {
-    cases coding.option_bits
-  }
+  prove coding.step_in(parent +% option) == high | low
+  prove (high | low) >> coding.option_bits == high >> coding.option_bits
 
   prove (high | low) & ((u64(1) << coding.option_bits) - 1)
-      == low & ((u64(1) << coding.option_bits) - 1) by {
-    cases coding.option_bits
-  }
+    == low & ((u64(1) << coding.option_bits) - 1)
 }
 
 // Whether this option is at this place, and none before it loses more.
@@ -242,7 +235,6 @@ proof fn band_has_winners(before: Turn, turn: Turn, floor: F64) {
     turn.has_taken_no_winner() and not (turn.has_a_start() and floor <= turn.goal.target())
   }
 
-  prove every i, code in before.codes { turn.codes[i] == code }
   prove every parent in 0..turn.beam.partials.size {
     every at in 0..turn.menu_of(parent).codes.size {
       if turn.is_a_start(parent, at) and before.has_taken_no_winner() and not turn.has_a_winner() {
@@ -252,9 +244,6 @@ proof fn band_has_winners(before: Turn, turn: Turn, floor: F64) {
   } by {
     prove before.is_a_start(parent, at)
       and turn.has_taken(parent, before.taken_by(parent), floor, turn.codes)
-    prove at >= turn.taken_by(parent)
-    prove turn.beam.partials[parent].ceiling - turn.menu_of(parent).losses[turn.taken_by(parent)]
-      >= turn.goal.target()
   }
 }
 
@@ -325,8 +314,6 @@ proof fn winner_is_listed(turn: Turn, number: Int, highest: F64) {
         + most_saved(goal.files, first + 1, time - option.time, bytes - option.bytes),
     )
     less_loss_leaves_more(parent.ceiling, highest, loss, loss)
-    prove turn.wins_at(number, best) and goal.target() <= parent.ceiling - loss
-    prove any at in 0..menu.codes.size { menu.has(at, best, loss, turn.coding) }
     prove every at in 0..menu.codes.size {
       if menu.has(at, best, loss, turn.coding) { turn.is_a_start(number, at) }
     } by {
@@ -360,7 +347,6 @@ proof fn are_extensions(turn: Turn, next: [Partial], offers: [Offer]) {
   }
 
   if turn.is_sound() {
-    goal.ceilings.are_for_modest_files(goal.files, goal.budget)
     prove every i, partial in next {
       partial.is_priced(goal, turn.beam.turn + 1)
         and partial.ceiling <= 1e21
@@ -368,12 +354,6 @@ proof fn are_extensions(turn: Turn, next: [Partial], offers: [Offer]) {
           can_win(partial.total, goal, turn.beam.turn + 1) and goal.target() <= partial.ceiling
         }
     } by {
-      prices.is_an_option(
-        goal.files,
-        turn.beam.turn,
-        turn.options[turn.coding.option_of(turn.codes[i])],
-      )
-      prove turn.beam.partials[turn.coding.parent_of(turn.codes[i])].is_priced(goal, turn.beam.turn)
       is_priced_within(partial, goal, turn.beam.turn + 1)
     }
   }

@@ -103,13 +103,6 @@ spec fn Tally.has_added(self, was: Tally, length: Int, accesses: Int) -> Bool {
   }
 }
 
-proof fn tallies_one_more(was: Tally, tally: Tally, items: [Item], item: Item) {
-  require was.holds(items, 0),
-    tally.has_added(was, item.length, item.accesses),
-    items.size + 1 < 1 << 32
-  claim tally.holds(items + [item], 0)
-}
-
 proof fn bands_one_more(
   were: [Band],
   bands: [Band],
@@ -223,9 +216,6 @@ proof fn split_one_more_band(
 
   claim split.is_as_far_as(items, thresholds, band + 1)
 
-  prove added.total(:count) == added.count and added.total(:accesses) == added.accesses
-  prove added.total(:pages(size)) == added.pages[size]
-    and added.total(:page_reads(size)) == added.page_reads[size]
   sums_one_more_band(items, thresholds, band, size, split.rank)
 }
 

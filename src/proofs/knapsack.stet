@@ -56,21 +56,7 @@ proof fn is_each_once(order: [Int]) {
 
   prove every i in 0..order.size {
     order.count_of(i) == 1 and range_list(0, order.size).count_of(i) == 1
-  } by {
-    comes_once(order, i)
-    comes_once(range_list(0, order.size), i)
   }
-}
-
-proof fn comes_once(numbers: [Int], number: Int) {
-  require every j in 0..numbers.size {
-    every i in 0..j { numbers[i] != numbers[j] }
-  }
-
-  decreases numbers.size
-  claim numbers.count_of(number) == Int(numbers.has(number))
-
-  if numbers.size > 0 { comes_once(numbers[..numbers.size - 1], number) }
 }
 
 proof fn reorders_sum<T: Exact>(items: [T], reordered: [T], order: [Int], f: fn(T) -> Int) {
@@ -102,7 +88,6 @@ proof fn stays_modest(ordered: [List<Offer>], order: [Int], files: [List<Offer>]
 
   spec whole = order.map(i => files.get(i) else [])
   choices.all_saved_is_a_sum(files, 0)
-  choices.all_saved_is_a_sum(ordered, 0)
   reorders_sum(files, whole, order, offers => choices.greatest_saving(offers))
   prove every turn, offers in ordered {
     choices.greatest_saving(offers) <= choices.greatest_saving(whole[turn])
@@ -125,9 +110,6 @@ proof fn order_loses_no_choice(
   claim chosen.sum(offer => offer.saving) <= most_saved(ordered, 0, budget.time, budget.bytes)
 
   spec reordered = order.map(i => chosen.get(i) else Offer {})
-  reorders_sum(chosen, reordered, order, offer => offer.time)
-  reorders_sum(chosen, reordered, order, offer => offer.bytes)
-  reorders_sum(chosen, reordered, order, offer => offer.saving)
   prove every i, offer in chosen { budget.covers(offer) } by {
     sum_without(chosen, i, one => one.time)
     sum_without(chosen, i, one => one.bytes)
@@ -145,10 +127,4 @@ proof fn is_still_on_offer(offer: Offer, offers: [Offer], budget: Budget) {
 
   spec fitting = offers.filter(one => budget.covers(one))
   claim choices.is_on_offer(offer, fitting)
-
-  prove every one in offers {
-    if one.is_no_worse_than(offer) { choices.options_of(fitting).has(one) }
-  }
-
-  prove choices.options_of(fitting)[0] == Offer {}
 }

@@ -42,9 +42,7 @@ proof fn counts_feeds(mask: u64, frame: [u8], at: Int, from: Int, end: Int) {
   decreases end - from
   claim mask.count_ones() == frame[from..end].count(byte => byte == '\n')
 
-  if from == end {
-    prove masks.first_set_bit(mask) == 64
-  } else if frame[from] == '\n' {
+  if from == end {} else if frame[from] == '\n' {
     prove has_bit(mask, from - at) and masks.first_set_bit(mask) == from - at
     clears_one(mask)
     counts_feeds(masks.clear_first_set_bit(mask), frame, at, from + 1, end)
@@ -74,11 +72,7 @@ proof fn ends_rise(scratch: Lines, frame: [u8], size: Int, cells: Int) {
   require scratch.has_ends(frame, size, cells)
   claim every j in 0..cells { scratch.ends[j] < scratch.ends[j + 1] }
 
-  spec found = delimiters(frame, margin, margin + size)
   delimiters_rise(frame, margin, margin + size)
-  prove every j in 1..cells {
-    scratch.ends[j] == found[j - 1] and scratch.ends[j + 1] == found[j]
-  }
 }
 
 spec fn Lines.end_of(self, columns: Columns, line: Int, column: Int) -> Int {
@@ -121,23 +115,6 @@ proof fn trims_to_key(frame: [u8], at: Int, size: u64) {
 
   spec key = trimmed(Key { low: frame.load_le64(at), high: frame.load_le64(at + 8) }, size)
   claim key.is_padded(frame[at..at + size])
-
-  prove every k in 0..8 {
-    u8.wrap(key.low >> (8 * k)) == (if k < size { frame[at + k] } else { 0 })
-      and u8.wrap(key.high >> (8 * k)) == (if 8 + k < size { frame[at + 8 + k] } else { 0 })
-  } by {
-    cases k
-    trims_bytes(frame.load_le64(at), frame.load_le64(at + 8), size, k)
-  }
-}
-
-proof fn trims_bytes(low: u64, high: u64, size: u64, k: Int) {
-  require size <= max_short_key, 0 <= k < 8
-
-  spec key = trimmed(Key { low, high }, size)
-  claim u8.wrap(key.low >> (8 * k)) == if k < size { u8.wrap(low >> (8 * k)) } else { 0 } by bits
-  claim u8.wrap(key.high >> (8 * k))
-    == if 8 + k < size { u8.wrap(high >> (8 * k)) } else { 0 } by bits
 }
 
 // Returns one of the last `size` bytes as a digit, and 0 for a byte before them.
@@ -165,7 +142,6 @@ proof fn reads_word(bytes: u64, size: u64) {
       )
 
   spec digits = digits_of(bytes, size)
-  prove 1 <= size <= 8 by bits
   prove every k in 0..8 { (digits >> (8 * k)) & 0xff == digit_at(bytes, size, k) <= 9 } by bits
   joins_digits(digits)
   joins_pairs(join_digits(digits))
@@ -200,13 +176,10 @@ proof fn reads_digits(frame: [u8], end: Int, size: u64) {
 
   spec bytes = frame.load_le64(end - 8)
   reads_word(bytes, size)
-  prove every k in 0..8 { u8.wrap(bytes >> (8 * k)) == frame[end - 8 + k] } by { cases k }
-  prove every at in end - size..end { '0' <= frame[at] <= '9' } by {
-    prove 0 <= digit_at(bytes, size, at - end + 8) <= 9
-  }
+  prove every k in 0..8 { u8.wrap(bytes >> (8 * k)) == frame[end - 8 + k] }
+  prove every at in end - size..end { '0' <= frame[at] <= '9' }
 
   prove value_of_digits(frame[end - size..end], 10) == number_of(bytes, size).0 by {
-    cases size
     unfold value_of_digits(frame[end - size..end], 10) 9
   }
 }

@@ -1,14 +1,11 @@
 // Why a lane, and the integer code beside it, follow the walk in walk.stet.
 part of predict
 
-proof fn starts(pass: Pass, steps: Stretch) { claim pass.has_come(pass, steps, 1, 1) }
-
 proof fn goes_on(first: Pass, middle: Pass, last: Pass, steps: Stretch, at: Int, end: Int) {
   require middle.has_come(first, steps, 1, at), last.has_come(middle, steps, at, end)
   claim last.has_come(first, steps, 1, end)
 
   spec items = steps.items
-  prove items[0..end - 1] == items[0..at - 1] + items[at - 1..end - 1]
   walk.goes_on(first.at(steps.hash_at(0)), items[0..at - 1], items[at - 1..end - 1], first.layout)
 }
 
@@ -20,16 +17,6 @@ proof fn one_more_step(steps: Stretch, run: Run, at: Int, first: Walk, tried: La
   spec item = steps.items[at - 1]
   claim first.through(more, tried) == first.through(done, tried).step(item, tried)
   claim most_bytes(more) == most_bytes(done) + 14 + item.key_size + item.length <= run.load
-
-  prove more == done + [item]
-  prove steps.items[run.start - 1..run.end - 1] == more + steps.items[at..run.end - 1]
-}
-
-proof fn inverse_divides(bytes: Int, page_size: PageSize) {
-  require 0 <= bytes < 1 << 50
-  claim u64(bytes).mul_high(inverse_of(page_size)) == bytes / (page_size - 8)
-
-  prove page_size is 512 | 1024 | 2048 | 4096 | 8192 | 16384
 }
 
 spec fn Lane.is_for(self, tried: Layout) -> Bool {
@@ -82,11 +69,6 @@ proof fn finds_groups(before: u32, hash: u32, tried: Layout) {
   spec groups = u32(tried.groups)
   claim (group_at(hash, tried) == group_at(before, tried))
     == (hash *% groups >= before *% groups and hash -% before <= u32.max_value() / tried.groups)
-
-  prove hash *% groups == hash * groups - group_at(hash, tried) * (1 << 32)
-  prove before *% groups == before * groups - group_at(before, tried) * (1 << 32)
-  prove (hash - before <= u32.max_value() / tried.groups)
-    == ((hash - before) * groups <= u32.max_value())
 }
 
 proof fn step_has_bytes(item: Item, before: u32, threshold: Int) {
@@ -98,8 +80,6 @@ proof fn step_has_bytes(item: Item, before: u32, threshold: Int) {
   claim holds(bytes * step.weight, if item.is_new { 0 } else { entry_bytes(item, threshold) })
 
   spec head = F32(item.key_size) + F32(entry_header_bytes)
-  floats.add(F32(item.key_size), F32(entry_header_bytes), item.key_size, entry_header_bytes)
-  floats.add(head, F32(item.length), item.key_size + entry_header_bytes, item.length)
   floats.add(head, F32(link_bytes), item.key_size + entry_header_bytes, link_bytes)
   floats.weigh(bytes, entry_bytes(item, threshold))
 }
@@ -119,18 +99,15 @@ proof fn lane_steps(lane: Lane, first: Walk, now: Walk, before: u32, item: Item,
   spec pages = extra_pages(now.fill, tried.page_size)
   finds_groups(before, item.hash, tried)
   step_has_bytes(item, before, tried.threshold)
-  floats.add(lane.fill, bytes * step.weight, now.fill, if item.is_new { 0 } else { size })
   floats.add(lane.grown_fill, bytes, now.grown_fill, size)
   prove holds(next.fill, later.fill) and holds(next.grown_fill, later.grown_fill)
 
   floats.add(lane.overflow, 0.0, now.overflow - first.overflow, 0)
   floats.add(lane.overflow, lane.depth, now.overflow - first.overflow, pages)
-  prove holds(next.overflow, later.overflow - first.overflow)
 
   spec depth = extra_pages(later.fill, tried.page_size)
   spec grown_depth = extra_pages(later.grown_fill, tried.page_size)
   floats.divide(next.fill, later.fill, tried.page_size)
-  floats.divide(next.grown_fill, later.grown_fill, tried.page_size)
   floats.multiply_and_add(next.depth, item.accesses, lane.reads, depth, now.reads - first.reads)
   floats.multiply_and_add(
     floats.depth(next.grown_fill, lane.per_byte),
@@ -162,8 +139,6 @@ proof fn lane_runs(lane: Lane, was: Pass, steps: Stretch, run: Run, end: Int) {
     spec earlier = first.through(steps.items[run.start - 1..end - 2], was.layout)
     lane_runs(lane, was, steps, run, end - 1)
     one_more_step(steps, run, end - 1, first, was.layout)
-    steps.has_hashes()
-    prove extra_pages(earlier.fill, was.layout.page_size) <= earlier.fill
     lane_steps(
       lane.after(steps, run.start, end - 1),
       first,
@@ -192,10 +167,6 @@ proof fn lane_is_exact(lane: Lane, was: Pass, pass: Pass, steps: Stretch, run: R
   spec now = first.through(steps.items[run.start - 1..run.end - 1], was.layout)
   if floats.are_exact() and steps.is_rising() and first.is_sound() {
     lane_runs(lane, was, steps, run, run.end)
-    floats.convert(last.fill, now.fill)
-    floats.convert(last.grown_fill, now.grown_fill)
     floats.convert(last.overflow, now.overflow - first.overflow)
-    floats.convert(last.reads, now.reads - first.reads)
-    floats.convert(last.grown_reads, now.grown_reads - first.grown_reads)
   }
 }

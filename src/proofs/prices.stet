@@ -108,11 +108,8 @@ proof fn costs_add_up(prices: Prices, budget: Budget, most: F64, left: Budget, o
   claim 0.0 <= own <= whole and 0.0 <= rest <= whole and whole <= 20.0 * most
   claim own + rest <= whole * (1.0 + 8.0 * eps) + 1e-30
 
-  costs_rise(prices, offer.time, offer.bytes, left.time, left.bytes)
   costs_rise(prices, left.time - offer.time, left.bytes - offer.bytes, left.time, left.bytes)
   costs_rise(prices, left.time, left.bytes, budget.time, budget.bytes)
-  cost_splits(prices.time, offer.time, left.time - offer.time)
-  cost_splits(prices.bytes, offer.bytes, left.bytes - offer.bytes)
 }
 
 proof fn costs_rise(prices: Prices, time: Int, bytes: Int, more_time: Int, more_bytes: Int) {
@@ -120,19 +117,6 @@ proof fn costs_rise(prices: Prices, time: Int, bytes: Int, more_time: Int, more_
   require 0 <= time <= more_time <= Int.max_value(), 0 <= bytes <= more_bytes <= Int.max_value()
   claim 0.0 <= prices.time * F64(time) <= 1e55 and 0.0 <= prices.bytes * F64(bytes) <= 1e55
   claim 0.0 <= prices.of(time, bytes) <= prices.of(more_time, more_bytes)
-
-  cost_rises(prices.time, time, more_time)
-  cost_rises(prices.bytes, bytes, more_bytes)
-}
-
-proof fn cost_rises(price: F64, part: Int, whole: Int) {
-  require 0.0 <= price <= 1e35, 0 <= part <= whole <= Int.max_value()
-  claim 0.0 <= price * F64(part) <= price * F64(whole) <= 1e55
-}
-
-proof fn cost_splits(price: F64, own: Int, rest: Int) {
-  require 0.0 <= price <= 1e35, 0 <= own, 0 <= rest, own + rest <= Int.max_value()
-  claim price * F64(own) + price * F64(rest) <= price * F64(own + rest) * (1.0 + 4.0 * eps) + 1e-40
 }
 
 // A saving and a cost, as they're divided between one file and those after it.
@@ -170,8 +154,6 @@ proof fn slack_grows(most: F64, count: Int) {
   claim 0.0 <= slack(most, count) <= most
   claim slack(most, count) + most * (31.0 * eps) <= slack(most, count + 1)
 
-  prove 0.0 <= F64(32 * count) <= 1e9 and F64(32 * count) + 31.9 <= F64(32 * (count + 1)) <= 1e9
-
   grows(most, F64(32 * count), F64(32 * (count + 1)))
 }
 
@@ -202,7 +184,6 @@ proof fn Ceilings.relaxes(
   claim as_float(saving) - cost - @surplus(first, pair) <= slack(most, files.size - first)
 
   prove @has_column(pair, files, budget)
-  savings_add_up(0, 0, 0, all_saved(files, 0))
   costs_add_up(@prices(pair), budget, most, left, Offer {})
   if first < files.size {
     choices.has_a_best_option(files, first, left.time, left.bytes)
@@ -230,16 +211,13 @@ proof fn Ceilings.relaxes(
       savings_add_up(saving, best.saving, rest, all_saved(files, 0))
       costs_add_up(@prices(pair), budget, most, left, best)
       slack_grows(most, files.size - first - 1)
-      prove are_shares(saved, costs, most)
       prove identical(saved.own - costs.own, @prices(pair).surplus_of(best))
-      prove if best == Offer {} { saved.own - costs.own <= 0.0 }
       prove @prices(pair).adds_surplus(later, files[first], most, @surplus(first, pair))
       prove every own: F64 {
         if @prices(pair).is_surplus(own, files[first], most) {
           saved.whole - cost - (later + own) <= slack(most, files.size - first)
         }
       } by {
-        prove not (saved.own - costs.own > own)
         rounds_one_file(
           saved,
           costs,
@@ -260,8 +238,6 @@ pub proof fn is_an_option(files: [List<Offer>], first: Int, option: Offer) {
   claim option.saving + all_saved(files, first + 1)
     <= all_saved(files, first)
     <= all_saved(files, 0)
-
-  prove every i in 0..=first { all_saved(files, i) <= all_saved(files, 0) }
 }
 
 // Whether a choice for the files before `first` saves no more than they can.
@@ -273,8 +249,6 @@ proof fn margin_covers_slack(most: F64, file_count: Size, count: Int) {
   require 1.0 <= most <= 1e19, 0 <= count <= file_count <= 1 << 24
   claim 0.0 <= slack(most, count) <= margin_for(most, file_count) - most * (31.0 * eps)
   claim most * (31.0 * eps) <= margin_for(most, file_count) <= most
-
-  prove slack(most, count) <= slack(most, file_count)
 }
 
 proof fn rounds_a_ceiling(
@@ -382,13 +356,11 @@ pub proof fn Ceilings.loses_no_more(
   )
   claim above(total.saving + option.saving + rest) <= ceiling - @loss(first, pair, option)
 
-  is_an_option(files, first, option)
   spec left = Budget { time: budget.time - total.time, bytes: budget.bytes - total.bytes }
   spec then = Budget { time: left.time - option.time, bytes: left.bytes - option.bytes }
   spec (most, added) = (most_of(files), option.saving + rest)
   @relaxes(files, budget, pair, first, left)
   @relaxes(files, budget, pair, first + 1, then)
-  prove @has_column(pair, files, budget)
   choices.more_budget_saves_more(files, first + 1, then.time, then.bytes, then.time, then.bytes)
   savings_add_up(added, option.saving, rest, all_saved(files, 0))
   savings_add_up(total.saving + added, total.saving, added, all_saved(files, 0))
@@ -446,8 +418,6 @@ pub proof fn rounds_what_was_missed(best: Int, known: i128, highest: F64) {
 pub proof fn above_rises(less: Int, more: Int) {
   claim if less <= more { above(less) <= above(more) }
   claim 0.0 <= as_float(less) <= above(less)
-
-  prove if less <= more { 0.0 <= as_float(less) <= as_float(more) <= 1e19 }
 }
 
 pub proof fn Ceilings.are_for_modest_files(self, files: [List<Offer>], budget: Budget) {

@@ -58,27 +58,11 @@ spec fn has_merged(today: [Item], new: [Item], from: Int, joined: Int) -> Bool {
     and merged(today, new)[from + joined..] == merged(today[from..], new[joined..])
 }
 
-proof fn merging_starts(today: [Item], new: [Item]) { claim has_merged(today, new, 0, 0) }
-
 proof fn newcomer_is_next(today: [Item], new: [Item], from: Int, joined: Int) {
   require 0 <= from < today.size, 0 <= joined < new.size
   require has_merged(today, new, from, joined), new[joined].hash < today[from].hash
   claim has_merged(today, new, from, joined + 1)
   claim merged(today, new)[from + joined] == new[joined]
-
-  prove merged(today[from..], new[joined..])
-    == [new[joined]] + merged(today[from..], new[joined + 1..])
-}
-
-proof fn record_is_next(today: [Item], new: [Item], from: Int, joined: Int) {
-  require 0 <= from < today.size, 0 <= joined <= new.size
-  require has_merged(today, new, from, joined),
-    joined == new.size or today[from].hash <= new[joined].hash
-  claim has_merged(today, new, from + 1, joined)
-  claim merged(today, new)[from + joined] == today[from]
-
-  prove merged(today[from..], new[joined..])
-    == [today[from]] + merged(today[from + 1..], new[joined..])
 }
 
 proof fn records_are_next(today: [Item], new: [Item], from: Int, joined: Int, count: Int) {
@@ -91,17 +75,5 @@ proof fn records_are_next(today: [Item], new: [Item], from: Int, joined: Int, co
     merged(today, new)[i] == today[i - joined]
   }
 
-  if count > 0 {
-    records_are_next(today, new, from, joined, count - 1)
-    record_is_next(today, new, from + count - 1, joined)
-  }
-}
-
-proof fn runs_stay(runs: [Run], items: [Item], added: [Item], end: Int) {
-  require are_runs_to(runs, items, end)
-  claim are_runs_to(runs, items + added, end)
-
-  prove every run in runs {
-    (items + added)[run.start - 1..run.end - 1] == items[run.start - 1..run.end - 1]
-  }
+  if count > 0 { records_are_next(today, new, from, joined, count - 1) }
 }

@@ -23,11 +23,7 @@ proof fn merges_in_parts(first: [Item], later: [Item], new: [Item], joining: Int
 
   if joining > 0 and new[0].hash < first[0].hash {
     merges_in_parts(first, later, new[1..], joining - 1)
-    prove new[..joining][1..] == new[1..][..joining - 1]
-      and new[1..][joining - 1..] == new[joining..]
   } else {
-    prove (first + later)[1..] == first[1..] + later
-    prove merged(first + later, new) == [first[0]] + merged(first[1..] + later, new)
     if first.size > 1 { merges_in_parts(first[1..], later, new, joining) }
   }
 }
@@ -40,19 +36,10 @@ proof fn merging_keeps_order(today: [Item], new: [Item]) {
   if today.size > 0 {
     if new.is_empty() or today[0].hash <= new[0].hash {
       merging_keeps_order(today[1..], new)
-      counting.merged_keeps_items(today[1..], new)
-      goes_first(today[0], merged(today[1..], new))
     } else {
       merging_keeps_order(today, new[1..])
-      counting.merged_keeps_items(today, new[1..])
-      goes_first(new[0], merged(today, new[1..]))
     }
   }
-}
-
-proof fn goes_first(first: Item, items: [Item]) {
-  require first.is_valid(), are_in_order(items), every item in items { first.hash <= item.hash }
-  claim are_in_order([first] + items)
 }
 
 proof fn merging_keeps_today(today: [Item], new: [Item]) {
@@ -75,8 +62,6 @@ proof fn is_grown(file: Study) {
   counting.merged_keeps_items(today, new)
 }
 
-proof fn sweep_starts(file: Study) { claim file.has_passed(file.grown()[..0], Progress {}, 0) }
-
 proof fn passes_stretch(
   file: Study,
   done: [Item],
@@ -93,10 +78,6 @@ proof fn passes_stretch(
   claim file.has_passed(done + steps.items, after, joined) and steps.is_rising()
 
   is_grown(file)
-  steps.has_hashes()
-  prove every i, item in steps.items { file.grown()[done.size + i] == item }
-  prove done.is_empty() or file.grown()[done.size - 1].hash == before.hash
-  prove every at in 1..steps.items.size { steps.items[at - 1].hash <= steps.items[at].hash }
 }
 
 proof fn walks_stretch(was: Pass, pass: Pass, done: [Item], steps: Stretch) {
@@ -119,11 +100,6 @@ proof fn is_partway_after(file: Study, done: [Item], progress: Progress, joined:
   is_grown(file)
   merging_keeps_today(today, forecast_items(file.newcomers)[joined..])
   record.parts_are_in_order(done, rest, [])
-  prove every i, item in rest { file.grown()[done.size + i] == item }
-  prove done.is_empty() or file.grown()[done.size - 1].hash == progress.hash
-  prove every item in rest { group_at(progress.hash, tried) <= group_at(item.hash, tried) } by {
-    walk.groups_rise(progress.hash, item.hash, tried)
-  }
 
   walk.counts_exactly(file.grown(), tried)
   walk.goes_on(walk.Walk {}, done, rest, tried)
@@ -136,10 +112,7 @@ proof fn idle_items_add_nothing(items: [Item], idle: [Item], tried: Layout) {
   decreases idle.size
   claim overflow_reads(items + idle, tried) == overflow_reads(items, tried)
 
-  if idle.size > 0 {
-    idle_items_add_nothing(items, idle[..idle.size - 1], tried)
-    prove (items + idle)[..items.size + idle.size - 1] == items + idle[..idle.size - 1]
-  }
+  if idle.size > 0 { idle_items_add_nothing(items, idle[..idle.size - 1], tried) }
 }
 
 proof fn is_finished_after(file: Study, done: [Item], progress: Progress, joined: Int, pass: Pass) {
@@ -152,7 +125,6 @@ proof fn is_finished_after(file: Study, done: [Item], progress: Progress, joined
   is_grown(file)
   prove file.grown() == done + rest
   prove today_of(rest).is_empty()
-  record.parts_are_in_order([], done, rest)
   walk.counts_exactly(done, pass.layout)
   idle_items_add_nothing(done, rest, pass.layout)
 }
