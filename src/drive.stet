@@ -12,9 +12,20 @@ pub fn Drive.read_cost(self, reads: Reads, page_size: PageSize) -> i128 {
   i128(reads) * (@seek.micros() * @bytes_per_second + page_size * 1_000_000)
 }
 
+// A pass transfers every page, and seeks for each that isn't primary. This is the microseconds that
+// it takes, times the rate.
+pub spec fn Drive.pass_work(self, counts: Counts, page_size: Int) -> Int {
+  seeks = counts.overflow + counts.separate
+  seeks * @seek.micros() * @bytes_per_second + (counts.primary + seeks) * page_size * 1_000_000
+}
+
 // Returns the time to read or write a whole file, rounded up to a microsecond. The primary pages
 // lie in order, so only the others need a seek.
 pub fn Drive.pass_time(self, counts: Counts, page_size: PageSize) -> Duration {
+  spec exact = @pass_work(counts, page_size)
+  claim exact <= result.micros() * @bytes_per_second < exact + @bytes_per_second
+  claim 0 <= result.micros() < 1 << 58
+
   seeks = Int(counts.overflow) + Int(counts.separate)
   bytes = counts.pages() * page_size
   transfer = (i128(bytes) * 1_000_000 + @bytes_per_second - 1) / @bytes_per_second

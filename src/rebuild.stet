@@ -62,9 +62,19 @@ pub fn Rebuild.saving(self) -> Int {
 pub fn Rebuild.time(self) -> Duration {
   claim never panics
 
+  // It's rounded up, by less than a microsecond for each file.
+  spec exact = @drive.pass_work(@before.counts, @before.layout.page_size)
+    + @drive.pass_work(@after.counts, @after.layout.page_size)
+  claim exact <= result.micros() * @drive.bytes_per_second < exact + 2 * @drive.bytes_per_second
+
   @drive.pass_time(@before.counts, @before.layout.page_size)
     + @drive.pass_time(@after.counts, @after.layout.page_size)
 }
 
 // The old file is kept until morning, so the whole of the new one needs free space.
-pub fn Rebuild.bytes(self) -> Int { @after.bytes() }
+pub fn Rebuild.bytes(self) -> Int {
+  spec counts = @after.counts
+  claim result == (counts.primary + counts.overflow + counts.separate) * @after.layout.page_size
+
+  @after.bytes()
+}
