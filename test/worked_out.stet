@@ -181,8 +181,14 @@ fn trial_numbers(words: [Text]) -> List<Int>? {
   numbers_in(words[unit - 4..unit - 1]) + numbers_in(words[unit + 1..])
 }
 
+// A built program's panic doesn't show its values, so they're printed first.
+fn wrong(what: Str) -> never {
+  io.print_error("{what}\n")
+  panic("a report is wrong")
+}
+
 fn check_that(is_right: Bool, what: Str) {
-  if not is_right { panic("wrong: {what}") }
+  if not is_right { wrong(what) }
 }
 
 fn check_layouts(file: File) {
@@ -217,7 +223,7 @@ fn check_plan(files: [File], minutes: Int, megabytes: Int, at_once: Int) {
       check_that(trial_numbers(lines[layouts_at]) == file.present.numbers(), "{lines[layouts_at]}")
       rebuilt = lines[layouts_at + 1]
       chosen = file.best.first_where(best => trial_numbers(rebuilt) == best.after.numbers())
-        else panic("wrong: {rebuilt} isn't one of {file.name}'s best layouts")
+        else wrong("{rebuilt} isn't one of {file.name}'s best layouts")
 
       Counts { overflow, separate, reads: own_reads } = chosen.after.today
       for line in lines[copies_at..copies_at + 2] {
@@ -241,7 +247,7 @@ fn check_plan(files: [File], minutes: Int, megabytes: Int, at_once: Int) {
   }
 
   // The verdict has the number of layouts, after any reads a day that it may have missed.
-  verdict = lines.first_where(line => line.has("search")) else panic("wrong: there's no verdict")
+  verdict = lines.first_where(line => line.has("search")) else wrong("there's no verdict")
   missed = if numbers_in(verdict) is [daily, _] { 2 * daily } else { 0 }
   for start in 0..=files.size - at_once {
     var others = total
