@@ -91,11 +91,11 @@ pub fn Draft.first_choice(self) -> Choice {
   @in_given_order(@best)
 }
 
-pub fn Draft.final_choice(self) -> Choice {
+pub fn Draft.final_choice(self, widest: Int = max_width) -> Choice {
   claim result.fits(@files, @budget) and result.owns_up(@files, @budget)
 
   offer_count = @files.sum(offers => offers.size + 1)
-  @choice_at((max_extensions / max(offer_count, 1)).clamp(narrow_width, max_width))
+  @choice_at(min(max(max_extensions / max(offer_count, 1), narrow_width), widest))
 }
 
 fn Draft.choice_at(self, width: Int) -> Choice {

@@ -116,3 +116,39 @@ test "it makes the plain search's choice among many close ones" (seed: u16) {
   expect choose_with_widths(files, budget, widths)
     == plain_knapsack.choose_with_widths(files, budget, widths)
 }
+
+// Returns each file that could swap its pick for an offer that fits in what the others leave, and
+// that saves more, or as much in less time, or as much in the same time and less disk.
+fn short_changed(choice: Choice, files: [List<Offer>], budget: Budget) -> List<Int> {
+  own = List.filled_by(files.size, i => choice.picks[i].map(at => files[i][at]) else Offer {})
+  time_left = budget.time - own.sum(offer => offer.time)
+  bytes_left = budget.bytes - own.sum(offer => offer.bytes)
+  List.filled_by(files.size, i => i).filter(i => files[i].any(other => {
+    other.time <= own[i].time + time_left
+      and other.bytes <= own[i].bytes + bytes_left
+      and (-other.saving, other.time, other.bytes) < (-own[i].saving, own[i].time, own[i].bytes)
+  }))
+}
+
+// Each file's last offer saves the most, but is the worst value, so the beam has no room for it.
+test "a site with too many choices to try still uses the time that's left" {
+  var offers =
+    List.filled_by(99, k => Offer { time: 7000 + k, bytes: 900 - k, saving: 70_000 + 9 * k })
+  offers.push(Offer { time: 8000, bytes: 900, saving: 71_000 })
+  files = List.filled(40, offers)
+  budget = Budget { time: 75_000, bytes: 1 << 40 }
+  choice = Draft.new(files, budget).final_choice(widest: 100)
+  expect short_changed(choice, files, budget) == []
+}
+
+// The slower offer leaves more disk, which the small files turn out not to need.
+test "of a file's offers that save as much, the quickest that fits is picked" {
+  quick = Offer { time: 1, bytes: 5005, saving: 5000 }
+  slow = Offer { time: 9, bytes: 5000, saving: 5000 }
+  var files: List<List<Offer>> = [[quick, slow]]
+  for i in 0..12 {
+    files.push([Offer { time: 1, bytes: 10 * (20 + i * i), saving: 20 + i * i }])
+  }
+
+  expect choose(files, Budget { time: 1000, bytes: 6205 }).picks[0] == 0
+}
