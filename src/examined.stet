@@ -75,6 +75,7 @@ pub spec fn Confirmed.is_for(self, files: [Examined]) -> Bool {
 pub fn Confirmed.new(files: [Examined], allowance: Allowance) -> Confirmed {
   claim result.is_for(files) and result.plan.allowance == allowance
   claim result.plan.owns_up(files.map(file => file.findings))
+  claim result.plan.wastes_nothing(files.map(file => file.findings))
 
   // No file is given a layout in which its accesses really take more reads, today or later.
   claim every i, slot in result.plan.rebuilds {

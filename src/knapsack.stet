@@ -43,6 +43,14 @@ pub spec fn Choice.owns_up(self, files: [List<Offer>], budget: Budget) -> Bool {
   }
 }
 
+// Whether no file has a better offer that fits in what the other files' picks leave.
+pub spec fn Choice.wastes_nothing(self, files: [List<Offer>], budget: Budget) -> Bool {
+  offers = taken(files, @picks)
+  time_left = budget.time - offers.sum(offer => offer.time)
+  bytes_left = budget.bytes - offers.sum(offer => offer.bytes)
+  every i, own in offers { own.is_best_within(files[i], time_left, bytes_left) }
+}
+
 pub spec fn Choice.upper_bound(self) -> Int { @saving + @most_missed.to_int_clamped(0) }
 
 // A quick, narrow pass finds a good answer, which lets the wide pass rule out most of its choices.
@@ -93,6 +101,7 @@ pub fn Draft.first_choice(self) -> Choice {
 
 pub fn Draft.final_choice(self, widest: Int = max_width) -> Choice {
   claim result.fits(@files, @budget) and result.owns_up(@files, @budget)
+  claim result.wastes_nothing(@files, @budget)
 
   offer_count = @files.sum(offers => offers.size + 1)
   @choice_at(min(max(max_extensions / max(offer_count, 1), narrow_width), widest))

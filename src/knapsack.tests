@@ -152,3 +152,15 @@ test "of a file's offers that save as much, the quickest that fits is picked" {
 
   expect choose(files, Budget { time: 1000, bytes: 6205 }).picks[0] == 0
 }
+
+test "however short the search is cut, no better offer fits in what's left" (seed: u16) {
+  var rng = random.new(seed)
+  files = random_files(seed, 1 + rng.below(12), 1)
+    .map(offers => offers.map(offer => Offer { ..offer, saving: 1 + offer.saving / 40 }))
+  budget = Budget { time: rng.below(600), bytes: rng.below(600) }
+  draft = Draft.new(files, budget, 1 + rng.below(3))
+  choice = draft.final_choice(widest: 1 + rng.below(5))
+  expect_consistent(choice, files, budget)
+  expect short_changed(choice, files, budget) == []
+  expect choice.saving >= draft.first_choice().saving
+}

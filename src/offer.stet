@@ -17,6 +17,17 @@ pub spec fn Offer.is_no_worse_than(self, other: Offer) -> Bool {
   @time <= other.time and @bytes <= other.bytes and @saving >= other.saving
 }
 
+// Whether none of the others would be a better use of this offer's time and bytes, and some that
+// are spare. One is better if it saves more, or else is quicker, or else is smaller.
+pub spec fn Offer.is_best_within(self, others: [Offer], spare_time: Int, spare_bytes: Int) -> Bool {
+  every other in others {
+    other.time > @time + spare_time
+      or other.bytes > @bytes + spare_bytes
+      or other.saving < @saving
+      or (other.saving == @saving and (@time, @bytes) <= (other.time, other.bytes))
+  }
+}
+
 // Drops each item if another saves as much for no more time and no more bytes. Of equal items, the
 // first stays. The rest are returned from the greatest saving down, with the quickest first.
 pub fn unbeaten<T: Copy>(take items: List<T>, offer_of: fn(T) -> Offer) -> List<T> {

@@ -52,6 +52,15 @@ pub spec fn Plan.owns_up(self, files: [Findings]) -> Bool {
   }
 }
 
+// Whether no file was found to have a better rebuild that fits in what the other files leave.
+pub spec fn Plan.wastes_nothing(self, files: [Findings]) -> Bool {
+  time_left = @allowance.window.micros() - @rebuilds.sum(micros_of)
+  bytes_left = @allowance.disk_bytes - @rebuilds.sum(bytes_of)
+  @rebuilds.size == files.size and every i, slot in @rebuilds {
+    offer_in(slot).is_best_within(offers_in(files)[i], time_left, bytes_left)
+  }
+}
+
 pub spec fn is_alternative(others: [Rebuild?], files: [Findings], allowance: Allowance) -> Bool {
   others.size == files.size
     and others.sum(micros_of) <= allowance.window.micros()
@@ -103,6 +112,10 @@ pub fn Plan.new(files: [Findings], allowance: Allowance, choice: Choice) -> Plan
   claim result.rebuilds.sum(saving_of) == choice.saving
     and identical(result.most_missed, choice.most_missed)
   claim if choice.owns_up(offers_in(files), allowance.budget()) { result.owns_up(files) }
+  claim if choice.wastes_nothing(offers_in(files), allowance.budget()) {
+    result.wastes_nothing(files)
+  }
+
   claim result.allowance == allowance and result.rebuilds.size == files.size
   claim every i, slot in result.rebuilds {
     if slot is some(chosen) { files[i].rebuilds.has(chosen) }

@@ -109,6 +109,7 @@ pub fn layouts(file: Study, findings: Findings) -> Text {
 
 pub fn night(files: [Examined], months: Months, tonight: Confirmed) -> Text {
   proved require tonight.is_for(files) and tonight.plan.owns_up(files.map(file => file.findings))
+  proved require tonight.plan.wastes_nothing(files.map(file => file.findings))
 
   plan = tonight.plan
   count = plan.rebuilds.count(slot => slot is not none)
