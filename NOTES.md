@@ -13,6 +13,7 @@
 4. Tonight's rebuilds fit in my disk allowance.
 5. I'm never told to rebuild a file into a slower layout, either for today's records or once it has grown.
 6. No other choice among the tested layouts saves more reads, or else the plan says how much it may have missed.
+7. No file could have had a better tested layout out of the time and disk that the plan leaves unused.
 
 ## Other rules
 - For each page size, the tested thresholds are the present one, the powers of two from a sixteenth of a page to four pages, and 1,073,741,824, which stores nothing separately. Of those that divide the records alike, only one is tested, and the present one is preferred.

@@ -3,6 +3,7 @@
 // It takes the files in turn, and keeps each partial choice that nothing beats and whose ceiling is
 // above the best known answer. That's exact. But the problem is NP-hard, so when there are too many
 // partial choices it keeps the most promising, and reports the highest ceiling that it gave up on.
+// Last, it gives any file a better offer that fits in what's left of the budget.
 part proofs/knapsack
 
 import ./beam { Beam, Goal, Step }
@@ -104,7 +105,8 @@ pub fn Draft.final_choice(self, widest: Int = max_width) -> Choice {
   claim result.wastes_nothing(@files, @budget)
 
   offer_count = @files.sum(offers => offers.size + 1)
-  @choice_at(min(max(max_extensions / max(offer_count, 1), narrow_width), widest))
+  width = min(max(max_extensions / max(offer_count, 1), narrow_width), widest)
+  topped_up(@choice_at(width), @files, @budget)
 }
 
 fn Draft.choice_at(self, width: Int) -> Choice {
@@ -144,6 +146,54 @@ fn Draft.in_given_order(self, choice: Choice) -> Choice {
   }
 
   Choice { ..choice, picks }
+}
+
+// A beam that was cut may have dropped a better offer that fits in what its choice leaves unused.
+// This swaps those in. A swap can free time or disk for an earlier file, so it goes round until
+// there are none.
+fn topped_up(take choice: Choice, files: [List<Offer>], budget: Budget) -> Choice {
+  proved require choice.fits(files, budget)
+  claim result.fits(files, budget) and result.wastes_nothing(files, budget)
+  claim result.upper_bound() >= (old choice).upper_bound()
+
+  loop {
+    invariant choice.fits(files, budget) and choice.upper_bound() >= (old choice).upper_bound()
+
+    if not choice.swap_in_better(files, budget) { return choice }
+  }
+}
+
+// Gives each file in turn its first better offer that fits. Returns whether there were any.
+fn Choice.swap_in_better(edit self, files: [List<Offer>], budget: Budget) -> Bool {
+  proved require @fits(files, budget)
+  claim @fits(files, budget) and @upper_bound() >= (old self).upper_bound()
+  claim result or @wastes_nothing(files, budget)
+
+  var own = List.filled_by(files.size, i => @picks[i].map(pick => files[i][pick]) else Offer {})
+  var time = own.sum(one => one.time), bytes = own.sum(one => one.bytes), has_swapped = false
+  for i, offers in files {
+    invariant @picks.size == files.size and own == taken(files, @picks)
+    invariant time == own.sum(one => one.time) <= budget.time
+    invariant bytes == own.sum(one => one.bytes) <= budget.bytes
+    invariant old @saving <= @saving == own.sum(one => one.saving)
+    invariant has_swapped or every j in 0..i {
+      own[j].is_best_within(files[j], budget.time - time, budget.bytes - bytes)
+    }
+
+    was = own[i]
+    room = Budget { time: budget.time - time + was.time, bytes: budget.bytes - bytes + was.bytes }
+    pick = offers.find_where(other => room.covers(other) and offer.comes_before(other, was))
+      else continue
+    better = offers[pick]
+    @picks[i] = pick
+    own[i] = better
+    time += better.time - was.time
+    bytes += better.bytes - was.bytes
+    @saving += better.saving - was.saving
+    has_swapped = true
+  }
+
+  has_swapped
 }
 
 fn largest_share(offers: [Offer], budget: Budget) -> F64 {
