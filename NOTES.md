@@ -5,6 +5,7 @@
 - **When is an old file's space free again?** The planner takes the safe reading: not until morning. So all of the night's new copies have to fit in the disk allowance together.
 - **Is a layout with fewer but larger reads slower?** It can be. The planner maximizes the page reads saved, as SPEC.md says, but refuses a layout whose reads would take longer. So it favors large pages.
 - **Is every saved read worth its disk?** The planner says yes. Given a generous allowance, it will make a file several times larger for the last 1% of its reads. A smaller `--disk` stops that.
+- **Should more crowded layouts be tested?** Apart from the present number of groups, none is tested whose groups average over four pages. That matters when `--disk` is less than about 12% above a badly overflowed file's size. One 20.6 MiB file with `--disk 22M` is planned at 148 million reads a day, where 150 groups would fit and take 12 million. Testing such counts would add layouts to every search.
 
 ## Rules that must always hold
 1. The pages and reads that are predicted for my records are exactly those of the rebuilt copy.

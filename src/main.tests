@@ -145,7 +145,9 @@ test "a tighter allowance gives a cheaper plan, or none" with scenarios {
     for tight in ["--window 16ms --disk 1G", "--window 1h --disk 1535", "--window 0s --disk 0"] {
       output = run_command("plan site {tight}").stdout
       expect output.starts_with("Rebuild 0 of 2 files tonight.")
-      expect output.contains("ORDERS      no better layout fits the time and disk, even by itself")
+      expect output.contains(
+        "ORDERS      no better tested layout fits the time and disk, even by itself"
+      )
     }
   })
 }

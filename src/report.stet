@@ -148,7 +148,7 @@ fn files_left(files: [Examined], plan: Plan) -> Text {
     } else if better.any(rebuild => plan.allowance.covers(rebuild)) {
       "the time and disk are better spent on other files"
     } else {
-      "no better layout fits the time and disk, even by itself"
+      "no better tested layout fits the time and disk, even by itself"
     }
 
     rows.push([files[i].name, reason])
