@@ -8,6 +8,11 @@ test "it reads each file's layout" {
     ]
 }
 
+test "other columns may share a name" {
+  expect parse("note,name,groups,page_size,threshold,growth,note\nx,A,7,512,0,2.5,y\n")
+    == parse("{header}A,7,512,0,2.5\n")
+}
+
 test "a value that's out of range is refused, with its column" {
   expect parse("{header}{each("\"\"", "..", "a/b", "a\tb")},1,512,0,2.5\n") fails csv.RecordError {
     column: "name",

@@ -22,6 +22,11 @@ test "an export may have quotes, CR LF and other columns" {
   expect rows_of("accesses,note,key,length\r\n3,x,\"a,\"\"b\",20\r\n") == [("a,\"b", 20, 3)]
 }
 
+test "other columns may share a name" {
+  key = each("a", "\"a\"")
+  expect rows_of("FILLER,key,length,FILLER,accesses\nx,{key},20,y,3\n") == [("a", 20, 3)]
+}
+
 test "a file may have no records" { expect rows_of(header).is_empty() }
 
 // Returns two different keys that have the same hash.
