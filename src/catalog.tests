@@ -1,3 +1,6 @@
+import random
+import ./model
+
 const header = "name,groups,page_size,threshold,growth\n"
 
 test "it reads each file's layout" {
@@ -11,6 +14,20 @@ test "it reads each file's layout" {
 test "other columns may share a name" {
   expect parse("note,name,groups,page_size,threshold,growth,note\nx,A,7,512,0,2.5,y\n")
     == parse("{header}A,7,512,0,2.5\n")
+}
+
+test "other columns change nothing, whatever they're called and wherever they are" (seed: u32) {
+  var rng = random.new(seed)
+  text = "{header}A,7,512,0,2.5\nB,1,1024,800,0\n"
+  expect parse(model.with_other_columns(text, edit rng)) == parse(text)
+}
+
+test "a column that's needed can't come twice" {
+  column = each("name", "groups", "page_size", "threshold", "growth")
+  expect parse("{column},{header}512,A,7,512,0,2.5\n") fails csv.ParseError {
+    line: 1,
+    kind: :duplicate_column,
+  }
 }
 
 test "a value that's out of range is refused, with its column" {

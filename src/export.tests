@@ -27,6 +27,19 @@ test "other columns may share a name" {
   expect rows_of("FILLER,key,length,FILLER,accesses\nx,{key},20,y,3\n") == [("a", 20, 3)]
 }
 
+test "other columns change nothing, whatever they're called and wherever they are" (seed: u32) {
+  var rng = random.new(seed)
+  text = model.made_up_csv(5, seed)
+  expect rows_of(model.with_other_columns(text, edit rng)) == rows_of(text)
+}
+
+test "a column that's needed can't come twice" {
+  expect parse("{each("key", "length", "accesses")},{header}1,a,1,1\n") fails csv.ParseError {
+    line: 1,
+    kind: :duplicate_column,
+  }
+}
+
 test "a file may have no records" { expect rows_of(header).is_empty() }
 
 // Returns two different keys that have the same hash.

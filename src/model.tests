@@ -43,6 +43,18 @@ pub fn made_up_csv(count: Int, seed: Int) -> Text {
   text
 }
 
+// Returns a CSV that has no quotes, with some columns that the program doesn't use put into it.
+pub fn with_other_columns(text: Str, edit rng: random.Rng) -> Text {
+  var rows = text.lines().map(line => line.split(',').map(cell => "{cell}"))
+  for _ in 0..rng.below(6) {
+    at = rng.below(rows[0].size + 1)
+    cell = ["", "note", "Key", "7", "\"note\"", "\"two\nlines, and a comma\""][rng.below(6)]
+    for edit row in rows { row.insert(at, cell) }
+  }
+
+  rows.map(row => "{row.join(",")}\n").join("")
+}
+
 pub fn made_up(count: Int, seed: Int) -> Records {
   export.parse(made_up_csv(count, seed)) catch e { panic("the rows are valid: {e}") }
 }
