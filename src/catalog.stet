@@ -1,5 +1,6 @@
 // Reads the catalog, which lists a system's hashed files and their present layouts.
 import csv
+import ./column_names
 import ./growth { Percent }
 import ./layout { Groups, Layout, PageSize, Threshold }
 
@@ -39,7 +40,7 @@ pub fn parse(text: Str) -> List<Listing> {
     }
   }
 
-  listings = csv.decode<Listing>(text, ',')
+  listings = decode(text)
   var names = Set<Text>()
   for listing in listings {
     if names.has(listing.name) { fail RepeatedName { name: listing.name } }
@@ -47,4 +48,12 @@ pub fn parse(text: Str) -> List<Listing> {
   }
 
   listings
+}
+
+// The library can only allow every repeated column or none, so the header is checked first.
+fn decode(text: Str) -> List<Listing> {
+  var reader = csv.reader(text, ',')
+  _ = column_names.read(edit reader, csv.column_names<Listing>())
+  header_rules = csv.HeaderRules { duplicate_names: :first }
+  csv.decode_with<Listing>(text, csv.Options { header_rules, max_row_bytes: text.size })
 }

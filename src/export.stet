@@ -1,6 +1,7 @@
 // Reads a file's exported records. Each key is hashed once, here or in lines.stet.
 import csv
 import xxh
+import ./column_names
 import ./lines { Columns, Lines, margin }
 import ./record { Record }
 import ./records { Records, Sorter, max_accesses, max_bytes, max_length, max_records }
@@ -87,9 +88,12 @@ pub inline fn read_from<E>(
 // Returns an export's first line and its columns, if that line is a whole and valid header.
 fn header_of(bytes: [u8]) -> (List<u8>, Columns)? {
   line = bytes[..(try bytes.find('\n')) + 1]
-  reader = csv.named_reader(try line.utf8(), ',') catch _ { return none }
-  (copy line, try columns_of(reader.names, line.ends_with("\r\n")))
+  var reader = csv.reader(try line.utf8(), ',')
+  names = column_names.read(edit reader, needed_columns) catch _ { return none }
+  (copy line, try columns_of(names, line.ends_with("\r\n")))
 }
+
+const needed_columns: List<Text> = ["key", "length", "accesses"]
 
 fn columns_of(names: [Text], has_returns: Bool) -> Columns? {
   Columns {
@@ -153,10 +157,15 @@ fn Reading.add_lines(
 fn Reading.add_rows(edit self, text: Str) fails Invalid | csv.ParseError {
   lines_done = @totals.records
   {
-    var reader = csv.named_reader(text, ',')
-    columns = columns_of(reader.names, false) else fail Invalid.line(1, :missing_column)
+    var reader = csv.reader(text, ',')
+    names = column_names.read(edit reader, needed_columns)
+    columns = columns_of(names, false) else fail Invalid.line(1, :missing_column)
     while reader.next() {
       row = reader.row
+      if row.size != columns.cells {
+        fail csv.ParseError { line: reader.line, kind: :wrong_cell_count }
+      }
+
       record = record_of(
         row[columns.key],
         row[columns.length],

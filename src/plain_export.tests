@@ -6,14 +6,22 @@ import ./export { Invalid }
 pub data Row { hash: u32, key: Text, length: Int, accesses: Int }
 
 pub fn rows_of(text: Str) -> List<Row> {
-  var reader = csv.named_reader(text, ',')
+  var reader = csv.reader(text, ',')
+  if not reader.next() { fail Invalid.line(1, :missing_column) }
+  names = copy reader.row
+  used = names.filter(name => name is "key" | "length" | "accesses")
+  if Set.of(used).size < used.size {
+    fail csv.ParseError { line: reader.line, kind: :duplicate_column }
+  }
+
   columns = ["key", "length", "accesses"].map(wanted => {
-    reader.names.find_where(name => name == wanted) else fail Invalid.line(1, :missing_column)
+    names.find_where(name => name == wanted) else fail Invalid.line(1, :missing_column)
   })
 
   var rows = List<Row>(), total_bytes = 0, total_accesses = 0
   while reader.next() {
     line = reader.line
+    if reader.row.size != names.size { fail csv.ParseError { line, kind: :wrong_cell_count } }
     key = reader.row[columns[0]]
     if not (1 <= key.size <= 65_535) { fail Invalid.line(line, :bad_key) }
     length = reader.row[columns[1]].bytes.parse_digits_max(10, 1 << 30)
