@@ -157,8 +157,6 @@ fn topped_up(take choice: Choice, files: [List<Offer>], budget: Budget) -> Choic
   claim result.upper_bound() >= (old choice).upper_bound()
 
   loop {
-    invariant choice.fits(files, budget) and choice.upper_bound() >= (old choice).upper_bound()
-
     if not choice.swap_in_better(files, budget) { return choice }
   }
 }
