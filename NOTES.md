@@ -6,7 +6,7 @@
 - **Is a layout with fewer but larger reads slower?** It can be. The planner maximizes the page reads saved, as SPEC.md says, but refuses a layout whose reads would take longer. So it favors large pages.
 - **Is every saved read worth its disk?** The planner says yes. Given a generous allowance, it will make a file several times larger for the last 1% of its reads. A smaller `--disk` stops that.
 - **Should more crowded layouts be tested?** Apart from the present number of groups, none is tested whose groups average over four pages. That matters when `--disk` is less than about 12% above a badly overflowed file's size. One 20.6 MiB file with `--disk 22M` is planned at 148 million reads a day, where 150 groups would fit and take 12 million. Testing such counts would add layouts to every search.
-- **How near the best does a large site's plan have to be?** The choice among files takes a few seconds at most, so it can be cut short. It's usually within 0.1% of the best saving. But with 1,000 alike files and time for only 24, it saved 2% less than it did given just 30 of them, and said that it might be 4% short.
+- **How near the best does a large site's plan have to be?** The choice among files takes a few seconds at most, so it can be cut short. On made-up sites of varied files, it was within 0.1% of the best saving. But with 1,000 alike files and time for only 24, it saved 2% less than it did given just 30 of them, and said that it might be 4% short.
 - **Should an export have to end in a line break?** It doesn't, as CSV allows. So one that's cut short inside its last number, or between lines, is planned on without warning. A record count in the catalog would catch more.
 
 ## Rules that must always hold
