@@ -152,6 +152,110 @@ test "a tighter allowance gives a cheaper plan, or none" with scenarios {
   })
 }
 
+test "a file is given more groups where they take no more disk" with scenarios {
+  expected = """
+    Rebuild 1 of 1 file tonight.
+
+    file    layout   groups    page  threshold       size  reads/day  in 3 months   time
+    ORDERS  present       1  16,384      2,000  416.0 KiB      5,259        5,259
+            rebuilt       2  16,384      2,000  416.0 KiB      2,749        2,749  596ms
+
+    time         596ms of 1h00m00s
+    disk         416.0 KiB of 416.0 KiB
+    reads/day    from 5,259 to 2,749 (47.7% fewer)
+    in 3 months  from 5,259 to 2,749 (47.7% fewer)
+    search       the best choice among 316 layouts
+
+    rebuilt copy  counts     primary  overflow  separate  reads/day
+    ORDERS        predicted        2        24         0      2,749
+                  measured         2        24         0      2,749
+
+    The copies match the predictions, and every record survived.
+
+    """
+  with_tool(() => {
+    rows = List.filled_by(400, i => "{i},1020,1\n").join("")
+    write_file("site/catalog.csv", "{catalog_header}ORDERS,1,16384,2000,0\n")
+    write_file("site/records/ORDERS.csv", records_header + rows)
+    expect run_command("plan site --window 1h --disk 416K") == CommandResult { stdout: expected }
+  })
+}
+
+test "a tight disk gets a crowded layout that fits it" with scenarios {
+  expected = """
+    Rebuild 1 of 1 file tonight.
+
+    file     layout   groups    page  threshold     size  reads/day  in 3 months  time
+    HISTORY  present       3   4,096      3,200  1.2 MiB     67,459       69,180
+             rebuilt      13  16,384      3,200  1.3 MiB      4,656        4,760    4s
+
+    time         4s of 1h00m00s
+    disk         1.3 MiB of 1.3 MiB
+    reads/day    from 67,459 to 4,656 (93.1% fewer)
+    in 3 months  from 69,180 to 4,760 (93.1% fewer)
+    search       the best choice among 535 layouts
+
+    rebuilt copy  counts     primary  overflow  separate  reads/day
+    HISTORY       predicted       13        70         0      4,656
+                  measured        13        70         0      4,656
+
+    The copies match the predictions, and every record survived.
+
+    """
+  with_tool(() => {
+    rows = List.filled_by(500, i => "H{i},{2000 + 53 * i % 1100},{1 + i % 4}\n").join("")
+    write_file("site/catalog.csv", "{catalog_header}HISTORY,3,4096,3200,1\n")
+    write_file("site/records/HISTORY.csv", records_header + rows)
+    expect run_command("plan site --window 1h --disk 1360K") == CommandResult { stdout: expected }
+  })
+}
+
+test "layouts lists the crowded layouts among the others" with scenarios {
+  expected = """
+    PARTS: 300 records (about 318 in 3 months), 600 accesses a day
+
+    layout   groups    page  threshold       size  reads/day  in 3 months   time
+    present       2   8,192      2,000  496.0 KiB      9,582       10,169
+    1            57  16,384      2,000  912.0 KiB        600          600  824ms
+    2            51  16,384      2,000  848.0 KiB        603          611  825ms
+    3            41  16,384      2,000  768.0 KiB        612          615  845ms
+    4            33  16,384      2,000  752.0 KiB        676          688  897ms
+    5            30  16,384      2,000  720.0 KiB        690          712  897ms
+    6            24  16,384      2,000  688.0 KiB        766          786  922ms
+    7            52   8,192      2,000  680.0 KiB        785          801     2s
+    8            47   8,192      2,000  672.0 KiB        808          836     2s
+    9            21  16,384      2,000  672.0 KiB        830          851  934ms
+    10           42   8,192      2,000  648.0 KiB        846          869     2s
+    11           19  16,384      2,000  656.0 KiB        872          890  938ms
+    12           38   8,192      2,000  640.0 KiB        894          923     2s
+    13           17  16,384      2,000  624.0 KiB        913          952  930ms
+    14           30   8,192      2,000  600.0 KiB      1,022        1,070     2s
+    15           27   8,192      2,000  592.0 KiB      1,113        1,153     2s
+    16           12  16,384      2,000  592.0 KiB      1,145        1,176  946ms
+    17           24   8,192      2,000  584.0 KiB      1,196        1,232     2s
+    18           10  16,384      2,000  576.0 KiB      1,263        1,319  950ms
+    19           48   4,096      2,000  572.0 KiB      1,269        1,315     2s
+    20           20   8,192      2,000  568.0 KiB      1,322        1,377     2s
+    21            9  16,384      2,000  544.0 KiB      1,367        1,423  934ms
+    22           10   8,192      2,000  528.0 KiB      2,186        2,311     2s
+    23           13   4,096      2,000  524.0 KiB      3,256        3,421     2s
+    24            3  16,384      2,000  512.0 KiB      3,393        3,557  959ms
+    25           18   2,048      2,000  510.0 KiB      4,796        5,045     3s
+    26            8   4,096      2,000  508.0 KiB      5,108        5,460     2s
+    27           12   2,048      2,000  500.0 KiB      6,948        7,224     3s
+    28            5   4,096      2,000  500.0 KiB      7,642        8,152     2s
+
+    Tested 318 layouts. Each one listed saves the most reads for its time and size.
+
+    """
+  with_tool(() => {
+    rows = List.filled_by(300, i => "P{i},{1400 + 37 * i % 500},{1 + i % 3}\n").join("")
+    write_file("site/catalog.csv", "{catalog_header}PARTS,2,8192,2000,2\n")
+    write_file("site/records/PARTS.csv", records_header + rows)
+    expect run_command("layouts site PARTS") == CommandResult { stdout: expected }
+  })
+}
+
 // Two groups would halve this file's reads for no more disk, but so few aren't among those tested.
 test "a plan only says that no layout fits of those that it tested" with scenarios {
   with_tool(() => {
