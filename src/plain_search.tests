@@ -90,5 +90,11 @@ fn group_ladder(
     ladder.push_unique(groups.ceil().to_int_clamped(1, 100_000_000))
   }
 
+  var crowded = bytes.ceil_div(page_size - 8).ceil_div(4).clamp(1, 100_000_000)
+  while crowded != 1 {
+    crowded -= crowded.ceil_div(3)
+    if not ladder.has(crowded) { ladder.push(crowded) }
+  }
+
   ladder
 }

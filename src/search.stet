@@ -358,6 +358,13 @@ fn thresholds_for(page_size: PageSize, present: Layout) -> List<Threshold> {
 
 // Returns the present number of groups, and others that are each a fixed ratio above the last.
 fn group_ladder(page_size: PageSize, split: Split, present: Groups) -> List<Groups> {
+  // However crowded a layout has to be to fit the disk, one that's near it is tested.
+  claim every wanted: Groups {
+    if wanted * 4 * (page_size - 8) <= split.bytes {
+      any groups in result { is_near(groups, wanted) }
+    }
+  }
+
   room = F64(layout.page_room(page_size))
   fewest = max(F64(split.bytes) / room / highest_load, 1.0)
   most = max(F64(split.grown_bytes) / room / lowest_load, 1.0)
@@ -371,3 +378,6 @@ fn group_ladder(page_size: PageSize, split: Split, present: Groups) -> List<Grou
 
   ladder
 }
+
+// Whether this is no more than the groups that are wanted, and at least two thirds of them.
+spec fn is_near(groups: Int, wanted: Int) -> Bool { 2 * wanted <= 3 * groups <= 3 * wanted }

@@ -48,6 +48,28 @@ test "giving up on layouts loses nothing that the plain search finds" (seed: u16
   expect search(file, drive) == plain_search.findings(file, drive)
 }
 
+test "any number of groups that the entries would fill is near one that's tested" (seed: u16) {
+  var rng = random.new(seed)
+  longest = [300, 3000, 40_000][rng.below(3)]
+  items = List.filled_by(1 + rng.below(50), _ => Record {
+    hash: u32.wrap(rng.next()),
+    length: u32(rng.below(longest)),
+    accesses: 1,
+    key_size: 9,
+  })
+
+  present = Layout { groups: 1 + rng.below(9), page_size: 512, threshold: rng.below(longest) }
+  field = Field.new(study_of(model.file_of(items), present, if seed % 3 == 0 { 0 } else { 10 }))
+  for split in field.splits {
+    tested = field.guesses
+      .map(guess => guess.layout)
+      .filter(tried => tried.page_size == split.page_size and tried.threshold == split.threshold)
+    for wanted in 1..=split.bytes.ceil_div(split.page_size - 8) {
+      expect tested.any(tried => tried.groups <= wanted <= tried.groups * 3 / 2)
+    }
+  }
+}
+
 test "a crowded file is brought close to one read for each access" {
   file = study_of(model.made_up(400, 1), Layout { groups: 3, page_size: 2048, threshold: 1600 })
   best = search(file, disk).rebuilds[0].after

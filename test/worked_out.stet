@@ -78,6 +78,12 @@ fn layouts_for(rows: [Row], grown: [Row], present: Layout) -> List<Layout> {
         groups = (fewest * (most / fewest).pow(F64(step) / 30.0)).ceil().to_int_clamped()
         layouts.push_unique(Layout { groups, page_size, threshold })
       }
+
+      var crowded = fewest.ceil().to_int_clamped()
+      while crowded > 1 {
+        crowded = 2 * crowded / 3
+        layouts.push_unique(Layout { groups: crowded, page_size, threshold })
+      }
     }
   }
 
