@@ -256,17 +256,17 @@ test "layouts lists the crowded layouts among the others" with scenarios {
   })
 }
 
-// Two groups would halve this file's reads for no more disk, but so few aren't among those tested.
+// Five groups would save this file reads and disk, but the tested counts go from 4 to 7.
 test "a plan only says that no layout fits of those that it tested" with scenarios {
   with_tool(() => {
     rows = List.filled_by(400, i => "{i},1020,1\n").join("")
-    write_file("site/catalog.csv", "{catalog_header}ORDERS,1,16384,2000,0\n")
+    write_file("site/catalog.csv", "{catalog_header}ORDERS,4,16384,2000,0\n")
     write_file("site/records/ORDERS.csv", records_header + rows)
-    untested = run_command("simulate site ORDERS --groups 2").stdout
-    expect untested.contains("present       1  16,384      2,000  416.0 KiB      5,259")
-    expect untested.contains("rebuilt       2  16,384      2,000  416.0 KiB      2,749")
+    untested = run_command("simulate site ORDERS --groups 5").stdout
+    expect untested.contains("present       4  16,384      2,000  448.0 KiB      1,490")
+    expect untested.contains("rebuilt       5  16,384      2,000  432.0 KiB      1,238")
 
-    expect run_command("plan site --window 1h --disk 416K").stdout
+    expect run_command("plan site --window 1h --disk 432K").stdout
       .contains("ORDERS      no better tested layout fits the time and disk, even by itself")
   })
 }

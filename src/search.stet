@@ -18,10 +18,10 @@ const page_sizes: List<PageSize> = [512, 1024, 2048, 4096, 8192, 16384]
 // The thresholds to try, in sixteenths of a page. The usual ones come first, and so win a tie.
 const threshold_sixteenths = [16, 8, 32, 4, 64, 2, 1]
 
-// The group counts run from enough to overfill the primary pages today, to enough to leave them
-// mostly empty once the file has grown. More than that would buy very few reads with much disk.
+// The usual group counts run from enough to overfill the primary pages today, to enough to leave
+// them mostly empty once the file has grown. More would buy very few reads with much disk.
 const ladder_size = 32
-const highest_load = 4.0
+const highest_load = 4
 const lowest_load = 0.15
 
 // `rebuilds` go from the greatest saving down, and leave out any that another beats on all counts.
@@ -191,10 +191,11 @@ fn Field.new(file: Study) -> Field {
       if seen.has(split.separate_records) { continue }
       seen.push(split.separate_records)
 
-      ladder = group_ladder(page_size, split, file.present.groups)
-      field.guesses.append(estimate.guesses(file, split, ladder))
-      field.split_numbers.grow_by(ladder.size, field.splits.size)
       field.splits.push(split)
+      for row in group_ladder(page_size, split, file.present.groups).chunks(estimate.lanes) {
+        field.guesses.append(estimate.guesses(file, split, row))
+        field.split_numbers.grow_by(row.size, field.splits.size - 1)
+      }
     }
   }
 
@@ -357,6 +358,7 @@ fn thresholds_for(page_size: PageSize, present: Layout) -> List<Threshold> {
 }
 
 // Returns the present number of groups, and others that are each a fixed ratio above the last.
+// Then come more crowded ones for a tight disk, each two thirds of the last, as far as 1.
 fn group_ladder(page_size: PageSize, split: Split, present: Groups) -> List<Groups> {
   // However crowded a layout has to be to fit the disk, one that's near it is tested.
   claim every wanted: Groups {
@@ -365,15 +367,27 @@ fn group_ladder(page_size: PageSize, split: Split, present: Groups) -> List<Grou
     }
   }
 
-  room = F64(layout.page_room(page_size))
-  fewest = max(F64(split.bytes) / room / highest_load, 1.0)
-  most = max(F64(split.grown_bytes) / room / lowest_load, 1.0)
+  room = layout.page_room(page_size)
+  fewest = max(F64(split.bytes) / F64(room) / F64(highest_load), 1.0)
+  most = max(F64(split.grown_bytes) / F64(room) / lowest_load, 1.0)
 
   var ladder: List<Groups> = [present]
   steps = ladder_size - 2
   for step in 0..=steps {
     groups = fewest * (most / fewest).pow(F64(step) / F64(steps))
     ladder.push_unique(groups.ceil().to_int_clamped(1, max_groups))  // The format allows no more.
+  }
+
+  // This starts where those did, but in integers, so that the claim doesn't rest on rounding.
+  first = split.bytes.ceil_div(highest_load * room).clamp(1, max_groups)
+  var crowded = first
+  while crowded > 0 {
+    invariant every wanted in crowded + 1..=first {
+      is_near(crowded, wanted) or any groups in ladder { is_near(groups, wanted) }
+    }
+
+    ladder.push_unique(crowded)
+    crowded = crowded * 2 / 3
   }
 
   ladder

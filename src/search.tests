@@ -3,6 +3,7 @@ import ./export
 import ./model { study_of }
 import ./plain_search
 import ./record { Record }
+import ./records
 
 const disk = Drive { seek: 8ms, bytes_per_second: 4 << 20 }
 
@@ -46,6 +47,21 @@ test "giving up on layouts loses nothing that the plain search finds" (seed: u16
     study_of(model.file_of(items, 1 + rng.below(9)), present, if seed % 3 == 0 { 0 } else { 10 })
   drive = Drive { seek: rng.below(3) * 4ms, bytes_per_second: 1 << [10, 22, 40][rng.below(3)] }
   expect search(file, drive) == plain_search.findings(file, drive)
+}
+
+// Returns the tested counts up to `most`, for entries of these bytes in pages that hold 504.
+fn counts_up_to(most: Int, bytes: Int, present: Groups) -> List<Groups> {
+  split = Split { page_size: 512, threshold: 0, rank: 0, bytes, grown_bytes: bytes }
+  group_ladder(512, split, present).filter(groups => groups <= most).sorted()
+}
+
+test "the crowded counts go down by thirds from where the range begins, and each comes once" {
+  expect counts_up_to(20, each(76 * 504 + 1, 80 * 504), each(1, 8, 20, 99))
+    == [1, 2, 3, 5, 8, 13, 20]
+  expect counts_up_to(19, 76 * 504, 7) == [1, 2, 3, 5, 7, 8, 12, 19]
+  expect counts_up_to(max_groups, each(0, 50), 7) == [1, 7]
+  expect counts_up_to(max_groups, records.max_bytes, 1).last_items(3)
+    == [44_444_444, 66_666_666, max_groups]
 }
 
 test "any number of groups that the entries would fill is near one that's tested" (seed: u16) {

@@ -1,7 +1,7 @@
 #!/bin/sh
 # Plans a tenth of the site that the program is timed on. The checksums are of the reports that it
-# printed before it was tuned, when it took every layout through every record. So this notices any
-# change to a large report. It's worked_out.stet that says whether a changed one is right.
+# prints when it's made to take every layout through every record. So this notices any change to a
+# large report. It's worked_out.stet that says whether a changed one is right.
 set -eu
 sh "$(dirname "$0")/../example/whole_site.sh" site 2000000
 
@@ -10,8 +10,8 @@ expect_plan() {
   [ "$(cksum < plan)" = "$3" ] || { echo "the plan for $1 and $2 has changed:"; cat plan; exit 1; }
 }
 
-expect_plan 24m 400M '2948173071 24970'
-expect_plan 48m 2G '121548080 32180'
+expect_plan 24m 400M '1534025014 24970'
+expect_plan 48m 2G '3839261776 32180'
 
 export STET_CORES=1
-expect_plan 24m 400M '2948173071 24970'
+expect_plan 24m 400M '1534025014 24970'
