@@ -174,7 +174,10 @@ pub fn Study.sweep(
     if passes.is_empty() { return passes }
 
     spec (were, was_at, had_joined) = (passes, progress, joined)
-    end = min(progress.blocks + stretch_blocks, @records.blocks.size)
+
+    // The first stretches are short. The most crowded layouts are too full for the lanes, and so
+    // are slow to count, but one block is usually enough to give them up.
+    end = min(progress.blocks + progress.blocks.clamp(1, stretch_blocks), @records.blocks.size)
     joined = @take_blocks(progress.blocks, end, joined, edit stretch, edit sheet)
     predict.advance(stretch, edit passes)
     progress = Progress { blocks: end, hash: stretch.last_hash() }
