@@ -10,6 +10,7 @@ import xxh
 
 const file_count = 40
 const largest_file = 100_000
+const catalog_header = "name,groups,page_size,threshold,growth\n"
 
 // The program's defaults.
 const months = 3
@@ -141,7 +142,7 @@ fn work_out(name: Str, rows: [Row], present: Layout, percent: Int) -> File {
 }
 
 // Some files have long keys, very long or very busy records, fast growth, CR LF or quotes.
-fn make_file(rank: Int, edit catalog: Text) -> File {
+fn make_file(rank: Int, edit catalog: Text, most_groups: Int = 100_000_000) -> File {
   var rng = random.new(rank), rows = List<Row>()
   (name, ending) = ("FILE{rank}", if rank % 4 == 2 { "\r\n" } else { "\n" })
   usual = 40 + rng.below(900)
@@ -158,7 +159,7 @@ fn make_file(rank: Int, edit catalog: Text) -> File {
   }
 
   page_size = 512 << rng.below(5)
-  groups = 1 + rows.size * usual / page_size / (1 + rng.below(8))
+  groups = min(1 + rows.size * usual / page_size / (1 + rng.below(8)), most_groups)
   present = Layout { groups, page_size, threshold: rng.below(2 * page_size) }
   percent = if rank % 11 == 0 { 100 } else { rng.below(6) }
   catalog.add("{name},{groups},{page_size},{present.threshold},{percent}\n")
@@ -263,9 +264,21 @@ fn check_plan(files: [File], minutes: Int, megabytes: Int, at_once: Int) {
   }
 }
 
+// So few groups are too full for the vector code. On a tight disk, only crowded layouts fit.
+fn check_overflowed_site() {
+  var catalog: Text = catalog_header, files = List<File>()
+  for rank in 1..=2 {
+    files.push(make_file(rank, edit catalog, most_groups: rank))
+    io.save("site/catalog.csv", catalog, durable: false)
+    check_layouts(files[rank - 1])
+    least = files.sum(file => file.best.map(best => best.cost.bytes).min() else panic("it's slow"))
+    check_plan(files, 600, least.ceil_div(1 << 20), rank)
+  }
+}
+
 fn main() {
   io.make_folders("site/records", durable: false)
-  var catalog = "name,groups,page_size,threshold,growth\n", files = List<File>()
+  var catalog: Text = catalog_header, files = List<File>()
   for rank in 1..=file_count {
     files.push(make_file(rank, edit catalog))
     io.save("site/catalog.csv", catalog, durable: false)
@@ -277,4 +290,5 @@ fn main() {
 
   check_plan(files, 15, 150, 3)
   check_plan(files, 40, 600, 3)
+  check_overflowed_site()
 }
