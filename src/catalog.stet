@@ -3,6 +3,7 @@ import csv
 import ./column_names
 import ./growth { Percent }
 import ./layout { Groups, Layout, PageSize, Threshold }
+import ./records { max_records }
 
 // A name picks the file that holds the records, and is shown in reports.
 pub type Name = Text
@@ -12,12 +13,15 @@ fn is_name(text: Str) -> Bool {
   text is not "" | "." | ".." and text.char_list().all(c => c != '/' and not c.is_unsafe_to_print())
 }
 
+pub type RecordCount = Int where 0 <= it <= max_records, "has to be from 0 to 100,000,000"
+
 pub data Listing {
   name: Name,
   groups: Groups,
   page_size: PageSize,
   threshold: Threshold,
-  growth: Percent,  // how many more records it has each month
+  growth: Percent,               // how many more records it has each month
+  records: RecordCount? = none,  // how many its export should hold
 }
 
 Listing is csv.Csv
@@ -25,6 +29,9 @@ Listing is csv.Csv
 pub fn Listing.layout(self) -> Layout {
   Layout { groups: @groups, page_size: @page_size, threshold: @threshold }
 }
+
+// Whether an export may have this many records.
+pub spec fn Listing.allows(self, count: Int) -> Bool { @records is none or @records == count }
 
 pub data RepeatedName { name: Text }
 
@@ -55,5 +62,6 @@ fn decode(text: Str) -> List<Listing> {
   var reader = csv.reader(text, ',')
   _ = column_names.read(edit reader, csv.column_names<Listing>())
   header_rules = csv.HeaderRules { duplicate_names: :first }
-  csv.decode_with<Listing>(text, csv.Options { header_rules, max_row_bytes: text.size })
+  options = csv.Options { header_rules, max_row_bytes: text.size }
+  csv.decode_with<Listing>(text, options, records: csv.RecordOptions { allow_missing: ["records"] })
 }

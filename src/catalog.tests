@@ -54,6 +54,38 @@ test "a value that's out of range is refused, with its column" {
   }
 }
 
+const counted_header = "name,groups,page_size,threshold,growth,records\n"
+
+test "a record count may be given, or left out" {
+  rows = "A,1,512,0,0,0\nB,1,512,0,0,100000000\nC,1,512,0,0,\nD,1,512,0,0,\"\"\n"
+  expect parse(counted_header + rows).map(file => file.records) == [0, 100_000_000, none, none]
+  expect parse("{header}A,1,512,0,0\n")[0].records is none
+}
+
+test "a record count is written as the groups are" {
+  cell = each("7", "007", "+7", "\"7\"", " 7", "7 ", " ", "7.0", "7e1", "\"7,000\"", "7_000", "0x7")
+  as_groups: Int? = parse("{header}A,{cell},512,0,0\n")[0].groups catch _ { none }
+  as_count: Int? = (parse("{counted_header}A,1,512,0,0,{cell}\n")[0].records else -1) catch _ {
+    none
+  }
+
+  expect as_count == as_groups
+}
+
+test "any other record count is refused, and so are two columns of them" {
+  cell = each("-1", "100000001", "99999999999999999999", "1.5", "many", "none", "null")
+  expect parse("{counted_header}A,1,512,0,0,{cell}\n") fails csv.RecordError {
+    column: "records",
+    line: 2,
+    ..,
+  }
+
+  expect parse("records,{counted_header}3,A,1,512,0,0,3\n") fails csv.ParseError {
+    line: 1,
+    kind: :duplicate_column,
+  }
+}
+
 test "a file can't be listed twice" {
   expect parse("{header}A,1,512,0,2.5\nB,1,512,0,2.5\nA,2,512,0,2.5\n") fails RepeatedName {
     name: "A",

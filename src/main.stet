@@ -8,14 +8,14 @@ import ./catalog { Listing }
 import ./drive { Drive, Rate, Seek }
 import ./examined { Confirmed, Examined }
 import ./export
-import ./growth { Months }
+import ./growth { Months, Outgrown }
 import ./layout { Groups, Layout, PageSize, Threshold }
 import ./plan { Allowance, Window }
 import ./records { Records }
 import ./report
 import ./schedule
 import ./search
-import ./study { Study }
+import ./study { Miscount, Study }
 
 // Plans the rebuilds of overflowing hashed files. DIR holds catalog.csv and records/NAME.csv.
 data Options {
@@ -80,15 +80,32 @@ fn read_records(dir: Path, name: Str) -> Records {
 }
 
 fn read_study(dir: Path, listing: Listing, months: Months) -> Study {
-  claim if succeeds {
-    result.name == listing.name and result.present == listing.layout()
-  }
+  claim if succeeds { is_study_of(result, listing) }
 
   source = read_records(dir, listing.name)
-  Study.new(listing, source, months) catch e { fail BadInput { message: "{listing.name}: {e}" } }
+  Study.new(listing, source, months) catch e {
+    message = match e {
+      Miscount(miscount) => "records/{listing.name}.csv: {miscount}"
+      Outgrown(outgrown) => "{listing.name}: {outgrown}"
+    }
+
+    fail BadInput { message }
+  }
+}
+
+spec fn is_study_of(file: Study, listing: Listing) -> Bool {
+  file.name == listing.name
+    and file.present == listing.layout()
+    and listing.allows(file.records.items().size)
 }
 
 fn read_named_study(dir: Path, name: Str, months: Months) -> Study {
+  claim if succeeds {
+    result.name == name and any read_catalog(_) returned listings {
+      any listing in listings { is_study_of(result, listing) }
+    }
+  }
+
   listings = read_catalog(dir)
   listing = listings.first_where(listing => listing.name == name)
     else fail BadInput { message: "catalog.csv doesn't list \"{name}\"" }
@@ -128,7 +145,7 @@ fn examine_all(
   drive: Drive,
   allowance: Allowance,
 ) -> List<Examined> {
-  // Each file that's listed is there once, in its place, with its own present layout.
+  // Each file that's listed is there once, in its place, with its own present layout and count.
   claim if succeeds {
     result.size == listings.size and every i, listing in listings { is_listed(result[i], listing) }
   }
@@ -165,7 +182,9 @@ fn examine_all(
 }
 
 spec fn is_listed(file: Examined, listing: Listing) -> Bool {
-  file.name == listing.name and file.findings.present.layout == listing.layout()
+  file.name == listing.name
+    and file.findings.present.layout == listing.layout()
+    and is_study_of(file.file, listing)
 }
 
 fn plan_night(dir: Path, months: Months, drive: Drive, night: Night) -> Text {

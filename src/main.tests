@@ -3,6 +3,7 @@ import server/scenarios { CommandResult, run_command, write_file }
 import ./model
 
 const catalog_header = "name,groups,page_size,threshold,growth\n"
+const counted_header = "name,groups,page_size,threshold,growth,records\n"
 const records_header = "key,length,accesses\n"
 
 // In ORDERS, the long record comes first in the only group, and pushes the busy one to page 3.
@@ -325,5 +326,120 @@ test "of several mistakes, the first in the catalog's order is reported" with sc
     write_file("site/records/ORDERS.csv", concat([records_header, ",1,1\n", [u8(0xff)]]))
     expect run_command("plan site --window 1h --disk 1G")
       == refusal("site/records/ORDERS.csv: it isn't UTF-8 text")
+  })
+}
+
+test "it's records that are counted, and not lines" with scenarios {
+  expected = """
+    Rebuild 1 of 3 files tonight.
+
+    file   layout   groups   page  threshold     size  reads/day  in 3 months  time
+    CODES  present       1    512        400  1.0 KiB         37           37
+           rebuilt       1  1,024        400  1.0 KiB         21           21   9ms
+
+    left alone  because
+    NOTES       no tested layout saves reads without being slower
+    EMPTY       no tested layout saves reads without being slower
+
+    time         9ms of 1h00m00s
+    disk         1.0 KiB of 1.0 MiB
+    reads/day    from 40 to 24 (40.0% fewer)
+    in 3 months  from 40 to 24 (40.0% fewer)
+    search       the best choice among 44 layouts
+
+    rebuilt copy  counts     primary  overflow  separate  reads/day
+    CODES         predicted        1         0         0         21
+                  measured         1         0         0         21
+
+    The copies match the predictions, and every record survived.
+
+    """
+  with_tool(() => {
+    listings = "CODES,1,512,400,0,3\nNOTES,1,512,400,0,\nEMPTY,1,512,400,0,0\n"
+    write_file("site/catalog.csv", counted_header + listings)
+    write_file("site/records/CODES.csv", "{records_header}A,300,5\n\n\"B\nb\",300,7\nC,300,9")
+    write_file("site/records/NOTES.csv", "{records_header}X,20,1\nY,30,2\n")
+    expect run_command("plan site --window 1h --disk 1M") == CommandResult { stdout: expected }
+  })
+}
+
+// NOTES has two records and CODES has three, whatever the catalog says.
+fn write_counts(notes: Int, codes: Int) {
+  listings = "NOTES,1,512,400,0,{notes}\nCODES,1,512,400,0,{codes}\n"
+  write_file("site/catalog.csv", counted_header + listings)
+  write_file("site/records/NOTES.csv", "{records_header}X,20,1\nY,30,2\n")
+  write_file("site/records/CODES.csv", "{records_header}A,300,5\nB,300,7\nC,300,9\n")
+}
+
+test "an export with more or fewer records than the catalog says is refused" with scenarios {
+  with_tool(() => {
+    write_counts(2, 4000)
+    expect run_command("plan site --window 1h --disk 1M")
+      == refusal("records/CODES.csv: the record count is 3, but the catalog says 4,000")
+
+    write_counts(0, 3)
+    expect run_command("simulate site NOTES --groups 2")
+      == refusal("records/NOTES.csv: the record count is 2, but the catalog says 0")
+  })
+}
+
+test "a command checks only the exports that it reads, but all of the catalog" with scenarios {
+  expected = """
+    NOTES: 2 records (about 2 in 3 months), 3 accesses a day
+
+    layout   groups  page  threshold   size  reads/day  in 3 months  time
+    present       1   512        400  512 B          3            3
+
+    Tested 6 layouts. None saves reads without being slower.
+
+    """
+  with_tool(() => {
+    write_counts(2, 4000)
+    expect run_command("layouts site NOTES") == CommandResult { stdout: expected }
+    expect run_command("simulate site NOTES").exit_code == 0
+
+    write_counts(2, -1)
+    expect run_command("layouts site NOTES")
+      == refusal("catalog.csv: records: has to be from 0 to 100,000,000, on line 3")
+  })
+}
+
+test "an export is refused wherever it's cut, short of its last number" with scenarios {
+  command = each("plan site --window 1h --disk 1M", "layouts site ORDERS", "simulate site ORDERS")
+  whole = each(
+    "{records_header}a,50,100\nb,7,2\nabc,1008,1\n",
+    "key,length,accesses\r\na,50,100\r\n\r\n\"b\r\nb\",7,2\r\nabc,1008,1\r\n\r\n",
+  )
+
+  with_tool(() => {
+    write_file("site/catalog.csv", "{catalog_header}ORDERS,1,512,2000,0\n")
+    write_file("site/records/ORDERS.csv", whole)
+    unchecked = run_command(command)
+    write_file("site/catalog.csv", "{counted_header}ORDERS,1,512,2000,0,3\n")
+    expect unchecked.exit_code == 0 and run_command(command) == unchecked
+
+    for size in 0..whole.trim_end().size {
+      write_file("site/records/ORDERS.csv", whole[..size])
+      cut = run_command(command)
+      expect cut.exit_code == 2 and cut.stdout == ""
+    }
+  })
+}
+
+test "a wrong count comes after the export's own mistakes, and before growth" with scenarios {
+  with_tool(() => {
+    command = "plan site --window 1h --disk 1G --months 40"
+    write_file("site/records/EMPTY.csv", "{records_header}a-larger-export-than-the-other,long,1\n")
+    write_file("site/catalog.csv", "{counted_header}ORDERS,1,512,2000,100,2\nEMPTY,1,512,0,0,9\n")
+    expect run_command(command)
+      == refusal("ORDERS: it would grow past 100,000,000 records or 256 GiB, so try fewer --months")
+
+    write_file("site/catalog.csv", "{counted_header}ORDERS,1,512,2000,100,3\nEMPTY,1,512,0,0,9\n")
+    expect run_command(command)
+      == refusal("records/ORDERS.csv: the record count is 2, but the catalog says 3")
+
+    write_file("site/records/ORDERS.csv", "{records_header}a,1,1\na,2,2\n")
+    expect run_command(command)
+      == refusal("records/ORDERS.csv: the key \"a\" appears more than once")
   })
 }

@@ -47,12 +47,27 @@ pub spec fn Study.gives_at_least(self, bound: Trial) -> Bool {
     and bound.grown_reads <= counting.reads(@grown(), tried)
 }
 
+pub data Miscount { found: Int, listed: Int }
+
+pub Miscount is Shown {
+  fn text(self) -> Text {
+    "the record count is {@found.with_commas()}, but the catalog says {@listed.with_commas()}"
+  }
+}
+
 pub fn Study.new(listing: Listing, take source: Records, months: Months) -> Study {
   claim if succeeds {
     result.name == listing.name and result.present == listing.layout()
   }
 
   claim if succeeds { identical(result.records, old source) }
+
+  // It's refused for its count just if the catalog gives another, even if it would grow too large.
+  claim (fails Miscount) == not listing.allows((old source).items().size)
+
+  if listing.records is some(listed) and listed != source.count {
+    fail Miscount { found: source.count, listed }
+  }
 
   newcomers = growth.newcomers(source, growth.added_count(source.count, listing.growth, months))
   Study { name: listing.name, present: listing.layout(), records: source, months, newcomers }
