@@ -1,5 +1,6 @@
 // Reads the catalog, which lists a system's hashed files and their present layouts.
 import csv
+import unicode
 import ./column_names
 import ./growth { Percent }
 import ./layout { Groups, Layout, PageSize, Threshold }
@@ -39,6 +40,15 @@ pub RepeatedName is Shown {
   fn text(self) -> Text { "the name \"{@name}\" appears more than once" }
 }
 
+// Such a column would be ignored, and what it asks for would go undone with no warning.
+pub data NearMiss { heading: Text, column: Text }
+
+pub NearMiss is Shown {
+  fn text(self) -> Text { "the heading \"{@heading}\" has to be written \"{@column}\"" }
+}
+
+const optional_columns: [Str] = ["records"]
+
 pub fn parse(text: Str) -> List<Listing> {
   // A file that was listed twice could be rebuilt twice, and its savings counted twice.
   claim if succeeds {
@@ -60,8 +70,14 @@ pub fn parse(text: Str) -> List<Listing> {
 // The library can only allow every repeated column or none, so the header is checked first.
 fn decode(text: Str) -> List<Listing> {
   var reader = csv.reader(text, ',')
-  _ = column_names.read(edit reader, csv.column_names<Listing>())
+  for heading in column_names.read(edit reader, csv.column_names<Listing>()) {
+    column = unicode.trim(heading).lower_ascii()
+    if column != heading and optional_columns.has(column) { fail NearMiss { heading, column } }
+  }
+
   header_rules = csv.HeaderRules { duplicate_names: :first }
   options = csv.Options { header_rules, max_row_bytes: text.size }
-  csv.decode_with<Listing>(text, options, records: csv.RecordOptions { allow_missing: ["records"] })
+  csv.decode_with<Listing>(text, options, records: csv.RecordOptions {
+    allow_missing: optional_columns,
+  })
 }

@@ -86,6 +86,14 @@ test "any other record count is refused, and so are two columns of them" {
   }
 }
 
+test "a heading that's nearly an optional column's is refused" {
+  column = "records"
+  heading = each(column.upper_ascii(), " {column}", "{column}  ", "\t{column.replace("e", "E")}")
+  expect parse("{heading},{header}") fails NearMiss { .. }
+  expect parse("{column},{heading},{header},,A,1,512,0,0\n") fails NearMiss { .. }
+  expect parse("old {column},Name,{header}x,y,A,1,512,0,0\n") == parse("{header}A,1,512,0,0\n")
+}
+
 test "a file can't be listed twice" {
   expect parse("{header}A,1,512,0,2.5\nB,1,512,0,2.5\nA,2,512,0,2.5\n") fails RepeatedName {
     name: "A",
