@@ -5,6 +5,7 @@ import ./column_names
 import ./growth { Percent }
 import ./layout { Groups, Layout, PageSize, Threshold }
 import ./records { max_records }
+import ./rules { PageSizes, Rules }
 
 // A name picks the file that holds the records, and is shown in reports.
 pub type Name = Text
@@ -23,6 +24,7 @@ pub data Listing {
   threshold: Threshold,
   growth: Percent,               // how many more records it has each month
   records: RecordCount? = none,  // how many its export should hold
+  page_sizes: PageSizes? = none,
 }
 
 Listing is csv.Csv
@@ -30,6 +32,8 @@ Listing is csv.Csv
 pub fn Listing.layout(self) -> Layout {
   Layout { groups: @groups, page_size: @page_size, threshold: @threshold }
 }
+
+pub fn Listing.rules(self) -> Rules { Rules { page_sizes: @page_sizes } }
 
 // Whether an export may have this many records.
 pub spec fn Listing.allows(self, count: Int) -> Bool { @records is none or @records == count }
@@ -47,7 +51,7 @@ pub NearMiss is Shown {
   fn text(self) -> Text { "the heading \"{@heading}\" has to be written \"{@column}\"" }
 }
 
-const optional_columns: [Str] = ["records"]
+const optional_columns: [Str] = ["records", "page_sizes"]
 
 pub fn parse(text: Str) -> List<Listing> {
   // A file that was listed twice could be rebuilt twice, and its savings counted twice.

@@ -86,8 +86,33 @@ test "any other record count is refused, and so are two columns of them" {
   }
 }
 
+// Returns the rules of a file that has just this cell besides those that it needs.
+fn rules_from(column: Str, cell: Str) -> Rules {
+  parse("{column},{header}{cell},A,1,512,0,0\n")[0].rules()
+}
+
+test "an empty cell or a missing column is no rule" {
+  expect rules_from(each("note", "page_sizes"), each("", "\"\"")) == Rules {}
+}
+
+test "page sizes may come in any order, and more than once" {
+  rules = rules_from("page_sizes", each("2048 4096", "4096 2048 4096", " 4096  2048 "))
+  expect [512, 1024, 2048, 4096, 8192, 16384].filter(size => rules.allows_pages_of(size))
+    == [2048, 4096]
+}
+
+test "anything else among the page sizes is refused" {
+  cell = each(" ", "256", "4096 1000", "32768", "4K", "4096;2048", "4096\t2048", "0", "-512", "any")
+  expect rules_from("page_sizes", cell) fails csv.RecordError { column: "page_sizes", line: 2, .. }
+}
+
+test "a rule's column can't come twice" {
+  column = "page_sizes"
+  expect rules_from("{column},{column}", ",") fails csv.ParseError { kind: :duplicate_column, .. }
+}
+
 test "a heading that's nearly an optional column's is refused" {
-  column = "records"
+  column = each("records", "page_sizes")
   heading = each(column.upper_ascii(), " {column}", "{column}  ", "\t{column.replace("e", "E")}")
   expect parse("{heading},{header}") fails NearMiss { .. }
   expect parse("{column},{heading},{header},,A,1,512,0,0\n") fails NearMiss { .. }

@@ -21,6 +21,7 @@ pub type Examined {
 }
   // The name, the findings and the records are all one file's.
   claim @name == @file.name and @findings.present.layout == @file.present
+  claim @findings.rules == @file.rules
   claim if @source is some(kept) { identical(kept, @file.records) }
   claim every found in @findings.rebuilds {
     found.before == @findings.present and found.drive == @drive
@@ -32,7 +33,7 @@ pub type Examined {
 pub fn Examined.new(take file: Study, drive: Drive, allowance: Allowance) -> Examined {
   claim identical(result.file, old file) and result.drive == drive
 
-  findings = search.search(file, drive)
+  findings = search.search(file, drive, file.rules)
   could_fit = findings.rebuilds.any(rebuild => allowance.covers(rebuild))
   name = copy file.name
   spec whole = file

@@ -96,6 +96,7 @@ fn read_study(dir: Path, listing: Listing, months: Months) -> Study {
 spec fn is_study_of(file: Study, listing: Listing) -> Bool {
   file.name == listing.name
     and file.present == listing.layout()
+    and file.rules == listing.rules()
     and listing.allows(file.records.items().size)
 }
 
@@ -211,7 +212,7 @@ fn run(options: Options) -> Text {
     :plan(dir, night) => plan_night(dir.path(), months, drive, night)
     :layouts(dir, name) => {
       file = read_named_study(dir.path(), name, months)
-      report.layouts(file, search.search(file, drive))
+      report.layouts(file, search.search(file, drive, file.rules))
     }
     :simulate(dir, name, changes) =>
       simulate_rebuild(read_named_study(dir.path(), name, months), changes)

@@ -443,3 +443,27 @@ test "a wrong count comes after the export's own mistakes, and before growth" wi
       == refusal("records/ORDERS.csv: the key \"a\" appears more than once")
   })
 }
+
+test "only the allowed page sizes are tested, and the present layout" with scenarios {
+  expected = """
+    ORDERS: 2 records (about 2 in 3 months), 101 accesses a day
+
+    layout   groups   page  threshold     size  reads/day  in 3 months  time
+    present       1    512      2,000  1.5 KiB        303          303
+    1             1  4,096      2,000  4.0 KiB        101          101  18ms
+
+    Tested 4 layouts. Each one listed saves the most reads for its time and size.
+
+    """
+  with_tool(() => {
+    listings = "ORDERS,1,512,2000,0,4096\nEMPTY,3,1024,800,5,512\n"
+    write_file("site/catalog.csv", "name,groups,page_size,threshold,growth,page_sizes\n{listings}")
+    expect run_command("layouts site ORDERS") == CommandResult { stdout: expected }
+    expect run_command("layouts site EMPTY").stdout
+      .ends_with("Tested 3 layouts. None within its limits saves reads without being slower.\n")
+
+    output = run_command("plan site --window 1h --disk 4095").stdout
+    expect output.contains("ORDERS      no better tested layout within its limits fits the time")
+    expect output.contains("EMPTY       no tested layout within its limits saves reads without")
+  })
+}

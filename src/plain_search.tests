@@ -7,6 +7,7 @@ import ./model
 import ./offer
 import ./rebuild { Rebuild }
 import ./record { Record }
+import ./rules { Rules }
 import ./search { Findings }
 import ./study { Study, Trial }
 
@@ -34,13 +35,24 @@ pub fn trial_on(items: [Record], grown: [Record], tried: Layout) -> Trial {
   }
 }
 
-pub fn findings(file: Study, drive: Drive) -> Findings {
+pub fn findings(file: Study, drive: Drive, rules: Rules) -> Findings {
   items = model.items_of(file.records)
   grown = grow(items, file.newcomers.size)
   present = trial_on(items, grown, file.present)
-  trials = layouts(items, grown, file.present).map(tried => trial_on(items, grown, tried))
+  trials = layouts(items, grown, file.present)
+    .filter(tried => tried == file.present or is_tested(tried, rules))
+    .map(tried => trial_on(items, grown, tried))
   better = trials.filter_map(trial => Rebuild.of(drive, present, trial))
-  Findings { present, tested: trials.size, rebuilds: offer.unbeaten(better, search.offer_of) }
+  Findings {
+    rules,
+    present,
+    tested: trials.size,
+    rebuilds: offer.unbeaten(better, search.offer_of),
+  }
+}
+
+fn is_tested(tried: Layout, rules: Rules) -> Bool {
+  if rules.page_sizes is some(allowed) { allowed.sizes.has(tried.page_size) } else { true }
 }
 
 pub fn layouts(items: [Record], grown: [Record], present: Layout) -> List<Layout> {

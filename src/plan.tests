@@ -1,5 +1,6 @@
 import ./drive { Drive }
 import ./layout { Counts, Layout }
+import ./rules { Rules }
 import ./study { Trial }
 
 // This drive passes a page of 1,024 bytes in a second.
@@ -19,7 +20,7 @@ fn findings(choices: [(Int, Int)]) -> Findings {
     Rebuild.of(slow, trial(10, 1000), trial(pages, reads))
   })
 
-  Findings { present: trial(10, 1000), tested: choices.size, rebuilds }
+  Findings { rules: Rules {}, present: trial(10, 1000), tested: choices.size, rebuilds }
 }
 
 // Returns each file's new number of pages.

@@ -5,7 +5,7 @@ import ./examined { Examined, Confirmed }
 import ./floats
 import ./growth { Months }
 import ./layout { Counts }
-import ./plan { Plan }
+import ./plan { Allowance, Plan }
 import ./replica { Measured }
 import ./search { Findings }
 import ./study { Study, Trial }
@@ -85,6 +85,10 @@ pub fn simulation(file: Study, present: Trial, trial: Trial, measured: Measured)
 
 const confirmed = "The copies match the predictions, and every record survived.\n"
 
+fn within_limits(findings: Findings) -> Str {
+  if findings.rules.has_limits() { " within its limits" } else { "" }
+}
+
 pub fn layouts(file: Study, findings: Findings) -> Text {
   proved require findings.present.layout == file.present
   proved require if floats.are_exact() { findings.are_true_of(file) }
@@ -99,7 +103,7 @@ pub fn layouts(file: Study, findings: Findings) -> Text {
 
   tested = "Tested {findings.tested.with_noun("layout", "layouts")}."
   verdict = if findings.rebuilds.is_empty() {
-    "None saves reads without being slower."
+    "None{within_limits(findings)} saves reads without being slower."
   } else {
     "Each one listed saves the most reads for its time and size."
   }
@@ -141,20 +145,23 @@ fn rebuild_table(files: [Examined], months: Months, plan: Plan) -> Text {
 fn files_left(files: [Examined], plan: Plan) -> Text {
   var rows: List<List<Text>> = [["left alone", "because"]]
   for i, slot in plan.rebuilds {
-    if slot is not none { continue }
-    better = files[i].findings.rebuilds
-    reason = if better.is_empty() {
-      "no tested layout saves reads without being slower"
-    } else if better.any(rebuild => plan.allowance.covers(rebuild)) {
-      "the time and disk are better spent on other files"
-    } else {
-      "no better tested layout fits the time and disk, even by itself"
+    if slot is none {
+      rows.push([files[i].name, reason_left(files[i].findings, plan.allowance)])
     }
-
-    rows.push([files[i].name, reason])
   }
 
   table_text(rows, 2)
+}
+
+fn reason_left(findings: Findings, allowance: Allowance) -> Text {
+  tested = "tested layout{within_limits(findings)}"
+  if findings.rebuilds.is_empty() {
+    "no {tested} saves reads without being slower"
+  } else if findings.rebuilds.any(rebuild => allowance.covers(rebuild)) {
+    "the time and disk are better spent on other files"
+  } else {
+    "no better {tested} fits the time and disk, even by itself"
+  }
 }
 
 fn totals(files: [Examined], months: Months, plan: Plan) -> Text {

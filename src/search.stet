@@ -11,6 +11,7 @@ import ./offer { Offer }
 import ./predict { Pass }
 import ./rebuild { Rebuild }
 import ./records { max_length }
+import ./rules { Rules }
 import ./study { Loss, Progress, Study, Trial, is_same_pass, is_split_for }
 
 const page_sizes: List<PageSize> = [512, 1024, 2048, 4096, 8192, 16384]
@@ -25,7 +26,8 @@ const highest_load = 4
 const lowest_load = 0.15
 
 // `rebuilds` go from the greatest saving down, and leave out any that another beats on all counts.
-pub data Findings { present: Trial, tested: Int, rebuilds: List<Rebuild> }
+// They're all within the rules, and only a layout that's within them can beat another.
+pub data Findings { rules: Rules, present: Trial, tested: Int, rebuilds: List<Rebuild> }
 
 // Whether every count in them, today's and the forecast, is just what the file has in that layout.
 pub spec fn Findings.are_true_of(self, file: Study) -> Bool {
@@ -34,7 +36,7 @@ pub spec fn Findings.are_true_of(self, file: Study) -> Bool {
 
 // Whether each tested layout that would be an improvement is matched by one of the rebuilds.
 pub spec fn Findings.are_complete(self, file: Study, drive: Drive) -> Bool {
-  if Field.new(file) returns field {
+  if Field.new(file, @rules) returns field {
     @tested == field.guesses.size and every other: Rebuild {
       if is_candidate(other, file, drive, @present) and field.has(other.after.layout) {
         is_matched(other, @rebuilds)
@@ -51,9 +53,9 @@ pub spec fn is_matched(other: Rebuild, rebuilds: [Rebuild]) -> Bool {
 // Few of the layouts are worth a rebuild. So those that look likeliest are predicted first, and
 // each of the others only until it's certain that one of those beats it, or that it's no better
 // than the present layout.
-pub fn search(file: Study, drive: Drive) -> Findings {
+pub fn search(file: Study, drive: Drive, rules: Rules) -> Findings {
   // Each rebuild was judged against this file's present layout, on this drive.
-  claim result.present.layout == file.present
+  claim result.present.layout == file.present and result.rules == rules
   claim every found in result.rebuilds { found.before == result.present and found.drive == drive }
 
   claim if floats.are_exact() { result.are_true_of(file) }
@@ -61,7 +63,7 @@ pub fn search(file: Study, drive: Drive) -> Findings {
   // Giving up on layouts loses no rebuild that's worth having.
   claim if floats.are_exact() { result.are_complete(file, drive) }
 
-  field = Field.new(file)
+  field = Field.new(file, rules)
   (likely, unlikely) = field.passes(drive, file.present)
   spec (all_likely, all_unlikely) = (likely, unlikely)
 
@@ -104,7 +106,7 @@ pub fn search(file: Study, drive: Drive) -> Findings {
     }
   }
 
-  Findings { present, tested: field.guesses.size, rebuilds }
+  Findings { rules, present, tested: field.guesses.size, rebuilds }
 }
 
 // Whether this is a rebuild of the file from its present layout, with true counts.
@@ -172,16 +174,17 @@ spec fn Field.has(self, tried: Layout) -> Bool {
   any guess in @guesses { guess.layout == tried }
 }
 
-fn Field.new(file: Study) -> Field {
+fn Field.new(file: Study, rules: Rules) -> Field {
   claim result.is_of(file)
 
-  var thresholds = List<Threshold>()
-  for page_size in page_sizes {
+  allowed = page_sizes.filter(page_size => rules.allows_pages_of(page_size))
+  var thresholds: List<Threshold> = [file.present.threshold]
+  for page_size in allowed {
     for threshold in thresholds_for(page_size, file.present) { thresholds.push_unique(threshold) }
   }
 
   var field = Field { counted: Census.new(file.records, file.newcomers, thresholds) }
-  for page_size in page_sizes {
+  for page_size in allowed {
     invariant field.is_of(file)
 
     // Thresholds that store the same records separately would give the same counts.
@@ -191,15 +194,25 @@ fn Field.new(file: Study) -> Field {
       if seen.has(split.separate_records) { continue }
       seen.push(split.separate_records)
 
-      field.splits.push(split)
-      for row in group_ladder(page_size, split, file.present.groups).chunks(estimate.lanes) {
-        field.guesses.append(estimate.guesses(file, split, row))
-        field.split_numbers.grow_by(row.size, field.splits.size - 1)
-      }
+      field.add(file, split, group_ladder(page_size, split, file.present.groups))
     }
   }
 
+  // The others are measured against the present layout, so it's tested whatever the rules say.
+  Layout { groups, page_size, threshold } = file.present
+  if not allowed.has(page_size) {
+    field.add(file, field.counted.split(page_size, threshold), [groups])
+  }
+
   field
+}
+
+fn Field.add(edit self, file: Study, split: Split, group_counts: [Groups]) {
+  @splits.push(split)
+  for row in group_counts.chunks(estimate.lanes) {
+    @guesses.append(estimate.guesses(file, split, row))
+    @split_numbers.grow_by(row.size, @splits.size - 1)
+  }
 }
 
 // Returns a pass for each layout: the present one and those that are likely to be worth a rebuild,

@@ -4,6 +4,7 @@ import ./model { study_of }
 import ./plain_search
 import ./record { Record }
 import ./records
+import ./rules { PageSizes }
 
 const disk = Drive { seek: 8ms, bytes_per_second: 4 << 20 }
 
@@ -13,7 +14,7 @@ test "every layout that's tested has the model's counts, today and later" {
   items = model.items_of(file.records)
   grown = plain_search.grow(items, file.newcomers.size)
 
-  field = Field.new(file)
+  field = Field.new(file, Rules {})
   (likely, unlikely) = field.passes(disk, present)
   passes = file.sweep(likely + unlikely, (_, _) => none).sorted_by(pass => pass.number)
   trials = passes.map(pass => field.least(pass, file.end()))
@@ -24,8 +25,7 @@ test "every layout that's tested has the model's counts, today and later" {
   }
 }
 
-test "giving up on layouts loses nothing that the plain search finds" (seed: u16) {
-  var rng = random.new(seed)
+fn random_case(edit rng: random.Rng, grows: Bool) -> (Study, Drive) {
   usual = [20, 300, 3000][rng.below(3)]
   items = List.filled_by(rng.below(50), _ => {
     length = rng.below(usual) * if rng.below(10) == 0 { 40 } else { 1 }
@@ -43,10 +43,28 @@ test "giving up on layouts loses nothing that the plain search finds" (seed: u16
     threshold: rng.below(4000),
   }
 
-  file =
-    study_of(model.file_of(items, 1 + rng.below(9)), present, if seed % 3 == 0 { 0 } else { 10 })
+  file = study_of(model.file_of(items, 1 + rng.below(9)), present, if grows { 10 } else { 0 })
   drive = Drive { seek: rng.below(3) * 4ms, bytes_per_second: 1 << [10, 22, 40][rng.below(3)] }
-  expect search(file, drive) == plain_search.findings(file, drive)
+  (file, drive)
+}
+
+test "giving up on layouts loses nothing that the plain search finds" (seed: u16) {
+  var rng = random.new(seed)
+  (file, drive) = random_case(edit rng, seed % 3 != 0)
+  expect search(file, drive, Rules {}) == plain_search.findings(file, drive, Rules {})
+}
+
+test "it finds what the plain search does within any rules" (seed: u16) {
+  var rng = random.new(seed)
+  (file, drive) = random_case(edit rng, seed % 3 != 0)
+  var rules = Rules {}
+  if rng.below(3) > 0 {
+    rules.page_sizes = PageSizes {
+      sizes: List.filled_by(1 + rng.below(4), _ => 512 << rng.below(6)),
+    }
+  }
+
+  expect search(file, drive, rules) == plain_search.findings(file, drive, rules)
 }
 
 // Returns the tested counts up to `most`, for entries of these bytes in pages that hold 504.
@@ -75,7 +93,8 @@ test "any number of groups that the entries would fill is near one that's tested
   })
 
   present = Layout { groups: 1 + rng.below(9), page_size: 512, threshold: rng.below(longest) }
-  field = Field.new(study_of(model.file_of(items), present, if seed % 3 == 0 { 0 } else { 10 }))
+  field =
+    Field.new(study_of(model.file_of(items), present, if seed % 3 == 0 { 0 } else { 10 }), Rules {})
   for split in field.splits {
     tested = field.guesses
       .map(guess => guess.layout)
@@ -88,8 +107,8 @@ test "any number of groups that the entries would fill is near one that's tested
 
 test "a crowded file is brought close to one read for each access" {
   file = study_of(model.made_up(400, 1), Layout { groups: 3, page_size: 2048, threshold: 1600 })
-  best = search(file, disk).rebuilds[0].after
-  expect search(file, disk).present.counts.reads > 5 * file.records.accesses
+  best = search(file, disk, Rules {}).rebuilds[0].after
+  expect search(file, disk, Rules {}).present.counts.reads > 5 * file.records.accesses
   expect best.counts.reads < file.records.accesses * 11 / 10
 }
 
@@ -97,12 +116,12 @@ test "a file that can't be bettered gets no rebuild" {
   present = Layout { groups: 1, page_size: 512, threshold: 400 }
   rows = each("", "a,10,5\nb,10,5\n", "idle,100000,0\n")
   file = study_of(export.parse("key,length,accesses\n{rows}"), present)
-  expect search(file, disk).rebuilds.is_empty()
+  expect search(file, disk, Rules {}).rebuilds.is_empty()
 }
 
 test "a file that's fine today is enlarged for its growth" {
   present = Layout { groups: 1, page_size: 512, threshold: 400 }
   file = study_of(export.parse("key,length,accesses\na,200,5\nb,200,5\n"), present, 100)
-  best = search(file, disk).rebuilds[0].after
-  expect best.grown_reads == 10 < search(file, disk).present.grown_reads
+  best = search(file, disk, Rules {}).rebuilds[0].after
+  expect best.grown_reads == 10 < search(file, disk, Rules {}).present.grown_reads
 }

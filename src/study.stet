@@ -12,6 +12,7 @@ import ./predict { Pass, depth_of }
 import ./record { Item, Record, are_in_order, forecast_items }
 import ./records { Records, items_in }
 import ./replica { Measured }
+import ./rules { Rules }
 import ./stretch { Stretch }
 import ./walk { are_grown, bytes_of, today_of, walked }
 
@@ -23,6 +24,7 @@ pub fn Trial.bytes(self) -> Int { @counts.pages() * @layout.page_size }
 pub type Study {
   pub readonly name: Text,
   pub readonly present: Layout,
+  pub readonly rules: Rules,
   pub readonly records: Records,
   pub readonly months: Months,
   pub readonly newcomers: List<Record>,  // what the file is forecast to gain in those months
@@ -57,7 +59,9 @@ pub Miscount is Shown {
 
 pub fn Study.new(listing: Listing, take source: Records, months: Months) -> Study {
   claim if succeeds {
-    result.name == listing.name and result.present == listing.layout()
+    result.name == listing.name
+      and result.present == listing.layout()
+      and result.rules == listing.rules()
   }
 
   claim if succeeds { identical(result.records, old source) }
@@ -70,7 +74,14 @@ pub fn Study.new(listing: Listing, take source: Records, months: Months) -> Stud
   }
 
   newcomers = growth.newcomers(source, growth.added_count(source.count, listing.growth, months))
-  Study { name: listing.name, present: listing.layout(), records: source, months, newcomers }
+  Study {
+    name: listing.name,
+    present: listing.layout(),
+    rules: listing.rules(),
+    records: source,
+    months,
+    newcomers,
+  }
 }
 
 pub fn Study.into_records(take self) -> Records { take @records }
