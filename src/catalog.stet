@@ -1,11 +1,12 @@
 // Reads the catalog, which lists a system's hashed files and their present layouts.
 import csv
 import unicode
+import ./byte_count { ByteCount }
 import ./column_names
 import ./growth { Percent }
 import ./layout { Groups, Layout, PageSize, Threshold }
 import ./records { max_records }
-import ./rules { PageSizes, Rules }
+import ./rules { PageSizes, Rules, TimeLimit }
 
 // A name picks the file that holds the records, and is shown in reports.
 pub type Name = Text
@@ -25,6 +26,8 @@ pub data Listing {
   growth: Percent,               // how many more records it has each month
   records: RecordCount? = none,  // how many its export should hold
   page_sizes: PageSizes? = none,
+  max_size: ByteCount? = none,
+  max_time: TimeLimit? = none,
 }
 
 Listing is csv.Csv
@@ -33,7 +36,9 @@ pub fn Listing.layout(self) -> Layout {
   Layout { groups: @groups, page_size: @page_size, threshold: @threshold }
 }
 
-pub fn Listing.rules(self) -> Rules { Rules { page_sizes: @page_sizes } }
+pub fn Listing.rules(self) -> Rules {
+  Rules { page_sizes: @page_sizes, max_size: @max_size, max_time: @max_time }
+}
 
 // Whether an export may have this many records.
 pub spec fn Listing.allows(self, count: Int) -> Bool { @records is none or @records == count }
@@ -51,7 +56,7 @@ pub NearMiss is Shown {
   fn text(self) -> Text { "the heading \"{@heading}\" has to be written \"{@column}\"" }
 }
 
-const optional_columns: [Str] = ["records", "page_sizes"]
+const optional_columns: [Str] = ["records", "page_sizes", "max_size", "max_time"]
 
 pub fn parse(text: Str) -> List<Listing> {
   // A file that was listed twice could be rebuilt twice, and its savings counted twice.

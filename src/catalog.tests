@@ -92,7 +92,8 @@ fn rules_from(column: Str, cell: Str) -> Rules {
 }
 
 test "an empty cell or a missing column is no rule" {
-  expect rules_from(each("note", "page_sizes"), each("", "\"\"")) == Rules {}
+  expect rules_from(each("note", "page_sizes", "max_size", "max_time"), each("", "\"\""))
+    == Rules {}
 }
 
 test "page sizes may come in any order, and more than once" {
@@ -106,13 +107,20 @@ test "anything else among the page sizes is refused" {
   expect rules_from("page_sizes", cell) fails csv.RecordError { column: "page_sizes", line: 2, .. }
 }
 
+test "a size and a time may have units, and zero is a limit like any other" {
+  expect ["0", "4096", "224K", "1.5G"].map(cell => rules_from("max_size", cell).max_size?.bytes)
+    == [0, 4096, 224 << 10, 3 << 29]
+  expect ["0s", "556134us", "1h30m"].map(cell => rules_from("max_time", cell).max_time?.time)
+    == [0s, 556134us, 90m]
+}
+
 test "a rule's column can't come twice" {
-  column = "page_sizes"
+  column = each("page_sizes", "max_size", "max_time")
   expect rules_from("{column},{column}", ",") fails csv.ParseError { kind: :duplicate_column, .. }
 }
 
 test "a heading that's nearly an optional column's is refused" {
-  column = each("records", "page_sizes")
+  column = each("records", "page_sizes", "max_size", "max_time")
   heading = each(column.upper_ascii(), " {column}", "{column}  ", "\t{column.replace("e", "E")}")
   expect parse("{heading},{header}") fails NearMiss { .. }
   expect parse("{column},{heading},{header},,A,1,512,0,0\n") fails NearMiss { .. }

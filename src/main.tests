@@ -1,6 +1,7 @@
 // These tests run the real main on a simulated machine.
 import server/scenarios { CommandResult, run_command, write_file }
 import ./model
+import ./sample
 
 const catalog_header = "name,groups,page_size,threshold,growth\n"
 const counted_header = "name,groups,page_size,threshold,growth,records\n"
@@ -465,5 +466,74 @@ test "only the allowed page sizes are tested, and the present layout" with scena
     output = run_command("plan site --window 1h --disk 4095").stdout
     expect output.contains("ORDERS      no better tested layout within its limits fits the time")
     expect output.contains("EMPTY       no tested layout within its limits saves reads without")
+  })
+}
+
+fn with_sample(listings: Str, scene: fn()) {
+  with_tool(() => {
+    write_file("site/catalog.csv", listings)
+    for (name, text) in sample.exports() { write_file("site/records/{name}.csv", text) }
+    scene()
+  })
+}
+
+test "a plan keeps each file within its limits, to the microsecond" with scenarios {
+  listings = """
+    name,groups,page_size,threshold,growth,max_time,max_size,page_sizes
+    ORDERS,3,1024,800,4,556134us,,
+    CUSTOMERS,5,512,400,0,1s,1G,
+    HISTORY,2,2048,1600,6,,,512
+    CODES,1,512,400,0,,,
+
+    """
+  expected = """
+    Rebuild 1 of 4 files tonight.
+
+    file    layout   groups    page  threshold      size  reads/day  in 3 months   time
+    ORDERS  present       3   1,024        800  68.0 KiB     20,680       21,978
+            rebuilt       5  16,384     16,384  80.0 KiB      3,919        3,974  557ms
+
+    left alone  because
+    CUSTOMERS   no tested layout within its limits saves reads without being slower
+    HISTORY     no better tested layout within its limits fits the time and disk, even by itself
+    CODES       no tested layout saves reads without being slower
+
+    time         557ms of 1s
+    disk         80.0 KiB of 1.0 MiB
+    reads/day    from 25,394 to 8,633 (66.0% fewer)
+    in 3 months  from 27,055 to 9,051 (66.5% fewer)
+    search       the best choice among 1,673 layouts
+
+    rebuilt copy  counts     primary  overflow  separate  reads/day
+    ORDERS        predicted        5         0         0      3,919
+                  measured         5         0         0      3,919
+
+    The copies match the predictions, and every record survived.
+
+    """
+  with_sample(listings, () => {
+    expect run_command("plan site --window 1s --disk 1M") == CommandResult { stdout: expected }
+  })
+}
+
+test "a file's limits are written as the allowances are, and bind just as they do" with scenarios {
+  (column, option, other) =
+    each(("max_time", "window", "--disk 1G"), ("max_size", "disk", "--window 1h"))
+  cells = [
+    "0", "0s", "17ms", "16855us", "16854us", "16854.5us", "0.02s", "1h30m", "2d", "90", "1m", "1M",
+    "2K", "2047", "1.5KiB", "2kb", "+2K", "-1", "-1s", "1e9", "soon", "PT1S",
+    "99999999999999999999h",
+  ]
+
+  with_tool(() => {
+    for cell in cells {
+      write_file("site/catalog.csv", "{catalog_header}ORDERS,1,512,2000,0\n")
+      allowed = run_command("plan site --{option}={cell} {other}")
+      write_file("site/catalog.csv", "{column},{catalog_header}{cell},ORDERS,1,512,2000,0\n")
+      limited = run_command("plan site --window 1h --disk 1G")
+      expect (cell, limited.exit_code) == (cell, allowed.exit_code)
+      expect limited.stdout.lines().filter(line => line.contains("rebuilt"))
+        == allowed.stdout.lines().filter(line => line.contains("rebuilt"))
+    }
   })
 }

@@ -42,7 +42,9 @@ pub fn findings(file: Study, drive: Drive, rules: Rules) -> Findings {
   trials = layouts(items, grown, file.present)
     .filter(tried => tried == file.present or is_tested(tried, rules))
     .map(tried => trial_on(items, grown, tried))
-  better = trials.filter_map(trial => Rebuild.of(drive, present, trial))
+  better = trials
+    .filter_map(trial => Rebuild.of(drive, present, trial))
+    .filter(one => is_within(one, rules))
   Findings {
     rules,
     present,
@@ -53,6 +55,11 @@ pub fn findings(file: Study, drive: Drive, rules: Rules) -> Findings {
 
 fn is_tested(tried: Layout, rules: Rules) -> Bool {
   if rules.page_sizes is some(allowed) { allowed.sizes.has(tried.page_size) } else { true }
+}
+
+fn is_within(rebuild: Rebuild, rules: Rules) -> Bool {
+  rebuild.bytes() <= (rules.max_size?.bytes else rebuild.bytes())
+    and rebuild.time() <= (rules.max_time?.time else rebuild.time())
 }
 
 pub fn layouts(items: [Record], grown: [Record], present: Layout) -> List<Layout> {

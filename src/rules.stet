@@ -1,5 +1,8 @@
 // The operator's own rules for one file, as the catalog gives them.
+import cli
+import ./byte_count { ByteCount }
 import ./layout { PageSize }
+import ./offer { Offer }
 
 pub data PageSizes { sizes: List<PageSize> }
 
@@ -20,11 +23,45 @@ pub PageSizes is FromText {
   }
 }
 
-pub data Rules { page_sizes: PageSizes? = none }
+pub data TimeLimit { time: Duration } where time >= 0s
 
-pub fn Rules.has_limits(self) -> Bool { @page_sizes is not none }
+pub TimeLimit is Shown {
+  fn text(self) -> Text { "{@time}" }
+}
+
+pub TimeLimit is FromText {
+  misfit = "has to be a length of time, such as 250ms, 30s or 1h30m"
+
+  // It's read as an option, so that it's written just as --window is. A cell that's read as a plain
+  // Duration may have other forms, such as a fraction of a microsecond.
+  fn read(text: Str) -> TimeLimit? {
+    option = cli.parse<TimeOption>("hashplan", ["--time={text}"]) catch _ { return none }
+    if option.time >= 0s { TimeLimit { time: option.time } } else { none }
+  }
+}
+
+data TimeOption { time: Duration }
+
+TimeOption is cli.Cli
+
+pub data Rules {
+  page_sizes: PageSizes? = none,
+  max_size: ByteCount? = none,  // of its new copy
+  max_time: TimeLimit? = none,  // for its rebuild
+}
+
+pub fn Rules.has_limits(self) -> Bool {
+  @page_sizes is not none or @max_size is not none or @max_time is not none
+}
 
 // Whether the file may be rebuilt with pages of this size.
 pub fn Rules.allows_pages_of(self, page_size: PageSize) -> Bool {
   @page_sizes?.sizes.has(page_size) else true
+}
+
+// Whether its rebuild may take this much time and disk.
+pub fn Rules.allows_cost(self, cost: Offer) -> Bool {
+  if @max_size is some(most) and cost.bytes > most.bytes { return false }
+  if @max_time is some(most) and cost.time > most.time.micros() { return false }
+  true
 }

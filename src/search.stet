@@ -34,11 +34,12 @@ pub spec fn Findings.are_true_of(self, file: Study) -> Bool {
   file.gives(@present) and every found in @rebuilds { file.gives(found.after) }
 }
 
-// Whether each tested layout that would be an improvement is matched by one of the rebuilds.
+// Whether each tested layout that would be an improvement, and isn't over a limit, is matched by
+// one of the rebuilds.
 pub spec fn Findings.are_complete(self, file: Study, drive: Drive) -> Bool {
   if Field.new(file, @rules) returns field {
     @tested == field.guesses.size and every other: Rebuild {
-      if is_candidate(other, file, drive, @present) and field.has(other.after.layout) {
+      if is_candidate(other, file, drive, @present, @rules) and field.has(other.after.layout) {
         is_matched(other, @rebuilds)
       }
     }
@@ -51,8 +52,8 @@ pub spec fn is_matched(other: Rebuild, rebuilds: [Rebuild]) -> Bool {
 }
 
 // Few of the layouts are worth a rebuild. So those that look likeliest are predicted first, and
-// each of the others only until it's certain that one of those beats it, or that it's no better
-// than the present layout.
+// each of the others only until it's certain that one of those beats it, that it's no better
+// than the present layout, or that it's over a limit.
 pub fn search(file: Study, drive: Drive, rules: Rules) -> Findings {
   // Each rebuild was judged against this file's present layout, on this drive.
   claim result.present.layout == file.present and result.rules == rules
@@ -90,7 +91,7 @@ pub fn search(file: Study, drive: Drive, rules: Rules) -> Findings {
   // Each layout came to the end, or else was given up for a rival that the result matches.
   prove every other: Rebuild {
     if floats.are_exact()
-        and is_candidate(other, file, drive, present)
+        and is_candidate(other, file, drive, present, rules)
         and field.has(other.after.layout) {
       is_matched(other, rebuilds)
     }
@@ -109,9 +110,19 @@ pub fn search(file: Study, drive: Drive, rules: Rules) -> Findings {
   Findings { rules, present, tested: field.guesses.size, rebuilds }
 }
 
-// Whether this is a rebuild of the file from its present layout, with true counts.
-spec fn is_candidate(other: Rebuild, file: Study, drive: Drive, present: Trial) -> Bool {
-  other.drive == drive and other.before == present and file.gives(other.after)
+// Whether this is a rebuild of the file from its present layout, with true counts, and within
+// the limits on its time and size.
+spec fn is_candidate(
+  other: Rebuild,
+  file: Study,
+  drive: Drive,
+  present: Trial,
+  rules: Rules,
+) -> Bool {
+  other.drive == drive
+    and other.before == present
+    and file.gives(other.after)
+    and rules.allows_cost(offer_of(other))
 }
 
 pub fn offer_of(rebuild: Rebuild) -> Offer {
@@ -164,6 +175,7 @@ simd fn Rivals.beat(self, offered: Offer) -> Bool {
 // The layouts to test. A layout's number is its place in `guesses` and `split_numbers`, and the
 // lower number wins a tie.
 type Field {
+  rules: Rules,
   counted: Census,
   splits: List<Split> = [],
   split_numbers: List<Int> = [],
@@ -175,7 +187,7 @@ spec fn Field.has(self, tried: Layout) -> Bool {
 }
 
 fn Field.new(file: Study, rules: Rules) -> Field {
-  claim result.is_of(file)
+  claim result.is_of(file) and result.rules == rules
 
   allowed = page_sizes.filter(page_size => rules.allows_pages_of(page_size))
   var thresholds: List<Threshold> = [file.present.threshold]
@@ -183,7 +195,7 @@ fn Field.new(file: Study, rules: Rules) -> Field {
     for threshold in thresholds_for(page_size, file.present) { thresholds.push_unique(threshold) }
   }
 
-  var field = Field { counted: Census.new(file.records, file.newcomers, thresholds) }
+  var field = Field { rules, counted: Census.new(file.records, file.newcomers, thresholds) }
   for page_size in allowed {
     invariant field.is_of(file)
 
@@ -228,7 +240,7 @@ fn Field.passes(self, drive: Drive, present: Layout) -> (List<Pass>, List<Pass>)
     @guesses.first_where(guess => guess.layout == present) else panic("it's always tested")
   var hopes = List<(Int, Offer)>()
   for number, guess in @guesses {
-    if Rebuild.of(drive, guess_now, guess) is some(hope) { hopes.push((number, offer_of(hope))) }
+    if @rebuild(drive, guess_now, guess) is some(hope) { hopes.push((number, offer_of(hope))) }
   }
 
   var is_likely = List.filled(@guesses.size, false)
@@ -243,6 +255,12 @@ fn Field.passes(self, drive: Drive, present: Layout) -> (List<Pass>, List<Pass>)
   }
 
   (likely, unlikely)
+}
+
+// Returns none if the change is no improvement, or is over a limit.
+fn Field.rebuild(self, drive: Drive, before: Trial, after: Trial) -> Rebuild? {
+  made = try Rebuild.of(drive, before, after)
+  if @rules.allows_cost(offer_of(made)) { made } else { none }
 }
 
 fn Field.least(self, pass: Pass, progress: Progress) -> Trial {
@@ -271,7 +289,7 @@ fn Field.race(
   claim every given in old passes {
     every other: Rebuild {
       if floats.are_exact()
-          and is_candidate(other, file, drive, present)
+          and is_candidate(other, file, drive, present, @rules)
           and other.after.layout == given.layout {
         (any pass in result { is_same_pass(given, pass) }) or is_matched(other, best_so_far)
       }
@@ -282,8 +300,8 @@ fn Field.race(
   file.sweep(passes, (pass, progress) => @loss_of(pass, progress, drive, present, rivals))
 }
 
-// Returns none if the layout could still be better than the present one, and unbeaten by the
-// rivals.
+// Returns none if the layout could still be better than the present one, within the limits, and
+// unbeaten by the rivals.
 fn Field.loss_of(
   self,
   pass: Pass,
@@ -298,7 +316,7 @@ fn Field.loss_of(
         and @has_pass(pass)
         and file.is_partway(pass, progress)
         and rivals.are(rebuilds)
-        and is_candidate(other, file, drive, present)
+        and is_candidate(other, file, drive, present, @rules)
         and other.after.layout == pass.layout {
       is_matched(other, rebuilds)
     }
@@ -307,7 +325,7 @@ fn Field.loss_of(
   bound = @least(pass, progress)
   prove every file: Study, other: Rebuild {
     if file.gives_at_least(bound)
-        and is_candidate(other, file, drive, present)
+        and is_candidate(other, file, drive, present, @rules)
         and other.after.layout == pass.layout {
       Rebuild.of(drive, present, bound) is some(best)
         and offer_of(best).is_no_worse_than(offer_of(other))
@@ -317,6 +335,7 @@ fn Field.loss_of(
   }
 
   at_best = Rebuild.of(drive, present, bound) else return :no_better_than_present
+  if not @rules.allows_cost(offer_of(at_best)) { return :over_a_limit }
   if rivals.beat(offer_of(at_best)) { :beaten_by_rival } else { none }
 }
 
@@ -340,7 +359,7 @@ fn Field.best_of(
   claim every file: Study, other: Rebuild {
     if @are_finished(finished, file)
         and end == file.end()
-        and is_candidate(other, file, drive, present)
+        and is_candidate(other, file, drive, present, @rules)
         and (any pass in finished { pass.layout == other.after.layout }) {
       is_matched(other, result)
     }
@@ -351,13 +370,13 @@ fn Field.best_of(
     invariant every file: Study, other: Rebuild {
       if @are_finished(finished, file)
           and end == file.end()
-          and is_candidate(other, file, drive, present)
+          and is_candidate(other, file, drive, present, @rules)
           and (any i in 0..at { finished[i].layout == other.after.layout }) {
         better.has(other)
       }
     }
 
-    if Rebuild.of(drive, present, @least(pass, end)) is some(found) { better.push(found) }
+    if @rebuild(drive, present, @least(pass, end)) is some(found) { better.push(found) }
   }
 
   offer.unbeaten(better, offer_of)

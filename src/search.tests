@@ -1,10 +1,11 @@
 import random
+import ./byte_count { ByteCount }
 import ./export
 import ./model { study_of }
 import ./plain_search
 import ./record { Record }
 import ./records
-import ./rules { PageSizes }
+import ./rules { PageSizes, TimeLimit }
 
 const disk = Drive { seek: 8ms, bytes_per_second: 4 << 20 }
 
@@ -62,6 +63,16 @@ test "it finds what the plain search does within any rules" (seed: u16) {
     rules.page_sizes = PageSizes {
       sizes: List.filled_by(1 + rng.below(4), _ => 512 << rng.below(6)),
     }
+  }
+
+  // Each limit is just at, or just under, what a rebuild that's worth having takes.
+  free = search(file, drive, rules).rebuilds
+  if rng.below(3) > 0 and rng.choice(free) is some(edge) {
+    rules.max_size = ByteCount { bytes: edge.bytes() - rng.below(2) }
+  }
+
+  if rng.below(3) > 0 and rng.choice(free) is some(edge) {
+    rules.max_time = TimeLimit { time: edge.time() - rng.below(2) * 1us }
   }
 
   expect search(file, drive, rules) == plain_search.findings(file, drive, rules)

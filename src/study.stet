@@ -146,7 +146,7 @@ pub spec fn Study.is_finished(self, pass: Pass) -> Bool {
 pub spec fn is_same_pass(a: Pass, b: Pass) -> Bool { a.layout == b.layout and a.number == b.number }
 
 // Why a layout is given up.
-pub type Loss = no_better_than_present | beaten_by_rival
+pub type Loss = no_better_than_present | over_a_limit | beaten_by_rival
 
 // Takes the passes through the file, and returns those that came to its end. One is given up as
 // soon as `loss_of` has a reason to.
