@@ -6,7 +6,7 @@ import ./column_names
 import ./growth { Percent }
 import ./layout { Groups, Layout, PageSize, Threshold }
 import ./records { max_records }
-import ./rules { PageSizes, Rules, TimeLimit }
+import ./rules { Demand, PageSizes, Rules, TimeLimit }
 
 // A name picks the file that holds the records, and is shown in reports.
 pub type Name = Text
@@ -28,6 +28,7 @@ pub data Listing {
   page_sizes: PageSizes? = none,
   max_size: ByteCount? = none,
   max_time: TimeLimit? = none,
+  rebuild: Demand? = none,
 }
 
 Listing is csv.Csv
@@ -37,7 +38,7 @@ pub fn Listing.layout(self) -> Layout {
 }
 
 pub fn Listing.rules(self) -> Rules {
-  Rules { page_sizes: @page_sizes, max_size: @max_size, max_time: @max_time }
+  Rules { page_sizes: @page_sizes, max_size: @max_size, max_time: @max_time, rebuild: @rebuild }
 }
 
 // Whether an export may have this many records.
@@ -56,7 +57,7 @@ pub NearMiss is Shown {
   fn text(self) -> Text { "the heading \"{@heading}\" has to be written \"{@column}\"" }
 }
 
-const optional_columns: [Str] = ["records", "page_sizes", "max_size", "max_time"]
+const optional_columns: [Str] = ["records", "page_sizes", "max_size", "max_time", "rebuild"]
 
 pub fn parse(text: Str) -> List<Listing> {
   // A file that was listed twice could be rebuilt twice, and its savings counted twice.

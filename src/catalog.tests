@@ -92,7 +92,7 @@ fn rules_from(column: Str, cell: Str) -> Rules {
 }
 
 test "an empty cell or a missing column is no rule" {
-  expect rules_from(each("note", "page_sizes", "max_size", "max_time"), each("", "\"\""))
+  expect rules_from(each("note", "page_sizes", "max_size", "max_time", "rebuild"), each("", "\"\""))
     == Rules {}
 }
 
@@ -114,13 +114,19 @@ test "a size and a time may have units, and zero is a limit like any other" {
     == [0s, 556134us, 90m]
 }
 
+test "the rebuild column takes its own words, and no others" {
+  expect rules_from("rebuild", "never").rebuild == :forbidden
+  cell = each("Never", " never", "MUST", "must ", "never must", "forbidden", "required", "no", " ")
+  expect rules_from("rebuild", cell) fails csv.RecordError { column: "rebuild", line: 2, .. }
+}
+
 test "a rule's column can't come twice" {
-  column = each("page_sizes", "max_size", "max_time")
+  column = each("page_sizes", "max_size", "max_time", "rebuild")
   expect rules_from("{column},{column}", ",") fails csv.ParseError { kind: :duplicate_column, .. }
 }
 
 test "a heading that's nearly an optional column's is refused" {
-  column = each("records", "page_sizes", "max_size", "max_time")
+  column = each("records", "page_sizes", "max_size", "max_time", "rebuild")
   heading = each(column.upper_ascii(), " {column}", "{column}  ", "\t{column.replace("e", "E")}")
   expect parse("{heading},{header}") fails NearMiss { .. }
   expect parse("{column},{heading},{header},,A,1,512,0,0\n") fails NearMiss { .. }

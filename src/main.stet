@@ -212,7 +212,7 @@ fn run(options: Options) -> Text {
     :plan(dir, night) => plan_night(dir.path(), months, drive, night)
     :layouts(dir, name) => {
       file = read_named_study(dir.path(), name, months)
-      report.layouts(file, search.search(file, drive, file.rules))
+      report.layouts(file, search.search(file, drive, file.rules.limits_alone()))
     }
     :simulate(dir, name, changes) =>
       simulate_rebuild(read_named_study(dir.path(), name, months), changes)

@@ -537,3 +537,130 @@ test "a file's limits are written as the allowances are, and bind just as they d
     }
   })
 }
+
+test "a file that's never to be rebuilt is left alone, and counted in the totals" with scenarios {
+  listings = """
+    name,groups,page_size,threshold,growth,rebuild,page_sizes
+    ORDERS,3,1024,800,4,,4096 2048
+    CUSTOMERS,5,512,400,0,never,
+    HISTORY,2,2048,1600,6,,
+    CODES,1,512,400,0,,
+
+    """
+  expected = """
+    Rebuild 2 of 4 files tonight.
+
+    file     layout   groups    page  threshold       size  reads/day  in 3 months   time
+    ORDERS   present       3   1,024        800   68.0 KiB     20,680       21,978
+             rebuilt      77   4,096      8,192  328.0 KiB      4,194        4,194  657ms
+    HISTORY  present       2   2,048      1,600   64.0 KiB      1,806        2,169
+             rebuilt       6  16,384     16,384   96.0 KiB        269          269  280ms
+
+    left alone  because
+    CUSTOMERS   the catalog says never
+    CODES       no tested layout saves reads without being slower
+
+    time         936ms of 1h00m00s
+    disk         424.0 KiB of 1.0 MiB
+    reads/day    from 25,394 to 7,371 (71.0% fewer)
+    in 3 months  from 27,055 to 7,371 (72.8% fewer)
+    search       the best choice among 961 layouts
+
+    rebuilt copy  counts     primary  overflow  separate  reads/day
+    ORDERS        predicted       77         5         0      4,194
+                  measured        77         5         0      4,194
+    HISTORY       predicted        6         0         0        269
+                  measured         6         0         0        269
+
+    The copies match the predictions, and every record survived.
+
+    """
+  with_sample(listings, () => {
+    expect run_command("plan site --window 1h --disk 1M") == CommandResult { stdout: expected }
+  })
+}
+
+test "layouts obeys a file's limits, and doesn't heed never" with scenarios {
+  listings = """
+    name,groups,page_size,threshold,growth,max_size,page_sizes,rebuild
+    ORDERS,3,1024,800,4,224K,4096 2048 4096,never
+
+    """
+  expected = """
+    ORDERS: 90 records (about 101 in 3 months), 3,919 accesses a day
+
+    layout   groups   page  threshold       size  reads/day  in 3 months   time
+    present       3  1,024        800   68.0 KiB     20,680       21,978
+    1            50  4,096      8,192  224.0 KiB      4,206        4,206  640ms
+    2            44  4,096      8,192  196.0 KiB      4,231        4,231  625ms
+    3            36  4,096      8,192  168.0 KiB      4,286        4,286  626ms
+    4            22  4,096      4,096  132.0 KiB      4,428        4,428  657ms
+    5            29  4,096      8,192  140.0 KiB      4,437        4,437  619ms
+    6            12  4,096      4,096  100.0 KiB      4,578        4,578  666ms
+    7            20  4,096      4,096  128.0 KiB      4,612        4,612  664ms
+    8            17  4,096      8,192   92.0 KiB      4,613        4,613  608ms
+    9            15  4,096      8,192   88.0 KiB      4,665        4,665  615ms
+    10           13  4,096      8,192   84.0 KiB      5,040        5,118  622ms
+    11           12  4,096      8,192   80.0 KiB      5,069        5,239  621ms
+    12           11  4,096      8,192   76.0 KiB      5,050        5,280  620ms
+    13            8  4,096      8,192   72.0 KiB      6,176        6,395  635ms
+    14            9  4,096      8,192   72.0 KiB      6,265        6,407  627ms
+    15           11  2,048      8,192   70.0 KiB      7,302        7,804  746ms
+    16           12  2,048      8,192   70.0 KiB      7,599        7,867  738ms
+    17           10  2,048      8,192   68.0 KiB      8,315        8,557  746ms
+    18            4  4,096      8,192   68.0 KiB      9,571        9,838  658ms
+    19            5  2,048      8,192   66.0 KiB     14,025       14,524  777ms
+    20            2  4,096      8,192   64.0 KiB     17,343       17,921  665ms
+
+    Tested 279 layouts. Each one listed saves the most reads for its time and size.
+
+    """
+  with_sample(listings, () => {
+    expect run_command("layouts site ORDERS") == CommandResult { stdout: expected }
+  })
+}
+
+test "a heading in the wrong capitals is a mistake, even for simulate" with scenarios {
+  listings = """
+    name,groups,page_size,threshold,growth,Rebuild
+    CODES,1,512,400,0,never
+
+    """
+  with_sample(listings, () => {
+    expect run_command("simulate site CODES --groups 2")
+      == refusal("catalog.csv: the heading \"Rebuild\" has to be written \"rebuild\"")
+  })
+}
+
+const ruled_header = "name,groups,page_size,threshold,growth,page_sizes,max_size,max_time,rebuild\n"
+
+test "simulate ignores a file's rules" with scenarios {
+  with_tool(() => {
+    free = run_command("simulate site ORDERS --page-size 2048")
+    write_file("site/catalog.csv", "{ruled_header}ORDERS,1,512,2000,0,512,1,1us,never\n")
+    expect free.exit_code == 0 and run_command("simulate site ORDERS --page-size 2048") == free
+  })
+}
+
+test "a bad rule is a mistake for every command, whichever file it's for" with scenarios {
+  command = each("plan site --window 1h --disk 1M", "layouts site ORDERS", "simulate site ORDERS")
+  (cells, message) = each(
+    ("4K,,,", "page_sizes: has to be powers of two from 512 to 16384, with spaces between them"),
+    (",-1,,", "max_size: has to be a size, such as 4096, 500M or 1.5G"),
+    (",,-1s,", "max_time: has to be a length of time, such as 250ms, 30s or 1h30m"),
+    (",,,yes", "rebuild: has to be never"),
+  )
+
+  with_tool(() => {
+    write_file("site/catalog.csv", "{ruled_header}ORDERS,1,512,2000,0,,,,\nEMPTY,1,512,0,0,{cells}")
+    expect run_command(command) == refusal("catalog.csv: {message}, on line 3")
+  })
+}
+
+test "the export of a file that's never to be rebuilt is still checked" with scenarios {
+  with_tool(() => {
+    write_file("site/catalog.csv", "rebuild,{counted_header}never,ORDERS,1,512,2000,0,3\n")
+    expect run_command("plan site --window 1h --disk 1M")
+      == refusal("records/ORDERS.csv: the record count is 2, but the catalog says 3")
+  })
+}

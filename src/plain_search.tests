@@ -54,6 +54,7 @@ pub fn findings(file: Study, drive: Drive, rules: Rules) -> Findings {
 }
 
 fn is_tested(tried: Layout, rules: Rules) -> Bool {
+  if rules.rebuild == :forbidden { return false }
   if rules.page_sizes is some(allowed) { allowed.sizes.has(tried.page_size) } else { true }
 }
 

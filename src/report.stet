@@ -155,7 +155,9 @@ fn files_left(files: [Examined], plan: Plan) -> Text {
 
 fn reason_left(findings: Findings, allowance: Allowance) -> Text {
   tested = "tested layout{within_limits(findings)}"
-  if findings.rebuilds.is_empty() {
+  if findings.rules.rebuild == :forbidden {
+    "the catalog says never"
+  } else if findings.rebuilds.is_empty() {
     "no {tested} saves reads without being slower"
   } else if findings.rebuilds.any(rebuild => allowance.covers(rebuild)) {
     "the time and disk are better spent on other files"

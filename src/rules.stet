@@ -44,11 +44,29 @@ data TimeOption { time: Duration }
 
 TimeOption is cli.Cli
 
+// What the `rebuild` column says.
+pub table Demand | word: Str {
+  forbidden      | "never"
+}
+
+pub Demand is Shown {
+  fn text(self) -> Text { @word }
+}
+
+pub Demand is FromText {
+  misfit = "has to be never"
+
+  fn read(text: Str) -> Demand? { Demand.all.first_where(demand => demand.word == text) }
+}
+
 pub data Rules {
   page_sizes: PageSizes? = none,
   max_size: ByteCount? = none,  // of its new copy
   max_time: TimeLimit? = none,  // for its rebuild
+  rebuild: Demand? = none,
 }
+
+pub fn Rules.limits_alone(self) -> Rules { Rules { ..self, rebuild: none } }
 
 pub fn Rules.has_limits(self) -> Bool {
   @page_sizes is not none or @max_size is not none or @max_time is not none
@@ -56,7 +74,7 @@ pub fn Rules.has_limits(self) -> Bool {
 
 // Whether the file may be rebuilt with pages of this size.
 pub fn Rules.allows_pages_of(self, page_size: PageSize) -> Bool {
-  @page_sizes?.sizes.has(page_size) else true
+  @rebuild != :forbidden and (@page_sizes?.sizes.has(page_size) else true)
 }
 
 // Whether its rebuild may take this much time and disk.

@@ -75,6 +75,7 @@ test "it finds what the plain search does within any rules" (seed: u16) {
     rules.max_time = TimeLimit { time: edge.time() - rng.below(2) * 1us }
   }
 
+  if rng.below(10) == 0 { rules.rebuild = :forbidden }
   expect search(file, drive, rules) == plain_search.findings(file, drive, rules)
 }
 
