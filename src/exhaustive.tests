@@ -1,5 +1,7 @@
 // Small choices of offers, and the slow way to find the best of them.
-import ./offer { Offer }
+import ./knapsack { Choice }
+import ./offer { File, Offer }
+import ./prices { Budget }
 
 pub type Few = Int where 0 <= it <= 12
 pub type Menu = List<(Few, Few, Few)> where it.size <= 3
@@ -21,4 +23,38 @@ pub fn best_saving(files: [List<Offer>], time: Int, bytes: Int) -> i128 {
   }
 
   best
+}
+
+// Each bit of `musts` says whether a file must have an offer.
+pub fn files_of(menus: Menus, musts: u8) -> List<File> {
+  offers = offers_of(menus)
+  List.filled_by(offers.size, i => File { offers: offers[i], is_must: (musts >> i) & 1 == 1 })
+}
+
+// Tries every way that takes an offer from each file that must have one. Returns the most that one
+// saves, or none if none fits.
+pub fn best_obeying(files: [File], budget: Budget) -> i128? {
+  if budget.time < 0 or budget.bytes < 0 { return none }
+  file = files.first() else return 0
+  options = if file.is_must { file.offers } else { file.offers + [Offer {}] }
+  savings = options.filter_map(option => {
+    left = Budget { time: budget.time - option.time, bytes: budget.bytes - option.bytes }
+    option.saving + try best_obeying(files[1..], left)
+  })
+
+  savings.max()
+}
+
+// Checks that each file that must have a pick has one, that they fit, and that they save what the
+// choice says.
+pub fn expect_obeys(choice: Choice, files: [File], budget: Budget) {
+  expect choice.picks.size == files.size
+  var picked = List<Offer>()
+  for i, pick in choice.picks {
+    if pick is some(at) { picked.push(files[i].offers[at]) } else { expect not files[i].is_must }
+  }
+
+  expect picked.sum(offer => offer.time) <= budget.time
+  expect picked.sum(offer => offer.bytes) <= budget.bytes
+  expect picked.sum(offer => offer.saving) == choice.saving
 }

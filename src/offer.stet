@@ -4,6 +4,10 @@ import ./stairs { Stairs }
 // The time is in microseconds. A saving is an i128 so that any number of files can be added up.
 pub data Offer { time: Int = 0, bytes: Int = 0, saving: i128 = 0 }
 
+// A file's offers, and whether one of them has to be picked.
+pub data File { offers: List<Offer>, is_must: Bool }
+  where offers.all(offer => offer.time >= 0 and offer.bytes >= 0 and offer.saving >= 0)
+
 pub spec fn Offer.is_sum_of(self, a: Offer, b: Offer) -> Bool {
   @time == a.time + b.time and @bytes == a.bytes + b.bytes and @saving == a.saving + b.saving
 }

@@ -12,6 +12,10 @@ pub data Budget { time: Int, bytes: Int }
 
 pub fn Budget.covers(self, cost: Offer) -> Bool { cost.time <= @time and cost.bytes <= @bytes }
 
+pub fn Budget.less(self, cost: Offer) -> Budget {
+  Budget { time: @time - cost.time, bytes: @bytes - cost.bytes }
+}
+
 type Prices { time: F64, bytes: F64 }
 
 fn Prices.of(self, time: Int, bytes: Int) -> F64 { @time * F64(time) + @bytes * F64(bytes) }
