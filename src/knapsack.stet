@@ -55,8 +55,8 @@ pub spec fn Choice.wastes_nothing(self, files: [List<Offer>], budget: Budget) ->
 pub spec fn Choice.upper_bound(self) -> Int { @saving + @most_missed.to_int_clamped(0) }
 
 // A quick, narrow pass finds a good answer, which lets the wide pass rule out most of its choices.
-const narrow_width = 32
-const max_width = 20_000
+pub const narrow_width = 32
+pub const max_width = 20_000
 const max_extensions = 30_000_000  // This keeps the wide pass to a few seconds.
 
 // A search that has had its narrow pass.
@@ -72,10 +72,12 @@ pub type Draft {
   claim prices.are_within(@ordered, @budget) and are_ceilings(@ceilings, @ordered, @budget)
   claim @best.saving >= 0 and @best.is_near_best(@ordered, @budget)
 
+// Its choices save at least as much as `start`.
 pub fn Draft.new(
   take files: List<List<Offer>>,
   budget: Budget,
   width: Int = narrow_width,
+  start: Choice? = none,
 ) -> Draft {
   require budget.time >= 0, budget.bytes >= 0
   claim result.files == old files and result.budget == budget
@@ -88,8 +90,9 @@ pub fn Draft.new(
   prove is_permutation(order, range_list(0, files.size)) by { is_each_once(order) }
   ceilings = Ceilings.new(ordered, budget)
 
-  nothing = Choice { picks: List.filled(files.size, none), saving: 0, most_missed: 0.0 }
-  best = improve(nothing, ordered, budget, ceilings, width)
+  var known = Choice { picks: List.filled(files.size, none), saving: 0, most_missed: 0.0 }
+  if start is some(given) { known = in_turn_order(given, files, order, ordered) }
+  best = improve(known, ordered, budget, ceilings, width)
   Draft { files, order, ordered, budget, ceilings, best }
 }
 
@@ -128,6 +131,20 @@ fn Draft.choice_at(self, width: Int) -> Choice {
   }
 
   @in_given_order(choice)
+}
+
+fn in_turn_order(
+  choice: Choice,
+  files: [List<Offer>],
+  order: [Int],
+  ordered: [List<Offer>],
+) -> Choice {
+  picks = List<Int?>.filled_by(order.size, turn => {
+    i = order[turn]
+    ordered[turn].find(files[i][try choice.picks[i]])
+  })
+
+  Choice { ..choice, picks }
 }
 
 fn Draft.in_given_order(self, choice: Choice) -> Choice {

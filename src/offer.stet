@@ -8,6 +8,10 @@ pub data Offer { time: Int = 0, bytes: Int = 0, saving: i128 = 0 }
 pub data File { offers: List<Offer>, is_must: Bool }
   where offers.all(offer => offer.time >= 0 and offer.bytes >= 0 and offer.saving >= 0)
 
+pub fn Offer.less(self, other: Offer) -> Offer {
+  Offer { time: @time - other.time, bytes: @bytes - other.bytes, saving: @saving - other.saving }
+}
+
 pub spec fn Offer.is_sum_of(self, a: Offer, b: Offer) -> Bool {
   @time == a.time + b.time and @bytes == a.bytes + b.bytes and @saving == a.saving + b.saving
 }

@@ -138,7 +138,7 @@ pub fn Ceilings.new(offers: [List<Offer>], budget: Budget) -> Ceilings {
   made
 }
 
-fn saving_of_all(files: [List<Offer>]) -> i128 {
+pub fn saving_of_all(files: [List<Offer>]) -> i128 {
   claim result == all_saved(files, 0)
 
   var total: i128 = 0
