@@ -116,6 +116,7 @@ test "a size and a time may have units, and zero is a limit like any other" {
 
 test "the rebuild column takes its own words, and no others" {
   expect rules_from("rebuild", "never").rebuild == :forbidden
+  expect rules_from("rebuild", "must").rebuild == :required
   cell = each("Never", " never", "MUST", "must ", "never must", "forbidden", "required", "no", " ")
   expect rules_from("rebuild", cell) fails csv.RecordError { column: "rebuild", line: 2, .. }
 }

@@ -34,7 +34,7 @@ pub fn Examined.new(take file: Study, drive: Drive, allowance: Allowance) -> Exa
   claim identical(result.file, old file) and result.drive == drive
 
   findings = search.search(file, drive, file.rules)
-  could_fit = findings.rebuilds.any(rebuild => allowance.covers(rebuild))
+  could_fit = allowance.covers_any(findings)
   name = copy file.name
   spec whole = file
   Examined {
@@ -74,14 +74,14 @@ pub spec fn Confirmed.is_for(self, files: [Examined]) -> Bool {
 
 // Chooses tonight's rebuilds, and confirms each on copies.
 pub fn Confirmed.new(files: [Examined], allowance: Allowance) -> Confirmed {
-  claim result.is_for(files) and result.plan.allowance == allowance
-  claim result.plan.owns_up(files.map(file => file.findings))
-  claim result.plan.wastes_nothing(files.map(file => file.findings))
+  claim if succeeds { result.is_for(files) and result.plan.allowance == allowance }
+  claim if succeeds { result.plan.owns_up(files.map(file => file.findings)) }
+  claim if succeeds { result.plan.wastes_nothing(files.map(file => file.findings)) }
 
   // No file is given a layout in which its accesses really take more reads, today or later.
-  claim every i, slot in result.plan.rebuilds {
-    if floats.are_exact() and slot is some(chosen) {
-      is_no_slower(files[i].file, chosen.after.layout)
+  claim if succeeds and floats.are_exact() {
+    every i, slot in result.plan.rebuilds {
+      if slot is some(chosen) { is_no_slower(files[i].file, chosen.after.layout) }
     }
   }
 

@@ -10,7 +10,8 @@ import ./examined { Confirmed, Examined }
 import ./export
 import ./growth { Months, Outgrown }
 import ./layout { Groups, Layout, PageSize, Threshold }
-import ./plan { Allowance, Window }
+import ./packing { NoWay }
+import ./plan { Allowance, Unfit, Window }
 import ./records { Records }
 import ./report
 import ./schedule
@@ -48,6 +49,7 @@ Night is cli.Cli { window as "--window TIME", disk as "--disk SIZE" }
 Changes is cli.Cli
 
 type BadInput { message: Text }
+type NoPlan { message: Text }
 
 fn read_catalog(dir: Path) -> List<Listing> {
   text = io.read_text("{dir}/catalog.csv") catch e { fail BadInput { message: e.unquoted() } }
@@ -191,7 +193,16 @@ spec fn is_listed(file: Examined, listing: Listing) -> Bool {
 fn plan_night(dir: Path, months: Months, drive: Drive, night: Night) -> Text {
   allowance = Allowance { window: night.window, disk_bytes: night.disk.bytes }
   files = examine_all(dir, read_catalog(dir), months, drive, allowance)
-  report.night(files, months, Confirmed.new(files, allowance))
+  tonight = Confirmed.new(files, allowance) catch e {
+    message: Text = match e {
+      Unfit(unfit) => report.unfit(files[unfit.at], allowance)
+      NoWay(reason) => report.no_way(reason)
+    }
+
+    fail NoPlan { message }
+  }
+
+  report.night(files, months, tonight)
 }
 
 fn simulate_rebuild(file: Study, changes: Changes) -> Text {
@@ -222,7 +233,10 @@ fn run(options: Options) -> Text {
 fn main() -> u8 {
   options = cli.read<Options>("hashplan") catch e { return cli.report(e) }
   output = run(options) catch e {
-    return io.report(2, "hashplan: {system.unquoted_line(e.message)}")
+    return match e {
+      NoPlan(why) => io.report(1, "hashplan: {system.unquoted_line(why.message)}")
+      BadInput(mistake) => io.report(2, "hashplan: {system.unquoted_line(mistake.message)}")
+    }
   }
 
   io.write_stdout(output) catch e { return io.report(3, "hashplan: output was lost: {e}") }

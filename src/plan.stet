@@ -1,7 +1,8 @@
 // Tonight's plan. The knapsack chooses it, and nothing that's over an allowance can be a Plan.
 import ./choices
-import ./knapsack { Choice, Draft }
-import ./offer { Offer }
+import ./knapsack { Choice }
+import ./musts { Draft }
+import ./offer { File, Offer }
 import ./prices { Budget }
 import ./rebuild { Rebuild }
 import ./search { Findings }
@@ -37,6 +38,10 @@ pub fn Plan.bytes(self) -> Int { @rebuilds.sum(bytes_of) }
 
 pub fn Allowance.covers(self, rebuild: Rebuild) -> Bool {
   rebuild.time() <= @window and rebuild.bytes() <= @disk_bytes
+}
+
+pub fn Allowance.covers_any(self, file: Findings) -> Bool {
+  file.rebuilds.any(rebuild => @covers(rebuild))
 }
 
 // Whether no other rebuilds save more than these, plus what the plan says that it may have missed.
@@ -99,11 +104,24 @@ spec fn offers_in(files: [Findings]) -> [List<Offer>] {
 
 fn Allowance.budget(self) -> Budget { Budget { time: @window.micros(), bytes: @disk_bytes } }
 
-// Starts to choose tonight's rebuilds from what was found for each file.
-pub fn draft(files: [Findings], allowance: Allowance) -> Draft {
-  claim result.files == offers_in(files) and result.budget == allowance.budget()
+// The position of the first file that must be rebuilt, but couldn't be even by itself.
+pub data Unfit { at: Int }
 
-  Draft.new(files.map(file => file.rebuilds.map(search.offer_of)), allowance.budget())
+fn files_of(files: [Findings]) -> List<File> {
+  files.map(file => File {
+    offers: file.rebuilds.map(search.offer_of),
+    is_must: file.rules.is_must(),
+  })
+}
+
+// Starts to choose tonight's rebuilds from what was found for each file. It fails if it has no plan
+// that rebuilds all that must be.
+pub fn draft(files: [Findings], allowance: Allowance) -> Draft {
+  if files.find_where(file => file.rules.is_must() and not allowance.covers_any(file)) is some(at) {
+    fail Unfit { at }
+  }
+
+  Draft.new(files_of(files), allowance.budget())
 }
 
 // Makes a plan of one of a draft's choices.

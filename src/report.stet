@@ -5,6 +5,7 @@ import ./examined { Examined, Confirmed }
 import ./floats
 import ./growth { Months }
 import ./layout { Counts }
+import ./packing { NoWay }
 import ./plan { Allowance, Plan }
 import ./replica { Measured }
 import ./search { Findings }
@@ -159,11 +160,20 @@ fn reason_left(findings: Findings, allowance: Allowance) -> Text {
     "the catalog says never"
   } else if findings.rebuilds.is_empty() {
     "no {tested} saves reads without being slower"
-  } else if findings.rebuilds.any(rebuild => allowance.covers(rebuild)) {
+  } else if allowance.covers_any(findings) {
     "the time and disk are better spent on other files"
   } else {
     "no better {tested} fits the time and disk, even by itself"
   }
+}
+
+pub fn unfit(file: Examined, allowance: Allowance) -> Text {
+  "{file.name} must be rebuilt, but {reason_left(file.findings, allowance)}"
+}
+
+pub table no_way(reason: NoWay) -> Str {
+  :too_costly       => "the files that must be rebuilt don't fit the time and disk together"
+  :too_many_choices => "found no way to fit the files that must be rebuilt, though there may be one"
 }
 
 fn totals(files: [Examined], months: Months, plan: Plan) -> Text {

@@ -47,6 +47,7 @@ TimeOption is cli.Cli
 // What the `rebuild` column says.
 pub table Demand | word: Str {
   forbidden      | "never"
+  required       | "must"
 }
 
 pub Demand is Shown {
@@ -54,7 +55,7 @@ pub Demand is Shown {
 }
 
 pub Demand is FromText {
-  misfit = "has to be never"
+  misfit = "has to be never or must"
 
   fn read(text: Str) -> Demand? { Demand.all.first_where(demand => demand.word == text) }
 }
@@ -67,6 +68,8 @@ pub data Rules {
 }
 
 pub fn Rules.limits_alone(self) -> Rules { Rules { ..self, rebuild: none } }
+
+pub fn Rules.is_must(self) -> Bool { @rebuild == :required }
 
 pub fn Rules.has_limits(self) -> Bool {
   @page_sizes is not none or @max_size is not none or @max_time is not none
