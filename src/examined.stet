@@ -24,7 +24,9 @@ pub type Examined {
   claim @findings.rules == @file.rules
   claim if @source is some(kept) { identical(kept, @file.records) }
   claim every found in @findings.rebuilds {
-    found.before == @findings.present and found.drive == @drive
+    found.before == @findings.present
+      and found.drive == @drive
+      and search.is_allowed(found, @file.rules)
   }
   claim if floats.are_exact() {
     @findings.are_true_of(@file) and @findings.are_complete(@file, @drive)

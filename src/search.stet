@@ -34,7 +34,7 @@ pub spec fn Findings.are_true_of(self, file: Study) -> Bool {
   file.gives(@present) and every found in @rebuilds { file.gives(found.after) }
 }
 
-// Whether each tested layout that would be an improvement, and isn't over a limit, is matched by
+// Whether each tested layout that would be an improvement, and that the rules allow, is matched by
 // one of the rebuilds.
 pub spec fn Findings.are_complete(self, file: Study, drive: Drive) -> Bool {
   if Field.new(file, @rules) returns field {
@@ -59,6 +59,7 @@ pub fn search(file: Study, drive: Drive, rules: Rules) -> Findings {
   claim result.present.layout == file.present and result.rules == rules
   claim every found in result.rebuilds { found.before == result.present and found.drive == drive }
 
+  claim every found in result.rebuilds { is_allowed(found, rules) }
   claim if floats.are_exact() { result.are_true_of(file) }
 
   // Giving up on layouts loses no rebuild that's worth having.
@@ -110,8 +111,8 @@ pub fn search(file: Study, drive: Drive, rules: Rules) -> Findings {
   Findings { rules, present, tested: field.guesses.size, rebuilds }
 }
 
-// Whether this is a rebuild of the file from its present layout, with true counts, and within
-// the limits on its time and size.
+// Whether this is a rebuild of the file from its present layout, with true counts, that the rules
+// allow.
 spec fn is_candidate(
   other: Rebuild,
   file: Study,
@@ -122,7 +123,11 @@ spec fn is_candidate(
   other.drive == drive
     and other.before == present
     and file.gives(other.after)
-    and rules.allows_cost(offer_of(other))
+    and is_allowed(other, rules)
+}
+
+pub fn is_allowed(rebuild: Rebuild, rules: Rules) -> Bool {
+  rules.allows_pages_of(rebuild.after.layout.page_size) and rules.allows_cost(offer_of(rebuild))
 }
 
 pub fn offer_of(rebuild: Rebuild) -> Offer {
@@ -257,10 +262,10 @@ fn Field.passes(self, drive: Drive, present: Layout) -> (List<Pass>, List<Pass>)
   (likely, unlikely)
 }
 
-// Returns none if the change is no improvement, or is over a limit.
+// Returns none if the change is no improvement, or the rules don't allow it.
 fn Field.rebuild(self, drive: Drive, before: Trial, after: Trial) -> Rebuild? {
   made = try Rebuild.of(drive, before, after)
-  if @rules.allows_cost(offer_of(made)) { made } else { none }
+  if is_allowed(made, @rules) { made } else { none }
 }
 
 fn Field.least(self, pass: Pass, progress: Progress) -> Trial {
@@ -335,7 +340,7 @@ fn Field.loss_of(
   }
 
   at_best = Rebuild.of(drive, present, bound) else return :no_better_than_present
-  if not @rules.allows_cost(offer_of(at_best)) { return :over_a_limit }
+  if not is_allowed(at_best, @rules) { return :over_a_limit }
   if rivals.beat(offer_of(at_best)) { :beaten_by_rival } else { none }
 }
 
@@ -347,6 +352,7 @@ fn Field.best_of(
   present: Trial,
 ) -> List<Rebuild> {
   claim every found in result { found.before == present and found.drive == drive }
+  claim every found in result { is_allowed(found, @rules) }
 
   claim every file: Study {
     if @are_finished(finished, file) and end == file.end() {
