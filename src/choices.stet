@@ -1,5 +1,5 @@
 // The most that any choice of offers can save. Only claims and proofs use this.
-import ./offer { Offer }
+import ./offer { File, Offer, offers_of }
 import ./prices { Budget }
 
 // The proof of the knapsack's bound covers sites that could save up to this many reads.
@@ -14,6 +14,19 @@ pub spec fn is_a_choice(chosen: [Offer], files: [List<Offer>], budget: Budget) -
     and (every i, offer in chosen { is_on_offer(offer, files[i]) })
     and chosen.sum(offer => offer.time) <= budget.time
     and chosen.sum(offer => offer.bytes) <= budget.bytes
+}
+
+// Whether it's a choice in which each file that must have an offer has one.
+pub spec fn is_a_way(chosen: [Offer], files: [File], budget: Budget) -> Bool {
+  is_a_choice(chosen, offers_of(files), budget) and every i, file in files {
+    if file.is_must {
+      any own in file.offers { own.is_no_worse_than(chosen[i]) }
+    }
+  }
+}
+
+pub spec fn has_no_way(files: [File], budget: Budget) -> Bool {
+  every chosen: List<Offer> { not is_a_way(chosen, files, budget) }
 }
 
 pub spec fn is_on_offer(offer: Offer, offers: [Offer]) -> Bool {

@@ -8,7 +8,7 @@ part proofs/knapsack
 
 import ./beam { Beam, Goal, Step }
 import ./choices { all_saved, are_modest, is_a_choice, most_saved }
-import ./offer { Offer, picked }
+import ./offer { File, Offer, offers_of, picked }
 import ./prices { Budget, Ceilings }
 
 pub data Choice {
@@ -32,6 +32,18 @@ pub spec fn Choice.fits(self, files: [List<Offer>], budget: Budget) -> Bool {
     and offers.sum(offer => offer.time) <= budget.time
     and offers.sum(offer => offer.bytes) <= budget.bytes
     and offers.sum(offer => offer.saving) == @saving
+}
+
+// Whether it fits, and picks an offer for each file that must have one.
+pub spec fn Choice.obeys(self, files: [File], budget: Budget) -> Bool {
+  @fits(offers_of(files), budget) and every i, file in files {
+    if file.is_must { @picks[i] is some(at) and 0 <= at < file.offers.size }
+  }
+}
+
+// Whether it fits, and so does each of its picks by itself.
+pub spec fn Choice.is_a_start(self, files: [List<Offer>], budget: Budget) -> Bool {
+  @fits(files, budget) and @saving >= 0 and every own in taken(files, @picks) { budget.covers(own) }
 }
 
 // Whether no choice at all saves more than this one does, plus what it says that it may have
@@ -72,7 +84,9 @@ pub type Draft {
   claim prices.are_within(@ordered, @budget) and are_ceilings(@ceilings, @ordered, @budget)
   claim @best.saving >= 0 and @best.is_near_best(@ordered, @budget)
 
-// Its choices save at least as much as `start`.
+// Its choices save at least this much.
+pub spec fn Draft.saving(self) -> Int { @best.saving }
+
 pub fn Draft.new(
   take files: List<List<Offer>>,
   budget: Budget,
@@ -80,7 +94,9 @@ pub fn Draft.new(
   start: Choice? = none,
 ) -> Draft {
   require budget.time >= 0, budget.bytes >= 0
+  proved require if start is some(given) { given.is_a_start(files, budget) }
   claim result.files == old files and result.budget == budget
+  claim if start is some(given) { result.saving() >= given.saving }
 
   // The large files go first, so that the small ones are left to fill the gaps.
   fitting = files.map(offers => offers.filter(offer => budget.covers(offer)))
@@ -91,21 +107,24 @@ pub fn Draft.new(
   ceilings = Ceilings.new(ordered, budget)
 
   var known = Choice { picks: List.filled(files.size, none), saving: 0, most_missed: 0.0 }
-  if start is some(given) { known = in_turn_order(given, files, order, ordered) }
+  if start is some(given) {
+    known = in_turn_order(given, files, order, ordered, proof_only(budget))
+  }
+
   best = improve(known, ordered, budget, ceilings, width)
   Draft { files, order, ordered, budget, ceilings, best }
 }
 
 // Returns the narrow pass's choice, most of which is likely to stand.
 pub fn Draft.first_choice(self) -> Choice {
-  claim result.fits(@files, @budget)
+  claim result.fits(@files, @budget) and result.saving == @saving()
 
   @in_given_order(@best)
 }
 
 pub fn Draft.final_choice(self, widest: Int = max_width) -> Choice {
   claim result.fits(@files, @budget) and result.owns_up(@files, @budget)
-  claim result.wastes_nothing(@files, @budget)
+  claim result.wastes_nothing(@files, @budget) and result.saving >= @saving()
 
   offer_count = @files.sum(offers => offers.size + 1)
   width = min(max(max_extensions / max(offer_count, 1), narrow_width), widest)
@@ -114,6 +133,7 @@ pub fn Draft.final_choice(self, widest: Int = max_width) -> Choice {
 
 fn Draft.choice_at(self, width: Int) -> Choice {
   claim result.fits(@files, @budget) and result.owns_up(@files, @budget)
+  claim result.saving >= @saving()
 
   choice = if @best.most_missed == 0.0 {
     @best
@@ -138,18 +158,28 @@ fn in_turn_order(
   files: [List<Offer>],
   order: [Int],
   ordered: [List<Offer>],
+  budget: ProofOnly<Budget>,
 ) -> Choice {
+  proved require choice.is_a_start(files, budget) and is_reordering(ordered, order, files, budget)
+  claim result.fits(ordered, budget) and result.saving == choice.saving
+
   picks = List<Int?>.filled_by(order.size, turn => {
     i = order[turn]
     ordered[turn].find(files[i][try choice.picks[i]])
   })
 
+  spec (given, reordered) = (taken(files, choice.picks), taken(ordered, picks))
+  prove every turn, i in order { reordered[turn] == given[i] }
+  proof reorders_sum(given, reordered, order, offer => offer.time)
+  proof reorders_sum(given, reordered, order, offer => offer.bytes)
+  proof reorders_sum(given, reordered, order, offer => offer.saving)
   Choice { ..choice, picks }
 }
 
 fn Draft.in_given_order(self, choice: Choice) -> Choice {
   proved require choice.fits(@ordered, @budget)
   claim result.fits(@files, @budget) and result.upper_bound() == choice.upper_bound()
+  claim result.saving == choice.saving
 
   var picks = List<Int?>.filled(@files.size, none)
   for turn, i in @order {
@@ -171,7 +201,7 @@ fn Draft.in_given_order(self, choice: Choice) -> Choice {
 fn topped_up(take choice: Choice, files: [List<Offer>], budget: Budget) -> Choice {
   proved require choice.fits(files, budget)
   claim result.fits(files, budget) and result.wastes_nothing(files, budget)
-  claim result.upper_bound() >= (old choice).upper_bound()
+  claim result.upper_bound() >= (old choice).upper_bound() and result.saving >= old choice.saving
 
   loop {
     if not choice.swap_in_better(files, budget) { return choice }
@@ -182,6 +212,7 @@ fn topped_up(take choice: Choice, files: [List<Offer>], budget: Budget) -> Choic
 fn Choice.swap_in_better(edit self, files: [List<Offer>], budget: Budget) -> Bool {
   proved require @fits(files, budget)
   claim @fits(files, budget) and @upper_bound() >= (old self).upper_bound()
+  claim @saving >= old @saving
   claim result or @wastes_nothing(files, budget)
 
   var own = List.filled_by(files.size, i => @picks[i].map(pick => files[i][pick]) else Offer {})

@@ -8,6 +8,12 @@ pub data Offer { time: Int = 0, bytes: Int = 0, saving: i128 = 0 }
 pub data File { offers: List<Offer>, is_must: Bool }
   where offers.all(offer => offer.time >= 0 and offer.bytes >= 0 and offer.saving >= 0)
 
+pub spec fn offers_of(files: [File]) -> [List<Offer>] {
+  claim result.size == files.size and every i, file in files { result[i] == file.offers }
+
+  files.map(file => file.offers)
+}
+
 pub fn Offer.less(self, other: Offer) -> Offer {
   Offer { time: @time - other.time, bytes: @bytes - other.bytes, saving: @saving - other.saving }
 }
