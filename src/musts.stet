@@ -4,16 +4,38 @@
 // are set aside from the budget, and its offers cost just what they take beyond that. Each also
 // earns a bonus that's more than all of the files could save. The knapsack starts from a choice
 // that has every bonus, so any that it prefers has them all too.
-import ./knapsack { Choice }
-import ./offer { File, Offer }
+part proofs/musts
+
+import ./choices { all_saved, has_no_way, is_a_way }
+import ./knapsack { Choice, taken }
+import ./offer { File, Offer, offers_of }
 import ./packing { NoWay }
 import ./prices { Budget }
 
 pub type Draft {
   pub readonly files: List<File>,
   pub readonly budget: Budget,
-  bonuses: i128,
+  bases: List<Offer>,
   search: knapsack.Draft,
+}
+  claim are_bases(@bases, @files) and is_recast(@search.files, @files, @bases)
+  claim is_rest(@search.budget, @budget, @bases) and @search.saving() >= bonuses_of(@bases)
+
+// Whether the proof of the bound covers this many files, and their savings with the bonuses.
+pub spec fn are_modest(files: [File]) -> Bool {
+  most = all_saved(offers_of(files), 0)
+  files.size <= 1 << 24
+    and most + (most + 1) * files.count(file => file.is_must) <= choices.max_saving
+}
+
+// Whether no way that gives an offer to each file that must have one saves more than this choice,
+// plus what it says that it may have missed.
+pub spec fn owns_up(choice: Choice, files: [File], budget: Budget) -> Bool {
+  if are_modest(files) {
+    every other: List<Offer> {
+      if is_a_way(other, files, budget) { other.sum(offer => offer.saving) <= choice.upper_bound() }
+    }
+  }
 }
 
 pub fn Draft.new(
@@ -22,24 +44,59 @@ pub fn Draft.new(
   width: Int = knapsack.narrow_width,
 ) -> Draft {
   require budget.time >= 0, budget.bytes >= 0
+  claim if succeeds { result.files == old files and result.budget == budget }
+  claim if fails :too_costly { has_no_way(old files, budget) }
 
   bonus = prices.saving_of_all(files.map(file => file.offers)) + 1
   bases = files.map(file => base_of(file, bonus))
-  spare = budget_after(bases, budget) else fail NoWay.too_costly
   recast = List.filled_by(files.size, i => beyond(files[i], bases[i]))
+  prove are_bases(bases, files) and are_recast(recast, files, bases)
+  spare = budget_after(bases, budget) else {
+    proof bases_have_to_fit(files, bases, budget)
+    fail NoWay.too_costly
+  }
+
+  proof loses_no_way(files, bases, budget, recast, spare)
   start = packing.find_way(recast, spare)
+  proof has_every_bonus(start, files, bases, recast, spare)
   search = knapsack.Draft.new(recast.map(file => file.offers), spare, width, start)
-  Draft { files, budget, bonuses: -bases.sum(base => base.saving), search }
+  Draft { files, budget, bases, search }
 }
 
-pub fn Draft.first_choice(self) -> Choice { @without_bonuses(@search.first_choice()) }
+pub fn Draft.first_choice(self) -> Choice {
+  claim result.obeys(@files, @budget)
+
+  @without_bonuses(@search.first_choice())
+}
 
 pub fn Draft.final_choice(self, widest: Int = knapsack.max_width) -> Choice {
-  @without_bonuses(@search.final_choice(widest))
+  claim result.obeys(@files, @budget) and owns_up(result, @files, @budget)
+  claim result.wastes_nothing(offers_of(@files), @budget)
+
+  choice = @search.final_choice(widest)
+  prove every other: List<Offer> {
+    if are_modest(@files) and is_a_way(other, @files, @budget) {
+      other.sum(offer => offer.saving) + bonuses_of(@bases) <= choice.upper_bound()
+    }
+  } by {
+    stays_modest(@files, @bases, @search.files)
+    is_recast_too(other, @files, @bases, @budget, @search.files, @search.budget)
+  }
+
+  @without_bonuses(choice)
 }
 
-fn Draft.without_bonuses(self, take choice: Choice) -> Choice {
-  Choice { ..choice, saving: choice.saving - @bonuses }
+fn Draft.without_bonuses(self, choice: Choice) -> Choice {
+  proved require choice.fits(@search.files, @search.budget) and choice.saving >= @search.saving()
+  claim result.obeys(@files, @budget)
+  claim result.upper_bound() == choice.upper_bound() - bonuses_of(@bases)
+  claim if choice.wastes_nothing(@search.files, @search.budget) {
+    result.wastes_nothing(offers_of(@files), @budget)
+  }
+
+  proof picks_every_must(choice.picks, @files, @bases, @search.files)
+  proof adds_up(taken(offers_of(@files), choice.picks), taken(@search.files, choice.picks), @bases)
+  Choice { ..choice, saving: choice.saving + @bases.sum(base => base.saving) }
 }
 
 // Returns what's taken off each of a file's offers.
@@ -57,8 +114,13 @@ fn beyond(file: File, base: Offer) -> File {
 }
 
 fn budget_after(costs: [Offer], budget: Budget) -> Budget? {
+  proved require every cost in costs { cost.time >= 0 and cost.bytes >= 0 }
+  claim if result is some(left) { is_rest(left, budget, costs) } else { are_over(costs, budget) }
+
   var left = budget
-  for cost in costs {
+  for i, cost in costs {
+    invariant is_rest(left, budget, costs[..i])
+
     if not left.covers(cost) { return none }
     left = left.less(cost)
   }
