@@ -4,7 +4,7 @@ import ./counting
 import ./drive { Drive }
 import ./floats
 import ./layout { Layout }
-import ./plan { Allowance, Plan }
+import ./plan { Allowance, Plan, Unfit }
 import ./rebuild { Rebuild }
 import ./records { Records }
 import ./replica { Measured }
@@ -66,11 +66,16 @@ fn Examined.confirm(self, slot: Rebuild?) -> Measured? {
 // Each list has an item for each file.
 pub type Confirmed { pub readonly plan: Plan, pub readonly measured: List<Measured?> }
 
-// Whether each rebuild is one that was found for its own file, and was confirmed on that file.
+// Whether each rebuild is one that was found for its own file, and was confirmed on that file, and
+// each file that must be rebuilt is.
 pub spec fn Confirmed.is_for(self, files: [Examined]) -> Bool {
   @plan.rebuilds.size == files.size and @measured.size == files.size and every i, file in files {
     file.has_confirmed(@plan.rebuilds[i], @measured[i])
-      and if @plan.rebuilds[i] is some(chosen) { file.findings.rebuilds.has(chosen) }
+      and if @plan.rebuilds[i] is some(chosen) {
+        file.findings.rebuilds.has(chosen)
+      } else {
+        not file.findings.rules.is_must()
+      }
   }
 }
 
@@ -79,6 +84,13 @@ pub fn Confirmed.new(files: [Examined], allowance: Allowance) -> Confirmed {
   claim if succeeds { result.is_for(files) and result.plan.allowance == allowance }
   claim if succeeds { result.plan.owns_up(files.map(file => file.findings)) }
   claim if succeeds { result.plan.wastes_nothing(files.map(file => file.findings)) }
+  claim if fails Unfit or fails :too_costly {
+    plan.has_no_plan(files.map(file => file.findings), allowance)
+  }
+
+  claim if fails {
+    any file in files { file.findings.rules.is_must() }
+  }
 
   // No file is given a layout in which its accesses really take more reads, today or later.
   claim if succeeds and floats.are_exact() {

@@ -12,6 +12,7 @@ import ./growth { Months, Outgrown }
 import ./layout { Groups, Layout, PageSize, Threshold }
 import ./packing { NoWay }
 import ./plan { Allowance, Unfit, Window }
+import ./rebuild { Rebuild }
 import ./records { Records }
 import ./report
 import ./schedule
@@ -190,7 +191,37 @@ spec fn is_listed(file: Examined, listing: Listing) -> Bool {
     and is_study_of(file.file, listing)
 }
 
+// Whether a file's row in the catalog lets it have this rebuild.
+spec fn permits(listing: Listing, rebuild: Rebuild) -> Bool {
+  listing.rebuild is not some(:forbidden)
+    and (if listing.page_sizes is some(allowed) {
+      allowed.sizes.has(rebuild.after.layout.page_size)
+    })
+    and (if listing.max_size is some(most) { rebuild.bytes() <= most.bytes })
+    and (if listing.max_time is some(most) { rebuild.time() <= most.time })
+}
+
+// So the search passes over no more than the catalog rules out.
+claim every listing: Listing, rebuild: Rebuild {
+  search.is_allowed(rebuild, listing.rules()) == permits(listing, rebuild)
+    and listing.rules().is_must() == (listing.rebuild is some(:required))
+}
+
+spec fn obeys_catalog(rebuilds: [Rebuild?], listings: [Listing]) -> Bool {
+  rebuilds.size == listings.size and every i, listing in listings {
+    if rebuilds[i] is some(chosen) {
+      permits(listing, chosen)
+    } else {
+      listing.rebuild is not some(:required)
+    }
+  }
+}
+
 fn plan_night(dir: Path, months: Months, drive: Drive, night: Night) -> Text {
+  claim before report.night(_, _, tonight) {
+    any read_catalog(_) returned listings { obeys_catalog(tonight.plan.rebuilds, listings) }
+  }
+
   allowance = Allowance { window: night.window, disk_bytes: night.disk.bytes }
   files = examine_all(dir, read_catalog(dir), months, drive, allowance)
   tonight = Confirmed.new(files, allowance) catch e {

@@ -46,6 +46,9 @@ pub fn Draft.new(
   require budget.time >= 0, budget.bytes >= 0
   claim if succeeds { result.files == old files and result.budget == budget }
   claim if fails :too_costly { has_no_way(old files, budget) }
+  claim if fails {
+    any file in old files { file.is_must }
+  }
 
   bonus = prices.saving_of_all(files.map(file => file.offers)) + 1
   bases = files.map(file => base_of(file, bonus))

@@ -22,6 +22,9 @@ pub fn find_way(files: [File], budget: Budget, most_totals: Int = max_totals) ->
   }
 
   claim if fails :too_costly { has_no_way(files, budget) }
+  claim if fails {
+    any file in files { file.is_must }
+  }
 
   quickest = files.map(file => pick_by(file, offer => (offer.time, offer.bytes)))
   if choice_of(quickest, files, budget) is some(way) { return way }

@@ -2,7 +2,7 @@
 import ./choices
 import ./knapsack { Choice }
 import ./musts { Draft }
-import ./offer { File, Offer }
+import ./offer { File, Offer, offers_of }
 import ./prices { Budget }
 import ./rebuild { Rebuild }
 import ./search { Findings }
@@ -45,10 +45,10 @@ pub fn Allowance.covers_any(self, file: Findings) -> Bool {
 }
 
 // Whether no other rebuilds save more than these, plus what the plan says that it may have missed.
-// The others have to fit the allowance, and each has to be matched by one that was found for its
-// file.
+// The others have to fit the allowance and take in each file that must be rebuilt, and each has to
+// be matched by one that was found for its file.
 pub spec fn Plan.owns_up(self, files: [Findings]) -> Bool {
-  if files.size <= 1 << 24 and choices.all_saved(offers_in(files), 0) <= choices.max_saving {
+  if musts.are_modest(files_in(files)) {
     every others: List<Rebuild?> {
       if is_alternative(others, files, @allowance) {
         others.sum(saving_of) <= @rebuilds.sum(saving_of) + @most_missed.to_int_clamped(0)
@@ -71,8 +71,16 @@ pub spec fn is_alternative(others: [Rebuild?], files: [Findings], allowance: All
     and others.sum(micros_of) <= allowance.window.micros()
     and others.sum(bytes_of) <= allowance.disk_bytes
     and every i, slot in others {
-      if slot is some(other) { search.is_matched(other, files[i].rebuilds) }
+      if slot is some(other) {
+        search.is_matched(other, files[i].rebuilds)
+      } else {
+        not files[i].rules.is_must()
+      }
     }
+}
+
+pub spec fn has_no_plan(files: [Findings], allowance: Allowance) -> Bool {
+  every others: List<Rebuild?> { not is_alternative(others, files, allowance) }
 }
 
 spec fn offer_in(slot: Rebuild?) -> Offer {
@@ -83,11 +91,11 @@ proof fn is_never_negative(rebuild: Rebuild) {
   claim rebuild.time().micros() >= 0 and rebuild.bytes() >= 0 and rebuild.saving() >= 0
 }
 
-proof fn alternative_is_a_choice(others: [Rebuild?], files: [Findings], allowance: Allowance) {
+proof fn alternative_is_a_way(others: [Rebuild?], files: [Findings], allowance: Allowance) {
   require is_alternative(others, files, allowance)
 
   spec offers = others.map(slot => offer_in(slot))
-  claim choices.is_a_choice(offers, offers_in(files), allowance.budget())
+  claim choices.is_a_way(offers, files_in(files), allowance.budget())
   claim offers.sum(offer => offer.saving) == others.sum(saving_of)
 
   prove every i, slot in others { choices.is_on_offer(offers[i], offers_in(files)[i]) } by {
@@ -98,45 +106,80 @@ proof fn alternative_is_a_choice(others: [Rebuild?], files: [Findings], allowanc
   }
 }
 
-spec fn offers_in(files: [Findings]) -> [List<Offer>] {
-  files.map(file => file.rebuilds.map(search.offer_of))
+proof fn fits_by_itself(others: [Rebuild?], files: [Findings], allowance: Allowance) {
+  require is_alternative(others, files, allowance)
+  claim every i, slot in others {
+    if slot is not none { allowance.covers_any(files[i]) }
+  }
+
+  prove every slot in others { micros_of(slot) >= 0 and bytes_of(slot) >= 0 }
+  prove every i, slot in others {
+    if slot is some(other) { allowance.covers(other) }
+  } by {
+    sum_without(others, i, micros_of)
+    sum_without(others, i, bytes_of)
+  }
 }
+
+spec fn files_in(files: [Findings]) -> [File] { files.map(file_of) }
+
+spec fn offers_in(files: [Findings]) -> [List<Offer>] { offers_of(files_in(files)) }
 
 fn Allowance.budget(self) -> Budget { Budget { time: @window.micros(), bytes: @disk_bytes } }
 
 // The position of the first file that must be rebuilt, but couldn't be even by itself.
 pub data Unfit { at: Int }
 
-fn files_of(files: [Findings]) -> List<File> {
-  files.map(file => File {
-    offers: file.rebuilds.map(search.offer_of),
-    is_must: file.rules.is_must(),
-  })
+fn file_of(file: Findings) -> File {
+  claim never panics
+
+  File { offers: file.rebuilds.map(search.offer_of), is_must: file.rules.is_must() }
 }
 
 // Starts to choose tonight's rebuilds from what was found for each file. It fails if it has no plan
 // that rebuilds all that must be.
 pub fn draft(files: [Findings], allowance: Allowance) -> Draft {
+  claim if succeeds {
+    result.files == files_in(files) and result.budget == allowance.budget()
+  }
+
+  // Unless it says that there were too many choices to tell, it's certain that there's no plan.
+  claim if fails Unfit or fails :too_costly { has_no_plan(files, allowance) }
+  claim if fails {
+    any file in files { file.rules.is_must() }
+  }
+
+  prove every others: List<Rebuild?> {
+    if is_alternative(others, files, allowance) {
+      not choices.has_no_way(files_in(files), allowance.budget()) and every file in files {
+        if file.rules.is_must() { allowance.covers_any(file) }
+      }
+    }
+  } by {
+    alternative_is_a_way(others, files, allowance)
+    fits_by_itself(others, files, allowance)
+  }
+
   if files.find_where(file => file.rules.is_must() and not allowance.covers_any(file)) is some(at) {
     fail Unfit { at }
   }
 
-  Draft.new(files_of(files), allowance.budget())
+  Draft.new(files.map(file_of), allowance.budget())
 }
 
 // Makes a plan of one of a draft's choices.
 pub fn Plan.new(files: [Findings], allowance: Allowance, choice: Choice) -> Plan {
-  proved require choice.fits(offers_in(files), allowance.budget())
+  proved require choice.obeys(files_in(files), allowance.budget())
   claim result.rebuilds.sum(saving_of) == choice.saving
     and identical(result.most_missed, choice.most_missed)
-  claim if choice.owns_up(offers_in(files), allowance.budget()) { result.owns_up(files) }
+  claim if musts.owns_up(choice, files_in(files), allowance.budget()) { result.owns_up(files) }
   claim if choice.wastes_nothing(offers_in(files), allowance.budget()) {
     result.wastes_nothing(files)
   }
 
   claim result.allowance == allowance and result.rebuilds.size == files.size
   claim every i, slot in result.rebuilds {
-    if slot is some(chosen) { files[i].rebuilds.has(chosen) }
+    if slot is some(chosen) { files[i].rebuilds.has(chosen) } else { not files[i].rules.is_must() }
   }
 
   spec offers = knapsack.taken(offers_in(files), choice.picks)
@@ -149,20 +192,15 @@ pub fn Plan.new(files: [Findings], allowance: Allowance, choice: Choice) -> Plan
     rebuilds.push(choice.picks[i].map(pick => file.rebuilds[pick]))
   }
 
-  prove every file in files {
-    every found in file.rebuilds { found.time().micros() >= 0 and found.bytes() >= 0 }
-  } by {
-    is_never_negative(found)
-  }
-
+  prove every i, slot in rebuilds { offer_in(slot) == offers[i] }
   prove every others: List<Rebuild?> {
-    if choice.owns_up(offers_in(files), allowance.budget())
-        and choices.are_modest(offers_in(files))
+    if musts.owns_up(choice, files_in(files), allowance.budget())
+        and musts.are_modest(files_in(files))
         and is_alternative(others, files, allowance) {
       others.sum(saving_of) <= choice.upper_bound()
     }
   } by {
-    alternative_is_a_choice(others, files, allowance)
+    alternative_is_a_way(others, files, allowance)
   }
 
   Plan { allowance, rebuilds, most_missed: choice.most_missed }

@@ -92,6 +92,10 @@ fn within_limits(findings: Findings) -> Str {
 
 pub fn layouts(file: Study, findings: Findings) -> Text {
   proved require findings.present.layout == file.present
+  proved require every found in findings.rebuilds {
+    search.is_allowed(found, file.rules.limits_alone())
+  }
+
   proved require if floats.are_exact() { findings.are_true_of(file) }
 
   var rows: List<List<Text>> = [
