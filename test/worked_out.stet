@@ -23,7 +23,25 @@ data Counts { overflow: Int = 0, separate: Int = 0, reads: Int = 0 }
 data Trial { layout: Layout, today: Counts, grown_reads: Int }
 data Cost { micros: Int = 0, bytes: Int = 0, saving: Int = 0 }
 data Rebuild { after: Trial, cost: Cost }
-data File { name: Text, present: Trial, best: List<Rebuild> }
+data File { name: Text, present: Trial, best: List<Rebuild>, is_must: Bool }
+
+data Rules {
+  page_sizes: List<Int> = [],
+  max_size: Int? = none,
+  max_micros: Int? = none,
+  rebuild: Text = "",
+}
+
+fn Rules.cells(self) -> Text {
+  sizes = @page_sizes.map(size => "{size}").join(" ")
+  ",{sizes},{@max_size.map(most => "{most}") else ""},{@max_micros.map(most => "{most}us") else ""},{@rebuild}"
+}
+
+fn Rules.allow(self, layout: Layout, cost: Cost) -> Bool {
+  (@page_sizes.is_empty() or @page_sizes.has(layout.page_size))
+    and cost.bytes <= (@max_size else cost.bytes)
+    and cost.micros <= (@max_micros else cost.micros)
+}
 
 fn count(rows: [Row], layout: Layout) -> Counts {
   room = layout.page_size - 8
@@ -120,7 +138,7 @@ fn Cost.plus(self, other: Cost, times: Int = 1) -> Cost {
   }
 }
 
-fn work_out(name: Str, rows: [Row], present: Layout, percent: Int) -> File {
+fn work_out(name: Str, rows: [Row], present: Layout, percent: Int, rules: Rules) -> File {
   grown = grow(rows, percent)
   trials = parallel.map(layouts_for(rows, grown, present), layout => {
     Trial { layout, today: count(rows, layout), grown_reads: count(grown, layout).reads }
@@ -131,18 +149,25 @@ fn work_out(name: Str, rows: [Row], present: Layout, percent: Int) -> File {
   for after in trials {
     saving = before.today.reads + before.grown_reads - after.today.reads - after.grown_reads
     cost = Cost { micros: before.pass_micros() + after.pass_micros(), bytes: after.bytes(), saving }
-    if saving > 0 and after.is_no_slower_than(before) { better.push(Rebuild { after, cost }) }
+    if saving > 0 and after.is_no_slower_than(before) and rules.allow(after.layout, cost) {
+      better.push(Rebuild { after, cost })
+    }
   }
 
   for next in better.sorted_by(each => (-each.cost.saving, each.cost.micros, each.cost.bytes)) {
     if not best.any(kept => kept.cost.is_no_worse_than(next.cost)) { best.push(next) }
   }
 
-  File { name, present: before, best }
+  File { name, present: before, best, is_must: rules.rebuild == "must" }
 }
 
 // Some files have long keys, very long or very busy records, fast growth, CR LF or quotes.
-fn make_file(rank: Int, edit catalog: Text, most_groups: Int = 100_000_000) -> File {
+fn make_file(
+  rank: Int,
+  edit catalog: Text,
+  most_groups: Int = 100_000_000,
+  rules: Rules? = none,
+) -> File {
   var rng = random.new(rank), rows = List<Row>()
   (name, ending) = ("FILE{rank}", if rank % 4 == 2 { "\r\n" } else { "\n" })
   usual = 40 + rng.below(900)
@@ -162,9 +187,15 @@ fn make_file(rank: Int, edit catalog: Text, most_groups: Int = 100_000_000) -> F
   groups = min(1 + rows.size * usual / page_size / (1 + rng.below(8)), most_groups)
   present = Layout { groups, page_size, threshold: rng.below(2 * page_size) }
   percent = if rank % 11 == 0 { 100 } else { rng.below(6) }
-  catalog.add("{name},{groups},{page_size},{present.threshold},{percent}\n")
+  catalog.add("{name},{groups},{page_size},{present.threshold},{percent}{rules?.cells() else ""}\n")
   io.save("site/records/{name}.csv", text, durable: false)
-  work_out(name, rows.sorted_by(row => (row.hash, row.key[..])), present, percent)
+  work_out(
+    name,
+    rows.sorted_by(row => (row.hash, row.key[..])),
+    present,
+    percent,
+    rules else Rules {},
+  )
 }
 
 // Returns the words of each line that the program prints, without their commas.
@@ -204,11 +235,12 @@ fn check_layouts(file: File) {
   check_that(printed == expected, "{file.name}'s layouts are {printed}, and not {expected}")
 }
 
-// Returns the most that can be saved by adding a rebuild of some of the files to `chosen`.
+// Returns the most that can be saved by adding a rebuild of some of the files to `chosen`. It's 0
+// if those that must be rebuilt don't fit.
 fn most_saved(files: [File], chosen: Cost, limit: Cost) -> Int {
   if chosen.micros > limit.micros or chosen.bytes > limit.bytes { return 0 }
   file = files.first() else return chosen.saving
-  var most = most_saved(files[1..], chosen, limit)
+  var most = if file.is_must { 0 } else { most_saved(files[1..], chosen, limit) }
   for best in file.best {
     most = max(most, most_saved(files[1..], chosen.plus(best.cost), limit))
   }
@@ -239,6 +271,7 @@ fn check_plan(files: [File], minutes: Int, megabytes: Int, at_once: Int) {
       }
     }
 
+    check_that(chosen.cost.saving > 0 or not file.is_must, "{file.name} is left alone")
     costs.push(chosen.cost)
     total = total.plus(chosen.cost)
     for i, trial in [file.present, chosen.after] {
@@ -276,6 +309,35 @@ fn check_overflowed_site() {
   }
 }
 
+// Each file has a limit, and the night has little more than the files that must be rebuilt need.
+fn check_ruled_site() {
+  var catalog = "{catalog_header.trim_end()},page_sizes,max_size,max_time,rebuild\n"
+  var files = List<File>(), unused = ""
+  for rank in 29..=40 {
+    free = make_file(rank, edit unused).best
+    (middle, quickest) =
+      (free[free.size / 2], free.min_by(best => best.cost.micros) else panic("it's slow"))
+    var rules = Rules { rebuild: ["", "must", "", "never", "must"][rank % 5] }
+    match rank % 3 {
+      0 => rules.page_sizes = [4096, 2048]
+      1 => rules.max_size = middle.cost.bytes
+      else => rules.max_micros = (quickest.cost.micros + free[0].cost.micros) / 2
+    }
+
+    files.push(make_file(rank, edit catalog, rules: rules))
+    io.save("site/catalog.csv", catalog, durable: false)
+    check_layouts(files[files.size - 1])
+    if rules.rebuild == "never" { files[files.size - 1].best.clear() }
+  }
+
+  musts = files.filter(file => file.is_must)
+  micros = musts.sum(file => file.best.map(best => best.cost.micros).max() else panic("it's slow"))
+  bytes = musts.sum(file => file.best.map(best => best.cost.bytes).min() else panic("it's slow"))
+  for spare in [0, 2, 10] {
+    check_plan(files, micros.ceil_div(60_000_000), bytes.ceil_div(1 << 20) + spare, 3)
+  }
+}
+
 fn main() {
   io.make_folders("site/records", durable: false)
   var catalog: Text = catalog_header, files = List<File>()
@@ -291,4 +353,5 @@ fn main() {
   check_plan(files, 15, 150, 3)
   check_plan(files, 40, 600, 3)
   check_overflowed_site()
+  check_ruled_site()
 }
