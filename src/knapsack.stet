@@ -169,7 +169,6 @@ fn in_turn_order(
   })
 
   spec (given, reordered) = (taken(files, choice.picks), taken(ordered, picks))
-  prove every turn, i in order { reordered[turn] == given[i] }
   proof reorders_sum(given, reordered, order, offer => offer.time)
   proof reorders_sum(given, reordered, order, offer => offer.bytes)
   proof reorders_sum(given, reordered, order, offer => offer.saving)

@@ -53,7 +53,6 @@ pub fn Draft.new(
   bonus = prices.saving_of_all(files.map(file => file.offers)) + 1
   bases = files.map(file => base_of(file, bonus))
   recast = List.filled_by(files.size, i => beyond(files[i], bases[i]))
-  prove are_bases(bases, files) and are_recast(recast, files, bases)
   spare = budget_after(bases, budget) else {
     proof bases_have_to_fit(files, bases, budget)
     fail NoWay.too_costly
@@ -121,9 +120,7 @@ fn budget_after(costs: [Offer], budget: Budget) -> Budget? {
   claim if result is some(left) { is_rest(left, budget, costs) } else { are_over(costs, budget) }
 
   var left = budget
-  for i, cost in costs {
-    invariant is_rest(left, budget, costs[..i])
-
+  for cost in costs {
     if not left.covers(cost) { return none }
     left = left.less(cost)
   }

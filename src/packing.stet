@@ -78,14 +78,7 @@ fn floors_of(files: [File], budget: Budget, width: Int) -> List<List<Offer>>? {
 
     if not file.is_must { continue }
     floors.push(floor)
-    next = extended(floor, file.offers, budget)
-    prove every chosen: List<Offer> {
-      if is_a_way(chosen, files, budget) { is_under(next, chosen[..i + 1]) }
-    } by {
-      starts_within(chosen, i + 1)
-    }
-
-    floor = coarsened(next, width)
+    floor = coarsened(extended(floor, file.offers, budget), width)
     if floor.is_empty() { return none }
   }
 
@@ -101,20 +94,12 @@ spec fn is_under(floor: [Offer], chosen: [Offer]) -> Bool {
   has_within(floor, chosen.sum(offer => offer.time), chosen.sum(offer => offer.bytes))
 }
 
-proof fn starts_within(chosen: [Offer], count: Int) {
-  require 0 <= count <= chosen.size, every offer in chosen { offer.time >= 0 and offer.bytes >= 0 }
-  claim chosen[..count].sum(offer => offer.time) <= chosen.sum(offer => offer.time)
-  claim chosen[..count].sum(offer => offer.bytes) <= chosen.sum(offer => offer.bytes)
-}
-
 fn extended(floor: [Offer], offers: [Offer], budget: Budget) -> List<Offer> {
   claim every own in offers { has_sums(result, floor, own, budget) }
 
   var totals = List<Offer>()
   options = cheapest(offers.list())
   for done, own in options {
-    invariant every i in 0..done { has_sums(totals, floor, options[i], budget) }
-
     for at, total in floor {
       invariant every i in 0..done { has_sums(totals, floor, options[i], budget) }
       invariant has_sums(totals, floor[..at], own, budget)

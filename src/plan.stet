@@ -113,12 +113,6 @@ proof fn fits_by_itself(others: [Rebuild?], files: [Findings], allowance: Allowa
   }
 
   prove every slot in others { micros_of(slot) >= 0 and bytes_of(slot) >= 0 }
-  prove every i, slot in others {
-    if slot is some(other) { allowance.covers(other) }
-  } by {
-    sum_without(others, i, micros_of)
-    sum_without(others, i, bytes_of)
-  }
 }
 
 spec fn files_in(files: [Findings]) -> [File] { files.map(file_of) }

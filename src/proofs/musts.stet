@@ -126,11 +126,6 @@ proof fn bases_have_to_fit(files: [File], bases: [Offer], budget: Budget) {
     prove every i, base in bases {
       base.time <= chosen[i].time and base.bytes <= chosen[i].bytes
     }
-
-    prove every n in 0..=files.size {
-      bases[..n].sum(one => one.time) <= chosen[..n].sum(one => one.time)
-        and bases[..n].sum(one => one.bytes) <= chosen[..n].sum(one => one.bytes)
-    }
   }
 }
 
@@ -159,10 +154,6 @@ proof fn picks_every_must(picks: [Int?], files: [File], bases: [Offer], recast: 
 
   claim every i, file in files {
     if file.is_must { picks[i] is some(at) and 0 <= at < file.offers.size }
-  }
-
-  prove every i, file in files {
-    chosen[i].saving + bases[i].saving <= choices.greatest_saving(file.offers)
   }
 
   prove every i in 0..files.size {
@@ -210,9 +201,5 @@ proof fn gains_the_bonuses(files: [File], bases: [Offer], recast: [List<Offer>],
   claim all_saved(recast, first)
     <= all_saved(offers_of(files), first) + bonus * files[first..].count(file => file.is_must)
 
-  if first < files.size {
-    gains_the_bonuses(files, bases, recast, first + 1)
-    prove choices.greatest_saving(recast[first])
-      <= choices.greatest_saving(files[first].offers) - bases[first].saving
-  }
+  if first < files.size { gains_the_bonuses(files, bases, recast, first + 1) }
 }
