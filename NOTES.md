@@ -1,12 +1,12 @@
 # Notes
 
 ## Open questions
-None.
+- Should `max_time` count the changeover? The ticket for `--changeover` only speaks of the times that are shown. It does count, since `max_time` is for files that can't be offline for long, and no plan should show a time that's over it (rule 10). So a `max_time` that's no longer than the changeover rules out every rebuild of its file.
 
 ## Rules that must always hold
 1. The pages and reads that are predicted for my records are exactly those of the rebuilt copy.
 2. Every record survives a rebuild, once, with its key and length intact.
-3. Tonight's rebuilds fit in my maintenance window.
+3. Tonight's rebuilds, with their changeovers, fit in my maintenance window.
 4. Tonight's rebuilds fit in my disk allowance.
 5. I'm never told to rebuild a file into a slower layout, either for today's records or once it has grown.
 6. No plan that obeys my rules saves more with the tested layouts, or else I'm told how much may have been missed.
@@ -16,10 +16,13 @@ None.
 10. Every plan that's printed obeys every rule in my catalog.
 11. No rule of mine gets me a slower layout, or a night that's over an allowance.
 12. I'm told that the files that must be rebuilt don't fit only if that's certain.
+13. Every rebuild's time that I'm shown includes the changeover just once, and the plan's total is the sum of those times before rounding.
+14. Without `--changeover`, or with `0s`, no report adds or mentions a changeover.
 
 ## Other rules
 - The hash and the page format are the planner's own. Its counts are exact for that format, and only a guide to any other.
 - An old file's space isn't free until morning. So all of the night's new copies have to fit in the disk allowance together.
+- The changeover is part of a rebuild's time wherever that's used: in the reports, against the window and against `max_time`. So it can change which files are rebuilt and which layouts are listed, or leave no plan for the `must` files. Changeovers don't overlap each other or a rebuild, and a file that's left alone has none.
 - The plan maximizes the reads saved, even if that favors large pages or spends much disk on a small gain. It still refuses a layout whose reads would take longer.
 - A large site's plan may fall short of the best, so long as it says by how much at most.
 - The forecast is one fixed draw of new records, so "never slower once grown" speaks of that draw.
@@ -41,4 +44,4 @@ None.
 - If no plan obeys the catalog, nothing goes to standard output and the exit code is 1. Mistakes in the input come first. Then comes the first `must` file that couldn't be rebuilt even by itself, and then that they don't fit together, or that no way was found. That last is never said if their quickest rebuilds fit together, or their smallest do.
 - A mistake in any file stops the whole plan, and nothing is printed but the mistake. Of several, it's the first in the catalog's order. Within one file, a mistake in the export itself comes first, then a wrong record count, and then growing too large.
 - A file's name can't be empty, `.` or `..`, or have a slash or a control character. A link can't lead out of the input folder, and one in `records/` can't lead out of that.
-- Reports round times up, and sizes to the nearest tenth. The allowances are compared with the exact values.
+- Reports round times up, and sizes to the nearest tenth. The allowances are compared with the exact values. A changeover is added before rounding, and the sum in the `time` line's brackets is rounded once.
