@@ -5,7 +5,7 @@ import io
 import system
 import ./byte_count { ByteCount }
 import ./catalog { Listing }
-import ./drive { Drive, Rate, Seek }
+import ./drive { Changeover, Drive, Rate, Seek }
 import ./examined { Confirmed, Examined }
 import ./export
 import ./growth { Months, Outgrown }
@@ -24,6 +24,7 @@ data Options {
   months: Months = 3,  // how many months of growth to plan for
   seek: Seek = 8ms,  // how long the system's disk takes to reach a page
   transfer: Transfer = ByteCount { bytes: 4 << 20 },  // how much that disk moves in a second
+  changeover: Changeover = 0s,  // how long it takes to stop and start a file's programs, up to 1h
   command: Command,
 }
 
@@ -249,7 +250,12 @@ fn simulate_rebuild(file: Study, changes: Changes) -> Text {
 
 fn run(options: Options) -> Text {
   months = options.months
-  drive = Drive { seek: options.seek, bytes_per_second: options.transfer.bytes }
+  drive = Drive {
+    seek: options.seek,
+    bytes_per_second: options.transfer.bytes,
+    changeover: options.changeover,
+  }
+
   match options.command {
     :plan(dir, night) => plan_night(dir.path(), months, drive, night)
     :layouts(dir, name) => {

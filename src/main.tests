@@ -800,3 +800,139 @@ test "a mistake in a later file comes before there being no plan" with scenarios
       == refusal("site/records/A.csv: no such file or folder")
   })
 }
+
+test "layouts adds the changeover to each time, and then rounds" with scenarios {
+  listings = """
+    name,groups,page_size,threshold,growth,page_sizes
+    ORDERS,3,1024,800,4,4096
+
+    """
+  expected = """
+    ORDERS: 90 records (about 101 in 3 months), 3,919 accesses a day
+
+    layout   groups   page  threshold       size  reads/day  in 3 months   time
+    present       3  1,024        800   68.0 KiB     20,680       21,978
+    1            77  4,096      8,192  328.0 KiB      4,194        4,194     2s
+    2            62  4,096      8,192  272.0 KiB      4,195        4,195     2s
+    3            50  4,096      8,192  224.0 KiB      4,206        4,206  995ms
+    4            44  4,096      8,192  196.0 KiB      4,231        4,231  980ms
+    5            36  4,096      8,192  168.0 KiB      4,286        4,286  981ms
+    6            22  4,096      4,096  132.0 KiB      4,428        4,428     2s
+    7            29  4,096      8,192  140.0 KiB      4,437        4,437  974ms
+    8            12  4,096      4,096  100.0 KiB      4,578        4,578     2s
+    9            20  4,096      4,096  128.0 KiB      4,612        4,612     2s
+    10           17  4,096      8,192   92.0 KiB      4,613        4,613  963ms
+    11           15  4,096      8,192   88.0 KiB      4,665        4,665  970ms
+    12           13  4,096      8,192   84.0 KiB      5,040        5,118  977ms
+    13           12  4,096      8,192   80.0 KiB      5,069        5,239  976ms
+    14           11  4,096      8,192   76.0 KiB      5,050        5,280  975ms
+    15            8  4,096      8,192   72.0 KiB      6,176        6,395  990ms
+    16            9  4,096      8,192   72.0 KiB      6,265        6,407  982ms
+    17            4  4,096      8,192   68.0 KiB      9,571        9,838     2s
+    18            2  4,096      8,192   64.0 KiB     17,343       17,921     2s
+
+    Tested 124 layouts. Each one listed saves the most reads for its time and size.
+
+    """
+  with_sample(listings, () => {
+    expect run_command("layouts site ORDERS --changeover 355ms")
+      == CommandResult { stdout: expected }
+  })
+}
+
+test "a changeover of 0s leaves a plan as it is" with scenarios {
+  listings = """
+    name,groups,page_size,threshold,growth
+    HISTORY,2,2048,1600,6
+    CODES,1,512,400,0
+
+    """
+  expected = """
+    Rebuild 1 of 2 files tonight.
+
+    file     layout   groups    page  threshold      size  reads/day  in 3 months   time
+    HISTORY  present       2   2,048      1,600  64.0 KiB      1,806        2,169
+             rebuilt       6  16,384     16,384  96.0 KiB        269          269  280ms
+
+    left alone  because
+    CODES       no tested layout saves reads without being slower
+
+    time         280ms of 1h00m00s
+    disk         96.0 KiB of 1.0 MiB
+    reads/day    from 1,905 to 368 (80.7% fewer)
+    in 3 months  from 2,268 to 368 (83.8% fewer)
+    search       the best choice among 681 layouts
+
+    rebuilt copy  counts     primary  overflow  separate  reads/day
+    HISTORY       predicted        6         0         0        269
+                  measured         6         0         0        269
+
+    The copies match the predictions, and every record survived.
+
+    """
+  with_sample(listings, () => {
+    expect run_command("plan site --window 1h --disk 1M --changeover 0s")
+      == CommandResult { stdout: expected }
+  })
+}
+
+test "a plan that rebuilds nothing has no changeovers" with scenarios {
+  listings = """
+    name,groups,page_size,threshold,growth
+    CODES,1,512,400,0
+
+    """
+  expected = """
+    Rebuild 0 of 1 file tonight.
+
+    left alone  because
+    CODES       no tested layout saves reads without being slower
+
+    """
+  with_sample(listings, () => {
+    expect run_command("plan site --window 1h --disk 1M --changeover 45s")
+      == CommandResult { stdout: expected }
+  })
+}
+
+test "simulate ignores the changeover" with scenarios {
+  listings = """
+    name,groups,page_size,threshold,growth
+    CODES,1,512,400,0
+
+    """
+  expected = """
+    CODES: 3 records (about 3 in 3 months), 99 accesses a day
+
+    layout   groups  page  threshold     size  reads/day  in 3 months
+    present       1   512        400    512 B         99           99
+    rebuilt       2   512        400  1.0 KiB         99           99
+
+    layout   counts     primary  overflow  separate  reads/day
+    present  predicted        1         0         0         99
+             measured         1         0         0         99
+    rebuilt  predicted        2         0         0         99
+             measured         2         0         0         99
+
+    The copies match the predictions, and every record survived.
+
+    """
+  with_sample(listings, () => {
+    expect run_command("simulate site CODES --groups 2 --changeover 45s")
+      == CommandResult { stdout: expected }
+  })
+}
+
+test "every command refuses a changeover that isn't from 0s to 1h" with scenarios {
+  command = each("plan site --window 8h --disk 1M", "layouts site CODES", "simulate site CODES")
+  with_sample("{catalog_header}CODES,1,512,400,0\n", () => {
+    for time in ["1h1s", "3600000001us", "-1us", "45", "soon", "", "99999999999999999999h"] {
+      refused = run_command("{command} --changeover={time}")
+      expect refused.exit_code == 2 and refused.stdout == ""
+      expect refused.stderr.lines()[0].contains("--changeover")
+    }
+
+    expect run_command("{command} --changeover 1h1s").exit_code == 2
+    expect run_command("{command} --changeover 1h").exit_code == 0
+  })
+}

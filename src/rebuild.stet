@@ -58,17 +58,20 @@ pub fn Rebuild.saving(self) -> Int {
   (@before.counts.reads - @after.counts.reads) + (@before.grown_reads - @after.grown_reads)
 }
 
-// A rebuild reads the old file once, and writes the new one.
+// Returns how long the file is away. A rebuild reads the old file once, writes the new one, and
+// takes one changeover.
 pub fn Rebuild.time(self) -> Duration {
   claim never panics
 
   // It's rounded up, by less than a microsecond for each file.
   spec exact = @drive.pass_work(@before.counts, @before.layout.page_size)
     + @drive.pass_work(@after.counts, @after.layout.page_size)
+    + @drive.changeover.micros() * @drive.bytes_per_second
   claim exact <= result.micros() * @drive.bytes_per_second < exact + 2 * @drive.bytes_per_second
 
   @drive.pass_time(@before.counts, @before.layout.page_size)
     + @drive.pass_time(@after.counts, @after.layout.page_size)
+    + @drive.changeover
 }
 
 // The old file is kept until morning, so the whole of the new one needs free space.

@@ -18,6 +18,11 @@ test "a rebuild's saving, time and disk" {
   expect made.bytes() == 110 * 2048
 }
 
+test "a rebuild's time includes one changeover" (changeover: drive.Changeover) {
+  made = Rebuild.of(Drive { ..slow, changeover }, trial(1024, 800, 900), trial(2048, 500, 550))
+  expect made?.time() == 490ms + changeover
+}
+
 test "fewer reads aren't enough if they take longer" {
   expect Rebuild.of(slow, trial(1024, 800, 800), trial(16384, 300, 300)) is not none
   expect Rebuild.of(slow, trial(1024, 800, 800), trial(16384, 301, 300)) is none

@@ -46,7 +46,7 @@ fn random_case(edit rng: random.Rng, grows: Bool) -> (Study, Drive) {
 
   file = study_of(model.file_of(items, 1 + rng.below(9)), present, if grows { 10 } else { 0 })
   drive = Drive { seek: rng.below(3) * 4ms, bytes_per_second: 1 << [10, 22, 40][rng.below(3)] }
-  (file, drive)
+  (file, Drive { ..drive, changeover: [0s, 1us, 45s, 1h][rng.below(4)] })
 }
 
 test "giving up on layouts loses nothing that the plain search finds" (seed: u16) {
