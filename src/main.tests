@@ -936,3 +936,141 @@ test "every command refuses a changeover that isn't from 0s to 1h" with scenario
     expect run_command("{command} --changeover 1h").exit_code == 0
   })
 }
+
+test "a plan's total has a changeover for each rebuild, and gives their sum" with scenarios {
+  listings = """
+    name,groups,page_size,threshold,growth
+    ORDERS,3,1024,800,4
+    CUSTOMERS,5,512,400,0
+    HISTORY,2,2048,1600,6
+    CODES,1,512,400,0
+
+    """
+  expected = """
+    Rebuild 3 of 4 files tonight.
+
+    file       layout   groups    page  threshold      size  reads/day  in 3 months  time
+    ORDERS     present       3   1,024        800  68.0 KiB     20,680       21,978
+               rebuilt       6  16,384     16,384  96.0 KiB      3,919        3,919   46s
+    CUSTOMERS  present       5     512        400  66.5 KiB      2,809        2,809
+               rebuilt       5  16,384     16,384  80.0 KiB        875          875   47s
+    HISTORY    present       2   2,048      1,600  64.0 KiB      1,806        2,169
+               rebuilt       6  16,384     16,384  96.0 KiB        269          269   46s
+
+    left alone  because
+    CODES       no tested layout saves reads without being slower
+
+    time         2m17s of 1h00m00s (2m15s in changeovers)
+    disk         272.0 KiB of 1.0 MiB
+    reads/day    from 25,394 to 5,162 (79.7% fewer)
+    in 3 months  from 27,055 to 5,162 (80.9% fewer)
+    search       the best choice among 2,187 layouts
+
+    rebuilt copy  counts     primary  overflow  separate  reads/day
+    ORDERS        predicted        6         0         0      3,919
+                  measured         6         0         0      3,919
+    CUSTOMERS     predicted        5         0         0        875
+                  measured         5         0         0        875
+    HISTORY       predicted        6         0         0        269
+                  measured         6         0         0        269
+
+    The copies match the predictions, and every record survived.
+
+    """
+  with_sample(listings, () => {
+    expect run_command("plan site --window 1h --disk 1M --changeover 45s")
+      == CommandResult { stdout: expected }
+  })
+}
+
+test "a file that's left alone has no changeover" with scenarios {
+  listings = """
+    name,groups,page_size,threshold,growth,rebuild
+    ORDERS,3,1024,800,4,
+    CUSTOMERS,5,512,400,0,never
+    HISTORY,2,2048,1600,6,
+
+    """
+  expected = """
+    Rebuild 1 of 3 files tonight.
+
+    file    layout   groups    page  threshold      size  reads/day  in 3 months   time
+    ORDERS  present       3   1,024        800  68.0 KiB     20,680       21,978
+            rebuilt       6  16,384     16,384  96.0 KiB      3,919        3,919  1m31s
+
+    left alone  because
+    CUSTOMERS   the catalog says never
+    HISTORY     the time and disk are better spent on other files
+
+    time         1m31s of 1h00m00s (1m30s in changeovers)
+    disk         96.0 KiB of 100.0 KiB
+    reads/day    from 25,295 to 8,534 (66.3% fewer)
+    in 3 months  from 26,956 to 8,897 (67.0% fewer)
+    search       the best choice among 1,437 layouts
+
+    rebuilt copy  counts     primary  overflow  separate  reads/day
+    ORDERS        predicted        6         0         0      3,919
+                  measured         6         0         0      3,919
+
+    The copies match the predictions, and every record survived.
+
+    """
+  with_sample(listings, () => {
+    expect run_command("plan site --window 1h --disk 100K --changeover 1m30s")
+      == CommandResult { stdout: expected }
+  })
+}
+
+test "the longest changeover may be given, and before the command" with scenarios {
+  listings = """
+    name,groups,page_size,threshold,growth
+    HISTORY,2,2048,1600,6
+    CODES,1,512,400,0
+
+    """
+  expected = """
+    Rebuild 1 of 2 files tonight.
+
+    file     layout   groups    page  threshold      size  reads/day  in 3 months      time
+    HISTORY  present       2   2,048      1,600  64.0 KiB      1,806        2,169
+             rebuilt       6  16,384     16,384  96.0 KiB        269          269  1h00m01s
+
+    left alone  because
+    CODES       no tested layout saves reads without being slower
+
+    time         1h00m01s of 8h00m00s (1h00m00s in changeovers)
+    disk         96.0 KiB of 1.0 MiB
+    reads/day    from 1,905 to 368 (80.7% fewer)
+    in 3 months  from 2,268 to 368 (83.8% fewer)
+    search       the best choice among 681 layouts
+
+    rebuilt copy  counts     primary  overflow  separate  reads/day
+    HISTORY       predicted        6         0         0        269
+                  measured         6         0         0        269
+
+    The copies match the predictions, and every record survived.
+
+    """
+  with_sample(listings, () => {
+    expect run_command("--changeover 1h plan site --window 8h --disk 1M")
+      == CommandResult { stdout: expected }
+  })
+}
+
+// Returns a catalog of three files that are all worth a rebuild, and that have the same rule.
+fn three_files(rebuild: Str) -> Text {
+  rows = ["ORDERS,3,1024,800,4", "CUSTOMERS,5,512,400,0", "HISTORY,2,2048,1600,6"]
+  "rebuild,{catalog_header}" + rows.list().map(row => "{rebuild},{row}\n").join("")
+}
+
+test "the changeovers are added up before they're rounded" with scenarios {
+  (changeover, line) = each(
+    ("1us", "time         2s of 1h00m00s (1ms in changeovers)"),
+    ("1100ms", "time         6s of 1h00m00s (4s in changeovers)"),
+  )
+
+  with_sample(three_files(""), () => {
+    output = run_command("plan site --window 1h --disk 1M --changeover {changeover}").stdout
+    expect output.starts_with("Rebuild 3 of 3") and output.lines().has(line)
+  })
+}

@@ -24,6 +24,10 @@ fn micros_of(slot: Rebuild?) -> Int {
   if slot is some(chosen) { chosen.time().micros() } else { 0 }
 }
 
+fn changeover_of(slot: Rebuild?) -> Int {
+  if slot is some(chosen) { chosen.drive.changeover.micros() } else { 0 }
+}
+
 fn bytes_of(slot: Rebuild?) -> Int {
   if slot is some(chosen) { chosen.bytes() } else { 0 }
 }
@@ -33,6 +37,9 @@ spec fn saving_of(slot: Rebuild?) -> Int {
 }
 
 pub fn Plan.time(self) -> Duration { @rebuilds.sum(micros_of) * 1us }
+
+// Returns the part of its time that goes in changeovers.
+pub fn Plan.changeovers(self) -> Duration { @rebuilds.sum(changeover_of) * 1us }
 
 pub fn Plan.bytes(self) -> Int { @rebuilds.sum(bytes_of) }
 

@@ -187,7 +187,7 @@ fn totals(files: [Examined], months: Months, plan: Plan) -> Text {
   later = reads_change(before, after, trial => trial.grown_reads)
   table_text(
     [
-      ["time", "{time_text(plan.time())} of {time_text(plan.allowance.window)}"],
+      ["time", time_used(plan)],
       ["disk", "{size_text(plan.bytes())} of {size_text(plan.allowance.disk_bytes)}"],
       ["reads/day", today],
       ["in {months_text(months)}", later],
@@ -195,6 +195,12 @@ fn totals(files: [Examined], months: Months, plan: Plan) -> Text {
     ],
     2,
   )
+}
+
+fn time_used(plan: Plan) -> Text {
+  used = "{time_text(plan.time())} of {time_text(plan.allowance.window)}"
+  changeovers = plan.changeovers()
+  if changeovers == 0s { used } else { "{used} ({time_text(changeovers)} in changeovers)" }
 }
 
 fn reads_change(before: [Trial], after: [Trial], reads: fn(Trial) -> Int) -> Text {
