@@ -1074,3 +1074,46 @@ test "the changeovers are added up before they're rounded" with scenarios {
     expect output.starts_with("Rebuild 3 of 3") and output.lines().has(line)
   })
 }
+
+// Without a changeover, ORDERS takes 16,856us in its quickest rebuild.
+test "the changeover counts against the window and max_time, to the microsecond" with scenarios {
+  with_tool(() => {
+    fits = "--changeover 45s --disk 1G --window 45016856us"
+    expect run_command("plan site {fits}").stdout
+      .contains("time         46s of 46s (45s in changeovers)\n")
+    expect run_command("plan site --changeover 45s --disk 1G --window 45016855us").stdout
+      .contains("ORDERS      no better tested layout fits the time and disk, even by itself\n")
+
+    write_file("site/catalog.csv", "max_time,{catalog_header}45016856us,ORDERS,1,512,2000,0\n")
+    expect run_command("plan site {fits}").stdout.starts_with("Rebuild 1 of 1")
+    listed = run_command("layouts site ORDERS --changeover 45s").stdout
+    expect listed.contains("2.0 KiB        101          101   46s\n\nTested")
+
+    write_file("site/catalog.csv", "max_time,{catalog_header}45016855us,ORDERS,1,512,2000,0\n")
+    expect run_command("plan site {fits}").stdout
+      .contains("ORDERS      no tested layout within its limits saves reads without being slower\n")
+    expect run_command("layouts site ORDERS --changeover 45s").stdout
+      .ends_with("None within its limits saves reads without being slower.\n")
+  })
+}
+
+test "a window with room for two changeovers goes to the two files that save most" with scenarios {
+  with_sample(three_files(""), () => {
+    output = run_command("plan site --window 2m --disk 1M --changeover 45s").stdout
+    expect output.contains("HISTORY     the time and disk are better spent on other files\n")
+    expect output.contains("time         1m32s of 2m00s (1m30s in changeovers)\n")
+  })
+}
+
+test "files that must be rebuilt need room for their changeovers" with scenarios {
+  with_sample(three_files("must"), () => {
+    command = "plan site --disk 192K --changeover 45s --window"
+    expect run_command("{command} 136943338us").stdout
+      .contains("time         2m17s of 2m17s (2m15s in changeovers)\n")
+    expect run_command("{command} 136943337us")
+      == no_plan("the files that must be rebuilt don't fit the time and disk together")
+    expect run_command("{command} 45s") == no_plan(
+      "ORDERS must be rebuilt, but no better tested layout fits the time and disk, even by itself"
+    )
+  })
+}
