@@ -138,7 +138,14 @@ fn Cost.plus(self, other: Cost, times: Int = 1) -> Cost {
   }
 }
 
-fn work_out(name: Str, rows: [Row], present: Layout, percent: Int, rules: Rules) -> File {
+fn work_out(
+  name: Str,
+  rows: [Row],
+  present: Layout,
+  percent: Int,
+  rules: Rules,
+  changeover_micros: Int,
+) -> File {
   grown = grow(rows, percent)
   trials = parallel.map(layouts_for(rows, grown, present), layout => {
     Trial { layout, today: count(rows, layout), grown_reads: count(grown, layout).reads }
@@ -148,7 +155,8 @@ fn work_out(name: Str, rows: [Row], present: Layout, percent: Int, rules: Rules)
   var better = List<Rebuild>(), best = List<Rebuild>()
   for after in trials {
     saving = before.today.reads + before.grown_reads - after.today.reads - after.grown_reads
-    cost = Cost { micros: before.pass_micros() + after.pass_micros(), bytes: after.bytes(), saving }
+    micros = before.pass_micros() + after.pass_micros() + changeover_micros
+    cost = Cost { micros, bytes: after.bytes(), saving }
     if saving > 0 and after.is_no_slower_than(before) and rules.allow(after.layout, cost) {
       better.push(Rebuild { after, cost })
     }
@@ -167,6 +175,7 @@ fn make_file(
   edit catalog: Text,
   most_groups: Int = 100_000_000,
   rules: Rules? = none,
+  changeover_micros: Int = 0,
 ) -> File {
   var rng = random.new(rank), rows = List<Row>()
   (name, ending) = ("FILE{rank}", if rank % 4 == 2 { "\r\n" } else { "\n" })
@@ -195,6 +204,7 @@ fn make_file(
     present,
     percent,
     rules else Rules {},
+    changeover_micros,
   )
 }
 
@@ -219,6 +229,19 @@ fn trial_numbers(words: [Text]) -> List<Int>? {
   numbers_in(words[unit - 4..unit - 1]) + numbers_in(words[unit + 1..])
 }
 
+// Rounds up to a millisecond, or to a second if there's one or more.
+fn time_word(micros: Int) -> Text {
+  if micros < 1_000_000 { return "{micros.ceil_div(1000)}ms" }
+  seconds = micros.ceil_div(1_000_000)
+  word = "{seconds / 3600}h{(seconds % 3600 / 60).zero_pad(2)}m{(seconds % 60).zero_pad(2)}s"
+  word.trim_prefix("0h").trim_prefix("00m").trim_prefix("0")
+}
+
+// With no changeover, the option is left out.
+fn changeover_option(micros: Int) -> Text {
+  if micros == 0 { "" } else { "--changeover {micros}us" }
+}
+
 // A built program's panic doesn't show its values, so they're printed first.
 fn wrong(what: Str) -> never {
   io.print_error("{what}\n")
@@ -229,10 +252,18 @@ fn check_that(is_right: Bool, what: Str) {
   if not is_right { wrong(what) }
 }
 
-fn check_layouts(file: File) {
-  printed = run(4, "layouts site {file.name}").filter_map(line => trial_numbers(line))
+fn check_time(line: [Text], cost: Cost) {
+  check_that(line.last() == time_word(cost.micros), "{line} should take {cost.micros}us")
+}
+
+fn check_layouts(file: File, changeover_micros: Int = 0) {
+  lines = run(4, "layouts site {file.name} {changeover_option(changeover_micros)}")
+  printed = lines.filter_map(line => trial_numbers(line))
   expected = [file.present.numbers()].list() + file.best.map(best => best.after.numbers())
   check_that(printed == expected, "{file.name}'s layouts are {printed}, and not {expected}")
+  for i, line in lines.filter(line => trial_numbers(line) is not none)[1..] {
+    check_time(line, file.best[i].cost)
+  }
 }
 
 // Returns the most that can be saved by adding a rebuild of some of the files to `chosen`. It's 0
@@ -249,8 +280,15 @@ fn most_saved(files: [File], chosen: Cost, limit: Cost) -> Int {
 }
 
 // With more than `at_once` files, it tries every way to change that many neighbors in the plan.
-fn check_plan(files: [File], minutes: Int, megabytes: Int, at_once: Int) {
-  arguments = "plan site --window {minutes}m --disk {megabytes}M"
+fn check_plan(
+  files: [File],
+  minutes: Int,
+  megabytes: Int,
+  at_once: Int,
+  changeover_micros: Int = 0,
+) {
+  arguments =
+    "plan site --window {minutes}m --disk {megabytes}M {changeover_option(changeover_micros)}"
   lines = run(4, arguments)
   check_that(run(1, arguments) == lines, "the plan depends on the number of cores")
 
@@ -263,6 +301,7 @@ fn check_plan(files: [File], minutes: Int, megabytes: Int, at_once: Int) {
       rebuilt = lines[layouts_at + 1]
       chosen = file.best.first_where(best => trial_numbers(rebuilt) == best.after.numbers())
         else wrong("{rebuilt} isn't one of {file.name}'s best layouts")
+      check_time(rebuilt, chosen.cost)
 
       Counts { overflow, separate, reads: own_reads } = chosen.after.today
       for line in lines[copies_at..copies_at + 2] {
@@ -282,6 +321,14 @@ fn check_plan(files: [File], minutes: Int, megabytes: Int, at_once: Int) {
 
   limit = Cost { micros: minutes * 60_000_000, bytes: megabytes << 20 }
   check_that(total.saving > 0 and total.is_no_worse_than(limit), "{total} isn't within {limit}")
+  var times = "time {time_word(total.micros)} of {time_word(limit.micros)}"
+  if changeover_micros > 0 {
+    times.add(
+      " ({time_word(costs.count(cost => cost.saving > 0) * changeover_micros)} in changeovers)"
+    )
+  }
+
+  check_that(lines.any(line => line.join(" ") == times), "no line says {times}")
   for both in [reads, grown_reads] {
     check_that(lines.any(line => numbers_in(line).last_items(2) == both), "no total of {both}")
   }
@@ -310,11 +357,11 @@ fn check_overflowed_site() {
 }
 
 // Each file has a limit, and the night has little more than the files that must be rebuilt need.
-fn check_ruled_site() {
+fn check_ruled_site(changeover_micros: Int) {
   var catalog = "{catalog_header.trim_end()},page_sizes,max_size,max_time,rebuild\n"
   var files = List<File>(), unused = ""
   for rank in 29..=40 {
-    free = make_file(rank, edit unused).best
+    free = make_file(rank, edit unused, changeover_micros: changeover_micros).best
     (middle, quickest) =
       (free[free.size / 2], free.min_by(best => best.cost.micros) else panic("it's slow"))
     var rules = Rules { rebuild: ["", "must", "", "never", "must"][rank % 5] }
@@ -324,9 +371,9 @@ fn check_ruled_site() {
       else => rules.max_micros = (quickest.cost.micros + free[0].cost.micros) / 2
     }
 
-    files.push(make_file(rank, edit catalog, rules: rules))
+    files.push(make_file(rank, edit catalog, rules: rules, changeover_micros: changeover_micros))
     io.save("site/catalog.csv", catalog, durable: false)
-    check_layouts(files[files.size - 1])
+    check_layouts(files[files.size - 1], changeover_micros)
     if rules.rebuild == "never" { files[files.size - 1].best.clear() }
   }
 
@@ -334,7 +381,13 @@ fn check_ruled_site() {
   micros = musts.sum(file => file.best.map(best => best.cost.micros).max() else panic("it's slow"))
   bytes = musts.sum(file => file.best.map(best => best.cost.bytes).min() else panic("it's slow"))
   for spare in [0, 2, 10] {
-    check_plan(files, micros.ceil_div(60_000_000), bytes.ceil_div(1 << 20) + spare, 3)
+    check_plan(
+      files,
+      micros.ceil_div(60_000_000),
+      bytes.ceil_div(1 << 20) + spare,
+      3,
+      changeover_micros,
+    )
   }
 }
 
@@ -353,5 +406,5 @@ fn main() {
   check_plan(files, 15, 150, 3)
   check_plan(files, 40, 600, 3)
   check_overflowed_site()
-  check_ruled_site()
+  for changeover_micros in [0, 45_300_001] { check_ruled_site(changeover_micros) }
 }
