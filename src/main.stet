@@ -135,7 +135,7 @@ fn examine(
   drive: Drive,
   allowance: Allowance,
 ) -> Outcome {
-  claim if result is :examined(file) { is_listed(file, listing) }
+  claim if result is :examined(file) { is_listed(file, listing, drive) }
 
   file = read_study(dir, listing, months) catch e { return :refused(e) }
   :examined(Examined.new(file, drive, allowance))
@@ -152,7 +152,8 @@ fn examine_all(
 ) -> List<Examined> {
   // Each file that's listed is there once, in its place, with its own present layout and count.
   claim if succeeds {
-    result.size == listings.size and every i, listing in listings { is_listed(result[i], listing) }
+    result.size == listings.size
+      and every i, listing in listings { is_listed(result[i], listing, drive) }
   }
 
   sizes = listings.map(listing => export_size(dir, listing.name))
@@ -162,13 +163,13 @@ fn examine_all(
   })
 
   prove every (i, outcome) in outcomes {
-    0 <= i < listings.size and if outcome is :examined(file) { is_listed(file, listings[i]) }
+    0 <= i < listings.size and if outcome is :examined(file) { is_listed(file, listings[i], drive) }
   }
 
   var slots = List<Outcome?>.filled(listings.size, none)
   for outcome in take outcomes {
     invariant slots.size == listings.size and every i, slot in slots {
-      if slot is some(:examined(file)) { is_listed(file, listings[i]) }
+      if slot is some(:examined(file)) { is_listed(file, listings[i], drive) }
     }
 
     slots[outcome.0] = take outcome.1
@@ -186,8 +187,9 @@ fn examine_all(
   files
 }
 
-spec fn is_listed(file: Examined, listing: Listing) -> Bool {
+spec fn is_listed(file: Examined, listing: Listing, drive: Drive) -> Bool {
   file.name == listing.name
+    and file.drive == drive
     and file.findings.present.layout == listing.layout()
     and is_study_of(file.file, listing)
 }
@@ -223,6 +225,10 @@ fn plan_night(dir: Path, months: Months, drive: Drive, night: Night) -> Text {
     any read_catalog(_) returned listings { obeys_catalog(tonight.plan.rebuilds, listings) }
   }
 
+  claim before report.night(_, _, tonight) {
+    tonight.plan.is_timed_on(drive) and tonight.plan.allowance.window == night.window
+  }
+
   allowance = Allowance { window: night.window, disk_bytes: night.disk.bytes }
   files = examine_all(dir, read_catalog(dir), months, drive, allowance)
   tonight = Confirmed.new(files, allowance) catch e {
@@ -249,6 +255,12 @@ fn simulate_rebuild(file: Study, changes: Changes) -> Text {
 }
 
 fn run(options: Options) -> Text {
+  // Every rebuild that's shown was timed with the changeover that was asked for.
+  claim before plan_night(_, _, timed_on, _) { timed_on.changeover == options.changeover }
+  claim before report.layouts(_, findings) {
+    every found in findings.rebuilds { found.drive.changeover == options.changeover }
+  }
+
   months = options.months
   drive = Drive {
     seek: options.seek,

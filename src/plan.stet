@@ -1,5 +1,6 @@
 // Tonight's plan. The knapsack chooses it, and nothing that's over an allowance can be a Plan.
 import ./choices
+import ./drive { Drive }
 import ./knapsack { Choice }
 import ./musts { Draft }
 import ./offer { File, Offer, offers_of }
@@ -32,14 +33,45 @@ fn bytes_of(slot: Rebuild?) -> Int {
   if slot is some(chosen) { chosen.bytes() } else { 0 }
 }
 
+// The microseconds to read the old file and write the new one.
+spec fn passes_of(slot: Rebuild?) -> Int {
+  Rebuild { drive, before, after } = slot else return 0
+  drive.pass_time(before.counts, before.layout.page_size).micros()
+    + drive.pass_time(after.counts, after.layout.page_size).micros()
+}
+
 spec fn saving_of(slot: Rebuild?) -> Int {
   if slot is some(chosen) { chosen.saving() } else { 0 }
 }
 
-pub fn Plan.time(self) -> Duration { @rebuilds.sum(micros_of) * 1us }
+pub fn Plan.time(self) -> Duration {
+  claim result.micros() == @rebuilds.sum(micros_of)
+
+  @rebuilds.sum(micros_of) * 1us
+}
 
 // Returns the part of its time that goes in changeovers.
-pub fn Plan.changeovers(self) -> Duration { @rebuilds.sum(changeover_of) * 1us }
+pub fn Plan.changeovers(self) -> Duration {
+  claim every drive: Drive {
+    if @is_timed_on(drive) {
+      result.micros() == @rebuilds.count(slot => slot is not none) * drive.changeover.micros()
+    }
+  } by {
+    one_changeover_each(@rebuilds, drive)
+  }
+
+  // However many files there are to stop and start, that leaves the time to rebuild them.
+  claim result.micros() + @rebuilds.sum(passes_of) <= @allowance.window.micros()
+
+  proof changeovers_are_a_part(@rebuilds)
+  @rebuilds.sum(changeover_of) * 1us
+}
+
+pub spec fn Plan.is_timed_on(self, drive: Drive) -> Bool {
+  every slot in @rebuilds {
+    if slot is some(chosen) { chosen.drive == drive }
+  }
+}
 
 pub fn Plan.bytes(self) -> Int { @rebuilds.sum(bytes_of) }
 
@@ -96,6 +128,25 @@ spec fn offer_in(slot: Rebuild?) -> Offer {
 
 proof fn is_never_negative(rebuild: Rebuild) {
   claim rebuild.time().micros() >= 0 and rebuild.bytes() >= 0 and rebuild.saving() >= 0
+}
+
+proof fn changeovers_are_a_part(rebuilds: [Rebuild?]) {
+  decreases rebuilds.size
+  claim rebuilds.sum(changeover_of) + rebuilds.sum(passes_of) == rebuilds.sum(micros_of)
+  claim rebuilds.sum(changeover_of) >= 0 and rebuilds.sum(passes_of) >= 0
+
+  if rebuilds.size > 0 { changeovers_are_a_part(rebuilds[1..]) }
+}
+
+proof fn one_changeover_each(rebuilds: [Rebuild?], drive: Drive) {
+  decreases rebuilds.size
+
+  spec each_takes = drive.changeover.micros()
+  claim if (every slot in rebuilds { slot is none or changeover_of(slot) == each_takes }) {
+    rebuilds.sum(changeover_of) == rebuilds.count(slot => slot is not none) * each_takes
+  }
+
+  if rebuilds.size > 0 { one_changeover_each(rebuilds[1..], drive) }
 }
 
 proof fn alternative_is_a_way(others: [Rebuild?], files: [Findings], allowance: Allowance) {

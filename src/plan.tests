@@ -1,4 +1,3 @@
-import ./drive { Drive }
 import ./layout { Counts, Layout }
 import ./rules { Rules }
 import ./study { Trial }
