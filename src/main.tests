@@ -1117,3 +1117,23 @@ test "files that must be rebuilt need room for their changeovers" with scenarios
     )
   })
 }
+
+fn cut_short(file: Str) -> CommandResult {
+  refusal("{file}: the last line has no line break, so it may be cut short")
+}
+
+test "an export with no last line break is refused, even if its count is right" with scenarios {
+  with_tool(() => {
+    write_file("site/catalog.csv", "{counted_header}CODES,1,512,400,0,3\n")
+    write_file("site/records/CODES.csv", "{records_header}A,300,5\nB,300,7\nC,300,9")
+    expect run_command("plan site --window 1h --disk 1M") == cut_short("records/CODES.csv")
+  })
+}
+
+test "a catalog that's cut just before its last never is refused" with scenarios {
+  with_tool(() => {
+    write_file("site/catalog.csv", "{catalog_header.trim_end()},rebuild\nCODES,1,512,400,0,")
+    write_file("site/records/CODES.csv", "{records_header}A,300,5\nB,300,7\nC,300,9\n")
+    expect run_command("plan site --window 1h --disk 1M") == cut_short("catalog.csv")
+  })
+}
