@@ -60,6 +60,9 @@ pub NearMiss is Shown {
 const optional_columns: [Str] = ["records", "page_sizes", "max_size", "max_time", "rebuild"]
 
 pub fn parse(text: Str) -> List<Listing> {
+  // A last line that was cut short could have lost a rule.
+  claim if succeeds { text.ends_with("\n") }
+
   // A file that was listed twice could be rebuilt twice, and its savings counted twice.
   claim if succeeds {
     every i in 0..result.size {

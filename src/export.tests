@@ -151,6 +151,13 @@ test "any export is read as the plain reader reads it, in pieces of any size" (s
   expect outcome(text, [1 + rng.below(200), 5000, 100_000][rng.below(3)]) == plain_outcome(text)
 }
 
+test "an export that's cut inside a line is refused, in pieces of any size" (seed: u32) {
+  var rng = random.new(seed)
+  text = any_export(edit rng)
+  left = text.bytes[..rng.below(text.size + 1)].trim_chars("\n")
+  expect read_in_pieces(left, [1 + rng.below(200), 5000, 100_000][rng.below(3)]) fails _
+}
+
 test "the general reader takes over wherever a line is unusual" {
   unusual = each("\"a,\nb\",1,1\n", "\n", "a,1,1\r\n", "{"k".repeat(5000)},1,1\n", "a,1\n", "a,1,1")
   text = model.made_up_csv(300, 1) + unusual + each("", "z,1,1\nlast,x,1\n")

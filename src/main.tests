@@ -1137,3 +1137,26 @@ test "a catalog that's cut just before its last never is refused" with scenarios
     expect run_command("plan site --window 1h --disk 1M") == cut_short("catalog.csv")
   })
 }
+
+test "no command reports on a catalog or an export that's cut inside a line" with scenarios {
+  command = each("plan site --window 1h --disk 1M", "layouts site ORDERS", "simulate site ORDERS")
+  (file, whole) = each(
+    ("catalog.csv", "{ruled_header}ORDERS,1,512,2000,0,,,,\nEMPTY,1,512,0,0,,,,never\n"),
+    ("catalog.csv", "{catalog_header.trim_end()},note\r\nORDERS,1,512,2000,0,\"a\r\nb\"\r\n"),
+    ("records/ORDERS.csv", "{records_header}a,50,100\nabc,1008,2500\n"),
+    ("records/ORDERS.csv", "length,accesses,key\r\n50,100,a\r\n\r\n7,2,\"b\r\nb\"\r\n9,1,abc\r\n"),
+  )
+
+  with_tool(() => {
+    for size in 0..whole.size {
+      left = whole[..size]
+      if left.ends_with("\n") and left.count("\"") % 2 == 0 { continue }
+      write_file("site/{file}", left)
+      cut = run_command(command)
+      expect (left, cut.exit_code, cut.stdout) == (left, 2, "") and cut.stderr.contains(file)
+    }
+
+    write_file("site/{file}", whole)
+    expect run_command(command).exit_code == 0
+  })
+}
