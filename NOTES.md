@@ -18,6 +18,7 @@
 12. I'm told that the files that must be rebuilt don't fit only if that's certain.
 13. Every rebuild's time that I'm shown includes the changeover just once, and the plan's total is the sum of those times before rounding.
 14. Without `--changeover`, or with `0s`, no report adds or mentions a changeover.
+15. I never get a report from input whose last line is unfinished.
 
 ## Other rules
 - The hash and the page format are the planner's own. Its counts are exact for that format, and only a guide to any other.
@@ -35,13 +36,13 @@
 - The same records give the same report, in whatever order they were exported.
 - Keys are compared byte for byte, so case and spaces count.
 - The catalog may give a file's record count, in the column `records`. An export with more or fewer is a mistake. The header and blank lines aren't records, and a quoted key with a line break is one.
-- Each command checks the counts of the exports that it reads, and no others. But a bad `records` cell is a mistake in the catalog, whichever file it's for.
+- Each command checks the exports that it reads, and no others. But a bad `records` cell is a mistake in the catalog, whichever file it's for.
 - The catalog may limit a file's rebuild by `page_sizes`, `max_size` and `max_time`. Limits are inclusive and exact, and a present layout that's outside them forces nothing. A layout that only a forbidden one beats is listed, and can be chosen.
 - A file has a limit if any of those three cells is filled in, even with one that rules nothing out. What's said of its tested layouts then has "within its limits".
 - `rebuild` may be `never` or `must`. A `never` file's export is still checked, and its reads are in the totals. A `must` file's layout is held to all that any other is, and may be a modest one so that another file fits.
 - `plan` heeds all four of those columns, `layouts` only the limits, and `simulate` none. But a bad cell or a repeated column is a mistake for every command. So is a heading that differs from one of them, or from `records`, only in capitals or in the white space around it.
 - Any number of spaces may come between and around the page sizes, but a cell of only spaces is a mistake. `never` and `must` are in lower case, with no spaces.
 - If no plan obeys the catalog, nothing goes to standard output and the exit code is 1. Mistakes in the input come first. Then comes the first `must` file that couldn't be rebuilt even by itself, and then that they don't fit together, or that no way was found. That last is never said if their quickest rebuilds fit together, or their smallest do.
-- A mistake in any file stops the whole plan, and nothing is printed but the mistake. Of several, it's the first in the catalog's order. Within one file, a mistake in the export itself comes first, then a wrong record count, and then growing too large.
+- A mistake in any file stops the whole plan, and nothing is printed but the mistake. Of several, it's the first in the catalog's order. Within one file, a mistake in the export's text comes first, then a missing last line break, then a wrong record count, and then growing too large. In the catalog too, a missing last line break comes after any other mistake.
 - A file's name can't be empty, `.` or `..`, or have a slash or a control character. A link can't lead out of the input folder, and one in `records/` can't lead out of that.
 - Reports round times up, and sizes to the nearest tenth. The allowances are compared with the exact values. A changeover is added before rounding, and the sum in the `time` line's brackets is rounded once.

@@ -5,6 +5,7 @@ import ./byte_count { ByteCount }
 import ./column_names
 import ./growth { Percent }
 import ./layout { Groups, Layout, PageSize, Threshold }
+import ./line_break
 import ./records { max_records }
 import ./rules { Demand, PageSizes, Rules, TimeLimit }
 
@@ -77,6 +78,7 @@ pub fn parse(text: Str) -> List<Listing> {
     names.add(listing.name)
   }
 
+  if not text.ends_with("\n") { fail line_break.Missing {} }
   listings
 }
 

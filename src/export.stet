@@ -2,6 +2,7 @@
 import csv
 import xxh
 import ./column_names
+import ./line_break
 import ./lines { Columns, Lines, margin }
 import ./record { Record }
 import ./records { Records, Sorter, max_accesses, max_bytes, max_length, max_records }
@@ -35,7 +36,7 @@ pub NotUtf8 is Shown {
 }
 
 // Reads CSV with the columns key, length and accesses, in any order. Other columns are ignored.
-pub fn parse(text: Str) -> Records fails Invalid | csv.ParseError {
+pub fn parse(text: Str) -> Records fails Invalid | csv.ParseError | line_break.Missing {
   read_from(text.size, (at, edit into) => {
     size = min(into.size, text.size - at)
     into[..size].copy_from(text.bytes[at..at + size])
@@ -82,7 +83,12 @@ pub inline fn read_from<E>(
   }
 
   reading.add_rows(rest.utf8() else fail NotUtf8 {})
-  reading.finish()
+
+  // The header and the lines that aren't in `rest` were whole. A repeated key is reported first.
+  is_whole = rest.ends_with("\n")
+  source = reading.finish()
+  if not is_whole { fail line_break.Missing {} }
+  source
 }
 
 // Returns an export's first line and its columns, if that line is a whole and valid header.

@@ -358,9 +358,13 @@ test "it's records that are counted, and not lines" with scenarios {
   with_tool(() => {
     listings = "CODES,1,512,400,0,3\nNOTES,1,512,400,0,\nEMPTY,1,512,400,0,0\n"
     write_file("site/catalog.csv", counted_header + listings)
-    write_file("site/records/CODES.csv", "{records_header}A,300,5\n\n\"B\nb\",300,7\nC,300,9")
+    codes = "{records_header}A,300,5\n\n\"B\nb\",300,7\nC,300,9"
+    write_file("site/records/CODES.csv", "{codes}\r\n")
     write_file("site/records/NOTES.csv", "{records_header}X,20,1\nY,30,2\n")
     expect run_command("plan site --window 1h --disk 1M") == CommandResult { stdout: expected }
+
+    write_file("site/records/CODES.csv", codes)
+    expect run_command("plan site --window 1h --disk 1M") == cut_short("records/CODES.csv")
   })
 }
 
@@ -1158,5 +1162,23 @@ test "no command reports on a catalog or an export that's cut inside a line" wit
 
     write_file("site/{file}", whole)
     expect run_command(command).exit_code == 0
+  })
+}
+
+test "a missing line break comes after the text's other mistakes, and before the count"
+    with scenarios {
+  with_tool(() => {
+    write_file("site/catalog.csv", "{counted_header}ORDERS,1,512,2000,0,9\nORDERS,1,512,0,0,9")
+    expect run_command("layouts site ORDERS")
+      == refusal("catalog.csv: the name \"ORDERS\" appears more than once")
+
+    write_file("site/catalog.csv", "{counted_header}ORDERS,1,512,2000,0,9\nEMPTY,1,512,0,0,0\n")
+    write_file("site/records/ORDERS.csv", "{records_header}a,1,1\na,2,2")
+    expect run_command("layouts site ORDERS")
+      == refusal("records/ORDERS.csv: the key \"a\" appears more than once")
+
+    write_file("site/records/ORDERS.csv", each("{records_header}a,1,1", "key,length,accesses"))
+    expect run_command("layouts site ORDERS") == cut_short("records/ORDERS.csv")
+    expect run_command("layouts site EMPTY").exit_code == 0
   })
 }

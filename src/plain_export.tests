@@ -2,6 +2,7 @@
 import csv
 import xxh
 import ./export { Invalid }
+import ./line_break
 
 pub data Row { hash: u32, key: Text, length: Int, accesses: Int }
 
@@ -41,5 +42,6 @@ pub fn rows_of(text: Str) -> List<Row> {
     if rows[i].key == rows[i - 1].key { fail Invalid.repeated_key(rows[i].key) }
   }
 
+  if not text.ends_with("\n") { fail line_break.Missing {} }
   rows
 }
