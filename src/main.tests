@@ -1,4 +1,5 @@
 // These tests run the real main on a simulated machine.
+import sim
 import server/scenarios { CommandResult, run_command, write_file }
 import ./model
 import ./sample
@@ -1180,5 +1181,37 @@ test "a missing line break comes after the text's other mistakes, and before the
     write_file("site/records/ORDERS.csv", each("{records_header}a,1,1", "key,length,accesses"))
     expect run_command("layouts site ORDERS") == cut_short("records/ORDERS.csv")
     expect run_command("layouts site EMPTY").exit_code == 0
+  })
+}
+
+// Runs a command again and again, with ORDERS changed before each of its file operations in turn,
+// and at last with no change. Returns what it gave each time.
+fn results_if_changed(command: Str, before: [u8], after: [u8]) -> List<CommandResult> {
+  var results = List<CommandResult>()
+  loop {
+    write_file("site/records/ORDERS.csv", before)
+    (result, change) = sim.pause_at_file_operation(
+      results.size + 1,
+      1m,
+      () => run_command(command),
+      _ => {
+        scenarios.main_host().edit_disk(disk => disk.write_file("site/records/ORDERS.csv", after))
+      },
+    )
+
+    results.push(result)
+    if change is none { return results }
+  }
+}
+
+fn changed_export() -> CommandResult {
+  refusal("records/ORDERS.csv: it changed while it was being read")
+}
+
+test "an export that grows while it's read is refused" with scenarios {
+  with_tool(() => {
+    start = "{records_header}a,50,100\n"
+    expect results_if_changed("layouts site ORDERS", start, "{start}abc,1008,1\n")
+      .has(changed_export())
   })
 }
