@@ -76,6 +76,11 @@ fn stream_records(path: Path) -> Records? {
 fn export_path(dir: Path, name: Str) -> Path { "{dir}/records/{name}.csv" }
 
 fn read_records(dir: Path, name: Str) -> Records {
+  // The export was watched for a change, and none was seen.
+  claim if succeeds {
+    io.File.fail_if_changed returned _ and io.File.fail_if_changed never failed
+  }
+
   path = export_path(dir, name)
   stream_records(path) else {
     text = io.read_text(path) catch e { fail BadInput { message: e.unquoted() } }

@@ -1215,3 +1215,30 @@ test "an export that grows while it's read is refused" with scenarios {
       .has(changed_export())
   })
 }
+
+// A change comes before the export is read, while it is, or after. This one takes three pieces.
+test "whenever an export changes, it's either refused for that or read unchanged" with scenarios {
+  command = each("plan site --window 1h --disk 1M", "layouts site ORDERS", "simulate site ORDERS")
+  rows = List.filled_by(70, i => "{i},300,1,{"x".repeat(4000)}\n").join("")
+  whole = "key,length,accesses,note\n{rows}"
+  (before, after) = each(
+    (whole, "{whole}more,300,1,\n"),
+    (whole, whole.replace(",300,1,", ",400,2,")),
+    (whole, records_header),
+    ("", whole),
+    ("{whole}more,3", "{whole}more,300,1,\n"),
+    (whole.replace("\n7,300", "\n7,3x0"), whole),
+    (whole.replace("\n7,300", "\n8,300"), whole.replace("\n7,300", "\n7,3x0")),
+  )
+
+  with_tool(() => {
+    write_file("site/catalog.csv", "{catalog_header}ORDERS,1,512,2000,0\n")
+    var results = results_if_changed(command, before, after)
+    results.dedup()
+
+    write_file("site/records/ORDERS.csv", before)
+    as_it_was = run_command(command)
+    write_file("site/records/ORDERS.csv", after)
+    expect results == [run_command(command), changed_export(), as_it_was]
+  })
+}
