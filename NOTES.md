@@ -18,7 +18,7 @@
 12. I'm told that the files that must be rebuilt don't fit only if that's certain.
 13. Every rebuild's time that I'm shown includes the changeover just once, and the plan's total is the sum of those times before rounding.
 14. Without `--changeover`, or with `0s`, no report adds or mentions a changeover.
-15. I never get a report from input whose last line is unfinished.
+15. I never get a report from input whose last line is unfinished, or from an export that was seen to change while it was read.
 
 ## Other rules
 - The hash and the page format are the planner's own. Its counts are exact for that format, and only a guide to any other.
@@ -43,6 +43,7 @@
 - `plan` heeds all four of those columns, `layouts` only the limits, and `simulate` none. But a bad cell or a repeated column is a mistake for every command. So is a heading that differs from one of them, or from `records`, only in capitals or in the white space around it.
 - Any number of spaces may come between and around the page sizes, but a cell of only spaces is a mistake. `never` and `must` are in lower case, with no spaces.
 - If no plan obeys the catalog, nothing goes to standard output and the exit code is 1. Mistakes in the input come first. Then comes the first `must` file that couldn't be rebuilt even by itself, and then that they don't fit together, or that no way was found. That last is never said if their quickest rebuilds fit together, or their smallest do.
-- A mistake in any file stops the whole plan, and nothing is printed but the mistake. Of several, it's the first in the catalog's order. Within one file, a mistake in the export's text comes first, then a missing last line break, then a wrong record count, and then growing too large. In the catalog too, a missing last line break comes after any other mistake.
+- A mistake in any file stops the whole plan, and nothing is printed but the mistake. Of several, it's the first in the catalog's order. Within one file, a change while it's read comes first, then a mistake in the export's text, then a missing last line break, then a wrong record count, and then growing too large. In the catalog too, a missing last line break comes after any other mistake.
+- An export that's replaced by renaming another over it hasn't changed: the one that was opened is read whole.
 - A file's name can't be empty, `.` or `..`, or have a slash or a control character. A link can't lead out of the input folder, and one in `records/` can't lead out of that.
 - Reports round times up, and sizes to the nearest tenth. The allowances are compared with the exact values. A changeover is added before rounding, and the sum in the `time` line's brackets is rounded once.

@@ -58,22 +58,25 @@ fn read_catalog(dir: Path) -> List<Listing> {
   catalog.parse(text) catch e { fail BadInput { message: "catalog.csv: {e}" } }
 }
 
-// Reads an export a piece at a time. Returns none if it isn't an ordinary file, if it changes
-// meanwhile or if anything is wrong with it. Reading it whole then deals with that, or words it.
-fn stream_records(path: Path) -> Records? {
-  {
-    stat = try io.stat(path)
-    if stat.kind is not :file { return none }
-    file = io.open(path)
-    file.fail_if_changed(() => {
-      export.read_from(stat.size, (at, edit into) => file.read_at(at, edit into))
-    })
-  } catch _ {
-    none
+fn export_path(dir: Path, name: Str) -> Path { "{dir}/records/{name}.csv" }
+
+type Contents = valid(Records) | invalid(BadInput)
+
+// Reads an export a piece at a time. A mistake in it is returned, since a change may be its cause.
+fn contents_of(file: io.File, name: Str) -> Contents fails io.Error {
+  size = file.size()
+  :valid(export.read_from(size, (at, edit into) => {
+    filled = file.read_at(at, edit into)
+    if at + filled > size { fail file.error(:changed) }  // Its writer may never stop.
+    filled
+  })) catch e {
+    match e {
+      io.Error(failure) => fail failure
+      export.NotUtf8(_) => :invalid(BadInput { message: file.error(:not_utf8).unquoted() })
+      else => :invalid(BadInput { message: "records/{name}.csv: {e}" })
+    }
   }
 }
-
-fn export_path(dir: Path, name: Str) -> Path { "{dir}/records/{name}.csv" }
 
 fn read_records(dir: Path, name: Str) -> Records {
   // The export was watched for a change, and none was seen.
@@ -81,10 +84,17 @@ fn read_records(dir: Path, name: Str) -> Records {
     io.File.fail_if_changed returned _ and io.File.fail_if_changed never failed
   }
 
-  path = export_path(dir, name)
-  stream_records(path) else {
-    text = io.read_text(path) catch e { fail BadInput { message: e.unquoted() } }
-    export.parse(text) catch e { fail BadInput { message: "records/{name}.csv: {e}" } }
+  contents = {
+    file = io.open(export_path(dir, name))
+    file.fail_if_changed(() => contents_of(file, name))
+  } catch e {
+    if e.reason is not :changed { fail BadInput { message: e.unquoted() } }
+    fail BadInput { message: "records/{name}.csv: it changed while it was being read" }
+  }
+
+  match take contents {
+    :valid(source) => source
+    :invalid(mistake) => fail mistake
   }
 }
 

@@ -31,6 +31,18 @@ done < chosen | tr -d , | awk '
 
 "$PROGRAM" layouts site ORDERS | grep -q '^Tested .* Each one listed'
 
+# An export that's still being written. The writer may be held up for a whole run, so it has several.
+timeout 60 sh -c 'i=0; while echo "more$((i += 1)),1,0"; do :; done' >> site/records/ORDERS.csv &
+writer=$!
+code=0
+for _ in $(seq 20); do
+  "$PROGRAM" layouts site ORDERS > out 2> err || { code=$?; break; }
+done
+kill "$writer"
+[ "$code" = 2 ]
+[ ! -s out ]
+grep -Fqx 'hashplan: records/ORDERS.csv: it changed while it was being read' err
+
 # The most bytes that a file may have, in the longest records.
 mkdir -p huge/records
 printf 'name,groups,page_size,threshold,growth\nBLOBS,1,16384,1073741824,0\n' > huge/catalog.csv
