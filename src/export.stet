@@ -35,21 +35,11 @@ pub NotUtf8 is Shown {
   fn text(self) -> LogLine { "it isn't UTF-8" }
 }
 
-// Reads CSV with the columns key, length and accesses, in any order. Other columns are ignored.
-pub fn parse(text: Str) -> Records fails Invalid | csv.ParseError | line_break.Missing {
-  read_from(text.size, (at, edit into) => {
-    size = min(into.size, text.size - at)
-    into[..size].copy_from(text.bytes[at..at + size])
-    size
-  }) catch NotUtf8(_) {
-    panic("a text is UTF-8")
-  }
-}
+pub const default_piece_bytes = 128 << 10
 
-const default_piece_bytes = 128 << 10
-
-// Like `parse`, for an export of about `size` bytes. `read_at` fills a buffer from some position,
-// and returns how many bytes it gave, which is fewer only at the end.
+// Reads about `size` bytes of CSV with the columns key, length and accesses, in any order. Other
+// columns are ignored. `read_at` fills a buffer from some position, and returns how many bytes it
+// gave, which is fewer only at the end.
 pub inline fn read_from<E>(
   size: Size,
   read_at: fn(Int, edit [u8]) -> Int fails E,

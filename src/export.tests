@@ -1,5 +1,5 @@
 import random
-import ./model
+import ./model { parse }
 import ./plain_export
 
 const header = "key,length,accesses\n"
@@ -75,17 +75,9 @@ test "each limit can be reached, and not passed" {
   expect parse("{full}a,0,0\n") fails Invalid.line(258, :too_many_bytes)
 }
 
-fn read_in_pieces(bytes: [u8], piece_bytes: Size) -> Records {
-  read_from(bytes.size, (at, edit into) => {
-    size = min(into.size, bytes.size - at)
-    into[..size].copy_from(bytes[at..at + size])
-    size
-  }, piece_bytes)
-}
-
 // Returns what was read, or else the mistake.
 fn outcome(text: Str, piece_bytes: Size) -> Text {
-  source = read_in_pieces(text, piece_bytes) catch e { return "{e}" }
+  source = parse(text, piece_bytes) catch e { return "{e}" }
   items = model.items_of(source)
   if source.accesses != items.sum(record => Int(record.accesses))
       or source.inline_bytes != items.sum(record => record.inline_bytes()) {
@@ -155,7 +147,7 @@ test "an export that's cut inside a line is refused, in pieces of any size" (see
   var rng = random.new(seed)
   text = any_export(edit rng)
   left = text.bytes[..rng.below(text.size + 1)].trim_chars("\n")
-  expect read_in_pieces(left, [1 + rng.below(200), 5000, 100_000][rng.below(3)]) fails _
+  expect parse(left, [1 + rng.below(200), 5000, 100_000][rng.below(3)]) fails _
 }
 
 test "the general reader takes over wherever a line is unusual" {
@@ -166,5 +158,5 @@ test "the general reader takes over wherever a line is unusual" {
 
 test "bytes that aren't UTF-8 are refused, even after another mistake" {
   start = each("", "b,x,1\n")
-  expect read_in_pieces(concat([header, start, [u8(0xff)], ",1,1\n"]), 100) fails NotUtf8 {}
+  expect parse(concat([header, start, [u8(0xff)], ",1,1\n"]), 100) fails NotUtf8 {}
 }

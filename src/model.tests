@@ -23,13 +23,22 @@ pub fn Shape.layout(self) -> Layout {
   Layout { groups: @groups, page_size: 512 << @page_doublings, threshold: @threshold }
 }
 
+// Reads an export that's in memory, as the program reads one from a file.
+pub fn parse(bytes: [u8], piece_bytes: Size = export.default_piece_bytes) -> Records {
+  export.read_from(bytes.size, (at, edit into) => {
+    size = min(into.size, bytes.size - at)
+    into[..size].copy_from(bytes[at..at + size])
+    size
+  }, piece_bytes)
+}
+
 pub fn records_of(rows: [Row]) -> Records {
   var text = "key,length,accesses\n"
   for i, row in rows {
     text.add("{i}{"x".repeat(row.key_padding)},{row.length},{row.accesses}\n")
   }
 
-  export.parse(text) catch e { panic("the rows are valid: {e}") }
+  parse(text) catch e { panic("the rows are valid: {e}") }
 }
 
 // Returns the CSV of a file of mostly short records, with a few long ones.
@@ -56,7 +65,7 @@ pub fn with_other_columns(text: Str, edit rng: random.Rng) -> Text {
 }
 
 pub fn made_up(count: Int, seed: Int) -> Records {
-  export.parse(made_up_csv(count, seed)) catch e { panic("the rows are valid: {e}") }
+  parse(made_up_csv(count, seed)) catch e { panic("the rows are valid: {e}") }
 }
 
 pub fn items_of(source: Records) -> List<Record> {

@@ -1,12 +1,11 @@
 import ./record { Record }
 import ./model { Row, Shape }
-import ./export
 import ./records { Sorter }
 import ./totals { Totals }
 
 const small = Layout { groups: 3, page_size: 512, threshold: 300 }
 
-fn parse(rows: Str) -> Records { export.parse("key,length,accesses\n{rows}") }
+fn parse(rows: Str) -> Records { model.parse("key,length,accesses\n{rows}") }
 
 fn all_of(shape: Layout) -> Span { Span { start: 0, end: shape.groups } }
 

@@ -1,6 +1,5 @@
 import random
 import ./byte_count { ByteCount }
-import ./export
 import ./model { study_of }
 import ./plain_search
 import ./record { Record }
@@ -127,13 +126,13 @@ test "a crowded file is brought close to one read for each access" {
 test "a file that can't be bettered gets no rebuild" {
   present = Layout { groups: 1, page_size: 512, threshold: 400 }
   rows = each("", "a,10,5\nb,10,5\n", "idle,100000,0\n")
-  file = study_of(export.parse("key,length,accesses\n{rows}"), present)
+  file = study_of(model.parse("key,length,accesses\n{rows}"), present)
   expect search(file, disk, Rules {}).rebuilds.is_empty()
 }
 
 test "a file that's fine today is enlarged for its growth" {
   present = Layout { groups: 1, page_size: 512, threshold: 400 }
-  file = study_of(export.parse("key,length,accesses\na,200,5\nb,200,5\n"), present, 100)
+  file = study_of(model.parse("key,length,accesses\na,200,5\nb,200,5\n"), present, 100)
   best = search(file, disk, Rules {}).rebuilds[0].after
   expect best.grown_reads == 10 < search(file, disk, Rules {}).present.grown_reads
 }
