@@ -1,7 +1,7 @@
 # Notes
 
 ## Open questions
-- Should `max_time` count the changeover? The ticket for `--changeover` only speaks of the times that are shown. It does count, since `max_time` is for files that can't be offline for long, and no plan should show a time that's over it (rule 10). So a `max_time` that's no longer than the changeover rules out every rebuild of its file.
+None.
 
 ## Rules that must always hold
 1. The pages and reads that are predicted for my records are exactly those of the rebuilt copy.
@@ -9,8 +9,8 @@
 3. Tonight's rebuilds, with their changeovers, fit in my maintenance window.
 4. Tonight's rebuilds fit in my disk allowance.
 5. I'm never told to rebuild a file into a slower layout, either for today's records or once it has grown.
-6. No plan that obeys my rules saves more with the tested layouts, or else I'm told how much may have been missed.
-7. No file could have had a better tested layout, within my rules, out of the time and disk that the plan leaves unused.
+6. No plan that obeys my rules, and rule 16, saves more with the tested layouts, or else I'm told how much may have been missed.
+7. No file could have had a better tested layout, within my rules and rule 16, out of the time and disk that the plan leaves unused.
 8. A crowded layout is held to every rule that the others are: exact counts, never slower, within the allowances, and never passed over without the plan saying so.
 9. If I give a file's record count, I never get a report from an export with any other count.
 10. Every plan that's printed obeys every rule in my catalog.
@@ -19,12 +19,15 @@
 13. Every rebuild's time that I'm shown includes the changeover just once, and the plan's total is the sum of those times before rounding.
 14. Without `--changeover`, or with `0s`, no report adds or mentions a changeover.
 15. I never get a report from input whose last line is unfinished, or from an export that was seen to change while it was read.
+16. Unless I say `must`, no file is rebuilt to save under 5% of its reads.
 
 ## Other rules
 - The hash and the page format are the planner's own. Its counts are exact for that format, and only a guide to any other.
 - An old file's space isn't free until morning. So all of the night's new copies have to fit in the disk allowance together.
-- The changeover is part of a rebuild's time wherever that's used: in the reports, against the window and against `max_time`. So it can change which files are rebuilt and which layouts are listed, or leave no plan for the `must` files. Changeovers don't overlap each other or a rebuild, and a file that's left alone has none.
+- The changeover is part of a rebuild's time wherever that's used: in the reports, against the window and against `max_time`. So it can change which files are rebuilt and which layouts are listed, or leave no plan for the `must` files. A `max_time` that's no longer than the changeover rules out every rebuild of its file. Changeovers don't overlap each other or a rebuild, and a file that's left alone has none.
 - The plan maximizes the reads saved, even if that favors large pages or spends much disk on a small gain. It still refuses a layout whose reads would take longer.
+- The 5% is of the file's present reads, with those and the saving both added up over the two days. It's compared exactly, and exactly 5% is enough. Only `plan` asks for it, and a layout that falls short still counts as tested.
+- If some of a file's better layouts fit the allowances by themselves, but none of those saves 5%, that's the reason that it's left alone, even if one that doesn't fit would save more.
 - A large site's plan may fall short of the best, so long as it says by how much at most.
 - The forecast is one fixed draw of new records, so "never slower once grown" speaks of that draw.
 - For each allowed page size, the tested thresholds are the present one, the powers of two from a sixteenth of a page to four pages, and 1,073,741,824, which stores nothing separately. Of those that divide the records alike, only one is tested, and the present one is preferred.
