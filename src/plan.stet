@@ -79,8 +79,23 @@ pub fn Allowance.covers(self, rebuild: Rebuild) -> Bool {
   rebuild.time() <= @window and rebuild.bytes() <= @disk_bytes
 }
 
+// Whether one of the file's possible rebuilds fits.
 pub fn Allowance.covers_any(self, file: Findings) -> Bool {
-  file.rebuilds.any(rebuild => @covers(rebuild))
+  file.rebuilds.any(rebuild => saves_enough(file, rebuild) and @covers(rebuild))
+}
+
+// A smaller saving isn't worth taking a file away for, and most often turns into a loss.
+pub const least_percent = 5
+
+fn saves_enough(file: Findings, rebuild: Rebuild) -> Bool {
+  present_reads = i128(file.present.counts.reads) + file.present.grown_reads
+  file.rules.is_must() or 100 * i128(rebuild.saving()) >= least_percent * present_reads
+}
+
+// Returns the rebuilds that a plan may give a file. One that's beaten by another saves no more than
+// that does, so the search has left out none that's needed here.
+fn possible_rebuilds(file: Findings) -> List<Rebuild> {
+  file.rebuilds.filter(rebuild => saves_enough(file, rebuild))
 }
 
 // Whether no other rebuilds save more than these, plus what the plan says that it may have missed.
@@ -185,7 +200,7 @@ pub data Unfit { at: Int }
 fn file_of(file: Findings) -> File {
   claim never panics
 
-  File { offers: file.rebuilds.map(search.offer_of), is_must: file.rules.is_must() }
+  File { offers: possible_rebuilds(file).map(search.offer_of), is_must: file.rules.is_must() }
 }
 
 // Starts to choose tonight's rebuilds from what was found for each file. It fails if it has no plan
@@ -241,7 +256,7 @@ pub fn Plan.new(files: [Findings], allowance: Allowance, choice: Choice) -> Plan
     invariant rebuilds.sum(bytes_of) == offers[..i].sum(offer => offer.bytes)
     invariant rebuilds.sum(saving_of) == offers[..i].sum(offer => offer.saving)
 
-    rebuilds.push(choice.picks[i].map(pick => file.rebuilds[pick]))
+    rebuilds.push(choice.picks[i].map(pick => possible_rebuilds(file)[pick]))
   }
 
   prove every i, slot in rebuilds { offer_in(slot) == offers[i] }

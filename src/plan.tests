@@ -43,3 +43,25 @@ test "a plan may use all of its disk, and not a byte more" {
   expect planned(1h, 40 * 1024 - 1) == [20, none, none]
   expect planned(1h, 0) == [none, none, none]
 }
+
+// Whether a file is rebuilt, if that takes its reads on the two days from these to those.
+fn is_rebuilt(from: (Int, Int), to: (Int, Int)) -> Bool {
+  present = Trial { ..trial(10, from.0), grown_reads: from.1 }
+  rebuild = Rebuild.of(slow, present, Trial { ..trial(20, to.0), grown_reads: to.1 })
+    else panic("it's better")
+  files = [Findings { rules: Rules {}, present, tested: 2, rebuilds: [rebuild] }]
+  allowance = Allowance { window: 1h, disk_bytes: 1 << 30 }
+  Plan.new(files, allowance, draft(files, allowance).final_choice()).rebuilds[0] is not none
+}
+
+test "the 5% is of both days together, whichever has the saving" {
+  expect is_rebuilt((1000, 3000), each((1000, 2800), (800, 3000), (900, 2900)))
+  expect not is_rebuilt((1000, 3000), each((1000, 2801), (801, 3000), (901, 2900)))
+  expect not is_rebuilt((1000, 3001), (900, 2901))
+}
+
+test "the 5% is exact for the most reads too" {
+  reads = 4_000_000_000_000_000_000
+  expect is_rebuilt((reads, reads), (reads, reads / 10 * 9))
+  expect not is_rebuilt((reads, reads), (reads, reads / 10 * 9 + 1))
+}

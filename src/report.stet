@@ -6,7 +6,8 @@ import ./floats
 import ./growth { Months }
 import ./layout { Counts }
 import ./packing { NoWay }
-import ./plan { Allowance, Plan }
+import ./plan { Allowance, Plan, least_percent }
+import ./reasons { Reason }
 import ./replica { Measured }
 import ./search { Findings }
 import ./study { Study, Trial }
@@ -151,28 +152,28 @@ fn files_left(files: [Examined], plan: Plan) -> Text {
   var rows: List<List<Text>> = [["left alone", "because"]]
   for i, slot in plan.rebuilds {
     if slot is none {
-      rows.push([files[i].name, reason_left(files[i].findings, plan.allowance)])
+      reason = reasons.by_itself(files[i].findings, plan.allowance) else :outdone
+      rows.push([files[i].name, reason_text(reason, files[i].findings)])
     }
   }
 
   table_text(rows, 2)
 }
 
-fn reason_left(findings: Findings, allowance: Allowance) -> Text {
+fn reason_text(reason: Reason, findings: Findings) -> Text {
   tested = "tested layout{within_limits(findings)}"
-  if findings.rules.rebuild == :forbidden {
-    "the catalog says never"
-  } else if findings.rebuilds.is_empty() {
-    "no {tested} saves reads without being slower"
-  } else if allowance.covers_any(findings) {
-    "the time and disk are better spent on other files"
-  } else {
-    "no better {tested} fits the time and disk, even by itself"
+  match reason {
+    :forbidden => "the catalog says never"
+    :none_better => "no {tested} saves reads without being slower"
+    :none_fits => "no better {tested} fits the time and disk, even by itself"
+    :saves_too_little => "no better {tested} that fits saves {least_percent}% of its reads"
+    :outdone => "the time and disk are better spent on other files"
   }
 }
 
 pub fn unfit(file: Examined, allowance: Allowance) -> Text {
-  "{file.name} must be rebuilt, but {reason_left(file.findings, allowance)}"
+  reason = reasons.by_itself(file.findings, allowance) else panic("it's unfit")
+  "{file.name} must be rebuilt, but {reason_text(reason, file.findings)}"
 }
 
 pub table no_way(reason: NoWay) -> Str {

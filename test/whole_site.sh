@@ -10,8 +10,8 @@ expect_plan() {
   [ "$(cksum < plan)" = "$3" ] || { echo "the plan for $1 and $2 has changed:"; cat plan; exit 1; }
 }
 
-expect_plan 24m 400M '1534025014 24970'
-expect_plan 48m 2G '3839261776 32180'
+expect_plan 24m 400M '1143700289 25018'
+expect_plan 48m 2G '3645767181 32228'
 
 export STET_CORES=1
-expect_plan 24m 400M '1534025014 24970'
+expect_plan 24m 400M '1143700289 25018'
