@@ -1,6 +1,7 @@
 // Makes up a site, works out in the plainest way what the reports should say, and compares the
 // built program's with that. It imports nothing from src/, and reads only the reports' numbers and
-// names. The site is large enough for the vector code, the buckets, the parts and the threads.
+// names, and why files are left alone. The site is large enough for the vector code, the buckets,
+// the parts and the threads.
 import exec { any_argument }
 import io
 import parallel
@@ -23,7 +24,7 @@ data Counts { overflow: Int = 0, separate: Int = 0, reads: Int = 0 }
 data Trial { layout: Layout, today: Counts, grown_reads: Int }
 data Cost { micros: Int = 0, bytes: Int = 0, saving: Int = 0 }
 data Rebuild { after: Trial, cost: Cost }
-data File { name: Text, present: Trial, best: List<Rebuild>, is_must: Bool }
+data File { name: Text, present: Trial, best: List<Rebuild>, rules: Rules }
 
 data Rules {
   page_sizes: List<Int> = [],
@@ -166,7 +167,16 @@ fn work_out(
     if not best.any(kept => kept.cost.is_no_worse_than(next.cost)) { best.push(next) }
   }
 
-  File { name, present: before, best, is_must: rules.rebuild == "must" }
+  File { name, present: before, best, rules }
+}
+
+fn File.is_must(self) -> Bool { @rules.rebuild == "must" }
+
+// Returns the rebuilds that a plan may give it.
+fn File.possible(self) -> List<Rebuild> {
+  if @rules.rebuild == "never" { return [] }
+  reads = @present.today.reads + @present.grown_reads
+  @best.filter(best => @is_must() or best.cost.saving >= reads.ceil_div(20))
 }
 
 // Some files have long keys, very long or very busy records, fast growth, CR LF or quotes.
@@ -176,6 +186,7 @@ fn make_file(
   most_groups: Int = 100_000_000,
   rules: Rules? = none,
   changeover_micros: Int = 0,
+  rebuilt_as: Layout? = none,
 ) -> File {
   var rng = random.new(rank), rows = List<Row>()
   (name, ending) = ("FILE{rank}", if rank % 4 == 2 { "\r\n" } else { "\n" })
@@ -194,9 +205,12 @@ fn make_file(
 
   page_size = 512 << rng.below(5)
   groups = min(1 + rows.size * usual / page_size / (1 + rng.below(8)), most_groups)
-  present = Layout { groups, page_size, threshold: rng.below(2 * page_size) }
+  first = Layout { groups, page_size, threshold: rng.below(2 * page_size) }
+  present = rebuilt_as else first
   percent = if rank % 11 == 0 { 100 } else { rng.below(6) }
-  catalog.add("{name},{groups},{page_size},{present.threshold},{percent}{rules?.cells() else ""}\n")
+  catalog.add(
+    "{name},{present.groups},{present.page_size},{present.threshold},{percent}{rules?.cells() else ""}\n"
+  )
   io.save("site/records/{name}.csv", text, durable: false)
   work_out(
     name,
@@ -271,12 +285,28 @@ fn check_layouts(file: File, changeover_micros: Int = 0) {
 fn most_saved(files: [File], chosen: Cost, limit: Cost) -> Int {
   if chosen.micros > limit.micros or chosen.bytes > limit.bytes { return 0 }
   file = files.first() else return chosen.saving
-  var most = if file.is_must { 0 } else { most_saved(files[1..], chosen, limit) }
-  for best in file.best {
+  var most = if file.is_must() { 0 } else { most_saved(files[1..], chosen, limit) }
+  for best in file.possible() {
     most = max(most, most_saved(files[1..], chosen.plus(best.cost), limit))
   }
 
   most
+}
+
+fn reason_left(file: File, limit: Cost) -> Text {
+  has_limits = Rules { ..file.rules, rebuild: "" } != Rules {}
+  layout = if has_limits { "tested layout within its limits" } else { "tested layout" }
+  if file.rules.rebuild == "never" { return "the catalog says never" }
+  if file.best.is_empty() { return "no {layout} saves reads without being slower" }
+  if not file.best.any(best => best.cost.is_no_worse_than(limit)) {
+    return "no better {layout} fits the time and disk even by itself"
+  }
+
+  if not file.possible().any(best => best.cost.is_no_worse_than(limit)) {
+    return "no better {layout} that fits saves 5% of its reads"
+  }
+
+  "the time and disk are better spent on other files"
 }
 
 // With more than `at_once` files, it tries every way to change that many neighbors in the plan.
@@ -299,8 +329,8 @@ fn check_plan(
     if own_lines is [layouts_at, copies_at] {
       check_that(trial_numbers(lines[layouts_at]) == file.present.numbers(), "{lines[layouts_at]}")
       rebuilt = lines[layouts_at + 1]
-      chosen = file.best.first_where(best => trial_numbers(rebuilt) == best.after.numbers())
-        else wrong("{rebuilt} isn't one of {file.name}'s best layouts")
+      chosen = file.possible().first_where(best => trial_numbers(rebuilt) == best.after.numbers())
+        else wrong("{rebuilt} isn't one of {file.name}'s possible rebuilds")
       check_time(rebuilt, chosen.cost)
 
       Counts { overflow, separate, reads: own_reads } = chosen.after.today
@@ -310,7 +340,7 @@ fn check_plan(
       }
     }
 
-    check_that(chosen.cost.saving > 0 or not file.is_must, "{file.name} is left alone")
+    check_that(chosen.cost.saving > 0 or not file.is_must(), "{file.name} is left alone")
     costs.push(chosen.cost)
     total = total.plus(chosen.cost)
     for i, trial in [file.present, chosen.after] {
@@ -321,6 +351,12 @@ fn check_plan(
 
   limit = Cost { micros: minutes * 60_000_000, bytes: megabytes << 20 }
   check_that(total.saving > 0 and total.is_no_worse_than(limit), "{total} isn't within {limit}")
+  for i, file in files {
+    if costs[i].saving > 0 { continue }
+    reason = "{file.name} {reason_left(file, limit)}"
+    check_that(lines.any(line => line.join(" ") == reason), "no line says {reason}")
+  }
+
   var times = "time {time_word(total.micros)} of {time_word(limit.micros)}"
   if changeover_micros > 0 {
     times.add(
@@ -374,10 +410,9 @@ fn check_ruled_site(changeover_micros: Int) {
     files.push(make_file(rank, edit catalog, rules: rules, changeover_micros: changeover_micros))
     io.save("site/catalog.csv", catalog, durable: false)
     check_layouts(files[files.size - 1], changeover_micros)
-    if rules.rebuild == "never" { files[files.size - 1].best.clear() }
   }
 
-  musts = files.filter(file => file.is_must)
+  musts = files.filter(file => file.is_must())
   micros = musts.sum(file => file.best.map(best => best.cost.micros).max() else panic("it's slow"))
   bytes = musts.sum(file => file.best.map(best => best.cost.bytes).min() else panic("it's slow"))
   for spare in [0, 2, 10] {
@@ -389,6 +424,20 @@ fn check_ruled_site(changeover_micros: Int) {
       changeover_micros,
     )
   }
+}
+
+// Each file has been given one of its better layouts already, so some have little left to save.
+fn check_rebuilt_site() {
+  var catalog: Text = catalog_header, files = List<File>(), unused = ""
+  for rank in 29..=40 {
+    best = make_file(rank, edit unused).best
+    files.push(
+      make_file(rank, edit catalog, rebuilt_as: best[best.size * (rank % 4) / 8].after.layout)
+    )
+  }
+
+  io.save("site/catalog.csv", catalog, durable: false)
+  for megabytes in [6, 600] { check_plan(files, 60, megabytes, 3) }
 }
 
 fn main() {
@@ -406,5 +455,6 @@ fn main() {
   check_plan(files, 15, 150, 3)
   check_plan(files, 40, 600, 3)
   check_overflowed_site()
+  check_rebuilt_site()
   for changeover_micros in [0, 45_300_001] { check_ruled_site(changeover_micros) }
 }
