@@ -66,13 +66,13 @@ fn Examined.confirm(self, slot: Rebuild?) -> Measured? {
 // Each list has an item for each file.
 pub type Confirmed { pub readonly plan: Plan, pub readonly measured: List<Measured?> }
 
-// Whether each rebuild is one that was found for its own file, and was confirmed on that file, and
-// each file that must be rebuilt is.
+// Whether each rebuild is a worthwhile one that was found for its own file, and was confirmed on
+// that file, and each file that must be rebuilt is.
 pub spec fn Confirmed.is_for(self, files: [Examined]) -> Bool {
   @plan.rebuilds.size == files.size and @measured.size == files.size and every i, file in files {
     file.has_confirmed(@plan.rebuilds[i], @measured[i])
       and if @plan.rebuilds[i] is some(chosen) {
-        file.findings.rebuilds.has(chosen)
+        file.findings.rebuilds.has(chosen) and plan.is_worthwhile(file.findings, chosen)
       } else {
         not file.findings.rules.is_must()
       }
@@ -99,6 +99,16 @@ pub fn Confirmed.new(files: [Examined], allowance: Allowance) -> Confirmed {
     }
   }
 
+  // Unless it must be rebuilt, no file is taken away to be left with over 95% of its real reads.
+  claim if succeeds and floats.are_exact() {
+    every i, slot in result.plan.rebuilds {
+      if slot is some(chosen) and not files[i].file.rules.is_must() {
+        100 * reads_in(files[i].file, chosen.after.layout)
+          <= 95 * reads_in(files[i].file, files[i].file.present)
+      }
+    }
+  }
+
   findings = files.map(file => file.findings)
   draft = plan.draft(findings, allowance)
 
@@ -117,6 +127,11 @@ pub fn Confirmed.new(files: [Examined], allowance: Allowance) -> Confirmed {
   })
 
   Confirmed { plan: chosen, measured }
+}
+
+// Today's reads and the forecast's together.
+spec fn reads_in(file: Study, tried: Layout) -> Int {
+  counting.reads(file.records.items(), tried) + counting.reads(file.grown(), tried)
 }
 
 spec fn is_no_slower(file: Study, tried: Layout) -> Bool {

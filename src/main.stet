@@ -225,10 +225,15 @@ claim every listing: Listing, rebuild: Rebuild {
     and listing.rules().is_must() == (listing.rebuild is some(:required))
 }
 
+spec fn saves_5_percent(rebuild: Rebuild) -> Bool {
+  Rebuild { before, after, .. } = rebuild
+  100 * (after.counts.reads + after.grown_reads) <= 95 * (before.counts.reads + before.grown_reads)
+}
+
 spec fn obeys_catalog(rebuilds: [Rebuild?], listings: [Listing]) -> Bool {
   rebuilds.size == listings.size and every i, listing in listings {
     if rebuilds[i] is some(chosen) {
-      permits(listing, chosen)
+      permits(listing, chosen) and (listing.rebuild is some(:required) or saves_5_percent(chosen))
     } else {
       listing.rebuild is not some(:required)
     }

@@ -87,7 +87,16 @@ pub fn Allowance.covers_any(self, file: Findings) -> Bool {
 // A smaller saving isn't worth taking a file away for, and most often turns into a loss.
 pub const least_percent = 5
 
+// Whether the file must be rebuilt, or this saves a twentieth of its reads over the two days.
+pub spec fn is_worthwhile(file: Findings, rebuild: Rebuild) -> Bool {
+  file.rules.is_must()
+    or 20 * rebuild.saving() >= file.present.counts.reads + file.present.grown_reads
+}
+
 fn saves_enough(file: Findings, rebuild: Rebuild) -> Bool {
+  claim never panics
+  claim result == is_worthwhile(file, rebuild)
+
   present_reads = i128(file.present.counts.reads) + file.present.grown_reads
   file.rules.is_must() or 100 * i128(rebuild.saving()) >= least_percent * present_reads
 }
@@ -95,12 +104,18 @@ fn saves_enough(file: Findings, rebuild: Rebuild) -> Bool {
 // Returns the rebuilds that a plan may give a file. One that's beaten by another saves no more than
 // that does, so the search has left out none that's needed here.
 fn possible_rebuilds(file: Findings) -> List<Rebuild> {
+  claim never panics
+  claim every found in result { file.rebuilds.has(found) and is_worthwhile(file, found) }
+  claim every found in file.rebuilds {
+    if is_worthwhile(file, found) { result.has(found) }
+  }
+
   file.rebuilds.filter(rebuild => saves_enough(file, rebuild))
 }
 
 // Whether no other rebuilds save more than these, plus what the plan says that it may have missed.
 // The others have to fit the allowance and take in each file that must be rebuilt, and each has to
-// be matched by one that was found for its file.
+// be worthwhile, and matched by one that was found for its file.
 pub spec fn Plan.owns_up(self, files: [Findings]) -> Bool {
   if musts.are_modest(files_in(files)) {
     every others: List<Rebuild?> {
@@ -111,7 +126,7 @@ pub spec fn Plan.owns_up(self, files: [Findings]) -> Bool {
   }
 }
 
-// Whether no file was found to have a better rebuild that fits in what the other files leave.
+// Whether no file was found to have a better possible rebuild that fits in what the others leave.
 pub spec fn Plan.wastes_nothing(self, files: [Findings]) -> Bool {
   time_left = @allowance.window.micros() - @rebuilds.sum(micros_of)
   bytes_left = @allowance.disk_bytes - @rebuilds.sum(bytes_of)
@@ -126,7 +141,7 @@ pub spec fn is_alternative(others: [Rebuild?], files: [Findings], allowance: All
     and others.sum(bytes_of) <= allowance.disk_bytes
     and every i, slot in others {
       if slot is some(other) {
-        search.is_matched(other, files[i].rebuilds)
+        is_worthwhile(files[i], other) and search.is_matched(other, files[i].rebuilds)
       } else {
         not files[i].rules.is_must()
       }
@@ -174,8 +189,11 @@ proof fn alternative_is_a_way(others: [Rebuild?], files: [Findings], allowance: 
   prove every i, slot in others { choices.is_on_offer(offers[i], offers_in(files)[i]) } by {
     spec options = choices.options_of(offers_in(files)[i])
     prove options[0] == Offer {}
-      and every k, found in files[i].rebuilds { options[k + 1] == search.offer_of(found) }
-    if slot is some(other) { is_never_negative(other) }
+      and every k, found in possible_rebuilds(files[i]) { options[k + 1] == search.offer_of(found) }
+    if slot is some(other) {
+      is_never_negative(other)
+      prove search.is_matched(other, possible_rebuilds(files[i]))
+    }
   }
 }
 
@@ -246,7 +264,11 @@ pub fn Plan.new(files: [Findings], allowance: Allowance, choice: Choice) -> Plan
 
   claim result.allowance == allowance and result.rebuilds.size == files.size
   claim every i, slot in result.rebuilds {
-    if slot is some(chosen) { files[i].rebuilds.has(chosen) } else { not files[i].rules.is_must() }
+    if slot is some(chosen) {
+      files[i].rebuilds.has(chosen) and is_worthwhile(files[i], chosen)
+    } else {
+      not files[i].rules.is_must()
+    }
   }
 
   spec offers = knapsack.taken(offers_in(files), choice.picks)
