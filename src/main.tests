@@ -1334,3 +1334,40 @@ test "a file is left alone if the only layouts that fit save too little" with sc
     expect run_command("plan site --window 1h --disk 12288").stdout.starts_with("Rebuild 1 of 1")
   })
 }
+
+test "KB and MB are powers of 1,000 in --disk, --transfer and max_size" with scenarios {
+  listings = """
+    name,groups,page_size,threshold,growth,max_size
+    ORDERS,3,1024,800,4,90KB
+    HISTORY,2,2048,1600,6,96KiB
+
+    """
+  expected = """
+    Rebuild 2 of 2 files tonight.
+
+    file     layout   groups    page  threshold      size  reads/day  in 3 months  time
+    ORDERS   present       3   1,024        800  68.0 KiB     20,680       21,978
+             rebuilt      13   4,096      8,192  84.0 KiB      5,040        5,118    3s
+    HISTORY  present       2   2,048      1,600  64.0 KiB      1,806        2,169
+             rebuilt       6  16,384     16,384  96.0 KiB        269          269    2s
+
+    time         5s of 1h00m00s
+    disk         180.0 KiB of 976.6 KiB
+    reads/day    from 22,486 to 5,309 (76.4% fewer)
+    in 3 months  from 24,147 to 5,387 (77.7% fewer)
+    search       the best choice among 1,436 layouts
+
+    rebuilt copy  counts     primary  overflow  separate  reads/day
+    ORDERS        predicted       13         8         0      5,040
+                  measured        13         8         0      5,040
+    HISTORY       predicted        6         0         0        269
+                  measured         6         0         0        269
+
+    The copies match the predictions, and every record survived.
+
+    """
+  with_sample(listings, () => {
+    expect run_command("plan site --window 1h --disk 1MB --transfer 100kb")
+      == CommandResult { stdout: expected }
+  })
+}
