@@ -1,4 +1,5 @@
-// A number of bytes on the command line, such as 4096, 500M or 1.5G. A K is 1,024, as in df.
+// A number of bytes on the command line, such as 4096, 500M or 1.5G. A K is 1,024 and a KB is
+// 1,000, as in df.
 import settings
 
 pub data ByteCount { bytes: Int } where bytes >= 0
@@ -11,6 +12,8 @@ pub ByteCount is FromText {
   misfit = "has to be a size, such as 4096, 500M or 1.5G"
 
   fn read(text: Str) -> ByteCount? {
-    ByteCount { bytes: try settings.SizeBase.binary.parse_size(text) }
+    // KiB and its like are powers of 1,024 in either base.
+    base: settings.SizeBase = if text.lower_ascii().ends_with("b") { :decimal } else { :binary }
+    ByteCount { bytes: try base.parse_size(text) }
   }
 }
