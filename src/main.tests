@@ -1371,3 +1371,46 @@ test "KB and MB are powers of 1,000 in --disk, --transfer and max_size" with sce
       == CommandResult { stdout: expected }
   })
 }
+
+test "a file is told if the files that must be rebuilt leave no room for it" with scenarios {
+  listings = """
+    name,groups,page_size,threshold,growth,rebuild,max_size
+    ORDERS,3,1024,800,4,,
+    HISTORY,2,2048,1600,6,must,64K
+    CUSTOMERS,5,512,400,0,,
+    CODES,1,512,400,0,,
+
+    """
+  expected = """
+    Rebuild 2 of 4 files tonight.
+
+    file     layout   groups   page  threshold      size  reads/day  in 3 months   time
+    HISTORY  present       2  2,048      1,600  64.0 KiB      1,806        2,169
+             rebuilt       3  8,192      8,192  64.0 KiB        495          551  312ms
+    CODES    present       1    512        400   1.0 KiB     37,000       37,000
+             rebuilt       1  1,024        400   1.0 KiB     21,000       21,000    9ms
+
+    left alone  because
+    ORDERS      the files that must be rebuilt leave no room for it
+    CUSTOMERS   the time and disk are better spent on other files
+
+    time         320ms of 1h00m00s
+    disk         65.0 KiB of 124.0 KiB
+    reads/day    from 62,295 to 44,984 (27.8% fewer)
+    in 3 months  from 63,956 to 46,338 (27.5% fewer)
+    search       the best choice among 2,212 layouts
+
+    rebuilt copy  counts     primary  overflow  separate  reads/day
+    HISTORY       predicted        3         5         0        495
+                  measured         3         5         0        495
+    CODES         predicted        1         0         0     21,000
+                  measured         1         0         0     21,000
+
+    The copies match the predictions, and every record survived.
+
+    """
+  with_sample(listings, () => {
+    write_file("site/records/CODES.csv", "{records_header}A,300,5000\nB,300,7000\nC,300,9000\n")
+    expect run_command("plan site --window 1h --disk 124K") == CommandResult { stdout: expected }
+  })
+}
