@@ -293,7 +293,7 @@ fn most_saved(files: [File], chosen: Cost, limit: Cost) -> Int {
   most
 }
 
-fn reason_left(file: File, limit: Cost) -> Text {
+fn reason_left(file: File, limit: Cost, musts: Cost) -> Text {
   has_limits = Rules { ..file.rules, rebuild: "" } != Rules {}
   layout = if has_limits { "tested layout within its limits" } else { "tested layout" }
   if file.rules.rebuild == "never" { return "the catalog says never" }
@@ -306,7 +306,11 @@ fn reason_left(file: File, limit: Cost) -> Text {
     return "no better {layout} that fits saves 5% of its reads"
   }
 
-  "the time and disk are better spent on other files"
+  if file.possible().any(best => best.cost.plus(musts).is_no_worse_than(limit)) {
+    "the time and disk are better spent on other files"
+  } else {
+    "the files that must be rebuilt leave no room for it"
+  }
 }
 
 // With more than `at_once` files, it tries every way to change that many neighbors in the plan.
@@ -322,7 +326,7 @@ fn check_plan(
   lines = run(4, arguments)
   check_that(run(1, arguments) == lines, "the plan depends on the number of cores")
 
-  var costs = List<Cost>(), total = Cost {}, reads = [0, 0], grown_reads = [0, 0]
+  var costs = List<Cost>(), total = Cost {}, musts = Cost {}, reads = [0, 0], grown_reads = [0, 0]
   for file in files {
     var chosen = Rebuild { after: file.present, cost: Cost {} }
     own_lines = List.filled_by(lines.size, i => i).filter(i => lines[i].has(file.name))
@@ -343,6 +347,7 @@ fn check_plan(
     check_that(chosen.cost.saving > 0 or not file.is_must(), "{file.name} is left alone")
     costs.push(chosen.cost)
     total = total.plus(chosen.cost)
+    if file.is_must() { musts = musts.plus(chosen.cost) }
     for i, trial in [file.present, chosen.after] {
       reads[i] += trial.today.reads
       grown_reads[i] += trial.grown_reads
@@ -353,7 +358,7 @@ fn check_plan(
   check_that(total.saving > 0 and total.is_no_worse_than(limit), "{total} isn't within {limit}")
   for i, file in files {
     if costs[i].saving > 0 { continue }
-    reason = "{file.name} {reason_left(file, limit)}"
+    reason = "{file.name} {reason_left(file, limit, musts)}"
     check_that(lines.any(line => line.join(" ") == reason), "no line says {reason}")
   }
 
