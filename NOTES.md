@@ -20,6 +20,7 @@ None.
 14. Without `--changeover`, or with `0s`, no report adds or mentions a changeover.
 15. I never get a report from input whose last line is unfinished, or from an export that was seen to change while it was read.
 16. Unless I say `must`, no file is rebuilt to save under 5% of its reads.
+17. If my `must` files alone crowd a file out, I'm told so.
 
 ## Other rules
 - The hash and the page format are the planner's own. Its counts are exact for that format, and only a guide to any other.
@@ -43,6 +44,7 @@ None.
 - The catalog may limit a file's rebuild by `page_sizes`, `max_size` and `max_time`. Limits are inclusive and exact, and a present layout that's outside them forces nothing. A layout that only a forbidden one beats is listed, and can be chosen.
 - A file has a limit if any of those three cells is filled in, even with one that rules nothing out. What's said of its tested layouts then has "within its limits".
 - `rebuild` may be `never` or `must`. A `never` file's export is still checked, and its reads are in the totals. A `must` file's layout is held to all that any other is, and may be a modest one so that another file fits.
+- A file that fits by itself is told that the `must` files leave no room for it if no rebuild that it may have, within its limits and saving 5%, fits in what they leave. That goes by the layouts that this plan gives them, even if they have cheaper ones.
 - `plan` heeds all four of those columns, `layouts` only the limits, and `simulate` none. But a bad cell or a repeated column is a mistake for every command. So is a heading that differs from one of them, or from `records`, only in capitals or in the white space around it.
 - Any number of spaces may come between and around the page sizes, but a cell of only spaces is a mistake. `never` and `must` are in lower case, with no spaces.
 - If no plan obeys the catalog, nothing goes to standard output and the exit code is 1. Mistakes in the input come first. Then comes the first `must` file that couldn't be rebuilt even by itself, and then that they don't fit together, or that no way was found. That last is never said if their quickest rebuilds fit together, or their smallest do.

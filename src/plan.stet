@@ -75,6 +75,16 @@ pub spec fn Plan.is_timed_on(self, drive: Drive) -> Bool {
 
 pub fn Plan.bytes(self) -> Int { @rebuilds.sum(bytes_of) }
 
+// Returns what's left of the allowance after its rebuilds of the files that must be rebuilt.
+pub fn Plan.left_by_musts(self, files: [Findings]) -> Allowance {
+  required =
+    List.filled_by(files.size, i => if files[i].rules.is_must() { @rebuilds[i] } else { none })
+  Allowance {
+    window: @allowance.window - required.sum(micros_of) * 1us,
+    disk_bytes: @allowance.disk_bytes - required.sum(bytes_of),
+  }
+}
+
 pub fn Allowance.covers(self, rebuild: Rebuild) -> Bool {
   rebuild.time() <= @window and rebuild.bytes() <= @disk_bytes
 }

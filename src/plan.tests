@@ -1,4 +1,5 @@
 import ./layout { Counts, Layout }
+import ./reasons { Reason }
 import ./rules { Rules }
 import ./study { Trial }
 
@@ -64,4 +65,23 @@ test "the 5% is exact for the most reads too" {
   reads = 4_000_000_000_000_000_000
   expect is_rebuilt((reads, reads), (reads, reads / 10 * 9))
   expect not is_rebuilt((reads, reads), (reads, reads / 10 * 9 + 1))
+}
+
+// The must file takes 30 s and 20 pages, unless there's room for its better rebuild. The busy one
+// takes as much, and the last has one rebuild that takes a little more and one that saves only 1%.
+fn reason_for_last(window: Window, pages: Int) -> Reason {
+  must = Findings { ..findings([(40, 100), (20, 900)]), rules: Rules { rebuild: :required } }
+  files = [must, findings([(20, 100)]), findings([(21, 500), (1, 990)])]
+  allowance = Allowance { window, disk_bytes: pages * 1024 }
+  tonight = Plan.new(files, allowance, draft(files, allowance).final_choice())
+  expect tonight.rebuilds[2] is none
+  reasons.in_plan(files[2], allowance, tonight.left_by_musts(files))
+}
+
+test "a file is crowded out if no rebuild that it may have fits beside the must files' own" {
+  expect reason_for_last(61s, 41) == :outdone
+  expect reason_for_last(61s - 1us, 41) == :crowded_out
+  expect reason_for_last(61s, 40) == :crowded_out
+  expect reason_for_last(80s, 60) == :crowded_out
+  expect reason_for_last(31s - 1us, 41) == :saves_too_little
 }

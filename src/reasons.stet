@@ -2,7 +2,7 @@
 import ./plan { Allowance }
 import ./search { Findings }
 
-pub type Reason = forbidden | none_better | none_fits | saves_too_little | outdone
+pub type Reason = forbidden | none_better | none_fits | saves_too_little | crowded_out | outdone
 
 // Returns why a file couldn't be rebuilt even if it had the night to itself.
 pub fn by_itself(file: Findings, allowance: Allowance) -> Reason? {
@@ -14,4 +14,10 @@ pub fn by_itself(file: Findings, allowance: Allowance) -> Reason? {
   } else {
     :none_fits
   }
+}
+
+// Returns why a plan with this allowance left a file alone.
+pub fn in_plan(file: Findings, allowance: Allowance, left_by_musts: Allowance) -> Reason {
+  if by_itself(file, allowance) is some(reason) { return reason }
+  if left_by_musts.covers_any(file) { :outdone } else { :crowded_out }
 }

@@ -150,9 +150,10 @@ fn rebuild_table(files: [Examined], months: Months, plan: Plan) -> Text {
 
 fn files_left(files: [Examined], plan: Plan) -> Text {
   var rows: List<List<Text>> = [["left alone", "because"]]
+  left_by_musts = plan.left_by_musts(files.map(file => file.findings))
   for i, slot in plan.rebuilds {
     if slot is none {
-      reason = reasons.by_itself(files[i].findings, plan.allowance) else :outdone
+      reason = reasons.in_plan(files[i].findings, plan.allowance, left_by_musts)
       rows.push([files[i].name, reason_text(reason, files[i].findings)])
     }
   }
@@ -167,6 +168,7 @@ fn reason_text(reason: Reason, findings: Findings) -> Text {
     :none_better => "no {tested} saves reads without being slower"
     :none_fits => "no better {tested} fits the time and disk, even by itself"
     :saves_too_little => "no better {tested} that fits saves {least_percent}% of its reads"
+    :crowded_out => "the files that must be rebuilt leave no room for it"
     :outdone => "the time and disk are better spent on other files"
   }
 }
