@@ -77,8 +77,18 @@ pub fn Plan.bytes(self) -> Int { @rebuilds.sum(bytes_of) }
 
 // Returns what's left of the allowance after its rebuilds of the files that must be rebuilt.
 pub fn Plan.left_by_musts(self, files: [Findings]) -> Allowance {
+  proved require @rebuilds.size == files.size
+
+  spec places = range_list(0, files.size)
+  claim @allowance.window.micros() - result.window.micros()
+    == places.sum(i => if files[i].rules.is_must() { micros_of(@rebuilds[i]) } else { 0 })
+  claim @allowance.disk_bytes - result.disk_bytes
+    == places.sum(i => if files[i].rules.is_must() { bytes_of(@rebuilds[i]) } else { 0 })
+
   required =
     List.filled_by(files.size, i => if files[i].rules.is_must() { @rebuilds[i] } else { none })
+  prove every i, slot in required { 0 <= micros_of(slot) <= micros_of(@rebuilds[i]) }
+  prove 0 <= required.sum(micros_of) <= @rebuilds.sum(micros_of)
   Allowance {
     window: @allowance.window - required.sum(micros_of) * 1us,
     disk_bytes: @allowance.disk_bytes - required.sum(bytes_of),

@@ -149,6 +149,8 @@ fn rebuild_table(files: [Examined], months: Months, plan: Plan) -> Text {
 }
 
 fn files_left(files: [Examined], plan: Plan) -> Text {
+  proved require plan.rebuilds.size == files.size
+
   var rows: List<List<Text>> = [["left alone", "because"]]
   left_by_musts = plan.left_by_musts(files.map(file => file.findings))
   for i, slot in plan.rebuilds {
