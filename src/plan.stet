@@ -176,10 +176,6 @@ spec fn offer_in(slot: Rebuild?) -> Offer {
   if slot is some(one) { search.offer_of(one) } else { Offer {} }
 }
 
-proof fn is_never_negative(rebuild: Rebuild) {
-  claim rebuild.time().micros() >= 0 and rebuild.bytes() >= 0 and rebuild.saving() >= 0
-}
-
 proof fn changeovers_are_a_part(rebuilds: [Rebuild?]) {
   decreases rebuilds.size
   claim rebuilds.sum(changeover_of) + rebuilds.sum(passes_of) == rebuilds.sum(micros_of)
@@ -210,10 +206,7 @@ proof fn alternative_is_a_way(others: [Rebuild?], files: [Findings], allowance: 
     spec options = choices.options_of(offers_in(files)[i])
     prove options[0] == Offer {}
       and every k, found in possible_rebuilds(files[i]) { options[k + 1] == search.offer_of(found) }
-    if slot is some(other) {
-      is_never_negative(other)
-      prove search.is_matched(other, possible_rebuilds(files[i]))
-    }
+    if slot is some(other) { prove search.is_matched(other, possible_rebuilds(files[i])) }
   }
 }
 
