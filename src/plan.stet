@@ -3,7 +3,7 @@ import ./choices
 import ./drive { Drive }
 import ./knapsack { Choice }
 import ./musts { Draft }
-import ./offer { File, Offer, offers_of }
+import ./offer { File, Offer, offers_of, picked }
 import ./prices { Budget }
 import ./rebuild { Rebuild }
 import ./search { Findings }
@@ -291,7 +291,14 @@ pub fn Plan.new(files: [Findings], allowance: Allowance, choice: Choice) -> Plan
     invariant rebuilds.sum(bytes_of) == offers[..i].sum(offer => offer.bytes)
     invariant rebuilds.sum(saving_of) == offers[..i].sum(offer => offer.saving)
 
-    rebuilds.push(choice.picks[i].map(pick => possible_rebuilds(file)[pick]))
+    possible = possible_rebuilds(file)
+    slot = choice.picks[i].map(pick => possible[pick])
+
+    // A pick is a place among the possible rebuilds. Without these steps, the proof is slow.
+    prove offers_in(files)[i] == possible.map(search.offer_of)
+    prove offers[i] == picked(offers_in(files)[i], choice.picks[i])
+    prove offer_in(slot) == offers[i]
+    rebuilds.push(slot)
   }
 
   prove every i, slot in rebuilds { offer_in(slot) == offers[i] }
