@@ -2,28 +2,10 @@
 import sim
 import server/scenarios { CommandResult, run_command, write_file }
 import ./model
-import ./sample
-
-const catalog_header = "name,groups,page_size,threshold,growth\n"
-const counted_header = "name,groups,page_size,threshold,growth,records\n"
-const records_header = "key,length,accesses\n"
-
-// In ORDERS, the long record comes first in the only group, and pushes the busy one to page 3.
-fn with_tool(scene: fn()) {
-  scenarios.run(
-    main,
-    autostart: false,
-    files: [
-      ("site/catalog.csv", "{catalog_header}ORDERS,1,512,2000,0\nEMPTY,3,1024,800,5\n"),
-      ("site/records/ORDERS.csv", "{records_header}a,50,100\nabc,1008,1\n"),
-      ("site/records/EMPTY.csv", records_header),
-    ],
-    scene,
-  )
-}
-
-fn refusal(message: Str) -> CommandResult {
-  CommandResult { exit_code: 2, stderr: "hashplan: {message}\n" }
+import ./sample { codes_row, customers_row, history_row, orders_row }
+import ./scenes/tool {
+  catalog_header, columns, commands_on, counted_header, cut_short, no_plan, records_header, refusal,
+  ruled_header, tiny_orders_row, with_sample, with_tool,
 }
 
 test "simulate shows the predicted and the measured counts" with scenarios {
@@ -276,7 +258,7 @@ test "a plan only says that no layout fits of those that it tested" with scenari
 
 test "the busier of two files gets the only place" with scenarios {
   with_tool(() => {
-    write_file("site/catalog.csv", "{catalog_header}ORDERS,1,512,2000,0\nBUSY,1,512,2000,0\n")
+    write_file("site/catalog.csv", "{catalog_header}{tiny_orders_row}\nBUSY,1,512,2000,0\n")
     write_file("site/records/BUSY.csv", "{records_header}a,50,900\nabc,1008,1\n")
     output = run_command("plan site --window 20ms --disk 1G").stdout
     expect output.contains("ORDERS      the time and disk are better spent on other files\n")
@@ -357,7 +339,7 @@ test "it's records that are counted, and not lines" with scenarios {
 
     """
   with_tool(() => {
-    listings = "CODES,1,512,400,0,3\nNOTES,1,512,400,0,\nEMPTY,1,512,400,0,0\n"
+    listings = "{codes_row},3\nNOTES,1,512,400,0,\nEMPTY,1,512,400,0,0\n"
     write_file("site/catalog.csv", counted_header + listings)
     codes = "{records_header}A,300,5\n\n\"B\nb\",300,7\nC,300,9"
     write_file("site/records/CODES.csv", "{codes}\r\n")
@@ -371,7 +353,7 @@ test "it's records that are counted, and not lines" with scenarios {
 
 // NOTES has two records and CODES has three, whatever the catalog says.
 fn write_counts(notes: Int, codes: Int) {
-  listings = "NOTES,1,512,400,0,{notes}\nCODES,1,512,400,0,{codes}\n"
+  listings = "NOTES,1,512,400,0,{notes}\n{codes_row},{codes}\n"
   write_file("site/catalog.csv", counted_header + listings)
   write_file("site/records/NOTES.csv", "{records_header}X,20,1\nY,30,2\n")
   write_file("site/records/CODES.csv", "{records_header}A,300,5\nB,300,7\nC,300,9\n")
@@ -411,17 +393,17 @@ test "a command checks only the exports that it reads, but all of the catalog" w
 }
 
 test "an export is refused wherever it's cut, short of its last number" with scenarios {
-  command = each("plan site --window 1h --disk 1M", "layouts site ORDERS", "simulate site ORDERS")
+  command = each(commands_on("ORDERS"))
   whole = each(
     "{records_header}a,50,100\nb,7,2\nabc,1008,1\n",
     "key,length,accesses\r\na,50,100\r\n\r\n\"b\r\nb\",7,2\r\nabc,1008,1\r\n\r\n",
   )
 
   with_tool(() => {
-    write_file("site/catalog.csv", "{catalog_header}ORDERS,1,512,2000,0\n")
+    write_file("site/catalog.csv", "{catalog_header}{tiny_orders_row}\n")
     write_file("site/records/ORDERS.csv", whole)
     unchecked = run_command(command)
-    write_file("site/catalog.csv", "{counted_header}ORDERS,1,512,2000,0,3\n")
+    write_file("site/catalog.csv", "{counted_header}{tiny_orders_row},3\n")
     expect unchecked.exit_code == 0 and run_command(command) == unchecked
 
     for size in 0..whole.trim_end().size {
@@ -462,8 +444,8 @@ test "only the allowed page sizes are tested, and the present layout" with scena
 
     """
   with_tool(() => {
-    listings = "ORDERS,1,512,2000,0,4096\nEMPTY,3,1024,800,5,512\n"
-    write_file("site/catalog.csv", "name,groups,page_size,threshold,growth,page_sizes\n{listings}")
+    listings = "{tiny_orders_row},4096\nEMPTY,3,1024,800,5,512\n"
+    write_file("site/catalog.csv", "{columns},page_sizes\n{listings}")
     expect run_command("layouts site ORDERS") == CommandResult { stdout: expected }
     expect run_command("layouts site EMPTY").stdout
       .ends_with("Tested 3 layouts. None within its limits saves reads without being slower.\n")
@@ -474,21 +456,13 @@ test "only the allowed page sizes are tested, and the present layout" with scena
   })
 }
 
-fn with_sample(listings: Str, scene: fn()) {
-  with_tool(() => {
-    write_file("site/catalog.csv", listings)
-    for (name, text) in sample.exports() { write_file("site/records/{name}.csv", text) }
-    scene()
-  })
-}
-
 test "a plan keeps each file within its limits, to the microsecond" with scenarios {
   listings = """
-    name,groups,page_size,threshold,growth,max_time,max_size,page_sizes
-    ORDERS,3,1024,800,4,556134us,,
-    CUSTOMERS,5,512,400,0,1s,1G,
-    HISTORY,2,2048,1600,6,,,512
-    CODES,1,512,400,0,,,
+    {columns},max_time,max_size,page_sizes
+    {orders_row},556134us,,
+    {customers_row},1s,1G,
+    {history_row},,,512
+    {codes_row},,,
 
     """
   expected = """
@@ -532,9 +506,9 @@ test "a file's limits are written as the allowances are, and bind just as they d
 
   with_tool(() => {
     for cell in cells {
-      write_file("site/catalog.csv", "{catalog_header}ORDERS,1,512,2000,0\n")
+      write_file("site/catalog.csv", "{catalog_header}{tiny_orders_row}\n")
       allowed = run_command("plan site --{option}={cell} {other}")
-      write_file("site/catalog.csv", "{column},{catalog_header}{cell},ORDERS,1,512,2000,0\n")
+      write_file("site/catalog.csv", "{column},{catalog_header}{cell},{tiny_orders_row}\n")
       limited = run_command("plan site --window 1h --disk 1G")
       expect (cell, limited.exit_code) == (cell, allowed.exit_code)
       expect limited.stdout.lines().filter(line => line.contains("rebuilt"))
@@ -545,11 +519,11 @@ test "a file's limits are written as the allowances are, and bind just as they d
 
 test "a file that's never to be rebuilt is left alone, and counted in the totals" with scenarios {
   listings = """
-    name,groups,page_size,threshold,growth,rebuild,page_sizes
-    ORDERS,3,1024,800,4,,4096 2048
-    CUSTOMERS,5,512,400,0,never,
-    HISTORY,2,2048,1600,6,,
-    CODES,1,512,400,0,,
+    {columns},rebuild,page_sizes
+    {orders_row},,4096 2048
+    {customers_row},never,
+    {history_row},,
+    {codes_row},,
 
     """
   expected = """
@@ -587,8 +561,8 @@ test "a file that's never to be rebuilt is left alone, and counted in the totals
 
 test "layouts obeys a file's limits, and doesn't heed never" with scenarios {
   listings = """
-    name,groups,page_size,threshold,growth,max_size,page_sizes,rebuild
-    ORDERS,3,1024,800,4,224K,4096 2048 4096,never
+    {columns},max_size,page_sizes,rebuild
+    {orders_row},224K,4096 2048 4096,never
 
     """
   expected = """
@@ -627,8 +601,8 @@ test "layouts obeys a file's limits, and doesn't heed never" with scenarios {
 
 test "a heading in the wrong capitals is a mistake, even for simulate" with scenarios {
   listings = """
-    name,groups,page_size,threshold,growth,Rebuild
-    CODES,1,512,400,0,never
+    {columns},Rebuild
+    {codes_row},never
 
     """
   with_sample(listings, () => {
@@ -637,18 +611,16 @@ test "a heading in the wrong capitals is a mistake, even for simulate" with scen
   })
 }
 
-const ruled_header = "name,groups,page_size,threshold,growth,page_sizes,max_size,max_time,rebuild\n"
-
 test "simulate ignores a file's rules" with scenarios {
   with_tool(() => {
     free = run_command("simulate site ORDERS --page-size 2048")
-    write_file("site/catalog.csv", "{ruled_header}ORDERS,1,512,2000,0,512,1,1us,never\n")
+    write_file("site/catalog.csv", "{ruled_header}{tiny_orders_row},512,1,1us,never\n")
     expect free.exit_code == 0 and run_command("simulate site ORDERS --page-size 2048") == free
   })
 }
 
 test "a bad rule is a mistake for every command, whichever file it's for" with scenarios {
-  command = each("plan site --window 1h --disk 1M", "layouts site ORDERS", "simulate site ORDERS")
+  command = each(commands_on("ORDERS"))
   (cells, message) = each(
     ("4K,,,", "page_sizes: has to be powers of two from 512 to 16384, with spaces between them"),
     (",-1,,", "max_size: has to be a size, such as 4096, 500M or 1.5G"),
@@ -657,27 +629,25 @@ test "a bad rule is a mistake for every command, whichever file it's for" with s
   )
 
   with_tool(() => {
-    write_file("site/catalog.csv", "{ruled_header}ORDERS,1,512,2000,0,,,,\nEMPTY,1,512,0,0,{cells}")
+    write_file("site/catalog.csv", "{ruled_header}{tiny_orders_row},,,,\nEMPTY,1,512,0,0,{cells}")
     expect run_command(command) == refusal("catalog.csv: {message}, on line 3")
   })
 }
 
 test "the export of a file that's never to be rebuilt is still checked" with scenarios {
   with_tool(() => {
-    write_file("site/catalog.csv", "rebuild,{counted_header}never,ORDERS,1,512,2000,0,3\n")
+    write_file("site/catalog.csv", "rebuild,{counted_header}never,{tiny_orders_row},3\n")
     expect run_command("plan site --window 1h --disk 1M")
       == refusal("records/ORDERS.csv: the record count is 2, but the catalog says 3")
   })
 }
 
-fn no_plan(message: Str) -> CommandResult { CommandResult { ..refusal(message), exit_code: 1 } }
-
 test "a file that must be rebuilt gets a modest layout, so that another fits" with scenarios {
   listings = """
-    name,groups,page_size,threshold,growth,rebuild
-    ORDERS,3,1024,800,4,
-    CUSTOMERS,5,512,400,0,
-    HISTORY,2,2048,1600,6,must
+    {columns},rebuild
+    {orders_row},
+    {customers_row},
+    {history_row},must
 
     """
   expected = """
@@ -714,10 +684,10 @@ test "a file that must be rebuilt gets a modest layout, so that another fits" wi
 
 test "files that must be rebuilt may take all of the time and the disk" with scenarios {
   listings = """
-    name,groups,page_size,threshold,growth,rebuild
-    ORDERS,3,1024,800,4,must
-    CUSTOMERS,5,512,400,0,must
-    HISTORY,2,2048,1600,6,must
+    {columns},rebuild
+    {orders_row},must
+    {customers_row},must
+    {history_row},must
 
     """
   expected = """
@@ -756,10 +726,10 @@ test "files that must be rebuilt may take all of the time and the disk" with sce
 
 test "with a microsecond less they don't fit, and there's no plan" with scenarios {
   listings = """
-    name,groups,page_size,threshold,growth,rebuild
-    ORDERS,3,1024,800,4,must
-    CUSTOMERS,5,512,400,0,must
-    HISTORY,2,2048,1600,6,must
+    {columns},rebuild
+    {orders_row},must
+    {customers_row},must
+    {history_row},must
 
     """
   with_sample(listings, () => {
@@ -770,10 +740,10 @@ test "with a microsecond less they don't fit, and there's no plan" with scenario
 
 test "the first file that must be rebuilt and can't be is named" with scenarios {
   listings = """
-    name,groups,page_size,threshold,growth,rebuild,max_time
-    ORDERS,3,1024,800,4,must,
-    CODES,1,512,400,0,must,
-    CUSTOMERS,5,512,400,0,must,1s
+    {columns},rebuild,max_time
+    {orders_row},must,
+    {codes_row},must,
+    {customers_row},must,1s
 
     """
   with_sample(listings, () => {
@@ -791,7 +761,7 @@ test "a file that must be rebuilt is held to its limits, and to the allowances" 
   )
 
   with_tool(() => {
-    write_file("site/catalog.csv", "{ruled_header}ORDERS,1,512,2000,0,{limits},must\n")
+    write_file("site/catalog.csv", "{ruled_header}{tiny_orders_row},{limits},must\n")
     expect run_command("plan site --window 1h --disk 1K")
       == no_plan("ORDERS must be rebuilt, but {reason}")
     expect run_command("layouts site ORDERS").exit_code == 0
@@ -808,8 +778,8 @@ test "a mistake in a later file comes before there being no plan" with scenarios
 
 test "layouts adds the changeover to each time, and then rounds" with scenarios {
   listings = """
-    name,groups,page_size,threshold,growth,page_sizes
-    ORDERS,3,1024,800,4,4096
+    {columns},page_sizes
+    {orders_row},4096
 
     """
   expected = """
@@ -847,9 +817,9 @@ test "layouts adds the changeover to each time, and then rounds" with scenarios 
 
 test "a changeover of 0s leaves a plan as it is" with scenarios {
   listings = """
-    name,groups,page_size,threshold,growth
-    HISTORY,2,2048,1600,6
-    CODES,1,512,400,0
+    {columns}
+    {history_row}
+    {codes_row}
 
     """
   expected = """
@@ -883,8 +853,8 @@ test "a changeover of 0s leaves a plan as it is" with scenarios {
 
 test "a plan that rebuilds nothing has no changeovers" with scenarios {
   listings = """
-    name,groups,page_size,threshold,growth
-    CODES,1,512,400,0
+    {columns}
+    {codes_row}
 
     """
   expected = """
@@ -902,8 +872,8 @@ test "a plan that rebuilds nothing has no changeovers" with scenarios {
 
 test "simulate ignores the changeover" with scenarios {
   listings = """
-    name,groups,page_size,threshold,growth
-    CODES,1,512,400,0
+    {columns}
+    {codes_row}
 
     """
   expected = """
@@ -929,8 +899,8 @@ test "simulate ignores the changeover" with scenarios {
 }
 
 test "every command refuses a changeover that isn't from 0s to 1h" with scenarios {
-  command = each("plan site --window 8h --disk 1M", "layouts site CODES", "simulate site CODES")
-  with_sample("{catalog_header}CODES,1,512,400,0\n", () => {
+  command = each(commands_on("CODES"))
+  with_sample("{catalog_header}{codes_row}\n", () => {
     for time in ["1h1s", "3600000001us", "-1us", "45", "soon", "", "99999999999999999999h"] {
       refused = run_command("{command} --changeover={time}")
       expect refused.exit_code == 2 and refused.stdout == ""
@@ -944,11 +914,11 @@ test "every command refuses a changeover that isn't from 0s to 1h" with scenario
 
 test "a plan's total has a changeover for each rebuild, and gives their sum" with scenarios {
   listings = """
-    name,groups,page_size,threshold,growth
-    ORDERS,3,1024,800,4
-    CUSTOMERS,5,512,400,0
-    HISTORY,2,2048,1600,6
-    CODES,1,512,400,0
+    {columns}
+    {orders_row}
+    {customers_row}
+    {history_row}
+    {codes_row}
 
     """
   expected = """
@@ -990,10 +960,10 @@ test "a plan's total has a changeover for each rebuild, and gives their sum" wit
 
 test "a file that's left alone has no changeover" with scenarios {
   listings = """
-    name,groups,page_size,threshold,growth,rebuild
-    ORDERS,3,1024,800,4,
-    CUSTOMERS,5,512,400,0,never
-    HISTORY,2,2048,1600,6,
+    {columns},rebuild
+    {orders_row},
+    {customers_row},never
+    {history_row},
 
     """
   expected = """
@@ -1028,9 +998,9 @@ test "a file that's left alone has no changeover" with scenarios {
 
 test "the longest changeover may be given, and before the command" with scenarios {
   listings = """
-    name,groups,page_size,threshold,growth
-    HISTORY,2,2048,1600,6
-    CODES,1,512,400,0
+    {columns}
+    {history_row}
+    {codes_row}
 
     """
   expected = """
@@ -1064,7 +1034,7 @@ test "the longest changeover may be given, and before the command" with scenario
 
 // Returns a catalog of three files that are all worth a rebuild, and that have the same rule.
 fn three_files(rebuild: Str) -> Text {
-  rows = ["ORDERS,3,1024,800,4", "CUSTOMERS,5,512,400,0", "HISTORY,2,2048,1600,6"]
+  rows = [orders_row, customers_row, history_row]
   "rebuild,{catalog_header}" + rows.list().map(row => "{rebuild},{row}\n").join("")
 }
 
@@ -1089,12 +1059,12 @@ test "the changeover counts against the window and max_time, to the microsecond"
     expect run_command("plan site --changeover 45s --disk 1G --window 45016855us").stdout
       .contains("ORDERS      no better tested layout fits the time and disk, even by itself\n")
 
-    write_file("site/catalog.csv", "max_time,{catalog_header}45016856us,ORDERS,1,512,2000,0\n")
+    write_file("site/catalog.csv", "max_time,{catalog_header}45016856us,{tiny_orders_row}\n")
     expect run_command("plan site {fits}").stdout.starts_with("Rebuild 1 of 1")
     listed = run_command("layouts site ORDERS --changeover 45s").stdout
     expect listed.contains("2.0 KiB        101          101   46s\n\nTested")
 
-    write_file("site/catalog.csv", "max_time,{catalog_header}45016855us,ORDERS,1,512,2000,0\n")
+    write_file("site/catalog.csv", "max_time,{catalog_header}45016855us,{tiny_orders_row}\n")
     expect run_command("plan site {fits}").stdout
       .contains("ORDERS      no tested layout within its limits saves reads without being slower\n")
     expect run_command("layouts site ORDERS --changeover 45s").stdout
@@ -1123,13 +1093,9 @@ test "files that must be rebuilt need room for their changeovers" with scenarios
   })
 }
 
-fn cut_short(file: Str) -> CommandResult {
-  refusal("{file}: the last line has no line break, so it may be cut short")
-}
-
 test "an export with no last line break is refused, even if its count is right" with scenarios {
   with_tool(() => {
-    write_file("site/catalog.csv", "{counted_header}CODES,1,512,400,0,3\n")
+    write_file("site/catalog.csv", "{counted_header}{codes_row},3\n")
     write_file("site/records/CODES.csv", "{records_header}A,300,5\nB,300,7\nC,300,9")
     expect run_command("plan site --window 1h --disk 1M") == cut_short("records/CODES.csv")
   })
@@ -1137,17 +1103,17 @@ test "an export with no last line break is refused, even if its count is right" 
 
 test "a catalog that's cut just before its last never is refused" with scenarios {
   with_tool(() => {
-    write_file("site/catalog.csv", "{catalog_header.trim_end()},rebuild\nCODES,1,512,400,0,")
+    write_file("site/catalog.csv", "{columns},rebuild\n{codes_row},")
     write_file("site/records/CODES.csv", "{records_header}A,300,5\nB,300,7\nC,300,9\n")
     expect run_command("plan site --window 1h --disk 1M") == cut_short("catalog.csv")
   })
 }
 
 test "no command reports on a catalog or an export that's cut inside a line" with scenarios {
-  command = each("plan site --window 1h --disk 1M", "layouts site ORDERS", "simulate site ORDERS")
+  command = each(commands_on("ORDERS"))
   (file, whole) = each(
-    ("catalog.csv", "{ruled_header}ORDERS,1,512,2000,0,,,,\nEMPTY,1,512,0,0,,,,never\n"),
-    ("catalog.csv", "{catalog_header.trim_end()},note\r\nORDERS,1,512,2000,0,\"a\r\nb\"\r\n"),
+    ("catalog.csv", "{ruled_header}{tiny_orders_row},,,,\nEMPTY,1,512,0,0,,,,never\n"),
+    ("catalog.csv", "{columns},note\r\n{tiny_orders_row},\"a\r\nb\"\r\n"),
     ("records/ORDERS.csv", "{records_header}a,50,100\nabc,1008,2500\n"),
     ("records/ORDERS.csv", "length,accesses,key\r\n50,100,a\r\n\r\n7,2,\"b\r\nb\"\r\n9,1,abc\r\n"),
   )
@@ -1169,11 +1135,11 @@ test "no command reports on a catalog or an export that's cut inside a line" wit
 test "a missing line break comes after the text's other mistakes, and before the count"
     with scenarios {
   with_tool(() => {
-    write_file("site/catalog.csv", "{counted_header}ORDERS,1,512,2000,0,9\nORDERS,1,512,0,0,9")
+    write_file("site/catalog.csv", "{counted_header}{tiny_orders_row},9\nORDERS,1,512,0,0,9")
     expect run_command("layouts site ORDERS")
       == refusal("catalog.csv: the name \"ORDERS\" appears more than once")
 
-    write_file("site/catalog.csv", "{counted_header}ORDERS,1,512,2000,0,9\nEMPTY,1,512,0,0,0\n")
+    write_file("site/catalog.csv", "{counted_header}{tiny_orders_row},9\nEMPTY,1,512,0,0,0\n")
     write_file("site/records/ORDERS.csv", "{records_header}a,1,1\na,2,2")
     expect run_command("layouts site ORDERS")
       == refusal("records/ORDERS.csv: the key \"a\" appears more than once")
@@ -1218,7 +1184,7 @@ test "an export that grows while it's read is refused" with scenarios {
 
 // A change comes before the export is read, while it is, or after. This one takes three pieces.
 test "whenever an export changes, it's either refused for that or read unchanged" with scenarios {
-  command = each("plan site --window 1h --disk 1M", "layouts site ORDERS", "simulate site ORDERS")
+  command = each(commands_on("ORDERS"))
   rows = List.filled_by(70, i => "{i},300,1,{"x".repeat(4000)}\n").join("")
   whole = "key,length,accesses,note\n{rows}"
   (before, after) = each(
@@ -1232,7 +1198,7 @@ test "whenever an export changes, it's either refused for that or read unchanged
   )
 
   with_tool(() => {
-    write_file("site/catalog.csv", "{catalog_header}ORDERS,1,512,2000,0\n")
+    write_file("site/catalog.csv", "{catalog_header}{tiny_orders_row}\n")
     var results = results_if_changed(command, before, after)
     results.dedup()
 
@@ -1245,7 +1211,7 @@ test "whenever an export changes, it's either refused for that or read unchanged
 
 test "a rebuild has to save 5% of its file's reads, unless it's a must" with scenarios {
   listings = """
-    name,groups,page_size,threshold,growth,rebuild,page_sizes
+    {columns},rebuild,page_sizes
     EXACT,1,512,400,0,,
     UNDER,1,512,400,0,,
     LIMITED,1,512,400,0,,1024
@@ -1337,9 +1303,9 @@ test "a file is left alone if the only layouts that fit save too little" with sc
 
 test "KB and MB are powers of 1,000 in --disk, --transfer and max_size" with scenarios {
   listings = """
-    name,groups,page_size,threshold,growth,max_size
-    ORDERS,3,1024,800,4,90KB
-    HISTORY,2,2048,1600,6,96KiB
+    {columns},max_size
+    {orders_row},90KB
+    {history_row},96KiB
 
     """
   expected = """
@@ -1374,11 +1340,11 @@ test "KB and MB are powers of 1,000 in --disk, --transfer and max_size" with sce
 
 test "a file is told if the files that must be rebuilt leave no room for it" with scenarios {
   listings = """
-    name,groups,page_size,threshold,growth,rebuild,max_size
-    ORDERS,3,1024,800,4,,
-    HISTORY,2,2048,1600,6,must,64K
-    CUSTOMERS,5,512,400,0,,
-    CODES,1,512,400,0,,
+    {columns},rebuild,max_size
+    {orders_row},,
+    {history_row},must,64K
+    {customers_row},,
+    {codes_row},,
 
     """
   expected = """

@@ -1,5 +1,12 @@
-// The exports of a small site, on which the catalog's rules are tried. Each word is a record's
-// length and accesses.
+// A small site, on which the catalog's rules are tried.
+
+// Each file's row in the catalog, without any rules.
+pub const orders_row = "ORDERS,3,1024,800,4"
+pub const customers_row = "CUSTOMERS,5,512,400,0"
+pub const history_row = "HISTORY,2,2048,1600,6"
+pub const codes_row = "CODES,1,512,400,0"
+
+// In the exports, each word is a record's length and accesses.
 const orders = """
   190,12 226,20 345,78 158,21 4536,20 366,10 5040,170 312,24 214,160 216,18 219,39 287,182 401,14
   205,11 186,13 363,21 399,29 326,11 301,147 222,22 201,13 352,21 302,18 267,158 163,9 327,49 300,12
