@@ -392,7 +392,8 @@ test "a command checks only the exports that it reads, but all of the catalog" w
   })
 }
 
-test "an export is refused wherever it's cut, short of its last number" with scenarios {
+test "with its count, an export is refused wherever it's cut before its last line break"
+    with scenarios {
   command = each(commands_on("ORDERS"))
   whole = each(
     "{records_header}a,50,100\nb,7,2\nabc,1008,1\n",
@@ -406,7 +407,7 @@ test "an export is refused wherever it's cut, short of its last number" with sce
     write_file("site/catalog.csv", "{counted_header}{tiny_orders_row},3\n")
     expect unchecked.exit_code == 0 and run_command(command) == unchecked
 
-    for size in 0..whole.trim_end().size {
+    for size in 0..=whole.trim_end().size {
       write_file("site/records/ORDERS.csv", whole[..size])
       cut = run_command(command)
       expect cut.exit_code == 2 and cut.stdout == ""
@@ -1170,18 +1171,6 @@ fn results_if_changed(command: Str, before: [u8], after: [u8]) -> List<CommandRe
   }
 }
 
-fn changed_export() -> CommandResult {
-  refusal("records/ORDERS.csv: it changed while it was being read")
-}
-
-test "an export that grows while it's read is refused" with scenarios {
-  with_tool(() => {
-    start = "{records_header}a,50,100\n"
-    expect results_if_changed("layouts site ORDERS", start, "{start}abc,1008,1\n")
-      .has(changed_export())
-  })
-}
-
 // A change comes before the export is read, while it is, or after. This one takes three pieces.
 test "whenever an export changes, it's either refused for that or read unchanged" with scenarios {
   command = each(commands_on("ORDERS"))
@@ -1205,7 +1194,8 @@ test "whenever an export changes, it's either refused for that or read unchanged
     write_file("site/records/ORDERS.csv", before)
     as_it_was = run_command(command)
     write_file("site/records/ORDERS.csv", after)
-    expect results == [run_command(command), changed_export(), as_it_was]
+    changed = refusal("records/ORDERS.csv: it changed while it was being read")
+    expect results == [run_command(command), changed, as_it_was]
   })
 }
 
