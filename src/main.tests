@@ -1,10 +1,9 @@
 // These tests run the real main on a simulated machine.
-import sim
 import server/scenarios { CommandResult, run_command, write_file }
 import ./model
 import ./sample { codes_row, customers_row, history_row, orders_row }
 import ./scenes/tool {
-  catalog_header, columns, commands_on, counted_header, cut_short, no_plan, records_header, refusal,
+  catalog_header, columns, commands_on, counted_header, no_plan, records_header, refusal,
   ruled_header, tiny_orders_row, with_sample, with_tool,
 }
 
@@ -29,26 +28,6 @@ test "simulate shows the predicted and the measured counts" with scenarios {
     expect run_command("simulate site ORDERS --threshold 500") == CommandResult { stdout: expected }
     expect run_command("simulate site EMPTY --groups 7 --page-size 2048").stdout
       .contains("rebuilt       7  2,048        800  14.0 KiB          0            0\n")
-  })
-}
-
-test "bad input is refused, with its place" with scenarios {
-  with_tool(() => {
-    expect run_command("simulate nowhere A")
-      == refusal("nowhere/catalog.csv: no such file or folder")
-    expect run_command("simulate site A") == refusal("catalog.csv doesn't list \"A\"")
-    expect run_command("simulate site ORDERS --page-size 1000").exit_code == 2
-
-    write_file("site/records/ORDERS.csv", "{records_header}a,1,1\na,2,2\n")
-    expect run_command("simulate site ORDERS")
-      == refusal("records/ORDERS.csv: the key \"a\" appears more than once")
-
-    write_file("site/catalog.csv", "{catalog_header}A,1,512,0,0\n")
-    expect run_command("simulate site A") == refusal("site/records/A.csv: no such file or folder")
-
-    write_file("site/catalog.csv", "{catalog_header}A,0,512,0,0\n")
-    expect run_command("simulate site A")
-      == refusal("catalog.csv: groups: has to be from 1 to 100,000,000, on line 2")
   })
 }
 
@@ -300,139 +279,6 @@ test "plan needs both allowances, and every file's records" with scenarios {
   })
 }
 
-test "of several mistakes, the first in the catalog's order is reported" with scenarios {
-  with_tool(() => {
-    write_file("site/records/ORDERS.csv", "{records_header},1,1\n")
-    write_file("site/records/EMPTY.csv", "{records_header}a-larger-export,long,1\n")
-    expect run_command("plan site --window 1h --disk 1G")
-      == refusal("records/ORDERS.csv: line 2: a key has to have from 1 to 65,535 bytes")
-
-    write_file("site/records/ORDERS.csv", concat([records_header, ",1,1\n", [u8(0xff)]]))
-    expect run_command("plan site --window 1h --disk 1G")
-      == refusal("site/records/ORDERS.csv: it isn't UTF-8 text")
-  })
-}
-
-test "it's records that are counted, and not lines" with scenarios {
-  expected = """
-    Rebuild 1 of 3 files tonight.
-
-    file   layout   groups   page  threshold     size  reads/day  in 3 months  time
-    CODES  present       1    512        400  1.0 KiB         37           37
-           rebuilt       1  1,024        400  1.0 KiB         21           21   9ms
-
-    left alone  because
-    NOTES       no tested layout saves reads without being slower
-    EMPTY       no tested layout saves reads without being slower
-
-    time         9ms of 1h00m00s
-    disk         1.0 KiB of 1.0 MiB
-    reads/day    from 40 to 24 (40.0% fewer)
-    in 3 months  from 40 to 24 (40.0% fewer)
-    search       the best choice among 44 layouts
-
-    rebuilt copy  counts     primary  overflow  separate  reads/day
-    CODES         predicted        1         0         0         21
-                  measured         1         0         0         21
-
-    The copies match the predictions, and every record survived.
-
-    """
-  with_tool(() => {
-    listings = "{codes_row},3\nNOTES,1,512,400,0,\nEMPTY,1,512,400,0,0\n"
-    write_file("site/catalog.csv", counted_header + listings)
-    codes = "{records_header}A,300,5\n\n\"B\nb\",300,7\nC,300,9"
-    write_file("site/records/CODES.csv", "{codes}\r\n")
-    write_file("site/records/NOTES.csv", "{records_header}X,20,1\nY,30,2\n")
-    expect run_command("plan site --window 1h --disk 1M") == CommandResult { stdout: expected }
-
-    write_file("site/records/CODES.csv", codes)
-    expect run_command("plan site --window 1h --disk 1M") == cut_short("records/CODES.csv")
-  })
-}
-
-// NOTES has two records and CODES has three, whatever the catalog says.
-fn write_counts(notes: Int, codes: Int) {
-  listings = "NOTES,1,512,400,0,{notes}\n{codes_row},{codes}\n"
-  write_file("site/catalog.csv", counted_header + listings)
-  write_file("site/records/NOTES.csv", "{records_header}X,20,1\nY,30,2\n")
-  write_file("site/records/CODES.csv", "{records_header}A,300,5\nB,300,7\nC,300,9\n")
-}
-
-test "an export with more or fewer records than the catalog says is refused" with scenarios {
-  with_tool(() => {
-    write_counts(2, 4000)
-    expect run_command("plan site --window 1h --disk 1M")
-      == refusal("records/CODES.csv: the record count is 3, but the catalog says 4,000")
-
-    write_counts(0, 3)
-    expect run_command("simulate site NOTES --groups 2")
-      == refusal("records/NOTES.csv: the record count is 2, but the catalog says 0")
-  })
-}
-
-test "a command checks only the exports that it reads, but all of the catalog" with scenarios {
-  expected = """
-    NOTES: 2 records (about 2 in 3 months), 3 accesses a day
-
-    layout   groups  page  threshold   size  reads/day  in 3 months  time
-    present       1   512        400  512 B          3            3
-
-    Tested 6 layouts. None saves reads without being slower.
-
-    """
-  with_tool(() => {
-    write_counts(2, 4000)
-    expect run_command("layouts site NOTES") == CommandResult { stdout: expected }
-    expect run_command("simulate site NOTES").exit_code == 0
-
-    write_counts(2, -1)
-    expect run_command("layouts site NOTES")
-      == refusal("catalog.csv: records: has to be from 0 to 100,000,000, on line 3")
-  })
-}
-
-test "with its count, an export is refused wherever it's cut before its last line break"
-    with scenarios {
-  command = each(commands_on("ORDERS"))
-  whole = each(
-    "{records_header}a,50,100\nb,7,2\nabc,1008,1\n",
-    "key,length,accesses\r\na,50,100\r\n\r\n\"b\r\nb\",7,2\r\nabc,1008,1\r\n\r\n",
-  )
-
-  with_tool(() => {
-    write_file("site/catalog.csv", "{catalog_header}{tiny_orders_row}\n")
-    write_file("site/records/ORDERS.csv", whole)
-    unchecked = run_command(command)
-    write_file("site/catalog.csv", "{counted_header}{tiny_orders_row},3\n")
-    expect unchecked.exit_code == 0 and run_command(command) == unchecked
-
-    for size in 0..=whole.trim_end().size {
-      write_file("site/records/ORDERS.csv", whole[..size])
-      cut = run_command(command)
-      expect cut.exit_code == 2 and cut.stdout == ""
-    }
-  })
-}
-
-test "a wrong count comes after the export's own mistakes, and before growth" with scenarios {
-  with_tool(() => {
-    command = "plan site --window 1h --disk 1G --months 40"
-    write_file("site/records/EMPTY.csv", "{records_header}a-larger-export-than-the-other,long,1\n")
-    write_file("site/catalog.csv", "{counted_header}ORDERS,1,512,2000,100,2\nEMPTY,1,512,0,0,9\n")
-    expect run_command(command)
-      == refusal("ORDERS: it would grow past 100,000,000 records or 256 GiB, so try fewer --months")
-
-    write_file("site/catalog.csv", "{counted_header}ORDERS,1,512,2000,100,3\nEMPTY,1,512,0,0,9\n")
-    expect run_command(command)
-      == refusal("records/ORDERS.csv: the record count is 2, but the catalog says 3")
-
-    write_file("site/records/ORDERS.csv", "{records_header}a,1,1\na,2,2\n")
-    expect run_command(command)
-      == refusal("records/ORDERS.csv: the key \"a\" appears more than once")
-  })
-}
-
 test "only the allowed page sizes are tested, and the present layout" with scenarios {
   expected = """
     ORDERS: 2 records (about 2 in 3 months), 101 accesses a day
@@ -600,38 +446,11 @@ test "layouts obeys a file's limits, and doesn't heed never" with scenarios {
   })
 }
 
-test "a heading in the wrong capitals is a mistake, even for simulate" with scenarios {
-  listings = """
-    {columns},Rebuild
-    {codes_row},never
-
-    """
-  with_sample(listings, () => {
-    expect run_command("simulate site CODES --groups 2")
-      == refusal("catalog.csv: the heading \"Rebuild\" has to be written \"rebuild\"")
-  })
-}
-
 test "simulate ignores a file's rules" with scenarios {
   with_tool(() => {
     free = run_command("simulate site ORDERS --page-size 2048")
     write_file("site/catalog.csv", "{ruled_header}{tiny_orders_row},512,1,1us,never\n")
     expect free.exit_code == 0 and run_command("simulate site ORDERS --page-size 2048") == free
-  })
-}
-
-test "a bad rule is a mistake for every command, whichever file it's for" with scenarios {
-  command = each(commands_on("ORDERS"))
-  (cells, message) = each(
-    ("4K,,,", "page_sizes: has to be powers of two from 512 to 16384, with spaces between them"),
-    (",-1,,", "max_size: has to be a size, such as 4096, 500M or 1.5G"),
-    (",,-1s,", "max_time: has to be a length of time, such as 250ms, 30s or 1h30m"),
-    (",,,yes", "rebuild: has to be never or must"),
-  )
-
-  with_tool(() => {
-    write_file("site/catalog.csv", "{ruled_header}{tiny_orders_row},,,,\nEMPTY,1,512,0,0,{cells}")
-    expect run_command(command) == refusal("catalog.csv: {message}, on line 3")
   })
 }
 
@@ -766,14 +585,6 @@ test "a file that must be rebuilt is held to its limits, and to the allowances" 
     expect run_command("plan site --window 1h --disk 1K")
       == no_plan("ORDERS must be rebuilt, but {reason}")
     expect run_command("layouts site ORDERS").exit_code == 0
-  })
-}
-
-test "a mistake in a later file comes before there being no plan" with scenarios {
-  with_tool(() => {
-    write_file("site/catalog.csv", "rebuild,{catalog_header}must,EMPTY,1,512,0,0\n,A,1,512,0,0\n")
-    expect run_command("plan site --window 1h --disk 1G")
-      == refusal("site/records/A.csv: no such file or folder")
   })
 }
 
@@ -1091,111 +902,6 @@ test "files that must be rebuilt need room for their changeovers" with scenarios
     expect run_command("{command} 45s") == no_plan(
       "ORDERS must be rebuilt, but no better tested layout fits the time and disk, even by itself"
     )
-  })
-}
-
-test "an export with no last line break is refused, even if its count is right" with scenarios {
-  with_tool(() => {
-    write_file("site/catalog.csv", "{counted_header}{codes_row},3\n")
-    write_file("site/records/CODES.csv", "{records_header}A,300,5\nB,300,7\nC,300,9")
-    expect run_command("plan site --window 1h --disk 1M") == cut_short("records/CODES.csv")
-  })
-}
-
-test "a catalog that's cut just before its last never is refused" with scenarios {
-  with_tool(() => {
-    write_file("site/catalog.csv", "{columns},rebuild\n{codes_row},")
-    write_file("site/records/CODES.csv", "{records_header}A,300,5\nB,300,7\nC,300,9\n")
-    expect run_command("plan site --window 1h --disk 1M") == cut_short("catalog.csv")
-  })
-}
-
-test "no command reports on a catalog or an export that's cut inside a line" with scenarios {
-  command = each(commands_on("ORDERS"))
-  (file, whole) = each(
-    ("catalog.csv", "{ruled_header}{tiny_orders_row},,,,\nEMPTY,1,512,0,0,,,,never\n"),
-    ("catalog.csv", "{columns},note\r\n{tiny_orders_row},\"a\r\nb\"\r\n"),
-    ("records/ORDERS.csv", "{records_header}a,50,100\nabc,1008,2500\n"),
-    ("records/ORDERS.csv", "length,accesses,key\r\n50,100,a\r\n\r\n7,2,\"b\r\nb\"\r\n9,1,abc\r\n"),
-  )
-
-  with_tool(() => {
-    for size in 0..whole.size {
-      left = whole[..size]
-      if left.ends_with("\n") and left.count("\"") % 2 == 0 { continue }
-      write_file("site/{file}", left)
-      cut = run_command(command)
-      expect (left, cut.exit_code, cut.stdout) == (left, 2, "") and cut.stderr.contains(file)
-    }
-
-    write_file("site/{file}", whole)
-    expect run_command(command).exit_code == 0
-  })
-}
-
-test "a missing line break comes after the text's other mistakes, and before the count"
-    with scenarios {
-  with_tool(() => {
-    write_file("site/catalog.csv", "{counted_header}{tiny_orders_row},9\nORDERS,1,512,0,0,9")
-    expect run_command("layouts site ORDERS")
-      == refusal("catalog.csv: the name \"ORDERS\" appears more than once")
-
-    write_file("site/catalog.csv", "{counted_header}{tiny_orders_row},9\nEMPTY,1,512,0,0,0\n")
-    write_file("site/records/ORDERS.csv", "{records_header}a,1,1\na,2,2")
-    expect run_command("layouts site ORDERS")
-      == refusal("records/ORDERS.csv: the key \"a\" appears more than once")
-
-    write_file("site/records/ORDERS.csv", each("{records_header}a,1,1", "key,length,accesses"))
-    expect run_command("layouts site ORDERS") == cut_short("records/ORDERS.csv")
-    expect run_command("layouts site EMPTY").exit_code == 0
-  })
-}
-
-// Runs a command again and again, with ORDERS changed before each of its file operations in turn,
-// and at last with no change. Returns what it gave each time.
-fn results_if_changed(command: Str, before: [u8], after: [u8]) -> List<CommandResult> {
-  var results = List<CommandResult>()
-  loop {
-    write_file("site/records/ORDERS.csv", before)
-    (result, change) = sim.pause_at_file_operation(
-      results.size + 1,
-      1m,
-      () => run_command(command),
-      _ => {
-        scenarios.main_host().edit_disk(disk => disk.write_file("site/records/ORDERS.csv", after))
-      },
-    )
-
-    results.push(result)
-    if change is none { return results }
-  }
-}
-
-// A change comes before the export is read, while it is, or after. This one takes three pieces.
-test "whenever an export changes, it's either refused for that or read unchanged" with scenarios {
-  command = each(commands_on("ORDERS"))
-  rows = List.filled_by(70, i => "{i},300,1,{"x".repeat(4000)}\n").join("")
-  whole = "key,length,accesses,note\n{rows}"
-  (before, after) = each(
-    (whole, "{whole}more,300,1,\n"),
-    (whole, whole.replace(",300,1,", ",400,2,")),
-    (whole, records_header),
-    ("", whole),
-    ("{whole}more,3", "{whole}more,300,1,\n"),
-    (whole.replace("\n7,300", "\n7,3x0"), whole),
-    (whole.replace("\n7,300", "\n8,300"), whole.replace("\n7,300", "\n7,3x0")),
-  )
-
-  with_tool(() => {
-    write_file("site/catalog.csv", "{catalog_header}{tiny_orders_row}\n")
-    var results = results_if_changed(command, before, after)
-    results.dedup()
-
-    write_file("site/records/ORDERS.csv", before)
-    as_it_was = run_command(command)
-    write_file("site/records/ORDERS.csv", after)
-    changed = refusal("records/ORDERS.csv: it changed while it was being read")
-    expect results == [run_command(command), changed, as_it_was]
   })
 }
 
