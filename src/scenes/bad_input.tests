@@ -26,6 +26,12 @@ test "bad input is refused, with its place" with scenarios {
   })
 }
 
+test "a file's name has to be given in the catalog's capitals" with scenarios {
+  with_sample("{catalog_header}{codes_row}\n", () => {
+    expect run_command("layouts site codes") == refusal("catalog.csv doesn't list \"codes\"")
+  })
+}
+
 test "a heading in the wrong capitals is a mistake, even for simulate" with scenarios {
   listings = """
     {columns},Rebuild
@@ -81,6 +87,16 @@ test "a missing line break comes after the text's other mistakes, and before the
     write_file("site/records/ORDERS.csv", each("{records_header}a,1,1", "key,length,accesses"))
     expect run_command("layouts site ORDERS") == cut_short("records/ORDERS.csv")
     expect run_command("layouts site EMPTY").exit_code == 0
+  })
+}
+
+test "a repeated key comes before a missing line break, and a later file's mistake" with scenarios {
+  with_tool(() => {
+    write_file("site/catalog.csv", "{catalog_header}NOTES,1,512,400,0\n{codes_row}\n")
+    write_file("site/records/NOTES.csv", "{records_header}twin,20,1\ntwin,30,2")
+    write_file("site/records/CODES.csv", "{records_header}A,300,5\nB,300,7\nC,long,9\nD,300,1\n")
+    expect run_command("plan site --window 1h --disk 1M")
+      == refusal("records/NOTES.csv: the key \"twin\" appears more than once")
   })
 }
 

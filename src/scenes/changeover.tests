@@ -321,3 +321,49 @@ test "files that must be rebuilt need room for their changeovers" with scenarios
     )
   })
 }
+
+test "a max_time that's no longer than the changeover rules out every rebuild" with scenarios {
+  listings = """
+    {columns},max_time
+    {orders_row},45s
+    {customers_row},
+    {history_row},
+
+    """
+  expected = """
+    Rebuild 1 of 3 files tonight.
+
+    file       layout   groups    page  threshold      size  reads/day  in 3 months  time
+    CUSTOMERS  present       5     512        400  66.5 KiB      2,809        2,809
+               rebuilt       5  16,384     16,384  80.0 KiB        875          875   47s
+
+    left alone  because
+    ORDERS      no tested layout within its limits saves reads without being slower
+    HISTORY     the time and disk are better spent on other files
+
+    time         47s of 1m00s (45s in changeovers)
+    disk         80.0 KiB of 1.0 MiB
+    reads/day    from 25,295 to 23,361 (7.6% fewer)
+    in 3 months  from 26,956 to 25,022 (7.2% fewer)
+    search       the best choice among 2,180 layouts
+
+    rebuilt copy  counts     primary  overflow  separate  reads/day
+    CUSTOMERS     predicted        5         0         0        875
+                  measured         5         0         0        875
+
+    The copies match the predictions, and every record survived.
+
+    """
+  with_sample(listings, () => {
+    expect run_command("plan site --window 1m --disk 1M --changeover 45s")
+      == CommandResult { stdout: expected }
+  })
+}
+
+test "a window that's no longer than the changeover has no room for a must file" with scenarios {
+  with_sample("{columns},rebuild,page_sizes\n{history_row},must,4096\n", () => {
+    reason = "no better tested layout within its limits fits the time and disk, even by itself"
+    expect run_command("plan site --window 45s --disk 1M --changeover 45s")
+      == no_plan("HISTORY must be rebuilt, but {reason}")
+  })
+}

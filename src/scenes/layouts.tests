@@ -1,6 +1,7 @@
 // What layouts reports.
 import server/scenarios { CommandResult, run_command, write_file }
-import ./tool { catalog_header, records_header, with_tool }
+import ../sample { history_row }
+import ./tool { catalog_header, columns, records_header, with_sample, with_tool }
 
 test "layouts lists the rebuilds that are worth considering" with scenarios {
   expected = """
@@ -70,5 +71,50 @@ test "layouts lists the crowded layouts among the others" with scenarios {
 test "a disk that never seeks gains nothing from a larger page" with scenarios {
   with_tool(() => {
     expect not run_command("layouts site ORDERS --seek 0s --transfer 1M").stdout.contains("2,048")
+  })
+}
+
+test "with no seek and no growth, only the smaller allowed page is listed" with scenarios {
+  expected = """
+    HISTORY: 70 records (about 70 in 0 months), 269 accesses a day
+
+    layout   groups   page      threshold       size  reads/day  in 0 months   time
+    present       2  2,048          1,600   64.0 KiB      1,806        1,806
+    1           322  1,024          1,600  343.0 KiB        312          312  100ms
+    2           323  1,024  1,073,741,824  342.0 KiB        317          317  100ms
+    3           277  1,024          1,024  301.0 KiB        318          318   90ms
+    4           222  1,024          1,024  247.0 KiB        319          319   76ms
+    5           186  1,024          1,600  210.0 KiB        320          320   67ms
+    6           167  1,024          1,600  192.0 KiB        321          321   63ms
+    7           144  1,024          1,024  173.0 KiB        327          327   58ms
+    8           129  1,024          1,024  162.0 KiB        339          339   56ms
+    9           121  1,024          1,600  149.0 KiB        340          340   53ms
+    10          121  1,024  1,073,741,824  148.0 KiB        346          346   52ms
+    11          108  1,024          1,600  139.0 KiB        347          347   50ms
+    12          108  1,024  1,073,741,824  137.0 KiB        351          351   50ms
+    13           87  1,024          1,600  121.0 KiB        368          368   46ms
+    14           87  1,024  1,073,741,824  119.0 KiB        372          372   45ms
+    15           78  1,024          1,600  114.0 KiB        385          385   44ms
+    16           78  1,024  1,073,741,824  112.0 KiB        389          389   43ms
+    17           56  1,024          1,600   94.0 KiB        390          390   39ms
+    18           57  1,024  1,073,741,824   93.0 KiB        401          401   39ms
+    19           45  1,024          1,600   83.0 KiB        409          409   36ms
+    20           35  1,024          1,024   78.0 KiB        469          469   35ms
+    21           25  1,024          1,024   75.0 KiB        491          491   34ms
+    22           26  1,024          1,600   74.0 KiB        495          495   34ms
+    23           24  1,024          1,600   73.0 KiB        538          538   34ms
+    24           19  1,024          1,600   69.0 KiB        568          568   33ms
+    25           14  1,024          1,600   67.0 KiB        718          718   32ms
+    26           13  1,024          1,600   66.0 KiB        783          783   32ms
+    27           10  1,024  1,073,741,824   65.0 KiB        962          962   32ms
+    28            5  1,024          1,600   64.0 KiB      1,186        1,186   32ms
+    29            6  1,024  1,073,741,824   63.0 KiB      1,696        1,696   32ms
+
+    Tested 194 layouts. Each one listed saves the most reads for its time and size.
+
+    """
+  with_sample("{columns},page_sizes\n{history_row},1024 16384\n", () => {
+    expect run_command("layouts site HISTORY --seek 0s --months 0")
+      == CommandResult { stdout: expected }
   })
 }

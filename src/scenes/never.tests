@@ -52,3 +52,10 @@ test "the export of a file that's never to be rebuilt is still checked" with sce
       == refusal("records/ORDERS.csv: the record count is 2, but the catalog says 3")
   })
 }
+
+test "a file that's never to be rebuilt is still refused for growing too large" with scenarios {
+  with_sample("{columns},rebuild\nCODES,1,512,400,100,never\n", () => {
+    expect run_command("plan site --window 1h --disk 1M --months 40")
+      == refusal("CODES: it would grow past 100,000,000 records or 256 GiB, so try fewer --months")
+  })
+}

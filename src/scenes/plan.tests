@@ -148,3 +148,64 @@ test "a catalog may be empty" with scenarios {
       == CommandResult { stdout: "Rebuild 0 of 0 files tonight.\n" }
   })
 }
+
+test "columns may come in any order among others, and keys are taken as they are" with scenarios {
+  listings = """
+    growth,note,threshold,page_size,groups,name
+    3,"old, busy",400,512,2,LEDGER
+    5,,800,1024,3,EMPTY
+
+    """
+  ledger = """
+    accesses,note,key,length
+    30,n0,a,157
+    200,n1,A,413
+    1,n2,a ,117
+    1,n3,Müller,267
+    1,n4,fifteen-bytes-x,339
+    4,n5,sixteen-bytes-xx,99
+    1,n6,"Smith, ""Jo"" and partners",302
+    200,n7,INVOICE*2026*NORTH*0000,115
+    4,n8,INVOICE*2026*NORTH*0001,126
+    200,n9,INVOICE*2026*NORTH*0002,110
+    1,n10,INVOICE*2026*NORTH*0003,194
+    1,n11,INVOICE*2026*NORTH*0004,375
+    200,n12,INVOICE*2026*NORTH*0005,105
+    4,n13,INVOICE*2026*NORTH*0006,103
+    4,n14,INVOICE*2026*NORTH*0007,228
+    200,n15,INVOICE*2026*NORTH*0008,153
+    1,n16,INVOICE*2026*NORTH*0009,372
+    30,n17,INVOICE*2026*NORTH*0010,366
+    4,n18,INVOICE*2026*NORTH*0011,132
+    4,n19,INVOICE*2026*NORTH*0012,270
+
+    """
+  expected = """
+    Rebuild 1 of 2 files tonight.
+
+    file    layout   groups   page  threshold     size  reads/day  in 3 months  time
+    LEDGER  present       2    512        400  5.5 KiB      2,936        2,970
+            rebuilt       3  2,048      2,048  6.0 KiB      1,091        1,091  75ms
+
+    left alone  because
+    EMPTY       no tested layout saves reads without being slower
+
+    time         75ms of 1m00s
+    disk         6.0 KiB of 12.0 KiB
+    reads/day    from 2,936 to 1,091 (62.8% fewer)
+    in 3 months  from 2,970 to 1,091 (63.3% fewer)
+    search       the best choice among 273 layouts
+
+    rebuilt copy  counts     primary  overflow  separate  reads/day
+    LEDGER        predicted        3         0         0      1,091
+                  measured         3         0         0      1,091
+
+    The copies match the predictions, and every record survived.
+
+    """
+  with_tool(() => {
+    write_file("site/catalog.csv", listings.replace("\n", "\r\n"))
+    write_file("site/records/LEDGER.csv", ledger.replace("\n", "\r\n"))
+    expect run_command("plan site --window 1m --disk 12K") == CommandResult { stdout: expected }
+  })
+}

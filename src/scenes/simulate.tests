@@ -1,6 +1,6 @@
 // What simulate reports.
 import server/scenarios { CommandResult, run_command, write_file }
-import ./tool { catalog_header, refusal, with_tool }
+import ./tool { catalog_header, refusal, with_sample, with_tool }
 
 test "simulate shows the predicted and the measured counts" with scenarios {
   expected = """
@@ -34,5 +34,29 @@ test "growth slows the forecast, and leaves today's counts alone" with scenarios
     expect output.contains("present       1   512      2,000  1.5 KiB        303        1,509\n")
     expect run_command("simulate site ORDERS --months 40")
       == refusal("ORDERS: it would grow past 100,000,000 records or 256 GiB, so try fewer --months")
+  })
+}
+
+test "all three settings may change at once, in a file that grows by a fraction" with scenarios {
+  expected = """
+    ORDERS: 90 records (about 101 in 1 month), 3,919 accesses a day
+
+    layout   groups   page  threshold      size  reads/day  in 1 month
+    present       3  1,024        800  68.0 KiB     20,680      21,978
+    rebuilt      11  2,048      2,088  82.0 KiB      6,299       6,659
+
+    layout   counts     primary  overflow  separate  reads/day
+    present  predicted        3        24        41     20,680
+             measured         3        24        41     20,680
+    rebuilt  predicted       11        11        19      6,299
+             measured        11        11        19      6,299
+
+    The copies match the predictions, and every record survived.
+
+    """
+  with_sample("{catalog_header}ORDERS,3,1024,800,12.25\n", () => {
+    expect run_command(
+      "simulate site ORDERS --groups 11 --page-size 2048 --threshold 2088 --months 1"
+    ) == CommandResult { stdout: expected }
   })
 }
