@@ -67,7 +67,7 @@ test "no command reports on a catalog or an export that's cut inside a line" wit
   })
 }
 
-// A change comes before the export is read, while it is, or after. This one takes three pieces.
+// A change comes before the export is read, while it is, or after. `whole` takes three pieces.
 test "whenever an export changes, it's either refused for that or read unchanged" with scenarios {
   command = each(commands_on("ORDERS"))
   rows = List.filled_by(70, i => "{i},300,1,{"x".repeat(4000)}\n").join("")
@@ -77,6 +77,7 @@ test "whenever an export changes, it's either refused for that or read unchanged
     (whole, whole.replace(",300,1,", ",400,2,")),
     (whole, records_header),
     ("", whole),
+    ("{records_header}a,50,100\n", "{records_header}a,50,100\nabc,1008,1\n"),
     ("{whole}more,3", "{whole}more,300,1,\n"),
     (whole.replace("\n7,300", "\n7,3x0"), whole),
     (whole.replace("\n7,300", "\n8,300"), whole.replace("\n7,300", "\n7,3x0")),
