@@ -1,4 +1,4 @@
-// The command line. This is the only module that reads files or prints.
+// The command line. This is the only module that prints.
 import cli
 import cores
 import io
@@ -7,17 +7,16 @@ import ./byte_count { ByteCount }
 import ./catalog { Listing }
 import ./drive { Changeover, Drive, Rate, Seek }
 import ./examined { Confirmed, Examined }
-import ./export
-import ./growth { Months, Outgrown }
+import ./growth { Months }
 import ./layout { Groups, Layout, PageSize, Threshold }
 import ./packing { NoWay }
 import ./plan { Allowance, Unfit, Window }
 import ./rebuild { Rebuild }
-import ./records { Records }
 import ./report
 import ./schedule
 import ./search
-import ./study { Miscount, Study }
+import ./site { BadInput, Checked }
+import ./study { Study }
 
 // Plans the rebuilds of overflowing hashed files. DIR holds catalog.csv and records/NAME.csv.
 data Options {
@@ -50,98 +49,10 @@ Options is cli.Cli { transfer as "--transfer SIZE", command as "COMMAND" }
 Night is cli.Cli { window as "--window TIME", disk as "--disk SIZE" }
 Changes is cli.Cli
 
-type BadInput { message: Text }
 type NoPlan { message: Text }
-
-fn read_catalog(dir: Path) -> List<Listing> {
-  text = io.read_text("{dir}/catalog.csv") catch e { fail BadInput { message: e.unquoted() } }
-  catalog.parse(text) catch e { fail BadInput { message: "catalog.csv: {e}" } }
-}
-
-fn export_path(dir: Path, name: Str) -> Path { "{dir}/records/{name}.csv" }
-
-type Contents = valid(Records) | invalid(BadInput)
-
-// Reads an export a piece at a time. A mistake in it is returned, since a change may be its cause.
-fn contents_of(file: io.File, name: Str) -> Contents fails io.Error {
-  size = file.size()
-  :valid(export.read_from(size, (at, edit into) => {
-    filled = file.read_at(at, edit into)
-    if at + filled > size { fail file.error(:changed) }  // Its writer may never stop.
-    filled
-  })) catch e {
-    match e {
-      io.Error(failure) => fail failure
-      export.NotUtf8(_) => :invalid(BadInput { message: file.error(:not_utf8).unquoted() })
-      else => :invalid(BadInput { message: "records/{name}.csv: {e}" })
-    }
-  }
-}
-
-fn read_records(dir: Path, name: Str) -> Records {
-  // The export was watched for a change, and none was seen.
-  claim if succeeds {
-    io.File.fail_if_changed returned _ and io.File.fail_if_changed never failed
-  }
-
-  contents = {
-    file = io.open(export_path(dir, name))
-    file.fail_if_changed(() => contents_of(file, name))
-  } catch e {
-    if e.reason is not :changed { fail BadInput { message: e.unquoted() } }
-    fail BadInput { message: "records/{name}.csv: it changed while it was being read" }
-  }
-
-  match take contents {
-    :valid(source) => source
-    :invalid(mistake) => fail mistake
-  }
-}
-
-fn read_study(dir: Path, listing: Listing, months: Months) -> Study {
-  claim if succeeds { is_study_of(result, listing) }
-
-  source = read_records(dir, listing.name)
-  Study.new(listing, source, months) catch e {
-    message = match e {
-      Miscount(miscount) => "records/{listing.name}.csv: {miscount}"
-      Outgrown(outgrown) => "{listing.name}: {outgrown}"
-    }
-
-    fail BadInput { message }
-  }
-}
-
-spec fn is_study_of(file: Study, listing: Listing) -> Bool {
-  file.name == listing.name
-    and file.present == listing.layout()
-    and file.rules == listing.rules()
-    and listing.allows(file.records.items().size)
-}
-
-fn read_named_study(dir: Path, name: Str, months: Months) -> Study {
-  claim if succeeds {
-    result.name == name and any read_catalog(_) returned listings {
-      any listing in listings { is_study_of(result, listing) }
-    }
-  }
-
-  listings = read_catalog(dir)
-  listing = listings.first_where(listing => listing.name == name)
-    else fail BadInput { message: "catalog.csv doesn't list \"{name}\"" }
-  read_study(dir, listing, months)
-}
-
-// An export that can't be looked at is refused when it's read.
-fn export_size(dir: Path, name: Str) -> Int {
-  stat = io.stat(export_path(dir, name)) catch _ { return 0 }
-  stat?.size else 0
-}
 
 // Huge pages speed up a large site, and only cost a small one memory.
 const large_export_bytes = 4 << 20
-
-type Outcome = examined(Examined) | refused(BadInput)
 
 fn examine(
   dir: Path,
@@ -149,11 +60,11 @@ fn examine(
   months: Months,
   drive: Drive,
   allowance: Allowance,
-) -> Outcome {
-  claim if result is :examined(file) { is_listed(file, listing, drive) }
+) -> Checked<Examined> {
+  claim if result is :valid(file) { is_listed(file, listing, drive) }
 
-  file = read_study(dir, listing, months) catch e { return :refused(e) }
-  :examined(Examined.new(file, drive, allowance))
+  file = site.read_study(dir, listing, months) catch e { return :invalid(e) }
+  :valid(Examined.new(file, drive, allowance))
 }
 
 // The largest files go first, so that the cores finish together. But the mistake that's reported
@@ -171,20 +82,20 @@ fn examine_all(
       and every i, listing in listings { is_listed(result[i], listing, drive) }
   }
 
-  sizes = listings.map(listing => export_size(dir, listing.name))
+  sizes = listings.map(listing => site.export_size(dir, listing.name))
   if sizes.any(size => size > large_export_bytes) { cores.use_huge_pages() }
   outcomes = cores.map(schedule.order_of(sizes), i => {
     (i, examine(dir, listings[i], months, drive, allowance))
   })
 
   prove every (i, outcome) in outcomes {
-    0 <= i < listings.size and if outcome is :examined(file) { is_listed(file, listings[i], drive) }
+    0 <= i < listings.size and if outcome is :valid(file) { is_listed(file, listings[i], drive) }
   }
 
-  var slots = List<Outcome?>.filled(listings.size, none)
+  var slots = List<Checked<Examined>?>.filled(listings.size, none)
   for outcome in take outcomes {
     invariant slots.size == listings.size and every i, slot in slots {
-      if slot is some(:examined(file)) { is_listed(file, listings[i], drive) }
+      if slot is some(:valid(file)) { is_listed(file, listings[i], drive) }
     }
 
     slots[outcome.0] = take outcome.1
@@ -193,10 +104,7 @@ fn examine_all(
   var files = List<Examined>()
   for slot in take slots {
     outcome = take slot else panic("every file is scheduled")
-    match take outcome {
-      :examined(file) => files.push(file)
-      :refused(mistake) => fail mistake
-    }
+    files.push(outcome.into_value())
   }
 
   files
@@ -206,7 +114,7 @@ spec fn is_listed(file: Examined, listing: Listing, drive: Drive) -> Bool {
   file.name == listing.name
     and file.drive == drive
     and file.findings.present.layout == listing.layout()
-    and is_study_of(file.file, listing)
+    and site.is_study_of(file.file, listing)
 }
 
 // Whether a file's row in the catalog lets it have this rebuild.
@@ -242,7 +150,7 @@ spec fn obeys_catalog(rebuilds: [Rebuild?], listings: [Listing]) -> Bool {
 
 fn plan_night(dir: Path, months: Months, drive: Drive, night: Night) -> Text {
   claim before report.night(_, _, tonight) {
-    any read_catalog(_) returned listings { obeys_catalog(tonight.plan.rebuilds, listings) }
+    any site.read_catalog(_) returned listings { obeys_catalog(tonight.plan.rebuilds, listings) }
   }
 
   claim before report.night(_, _, tonight) {
@@ -250,7 +158,7 @@ fn plan_night(dir: Path, months: Months, drive: Drive, night: Night) -> Text {
   }
 
   allowance = Allowance { window: night.window, disk_bytes: night.disk.bytes }
-  files = examine_all(dir, read_catalog(dir), months, drive, allowance)
+  files = examine_all(dir, site.read_catalog(dir), months, drive, allowance)
   tonight = Confirmed.new(files, allowance) catch e {
     message: Text = match e {
       Unfit(unfit) => report.unfit(files[unfit.at], allowance)
@@ -291,11 +199,11 @@ fn run(options: Options) -> Text {
   match options.command {
     :plan(dir, night) => plan_night(dir.path(), months, drive, night)
     :layouts(dir, name) => {
-      file = read_named_study(dir.path(), name, months)
+      file = site.read_named_study(dir.path(), name, months)
       report.layouts(file, search.search(file, drive, file.rules.limits_alone()))
     }
     :simulate(dir, name, changes) =>
-      simulate_rebuild(read_named_study(dir.path(), name, months), changes)
+      simulate_rebuild(site.read_named_study(dir.path(), name, months), changes)
   }
 }
 
