@@ -1,22 +1,21 @@
 // The command line. This is the only module that prints.
 import cli
-import cores
 import io
 import system
 import ./byte_count { ByteCount }
 import ./catalog { Listing }
 import ./drive { Changeover, Drive, Rate, Seek }
-import ./examined { Confirmed, Examined }
+import ./examined { Confirmed }
 import ./growth { Months }
 import ./layout { Groups, Layout, PageSize, Threshold }
 import ./packing { NoWay }
 import ./plan { Allowance, Unfit, Window }
 import ./rebuild { Rebuild }
 import ./report
-import ./schedule
 import ./search
-import ./site { BadInput, Checked }
+import ./site { BadInput }
 import ./study { Study }
+import ./survey
 
 // Plans the rebuilds of overflowing hashed files. DIR holds catalog.csv and records/NAME.csv.
 data Options {
@@ -50,72 +49,6 @@ Night is cli.Cli { window as "--window TIME", disk as "--disk SIZE" }
 Changes is cli.Cli
 
 type NoPlan { message: Text }
-
-// Huge pages speed up a large site, and only cost a small one memory.
-const large_export_bytes = 4 << 20
-
-fn examine(
-  dir: Path,
-  listing: Listing,
-  months: Months,
-  drive: Drive,
-  allowance: Allowance,
-) -> Checked<Examined> {
-  claim if result is :valid(file) { is_listed(file, listing, drive) }
-
-  file = site.read_study(dir, listing, months) catch e { return :invalid(e) }
-  :valid(Examined.new(file, drive, allowance))
-}
-
-// The largest files go first, so that the cores finish together. But the mistake that's reported
-// is the first in the catalog's order.
-fn examine_all(
-  dir: Path,
-  listings: [Listing],
-  months: Months,
-  drive: Drive,
-  allowance: Allowance,
-) -> List<Examined> {
-  // Each file that's listed is there once, in its place, with its own present layout and count.
-  claim if succeeds {
-    result.size == listings.size
-      and every i, listing in listings { is_listed(result[i], listing, drive) }
-  }
-
-  sizes = listings.map(listing => site.export_size(dir, listing.name))
-  if sizes.any(size => size > large_export_bytes) { cores.use_huge_pages() }
-  outcomes = cores.map(schedule.order_of(sizes), i => {
-    (i, examine(dir, listings[i], months, drive, allowance))
-  })
-
-  prove every (i, outcome) in outcomes {
-    0 <= i < listings.size and if outcome is :valid(file) { is_listed(file, listings[i], drive) }
-  }
-
-  var slots = List<Checked<Examined>?>.filled(listings.size, none)
-  for outcome in take outcomes {
-    invariant slots.size == listings.size and every i, slot in slots {
-      if slot is some(:valid(file)) { is_listed(file, listings[i], drive) }
-    }
-
-    slots[outcome.0] = take outcome.1
-  }
-
-  var files = List<Examined>()
-  for slot in take slots {
-    outcome = take slot else panic("every file is scheduled")
-    files.push(outcome.into_value())
-  }
-
-  files
-}
-
-spec fn is_listed(file: Examined, listing: Listing, drive: Drive) -> Bool {
-  file.name == listing.name
-    and file.drive == drive
-    and file.findings.present.layout == listing.layout()
-    and site.is_study_of(file.file, listing)
-}
 
 // Whether a file's row in the catalog lets it have this rebuild.
 spec fn permits(listing: Listing, rebuild: Rebuild) -> Bool {
@@ -158,7 +91,7 @@ fn plan_night(dir: Path, months: Months, drive: Drive, night: Night) -> Text {
   }
 
   allowance = Allowance { window: night.window, disk_bytes: night.disk.bytes }
-  files = examine_all(dir, site.read_catalog(dir), months, drive, allowance)
+  files = survey.examine_all(dir, site.read_catalog(dir), months, drive, allowance)
   tonight = Confirmed.new(files, allowance) catch e {
     message: Text = match e {
       Unfit(unfit) => report.unfit(files[unfit.at], allowance)

@@ -1,4 +1,4 @@
-// Chooses the order in which a site's files are read and searched.
+// Chooses the order in which a site's files are read and searched, and undoes it afterward.
 
 // Returns the files' positions, given their sizes.
 //
@@ -24,6 +24,28 @@ pub fn order_of(sizes: [Int]) -> List<Int> {
   order
 }
 
+// Puts the files' results back in order. Each comes with its file's position.
+pub fn in_position<T: Copy + Owned>(take numbered: List<(Int, T)>, count: Size) -> List<T> {
+  claim result.size == count and every i, item in result {
+    any given in old numbered { given.0 == i and identical(given.1, item) }
+  }
+
+  var slots = List<T?>.filled(count, none)
+  for pair in take numbered {
+    invariant slots.size == count and every i, slot in slots {
+      if slot is some(item) {
+        any given in old numbered { given.0 == i and identical(given.1, item) }
+      }
+    }
+
+    slots[pair.0] = take pair.1
+  }
+
+  var items = List<T>()
+  for slot in take slots { items.push(take slot else panic("every file is scheduled")) }
+  items
+}
+
 expect order_of([1, 10, 90, 11, 10, 12, 30, 10]) == [2, 3, 1, 4, 7, 0, 6, 5]
 
 expect order_of([80, 10, 10, 10, 10, 10, 10, 10, 10, 15, 9, 9, 1])
@@ -31,4 +53,9 @@ expect order_of([80, 10, 10, 10, 10, 10, 10, 10, 10, 15, 9, 9, 1])
 
 test "each file comes once" (sizes: List<u16>) {
   expect order_of(sizes.map(size => Int(size))).sorted() == List.filled_by(sizes.size, i => i)
+}
+
+test "the results go back in their files' order" (sizes: List<u16>) {
+  order = order_of(sizes.map(size => Int(size)))
+  expect in_position(order.map(i => (i, sizes[i])), sizes.size) == sizes
 }

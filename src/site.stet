@@ -12,6 +12,8 @@ pub data BadInput { message: Text }
 pub type Checked<T> = valid(T) | invalid(BadInput)
 
 pub fn Checked.into_value(take self) -> T {
+  claim if succeeds { old self is :valid(value) and identical(result, value) }
+
   match take self {
     :valid(value) => value
     :invalid(mistake) => fail mistake
