@@ -3,14 +3,13 @@ import cli
 import io
 import system
 import ./byte_count { ByteCount }
-import ./catalog { Listing }
 import ./drive { Changeover, Drive, Rate, Seek }
 import ./examined { Confirmed }
 import ./growth { Months }
 import ./layout { Groups, Layout, PageSize, Threshold }
+import ./obedience { obeys_catalog }
 import ./packing { NoWay }
 import ./plan { Allowance, Unfit, Window }
-import ./rebuild { Rebuild }
 import ./report
 import ./search
 import ./site { BadInput }
@@ -49,37 +48,6 @@ Night is cli.Cli { window as "--window TIME", disk as "--disk SIZE" }
 Changes is cli.Cli
 
 type NoPlan { message: Text }
-
-// Whether a file's row in the catalog lets it have this rebuild.
-spec fn permits(listing: Listing, rebuild: Rebuild) -> Bool {
-  listing.rebuild is not some(:forbidden)
-    and (if listing.page_sizes is some(allowed) {
-      allowed.sizes.has(rebuild.after.layout.page_size)
-    })
-    and (if listing.max_size is some(most) { rebuild.bytes() <= most.bytes })
-    and (if listing.max_time is some(most) { rebuild.time() <= most.time })
-}
-
-// So the search passes over no more than the catalog rules out.
-claim every listing: Listing, rebuild: Rebuild {
-  search.is_allowed(rebuild, listing.rules()) == permits(listing, rebuild)
-    and listing.rules().is_must() == (listing.rebuild is some(:required))
-}
-
-spec fn saves_5_percent(rebuild: Rebuild) -> Bool {
-  Rebuild { before, after, .. } = rebuild
-  100 * (after.counts.reads + after.grown_reads) <= 95 * (before.counts.reads + before.grown_reads)
-}
-
-spec fn obeys_catalog(rebuilds: [Rebuild?], listings: [Listing]) -> Bool {
-  rebuilds.size == listings.size and every i, listing in listings {
-    if rebuilds[i] is some(chosen) {
-      permits(listing, chosen) and (listing.rebuild is some(:required) or saves_5_percent(chosen))
-    } else {
-      listing.rebuild is not some(:required)
-    }
-  }
-}
 
 fn plan_night(dir: Path, months: Months, drive: Drive, night: Night) -> Text {
   claim before report.night(_, _, tonight) {
