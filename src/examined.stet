@@ -2,13 +2,14 @@
 import parallel
 import ./counting
 import ./drive { Drive }
+import ./findings { Findings }
 import ./floats
 import ./layout { Layout }
 import ./plan { Allowance, Plan, Unfit }
 import ./rebuild { Rebuild }
 import ./records { Records }
 import ./replica { Measured }
-import ./search { Findings }
+import ./search
 import ./study { Study }
 
 // A file's records are kept only if it could be rebuilt tonight.
@@ -29,7 +30,7 @@ pub type Examined {
       and search.is_allowed(found, @file.rules)
   }
   claim if floats.are_exact() {
-    @findings.are_true_of(@file) and @findings.are_complete(@file, @drive)
+    @findings.are_true_of(@file) and search.is_complete(@findings, @file, @drive)
   }
 
 pub fn Examined.new(take file: Study, drive: Drive, allowance: Allowance) -> Examined {

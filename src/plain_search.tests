@@ -2,13 +2,13 @@
 // search.stet has to find exactly the same.
 import random
 import ./drive { Drive }
+import ./findings { Findings }
 import ./layout { Groups, Layout, PageSize, Threshold }
 import ./model
 import ./offer
-import ./rebuild { Rebuild }
+import ./rebuild { Rebuild, offer_of }
 import ./record { Record }
 import ./rules { Rules }
-import ./search { Findings }
 import ./study { Study, Trial }
 
 // Returns the records and `added` made-up ones, in the order of their hashes.
@@ -45,12 +45,7 @@ pub fn findings(file: Study, drive: Drive, rules: Rules) -> Findings {
   better = trials
     .filter_map(trial => Rebuild.of(drive, present, trial))
     .filter(one => is_within(one, rules))
-  Findings {
-    rules,
-    present,
-    tested: trials.size,
-    rebuilds: offer.unbeaten(better, search.offer_of),
-  }
+  Findings { rules, present, tested: trials.size, rebuilds: offer.unbeaten(better, offer_of) }
 }
 
 fn is_tested(tried: Layout, rules: Rules) -> Bool {

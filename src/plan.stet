@@ -1,12 +1,12 @@
 // Tonight's plan. The knapsack chooses it, and nothing that's over an allowance can be a Plan.
 import ./choices
 import ./drive { Drive }
+import ./findings { Findings, is_matched }
 import ./knapsack { Choice }
 import ./musts { Draft }
 import ./offer { File, Offer, offers_of, picked }
 import ./prices { Budget }
-import ./rebuild { Rebuild }
-import ./search { Findings }
+import ./rebuild { Rebuild, offer_of }
 
 pub type Window = Duration where it >= 0s, "can't be negative"
 
@@ -161,7 +161,7 @@ pub spec fn is_alternative(others: [Rebuild?], files: [Findings], allowance: All
     and others.sum(bytes_of) <= allowance.disk_bytes
     and every i, slot in others {
       if slot is some(other) {
-        is_worthwhile(files[i], other) and search.is_matched(other, files[i].rebuilds)
+        is_worthwhile(files[i], other) and is_matched(other, files[i].rebuilds)
       } else {
         not files[i].rules.is_must()
       }
@@ -173,7 +173,7 @@ pub spec fn has_no_plan(files: [Findings], allowance: Allowance) -> Bool {
 }
 
 spec fn offer_in(slot: Rebuild?) -> Offer {
-  if slot is some(one) { search.offer_of(one) } else { Offer {} }
+  if slot is some(one) { offer_of(one) } else { Offer {} }
 }
 
 proof fn changeovers_are_a_part(rebuilds: [Rebuild?]) {
@@ -205,8 +205,8 @@ proof fn alternative_is_a_way(others: [Rebuild?], files: [Findings], allowance: 
   prove every i, slot in others { choices.is_on_offer(offers[i], offers_in(files)[i]) } by {
     spec options = choices.options_of(offers_in(files)[i])
     prove options[0] == Offer {}
-      and every k, found in possible_rebuilds(files[i]) { options[k + 1] == search.offer_of(found) }
-    if slot is some(other) { prove search.is_matched(other, possible_rebuilds(files[i])) }
+      and every k, found in possible_rebuilds(files[i]) { options[k + 1] == offer_of(found) }
+    if slot is some(other) { prove is_matched(other, possible_rebuilds(files[i])) }
   }
 }
 
@@ -231,7 +231,7 @@ pub data Unfit { at: Int }
 fn file_of(file: Findings) -> File {
   claim never panics
 
-  File { offers: possible_rebuilds(file).map(search.offer_of), is_must: file.rules.is_must() }
+  File { offers: possible_rebuilds(file).map(offer_of), is_must: file.rules.is_must() }
 }
 
 // Starts to choose tonight's rebuilds from what was found for each file. It fails if it has no plan
@@ -295,7 +295,7 @@ pub fn Plan.new(files: [Findings], allowance: Allowance, choice: Choice) -> Plan
     slot = choice.picks[i].map(pick => possible[pick])
 
     // A pick is a place among the possible rebuilds. Without these steps, the proof is slow.
-    prove offers_in(files)[i] == possible.map(search.offer_of)
+    prove offers_in(files)[i] == possible.map(offer_of)
     prove offers[i] == picked(offers_in(files)[i], choice.picks[i])
     prove offer_in(slot) == offers[i]
     rebuilds.push(slot)

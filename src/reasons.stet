@@ -1,6 +1,6 @@
 // Why a plan leaves a file alone.
+import ./findings { Findings }
 import ./plan { Allowance }
-import ./search { Findings }
 
 pub type Reason = forbidden | none_better | none_fits | saves_too_little | crowded_out | outdone
 

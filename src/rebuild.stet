@@ -1,6 +1,7 @@
 // Decides whether one layout may be recommended in place of another.
 import ./drive { Drive }
 import ./layout { PageSize, Reads }
+import ./offer { Offer }
 import ./study { Trial }
 
 // A change of layout that's worth recommending. Only `Rebuild.of` can make one.
@@ -80,4 +81,8 @@ pub fn Rebuild.bytes(self) -> Int {
   claim result == (counts.primary + counts.overflow + counts.separate) * @after.layout.page_size
 
   @after.bytes()
+}
+
+pub fn offer_of(rebuild: Rebuild) -> Offer {
+  Offer { time: rebuild.time().micros(), bytes: rebuild.bytes(), saving: rebuild.saving() }
 }

@@ -2,6 +2,7 @@
 import printf
 import unicode { Align }
 import ./examined { Examined, Confirmed }
+import ./findings { Findings }
 import ./floats
 import ./growth { Months }
 import ./layout { Counts }
@@ -9,7 +10,7 @@ import ./packing { NoWay }
 import ./plan { Allowance, Plan, least_percent }
 import ./reasons { Reason }
 import ./replica { Measured }
-import ./search { Findings }
+import ./search
 import ./study { Study, Trial }
 
 // The first columns hold words, and the rest hold numbers.

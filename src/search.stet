@@ -5,11 +5,12 @@ import cpu/simd512
 import ./census { Census, Split }
 import ./drive { Drive }
 import ./estimate
+import ./findings { Findings, is_matched }
 import ./floats
 import ./layout { Groups, Layout, PageSize, Threshold, max_groups }
 import ./offer { Offer }
 import ./predict { Pass }
-import ./rebuild { Rebuild }
+import ./rebuild { Rebuild, offer_of }
 import ./records { max_length }
 import ./rules { Rules }
 import ./study { Loss, Progress, Study, Trial, is_same_pass, is_split_for }
@@ -25,30 +26,17 @@ const ladder_size = 32
 const highest_load = 4
 const lowest_load = 0.15
 
-// `rebuilds` go from the greatest saving down, and leave out any that another beats on all counts.
-// They're all within the rules, and only a layout that's within them can beat another.
-pub data Findings { rules: Rules, present: Trial, tested: Int, rebuilds: List<Rebuild> }
-
-// Whether every count in them, today's and the forecast, is just what the file has in that layout.
-pub spec fn Findings.are_true_of(self, file: Study) -> Bool {
-  file.gives(@present) and every found in @rebuilds { file.gives(found.after) }
-}
-
 // Whether each tested layout that would be an improvement, and that the rules allow, is matched by
-// one of the rebuilds.
-pub spec fn Findings.are_complete(self, file: Study, drive: Drive) -> Bool {
-  if Field.new(file, @rules) returns field {
-    @tested == field.guesses.size and every other: Rebuild {
-      if is_candidate(other, file, drive, @present, @rules) and field.has(other.after.layout) {
-        is_matched(other, @rebuilds)
+// one of the rebuilds that were found.
+pub spec fn is_complete(found: Findings, file: Study, drive: Drive) -> Bool {
+  if Field.new(file, found.rules) returns field {
+    found.tested == field.guesses.size and every other: Rebuild {
+      if is_candidate(other, file, drive, found.present, found.rules)
+          and field.has(other.after.layout) {
+        is_matched(other, found.rebuilds)
       }
     }
   }
-}
-
-// Whether one of the rebuilds saves as much as this one, for no more time and no more disk.
-pub spec fn is_matched(other: Rebuild, rebuilds: [Rebuild]) -> Bool {
-  any found in rebuilds { offer_of(found).is_no_worse_than(offer_of(other)) }
 }
 
 // Few of the layouts are worth a rebuild. So those that look likeliest are predicted first, and
@@ -63,7 +51,7 @@ pub fn search(file: Study, drive: Drive, rules: Rules) -> Findings {
   claim if floats.are_exact() { result.are_true_of(file) }
 
   // Giving up on layouts loses no rebuild that's worth having.
-  claim if floats.are_exact() { result.are_complete(file, drive) }
+  claim if floats.are_exact() { is_complete(result, file, drive) }
 
   field = Field.new(file, rules)
   (likely, unlikely) = field.passes(drive, file.present)
@@ -128,10 +116,6 @@ spec fn is_candidate(
 
 pub fn is_allowed(rebuild: Rebuild, rules: Rules) -> Bool {
   rules.allows_pages_of(rebuild.after.layout.page_size) and rules.allows_cost(offer_of(rebuild))
-}
-
-pub fn offer_of(rebuild: Rebuild) -> Offer {
-  Offer { time: rebuild.time().micros(), bytes: rebuild.bytes(), saving: rebuild.saving() }
 }
 
 // Some offers, with a list for each part so that they can be compared in vectors.
