@@ -1,4 +1,5 @@
 import random
+import ./eligibility
 import ./model
 
 const header = "name,groups,page_size,threshold,growth\n"
@@ -98,8 +99,7 @@ test "an empty cell or a missing column is no rule" {
 
 test "page sizes may come in any order, and more than once" {
   rules = rules_from("page_sizes", each("2048 4096", "4096 2048 4096", " 4096  2048 "))
-  expect [512, 1024, 2048, 4096, 8192, 16384].filter(size => rules.allows_pages_of(size))
-    == [2048, 4096]
+  expect eligibility.allowed_page_sizes([512, 1024, 2048, 4096, 8192, 16384], rules) == [2048, 4096]
 }
 
 test "anything else among the page sizes is refused" {

@@ -2,6 +2,7 @@
 import parallel
 import ./counting
 import ./drive { Drive }
+import ./eligibility { is_allowed, is_worthwhile }
 import ./findings { Findings }
 import ./floats
 import ./layout { Layout }
@@ -25,9 +26,7 @@ pub type Examined {
   claim @findings.rules == @file.rules
   claim if @source is some(kept) { identical(kept, @file.records) }
   claim every found in @findings.rebuilds {
-    found.before == @findings.present
-      and found.drive == @drive
-      and search.is_allowed(found, @file.rules)
+    found.before == @findings.present and found.drive == @drive and is_allowed(found, @file.rules)
   }
   claim if floats.are_exact() {
     @findings.are_true_of(@file) and search.is_complete(@findings, @file, @drive)
@@ -73,7 +72,7 @@ pub spec fn Confirmed.is_for(self, files: [Examined]) -> Bool {
   @plan.rebuilds.size == files.size and @measured.size == files.size and every i, file in files {
     file.has_confirmed(@plan.rebuilds[i], @measured[i])
       and if @plan.rebuilds[i] is some(chosen) {
-        file.findings.rebuilds.has(chosen) and plan.is_worthwhile(file.findings, chosen)
+        file.findings.rebuilds.has(chosen) and is_worthwhile(file.findings, chosen)
       } else {
         not file.findings.rules.is_must()
       }

@@ -1,8 +1,8 @@
 // What it means for a plan to obey the catalog, in terms of the catalog's own rows. Only claims use
 // this. It's kept apart from the code that applies the rules, so that one slip can't change both.
 import ./catalog { Listing }
+import ./eligibility
 import ./rebuild { Rebuild }
-import ./search
 
 // Whether a file's row in the catalog lets it have this rebuild.
 spec fn permits(listing: Listing, rebuild: Rebuild) -> Bool {
@@ -16,7 +16,7 @@ spec fn permits(listing: Listing, rebuild: Rebuild) -> Bool {
 
 // So the search passes over no more than the catalog rules out.
 claim every listing: Listing, rebuild: Rebuild {
-  search.is_allowed(rebuild, listing.rules()) == permits(listing, rebuild)
+  eligibility.is_allowed(rebuild, listing.rules()) == permits(listing, rebuild)
     and listing.rules().is_must() == (listing.rebuild is some(:required))
 }
 

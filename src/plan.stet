@@ -1,6 +1,7 @@
 // Tonight's plan. The knapsack chooses it, and nothing that's over an allowance can be a Plan.
 import ./choices
 import ./drive { Drive }
+import ./eligibility { is_worthwhile, possible_rebuilds, saves_enough }
 import ./findings { Findings, is_matched }
 import ./knapsack { Choice }
 import ./musts { Draft }
@@ -102,35 +103,6 @@ pub fn Allowance.covers(self, rebuild: Rebuild) -> Bool {
 // Whether one of the file's possible rebuilds fits.
 pub fn Allowance.covers_any(self, file: Findings) -> Bool {
   file.rebuilds.any(rebuild => saves_enough(file, rebuild) and @covers(rebuild))
-}
-
-// A smaller saving isn't worth taking a file away for, and most often turns into a loss.
-pub const least_percent = 5
-
-// Whether the file must be rebuilt, or this saves a twentieth of its reads over the two days.
-pub spec fn is_worthwhile(file: Findings, rebuild: Rebuild) -> Bool {
-  file.rules.is_must()
-    or 20 * rebuild.saving() >= file.present.counts.reads + file.present.grown_reads
-}
-
-fn saves_enough(file: Findings, rebuild: Rebuild) -> Bool {
-  claim never panics
-  claim result == is_worthwhile(file, rebuild)
-
-  present_reads = i128(file.present.counts.reads) + file.present.grown_reads
-  file.rules.is_must() or 100 * i128(rebuild.saving()) >= least_percent * present_reads
-}
-
-// Returns the rebuilds that a plan may give a file. One that's beaten by another saves no more than
-// that does, so the search has left out none that's needed here.
-fn possible_rebuilds(file: Findings) -> List<Rebuild> {
-  claim never panics
-  claim every found in result { file.rebuilds.has(found) and is_worthwhile(file, found) }
-  claim every found in file.rebuilds {
-    if is_worthwhile(file, found) { result.has(found) }
-  }
-
-  file.rebuilds.filter(rebuild => saves_enough(file, rebuild))
 }
 
 // Whether no other rebuilds save more than these, plus what the plan says that it may have missed.

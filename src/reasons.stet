@@ -1,4 +1,5 @@
 // Why a plan leaves a file alone.
+import ./eligibility { is_worthwhile }
 import ./findings { Findings }
 import ./plan { Allowance }
 
@@ -7,9 +8,7 @@ pub type Reason = forbidden | none_better | none_fits | saves_too_little | crowd
 // Whether the file may have a rebuild that takes no more than this.
 spec fn could_have(file: Findings, room: Allowance) -> Bool {
   file.rules.rebuild != :forbidden and any found in file.rebuilds {
-    plan.is_worthwhile(file, found)
-      and found.time() <= room.window
-      and found.bytes() <= room.disk_bytes
+    is_worthwhile(file, found) and found.time() <= room.window and found.bytes() <= room.disk_bytes
   }
 }
 
@@ -18,7 +17,7 @@ pub fn by_itself(file: Findings, allowance: Allowance) -> Reason? {
   claim (result is none) == could_have(file, allowance)
   claim result is not some(:crowded_out | :outdone)
 
-  if file.rules.rebuild == :forbidden { return :forbidden }
+  if file.rules.is_never() { return :forbidden }
   if file.rebuilds.is_empty() { return :none_better }
   if allowance.covers_any(file) { return none }
   if file.rebuilds.any(rebuild => allowance.covers(rebuild)) {

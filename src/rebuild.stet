@@ -1,10 +1,11 @@
-// Decides whether one layout may be recommended in place of another.
+// Decides whether one layout is an improvement on another, and what the change would cost.
 import ./drive { Drive }
 import ./layout { PageSize, Reads }
 import ./offer { Offer }
 import ./study { Trial }
 
-// A change of layout that's worth recommending. Only `Rebuild.of` can make one.
+// A change of layout that's an improvement, however slight. Only `Rebuild.of` can make one. Whether
+// a file may have it is up to eligibility.stet.
 pub type Rebuild {
   pub readonly drive: Drive,
   pub readonly before: Trial,

@@ -35,6 +35,6 @@ test "a gain at one time doesn't excuse a loss at the other" {
   expect Rebuild.of(slow, trial(1024, 800, 900), trial(1024, 800, 899)) is not none
 }
 
-test "a rebuild that saves no read isn't recommended" {
+test "a layout that saves no read is no improvement" {
   expect Rebuild.of(slow, trial(1024, 800, 900), trial(each(512, 1024), 800, 900)) is none
 }

@@ -1,16 +1,16 @@
 // Words the results for the operator.
 import printf
 import unicode { Align }
+import ./eligibility { is_allowed, least_percent }
 import ./examined { Examined, Confirmed }
 import ./findings { Findings }
 import ./floats
 import ./growth { Months }
 import ./layout { Counts }
 import ./packing { NoWay }
-import ./plan { Allowance, Plan, least_percent }
+import ./plan { Allowance, Plan }
 import ./reasons { Reason }
 import ./replica { Measured }
-import ./search
 import ./study { Study, Trial }
 
 // The first columns hold words, and the rest hold numbers.
@@ -94,9 +94,7 @@ fn within_limits(findings: Findings) -> Str {
 
 pub fn layouts(file: Study, findings: Findings) -> Text {
   proved require findings.present.layout == file.present
-  proved require every found in findings.rebuilds {
-    search.is_allowed(found, file.rules.limits_alone())
-  }
+  proved require every found in findings.rebuilds { is_allowed(found, file.rules.limits_alone()) }
 
   proved require if floats.are_exact() { findings.are_true_of(file) }
 

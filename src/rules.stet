@@ -1,8 +1,7 @@
-// The operator's own rules for one file, as the catalog gives them.
+// The operator's own rules for one file, as the catalog gives them. eligibility.stet applies them.
 import cli
 import ./byte_count { ByteCount }
 import ./layout { PageSize }
-import ./offer { Offer }
 
 pub data PageSizes { sizes: List<PageSize> }
 
@@ -71,18 +70,8 @@ pub fn Rules.limits_alone(self) -> Rules { Rules { ..self, rebuild: none } }
 
 pub fn Rules.is_must(self) -> Bool { @rebuild == :required }
 
+pub fn Rules.is_never(self) -> Bool { @rebuild == :forbidden }
+
 pub fn Rules.has_limits(self) -> Bool {
   @page_sizes is not none or @max_size is not none or @max_time is not none
-}
-
-// Whether the file may be rebuilt with pages of this size.
-pub fn Rules.allows_pages_of(self, page_size: PageSize) -> Bool {
-  @rebuild != :forbidden and (@page_sizes?.sizes.has(page_size) else true)
-}
-
-// Whether its rebuild may take this much time and disk.
-pub fn Rules.allows_cost(self, cost: Offer) -> Bool {
-  if @max_size is some(most) and cost.bytes > most.bytes { return false }
-  if @max_time is some(most) and cost.time > most.time.micros() { return false }
-  true
 }

@@ -1,9 +1,10 @@
-// Chooses the layouts to test for a file, and finds those that are worth a rebuild.
+// Chooses the layouts to test for a file, and finds the best improvements that its rules allow.
 part proofs/search
 
 import cpu/simd512
 import ./census { Census, Split }
 import ./drive { Drive }
+import ./eligibility { is_allowed }
 import ./estimate
 import ./findings { Findings, is_matched }
 import ./floats
@@ -39,8 +40,8 @@ pub spec fn is_complete(found: Findings, file: Study, drive: Drive) -> Bool {
   }
 }
 
-// Few of the layouts are worth a rebuild. So those that look likeliest are predicted first, and
-// each of the others only until it's certain that one of those beats it, that it's no better
+// Few of the layouts are unbeaten improvements. So those that look likeliest are predicted first,
+// and each of the others only until it's certain that one of those beats it, that it's no better
 // than the present layout, or that it's over a limit.
 pub fn search(file: Study, drive: Drive, rules: Rules) -> Findings {
   // Each rebuild was judged against this file's present layout, on this drive.
@@ -50,7 +51,7 @@ pub fn search(file: Study, drive: Drive, rules: Rules) -> Findings {
   claim every found in result.rebuilds { is_allowed(found, rules) }
   claim if floats.are_exact() { result.are_true_of(file) }
 
-  // Giving up on layouts loses no rebuild that's worth having.
+  // Giving up on layouts loses no improvement that's unbeaten.
   claim if floats.are_exact() { is_complete(result, file, drive) }
 
   field = Field.new(file, rules)
@@ -114,10 +115,6 @@ spec fn is_candidate(
     and is_allowed(other, rules)
 }
 
-pub fn is_allowed(rebuild: Rebuild, rules: Rules) -> Bool {
-  rules.allows_pages_of(rebuild.after.layout.page_size) and rules.allows_cost(offer_of(rebuild))
-}
-
 // Some offers, with a list for each part so that they can be compared in vectors.
 type Rivals { times: List<Int>, bytes: List<Int>, savings: List<Int> }
 
@@ -178,7 +175,7 @@ spec fn Field.has(self, tried: Layout) -> Bool {
 fn Field.new(file: Study, rules: Rules) -> Field {
   claim result.is_of(file) and result.rules == rules
 
-  allowed = page_sizes.filter(page_size => rules.allows_pages_of(page_size))
+  allowed = eligibility.allowed_page_sizes(page_sizes, rules)
   var thresholds: List<Threshold> = [file.present.threshold]
   for page_size in allowed {
     for threshold in thresholds_for(page_size, file.present) { thresholds.push_unique(threshold) }
@@ -216,8 +213,8 @@ fn Field.add(edit self, file: Study, split: Split, group_counts: [Groups]) {
   }
 }
 
-// Returns a pass for each layout: the present one and those that are likely to be worth a rebuild,
-// and then the others.
+// Returns a pass for each layout: the present one and those that are likely to be unbeaten
+// improvements, and then the others.
 fn Field.passes(self, drive: Drive, present: Layout) -> (List<Pass>, List<Pass>) {
   claim @are_new(result.0) and @are_new(result.1)
   claim every number, guess in @guesses {

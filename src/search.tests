@@ -64,7 +64,7 @@ test "it finds what the plain search does within any rules" (seed: u16) {
     }
   }
 
-  // Each limit is just at, or just under, what a rebuild that's worth having takes.
+  // Each limit is just at, or just under, what one of the unbeaten rebuilds takes.
   free = search(file, drive, rules).rebuilds
   if rng.below(3) > 0 and rng.choice(free) is some(edge) {
     rules.max_size = ByteCount { bytes: edge.bytes() - rng.below(2) }

@@ -3,7 +3,7 @@ import server/scenarios { CommandResult, run_command, write_file }
 import ../sample { history_row }
 import ./tool { catalog_header, columns, records_header, with_sample, with_tool }
 
-test "layouts lists the rebuilds that are worth considering" with scenarios {
+test "layouts lists the improvements that no other beats" with scenarios {
   expected = """
     ORDERS: 2 records (about 2 in 3 months), 101 accesses a day
 
