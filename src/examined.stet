@@ -6,7 +6,8 @@ import ./eligibility { is_allowed, is_worthwhile }
 import ./findings { Findings }
 import ./floats
 import ./layout { Layout }
-import ./plan { Allowance, Plan, Unfit }
+import ./plan { Allowance, Plan }
+import ./planner { Unfit }
 import ./rebuild { Rebuild }
 import ./records { Records }
 import ./replica { Measured }
@@ -82,10 +83,16 @@ pub spec fn Confirmed.is_for(self, files: [Examined]) -> Bool {
 // Chooses tonight's rebuilds, and confirms each on copies.
 pub fn Confirmed.new(files: [Examined], allowance: Allowance) -> Confirmed {
   claim if succeeds { result.is_for(files) and result.plan.allowance == allowance }
-  claim if succeeds { result.plan.owns_up(files.map(file => file.findings)) }
-  claim if succeeds { result.plan.wastes_nothing(files.map(file => file.findings)) }
+  claim if succeeds {
+    planner.owns_up(result.plan, files.map(file => file.findings))
+  }
+
+  claim if succeeds {
+    planner.wastes_nothing(result.plan, files.map(file => file.findings))
+  }
+
   claim if fails Unfit or fails :too_costly {
-    plan.has_no_plan(files.map(file => file.findings), allowance)
+    planner.has_no_plan(files.map(file => file.findings), allowance)
   }
 
   claim if fails {
@@ -110,17 +117,17 @@ pub fn Confirmed.new(files: [Examined], allowance: Allowance) -> Confirmed {
   }
 
   findings = files.map(file => file.findings)
-  draft = plan.draft(findings, allowance)
+  draft = planner.draft(findings, allowance)
 
   // The final choice takes one core a while, and seldom changes much. So meanwhile the others make
   // the copies for the first choice.
-  first = Plan.new(findings, allowance, draft.first_choice())
+  first = planner.plan_of(findings, allowance, draft.first_choice())
   (choice, early) = parallel.both_complete(
     () => draft.final_choice(),
     () => parallel.filled_by(files.size, i => files[i].confirm(first.rebuilds[i])),
   )
 
-  chosen = Plan.new(findings, allowance, choice)
+  chosen = planner.plan_of(findings, allowance, choice)
   measured = parallel.filled_by(files.size, i => {
     if chosen.rebuilds[i] == first.rebuilds[i] { return early[i] }
     files[i].confirm(chosen.rebuilds[i])

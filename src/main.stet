@@ -9,7 +9,8 @@ import ./growth { Months }
 import ./layout { Groups, Layout, PageSize, Threshold }
 import ./obedience { obeys_catalog }
 import ./packing { NoWay }
-import ./plan { Allowance, Unfit, Window }
+import ./plan { Allowance, Window }
+import ./planner { Unfit }
 import ./report
 import ./search
 import ./site { BadInput }

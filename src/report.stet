@@ -9,6 +9,7 @@ import ./growth { Months }
 import ./layout { Counts }
 import ./packing { NoWay }
 import ./plan { Allowance, Plan }
+import ./planner
 import ./reasons { Reason }
 import ./replica { Measured }
 import ./study { Study, Trial }
@@ -117,8 +118,9 @@ pub fn layouts(file: Study, findings: Findings) -> Text {
 }
 
 pub fn night(files: [Examined], months: Months, tonight: Confirmed) -> Text {
-  proved require tonight.is_for(files) and tonight.plan.owns_up(files.map(file => file.findings))
-  proved require tonight.plan.wastes_nothing(files.map(file => file.findings))
+  proved require tonight.is_for(files)
+    and planner.owns_up(tonight.plan, files.map(file => file.findings))
+  proved require planner.wastes_nothing(tonight.plan, files.map(file => file.findings))
 
   plan = tonight.plan
   count = plan.rebuilds.count(slot => slot is not none)

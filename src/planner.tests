@@ -1,4 +1,6 @@
+import ./drive { Drive }
 import ./layout { Counts, Layout }
+import ./plan { Window }
 import ./reasons { Reason }
 import ./rules { Rules }
 import ./study { Trial }
@@ -27,7 +29,7 @@ fn findings(choices: [(Int, Int)]) -> Findings {
 fn planned(window: Window, disk_bytes: Int) -> List<Int?> {
   files = [findings([(40, 100), (20, 300)]), findings([]), findings([(20, 500)])]
   allowance = Allowance { window, disk_bytes }
-  Plan.new(files, allowance, draft(files, allowance).final_choice()).rebuilds
+  plan_of(files, allowance, draft(files, allowance).final_choice()).rebuilds
     .map(slot => slot?.after.layout.groups)
 }
 
@@ -52,7 +54,7 @@ fn is_rebuilt(from: (Int, Int), to: (Int, Int)) -> Bool {
     else panic("it's better")
   files = [Findings { rules: Rules {}, present, tested: 2, rebuilds: [rebuild] }]
   allowance = Allowance { window: 1h, disk_bytes: 1 << 30 }
-  Plan.new(files, allowance, draft(files, allowance).final_choice()).rebuilds[0] is not none
+  plan_of(files, allowance, draft(files, allowance).final_choice()).rebuilds[0] is not none
 }
 
 test "the 5% is of both days together, whichever has the saving" {
@@ -73,7 +75,7 @@ fn reason_for_last(window: Window, pages: Int) -> Reason {
   must = Findings { ..findings([(40, 100), (20, 900)]), rules: Rules { rebuild: :required } }
   files = [must, findings([(20, 100)]), findings([(21, 500), (1, 990)])]
   allowance = Allowance { window, disk_bytes: pages * 1024 }
-  tonight = Plan.new(files, allowance, draft(files, allowance).final_choice())
+  tonight = plan_of(files, allowance, draft(files, allowance).final_choice())
   expect tonight.rebuilds[2] is none
   reasons.in_plan(files[2], allowance, tonight.left_by_musts(files))
 }
