@@ -6,9 +6,10 @@
 part proofs/beam
 
 import sorted/numbers
+import ./budget { Budget }
 import ./choices { best_from, most_saved, options_of }
 import ./offer { Offer, picked }
-import ./prices { Budget, Ceilings, Pair, lanes, pair_count }
+import ./prices { Ceilings, Pair, lanes, pair_count }
 import ./screen { Screen }
 import ./stairs
 

@@ -1,6 +1,6 @@
 // The most that any choice of offers can save. Only claims and proofs use this.
+import ./budget { Budget }
 import ./offer { File, Offer, offers_of }
-import ./prices { Budget }
 
 // The proof of the knapsack's bound covers sites that could save up to this many reads.
 pub const max_saving = 1 << 61

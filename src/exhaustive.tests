@@ -1,7 +1,7 @@
 // Small choices of offers, and the slow way to find the best of them.
+import ./budget { Budget }
 import ./knapsack { Choice }
 import ./offer { File, Offer }
-import ./prices { Budget }
 
 pub type Few = Int where 0 <= it <= 12
 pub type Menu = List<(Few, Few, Few)> where it.size <= 3

@@ -7,9 +7,10 @@
 part proofs/knapsack
 
 import ./beam { Beam, Goal, Step }
+import ./budget { Budget }
 import ./choices { all_saved, are_modest, is_a_choice, most_saved }
 import ./offer { File, Offer, offers_of, picked }
-import ./prices { Budget, Ceilings }
+import ./prices { Ceilings }
 
 pub data Choice {
   picks: List<Int?>,  // for each file, the position of its offer

@@ -6,11 +6,12 @@
 // that has every bonus, so any that it prefers has them all too.
 part proofs/musts
 
+import ./budget { Budget }
 import ./choices { all_saved, has_no_way, is_a_way }
 import ./knapsack { Choice, taken }
 import ./offer { File, Offer, offers_of }
 import ./packing { NoWay }
-import ./prices { Budget }
+import ./prices
 
 pub type Draft {
   pub readonly files: List<File>,

@@ -5,10 +5,10 @@
 // it goes back through the files, and gives each an offer that leaves room for those before it.
 // A floor with too many totals has their bytes rounded down. It's still a floor, but the way back
 // may then come to a dead end.
+import ./budget { Budget }
 import ./choices { has_no_way, is_a_way }
 import ./knapsack { Choice, taken }
 import ./offer { File, Offer, offers_of }
-import ./prices { Budget }
 
 pub type NoWay = too_costly | too_many_choices
 

@@ -1,9 +1,9 @@
 // The plain way to search, which makes every extension of every partial choice. knapsack.stet has
 // to make the same choice, even between equals, and own up to the same amount.
+import ./budget { Budget }
 import ./knapsack { Choice }
 import ./offer { Offer }
 import ./plain_prices { Ceilings }
-import ./prices { Budget }
 
 pub fn choose_with_widths(files: [List<Offer>], budget: Budget, widths: [Int]) -> Choice {
   // The large files go first, so that the small ones are left to fill the gaps.

@@ -1,6 +1,6 @@
 // The plain way to work out ceilings, which prices.stet has to match to the last bit.
+import ./budget { Budget }
 import ./offer { Offer }
-import ./prices { Budget }
 
 type Prices { time: F64, bytes: F64 }
 

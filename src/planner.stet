@@ -2,6 +2,7 @@
 // allowance into a budget, and then turns the knapsack's choice back into rebuilds.
 part proofs/planner
 
+import ./budget { Budget }
 import ./choices
 import ./eligibility { is_worthwhile, possible_rebuilds }
 import ./findings { Findings, is_matched }
@@ -9,7 +10,6 @@ import ./knapsack { Choice }
 import ./musts { Draft }
 import ./offer { File, Offer, offers_of, picked }
 import ./plan { Allowance, Plan, bytes_of, micros_of, saving_of }
-import ./prices { Budget }
 import ./rebuild { Rebuild, offer_of }
 
 // Whether no other rebuilds save more than these, plus what the plan says that it may have missed.

@@ -5,16 +5,9 @@
 // the budget's own price. That's true of any prices, and good ones make it nearly exact.
 part proofs/prices
 
+import ./budget { Budget }
 import ./choices { all_saved, best_from, greatest_saving, most_saved, options_of }
 import ./offer { Offer }
-
-pub data Budget { time: Int, bytes: Int }
-
-pub fn Budget.covers(self, cost: Offer) -> Bool { cost.time <= @time and cost.bytes <= @bytes }
-
-pub fn Budget.less(self, cost: Offer) -> Budget {
-  Budget { time: @time - cost.time, bytes: @bytes - cost.bytes }
-}
 
 type Prices { time: F64, bytes: F64 }
 
