@@ -1,6 +1,6 @@
 // The most that any choice of offers can save. Only claims and proofs use this.
 import ./budget { Budget }
-import ./offer { File, Offer, offers_of }
+import ./offer { FileOffers, Offer, offers_of }
 
 // The proof of the knapsack's bound covers sites that could save up to this many reads.
 pub const max_saving = 1 << 61
@@ -17,7 +17,7 @@ pub spec fn is_a_choice(chosen: [Offer], files: [List<Offer>], budget: Budget) -
 }
 
 // Whether it's a choice in which each file that must have an offer has one.
-pub spec fn is_a_way(chosen: [Offer], files: [File], budget: Budget) -> Bool {
+pub spec fn is_a_way(chosen: [Offer], files: [FileOffers], budget: Budget) -> Bool {
   is_a_choice(chosen, offers_of(files), budget) and every i, file in files {
     if file.is_must {
       any own in file.offers { own.is_no_worse_than(chosen[i]) }
@@ -25,7 +25,7 @@ pub spec fn is_a_way(chosen: [Offer], files: [File], budget: Budget) -> Bool {
   }
 }
 
-pub spec fn has_no_way(files: [File], budget: Budget) -> Bool {
+pub spec fn has_no_way(files: [FileOffers], budget: Budget) -> Bool {
   every chosen: List<Offer> { not is_a_way(chosen, files, budget) }
 }
 

@@ -1,7 +1,7 @@
 // Small choices of offers, and the slow way to find the best of them.
 import ./budget { Budget }
 import ./knapsack { Choice }
-import ./offer { File, Offer }
+import ./offer { FileOffers, Offer }
 
 pub type Few = Int where 0 <= it <= 12
 pub type Menu = List<(Few, Few, Few)> where it.size <= 3
@@ -26,14 +26,14 @@ pub fn best_saving(files: [List<Offer>], time: Int, bytes: Int) -> i128 {
 }
 
 // Each bit of `musts` says whether a file must have an offer.
-pub fn files_of(menus: Menus, musts: u8) -> List<File> {
+pub fn files_of(menus: Menus, musts: u8) -> List<FileOffers> {
   offers = offers_of(menus)
-  List.filled_by(offers.size, i => File { offers: offers[i], is_must: (musts >> i) & 1 == 1 })
+  List.filled_by(offers.size, i => FileOffers { offers: offers[i], is_must: (musts >> i) & 1 == 1 })
 }
 
 // Tries every way that takes an offer from each file that must have one. Returns the most that one
 // saves, or none if none fits.
-pub fn best_obeying(files: [File], budget: Budget) -> i128? {
+pub fn best_obeying(files: [FileOffers], budget: Budget) -> i128? {
   if budget.time < 0 or budget.bytes < 0 { return none }
   file = files.first() else return 0
   options = if file.is_must { file.offers } else { file.offers + [Offer {}] }
@@ -47,7 +47,7 @@ pub fn best_obeying(files: [File], budget: Budget) -> i128? {
 
 // Checks that each file that must have a pick has one, that they fit, and that they save what the
 // choice says.
-pub fn expect_obeys(choice: Choice, files: [File], budget: Budget) {
+pub fn expect_obeys(choice: Choice, files: [FileOffers], budget: Budget) {
   expect choice.picks.size == files.size
   var picked = List<Offer>()
   for i, pick in choice.picks {

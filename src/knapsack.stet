@@ -9,7 +9,7 @@ part proofs/knapsack
 import ./beam { Beam, Goal, Step }
 import ./budget { Budget }
 import ./choices { all_saved, are_modest, is_a_choice, most_saved }
-import ./offer { File, Offer, offers_of, picked }
+import ./offer { FileOffers, Offer, offers_of, picked }
 import ./prices { Ceilings }
 
 pub data Choice {
@@ -36,7 +36,7 @@ pub spec fn Choice.fits(self, files: [List<Offer>], budget: Budget) -> Bool {
 }
 
 // Whether it fits, and picks an offer for each file that must have one.
-pub spec fn Choice.obeys(self, files: [File], budget: Budget) -> Bool {
+pub spec fn Choice.obeys(self, files: [FileOffers], budget: Budget) -> Bool {
   @fits(offers_of(files), budget) and every i, file in files {
     if file.is_must { @picks[i] is some(at) and 0 <= at < file.offers.size }
   }
@@ -73,7 +73,7 @@ pub const max_width = 20_000
 const max_extensions = 30_000_000  // This keeps the wide pass to a few seconds.
 
 // A search that has had its narrow pass.
-pub type Draft {
+pub type Solver {
   pub readonly files: List<List<Offer>>,
   order: List<Int>,            // the positions of the files, in the order that they're taken
   ordered: List<List<Offer>>,  // in that order, with only the offers that fit the budget
@@ -86,14 +86,14 @@ pub type Draft {
   claim @best.saving >= 0 and @best.is_near_best(@ordered, @budget)
 
 // Its choices save at least this much.
-pub spec fn Draft.saving(self) -> Int { @best.saving }
+pub spec fn Solver.saving(self) -> Int { @best.saving }
 
-pub fn Draft.new(
+pub fn Solver.new(
   take files: List<List<Offer>>,
   budget: Budget,
   width: Int = narrow_width,
   start: Choice? = none,
-) -> Draft {
+) -> Solver {
   require budget.time >= 0, budget.bytes >= 0
   proved require if start is some(given) { given.is_a_start(files, budget) }
   claim result.files == old files and result.budget == budget
@@ -113,17 +113,17 @@ pub fn Draft.new(
   }
 
   best = improve(known, ordered, budget, ceilings, width)
-  Draft { files, order, ordered, budget, ceilings, best }
+  Solver { files, order, ordered, budget, ceilings, best }
 }
 
 // Returns the narrow pass's choice, most of which is likely to stand.
-pub fn Draft.first_choice(self) -> Choice {
+pub fn Solver.first_choice(self) -> Choice {
   claim result.fits(@files, @budget) and result.saving == @saving()
 
   @in_given_order(@best)
 }
 
-pub fn Draft.final_choice(self, widest: Int = max_width) -> Choice {
+pub fn Solver.final_choice(self, widest: Int = max_width) -> Choice {
   claim result.fits(@files, @budget) and result.owns_up(@files, @budget)
   claim result.wastes_nothing(@files, @budget) and result.saving >= @saving()
 
@@ -132,7 +132,7 @@ pub fn Draft.final_choice(self, widest: Int = max_width) -> Choice {
   topped_up(@choice_at(width), @files, @budget)
 }
 
-fn Draft.choice_at(self, width: Int) -> Choice {
+fn Solver.choice_at(self, width: Int) -> Choice {
   claim result.fits(@files, @budget) and result.owns_up(@files, @budget)
   claim result.saving >= @saving()
 
@@ -176,7 +176,7 @@ fn in_turn_order(
   Choice { ..choice, picks }
 }
 
-fn Draft.in_given_order(self, choice: Choice) -> Choice {
+fn Solver.in_given_order(self, choice: Choice) -> Choice {
   proved require choice.fits(@ordered, @budget)
   claim result.fits(@files, @budget) and result.upper_bound() == choice.upper_bound()
   claim result.saving == choice.saving

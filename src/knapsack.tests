@@ -5,13 +5,13 @@ import ./plain_knapsack
 type Allowance = Int where 0 <= it <= 30
 
 fn choose(files: [List<Offer>], budget: Budget) -> Choice {
-  Draft.new(files.list(), budget).final_choice()
+  Solver.new(files.list(), budget).final_choice()
 }
 
 fn choose_with_widths(files: [List<Offer>], budget: Budget, widths: [Int; 2]) -> Choice {
-  draft = Draft.new(files.list(), budget, widths[0])
-  expect_consistent(draft.first_choice(), files, budget)
-  draft.choice_at(widths[1])
+  solver = Solver.new(files.list(), budget, widths[0])
+  expect_consistent(solver.first_choice(), files, budget)
+  solver.choice_at(widths[1])
 }
 
 // Checks that the picks fit, and that they save what the choice says.
@@ -137,7 +137,7 @@ test "a site with too many choices to try still uses the time that's left" {
   offers.push(Offer { time: 8000, bytes: 900, saving: 71_000 })
   files = List.filled(40, offers)
   budget = Budget { time: 75_000, bytes: 1 << 40 }
-  choice = Draft.new(files, budget).final_choice(widest: 100)
+  choice = Solver.new(files, budget).final_choice(widest: 100)
   expect short_changed(choice, files, budget) == []
 }
 
@@ -158,9 +158,9 @@ test "however short the search is cut, no better offer fits in what's left" (see
   files = random_files(seed, 1 + rng.below(12), 1)
     .map(offers => offers.map(offer => Offer { ..offer, saving: 1 + offer.saving / 40 }))
   budget = Budget { time: rng.below(600), bytes: rng.below(600) }
-  draft = Draft.new(files, budget, 1 + rng.below(3))
-  choice = draft.final_choice(widest: 1 + rng.below(5))
+  solver = Solver.new(files, budget, 1 + rng.below(3))
+  choice = solver.final_choice(widest: 1 + rng.below(5))
   expect_consistent(choice, files, budget)
   expect short_changed(choice, files, budget) == []
-  expect choice.saving >= draft.first_choice().saving
+  expect choice.saving >= solver.first_choice().saving
 }

@@ -5,10 +5,10 @@ import system
 import ./byte_count { ByteCount }
 import ./drive { Changeover, Drive, Rate, Seek }
 import ./examined { Confirmed }
+import ./feasibility { NoWay }
 import ./growth { Months }
 import ./layout { Groups, Layout, PageSize, Threshold }
 import ./obedience { obeys_catalog }
-import ./packing { NoWay }
 import ./plan { Allowance, Window }
 import ./planner { Unfit }
 import ./report

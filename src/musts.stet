@@ -8,22 +8,22 @@ part proofs/musts
 
 import ./budget { Budget }
 import ./choices { all_saved, has_no_way, is_a_way }
+import ./feasibility { NoWay }
 import ./knapsack { Choice, taken }
-import ./offer { File, Offer, offers_of }
-import ./packing { NoWay }
+import ./offer { FileOffers, Offer, offers_of }
 import ./prices
 
 pub type Draft {
-  pub readonly files: List<File>,
+  pub readonly files: List<FileOffers>,
   pub readonly budget: Budget,
   bases: List<Offer>,
-  search: knapsack.Draft,
+  solver: knapsack.Solver,
 }
-  claim are_bases(@bases, @files) and is_recast(@search.files, @files, @bases)
-  claim is_rest(@search.budget, @budget, @bases) and @search.saving() >= bonuses_of(@bases)
+  claim are_bases(@bases, @files) and is_recast(@solver.files, @files, @bases)
+  claim is_rest(@solver.budget, @budget, @bases) and @solver.saving() >= bonuses_of(@bases)
 
 // Whether the proof of the bound covers this many files, and their savings with the bonuses.
-pub spec fn are_modest(files: [File]) -> Bool {
+pub spec fn are_modest(files: [FileOffers]) -> Bool {
   most = all_saved(offers_of(files), 0)
   files.size <= 1 << 24
     and most + (most + 1) * files.count(file => file.is_must) <= choices.max_saving
@@ -31,7 +31,7 @@ pub spec fn are_modest(files: [File]) -> Bool {
 
 // Whether no way that gives an offer to each file that must have one saves more than this choice,
 // plus what it says that it may have missed.
-pub spec fn owns_up(choice: Choice, files: [File], budget: Budget) -> Bool {
+pub spec fn owns_up(choice: Choice, files: [FileOffers], budget: Budget) -> Bool {
   if are_modest(files) {
     every other: List<Offer> {
       if is_a_way(other, files, budget) { other.sum(offer => offer.saving) <= choice.upper_bound() }
@@ -40,7 +40,7 @@ pub spec fn owns_up(choice: Choice, files: [File], budget: Budget) -> Bool {
 }
 
 pub fn Draft.new(
-  take files: List<File>,
+  take files: List<FileOffers>,
   budget: Budget,
   width: Int = knapsack.narrow_width,
 ) -> Draft {
@@ -60,50 +60,50 @@ pub fn Draft.new(
   }
 
   proof loses_no_way(files, bases, budget, recast, spare)
-  start = packing.find_way(recast, spare)
+  start = feasibility.find_way(recast, spare)
   proof has_every_bonus(start, files, bases, recast, spare)
-  search = knapsack.Draft.new(recast.map(file => file.offers), spare, width, start)
-  Draft { files, budget, bases, search }
+  solver = knapsack.Solver.new(recast.map(file => file.offers), spare, width, start)
+  Draft { files, budget, bases, solver }
 }
 
 pub fn Draft.first_choice(self) -> Choice {
   claim result.obeys(@files, @budget)
 
-  @without_bonuses(@search.first_choice())
+  @without_bonuses(@solver.first_choice())
 }
 
 pub fn Draft.final_choice(self, widest: Int = knapsack.max_width) -> Choice {
   claim result.obeys(@files, @budget) and owns_up(result, @files, @budget)
   claim result.wastes_nothing(offers_of(@files), @budget)
 
-  choice = @search.final_choice(widest)
+  choice = @solver.final_choice(widest)
   prove every other: List<Offer> {
     if are_modest(@files) and is_a_way(other, @files, @budget) {
       other.sum(offer => offer.saving) + bonuses_of(@bases) <= choice.upper_bound()
     }
   } by {
-    stays_modest(@files, @bases, @search.files)
-    is_recast_too(other, @files, @bases, @budget, @search.files, @search.budget)
+    stays_modest(@files, @bases, @solver.files)
+    is_recast_too(other, @files, @bases, @budget, @solver.files, @solver.budget)
   }
 
   @without_bonuses(choice)
 }
 
 fn Draft.without_bonuses(self, choice: Choice) -> Choice {
-  proved require choice.fits(@search.files, @search.budget) and choice.saving >= @search.saving()
+  proved require choice.fits(@solver.files, @solver.budget) and choice.saving >= @solver.saving()
   claim result.obeys(@files, @budget)
   claim result.upper_bound() == choice.upper_bound() - bonuses_of(@bases)
-  claim if choice.wastes_nothing(@search.files, @search.budget) {
+  claim if choice.wastes_nothing(@solver.files, @solver.budget) {
     result.wastes_nothing(offers_of(@files), @budget)
   }
 
-  proof picks_every_must(choice.picks, @files, @bases, @search.files)
-  proof adds_up(taken(offers_of(@files), choice.picks), taken(@search.files, choice.picks), @bases)
+  proof picks_every_must(choice.picks, @files, @bases, @solver.files)
+  proof adds_up(taken(offers_of(@files), choice.picks), taken(@solver.files, choice.picks), @bases)
   Choice { ..choice, saving: choice.saving + @bases.sum(base => base.saving) }
 }
 
 // Returns what's taken off each of a file's offers.
-fn base_of(file: File, bonus: i128) -> Offer {
+fn base_of(file: FileOffers, bonus: i128) -> Offer {
   if not file.is_must { return Offer {} }
   Offer {
     time: file.offers.map(offer => offer.time).min() else 0,
@@ -112,8 +112,8 @@ fn base_of(file: File, bonus: i128) -> Offer {
   }
 }
 
-fn beyond(file: File, base: Offer) -> File {
-  File { offers: file.offers.map(offer => offer.less(base)), is_must: file.is_must }
+fn beyond(file: FileOffers, base: Offer) -> FileOffers {
+  FileOffers { offers: file.offers.map(offer => offer.less(base)), is_must: file.is_must }
 }
 
 fn budget_after(costs: [Offer], budget: Budget) -> Budget? {

@@ -1,7 +1,7 @@
 import random
 import ./exhaustive { Few, Menus }
 
-fn random_files(edit rng: random.Rng, count: Size, scale: Int) -> List<File> {
+fn random_files(edit rng: random.Rng, count: Size, scale: Int) -> List<FileOffers> {
   List.filled_by(count, _ => {
     is_must = rng.below(3) == 0
     offers = List.filled_by(3, _ => {
@@ -12,7 +12,7 @@ fn random_files(edit rng: random.Rng, count: Size, scale: Int) -> List<File> {
       Offer { time, bytes, saving }
     })
 
-    File { offers, is_must }
+    FileOffers { offers, is_must }
   })
 }
 
@@ -57,9 +57,9 @@ test "a search that's cut short still obeys, and owns up to all that it missed" 
 test "a file that must have an offer gets a modest one, so that another fits" {
   dear = Offer { time: 9, bytes: 1, saving: 20 }
   modest = Offer { time: 4, bytes: 2, saving: 1 }
-  files: List<File> = [
-    File { offers: [Offer { time: 6, bytes: 1, saving: 1000 }], is_must: false },
-    File { offers: [dear, modest], is_must: true },
+  files: List<FileOffers> = [
+    FileOffers { offers: [Offer { time: 6, bytes: 1, saving: 1000 }], is_must: false },
+    FileOffers { offers: [dear, modest], is_must: true },
   ]
   picks =
     [15, 10, 9, 8].map(time => Draft.new(files, Budget { time, bytes: 3 }).final_choice().picks)
@@ -69,10 +69,10 @@ test "a file that must have an offer gets a modest one, so that another fits" {
 test "with no musts, it's the knapsack's own choice" (menus: Menus, time: Few, bytes: Few) {
   budget = Budget { time, bytes }
   expect Draft.new(exhaustive.files_of(menus, 0), budget, 1).final_choice(2)
-    == knapsack.Draft.new(exhaustive.offers_of(menus), budget, 1).final_choice(2)
+    == knapsack.Solver.new(exhaustive.offers_of(menus), budget, 1).final_choice(2)
 }
 
 test "times that add up to more than an Int holds don't fit" {
-  file = File { offers: [Offer { time: 1 << 60, bytes: 1, saving: 1 }], is_must: true }
+  file = FileOffers { offers: [Offer { time: 1 << 60, bytes: 1, saving: 1 }], is_must: true }
   expect Draft.new(List.filled(20, file), Budget { time: 1 << 60, bytes: 99 }) fails :too_costly
 }

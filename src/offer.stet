@@ -5,10 +5,10 @@ import ./stairs { Stairs }
 pub data Offer { time: Int = 0, bytes: Int = 0, saving: i128 = 0 }
 
 // A file's offers, and whether one of them has to be picked.
-pub data File { offers: List<Offer>, is_must: Bool }
+pub data FileOffers { offers: List<Offer>, is_must: Bool }
   where offers.all(offer => offer.time >= 0 and offer.bytes >= 0 and offer.saving >= 0)
 
-pub spec fn offers_of(files: [File]) -> [List<Offer>] {
+pub spec fn offers_of(files: [FileOffers]) -> [List<Offer>] {
   claim result.size == files.size and every i, file in files { result[i] == file.offers }
 
   files.map(file => file.offers)

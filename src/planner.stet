@@ -8,7 +8,7 @@ import ./eligibility { is_worthwhile, possible_rebuilds }
 import ./findings { Findings, is_matched }
 import ./knapsack { Choice }
 import ./musts { Draft }
-import ./offer { File, Offer, offers_of, picked }
+import ./offer { FileOffers, Offer, offers_of, picked }
 import ./plan { Allowance, Plan, bytes_of, micros_of, saving_of }
 import ./rebuild { Rebuild, offer_of }
 
@@ -52,17 +52,17 @@ pub spec fn has_no_plan(files: [Findings], allowance: Allowance) -> Bool {
   every others: List<Rebuild?> { not is_alternative(others, files, allowance) }
 }
 
-fn file_of(file: Findings) -> File {
+fn file_of(file: Findings) -> FileOffers {
   claim never panics
 
-  File { offers: possible_rebuilds(file).map(offer_of), is_must: file.rules.is_must() }
+  FileOffers { offers: possible_rebuilds(file).map(offer_of), is_must: file.rules.is_must() }
 }
 
 fn budget_of(allowance: Allowance) -> Budget {
   Budget { time: allowance.window.micros(), bytes: allowance.disk_bytes }
 }
 
-spec fn files_in(files: [Findings]) -> [File] { files.map(file_of) }
+spec fn files_in(files: [Findings]) -> [FileOffers] { files.map(file_of) }
 
 spec fn offers_in(files: [Findings]) -> [List<Offer>] { offers_of(files_in(files)) }
 

@@ -3,11 +3,11 @@ import printf
 import unicode { Align }
 import ./eligibility { is_allowed, least_percent }
 import ./examined { Examined, Confirmed }
+import ./feasibility { NoWay }
 import ./findings { Findings }
 import ./floats
 import ./growth { Months }
 import ./layout { Counts }
-import ./packing { NoWay }
 import ./plan { Allowance, Plan }
 import ./planner
 import ./reasons { Reason }

@@ -1,7 +1,7 @@
 // Why the knapsack's choice among the recast offers is the one that's wanted.
 part of musts
 
-spec fn are_bases(bases: [Offer], files: [File]) -> Bool {
+spec fn are_bases(bases: [Offer], files: [FileOffers]) -> Bool {
   bases.size == files.size and every i, file in files {
     base = bases[i]
     if file.is_must {
@@ -17,14 +17,14 @@ spec fn are_bases(bases: [Offer], files: [File]) -> Bool {
 
 spec fn bonuses_of(bases: [Offer]) -> Int { -bases.sum(base => base.saving) }
 
-spec fn is_recast(recast: [List<Offer>], files: [File], bases: [Offer]) -> Bool {
+spec fn is_recast(recast: [List<Offer>], files: [FileOffers], bases: [Offer]) -> Bool {
   recast.size == files.size and bases.size == files.size and every i, file in files {
     recast[i].size == file.offers.size
       and every k, own in file.offers { own.is_sum_of(recast[i][k], bases[i]) }
   }
 }
 
-spec fn are_recast(recast: [File], files: [File], bases: [Offer]) -> Bool {
+spec fn are_recast(recast: [FileOffers], files: [FileOffers], bases: [Offer]) -> Bool {
   is_recast(offers_of(recast), files, bases)
     and every i, file in files { recast[i].is_must == file.is_must }
 }
@@ -60,7 +60,7 @@ proof fn sums_keep_order(better: [Offer], worse: [Offer]) {
 }
 
 // Returns each file's first offer that's no worse than the chosen one, if it has one.
-spec fn picks_for(chosen: [Offer], files: [File]) -> [Int?] {
+spec fn picks_for(chosen: [Offer], files: [FileOffers]) -> [Int?] {
   require chosen.size == files.size
   claim result.size == files.size and every i, file in files {
     result[i] == file.offers.find_where(own => own.is_no_worse_than(chosen[i]))
@@ -73,7 +73,7 @@ spec fn picks_for(chosen: [Offer], files: [File]) -> [Int?] {
 // Each way is matched by a choice among the recast offers.
 proof fn is_recast_too(
   chosen: [Offer],
-  files: [File],
+  files: [FileOffers],
   bases: [Offer],
   budget: Budget,
   recast: [List<Offer>],
@@ -99,10 +99,10 @@ proof fn is_recast_too(
 }
 
 proof fn loses_no_way(
-  files: [File],
+  files: [FileOffers],
   bases: [Offer],
   budget: Budget,
-  recast: [File],
+  recast: [FileOffers],
   spare: Budget,
 ) {
   require are_bases(bases, files), are_recast(recast, files, bases), is_rest(spare, budget, bases)
@@ -116,7 +116,7 @@ proof fn loses_no_way(
   }
 }
 
-proof fn bases_have_to_fit(files: [File], bases: [Offer], budget: Budget) {
+proof fn bases_have_to_fit(files: [FileOffers], bases: [Offer], budget: Budget) {
   require are_bases(bases, files), are_over(bases, budget)
   claim has_no_way(files, budget)
 
@@ -131,9 +131,9 @@ proof fn bases_have_to_fit(files: [File], bases: [Offer], budget: Budget) {
 
 proof fn has_every_bonus(
   way: Choice,
-  files: [File],
+  files: [FileOffers],
   bases: [Offer],
-  recast: [File],
+  recast: [FileOffers],
   spare: Budget,
 ) {
   require are_bases(bases, files), are_recast(recast, files, bases), way.obeys(recast, spare)
@@ -145,7 +145,12 @@ proof fn has_every_bonus(
 }
 
 // Without one of the bonuses, a choice would save less than they come to.
-proof fn picks_every_must(picks: [Int?], files: [File], bases: [Offer], recast: [List<Offer>]) {
+proof fn picks_every_must(
+  picks: [Int?],
+  files: [FileOffers],
+  bases: [Offer],
+  recast: [List<Offer>],
+) {
   require are_bases(bases, files), is_recast(recast, files, bases), picks.size == files.size
 
   spec chosen = taken(recast, picks)
@@ -186,14 +191,14 @@ proof fn is_within_all_saved(
   if first < files.size { is_within_all_saved(chosen, bases, files, first + 1, at) }
 }
 
-proof fn stays_modest(files: [File], bases: [Offer], recast: [List<Offer>]) {
+proof fn stays_modest(files: [FileOffers], bases: [Offer], recast: [List<Offer>]) {
   require are_bases(bases, files), is_recast(recast, files, bases), are_modest(files)
   claim choices.are_modest(recast)
 
   gains_the_bonuses(files, bases, recast, 0)
 }
 
-proof fn gains_the_bonuses(files: [File], bases: [Offer], recast: [List<Offer>], first: Int) {
+proof fn gains_the_bonuses(files: [FileOffers], bases: [Offer], recast: [List<Offer>], first: Int) {
   require are_bases(bases, files), is_recast(recast, files, bases), 0 <= first <= files.size
   decreases files.size - first
 

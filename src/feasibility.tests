@@ -1,7 +1,7 @@
 import random
 import ./exhaustive { Few, Menus }
 
-fn outcome(files: [File], budget: Budget, most_totals: Int = max_totals) -> NoWay? {
+fn outcome(files: [FileOffers], budget: Budget, most_totals: Int = max_totals) -> NoWay? {
   way = find_way(files, budget, most_totals) catch e { return e }
   exhaustive.expect_obeys(way, files, budget)
   none
@@ -9,14 +9,14 @@ fn outcome(files: [File], budget: Budget, most_totals: Int = max_totals) -> NoWa
 
 // Each file's offers trade time for bytes, so that nearly every choice is the cheapest for its
 // time.
-fn trading_files(edit rng: random.Rng, count: Size, scale: Int) -> List<File> {
+fn trading_files(edit rng: random.Rng, count: Size, scale: Int) -> List<FileOffers> {
   List.filled_by(count, _ => {
     offers = List.filled_by(3, _ => {
       time = rng.below(scale)
       Offer { time, bytes: scale - time + rng.below(3), saving: 1 }
     })
 
-    File { offers, is_must: true }
+    FileOffers { offers, is_must: true }
   })
 }
 

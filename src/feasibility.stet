@@ -8,14 +8,14 @@
 import ./budget { Budget }
 import ./choices { has_no_way, is_a_way }
 import ./knapsack { Choice, taken }
-import ./offer { File, Offer, offers_of }
+import ./offer { FileOffers, Offer, offers_of }
 
 pub type NoWay = too_costly | too_many_choices
 
 // The files share these equally. It keeps the search to a second or two.
 const max_totals = 2_000_000
 
-pub fn find_way(files: [File], budget: Budget, most_totals: Int = max_totals) -> Choice {
+pub fn find_way(files: [FileOffers], budget: Budget, most_totals: Int = max_totals) -> Choice {
   require budget.time >= 0, budget.bytes >= 0
   claim if succeeds {
     result.obeys(files, budget) and result.is_a_start(offers_of(files), budget)
@@ -36,12 +36,12 @@ pub fn find_way(files: [File], budget: Budget, most_totals: Int = max_totals) ->
   choice_of(way_back(floors, files, budget), files, budget) else fail NoWay.too_many_choices
 }
 
-fn pick_by(file: File, cost: fn(Offer) -> (Int, Int)) -> Int? {
+fn pick_by(file: FileOffers, cost: fn(Offer) -> (Int, Int)) -> Int? {
   if file.is_must { file.offers.find_min_by(cost) } else { none }
 }
 
 // Returns none if the picks leave out a file that must have one, or don't fit.
-fn choice_of(picks: [Int?], files: [File], budget: Budget) -> Choice? {
+fn choice_of(picks: [Int?], files: [FileOffers], budget: Budget) -> Choice? {
   require picks.size == files.size, budget.time >= 0, budget.bytes >= 0
   claim if result is some(way) {
     way.obeys(files, budget) and way.is_a_start(offers_of(files), budget)
@@ -67,7 +67,7 @@ fn choice_of(picks: [Int?], files: [File], budget: Budget) -> Choice? {
 
 // For each file that must have an offer, returns the floor for those before it, from the quickest
 // total to the smallest. Returns none if they can't all fit.
-fn floors_of(files: [File], budget: Budget, width: Int) -> List<List<Offer>>? {
+fn floors_of(files: [FileOffers], budget: Budget, width: Int) -> List<List<Offer>>? {
   claim if result is none { has_no_way(files, budget) }
 
   var floors = List<List<Offer>>(), floor: List<Offer> = [Offer {}]
@@ -141,7 +141,7 @@ fn cheapest(take costs: List<Offer>) -> List<Offer> {
 }
 
 // Gives each file the offer that seems to leave the most bytes unused in the end.
-fn way_back(take floors: List<List<Offer>>, files: [File], budget: Budget) -> List<Int?> {
+fn way_back(take floors: List<List<Offer>>, files: [FileOffers], budget: Budget) -> List<Int?> {
   var picks = List<Int?>.filled(files.size, none), left = budget
   for i, file in reverse files {
     if not file.is_must { continue }
