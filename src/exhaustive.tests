@@ -45,16 +45,21 @@ pub fn best_obeying(files: [FileOffers], budget: Budget) -> i128? {
   savings.max()
 }
 
-// Checks that each file that must have a pick has one, that they fit, and that they save what the
-// choice says.
-pub fn expect_obeys(choice: Choice, files: [FileOffers], budget: Budget) {
+// Checks that the picks fit, and that they save what the choice says.
+pub fn expect_fits(choice: Choice, files: [List<Offer>], budget: Budget) {
   expect choice.picks.size == files.size
   var picked = List<Offer>()
   for i, pick in choice.picks {
-    if pick is some(at) { picked.push(files[i].offers[at]) } else { expect not files[i].is_must }
+    if pick is some(at) { picked.push(files[i][at]) }
   }
 
   expect picked.sum(offer => offer.time) <= budget.time
   expect picked.sum(offer => offer.bytes) <= budget.bytes
   expect picked.sum(offer => offer.saving) == choice.saving
+}
+
+// Checks too that each file that must have a pick has one.
+pub fn expect_obeys(choice: Choice, files: [FileOffers], budget: Budget) {
+  expect_fits(choice, files.map(file => file.offers), budget)
+  for i, file in files { expect choice.picks[i] is not none or not file.is_must }
 }

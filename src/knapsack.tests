@@ -1,5 +1,5 @@
 import random
-import ./exhaustive { Menus }
+import ./exhaustive { Menus, expect_fits }
 import ./plain_knapsack
 
 type Allowance = Int where 0 <= it <= 30
@@ -10,21 +10,8 @@ fn choose(files: [List<Offer>], budget: Budget) -> Choice {
 
 fn choose_with_widths(files: [List<Offer>], budget: Budget, widths: [Int; 2]) -> Choice {
   solver = Solver.new(files.list(), budget, widths[0])
-  expect_consistent(solver.first_choice(), files, budget)
+  expect_fits(solver.first_choice(), files, budget)
   solver.choice_at(widths[1])
-}
-
-// Checks that the picks fit, and that they save what the choice says.
-fn expect_consistent(choice: Choice, files: [List<Offer>], budget: Budget) {
-  expect choice.picks.size == files.size
-  var picked = List<Offer>()
-  for i, pick in choice.picks {
-    if pick is some(at) { picked.push(files[i][at]) }
-  }
-
-  expect picked.sum(offer => offer.time) <= budget.time
-  expect picked.sum(offer => offer.bytes) <= budget.bytes
-  expect picked.sum(offer => offer.saving) == choice.saving
 }
 
 fn random_files(seed: Int, count: Size, scale: Int) -> List<List<Offer>> {
@@ -40,7 +27,7 @@ fn random_files(seed: Int, count: Size, scale: Int) -> List<List<Offer>> {
 test "it saves as much as trying every choice" (menus: Menus, time: Allowance, bytes: Allowance) {
   files = exhaustive.offers_of(menus)
   choice = choose(files, Budget { time, bytes })
-  expect_consistent(choice, files, Budget { time, bytes })
+  expect_fits(choice, files, Budget { time, bytes })
   expect choice.saving == exhaustive.best_saving(files, time, bytes)
   expect choice.most_missed == 0.0
 }
@@ -50,7 +37,7 @@ test "it finds the best of close choices, whatever the size of the numbers" {
   files = random_files(each(0..10), 8, scale)
   budget = Budget { time: 200 * scale, bytes: 150 * scale }
   choice = choose(files, budget)
-  expect_consistent(choice, files, budget)
+  expect_fits(choice, files, budget)
   expect choice.saving == exhaustive.best_saving(files, budget.time, budget.bytes)
 }
 
@@ -60,7 +47,7 @@ test "a search that's cut short owns up to all that it missed" {
     files = random_files(seed, 7, 1)
     budget = Budget { time: 200, bytes: 150 }
     choice = choose_with_widths(files, budget, [1, 2])
-    expect_consistent(choice, files, budget)
+    expect_fits(choice, files, budget)
 
     missed = exhaustive.best_saving(files, budget.time, budget.bytes) - choice.saving
     expect F64(missed) <= choice.most_missed
@@ -160,7 +147,7 @@ test "however short the search is cut, no better offer fits in what's left" (see
   budget = Budget { time: rng.below(600), bytes: rng.below(600) }
   solver = Solver.new(files, budget, 1 + rng.below(3))
   choice = solver.final_choice(widest: 1 + rng.below(5))
-  expect_consistent(choice, files, budget)
+  expect_fits(choice, files, budget)
   expect short_changed(choice, files, budget) == []
   expect choice.saving >= solver.first_choice().saving
 }
