@@ -5,8 +5,8 @@ import system
 import ./byte_count { ByteCount }
 import ./drive { Changeover, Drive, Rate, Seek }
 import ./examined { Confirmed }
-import ./feasibility { NoWay }
 import ./growth { Months }
+import ./knapsack/feasibility { NoWay }
 import ./layout { Groups, Layout, PageSize, Threshold }
 import ./obedience { obeys_catalog }
 import ./plan { Allowance, Window }

@@ -3,9 +3,9 @@
 import random
 import ./drive { Drive }
 import ./findings { Findings }
+import ./knapsack/offer
 import ./layout { Groups, Layout, PageSize, Threshold }
 import ./model
-import ./offer
 import ./rebuild { Rebuild, offer_of }
 import ./record { Record }
 import ./rules { Rules }

@@ -1,14 +1,15 @@
 // Chooses a plan by the knapsack. It turns each file's possible rebuilds into offers and the
 // allowance into a budget, and then turns the knapsack's choice back into rebuilds.
+// knapsack/README.md shows what happens in between.
 part proofs/planner
 
-import ./budget { Budget }
-import ./choices
 import ./eligibility { is_worthwhile, possible_rebuilds }
 import ./findings { Findings, is_matched }
-import ./knapsack { Choice }
-import ./musts { Draft }
-import ./offer { FileOffers, Offer, offers_of, picked }
+import ./knapsack/budget { Budget }
+import ./knapsack/choices
+import ./knapsack/knapsack { Choice }
+import ./knapsack/musts { Draft }
+import ./knapsack/offer { FileOffers, Offer, offers_of, picked }
 import ./plan { Allowance, Plan, bytes_of, micros_of, saving_of }
 import ./rebuild { Rebuild, offer_of }
 

@@ -1,7 +1,7 @@
 // Decides whether one layout is an improvement on another, and what the change would cost.
 import ./drive { Drive }
+import ./knapsack/offer { Offer }
 import ./layout { PageSize, Reads }
-import ./offer { Offer }
 import ./study { Trial }
 
 // A change of layout that's an improvement, however slight. Only `Rebuild.of` can make one. Whether

@@ -3,10 +3,10 @@ import printf
 import unicode { Align }
 import ./eligibility { is_allowed, least_percent }
 import ./examined { Examined, Confirmed }
-import ./feasibility { NoWay }
 import ./findings { Findings }
 import ./floats
 import ./growth { Months }
+import ./knapsack/feasibility { NoWay }
 import ./layout { Counts }
 import ./plan { Allowance, Plan }
 import ./planner

@@ -8,8 +8,8 @@ import ./eligibility { is_allowed }
 import ./estimate
 import ./findings { Findings, is_matched }
 import ./floats
+import ./knapsack/offer { Offer }
 import ./layout { Groups, Layout, PageSize, Threshold, max_groups }
-import ./offer { Offer }
 import ./predict { Pass }
 import ./rebuild { Rebuild, offer_of }
 import ./records { max_length }
