@@ -4,13 +4,14 @@ These modules pick at most one offer for each file, to save the most within a bu
 The way in is ../planner.stet. It turns each file's possible rebuilds into offers, and turns the `Choice` that comes back into a `Plan`. Each module here is called by the one that it's listed under:
 
     ../planner.stet
-      musts.stet          Draft     recasts the offers, so that each must file is sure to get one
-        feasibility.stet  find_way  finds some way to fit the must files, as a choice to start from
-        knapsack.stet     Solver    improves on that in a narrow pass, and then in a wide one
-          prices.stet     Ceilings  bounds what the files that are still to come could save
-          beam.stet       Beam      keeps a pass's most promising partial choices, a file at a time
-            screen.stet   Screen    drops most of the beaten ones at a glance
-            stairs.stet   admitted  drops the rest
+      musts.stet           Draft     recasts the offers, so that each must file is sure to get one
+        feasibility.stet   find_way  finds some way to fit the must files, as a choice to start from
+        knapsack.stet      Solver    improves on that in a narrow pass, and then in a wide one
+          prices.stet      Ceilings  bounds what the files that are still to come could save
+          beam.stet        Beam      keeps a pass's most promising partial choices, a file at a time
+            beam/          Turn      extends them by one file, with a Menu and a Coding
+              screen.stet  Screen    drops most of the beaten extensions at a glance
+              stairs.stet  admitted  drops the rest
 
 `Draft.new` runs as far as the narrow pass, whose answer is `first_choice`. `final_choice` runs the wide pass if the narrow one may have missed something, and says how much may still have been missed.
 
