@@ -4,222 +4,22 @@
 // the parts and the threads.
 import exec { any_argument }
 import io
-import parallel
-import random
 import system
-import xxh
-
-const file_count = 40
-const largest_file = 100_000
-const catalog_header = "name,groups,page_size,threshold,growth\n"
-
-// The program's defaults.
-const months = 3
-const seek_micros = 8000
-const bytes_per_second = 4 << 20
-
-data Row { hash: Int, key: Text, length: Int, accesses: Int }
-data Layout { groups: Int, page_size: Int, threshold: Int }
-data Counts { overflow: Int = 0, separate: Int = 0, reads: Int = 0 }
-data Trial { layout: Layout, today: Counts, grown_reads: Int }
-data Cost { micros: Int = 0, bytes: Int = 0, saving: Int = 0 }
-data Rebuild { after: Trial, cost: Cost }
-data File { name: Text, present: Trial, best: List<Rebuild>, rules: Rules }
-
-data Rules {
-  page_sizes: List<Int> = [],
-  max_size: Int? = none,
-  max_micros: Int? = none,
-  rebuild: Text = "",
+import ./worked_out/answers {
+  Cost, Counts, File, Rebuild, Site, Study, Trial, most_saved, reason_left,
 }
+import ./worked_out/made_up { Rules }
 
-fn Rules.cells(self) -> Text {
-  sizes = @page_sizes.map(size => "{size}").join(" ")
-  ",{sizes},{@max_size.map(most => "{most}") else ""},{@max_micros.map(most => "{most}us") else ""},{@rebuild}"
-}
-
-fn Rules.allow(self, layout: Layout, cost: Cost) -> Bool {
-  (@page_sizes.is_empty() or @page_sizes.has(layout.page_size))
-    and cost.bytes <= (@max_size else cost.bytes)
-    and cost.micros <= (@max_micros else cost.micros)
-}
-
-fn count(rows: [Row], layout: Layout) -> Counts {
-  room = layout.page_size - 8
-  var counts = Counts {}, group = -1, fill = 0, pages = 1
-  for row in rows {
-    if (row.hash * layout.groups) >> 32 != group {
-      (group, fill, pages) = ((row.hash * layout.groups) >> 32, 0, 1)
-    }
-
-    fill += entry_bytes(row, layout.threshold)
-    while pages * room < fill {
-      pages += 1
-      counts.overflow += 1
-    }
-
-    own_pages = if row.length > layout.threshold { row.length.ceil_div(room) } else { 0 }
-    counts.separate += own_pages
-    counts.reads += row.accesses * (pages + own_pages)
+// Saves the files for the program to read, and returns what it should find in them.
+fn set_up(studies: [Study], changeover_micros: Int = 0) -> Site {
+  sources = studies.map(study => study.source)
+  io.make_folders("site/records", durable: false)
+  io.save("site/catalog.csv", made_up.catalog_of(sources), durable: false)
+  for source in sources {
+    io.save("site/records/{source.name}.csv", source.export, durable: false)
   }
 
-  counts
-}
-
-fn entry_bytes(row: Row, threshold: Int) -> Int {
-  10 + row.key.size + if row.length > threshold { 4 } else { row.length }
-}
-
-fn grow(rows: [Row], percent: Int) -> List<Row> {
-  total = F64(rows.size) * (1.0 + F64(percent) / 100.0).pow(F64(months))
-  added = total.round().to_int_clamped() - rows.size
-  var grown = rows.list(), rng = random.new(0)
-  for i in 0..added {
-    sample = rows[(2 * i + 1) * rows.size / (2 * added)]
-    grown.push(Row { ..sample, hash: u32.wrap(rng.next()), accesses: 0 })
-  }
-
-  grown.sorted_by(row => row.hash)
-}
-
-// Returns the layouts that NOTES.md says are tested.
-fn layouts_for(rows: [Row], grown: [Row], present: Layout) -> List<Layout> {
-  var layouts = List<Layout>()
-  for page_size in [512, 1024, 2048, 4096, 8192, 16384] {
-    usual = [16, 8, 32, 4, 64, 2, 1].map(sixteenths => page_size * sixteenths / 16)
-    var seen = Set<Int>()
-    for threshold in [present.threshold].list() + usual + [1 << 30] {
-      if not seen.add(rows.count(row => row.length > threshold)) { continue }
-      room = F64(page_size - 8)
-      fewest = max(F64(rows.sum(row => entry_bytes(row, threshold))) / room / 4.0, 1.0)
-      most = max(F64(grown.sum(row => entry_bytes(row, threshold))) / room / 0.15, 1.0)
-      layouts.push(Layout { groups: present.groups, page_size, threshold })
-      for step in 0..=30 {
-        groups = (fewest * (most / fewest).pow(F64(step) / 30.0)).ceil().to_int_clamped()
-        layouts.push_unique(Layout { groups, page_size, threshold })
-      }
-
-      var crowded = fewest.ceil().to_int_clamped()
-      while crowded > 1 {
-        crowded = 2 * crowded / 3
-        layouts.push_unique(Layout { groups: crowded, page_size, threshold })
-      }
-    }
-  }
-
-  layouts
-}
-
-fn Trial.bytes(self) -> Int {
-  (@layout.groups + @today.overflow + @today.separate) * @layout.page_size
-}
-
-fn Trial.pass_micros(self) -> Int {
-  (@today.overflow + @today.separate) * seek_micros
-    + (@bytes() * 1_000_000).ceil_div(bytes_per_second)
-}
-
-fn Trial.is_no_slower_than(self, other: Trial) -> Bool {
-  own = i128(seek_micros * bytes_per_second + @layout.page_size * 1_000_000)
-  others = i128(seek_micros * bytes_per_second + other.layout.page_size * 1_000_000)
-  [(@today.reads, other.today.reads), (@grown_reads, other.grown_reads)].all(
-    ((reads, was)) => reads <= was and own * reads <= others * was
-  )
-}
-
-fn Cost.is_no_worse_than(self, other: Cost) -> Bool {
-  @micros <= other.micros and @bytes <= other.bytes and @saving >= other.saving
-}
-
-fn Cost.plus(self, other: Cost, times: Int = 1) -> Cost {
-  Cost {
-    micros: @micros + times * other.micros,
-    bytes: @bytes + times * other.bytes,
-    saving: @saving + times * other.saving,
-  }
-}
-
-fn work_out(
-  name: Str,
-  rows: [Row],
-  present: Layout,
-  percent: Int,
-  rules: Rules,
-  changeover_micros: Int,
-) -> File {
-  grown = grow(rows, percent)
-  trials = parallel.map(layouts_for(rows, grown, present), layout => {
-    Trial { layout, today: count(rows, layout), grown_reads: count(grown, layout).reads }
-  })
-
-  before = trials.first_where(trial => trial.layout == present) else panic("it's always tested")
-  var better = List<Rebuild>(), best = List<Rebuild>()
-  for after in trials {
-    saving = before.today.reads + before.grown_reads - after.today.reads - after.grown_reads
-    micros = before.pass_micros() + after.pass_micros() + changeover_micros
-    cost = Cost { micros, bytes: after.bytes(), saving }
-    if saving > 0 and after.is_no_slower_than(before) and rules.allow(after.layout, cost) {
-      better.push(Rebuild { after, cost })
-    }
-  }
-
-  for next in better.sorted_by(each => (-each.cost.saving, each.cost.micros, each.cost.bytes)) {
-    if not best.any(kept => kept.cost.is_no_worse_than(next.cost)) { best.push(next) }
-  }
-
-  File { name, present: before, best, rules }
-}
-
-fn File.is_must(self) -> Bool { @rules.rebuild == "must" }
-
-// Returns the rebuilds that a plan may give it.
-fn File.possible(self) -> List<Rebuild> {
-  if @rules.rebuild == "never" { return [] }
-  reads = @present.today.reads + @present.grown_reads
-  @best.filter(best => @is_must() or best.cost.saving >= reads.ceil_div(20))
-}
-
-// Some files have long keys, very long or very busy records, fast growth, CR LF or quotes.
-fn make_file(
-  rank: Int,
-  edit catalog: Text,
-  most_groups: Int = 100_000_000,
-  rules: Rules? = none,
-  changeover_micros: Int = 0,
-  rebuilt_as: Layout? = none,
-) -> File {
-  var rng = random.new(rank), rows = List<Row>()
-  (name, ending) = ("FILE{rank}", if rank % 4 == 2 { "\r\n" } else { "\n" })
-  usual = 40 + rng.below(900)
-  var text = "key,length,accesses{ending}"
-  for i in 0..largest_file / rank {
-    key = "{i}*{"k".repeat(rng.below(if rank % 3 == 0 { 40 } else { 9 }))}"
-    var length = rng.below(2 * usual) * if rng.below(50) == 0 { 40 } else { 1 }
-    var accesses = 20_000 / (1 + rng.below(5000))
-    if rank % 7 == 0 and rng.below(500) == 0 { length = rng.below(5_000_000) }
-    if rank % 9 == 0 and rng.below(500) == 0 { accesses = rng.below(30_000_000) }
-    quote = if rank % 5 == 0 and i == 2000 { "\"" } else { "" }
-    text.add("{quote}{key}{quote},{length},{accesses}{ending}")
-    rows.push(Row { hash: xxh.xxh32(key), key, length, accesses })
-  }
-
-  page_size = 512 << rng.below(5)
-  groups = min(1 + rows.size * usual / page_size / (1 + rng.below(8)), most_groups)
-  first = Layout { groups, page_size, threshold: rng.below(2 * page_size) }
-  present = rebuilt_as else first
-  percent = if rank % 11 == 0 { 100 } else { rng.below(6) }
-  catalog.add(
-    "{name},{present.groups},{present.page_size},{present.threshold},{percent}{rules?.cells() else ""}\n"
-  )
-  io.save("site/records/{name}.csv", text, durable: false)
-  work_out(
-    name,
-    rows.sorted_by(row => (row.hash, row.key[..])),
-    present,
-    percent,
-    rules else Rules {},
-    changeover_micros,
-  )
+  Site.new(studies, changeover_micros)
 }
 
 // Returns the words of each line that the program prints, without their commas.
@@ -233,8 +33,9 @@ fn run(cores: Int, arguments: Str) -> List<List<Text>> {
 fn numbers_in(words: [Text]) -> List<Int> { words.filter_map(word => word.to_int()) }
 
 // A row of a table has these, and a size and a time, which are rounded.
-fn Trial.numbers(self) -> List<Int> {
-  [@layout.groups, @layout.page_size, @layout.threshold, @today.reads, @grown_reads]
+fn numbers_of(trial: Trial) -> List<Int> {
+  layout = trial.layout
+  [layout.groups, layout.page_size, layout.threshold, trial.today.reads, trial.grown_reads]
 }
 
 fn trial_numbers(words: [Text]) -> List<Int>? {
@@ -252,8 +53,8 @@ fn time_word(micros: Int) -> Text {
 }
 
 // With no changeover, the option is left out.
-fn changeover_option(micros: Int) -> Text {
-  if micros == 0 { "" } else { "--changeover {micros}us" }
+fn options_for(site: Site) -> Text {
+  if site.changeover_micros == 0 { "" } else { "--changeover {site.changeover_micros}us" }
 }
 
 // A built program's panic doesn't show its values, so they're printed first.
@@ -270,59 +71,25 @@ fn check_time(line: [Text], cost: Cost) {
   check_that(line.last() == time_word(cost.micros), "{line} should take {cost.micros}us")
 }
 
-fn check_layouts(file: File, changeover_micros: Int = 0) {
-  lines = run(4, "layouts site {file.name} {changeover_option(changeover_micros)}")
+fn check_layouts(site: Site) {
+  for file in site.files {
+    check_list(file, run(4, "layouts site {file.name} {options_for(site)}"))
+  }
+}
+
+fn check_list(file: File, lines: [List<Text>]) {
   printed = lines.filter_map(line => trial_numbers(line))
-  expected = [file.present.numbers()].list() + file.best.map(best => best.after.numbers())
+  expected = [numbers_of(file.present)].list() + file.best.map(best => numbers_of(best.after))
   check_that(printed == expected, "{file.name}'s layouts are {printed}, and not {expected}")
   for i, line in lines.filter(line => trial_numbers(line) is not none)[1..] {
     check_time(line, file.best[i].cost)
   }
 }
 
-// Returns the most that can be saved by adding a rebuild of some of the files to `chosen`. It's 0
-// if those that must be rebuilt don't fit.
-fn most_saved(files: [File], chosen: Cost, limit: Cost) -> Int {
-  if chosen.micros > limit.micros or chosen.bytes > limit.bytes { return 0 }
-  file = files.first() else return chosen.saving
-  var most = if file.is_must() { 0 } else { most_saved(files[1..], chosen, limit) }
-  for best in file.possible() {
-    most = max(most, most_saved(files[1..], chosen.plus(best.cost), limit))
-  }
-
-  most
-}
-
-fn reason_left(file: File, limit: Cost, musts: Cost) -> Text {
-  has_limits = Rules { ..file.rules, rebuild: "" } != Rules {}
-  layout = if has_limits { "tested layout within its limits" } else { "tested layout" }
-  if file.rules.rebuild == "never" { return "the catalog says never" }
-  if file.best.is_empty() { return "no {layout} saves reads without being slower" }
-  if not file.best.any(best => best.cost.is_no_worse_than(limit)) {
-    return "no better {layout} fits the time and disk even by itself"
-  }
-
-  if not file.possible().any(best => best.cost.is_no_worse_than(limit)) {
-    return "no better {layout} that fits saves 5% of its reads"
-  }
-
-  if file.possible().any(best => best.cost.plus(musts).is_no_worse_than(limit)) {
-    "the time and disk are better spent on other files"
-  } else {
-    "the files that must be rebuilt leave no room for it"
-  }
-}
-
 // With more than `at_once` files, it tries every way to change that many neighbors in the plan.
-fn check_plan(
-  files: [File],
-  minutes: Int,
-  megabytes: Int,
-  at_once: Int,
-  changeover_micros: Int = 0,
-) {
-  arguments =
-    "plan site --window {minutes}m --disk {megabytes}M {changeover_option(changeover_micros)}"
+fn check_plan(site: Site, minutes: Int, megabytes: Int, at_once: Int) {
+  Site { files, changeover_micros } = site
+  arguments = "plan site --window {minutes}m --disk {megabytes}M {options_for(site)}"
   lines = run(4, arguments)
   check_that(run(1, arguments) == lines, "the plan depends on the number of cores")
 
@@ -331,9 +98,12 @@ fn check_plan(
     var chosen = Rebuild { after: file.present, cost: Cost {} }
     own_lines = List.filled_by(lines.size, i => i).filter(i => lines[i].has(file.name))
     if own_lines is [layouts_at, copies_at] {
-      check_that(trial_numbers(lines[layouts_at]) == file.present.numbers(), "{lines[layouts_at]}")
+      check_that(
+        trial_numbers(lines[layouts_at]) == numbers_of(file.present),
+        "{lines[layouts_at]}",
+      )
       rebuilt = lines[layouts_at + 1]
-      chosen = file.possible().first_where(best => trial_numbers(rebuilt) == best.after.numbers())
+      chosen = file.possible().first_where(best => trial_numbers(rebuilt) == numbers_of(best.after))
         else wrong("{rebuilt} isn't one of {file.name}'s possible rebuilds")
       check_time(rebuilt, chosen.cost)
 
@@ -385,81 +155,82 @@ fn check_plan(
   }
 }
 
-// So few groups are too full for the vector code. On a tight disk, only crowded layouts fit.
-fn check_overflowed_site() {
-  var catalog: Text = catalog_header, files = List<File>()
-  for rank in 1..=2 {
-    files.push(make_file(rank, edit catalog, most_groups: rank))
-    io.save("site/catalog.csv", catalog, durable: false)
-    check_layouts(files[rank - 1])
-    least = files.sum(file => file.best.map(best => best.cost.bytes).min() else panic("it's slow"))
-    check_plan(files, 600, least.ceil_div(1 << 20), rank)
-  }
+fn least_bytes(files: [File]) -> Int {
+  files.sum(file => file.best.map(best => best.cost.bytes).min() else panic("it's slow"))
 }
 
-// Each file has a limit, and the night has little more than the files that must be rebuilt need.
-fn check_ruled_site(changeover_micros: Int) {
-  var catalog = "{catalog_header.trim_end()},page_sizes,max_size,max_time,rebuild\n"
-  var files = List<File>(), unused = ""
-  for rank in 29..=40 {
-    free = make_file(rank, edit unused, changeover_micros: changeover_micros).best
-    (middle, quickest) =
-      (free[free.size / 2], free.min_by(best => best.cost.micros) else panic("it's slow"))
-    var rules = Rules { rebuild: ["", "must", "", "never", "must"][rank % 5] }
-    match rank % 3 {
-      0 => rules.page_sizes = [4096, 2048]
-      1 => rules.max_size = middle.cost.bytes
-      else => rules.max_micros = (quickest.cost.micros + free[0].cost.micros) / 2
-    }
+fn check_plain_site(studies: [Study]) {
+  first_four = set_up(studies[..4])
+  for minutes in [5, 10, 20] { check_plan(first_four, minutes, 150, 4) }
 
-    files.push(make_file(rank, edit catalog, rules: rules, changeover_micros: changeover_micros))
-    io.save("site/catalog.csv", catalog, durable: false)
-    check_layouts(files[files.size - 1], changeover_micros)
-  }
+  site = set_up(studies)
+  check_layouts(site)
+  check_plan(site, 15, 150, 3)
+  check_plan(site, 40, 600, 3)
+}
 
-  musts = files.filter(file => file.is_must())
-  micros = musts.sum(file => file.best.map(best => best.cost.micros).max() else panic("it's slow"))
-  bytes = musts.sum(file => file.best.map(best => best.cost.bytes).min() else panic("it's slow"))
-  for spare in [0, 2, 10] {
-    check_plan(
-      files,
-      micros.ceil_div(60_000_000),
-      bytes.ceil_div(1 << 20) + spare,
-      3,
-      changeover_micros,
-    )
+// So few groups are too full for the vector code. On a tight disk, only crowded layouts fit.
+fn check_overflowed_site() {
+  var studies = List<Study>()
+  for rank in 1..=2 {
+    var source = made_up.draw(rank)
+    source.present.groups = rank
+    studies.push(Study.new(source))
+
+    site = set_up(studies)
+    check_layouts(site)
+    check_plan(site, 600, least_bytes(site.files).ceil_div(1 << 20), rank)
   }
 }
 
 // Each file has been given one of its better layouts already, so some have little left to save.
-fn check_rebuilt_site() {
-  var catalog: Text = catalog_header, files = List<File>(), unused = ""
-  for rank in 29..=40 {
-    best = make_file(rank, edit unused).best
-    files.push(
-      make_file(rank, edit catalog, rebuilt_as: best[best.size * (rank % 4) / 8].after.layout)
-    )
+fn check_rebuilt_site(studies: [Study]) {
+  var rebuilt = List<Study>()
+  for i, file in Site.new(studies, 0).files {
+    var source = copy studies[i].source
+    source.present = file.best[file.best.size * (source.rank % 4) / 8].after.layout
+    rebuilt.push(Study.new(source))
   }
 
-  io.save("site/catalog.csv", catalog, durable: false)
-  for megabytes in [6, 600] { check_plan(files, 60, megabytes, 3) }
+  site = set_up(rebuilt)
+  for megabytes in [6, 600] { check_plan(site, 60, megabytes, 3) }
+}
+
+// Each file has a limit, and the night has little more than the files that must be rebuilt need.
+fn check_ruled_site(take studies: List<Study>, changeover_micros: Int) {
+  for i, free in Site.new(studies, changeover_micros).files {
+    studies[i].source.rules = rules_for(studies[i].source.rank, free.best)
+  }
+
+  site = set_up(studies, changeover_micros)
+  check_layouts(site)
+
+  musts = site.files.filter(file => file.is_must())
+  micros = musts.sum(file => file.best.map(best => best.cost.micros).max() else panic("it's slow"))
+  for spare in [0, 2, 10] {
+    check_plan(site, micros.ceil_div(60_000_000), least_bytes(musts).ceil_div(1 << 20) + spare, 3)
+  }
+}
+
+// `free` has the file's best rebuilds when it has no rules. Its limit is meant to rule some out.
+fn rules_for(rank: Int, free: [Rebuild]) -> Rules {
+  quickest = free.min_by(best => best.cost.micros) else panic("it's slow")
+  var rules = Rules { rebuild: ["", "must", "", "never", "must"][rank % 5] }
+  match rank % 3 {
+    0 => rules.page_sizes = [4096, 2048]
+    1 => rules.max_size = free[free.size / 2].cost.bytes
+    else => rules.max_micros = (quickest.cost.micros + free[0].cost.micros) / 2
+  }
+
+  rules
 }
 
 fn main() {
-  io.make_folders("site/records", durable: false)
-  var catalog: Text = catalog_header, files = List<File>()
-  for rank in 1..=file_count {
-    files.push(make_file(rank, edit catalog))
-    io.save("site/catalog.csv", catalog, durable: false)
-    check_layouts(files[rank - 1])
-    if rank == 4 {
-      for minutes in [5, 10, 20] { check_plan(files, minutes, 150, 4) }
-    }
-  }
-
-  check_plan(files, 15, 150, 3)
-  check_plan(files, 40, 600, 3)
+  studies = List.filled_by(40, i => Study.new(made_up.draw(i + 1)))
+  check_plain_site(studies)
   check_overflowed_site()
-  check_rebuilt_site()
-  for changeover_micros in [0, 45_300_001] { check_ruled_site(changeover_micros) }
+
+  smallest = studies.last_items(12)
+  check_rebuilt_site(smallest)
+  for changeover_micros in [0, 45_300_001] { check_ruled_site(smallest.list(), changeover_micros) }
 }
