@@ -192,10 +192,10 @@ pub fn Cost.is_no_worse_than(self, other: Cost) -> Bool {
   @micros <= other.micros and @bytes <= other.bytes and @saving >= other.saving
 }
 
-pub fn Cost.plus(self, other: Cost, times: Int = 1) -> Cost {
+pub fn Cost.plus(self, other: Cost) -> Cost {
   Cost {
-    micros: @micros + times * other.micros,
-    bytes: @bytes + times * other.bytes,
-    saving: @saving + times * other.saving,
+    micros: @micros + other.micros,
+    bytes: @bytes + other.bytes,
+    saving: @saving + other.saving,
   }
 }
