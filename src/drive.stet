@@ -1,13 +1,10 @@
-// How long the batch system's disk takes to read and write pages, and its programs to make way.
+// How long the batch system's disk takes to read and write pages.
 import ./layout { Counts, PageSize, Reads }
 
 pub type Seek = Duration where 0s <= it <= 1s, "has to be from 0s to 1s"
 pub type Rate = Int where 1000 <= it <= 1 << 40
 
-// The time to stop the programs that use a file, and to start them again once it's rebuilt.
-pub type Changeover = Duration where 0s <= it <= 1h, "has to be from 0s to 1h"
-
-pub data Drive { seek: Seek, bytes_per_second: Rate, changeover: Changeover = 0s }
+pub data Drive { seek: Seek, bytes_per_second: Rate }
 
 // Returns the time of some scattered reads, each of which seeks and then transfers a page. So that
 // it's exact, it's in microseconds times the drive's rate, and is only good for comparing.

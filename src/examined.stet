@@ -1,7 +1,6 @@
 // A file whose layouts have been searched, and the copies that confirm a night's rebuilds.
 import parallel
 import ./counting
-import ./drive { Drive }
 import ./eligibility { is_allowed, is_worthwhile }
 import ./findings { Findings }
 import ./floats
@@ -13,13 +12,14 @@ import ./records { Records }
 import ./replica { Measured }
 import ./search
 import ./study { Study }
+import ./timing { Timing }
 
 // A file's records are kept only if it could be rebuilt tonight.
 pub type Examined {
   pub readonly name: Text,
   pub readonly findings: Findings,
   pub readonly file: ProofOnly<Study>,
-  pub readonly drive: ProofOnly<Drive>,
+  pub readonly timing: ProofOnly<Timing>,
   source: Records?,
 }
   // The name, the findings and the records are all one file's.
@@ -27,16 +27,16 @@ pub type Examined {
   claim @findings.rules == @file.rules
   claim if @source is some(kept) { identical(kept, @file.records) }
   claim every found in @findings.rebuilds {
-    found.before == @findings.present and found.drive == @drive and is_allowed(found, @file.rules)
+    found.before == @findings.present and found.timing == @timing and is_allowed(found, @file.rules)
   }
   claim if floats.are_exact() {
-    @findings.are_true_of(@file) and search.is_complete(@findings, @file, @drive)
+    @findings.are_true_of(@file) and search.is_complete(@findings, @file, @timing)
   }
 
-pub fn Examined.new(take file: Study, drive: Drive, allowance: Allowance) -> Examined {
-  claim identical(result.file, old file) and result.drive == drive
+pub fn Examined.new(take file: Study, timing: Timing, allowance: Allowance) -> Examined {
+  claim identical(result.file, old file) and result.timing == timing
 
-  findings = search.search(file, drive, file.rules)
+  findings = search.search(file, timing, file.rules)
   could_fit = allowance.covers_any(findings)
   name = copy file.name
   spec whole = file
@@ -44,7 +44,7 @@ pub fn Examined.new(take file: Study, drive: Drive, allowance: Allowance) -> Exa
     name,
     findings,
     file: proof_only(whole),
-    drive: proof_only(drive),
+    timing: proof_only(timing),
     source: if could_fit { file.into_records() } else { none },
   }
 }

@@ -3,7 +3,7 @@ import cli
 import io
 import system
 import ./byte_count { ByteCount }
-import ./drive { Changeover, Drive, Rate, Seek }
+import ./drive { Drive, Rate, Seek }
 import ./examined { Confirmed }
 import ./growth { Months }
 import ./knapsack/feasibility { NoWay }
@@ -16,6 +16,7 @@ import ./search
 import ./site { BadInput }
 import ./study { Study }
 import ./survey
+import ./timing { Changeover, Timing }
 
 // Plans the rebuilds of overflowing hashed files. DIR holds catalog.csv and records/NAME.csv.
 data Options {
@@ -50,17 +51,17 @@ Changes is cli.Cli
 
 type NoPlan { message: Text }
 
-fn plan_night(dir: Path, months: Months, drive: Drive, night: Night) -> Text {
+fn plan_night(dir: Path, months: Months, timing: Timing, night: Night) -> Text {
   claim before report.night(_, _, tonight) {
     any site.read_catalog(_) returned listings { obeys_catalog(tonight.plan.rebuilds, listings) }
   }
 
   claim before report.night(_, _, tonight) {
-    tonight.plan.is_timed_on(drive) and tonight.plan.allowance.window == night.window
+    tonight.plan.has_timing(timing) and tonight.plan.allowance.window == night.window
   }
 
   allowance = Allowance { window: night.window, disk_bytes: night.disk.bytes }
-  files = survey.examine_all(dir, site.read_catalog(dir), months, drive, allowance)
+  files = survey.examine_all(dir, site.read_catalog(dir), months, timing, allowance)
   tonight = Confirmed.new(files, allowance) catch e {
     message: Text = match e {
       Unfit(unfit) => report.unfit(files[unfit.at], allowance)
@@ -86,23 +87,20 @@ fn simulate_rebuild(file: Study, changes: Changes) -> Text {
 
 fn run(options: Options) -> Text {
   // Every rebuild that's shown was timed with the changeover that was asked for.
-  claim before plan_night(_, _, timed_on, _) { timed_on.changeover == options.changeover }
+  claim before plan_night(_, _, given, _) { given.changeover == options.changeover }
   claim before report.layouts(_, findings) {
-    every found in findings.rebuilds { found.drive.changeover == options.changeover }
+    every found in findings.rebuilds { found.timing.changeover == options.changeover }
   }
 
   months = options.months
-  drive = Drive {
-    seek: options.seek,
-    bytes_per_second: options.transfer.bytes,
-    changeover: options.changeover,
-  }
+  drive = Drive { seek: options.seek, bytes_per_second: options.transfer.bytes }
+  timing = Timing { drive, changeover: options.changeover }
 
   match options.command {
-    :plan(dir, night) => plan_night(dir.path(), months, drive, night)
+    :plan(dir, night) => plan_night(dir.path(), months, timing, night)
     :layouts(dir, name) => {
       file = site.read_named_study(dir.path(), name, months)
-      report.layouts(file, search.search(file, drive, file.rules.limits_alone()))
+      report.layouts(file, search.search(file, timing, file.rules.limits_alone()))
     }
     :simulate(dir, name, changes) =>
       simulate_rebuild(site.read_named_study(dir.path(), name, months), changes)

@@ -1,7 +1,6 @@
 // The plain way to search, which takes every layout through every record with the slow model.
 // search.stet has to find exactly the same.
 import random
-import ./drive { Drive }
 import ./findings { Findings }
 import ./knapsack/offer
 import ./layout { Groups, Layout, PageSize, Threshold }
@@ -10,6 +9,7 @@ import ./rebuild { Rebuild, offer_of }
 import ./record { Record }
 import ./rules { Rules }
 import ./study { Study, Trial }
+import ./timing { Timing }
 
 // Returns the records and `added` made-up ones, in the order of their hashes.
 pub fn grow(items: [Record], added: Size) -> List<Record> {
@@ -35,7 +35,7 @@ pub fn trial_on(items: [Record], grown: [Record], tried: Layout) -> Trial {
   }
 }
 
-pub fn findings(file: Study, drive: Drive, rules: Rules) -> Findings {
+pub fn findings(file: Study, timing: Timing, rules: Rules) -> Findings {
   items = model.items_of(file.records)
   grown = grow(items, file.newcomers.size)
   present = trial_on(items, grown, file.present)
@@ -43,7 +43,7 @@ pub fn findings(file: Study, drive: Drive, rules: Rules) -> Findings {
     .filter(tried => tried == file.present or is_tested(tried, rules))
     .map(tried => trial_on(items, grown, tried))
   better = trials
-    .filter_map(trial => Rebuild.of(drive, present, trial))
+    .filter_map(trial => Rebuild.of(timing, present, trial))
     .filter(one => is_within(one, rules))
   Findings { rules, present, tested: trials.size, rebuilds: offer.unbeaten(better, offer_of) }
 }

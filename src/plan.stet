@@ -1,10 +1,10 @@
 // Tonight's plan, which planner.stet chooses. Nothing that's over an allowance can be a Plan.
 part proofs/plan
 
-import ./drive { Drive }
 import ./eligibility { saves_enough }
 import ./findings { Findings }
 import ./rebuild { Rebuild }
+import ./timing { Timing }
 
 pub type Window = Duration where it >= 0s, "can't be negative"
 
@@ -31,7 +31,7 @@ pub fn micros_of(slot: Rebuild?) -> Int {
 }
 
 fn changeover_of(slot: Rebuild?) -> Int {
-  if slot is some(chosen) { chosen.drive.changeover.micros() } else { 0 }
+  if slot is some(chosen) { chosen.timing.changeover.micros() } else { 0 }
 }
 
 pub fn bytes_of(slot: Rebuild?) -> Int {
@@ -40,9 +40,9 @@ pub fn bytes_of(slot: Rebuild?) -> Int {
 
 // The microseconds to read the old file and write the new one.
 spec fn passes_of(slot: Rebuild?) -> Int {
-  Rebuild { drive, before, after } = slot else return 0
-  drive.pass_time(before.counts, before.layout.page_size).micros()
-    + drive.pass_time(after.counts, after.layout.page_size).micros()
+  Rebuild { timing, before, after } = slot else return 0
+  timing.drive.pass_time(before.counts, before.layout.page_size).micros()
+    + timing.drive.pass_time(after.counts, after.layout.page_size).micros()
 }
 
 pub spec fn saving_of(slot: Rebuild?) -> Int {
@@ -57,12 +57,12 @@ pub fn Plan.time(self) -> Duration {
 
 // Returns the part of its time that goes in changeovers.
 pub fn Plan.changeovers(self) -> Duration {
-  claim every drive: Drive {
-    if @is_timed_on(drive) {
-      result.micros() == @rebuilds.count(slot => slot is not none) * drive.changeover.micros()
+  claim every timing: Timing {
+    if @has_timing(timing) {
+      result.micros() == @rebuilds.count(slot => slot is not none) * timing.changeover.micros()
     }
   } by {
-    one_changeover_each(@rebuilds, drive)
+    one_changeover_each(@rebuilds, timing)
   }
 
   // However many files there are to stop and start, that leaves the time to rebuild them.
@@ -72,9 +72,9 @@ pub fn Plan.changeovers(self) -> Duration {
   @rebuilds.sum(changeover_of) * 1us
 }
 
-pub spec fn Plan.is_timed_on(self, drive: Drive) -> Bool {
+pub spec fn Plan.has_timing(self, timing: Timing) -> Bool {
   every slot in @rebuilds {
-    if slot is some(chosen) { chosen.drive == drive }
+    if slot is some(chosen) { chosen.timing == timing }
   }
 }
 

@@ -4,9 +4,10 @@ import ./plan { Window }
 import ./reasons { Reason }
 import ./rules { Rules }
 import ./study { Trial }
+import ./timing { Timing }
 
 // This drive passes a page of 1,024 bytes in a second.
-const slow = Drive { seek: 0s, bytes_per_second: 1024 }
+const slow = Timing { drive: Drive { seek: 0s, bytes_per_second: 1024 }, changeover: 0s }
 
 fn trial(groups: Int, reads: Int) -> Trial {
   Trial {

@@ -3,15 +3,16 @@ import ./drive { Drive }
 import ./knapsack/offer { Offer }
 import ./layout { PageSize, Reads }
 import ./study { Trial }
+import ./timing { Timing }
 
 // A change of layout that's an improvement, however slight. Only `Rebuild.of` can make one. Whether
 // a file may have it is up to eligibility.stet.
 pub type Rebuild {
-  pub readonly drive: Drive,
+  pub readonly timing: Timing,
   pub readonly before: Trial,
   pub readonly after: Trial,
 }
-  claim is_improvement(@drive, @before, @after)
+  claim is_improvement(@timing.drive, @before, @after)
 
 // The new layout takes no more reads and no more time, either now or later, and it saves a read.
 spec fn is_improvement(drive: Drive, before: Trial, after: Trial) -> Bool {
@@ -30,13 +31,14 @@ spec fn read_time(drive: Drive, page_size: Int) -> Int {
   drive.seek.micros() * drive.bytes_per_second + page_size * 1_000_000
 }
 
-pub fn Rebuild.of(drive: Drive, before: Trial, after: Trial) -> Rebuild? {
+pub fn Rebuild.of(timing: Timing, before: Trial, after: Trial) -> Rebuild? {
   claim never panics
-  claim (result is not none) == is_improvement(drive, before, after)
+  claim (result is not none) == is_improvement(timing.drive, before, after)
   claim if result is some(made) {
-    made.drive == drive and made.before == before and made.after == after
+    made.timing == timing and made.before == before and made.after == after
   }
 
+  drive = timing.drive
   pages = (before.layout.page_size, after.layout.page_size)
   if is_worse(drive, (before.counts.reads, after.counts.reads), pages) { return none }
   if is_worse(drive, (before.grown_reads, after.grown_reads), pages) { return none }
@@ -44,7 +46,7 @@ pub fn Rebuild.of(drive: Drive, before: Trial, after: Trial) -> Rebuild? {
     return none
   }
 
-  Rebuild { drive, before, after }
+  Rebuild { timing, before, after }
 }
 
 // Each pair is the value before the rebuild and the one after it.
@@ -66,14 +68,15 @@ pub fn Rebuild.time(self) -> Duration {
   claim never panics
 
   // It's rounded up, by less than a microsecond for each file.
-  spec exact = @drive.pass_work(@before.counts, @before.layout.page_size)
-    + @drive.pass_work(@after.counts, @after.layout.page_size)
-    + @drive.changeover.micros() * @drive.bytes_per_second
-  claim exact <= result.micros() * @drive.bytes_per_second < exact + 2 * @drive.bytes_per_second
+  spec rate = @timing.drive.bytes_per_second
+  spec exact = @timing.drive.pass_work(@before.counts, @before.layout.page_size)
+    + @timing.drive.pass_work(@after.counts, @after.layout.page_size)
+    + @timing.changeover.micros() * rate
+  claim exact <= result.micros() * rate < exact + 2 * rate
 
-  @drive.pass_time(@before.counts, @before.layout.page_size)
-    + @drive.pass_time(@after.counts, @after.layout.page_size)
-    + @drive.changeover
+  @timing.drive.pass_time(@before.counts, @before.layout.page_size)
+    + @timing.drive.pass_time(@after.counts, @after.layout.page_size)
+    + @timing.changeover
 }
 
 // The old file is kept until morning, so the whole of the new one needs free space.

@@ -1,7 +1,7 @@
 import ./layout { Counts, Layout }
 
 // A read of 1,024 bytes takes 9 ms, and one of 16,384 takes 24 ms.
-const slow = Drive { seek: 8ms, bytes_per_second: 1_024_000 }
+const slow = Timing { drive: Drive { seek: 8ms, bytes_per_second: 1_024_000 }, changeover: 0s }
 
 fn trial(page_size: PageSize, reads: Reads, grown_reads: Reads) -> Trial {
   Trial {
@@ -18,8 +18,8 @@ test "a rebuild's saving, time and disk" {
   expect made.bytes() == 110 * 2048
 }
 
-test "a rebuild's time includes one changeover" (changeover: drive.Changeover) {
-  made = Rebuild.of(Drive { ..slow, changeover }, trial(1024, 800, 900), trial(2048, 500, 550))
+test "a rebuild's time includes one changeover" (changeover: timing.Changeover) {
+  made = Rebuild.of(Timing { ..slow, changeover }, trial(1024, 800, 900), trial(2048, 500, 550))
   expect made?.time() == 490ms + changeover
 }
 

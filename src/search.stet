@@ -3,7 +3,7 @@ part proofs/search
 
 import cpu/simd512
 import ./census { Census, Split }
-import ./drive { Drive }
+import ./drive
 import ./eligibility { is_allowed }
 import ./estimate
 import ./findings { Findings, is_matched }
@@ -15,6 +15,7 @@ import ./rebuild { Rebuild, offer_of }
 import ./records { max_length }
 import ./rules { Rules }
 import ./study { Loss, Progress, Study, Trial, is_same_pass, is_split_for }
+import ./timing { Timing }
 
 const page_sizes: List<PageSize> = [512, 1024, 2048, 4096, 8192, 16384]
 
@@ -29,10 +30,10 @@ const lowest_load = 0.15
 
 // Whether each tested layout that would be an improvement, and that the rules allow, is matched by
 // one of the rebuilds that were found.
-pub spec fn is_complete(found: Findings, file: Study, drive: Drive) -> Bool {
+pub spec fn is_complete(found: Findings, file: Study, timing: Timing) -> Bool {
   if Field.new(file, found.rules) returns field {
     found.tested == field.guesses.size and every other: Rebuild {
-      if is_candidate(other, file, drive, found.present, found.rules)
+      if is_candidate(other, file, timing, found.present, found.rules)
           and field.has(other.after.layout) {
         is_matched(other, found.rebuilds)
       }
@@ -43,31 +44,31 @@ pub spec fn is_complete(found: Findings, file: Study, drive: Drive) -> Bool {
 // Few of the layouts are unbeaten improvements. So those that look likeliest are predicted first,
 // and each of the others only until it's certain that one of those beats it, that it's no better
 // than the present layout, or that it's over a limit.
-pub fn search(file: Study, drive: Drive, rules: Rules) -> Findings {
-  // Each rebuild was judged against this file's present layout, on this drive.
+pub fn search(file: Study, timing: Timing, rules: Rules) -> Findings {
+  // Each rebuild was judged against this file's present layout, and has this timing.
   claim result.present.layout == file.present and result.rules == rules
-  claim every found in result.rebuilds { found.before == result.present and found.drive == drive }
+  claim every found in result.rebuilds { found.before == result.present and found.timing == timing }
 
   claim every found in result.rebuilds { is_allowed(found, rules) }
   claim if floats.are_exact() { result.are_true_of(file) }
 
   // Giving up on layouts loses no improvement that's unbeaten.
-  claim if floats.are_exact() { is_complete(result, file, drive) }
+  claim if floats.are_exact() { is_complete(result, file, timing) }
 
   field = Field.new(file, rules)
-  (likely, unlikely) = field.passes(drive, file.present)
+  (likely, unlikely) = field.passes(timing, file.present)
   spec (all_likely, all_unlikely) = (likely, unlikely)
 
   var finished = file.sweep(likely, (_, _) => none)
   present_pass =
     finished.first_where(pass => pass.layout == file.present) else panic("it's always likely")
   present = field.least(present_pass, file.end())
-  best_so_far = field.best_of(finished, file.end(), drive, present)
-  later = field.race(file, unlikely, drive, present, best_so_far)
+  best_so_far = field.best_of(finished, file.end(), timing, present)
+  later = field.race(file, unlikely, timing, present, best_so_far)
   spec (first, others) = (finished, later)
   finished.append(later)
   finished.sort_by_int(pass => pass.number)
-  rebuilds = field.best_of(finished, file.end(), drive, present)
+  rebuilds = field.best_of(finished, file.end(), timing, present)
 
   prove every pass in first { finished.has(pass) }
   prove if floats.are_exact() {
@@ -81,7 +82,7 @@ pub fn search(file: Study, drive: Drive, rules: Rules) -> Findings {
   // Each layout came to the end, or else was given up for a rival that the result matches.
   prove every other: Rebuild {
     if floats.are_exact()
-        and is_candidate(other, file, drive, present, rules)
+        and is_candidate(other, file, timing, present, rules)
         and field.has(other.after.layout) {
       is_matched(other, rebuilds)
     }
@@ -105,11 +106,11 @@ pub fn search(file: Study, drive: Drive, rules: Rules) -> Findings {
 spec fn is_candidate(
   other: Rebuild,
   file: Study,
-  drive: Drive,
+  timing: Timing,
   present: Trial,
   rules: Rules,
 ) -> Bool {
-  other.drive == drive
+  other.timing == timing
     and other.before == present
     and file.gives(other.after)
     and is_allowed(other, rules)
@@ -215,7 +216,7 @@ fn Field.add(edit self, file: Study, split: Split, group_counts: [Groups]) {
 
 // Returns a pass for each layout: the present one and those that are likely to be unbeaten
 // improvements, and then the others.
-fn Field.passes(self, drive: Drive, present: Layout) -> (List<Pass>, List<Pass>) {
+fn Field.passes(self, timing: Timing, present: Layout) -> (List<Pass>, List<Pass>) {
   claim @are_new(result.0) and @are_new(result.1)
   claim every number, guess in @guesses {
     result.0.has(Pass { layout: guess.layout, number })
@@ -226,7 +227,7 @@ fn Field.passes(self, drive: Drive, present: Layout) -> (List<Pass>, List<Pass>)
     @guesses.first_where(guess => guess.layout == present) else panic("it's always tested")
   var hopes = List<(Int, Offer)>()
   for number, guess in @guesses {
-    if @rebuild(drive, guess_now, guess) is some(hope) { hopes.push((number, offer_of(hope))) }
+    if @rebuild(timing, guess_now, guess) is some(hope) { hopes.push((number, offer_of(hope))) }
   }
 
   var is_likely = List.filled(@guesses.size, false)
@@ -244,8 +245,8 @@ fn Field.passes(self, drive: Drive, present: Layout) -> (List<Pass>, List<Pass>)
 }
 
 // Returns none if the change is no improvement, or the rules don't allow it.
-fn Field.rebuild(self, drive: Drive, before: Trial, after: Trial) -> Rebuild? {
-  made = try Rebuild.of(drive, before, after)
+fn Field.rebuild(self, timing: Timing, before: Trial, after: Trial) -> Rebuild? {
+  made = try Rebuild.of(timing, before, after)
   if is_allowed(made, @rules) { made } else { none }
 }
 
@@ -266,7 +267,7 @@ fn Field.race(
   self,
   file: Study,
   take passes: List<Pass>,
-  drive: Drive,
+  timing: Timing,
   present: Trial,
   best_so_far: [Rebuild],
 ) -> List<Pass> {
@@ -275,7 +276,7 @@ fn Field.race(
   claim every given in old passes {
     every other: Rebuild {
       if floats.are_exact()
-          and is_candidate(other, file, drive, present, @rules)
+          and is_candidate(other, file, timing, present, @rules)
           and other.after.layout == given.layout {
         (any pass in result { is_same_pass(given, pass) }) or is_matched(other, best_so_far)
       }
@@ -283,7 +284,7 @@ fn Field.race(
   }
 
   rivals = Rivals.of(best_so_far)
-  file.sweep(passes, (pass, progress) => @loss_of(pass, progress, drive, present, rivals))
+  file.sweep(passes, (pass, progress) => @loss_of(pass, progress, timing, present, rivals))
 }
 
 // Returns none if the layout could still be better than the present one, within the limits, and
@@ -292,7 +293,7 @@ fn Field.loss_of(
   self,
   pass: Pass,
   progress: Progress,
-  drive: Drive,
+  timing: Timing,
   present: Trial,
   rivals: Rivals,
 ) -> Loss? {
@@ -302,7 +303,7 @@ fn Field.loss_of(
         and @has_pass(pass)
         and file.is_partway(pass, progress)
         and rivals.are(rebuilds)
-        and is_candidate(other, file, drive, present, @rules)
+        and is_candidate(other, file, timing, present, @rules)
         and other.after.layout == pass.layout {
       is_matched(other, rebuilds)
     }
@@ -311,16 +312,16 @@ fn Field.loss_of(
   bound = @least(pass, progress)
   prove every file: Study, other: Rebuild {
     if file.gives_at_least(bound)
-        and is_candidate(other, file, drive, present, @rules)
+        and is_candidate(other, file, timing, present, @rules)
         and other.after.layout == pass.layout {
-      Rebuild.of(drive, present, bound) is some(best)
+      Rebuild.of(timing, present, bound) is some(best)
         and offer_of(best).is_no_worse_than(offer_of(other))
     }
   } by {
     lower_counts_are_no_worse(other, bound)
   }
 
-  at_best = Rebuild.of(drive, present, bound) else return :no_better_than_present
+  at_best = Rebuild.of(timing, present, bound) else return :no_better_than_present
   if not is_allowed(at_best, @rules) { return :over_a_limit }
   if rivals.beat(offer_of(at_best)) { :beaten_by_rival } else { none }
 }
@@ -329,10 +330,10 @@ fn Field.best_of(
   self,
   finished: [Pass],
   end: Progress,
-  drive: Drive,
+  timing: Timing,
   present: Trial,
 ) -> List<Rebuild> {
-  claim every found in result { found.before == present and found.drive == drive }
+  claim every found in result { found.before == present and found.timing == timing }
   claim every found in result { is_allowed(found, @rules) }
 
   claim every file: Study {
@@ -346,7 +347,7 @@ fn Field.best_of(
   claim every file: Study, other: Rebuild {
     if @are_finished(finished, file)
         and end == file.end()
-        and is_candidate(other, file, drive, present, @rules)
+        and is_candidate(other, file, timing, present, @rules)
         and (any pass in finished { pass.layout == other.after.layout }) {
       is_matched(other, result)
     }
@@ -357,13 +358,13 @@ fn Field.best_of(
     invariant every file: Study, other: Rebuild {
       if @are_finished(finished, file)
           and end == file.end()
-          and is_candidate(other, file, drive, present, @rules)
+          and is_candidate(other, file, timing, present, @rules)
           and (any i in 0..at { finished[i].layout == other.after.layout }) {
         better.has(other)
       }
     }
 
-    if @rebuild(drive, present, @least(pass, end)) is some(found) { better.push(found) }
+    if @rebuild(timing, present, @least(pass, end)) is some(found) { better.push(found) }
   }
 
   offer.unbeaten(better, offer_of)

@@ -1,12 +1,13 @@
 import random
 import ./byte_count { ByteCount }
+import ./drive { Drive }
 import ./model { study_of }
 import ./plain_search
 import ./record { Record }
 import ./records
 import ./rules { PageSizes, TimeLimit }
 
-const disk = Drive { seek: 8ms, bytes_per_second: 4 << 20 }
+const defaults = Timing { drive: Drive { seek: 8ms, bytes_per_second: 4 << 20 }, changeover: 0s }
 
 test "every layout that's tested has the model's counts, today and later" {
   present = Layout { groups: 7, page_size: 1024, threshold: 800 }
@@ -15,7 +16,7 @@ test "every layout that's tested has the model's counts, today and later" {
   grown = plain_search.grow(items, file.newcomers.size)
 
   field = Field.new(file, Rules {})
-  (likely, unlikely) = field.passes(disk, present)
+  (likely, unlikely) = field.passes(defaults, present)
   passes = file.sweep(likely + unlikely, (_, _) => none).sorted_by(pass => pass.number)
   trials = passes.map(pass => field.least(pass, file.end()))
   expect Set.of(trials.map(trial => trial.layout)).size == trials.size > 500
@@ -25,7 +26,7 @@ test "every layout that's tested has the model's counts, today and later" {
   }
 }
 
-fn random_case(edit rng: random.Rng, grows: Bool) -> (Study, Drive) {
+fn random_case(edit rng: random.Rng, grows: Bool) -> (Study, Timing) {
   usual = [20, 300, 3000][rng.below(3)]
   items = List.filled_by(rng.below(50), _ => {
     length = rng.below(usual) * if rng.below(10) == 0 { 40 } else { 1 }
@@ -45,18 +46,18 @@ fn random_case(edit rng: random.Rng, grows: Bool) -> (Study, Drive) {
 
   file = study_of(model.file_of(items, 1 + rng.below(9)), present, if grows { 10 } else { 0 })
   drive = Drive { seek: rng.below(3) * 4ms, bytes_per_second: 1 << [10, 22, 40][rng.below(3)] }
-  (file, Drive { ..drive, changeover: [0s, 1us, 45s, 1h][rng.below(4)] })
+  (file, Timing { drive, changeover: [0s, 1us, 45s, 1h][rng.below(4)] })
 }
 
 test "giving up on layouts loses nothing that the plain search finds" (seed: u16) {
   var rng = random.new(seed)
-  (file, drive) = random_case(edit rng, seed % 3 != 0)
-  expect search(file, drive, Rules {}) == plain_search.findings(file, drive, Rules {})
+  (file, timing) = random_case(edit rng, seed % 3 != 0)
+  expect search(file, timing, Rules {}) == plain_search.findings(file, timing, Rules {})
 }
 
 test "it finds what the plain search does within any rules" (seed: u16) {
   var rng = random.new(seed)
-  (file, drive) = random_case(edit rng, seed % 3 != 0)
+  (file, timing) = random_case(edit rng, seed % 3 != 0)
   var rules = Rules {}
   if rng.below(3) > 0 {
     rules.page_sizes = PageSizes {
@@ -65,7 +66,7 @@ test "it finds what the plain search does within any rules" (seed: u16) {
   }
 
   // Each limit is just at, or just under, what one of the unbeaten rebuilds takes.
-  free = search(file, drive, rules).rebuilds
+  free = search(file, timing, rules).rebuilds
   if rng.below(3) > 0 and rng.choice(free) is some(edge) {
     rules.max_size = ByteCount { bytes: edge.bytes() - rng.below(2) }
   }
@@ -75,7 +76,7 @@ test "it finds what the plain search does within any rules" (seed: u16) {
   }
 
   if rng.below(10) == 0 { rules.rebuild = :forbidden }
-  expect search(file, drive, rules) == plain_search.findings(file, drive, rules)
+  expect search(file, timing, rules) == plain_search.findings(file, timing, rules)
 }
 
 // Returns the tested counts up to `most`, for entries of these bytes in pages that hold 504.
@@ -118,8 +119,8 @@ test "any number of groups that the entries would fill is near one that's tested
 
 test "a crowded file is brought close to one read for each access" {
   file = study_of(model.made_up(400, 1), Layout { groups: 3, page_size: 2048, threshold: 1600 })
-  best = search(file, disk, Rules {}).rebuilds[0].after
-  expect search(file, disk, Rules {}).present.counts.reads > 5 * file.records.accesses
+  best = search(file, defaults, Rules {}).rebuilds[0].after
+  expect search(file, defaults, Rules {}).present.counts.reads > 5 * file.records.accesses
   expect best.counts.reads < file.records.accesses * 11 / 10
 }
 
@@ -127,12 +128,12 @@ test "a file that can't be bettered gets no rebuild" {
   present = Layout { groups: 1, page_size: 512, threshold: 400 }
   rows = each("", "a,10,5\nb,10,5\n", "idle,100000,0\n")
   file = study_of(model.parse("key,length,accesses\n{rows}"), present)
-  expect search(file, disk, Rules {}).rebuilds.is_empty()
+  expect search(file, defaults, Rules {}).rebuilds.is_empty()
 }
 
 test "a file that's fine today is enlarged for its growth" {
   present = Layout { groups: 1, page_size: 512, threshold: 400 }
   file = study_of(model.parse("key,length,accesses\na,200,5\nb,200,5\n"), present, 100)
-  best = search(file, disk, Rules {}).rebuilds[0].after
-  expect best.grown_reads == 10 < search(file, disk, Rules {}).present.grown_reads
+  best = search(file, defaults, Rules {}).rebuilds[0].after
+  expect best.grown_reads == 10 < search(file, defaults, Rules {}).present.grown_reads
 }

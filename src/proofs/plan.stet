@@ -9,13 +9,13 @@ proof fn changeovers_are_a_part(rebuilds: [Rebuild?]) {
   if rebuilds.size > 0 { changeovers_are_a_part(rebuilds[1..]) }
 }
 
-proof fn one_changeover_each(rebuilds: [Rebuild?], drive: Drive) {
+proof fn one_changeover_each(rebuilds: [Rebuild?], timing: Timing) {
   decreases rebuilds.size
 
-  spec each_takes = drive.changeover.micros()
+  spec each_takes = timing.changeover.micros()
   claim if (every slot in rebuilds { slot is none or changeover_of(slot) == each_takes }) {
     rebuilds.sum(changeover_of) == rebuilds.count(slot => slot is not none) * each_takes
   }
 
-  if rebuilds.size > 0 { one_changeover_each(rebuilds[1..], drive) }
+  if rebuilds.size > 0 { one_changeover_each(rebuilds[1..], timing) }
 }

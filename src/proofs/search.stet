@@ -30,10 +30,10 @@ proof fn lower_counts_are_no_worse(other: Rebuild, bound: Trial) {
     bound.counts.separate == other.after.counts.separate
   require bound.counts.overflow <= other.after.counts.overflow,
     bound.counts.reads <= other.after.counts.reads
-  claim Rebuild.of(other.drive, other.before, bound) is some(best)
+  claim Rebuild.of(other.timing, other.before, bound) is some(best)
     and offer_of(best).is_no_worse_than(offer_of(other))
 
   drive.more_pages_take_longer(
-    other.drive, bound.counts, other.after.counts, bound.layout.page_size,
+    other.timing.drive, bound.counts, other.after.counts, bound.layout.page_size,
   )
 }
